@@ -1,0 +1,138 @@
+// The periods that one component of a whisky has spent in vessels, and the maturity that they add
+// up to.
+import time { Date }
+
+pub type Material = wood(cask_type: Text) | steel | glass
+
+// The day of a move counts for the vessel that the whisky goes into, so `until` is left out.
+pub data Period { vessel: Text, material: Material, from: Date, until: Date } where from <= until
+
+fn Period.days(self) -> Int { time.days_between(@from, @until) }
+
+// All that a label depends on.
+pub data Maturity {
+  wood: WoodTime?,  // none for spirit that has never been in a cask
+  is_ageing: Bool,  // whether it's in a cask now
+}
+
+pub data WoodTime {
+  first_day: Date,
+  days: Int,
+  final_cask: Text,  // the type of the last cask that it was in
+  finish_days: Int,  // its days in that type since it was last in another
+} where 0 <= finish_days <= days
+
+// The periods of a whisky from some day up to today. It's built backward from today, and journeys
+// that end in the same way share those periods.
+pub type Journey { trail: Trail, pub readonly maturity: Maturity, is_one_cask_type: Bool }
+  claim is_maturity_of(@maturity, periods_of(@trail))
+  claim if @maturity.wood is some(wood) {
+    @is_one_cask_type == is_all_in(periods_of(@trail), wood.final_cask)
+  }
+
+type Trail = today | period(Period, Frozen<Trail>)
+
+pub fn Journey.new() -> Journey {
+  Journey {
+    trail: :today,
+    maturity: Maturity { wood: none, is_ageing: false },
+    is_one_cask_type: true,
+  }
+}
+
+// Returns the journey that begins with `earlier`, and goes on as this one does.
+pub fn Journey.after(self, earlier: Period) -> Journey {
+  claim periods_of(result.trail) == [earlier] + periods_of(@trail)
+
+  var maturity = @maturity, is_one_cask_type = @is_one_cask_type
+  if @trail is :today { maturity.is_ageing = earlier.material is :wood(_) }
+
+  if earlier.material is :wood(cask_type) {
+    (first_day, days) = (earlier.from, earlier.days())
+    if @maturity.wood is some(later) {
+      is_one_cask_type = is_one_cask_type and cask_type == later.final_cask
+      finish_days = later.finish_days + if is_one_cask_type { days } else { 0 }
+      maturity.wood = WoodTime { ..later, first_day, days: later.days + days, finish_days }
+    } else {
+      is_one_cask_type = true
+      maturity.wood = WoodTime { first_day, days, final_cask: cask_type, finish_days: days }
+    }
+  }
+
+  spec rest = periods_of(@trail)
+  prove ([earlier] + rest)[1..] == rest
+  prove if maturity.wood is some(wood) {
+    finish_days_of([earlier] + rest, wood.final_cask)
+      == finish_days_of(rest, wood.final_cask)
+        + if is_all_in([earlier] + rest, wood.final_cask) { days_in_wood(earlier) } else { 0 }
+  }
+
+  prove if maturity.wood is some(wood) {
+    is_one_cask_type == is_all_in([earlier] + rest, wood.final_cask)
+  }
+
+  prove if maturity.wood is some(wood) {
+    wood.finish_days == finish_days_of([earlier] + rest, wood.final_cask)
+  }
+
+  Journey { trail: :period(earlier, Frozen.of(@trail)), maturity, is_one_cask_type }
+}
+
+// Oldest first.
+pub fn Journey.periods(self) -> List<Period> {
+  claim result == periods_of(@trail)
+
+  var periods = List<Period>(), rest = @trail
+  while rest is :period(period, later) {
+    invariant periods + periods_of(rest) == periods_of(@trail)
+
+    periods.push(period)
+    rest = later.value
+  }
+
+  periods
+}
+
+// ## What periods add up to
+
+spec fn periods_of(trail: Trail) -> [Period] {
+  match trail {
+    :today => []
+    :period(period, later) => [period] + periods_of(later.value)
+  }
+}
+
+spec fn is_in_wood(period: Period) -> Bool { period.material is :wood(_) }
+
+spec fn days_in_wood(period: Period) -> Int {
+  if is_in_wood(period) { time.epoch_day(period.until) - time.epoch_day(period.from) } else { 0 }
+}
+
+// Whether every cask among these periods is of this type.
+spec fn is_all_in(periods: [Period], cask_type: Text) -> Bool {
+  every period in periods {
+    if period.material is :wood(each) { each == cask_type }
+  }
+}
+
+// The days in wood that no cask of another type came after.
+spec fn finish_days_of(periods: [Period], cask_type: Text) -> Int {
+  claim if not periods.any(period => is_in_wood(period)) { result == 0 }
+
+  first = periods.first() else return 0
+  counted = if is_all_in(periods, cask_type) { days_in_wood(first) } else { 0 }
+  counted + finish_days_of(periods[1..], cask_type)
+}
+
+spec fn is_maturity_of(maturity: Maturity, periods: [Period]) -> Bool {
+  casks = periods.filter(period => is_in_wood(period))
+  if maturity.is_ageing != (periods.last() is some(last) and is_in_wood(last)) { return false }
+  days = periods.sum(period => days_in_wood(period))
+  wood = maturity.wood else return casks.is_empty() and days == 0
+
+  not casks.is_empty()
+    and wood.first_day == casks[0].from
+    and wood.days == days
+    and casks[casks.size - 1].material == :wood(wood.final_cask)
+    and wood.finish_days == finish_days_of(periods, wood.final_cask)
+}
