@@ -46,3 +46,15 @@ test "a long journey gives back all of its periods, oldest first" {
   periods = journey_through(List.filled(100_000, (sherry, 1))).periods()
   expect periods.size == 100_000 and periods.map(period => period.from).is_sorted()
 }
+
+test "a journey is only left out if another is as weak in both age and finish" {
+  journeys = [
+    journey_through([(bourbon, 100), (sherry, 30)]),
+    journey_through([(bourbon, 100), (sherry, 20)]),
+    journey_through([(bourbon, 10), (sherry, 40)]),
+    journey_through([(bourbon, 100), (sherry, 20)]),
+    journey_through([(bourbon, 500)]),
+  ]
+
+  expect find_weakest(journeys).sorted() == [1, 2, 4]
+}

@@ -35,6 +35,12 @@ pub spec fn is_finished(component: Maturity, cask_type: Text, rules: Rules, ahea
     and wood.finish_days + (if component.is_ageing { ahead } else { 0 }) >= needed
 }
 
+// This is why a journey that's no better than another can stand for both.
+pub proof fn the_weaker_decides(a: Maturity, b: Maturity, label: Label, rules: Rules, ahead: Size) {
+  require journey.is_no_more_mature(a, b)
+  claim is_true(label, [a], rules, ahead) == is_true(label, [a, b], rules, ahead)
+}
+
 // ## What can be claimed
 
 // Returns a component's maturity as it will be in `ahead` days.
