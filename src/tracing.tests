@@ -1,0 +1,211 @@
+import ./dates { date }
+import ./journey { WoodTime }
+import ./stock { Stock }
+
+type Vessel = butt | hogshead | barrel | tank | jar
+
+table material_of(vessel: Vessel) -> Material {
+  :butt or :hogshead => :wood("sherry")
+  :barrel            => :wood("bourbon")
+  :tank              => :steel
+  :jar               => :glass
+}
+
+// The service's records, without its database.
+type Warehouse {
+  today: Date = date("2020-01-01"),
+  stocks: List<Stock> = Vessel.all.map(_ => stock.unused),
+  pours: List<Pour> = [],
+}
+
+fn Warehouse.wait(edit self, days: Int) {
+  @today = @today.plus_days(days) else panic("tests end before the calendar does")
+}
+
+fn Warehouse.lot(self, vessel: Vessel) -> Lot {
+  Lot { vessel: vessel.name, number: @stocks[Int(vessel)].lot }
+}
+
+fn Warehouse.draw(edit self, vessel: Vessel, empties: Bool) {
+  @stocks[Int(vessel)] = @stocks[Int(vessel)].after_draw(0.001, empties, @today)
+}
+
+// With no sources, it's a filling. Each source says whether it's emptied.
+fn Warehouse.pour(edit self, into: Vessel, sources: [(Vessel, Bool)] = []) {
+  drawn_from = sources.map(source => @lot(source.0))
+  for (vessel, empties) in sources { @draw(vessel, empties) }
+  @stocks[Int(into)] = @stocks[Int(into)].after_pour(1000, @today)
+  material = material_of(into)
+  @pours.push(Pour { movement: @pours.size, date: @today, into: @lot(into), material, drawn_from })
+}
+
+fn Warehouse.trace(self, vessels: [Vessel]) -> List<Component> {
+  components(vessels.map(vessel => @lot(vessel)), @pours, @today)
+}
+
+// Each component's filling, and its days in wood.
+fn Warehouse.days_in(self, vessel: Vessel) -> List<(Int, Int)> {
+  @trace([vessel]).map(each => (each.filling, each.journey.maturity.wood?.days else 0))
+}
+
+test "an emptied cask's old contents are no part of its refill" {
+  var warehouse = Warehouse {}
+  warehouse.pour(:butt)
+  warehouse.wait(4000)
+  warehouse.pour(:tank, [(:butt, true)])
+  warehouse.pour(:butt)
+  warehouse.wait(10)
+  expect warehouse.days_in(:butt) == [(2, 10)]
+  expect warehouse.days_in(:tank) == [(0, 4000)]
+}
+
+test "a top-up is in what's drawn after it, and not before, even on the same day" {
+  var warehouse = Warehouse {}
+  warehouse.pour(:butt)
+  warehouse.wait(4000)
+  warehouse.pour(:jar, [(:butt, false)])
+  warehouse.pour(:butt)
+  warehouse.pour(:tank, [(:butt, false)])
+  expect warehouse.days_in(:jar) == [(0, 4000)]
+  expect warehouse.days_in(:tank) == [(0, 4000), (2, 0)]
+}
+
+test "a filling that's split and mixed again many times is as old as its youngest part" {
+  var warehouse = Warehouse {}
+  warehouse.pour(:butt)
+  for _ in 0..1000 {
+    warehouse.wait(2)
+    warehouse.pour(:tank, [(:butt, false)])
+    warehouse.wait(1)
+    warehouse.pour(:butt, [(:tank, true)])
+  }
+
+  expect warehouse.days_in(:butt) == [(0, 2000)]
+}
+
+// ## A plain model
+// It goes forward, has no lots, and keeps every portion that differs from another in any way.
+
+data Portion { filling: Int, first_day: Int?, days: Int, final_cask: Text, finish_days: Int }
+
+fn Portion.arriving(self, vessel: Vessel, today: Date) -> Portion {
+  :wood(cask_type) = material_of(vessel) else return self
+  finish_days = if cask_type == @final_cask { @finish_days } else { 0 }
+  Portion {
+    ..self,
+    first_day: @first_day else today.day_number(),
+    final_cask: cask_type,
+    finish_days,
+  }
+}
+
+fn Portion.is_as_weak_as(self, other: Portion) -> Bool {
+  @days <= other.days
+    and @finish_days <= other.finish_days
+    and self == Portion { ..other, days: @days, finish_days: @finish_days }
+}
+
+fn portion_of(component: Component) -> Portion {
+  wood = component.journey.maturity.wood
+  Portion {
+    filling: component.filling,
+    first_day: wood.map(each => Int(each.first_day.day_number())),
+    days: wood?.days else 0,
+    final_cask: wood?.final_cask else "",
+    finish_days: wood?.finish_days else 0,
+  }
+}
+
+type Days = Int where 0 <= it <= 400
+
+type Action =
+  | fill(Vessel)
+  | mix(List<(Vessel, Bool)>, Vessel)
+  | move(Vessel, Bool, Vessel)
+  | drain(Vessel)
+
+fn is_wood(vessel: Vessel) -> Bool { material_of(vessel) is :wood(_) }
+
+fn mix_both(
+  edit warehouse: Warehouse,
+  edit model: List<Set<Portion>>,
+  wanted: [(Vessel, Bool)],
+  into: Vessel,
+) {
+  var sources = List<(Vessel, Bool)>()
+  for (vessel, empties) in wanted {
+    if vessel == into or model[Int(vessel)].is_empty() or sources.any(each => each.0 == vessel) {
+      continue
+    }
+
+    sources.push((vessel, empties))
+    for portion in model[Int(vessel)].keys() {
+      model[Int(into)].add(portion.arriving(into, warehouse.today))
+    }
+
+    if empties { model[Int(vessel)] = Set() }
+  }
+
+  if not sources.is_empty() { warehouse.pour(into, sources) }
+}
+
+test "tracing agrees with a plain model" (steps: List<(Action, Days)>, recipe: Set<Vessel>) {
+  var warehouse = Warehouse {}, model = Vessel.all.map(_ => Set<Portion>())
+
+  // Beginning with whisky in some vessels lets the first few steps mix it.
+  opening: List<(Action, Days)> = [(:fill(:butt), 30), (:fill(:tank), 0), (:fill(:barrel), 7)]
+  for (action, days) in opening + steps {
+    match action {
+      :fill(vessel) => {
+        fresh = Portion {
+          filling: warehouse.pours.size,
+          first_day: none,
+          days: 0,
+          final_cask: "",
+          finish_days: 0,
+        }
+
+        model[Int(vessel)].add(fresh.arriving(vessel, warehouse.today))
+        warehouse.pour(vessel)
+      }
+      :mix(sources, into) => mix_both(edit warehouse, edit model, sources, into)
+      :move(from, empties, into) => mix_both(edit warehouse, edit model, [(from, empties)], into)
+      :drain(vessel) => if not model[Int(vessel)].is_empty() {
+        model[Int(vessel)] = Set()
+        warehouse.draw(vessel, true)
+      }
+    }
+
+    warehouse.wait(days)
+    for vessel in Vessel.all.filter(each => is_wood(each)) {
+      model[Int(vessel)] = Set.of(model[Int(vessel)].keys().map(each => Portion {
+        ..each,
+        days: each.days + days,
+        finish_days: each.finish_days + days,
+      }))
+    }
+  }
+
+  sources = recipe.keys().filter(vessel => not model[Int(vessel)].is_empty())
+  traced = warehouse.trace(sources)
+  for is_ageing in [true, false] {
+    real =
+      sources.filter(each => is_wood(each) == is_ageing).flat_map(each => model[Int(each)].keys())
+    kept = traced
+      .filter(each => each.journey.maturity.is_ageing == is_ageing)
+      .map(each => portion_of(each))
+    expect kept.all(portion => real.has(portion))
+    expect real.all(portion => kept.any(each => each.is_as_weak_as(portion)))
+  }
+
+  // A component's periods run from its filling to today, with no gap.
+  for component in traced {
+    var day = warehouse.pours[component.filling].date
+    for period in component.journey.periods() {
+      expect period.from == day
+      day = period.until
+    }
+
+    expect day == warehouse.today
+  }
+}
