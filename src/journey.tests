@@ -58,3 +58,8 @@ test "a journey is only left out if another is as weak in both age and finish" {
 
   expect find_weakest(journeys).sorted() == [1, 2, 4]
 }
+
+test "a journey whose finish could still grow doesn't stand for one whose finish can't" {
+  all_sherry = journey_through([(sherry, 10)])
+  expect not all_sherry.is_no_better_than(journey_through([(bourbon, 5), (sherry, 10)]))
+}

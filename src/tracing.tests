@@ -1,3 +1,4 @@
+import random
 import ./dates { date }
 import ./journey { WoodTime }
 import ./stock { Stock }
@@ -149,7 +150,7 @@ fn mix_both(
   if not sources.is_empty() { warehouse.pour(into, sources) }
 }
 
-test "tracing agrees with a plain model" (steps: List<(Action, Days)>, recipe: Set<Vessel>) {
+fn compare_with_model(steps: List<(Action, Days)>, recipe: Set<Vessel>) {
   var warehouse = Warehouse {}, model = Vessel.all.map(_ => Set<Portion>())
 
   // Beginning with whisky in some vessels lets the first few steps mix it.
@@ -207,5 +208,23 @@ test "tracing agrees with a plain model" (steps: List<(Action, Days)>, recipe: S
     }
 
     expect day == warehouse.today
+  }
+}
+
+test "tracing agrees with a plain model" (steps: List<(Action, Days)>, recipe: Set<Vessel>) {
+  compare_with_model(steps, recipe)
+}
+
+// Generated steps seldom mix the same filling by many different ways, so these do little else.
+test "tracing agrees with a plain model when whisky goes round and round" {
+  var rng = random.new(1)
+  for _ in 0..300 {
+    var steps = List<(Action, Days)>()
+    for _ in 0..16 {
+      (from, into) = (Vessel.all[rng.below(5)], Vessel.all[rng.below(5)])
+      steps.push((:move(from, rng.below(3) == 0, into), rng.below(5)))
+    }
+
+    compare_with_model(steps, Set.of([Vessel.all[rng.below(5)], Vessel.all[rng.below(5)]]))
   }
 }
