@@ -6,7 +6,9 @@ import keys
 import sql { Row }
 import server/auth
 import server/http { Staff }
+import server/row_ids
 import server/tables
+import server/verbs
 
 // ## Callers
 
@@ -14,6 +16,9 @@ import server/tables
 pub type Role = blender | warehouse | manager
 pub Role is Json
 pub Role is Row
+
+// Warehouse staff, or a manager.
+pub type Warehouse = verbs.HasRole<Text, 1>
 
 // The first migration adds this account, which is a manager's.
 const admin_id: Str = "1"
@@ -52,6 +57,23 @@ pub fn accounts_for_staff(staff: Staff<Text>) -> sql.Writable<Accounts, sql.Ever
 pub type CaskTypes {}
 CaskTypes is tables.Shared { name = "cask_type" }
 
+pub fn cask_types() -> sql.Rows<CaskTypes> { CaskTypes.rows().read_only() }
+
 pub fn writable_cask_types(_: Staff<Text>) -> sql.Writable<CaskTypes, sql.Everyone> {
   CaskTypes.rows()
 }
+
+pub type Vessels {}
+
+Vessels is tables.Shared {
+  name = "vessel"
+  fixed = ["code"]
+}
+
+pub Vessels is row_ids.Table {
+  fn column() -> row_ids.Column { Vessels.whole().ids_in("code") }
+}
+
+pub fn vessels() -> sql.Rows<Vessels> { Vessels.rows().read_only() }
+
+pub fn writable_vessels(_: Warehouse) -> sql.Writable<Vessels, sql.Everyone> { Vessels.rows() }

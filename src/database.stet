@@ -29,5 +29,16 @@ pub Migrations is db.Schema {
           finish_days bigint not null check (finish_days > 0))
         """,
     ),
+    db.step(
+      "create_vessel",
+      """
+        create table vessel (
+          code text primary key,
+          material text not null check (material in ('wood', 'steel', 'glass')),
+          cask_type text references cask_type,
+          check ((material = 'wood') = (cask_type is not null)));
+        create unique index vessel_by_any_case on vessel (lower(code))
+        """,
+    ),
   ]
 }

@@ -13,10 +13,12 @@ import ./access { Role }
 import ./accounts
 import ./database
 import ./rules
+import ./vessels
 
 fn add_routes(edit router: http.Router<Text>) {
   accounts.add_routes(edit router)
   rules.add_routes(edit router)
+  vessels.add_routes(edit router)
   router.health("/healthz", () => true)
 }
 

@@ -3,7 +3,7 @@
 import json
 import keys { FakeKeys }
 import server/db { Schema }
-import server/scenarios { TestClient, anonymous, as_user }
+import server/scenarios { Reply, TestClient, anonymous, as_user }
 import server/test_db
 
 with scenarios
@@ -28,6 +28,27 @@ fn hire(role: Role) -> TestClient {
   with_token(role.name, manager().post("/accounts/{id}/token", "").text_at("token"))
 }
 
+// It has the casks BUTT, HOGSHEAD and BARREL, the steel TANK and the glass JAR, all unused.
+fn with_distillery(scene: fn()) {
+  with_server(() => {
+    expect manager().put("/cask-types/sherry", `{"finish_days":180}`).status() == 204
+    expect manager().put("/cask-types/bourbon", `{"finish_days":90}`).status() == 204
+    for vessel in [
+      `{"code":"BUTT","material":"wood","cask_type":"sherry"}`,
+      `{"code":"HOGSHEAD","material":"wood","cask_type":"sherry"}`,
+      `{"code":"BARREL","material":"wood","cask_type":"bourbon"}`,
+      `{"code":"TANK","material":"steel"}`,
+      `{"code":"JAR","material":"glass"}`,
+    ] {
+      expect manager().post("/vessels", vessel).status() == 201
+    }
+
+    scene()
+  })
+}
+
+fn refusal(reply: Reply) -> (Int, Text) { (reply.status(), reply.text_at("code")) }
+
 // ## Accounts and rules
 
 test "only managers hand out tokens, and a new token ends the last one" {
@@ -47,5 +68,34 @@ test "only managers say how long a finish takes" {
     expect manager().put("/cask-types/sherry", finish).status() == 204
     expect manager().put("/cask-types/Sherry", finish).status() == 404
     expect manager().put("/cask-types/sherry", `{"finish_days":0}`).status() == 400
+  })
+}
+
+// ## Vessels
+
+test "warehouse staff register vessels, and everyone can look them up" {
+  with_distillery(() => {
+    (staff, blender) = (hire(:warehouse), hire(:blender))
+    vat = `{"code":"VAT-1","material":"steel"}`
+    expect blender.post("/vessels", vat).status() == 403
+    expect staff.post("/vessels", vat).status() == 201
+    expect blender.get("/vessels/BUTT").text_at("cask_type") == "sherry"
+    expect blender.get("/vessels/CASK").status() == 404
+
+    first = blender.get("/vessels?limit=5")
+    expect blender.get("/vessels?after={first.text_at("next")}").text_at("items.0.code") == "VAT-1"
+  })
+}
+
+test "a vessel has a code of its own, and a known cask type if it's wood" {
+  with_distillery(() => {
+    for (vessel, expected) in [
+      (`{"code":"butt","material":"steel"}`, (409, "code_taken")),
+      (`{"code":"A","material":"wood","cask_type":"port"}`, (400, "unknown_cask_type")),
+      (`{"code":"A","material":"wood"}`, (400, "cask_type_mismatch")),
+      (`{"code":"A","material":"steel","cask_type":"sherry"}`, (400, "cask_type_mismatch")),
+    ] {
+      expect refusal(manager().post("/vessels", vessel)) == expected
+    }
   })
 }
