@@ -5,7 +5,7 @@ import json { Json }
 import keys
 import sql { Row }
 import server/auth
-import server/http { Staff }
+import server/http { SignedIn, Staff }
 import server/row_ids
 import server/tables
 import server/verbs
@@ -39,6 +39,10 @@ pub fn sign_in(request: http.SignInRequest, admin_token: keys.Key) -> auth.SignI
     owner = Accounts.whole().find_by_token<TokenOwner>("token_hash", hash) else return :unknown
     :found("{owner.id}", Int(owner.role))
   })
+}
+
+pub fn account_id(caller: SignedIn<Text>) -> Int {
+  caller.id.to_int() else panic("sign_in gives an account's number")
 }
 
 // ## Tables
@@ -77,3 +81,19 @@ pub Vessels is row_ids.Table {
 pub fn vessels() -> sql.Rows<Vessels> { Vessels.rows().read_only() }
 
 pub fn writable_vessels(_: Warehouse) -> sql.Writable<Vessels, sql.Everyone> { Vessels.rows() }
+
+pub type Movements {}
+Movements is tables.Shared { name = "movement" }
+
+pub fn movements() -> sql.Rows<Movements> { Movements.rows().read_only() }
+
+pub fn writable_movements(_: Warehouse) -> sql.Writable<Movements, sql.Everyone> {
+  Movements.rows()
+}
+
+pub type Entries {}
+Entries is tables.Shared { name = "entry" }
+
+pub fn entries() -> sql.Rows<Entries> { Entries.rows().read_only() }
+
+pub fn writable_entries(_: Warehouse) -> sql.Writable<Entries, sql.Everyone> { Entries.rows() }

@@ -40,5 +40,27 @@ pub Migrations is db.Schema {
         create unique index vessel_by_any_case on vessel (lower(code))
         """,
     ),
+    db.step(
+      "create_movement",
+      """
+        create table movement (
+          id bigserial primary key,
+          kind text not null,
+          date date not null,
+          note text,
+          recorded_by bigint not null references account,
+          recorded_at timestamptz not null default now());
+        create table entry (
+          movement_id bigint not null references movement,
+          vessel text not null references vessel,
+          lot bigint not null,
+          is_pour boolean not null,
+          litres numeric(18, 3) not null check (litres >= 0),
+          written_off numeric(18, 3) not null check (written_off >= 0),
+          balance numeric(18, 3) not null check (balance >= 0),
+          primary key (movement_id, vessel));
+        create index entry_by_vessel on entry (vessel, movement_id)
+        """,
+    ),
   ]
 }

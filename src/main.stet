@@ -12,6 +12,8 @@ import server/http
 import ./access { Role }
 import ./accounts
 import ./database
+import ./movements
+import ./refusals
 import ./rules
 import ./vessels
 
@@ -19,6 +21,7 @@ fn add_routes(edit router: http.Router<Text>) {
   accounts.add_routes(edit router)
   rules.add_routes(edit router)
   vessels.add_routes(edit router)
+  movements.add_routes(edit router)
   router.health("/healthz", () => true)
 }
 
@@ -51,7 +54,7 @@ fn main() {
         port,
         http_config,
         request => access.sign_in(request, admin_token),
-        http.json_errors,
+        refusals.respond,
         add_routes,
       )
     }

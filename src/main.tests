@@ -3,7 +3,7 @@
 import json
 import keys { FakeKeys }
 import server/db { Schema }
-import server/scenarios { Reply, TestClient, anonymous, as_user }
+import server/scenarios { Reply, TestClient, anonymous, as_user, day, kill, start, wait }
 import server/test_db
 
 with scenarios
@@ -48,6 +48,26 @@ fn with_distillery(scene: fn()) {
 }
 
 fn refusal(reply: Reply) -> (Int, Text) { (reply.status(), reply.text_at("code")) }
+
+// Time passes quickest while the server is off.
+fn let_pass(time: Duration) {
+  kill()
+  wait(time)
+  start([])
+}
+
+fn try_fill(date: Str, into: Str, litres: Int = 100, by: TestClient = manager()) -> Reply {
+  by.post(
+    "/fillings",
+    json.object().text("date", date).text("into", into).int("litres", litres).finish(),
+  )
+}
+
+fn fill(date: Str, into: Str, litres: Int = 100) -> Int {
+  try_fill(date, into, litres).int_at("id")
+}
+
+fn litres_in(vessel: Str) -> Text { manager().get("/vessels/{vessel}").json_at("litres") }
 
 // ## Accounts and rules
 
@@ -97,5 +117,49 @@ test "a vessel has a code of its own, and a known cask type if it's wood" {
     ] {
       expect refusal(manager().post("/vessels", vessel)) == expected
     }
+  })
+}
+
+// ## Movements
+
+test "warehouse staff record fillings, which outlast a restart" {
+  with_distillery(() => {
+    expect try_fill("2015-03-01", "BUTT", by: hire(:blender)).status() == 403
+    expect try_fill("2015-03-01", "BUTT", by: hire(:warehouse)).status() == 201
+    _ = fill("2016-03-01", "BUTT", 5)
+    let_pass(day)
+    expect litres_in("BUTT") == "105.000"
+    expect manager().get("/vessels/BUTT").text_at("last_moved_on") == "2016-03-01"
+  })
+}
+
+test "a filling needs a vessel, some spirit, and a date between the vessel's last and today" {
+  with_distillery(() => {
+    _ = fill("2020-01-01", "BUTT")
+    expect try_fill("2020-01-01", "VAT").body
+      == `{"error":"no vessel has that code","code":"unknown_vessel","vessel":"VAT"}`
+    expect try_fill("2020-01-01", "BUTT", 0).status() == 400
+    expect refusal(try_fill("2019-12-31", "BUTT")) == (409, "out_of_order")
+    expect refusal(try_fill("2027-03-02", "BUTT")) == (400, "bad_date")
+    expect refusal(try_fill("0000-01-01", "TANK")) == (400, "bad_date")
+    expect litres_in("BUTT") == "100.000"
+  })
+}
+
+test "the day changes at midnight in Scotland" {
+  with_distillery(() => {
+    let_pass(day * 122 + 13h + 30m)  // to 22:30 UTC on 1 July
+    expect try_fill("2027-07-02", "BUTT").status() == 400
+    let_pass(1h)
+    expect try_fill("2027-07-02", "BUTT").status() == 201
+  })
+}
+
+test "a retry doesn't fill a cask twice, even if a reply is lost" {
+  with_distillery(() => {
+    staff = manager().with_header("idempotency-key", "k")
+    _ = simulate(only: [:lost_reply], () => try_fill("2020-01-01", "BUTT", by: staff))
+    expect try_fill("2020-01-01", "BUTT", by: staff).status() == 201
+    expect litres_in("BUTT") == "100.000"
   })
 }

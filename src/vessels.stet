@@ -2,18 +2,21 @@
 import error
 import json { Json }
 import sql { Row }
+import time { Date }
 import server/db { Page, Tx }
 import server/http { Created, SignedIn }
 import server/owned
 import server/row_ids { Id }
 import server/verbs { Verbs }
 import ./access { Vessels, Warehouse }
+import ./refusals { about_vessel }
 import ./rules { CaskTypeName }
+import ./stock { Held, Stock }
 
 pub fn add_routes(edit router: http.Router<Text>) {
   router.change("POST /vessels", register)
   router.read("GET /vessels", list)
-  router.read("GET /vessels/:code", show)
+  router.query("GET /vessels/:code", show)
 }
 
 const code_characters = ascii_set_where(c => c is 'A'..='Z' | 'a'..='z' | '0'..='9' | '-' | '_')
@@ -24,9 +27,59 @@ pub type MadeOf = wood | steel | glass
 pub MadeOf is Json
 pub MadeOf is Row
 
-pub data Vessel { code: Id<Vessels>, material: MadeOf, cask_type: Text? }
+pub data Vessel {
+  code: Id<Vessels>,
+  material: MadeOf,
+  cask_type: Text?,
+  litres: Held,
+  lot: Int,
+  last_moved_on: Date?,
+}
+
 pub Vessel is Json { writes_null = true }
 pub Vessel is Row
+
+pub fn Vessel.stock(self) -> Stock {
+  Stock { litres: @litres, lot: @lot, moved_on: @last_moved_on }
+}
+
+fn with_stock() -> sql.Rows<Vessel> {
+  """
+    select code, material, cask_type, coalesce(latest.balance, 0) as litres,
+      coalesce(latest.lot, 0) as lot, latest.date as last_moved_on
+    from {access.vessels()} left join lateral (
+      select balance, lot, date from {access.entries()}
+      join {access.movements()} on movement.id = entry.movement_id
+      where entry.vessel = vessel.code order by movement_id desc limit 1) latest on true
+    """
+}
+
+pub fn find(edit tx: Tx, code: Code) -> Vessel {
+  error.found(tx.one<Vessel>("select * from {with_stock()} where code = {code}"))
+}
+
+// Returns the vessels that a request names, in the same order. It may only name each once.
+pub fn find_all(edit tx: Tx, codes: [Code]) -> List<Vessel> {
+  rows = tx.all<Vessel>("select * from {with_stock()} where code = any({codes})")
+  by_code = Map.of(rows, vessel => (vessel.code.value, vessel))
+
+  var seen = Set<Text>(), found = List<Vessel>()
+  for code in codes {
+    if seen.has(code) {
+      fail about_vessel(code, error.bad_request("a vessel is named twice", code: "repeated_vessel"))
+    }
+
+    seen.add(code)
+    found.push(
+      by_code.get(code) else fail about_vessel(
+        code,
+        error.bad_request("no vessel has that code", code: "unknown_vessel"),
+      )
+    )
+  }
+
+  found
+}
 
 data NewVessel is Json { code: Code, material: MadeOf, cask_type: CaskTypeName? }
 
@@ -42,19 +95,21 @@ fn check_material(edit tx: Tx, material: MadeOf, cask_type: CaskTypeName?) {
 
 fn register(staff: Warehouse, edit tx: Tx, new: NewVessel) -> Created<Vessel> {
   check_material(edit tx, new.material, new.cask_type)
-  added = tx.execute_one<Vessel>("""
+  added = tx.execute_and_count("""
     insert into {access.writable_vessels(staff)} (code, material, cask_type)
     values ({new.code}, {new.material}, {new.cask_type})
-    on conflict do nothing returning *
+    on conflict do nothing
     """)
 
-  Created(added else fail error.conflict("another vessel has that code", code: "code_taken"))
+  if added == 0 {
+    fail error.conflict("another vessel has that code", code: "code_taken")
+  }
+
+  Created(find(edit tx, new.code))
 }
 
 fn list(_: SignedIn<Text>, paging: owned.Wanted<100>) -> Page<Vessel> {
-  db.page<Vessel>(access.vessels(), "code", paging.page())
+  db.page<Vessel>(with_stock(), "code", paging.page())
 }
 
-fn show(_: SignedIn<Text>, code: Code) -> Vessel {
-  error.found(db.one<Vessel>("select * from {access.vessels()} where code = {code}"))
-}
+fn show(_: SignedIn<Text>, edit tx: Tx, code: Code) -> Vessel { find(edit tx, code) }

@@ -1,0 +1,73 @@
+// The record of movements. A movement has an entry for each vessel that it touches, which says what
+// the vessel held afterward, so a vessel's stock is just its latest entry.
+import error
+import json { Json }
+import sql { Row }
+import time { Date }
+import server/db { Tx }
+import server/row
+import ./access { Warehouse }
+import ./refusals { about_vessel }
+import ./stock { Held, Moved, Refusal }
+import ./vessels { Code, Vessel }
+
+pub type Kind = filling
+pub Kind is Json
+pub Kind is Row
+
+pub data NewMovement { kind: Kind, date: Date, note: Text?, into: Code, litres: Moved }
+
+pub data Entry {
+  movement_id: Int,
+  vessel: Text,
+  lot: Int,
+  is_pour: Bool,
+  litres: Held,
+  written_off: Held,
+  balance: Held,
+}
+
+pub Entry is Row
+
+// The date in Scotland, which in summer changes an hour before it does in UTC.
+pub fn today(edit tx: Tx) -> Date {
+  row.required(tx.one<Date>("select (now() at time zone 'Europe/London')::date"))
+}
+
+// Returns the new movement's id. Transactions are serializable, and this reads the vessels before
+// it takes an id, so each vessel's movements have ids in the order that they took effect.
+pub fn record(edit tx: Tx, staff: Warehouse, new: NewMovement) -> Int {
+  error.check(new.date.year >= 1, "there was no year 0", code: "bad_date")
+  error.check(new.date <= today(edit tx), "that date hasn't come yet", code: "bad_date")
+  [vessel] = vessels.find_all(edit tx, [new.into]) else panic("there's a vessel for each code")
+
+  id = row.required(tx.execute_one<Int>("""
+    insert into {access.writable_movements(staff)} (kind, date, note, recorded_by)
+    values ({new.kind}, {new.date}, {new.note}, {access.account_id(staff.caller)})
+    returning id
+    """))
+
+  tx.insert(access.writable_entries(staff), pour_entry(id, vessel, new.litres, new.date))
+  id
+}
+
+fn pour_entry(movement_id: Int, vessel: Vessel, litres: Moved, date: Date) -> Entry {
+  after = vessel.stock().after_pour(litres, date) catch refusal { fail refused(vessel, refusal) }
+  Entry {
+    movement_id,
+    vessel: vessel.code.value,
+    lot: after.lot,
+    is_pour: true,
+    litres,
+    written_off: 0,
+    balance: after.litres,
+  }
+}
+
+pub fn refused(vessel: Vessel, refusal: Refusal) -> error.Error {
+  about_vessel(vessel.code.value, match refusal {
+    :out_of_order => error.conflict("the vessel has a later movement", code: "out_of_order")
+    :not_enough =>
+      error.conflict("the vessel is empty, or holds less than that", code: "not_enough")
+  })
+}

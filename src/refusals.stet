@@ -1,0 +1,18 @@
+// Error replies. One that's about a vessel names it, since a request may have hundreds.
+import error
+import json
+import server/http
+
+pub fn about_vessel(code: Str, take refusal: error.Error) -> error.Error {
+  error.with_sentence(refusal, `{vessel}`, [("vessel", code)])
+}
+
+pub fn respond(request: http.Request, refusal: error.Error) -> http.Response {
+  (_, [(_, vessel)]) = refusal.sentence() else return http.json_errors(request, refusal)
+  body = json.object()
+    .text("error", "{refusal.reason}")
+    .text("code", refusal.client_code())
+    .text("vessel", vessel)
+
+  http.json(refusal.status, body.finish())
+}
