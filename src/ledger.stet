@@ -11,11 +11,21 @@ import ./refusals { about_vessel }
 import ./stock { Held, Moved, Refusal }
 import ./vessels { Code, Vessel }
 
-pub type Kind = filling
+pub type Kind = filling | transfer | mixture | withdrawal
 pub Kind is Json
 pub Kind is Row
 
-pub data NewMovement { kind: Kind, date: Date, note: Text?, into: Code, litres: Moved }
+// A filling has no draws, and a withdrawal goes into no vessel.
+pub data NewMovement {
+  kind: Kind,
+  date: Date,
+  note: Text?,
+  draws: List<Draw> = [],
+  pour: Pour? = none,
+}
+
+pub data Draw { vessel: Code, litres: Held, empties: Bool }
+pub data Pour { vessel: Code, litres: Moved }
 
 pub data Entry {
   movement_id: Int,
@@ -39,7 +49,10 @@ pub fn today(edit tx: Tx) -> Date {
 pub fn record(edit tx: Tx, staff: Warehouse, new: NewMovement) -> Int {
   error.check(new.date.year >= 1, "there was no year 0", code: "bad_date")
   error.check(new.date <= today(edit tx), "that date hasn't come yet", code: "bad_date")
-  [vessel] = vessels.find_all(edit tx, [new.into]) else panic("there's a vessel for each code")
+
+  var codes: List<Code> = new.draws.map(draw => draw.vessel)
+  if new.pour is some(pour) { codes.push(pour.vessel) }
+  touched = vessels.find_all(edit tx, codes)
 
   id = row.required(tx.execute_one<Int>("""
     insert into {access.writable_movements(staff)} (kind, date, note, recorded_by)
@@ -47,8 +60,30 @@ pub fn record(edit tx: Tx, staff: Warehouse, new: NewMovement) -> Int {
     returning id
     """))
 
-  tx.insert(access.writable_entries(staff), pour_entry(id, vessel, new.litres, new.date))
+  var entries = List<Entry>()
+  for at, draw in new.draws { entries.push(draw_entry(id, touched[at], draw, new.date)) }
+  if new.pour is some(pour) {
+    entries.push(pour_entry(id, touched[new.draws.size], pour.litres, new.date))
+  }
+
+  _ = tx.insert_all(access.writable_entries(staff), entries)
   id
+}
+
+fn draw_entry(movement_id: Int, vessel: Vessel, draw: Draw, date: Date) -> Entry {
+  after = vessel.stock().after_draw(draw.litres, draw.empties, date) catch refusal {
+    fail refused(vessel, refusal)
+  }
+
+  Entry {
+    movement_id,
+    vessel: vessel.code.value,
+    lot: after.lot,
+    is_pour: false,
+    litres: draw.litres,
+    written_off: vessel.litres - draw.litres - after.litres,
+    balance: after.litres,
+  }
 }
 
 fn pour_entry(movement_id: Int, vessel: Vessel, litres: Moved, date: Date) -> Entry {

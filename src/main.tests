@@ -2,6 +2,7 @@
 // begins on 2027-03-01.
 import json
 import keys { FakeKeys }
+import tasks
 import server/db { Schema }
 import server/scenarios { Reply, TestClient, anonymous, as_user, day, kill, start, wait }
 import server/test_db
@@ -65,6 +66,20 @@ fn try_fill(date: Str, into: Str, litres: Int = 100, by: TestClient = manager())
 
 fn fill(date: Str, into: Str, litres: Int = 100) -> Int {
   try_fill(date, into, litres).int_at("id")
+}
+
+fn try_transfer(date: Str, from: Str, into: Str, litres: Int, empties: Bool = false) -> Reply {
+  body = json.object().put("date", date).put("from", from).put("into", into).put("litres", litres)
+  manager().post("/transfers", body.put("empties", empties).finish())
+}
+
+fn transfer(date: Str, from: Str, into: Str, litres: Int, empties: Bool = false) -> Int {
+  try_transfer(date, from, into, litres, empties).int_at("id")
+}
+
+fn try_mix(date: Str, sources: Str, into: Str) -> Reply {
+  manager()
+    .post("/mixtures", `{"date":"` + date + `","sources":` + sources + `,"into":"` + into + `"}`)
 }
 
 fn litres_in(vessel: Str) -> Text { manager().get("/vessels/{vessel}").json_at("litres") }
@@ -161,5 +176,66 @@ test "a retry doesn't fill a cask twice, even if a reply is lost" {
     _ = simulate(only: [:lost_reply], () => try_fill("2020-01-01", "BUTT", by: staff))
     expect try_fill("2020-01-01", "BUTT", by: staff).status() == 201
     expect litres_in("BUTT") == "100.000"
+  })
+}
+
+test "a transfer moves litres, and writes off the rest of a cask that it empties" {
+  with_distillery(() => {
+    _ = fill("2010-01-01", "BUTT")
+    _ = transfer("2020-01-01", "BUTT", "TANK", 30)
+    expect litres_in("BUTT") == "70.000" and litres_in("TANK") == "30.000"
+    expect refusal(try_transfer("2020-01-01", "BUTT", "TANK", 71)) == (409, "not_enough")
+    expect refusal(try_transfer("2020-01-01", "BUTT", "BUTT", 1)) == (400, "repeated_vessel")
+    expect refusal(try_transfer("2019-01-01", "BUTT", "JAR", 1)) == (409, "out_of_order")
+
+    _ = transfer("2020-01-01", "BUTT", "TANK", 50, empties: true)
+    expect litres_in("BUTT") == "0.000" and litres_in("TANK") == "80.000"
+  })
+}
+
+test "a mixture is recorded whole or not at all" {
+  with_distillery(() => {
+    _ = fill("2010-01-01", "BUTT")
+    sources = `[{"vessel":"BUTT","litres":60,"empties":true},{"vessel":"BARREL","litres":0.001}]`
+    expect try_mix("2020-01-01", sources, "TANK").text_at("vessel") == "BARREL"
+    expect try_mix("2020-01-01", "[]", "TANK").status() == 400
+    twice = `[{"vessel":"BUTT","litres":60},{"vessel":"BUTT","litres":60}]`
+    expect refusal(try_mix("2020-01-01", twice, "TANK")) == (400, "repeated_vessel")
+    expect litres_in("BUTT") == "100.000" and litres_in("TANK") == "0.000"
+
+    _ = fill("2010-01-01", "BARREL")
+    expect try_mix("2020-01-01", sources, "TANK").status() == 201
+    expect ["BUTT", "BARREL", "TANK"].map(each => litres_in(each)) == ["0.000", "99.999", "60.001"]
+  })
+}
+
+test "a withdrawal takes a sample, or writes off a cask that has leaked dry" {
+  with_distillery(() => {
+    _ = fill("2010-01-01", "BUTT")
+    sample = `{"date":"2020-01-01","from":"BUTT","litres":0.1}`
+    expect manager().post("/withdrawals", sample).status() == 201 and litres_in("BUTT") == "99.900"
+
+    nothing = `{"date":"2020-01-01","from":"BUTT","litres":0}`
+    expect refusal(manager().post("/withdrawals", nothing)) == (400, "nothing_moved")
+    leak = `{"date":"2020-01-01","from":"BUTT","litres":0,"empties":true}`
+    expect manager().post("/withdrawals", leak).status() == 201 and litres_in("BUTT") == "0.000"
+  })
+}
+
+test "when several people draw from one cask at once, it only gives what it holds" {
+  with_distillery(() => {
+    _ = fill("2010-01-01", "BUTT")
+    targets = ["TANK", "JAR", "BARREL"]
+    statuses =
+      tasks.map_index(3, at => try_transfer("2020-01-01", "BUTT", targets[at], 40).status())
+    expect statuses.sorted() == [201, 201, 409]
+    expect litres_in("BUTT") == "20.000"
+  })
+}
+
+test "when an empty tank is filled twice at once, it holds both" {
+  with_distillery(() => {
+    expect tasks.map_index(2, _ => try_fill("2020-01-01", "TANK").status()) == [201, 201]
+    expect manager().get("/vessels/TANK").int_at("lot") == 1 and litres_in("TANK") == "200.000"
   })
 }
