@@ -12,6 +12,7 @@ import server/http
 import ./access { Role }
 import ./accounts
 import ./database
+import ./history
 import ./movements
 import ./refusals
 import ./rules
@@ -22,6 +23,7 @@ fn add_routes(edit router: http.Router<Text>) {
   rules.add_routes(edit router)
   vessels.add_routes(edit router)
   movements.add_routes(edit router)
+  history.add_routes(edit router)
   router.health("/healthz", () => true)
 }
 

@@ -239,3 +239,23 @@ test "when an empty tank is filled twice at once, it holds both" {
     expect manager().get("/vessels/TANK").int_at("lot") == 1 and litres_in("TANK") == "200.000"
   })
 }
+
+test "everyone can read a vessel's movements, newest first" {
+  with_distillery(() => {
+    filling = fill("2010-01-01", "BUTT")
+    _ = fill("2010-01-01", "BARREL")
+    moved = transfer("2020-01-01", "BUTT", "TANK", 80, empties: true)
+
+    blender = hire(:blender)
+    shown = blender.get("/movements/{moved}")
+    expect shown.text_at("kind") == "transfer" and shown.int_at("recorded_by") == 1
+    expect shown.json_at("into") == `{"vessel":"TANK","litres":80.000}`
+    expect shown.json_at("sources")
+      == `[{"vessel":"BUTT","litres":80.000,"written_off":20.000,"left":0.000}]`
+
+    listed = blender.get("/movements?vessel=BUTT")
+    expect listed.int_at("items.size") == 2 and listed.int_at("items.1.id") == filling
+    expect blender.get("/movements").int_at("items.size") == 3
+    expect blender.get("/movements/99").status() == 404
+  })
+}
