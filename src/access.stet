@@ -58,6 +58,15 @@ pub fn accounts_for_staff(staff: Staff<Text>) -> sql.Writable<Accounts, sql.Ever
   Accounts.whole().for_staff(staff)
 }
 
+pub type LabelingRule {}
+LabelingRule is tables.Shared { name = "labeling_rule" }
+
+pub fn labeling_rule() -> sql.Rows<LabelingRule> { LabelingRule.rows().read_only() }
+
+pub fn writable_labeling_rule(_: Staff<Text>) -> sql.Writable<LabelingRule, sql.Everyone> {
+  LabelingRule.rows()
+}
+
 pub type CaskTypes {}
 CaskTypes is tables.Shared { name = "cask_type" }
 

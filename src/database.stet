@@ -62,5 +62,14 @@ pub Migrations is db.Schema {
         create index entry_by_vessel on entry (vessel, movement_id)
         """,
     ),
+    db.step(
+      "create_labeling_rule",
+      """
+        create table labeling_rule (
+          is_only_row boolean primary key default true check (is_only_row),
+          minimum_age bigint not null check (minimum_age >= 3));
+        insert into labeling_rule (minimum_age) values (3)
+        """,
+    ),
   ]
 }

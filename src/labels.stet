@@ -1,5 +1,6 @@
 // The labeling rules: what a mixture's label may claim. A component's share never matters, so a
 // mixture is just the maturities of its components, as they are today.
+import json { Json }
 import ./age
 import ./journey { Maturity }
 
@@ -7,7 +8,7 @@ pub type MinimumAge = Int where it >= 3  // The law's, for Scotch.
 pub type StatedAge = Int where it >= 1
 pub type FinishDays = Int where it >= 1
 
-pub data Rules { minimum_age: MinimumAge, finish_days: Map<Text, FinishDays> }
+pub data Rules is Json { minimum_age: MinimumAge, finish_days: Map<Text, FinishDays> }
 
 // A label may leave out either claim.
 pub data Label { age: StatedAge?, final_cask: Text? }

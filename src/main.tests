@@ -32,8 +32,8 @@ fn hire(role: Role) -> TestClient {
 // It has the casks BUTT, HOGSHEAD and BARREL, the steel TANK and the glass JAR, all unused.
 fn with_distillery(scene: fn()) {
   with_server(() => {
-    expect manager().put("/cask-types/sherry", `{"finish_days":180}`).status() == 204
-    expect manager().put("/cask-types/bourbon", `{"finish_days":90}`).status() == 204
+    expect manager().put("/rules/cask-types/sherry", `{"finish_days":180}`).status() == 204
+    expect manager().put("/rules/cask-types/bourbon", `{"finish_days":90}`).status() == 204
     for vessel in [
       `{"code":"BUTT","material":"wood","cask_type":"sherry"}`,
       `{"code":"HOGSHEAD","material":"wood","cask_type":"sherry"}`,
@@ -98,11 +98,23 @@ test "only managers hand out tokens, and a new token ends the last one" {
 test "only managers say how long a finish takes" {
   with_server(() => {
     finish = `{"finish_days":180}`
-    expect anonymous().put("/cask-types/sherry", finish).status() == 401
-    expect hire(:warehouse).put("/cask-types/sherry", finish).status() == 403
-    expect manager().put("/cask-types/sherry", finish).status() == 204
-    expect manager().put("/cask-types/Sherry", finish).status() == 404
-    expect manager().put("/cask-types/sherry", `{"finish_days":0}`).status() == 400
+    expect anonymous().put("/rules/cask-types/sherry", finish).status() == 401
+    expect hire(:warehouse).put("/rules/cask-types/sherry", finish).status() == 403
+    expect manager().put("/rules/cask-types/sherry", finish).status() == 204
+    expect manager().put("/rules/cask-types/Sherry", finish).status() == 404
+    expect manager().put("/rules/cask-types/sherry", `{"finish_days":0}`).status() == 400
+  })
+}
+
+test "only managers change the minimum age, and not to under three years" {
+  with_distillery(() => {
+    blender = hire(:blender)
+    expect blender.get("/rules").body
+      == `{"minimum_age":3,"finish_days":{"bourbon":90,"sherry":180}}`
+    expect blender.put("/rules/minimum-age", `{"years":8}`).status() == 403
+    expect manager().put("/rules/minimum-age", `{"years":2}`).status() == 400
+    expect manager().put("/rules/minimum-age", `{"years":8}`).status() == 204
+    expect blender.get("/rules").int_at("minimum_age") == 8
   })
 }
 

@@ -1,14 +1,36 @@
 // The routes for the distillery's labeling rules.
 import error
 import json { Json }
+import sql { Row }
 import server/db { Tx }
-import server/http { Staff }
+import server/http { SignedIn, Staff }
+import server/row
 import server/verbs { Verbs }
 import ./access
-import ./labels { FinishDays }
+import ./labels { FinishDays, MinimumAge, Rules }
 
 pub fn add_routes(edit router: http.Router<Text>) {
-  router.change("PUT /cask-types/:name", set_cask_type)
+  router.query("GET /rules", show)
+  router.change("PUT /rules/minimum-age", set_minimum_age)
+  router.change("PUT /rules/cask-types/:name", set_cask_type)
+}
+
+data CaskType is Row { name: Text, finish_days: FinishDays }
+
+pub fn current(edit tx: Tx) -> Rules {
+  minimum_age = row.required(tx.one<MinimumAge>("select minimum_age from {access.labeling_rule()}"))
+  cask_types = tx.all<CaskType>("select * from {access.cask_types()} order by name")
+  Rules { minimum_age, finish_days: Map.of(cask_types, each => (each.name, each.finish_days)) }
+}
+
+fn show(_: SignedIn<Text>, edit tx: Tx) -> Rules { current(edit tx) }
+
+data Minimum is Json { years: MinimumAge }
+
+fn set_minimum_age(manager: Staff<Text>, edit tx: Tx, minimum: Minimum) {
+  tx.must_change(
+    "update {access.writable_labeling_rule(manager)} set minimum_age = {minimum.years}"
+  )
 }
 
 const name_characters = ascii_set_where(c => c is 'a'..='z' | '0'..='9' | '-')
