@@ -71,5 +71,6 @@ pub Migrations is db.Schema {
         insert into labeling_rule (minimum_age) values (3)
         """,
     ),
+    db.step("index_pours", "create index pour_by_lot on entry (vessel, lot) where is_pour"),
   ]
 }

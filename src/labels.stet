@@ -12,6 +12,7 @@ pub data Rules is Json { minimum_age: MinimumAge, finish_days: Map<Text, FinishD
 
 // A label may leave out either claim.
 pub data Label { age: StatedAge?, final_cask: Text? }
+pub Label is Json { writes_null = true }
 
 // ## What makes a label true
 // Each of these is about the day that is `ahead` days from today, if nothing is moved before then.

@@ -11,6 +11,7 @@ import server/db { Db, Tx }
 import server/http
 import ./access { Role }
 import ./accounts
+import ./contents
 import ./database
 import ./history
 import ./movements
@@ -24,6 +25,7 @@ fn add_routes(edit router: http.Router<Text>) {
   vessels.add_routes(edit router)
   movements.add_routes(edit router)
   history.add_routes(edit router)
+  contents.add_routes(edit router)
   router.health("/healthz", () => true)
 }
 

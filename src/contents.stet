@@ -1,0 +1,53 @@
+// The route that says what one vessel's whisky is made of, and what its label could claim.
+import json { Json }
+import time { Date }
+import server/db
+import server/http { SignedIn }
+import server/verbs { Verbs }
+import ./blends { ComponentView, Records }
+import ./labels { Label }
+import ./ledger
+import ./vessels { Code }
+
+pub fn add_routes(edit router: http.Router<Text>) {
+  router.read("GET /vessels/:code/contents", show)
+}
+
+type PageSize = Int where 1 <= it <= 100
+data Wanted is http.Query { on: Date? = none, skip: Size = 0, limit: PageSize = 100 }
+
+data Contents {
+  on: Date,
+  supportable: Label?,
+  youngest: ComponentView,
+  component_count: Int,
+  components: List<ComponentView>,
+}
+
+Contents is Json { writes_null = true }
+
+fn show(_: SignedIn<Text>, request: http.Request, code: Code, wanted: Wanted) -> Contents {
+  records = db.snapshot(tx => {
+    vessel = vessels.find(edit tx, code)
+    if vessel.litres == 0 { fail ledger.refused(vessel, :not_enough) }
+    blends.load(edit tx, [vessel])
+  })
+
+  request.compute(() => describe(records, wanted))
+}
+
+fn describe(records: Records, wanted: Wanted) -> Contents {
+  blend = records.blend_on(wanted.on else records.today)
+  var components = List<ComponentView>()
+  for at in wanted.skip..min(wanted.skip + wanted.limit, blend.components.size) {
+    components.push(blend.view(at))
+  }
+
+  Contents {
+    on: blend.on,
+    supportable: labels.best_label(blend.maturities, records.rules, blend.ahead),
+    youngest: blend.youngest(),
+    component_count: blend.components.size,
+    components,
+  }
+}
