@@ -1,6 +1,7 @@
 // Who is calling, and which tables they may change. Everyone who is signed in works for the one
 // distillery, and may read all of its records.
 
+import error
 import json { Json }
 import keys
 import sql { Row }
@@ -19,6 +20,18 @@ pub Role is Row
 
 // Warehouse staff, or a manager.
 pub type Warehouse = verbs.HasRole<Text, 1>
+
+// A blender, or a manager.
+pub check Blender { pub account_id: Int }
+
+pub Blender is verbs.Caller<Text> {
+  checks = ["not warehouse"]
+
+  fn admit(take by: SignedIn<Text>, _: (), edit _tx: verbs.NoDatabase) -> Blender {
+    if by.role == Int(Role.warehouse) { fail error.forbidden("that's for blenders") }
+    Blender { account_id: account_id(by) }
+  }
+}
 
 // The first migration adds this account, which is a manager's.
 const admin_id: Str = "1"
@@ -106,3 +119,19 @@ Entries is tables.Shared { name = "entry" }
 pub fn entries() -> sql.Rows<Entries> { Entries.rows().read_only() }
 
 pub fn writable_entries(_: Warehouse) -> sql.Writable<Entries, sql.Everyone> { Entries.rows() }
+
+pub type Recipes {}
+Recipes is tables.Shared { name = "recipe" }
+
+pub fn recipes() -> sql.Rows<Recipes> { Recipes.rows().read_only() }
+
+pub fn writable_recipes(_: Blender) -> sql.Writable<Recipes, sql.Everyone> { Recipes.rows() }
+
+pub type RecipeSources {}
+RecipeSources is tables.Shared { name = "recipe_source" }
+
+pub fn recipe_sources() -> sql.Rows<RecipeSources> { RecipeSources.rows().read_only() }
+
+pub fn writable_recipe_sources(_: Blender) -> sql.Writable<RecipeSources, sql.Everyone> {
+  RecipeSources.rows()
+}

@@ -72,5 +72,22 @@ pub Migrations is db.Schema {
         """,
     ),
     db.step("index_pours", "create index pour_by_lot on entry (vessel, lot) where is_pour"),
+    db.step(
+      "create_recipe",
+      """
+        create table recipe (
+          id bigserial primary key,
+          name text not null,
+          bottling_on date not null,
+          age bigint check (age > 0),
+          final_cask text references cask_type,
+          proposed_by bigint not null references account);
+        create table recipe_source (
+          recipe_id bigint not null references recipe on delete cascade,
+          vessel text not null references vessel,
+          litres numeric(18, 3) not null check (litres > 0),
+          primary key (recipe_id, vessel))
+        """,
+    ),
   ]
 }

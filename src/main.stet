@@ -15,6 +15,7 @@ import ./contents
 import ./database
 import ./history
 import ./movements
+import ./recipes
 import ./refusals
 import ./rules
 import ./vessels
@@ -26,6 +27,7 @@ fn add_routes(edit router: http.Router<Text>) {
   movements.add_routes(edit router)
   history.add_routes(edit router)
   contents.add_routes(edit router)
+  recipes.add_routes(edit router)
   router.health("/healthz", () => true)
 }
 

@@ -346,3 +346,51 @@ test "a refill gets no age from a cask's past, and a reused tank passes on no yo
     expect contents_of("TANK").int_at("supportable.age") == 36
   })
 }
+
+// ## Recipes
+
+// It takes ten litres from each vessel.
+fn recipe_of(
+  vessels: [Str],
+  age: Int? = none,
+  final_cask: Text? = none,
+  on: Str = "2027-03-01",
+) -> Text {
+  sources = vessels.map(vessel => recipes.Source { vessel, litres: 10 })
+  body = json.object().put("name", "Spring release").put("bottling_on", on).put("sources", sources)
+  body.put("age", age).put("final_cask", final_cask).finish()
+}
+
+test "blenders propose recipes and delete them, and everyone can read them" {
+  with_distillery(() => {
+    (blender, staff) = (hire(:blender), hire(:warehouse))
+    recipe = recipe_of(["BUTT", "BARREL"], age: 12, final_cask: "sherry")
+    expect staff.post("/recipes", recipe).status() == 403
+    id = blender.post("/recipes", recipe).int_at("id")
+
+    shown = staff.get("/recipes/{id}")
+    expect shown.int_at("age") == 12 and shown.text_at("final_cask") == "sherry"
+    expect shown.int_at("sources.size") == 2 and shown.int_at("proposed_by") == 2
+    expect staff.get("/recipes").text_at("items.0.name") == "Spring release"
+
+    expect staff.delete("/recipes/{id}").status() == 403
+    expect blender.delete("/recipes/{id}").status() == 204
+    expect blender.get("/recipes/{id}").status() == 404
+  })
+}
+
+test "a recipe needs known vessels, a known cask type and a date that hasn't passed" {
+  with_distillery(() => {
+    for (recipe, code) in [
+      (recipe_of(["VAT"]), "unknown_vessel"),
+      (recipe_of(["BUTT", "BUTT"]), "repeated_vessel"),
+      (recipe_of(["BUTT"], final_cask: "port"), "unknown_cask_type"),
+      (recipe_of(["BUTT"], on: "2027-02-28"), "bad_date"),
+    ] {
+      expect refusal(manager().post("/recipes", recipe)) == (400, code)
+    }
+
+    expect manager().post("/recipes", recipe_of([])).status() == 400
+    expect manager().post("/recipes", recipe_of(["BUTT"], age: 0)).status() == 400
+  })
+}

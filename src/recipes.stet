@@ -1,0 +1,88 @@
+// The routes by which blenders propose bottlings.
+import error
+import format
+import json { Json }
+import sql { Row }
+import time { Date }
+import server/db { Page, Tx }
+import server/http { Created, SignedIn }
+import server/owned
+import server/row
+import server/verbs { Verbs }
+import ./access { Blender }
+import ./labels { StatedAge }
+import ./ledger
+import ./movements { Amount, max_sources }
+import ./rules { CaskTypeName }
+import ./vessels { Code }
+
+pub fn add_routes(edit router: http.Router<Text>) {
+  router.change("POST /recipes", propose)
+  router.read("GET /recipes", list)
+  router.query("GET /recipes/:id", show)
+  router.change("DELETE /recipes/:id", remove)
+}
+
+type Name = Text where 1 <= it.char_count() <= 200
+
+pub data Source is Json, Row { vessel: Code, litres: Amount }
+type Sources = List<Source> where 1 <= it.size <= max_sources
+
+data NewRecipe is Json {
+  name: Name,
+  bottling_on: Date,
+  age: StatedAge?,
+  final_cask: CaskTypeName?,
+  sources: Sources,
+}
+
+data SourceRow is Row { recipe_id: Int, source: Source }
+data Proposed is Json { id: Int }
+
+// A recipe may name a vessel that's yet to be filled, and a label that isn't true yet.
+fn propose(blender: Blender, edit tx: Tx, new: NewRecipe) -> Created<Proposed> {
+  error.check(new.bottling_on >= ledger.today(edit tx), "that date has passed", code: "bad_date")
+  if new.final_cask is some(name) { rules.check_cask_type(edit tx, "final_cask", name) }
+  _ = vessels.find_all(edit tx, new.sources.map(source => source.vessel))
+
+  id = row.required(tx.execute_one<Int>("""
+    insert into {access.writable_recipes(blender)} (name, bottling_on, age, final_cask, proposed_by)
+    values ({new.name}, {new.bottling_on}, {new.age}, {new.final_cask}, {blender.account_id})
+    returning id
+    """))
+
+  sources = new.sources.map(source => SourceRow { recipe_id: id, source })
+  _ = tx.insert_all(access.writable_recipe_sources(blender), sources)
+  Created(Proposed { id })
+}
+
+pub data Plan {
+  id: Int,
+  name: Text,
+  bottling_on: Date,
+  age: StatedAge?,
+  final_cask: Text?,
+  proposed_by: Int,
+}
+
+pub Plan is Json { writes_null = true }
+pub Plan is Row
+
+pub data Recipe is Json { plan: format.Flat<Plan>, sources: List<Source> }
+
+pub fn find(edit tx: Tx, id: Int) -> Recipe {
+  plan = error.found(tx.find<Plan>(access.recipes(), id))
+  sources =
+    tx.all<Source>("select * from {access.recipe_sources()} where recipe_id = {id} order by vessel")
+  Recipe { plan: format.Flat(plan), sources }
+}
+
+fn list(_: SignedIn<Text>, paging: owned.Wanted<100>) -> Page<Plan> {
+  db.page<Plan>(access.recipes(), "id desc", paging.page())
+}
+
+fn show(_: SignedIn<Text>, edit tx: Tx, id: Int) -> Recipe { find(edit tx, id) }
+
+fn remove(blender: Blender, edit tx: Tx, id: Int) {
+  tx.must_change("delete from {access.writable_recipes(blender)} where id = {id}")
+}
