@@ -11,6 +11,7 @@ import server/db { Db, Tx }
 import server/http
 import ./access { Role }
 import ./accounts
+import ./assessments
 import ./contents
 import ./database
 import ./history
@@ -28,6 +29,7 @@ fn add_routes(edit router: http.Router<Text>) {
   history.add_routes(edit router)
   contents.add_routes(edit router)
   recipes.add_routes(edit router)
+  assessments.add_routes(edit router)
   router.health("/healthz", () => true)
 }
 
