@@ -116,7 +116,10 @@ pub fn writable_movements(_: Warehouse) -> sql.Writable<Movements, sql.Everyone>
 pub type Entries {}
 Entries is tables.Shared { name = "entry" }
 
-pub fn entries() -> sql.Rows<Entries> { Entries.rows().read_only() }
+// The entries that count, which are those of movements that haven't been voided.
+pub fn entries() -> sql.Rows<Entries> { Entries.rows().where("not is_void").read_only() }
+
+pub fn entries_with_voided() -> sql.Rows<Entries> { Entries.rows().read_only() }
 
 pub fn writable_entries(_: Warehouse) -> sql.Writable<Entries, sql.Everyone> { Entries.rows() }
 

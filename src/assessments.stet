@@ -45,7 +45,7 @@ fn show(_: SignedIn<Text>, request: http.Request, id: Int, wanted: Wanted) -> As
     sources = vessels.find_all(edit tx, recipe.sources.map(source => source.vessel))
     for at, vessel in sources {
       if not vessel.stock().can_supply(recipe.sources[at].litres) {
-        fail ledger.refused(vessel, :not_enough)
+        fail ledger.refused(vessel.code.value, :not_enough)
       }
     }
 

@@ -29,7 +29,7 @@ Contents is Json { writes_null = true }
 fn show(_: SignedIn<Text>, request: http.Request, code: Code, wanted: Wanted) -> Contents {
   records = db.snapshot(tx => {
     vessel = vessels.find(edit tx, code)
-    if vessel.litres == 0 { fail ledger.refused(vessel, :not_enough) }
+    if vessel.litres == 0 { fail ledger.refused(vessel.code.value, :not_enough) }
     blends.load(edit tx, [vessel])
   })
 

@@ -89,5 +89,12 @@ pub Migrations is db.Schema {
           primary key (recipe_id, vessel))
         """,
     ),
+    db.step(
+      "void_movements",
+      """
+        alter table movement add column voided_by bigint references account;
+        alter table entry add column is_void boolean not null default false
+        """,
+    ),
   ]
 }

@@ -18,7 +18,16 @@ pub fn add_routes(edit router: http.Router<Text>) {
   router.query("GET /movements/:id", show)
 }
 
-data Heading { id: Int, kind: Kind, date: Date, note: Text?, recorded_by: Int, recorded_at: Moment }
+data Heading {
+  id: Int,
+  kind: Kind,
+  date: Date,
+  note: Text?,
+  recorded_by: Int,
+  recorded_at: Moment,
+  voided_by: Int?,
+}
+
 Heading is Json { writes_null = true }
 Heading is Row
 
@@ -36,7 +45,7 @@ fn with_entries(edit tx: Tx, headings: [Heading]) -> List<Movement> {
 
   ids = movements.keys()
   for entry in tx.all<Entry>(
-    "select * from {access.entries()} where movement_id = any({ids}) order by vessel"
+    "select * from {access.entries_with_voided()} where movement_id = any({ids}) order by vessel"
   ) {
     edit movement =
       movements.get(entry.movement_id) else panic("only these movements' entries were read")
@@ -63,7 +72,7 @@ fn list(
   var rows = access.movements()
   if filter.vessel is some(code) {
     rows = rows.where(
-      "id in (select entry.movement_id from {access.entries()} where entry.vessel = {code})"
+      "id in (select entry.movement_id from {access.entries_with_voided()} where entry.vessel = {code})"
     )
   }
 

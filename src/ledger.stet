@@ -70,9 +70,36 @@ pub fn record(edit tx: Tx, staff: Warehouse, new: NewMovement) -> Int {
   id
 }
 
+data Voided is Row { voided_by: Int? }
+
+// Takes back a movement that was recorded by mistake. Later movements of its vessels were worked
+// out from it, so they have to be voided first.
+pub fn void(edit tx: Tx, staff: Warehouse, id: Int) {
+  voided_by = error.found(
+    tx.one<Voided>("select voided_by from {access.movements()} where id = {id}")
+  ).voided_by
+  if voided_by is not none { return }
+
+  entries = access.entries()
+  moved_since = tx.one<Text>("""
+    select own.vessel from {entries} own
+    where own.movement_id = {id} and exists (
+      select 1 from {entries} later where later.vessel = own.vessel and later.movement_id > {id})
+    order by own.vessel limit 1
+    """)
+
+  if moved_since is some(code) { fail refused(code, :out_of_order) }
+
+  tx.execute("update {access.writable_entries(staff)} set is_void = true where movement_id = {id}")
+  tx.must_change("""
+    update {access.writable_movements(staff)} set voided_by = {access.account_id(staff.caller)}
+    where id = {id}
+    """)
+}
+
 fn draw_entry(movement_id: Int, vessel: Vessel, draw: Draw, date: Date) -> Entry {
   after = vessel.stock().after_draw(draw.litres, draw.empties, date) catch refusal {
-    fail refused(vessel, refusal)
+    fail refused(vessel.code.value, refusal)
   }
 
   Entry {
@@ -87,7 +114,10 @@ fn draw_entry(movement_id: Int, vessel: Vessel, draw: Draw, date: Date) -> Entry
 }
 
 fn pour_entry(movement_id: Int, vessel: Vessel, litres: Moved, date: Date) -> Entry {
-  after = vessel.stock().after_pour(litres, date) catch refusal { fail refused(vessel, refusal) }
+  after = vessel.stock().after_pour(litres, date) catch refusal {
+    fail refused(vessel.code.value, refusal)
+  }
+
   Entry {
     movement_id,
     vessel: vessel.code.value,
@@ -99,8 +129,8 @@ fn pour_entry(movement_id: Int, vessel: Vessel, litres: Moved, date: Date) -> En
   }
 }
 
-pub fn refused(vessel: Vessel, refusal: Refusal) -> error.Error {
-  about_vessel(vessel.code.value, match refusal {
+pub fn refused(code: Str, refusal: Refusal) -> error.Error {
+  about_vessel(code, match refusal {
     :out_of_order => error.conflict("the vessel has a later movement", code: "out_of_order")
     :not_enough =>
       error.conflict("the vessel is empty, or holds less than that", code: "not_enough")

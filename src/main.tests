@@ -483,3 +483,56 @@ test "a recipe follows the rules as they are now" {
     expect assessment_of(id).text_at("earliest_date") == "2028-01-10"
   })
 }
+
+// ## Corrections
+
+fn void(id: Int) -> Reply { manager().post("/movements/{id}/void", "") }
+
+test "a voided movement no longer counts, but stays on record" {
+  with_distillery(() => {
+    _ = fill("2000-01-01", "BUTT")
+    mistake = fill("2027-01-01", "BUTT", 1)
+    expect contents_of("BUTT").int_at("youngest.age") == 0
+    expect hire(:blender).post("/movements/{mistake}/void", "").status() == 403
+
+    expect hire(:warehouse).post("/movements/{mistake}/void", "").status() == 204
+    expect contents_of("BUTT").int_at("youngest.age") == 27 and litres_in("BUTT") == "100.000"
+    expect try_transfer("2020-01-01", "BUTT", "TANK", 1).status() == 201
+
+    expect void(mistake).status() == 204 and void(99).status() == 404
+    shown = manager().get("/movements/{mistake}")
+    expect shown.int_at("voided_by") == 3 and shown.text_at("into.vessel") == "BUTT"
+  })
+}
+
+test "movements are voided latest first, which gives an emptied cask its whisky back" {
+  with_distillery(() => {
+    _ = fill("2000-01-01", "BUTT")
+    emptying = transfer("2020-01-01", "BUTT", "TANK", 60, empties: true)
+    refill = fill("2020-01-01", "BUTT")
+    expect refusal(void(emptying)) == (409, "out_of_order")
+
+    expect void(refill).status() == 204 and void(emptying).status() == 204
+    expect litres_in("BUTT") == "100.000" and litres_in("TANK") == "0.000"
+    expect contents_of("BUTT").int_at("youngest.age") == 27
+
+    // The tank's next lot has the number that the voided one had.
+    _ = fill("2026-01-01", "TANK")
+    expect contents_of("TANK").int_at("component_count") == 1
+  })
+}
+
+test "a filling can't be voided while someone else draws from it" {
+  with_distillery(() => {
+    filling = fill("2000-01-01", "BUTT")
+    statuses = tasks.map_index(2, at => {
+      if at == 0 {
+        void(filling).status()
+      } else {
+        try_transfer("2020-01-01", "BUTT", "TANK", 60).status()
+      }
+    })
+
+    expect (statuses, litres_in("TANK")) is ([204, 409], "0.000") | ([409, 201], "60.000")
+  })
+}

@@ -15,6 +15,7 @@ pub fn add_routes(edit router: http.Router<Text>) {
   router.change("POST /transfers", transfer)
   router.change("POST /mixtures", mix)
   router.change("POST /withdrawals", withdraw)
+  router.change("POST /movements/:id/void", void)
 }
 
 // Ten million litres is far more than any vat holds.
@@ -89,3 +90,5 @@ fn withdraw(staff: Warehouse, edit tx: Tx, new: Withdrawal) -> Created<Recorded>
     draws: [draw],
   })
 }
+
+fn void(staff: Warehouse, edit tx: Tx, id: Int) { ledger.void(edit tx, staff, id) }
