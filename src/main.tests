@@ -536,3 +536,17 @@ test "a filling can't be voided while someone else draws from it" {
     expect (statuses, litres_in("TANK")) is ([204, 409], "0.000") | ([409, 201], "60.000")
   })
 }
+
+test "a vessel can be corrected, but not once it has held whisky" {
+  with_distillery(() => {
+    cask = `{"material":"wood","cask_type":"sherry"}`
+    filling = fill("2000-01-01", "TANK")
+    moved = transfer("2020-01-01", "TANK", "JAR", 100)
+    expect refusal(manager().put("/vessels/TANK", cask)) == (409, "vessel_used")
+
+    expect void(moved).status() == 204 and void(filling).status() == 204
+    expect hire(:blender).put("/vessels/TANK", cask).status() == 403
+    expect manager().put("/vessels/TANK", cask).status() == 204
+    expect manager().get("/vessels/TANK").text_at("cask_type") == "sherry"
+  })
+}

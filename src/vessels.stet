@@ -15,6 +15,7 @@ import ./stock { Held, Stock }
 
 pub fn add_routes(edit router: http.Router<Text>) {
   router.change("POST /vessels", register)
+  router.change("PUT /vessels/:code", correct)
   router.read("GET /vessels", list)
   router.query("GET /vessels/:code", show)
 }
@@ -106,6 +107,21 @@ fn register(staff: Warehouse, edit tx: Tx, new: NewVessel) -> Created<Vessel> {
   }
 
   Created(find(edit tx, new.code))
+}
+
+data Correction is Json { material: MadeOf, cask_type: CaskTypeName? }
+
+// Changing a vessel that has held whisky would change the past of all that whisky.
+fn correct(staff: Warehouse, edit tx: Tx, code: Code, new: Correction) {
+  if find(edit tx, code).last_moved_on is not none {
+    fail about_vessel(code, error.conflict("the vessel has been used", code: "vessel_used"))
+  }
+
+  check_material(edit tx, new.material, new.cask_type)
+  tx.must_change("""
+    update {access.writable_vessels(staff)} set material = {new.material}, cask_type = {new.cask_type}
+    where code = {code}
+    """)
 }
 
 fn list(_: SignedIn<Text>, paging: owned.Wanted<100>) -> Page<Vessel> {
