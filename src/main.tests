@@ -550,3 +550,30 @@ test "a vessel can be corrected, but not once it has held whisky" {
     expect manager().get("/vessels/TANK").text_at("cask_type") == "sherry"
   })
 }
+
+// ## Roles
+
+test "each route is open to just the roles that need it" {
+  with_server(() => {
+    (blender, staff) = (hire(:blender), hire(:warehouse))
+    for path in [
+      "/rules", "/vessels", "/vessels/A", "/vessels/A/contents", "/movements", "/movements/1",
+      "/recipes", "/recipes/1", "/recipes/1/assessment",
+    ] {
+      expect anonymous().get(path).status() == 401
+    }
+
+    for path in [
+      "/vessels", "/fillings", "/transfers", "/mixtures", "/withdrawals", "/movements/1/void",
+    ] {
+      expect anonymous().post(path, "").status() == 401 and blender.post(path, "").status() == 403
+    }
+
+    for client in [blender, staff] {
+      expect client.post("/accounts", `{"name":"me","role":"manager"}`).status() == 403
+      expect client.post("/accounts/2/token", "").status() == 403
+      expect client.put("/rules/minimum-age", `{"years":4}`).status() == 403
+      expect client.put("/rules/cask-types/port", `{"finish_days":1}`).status() == 403
+    }
+  })
+}
