@@ -84,6 +84,20 @@ test "a filling that's split and mixed again many times is as old as its younges
   expect warehouse.days_in(:butt) == [(0, 2000)]
 }
 
+test "new spirit that's mixed outside wood is one component, under its latest filling" {
+  var warehouse = Warehouse {}
+  for _ in 0..3 {
+    warehouse.pour(:jar)
+    warehouse.pour(:tank, [(:jar, true)])
+    warehouse.wait(1)
+  }
+
+  warehouse.pour(:butt, [(:tank, false)])
+  warehouse.pour(:tank)
+  warehouse.wait(10)
+  expect warehouse.days_in(:butt) == [(4, 10)]
+}
+
 // ## A plain model
 // It goes forward, has no lots, and keeps every portion that differs from another in any way.
 
@@ -103,7 +117,7 @@ fn Portion.arriving(self, vessel: Vessel, today: Date) -> Portion {
 fn Portion.is_as_weak_as(self, other: Portion) -> Bool {
   @days <= other.days
     and @finish_days <= other.finish_days
-    and self == Portion { ..other, days: @days, finish_days: @finish_days }
+    and self == Portion { ..other, filling: @filling, days: @days, finish_days: @finish_days }
 }
 
 fn portion_of(component: Component) -> Portion {
@@ -148,6 +162,10 @@ fn mix_both(
   }
 
   if not sources.is_empty() { warehouse.pour(into, sources) }
+}
+
+fn is_filled_outside_wood(warehouse: Warehouse, portion: Portion) -> Bool {
+  warehouse.pours[portion.filling].material is :steel | :glass
 }
 
 fn compare_with_model(steps: List<(Action, Days)>, recipe: Set<Vessel>) {
@@ -196,7 +214,14 @@ fn compare_with_model(steps: List<(Action, Days)>, recipe: Set<Vessel>) {
       .filter(each => each.journey.maturity.is_ageing == is_ageing)
       .map(each => portion_of(each))
     expect kept.all(portion => real.has(portion))
-    expect real.all(portion => kept.any(each => each.is_as_weak_as(portion)))
+    for portion in real {
+      stand_ins = kept.filter(
+        each => each.filling == portion.filling
+          or (is_filled_outside_wood(warehouse, each)
+            and is_filled_outside_wood(warehouse, portion))
+      )
+      expect stand_ins.any(each => each.is_as_weak_as(portion))
+    }
   }
 
   // A component's periods run from its filling to today, with no gap.
@@ -222,6 +247,7 @@ test "tracing agrees with a plain model when whisky goes round and round" {
     var steps = List<(Action, Days)>()
     for _ in 0..16 {
       (from, into) = (Vessel.all[rng.below(5)], Vessel.all[rng.below(5)])
+      if rng.below(6) == 0 { steps.push((:fill(from), 0)) }
       steps.push((:move(from, rng.below(3) == 0, into), rng.below(5)))
     }
 

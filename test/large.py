@@ -88,7 +88,7 @@ def vat_and_finish():
     assert assessment["held_back_by"][0]["component"]["filling"] == youngest, assessment
     assert timed("GET", f"/vessels/{butts[0]}/contents")["component_count"] == MAX_SOURCES
 
-    # A whole page of the largest mixtures.
+    # A page with several of the largest mixtures.
     sources = [{"vessel": butt, "litres": 0.001} for butt in butts]
     for _ in range(10):
         last = send("POST", "/mixtures", {"date": day(2021), "into": "VAT", "sources": sources})["id"]
@@ -112,6 +112,21 @@ def solera():
     assert oldest["days_in_wood"] == 36525 - weeks and len(oldest["periods"]) == 2 * weeks + 1
 
 
+def spirit_vat():
+    """Fills a cask each day from a vat of new spirit that's never emptied, and blends them all."""
+    casks = [f"N{n}" for n in range(MAX_SOURCES)]
+    register("SPIRIT")
+    for n, cask in enumerate(casks):
+        register(cask, "bourbon")
+        fill(day(2000, n), "SPIRIT", 130)
+        send("POST", "/transfers", transfer(day(2000, n), "SPIRIT", cask, 120))
+
+    sources = [{"vessel": cask, "litres": 1} for cask in casks]
+    recipe = {"name": "Every day", "bottling_on": day(2100), "age": 100, "sources": sources}
+    id = send("POST", "/recipes", recipe)["id"]
+    assert timed("GET", f"/recipes/{id}/assessment")["earliest_date"] == "2105-06-22"
+
+
 def draw_at_once():
     register("SHARED", "sherry")
     fill(day(2000), "SHARED", 100)
@@ -128,7 +143,8 @@ def draw_at_once():
     assert send("GET", "/vessels/SHARED")["litres"] == 0
 
 
-server = subprocess.Popen([os.environ["PROGRAM"]], env={**os.environ, "ADMIN_TOKEN": TOKEN})
+environment = {**os.environ, "ADMIN_TOKEN": TOKEN}
+server = subprocess.Popen([os.environ["PROGRAM"]], env=environment, stderr=open("server.log", "w"))
 try:
     wait_until_up()
     send("PUT", "/rules/cask-types/bourbon", {"finish_days": 90})
@@ -136,6 +152,7 @@ try:
     draw_at_once()
     vat_and_finish()
     solera()
+    spirit_vat()
 finally:
     server.terminate()
     server.wait()
