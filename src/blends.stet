@@ -37,6 +37,9 @@ data PourRow is Row {
 }
 
 // Returns the pours into these lots, into the lots that those were drawn from, and so on.
+//
+// Each `offset 0` keeps its subquery a lookup by index. Postgres can't guess the size of a
+// recursive query, and given joins, it chose a plan that ran out of time for 30,000 casks.
 fn pours_behind(edit tx: Tx, lots: [Lot]) -> List<Pour> {
   (codes, numbers) = (lots.map(lot => lot.vessel), lots.map(lot => lot.number))
   entries = access.entries()
@@ -44,23 +47,23 @@ fn pours_behind(edit tx: Tx, lots: [Lot]) -> List<Pour> {
     with recursive wanted (vessel, lot) as (
       select * from unnest({codes}::text[], {numbers}::bigint[])
       union
-      select drawn.vessel, drawn.lot from wanted
-      join {entries} poured
-        on poured.vessel = wanted.vessel and poured.lot = wanted.lot and poured.is_pour
-      join {entries} drawn on drawn.movement_id = poured.movement_id and not drawn.is_pour)
-    select movement.id, movement.date, poured.vessel, poured.lot, vessel.material, vessel.cask_type,
-      array(select drawn.vessel from {entries} drawn
-        where drawn.movement_id = movement.id and not drawn.is_pour
-        order by drawn.vessel) as drawn_vessels,
-      array(select drawn.lot from {entries} drawn
-        where drawn.movement_id = movement.id and not drawn.is_pour
-        order by drawn.vessel) as drawn_lots
-    from wanted
-    join {entries} poured
-      on poured.vessel = wanted.vessel and poured.lot = wanted.lot and poured.is_pour
-    join {access.movements()} on movement.id = poured.movement_id
-    join {access.vessels()} on vessel.code = poured.vessel
-    order by movement.id
+      select drawn.vessel, drawn.lot from wanted,
+        lateral (select movement_id from {entries}
+          where entry.vessel = wanted.vessel and entry.lot = wanted.lot and is_pour offset 0) poured,
+        lateral (select vessel, lot from {entries}
+          where entry.movement_id = poured.movement_id and not is_pour offset 0) drawn)
+    select poured.movement_id as id, date, wanted.vessel, wanted.lot, material, cask_type,
+      coalesce(drawn.vessels, '\{}') as drawn_vessels, coalesce(drawn.lots, '\{}') as drawn_lots
+    from wanted,
+      lateral (select material, cask_type from {access.vessels()}
+        where code = wanted.vessel offset 0) made,
+      lateral (select movement_id from {entries}
+        where entry.vessel = wanted.vessel and entry.lot = wanted.lot and is_pour offset 0) poured,
+      lateral (select date from {access.movements()} where id = poured.movement_id offset 0) dated,
+      lateral (
+        select array_agg(vessel order by vessel) as vessels, array_agg(lot order by vessel) as lots
+        from {entries} where entry.movement_id = poured.movement_id and not is_pour) drawn
+    order by id
     """)
 
   rows.map(row => Pour {
