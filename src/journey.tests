@@ -56,10 +56,19 @@ test "a journey is only left out if another is as weak in both age and finish" {
     journey_through([(bourbon, 500)]),
   ]
 
-  expect find_weakest(journeys).sorted() == [1, 2, 4]
+  expect find_weakest(journeys, after_wood: false).sorted() == [1, 2, 4]
 }
 
 test "a journey whose finish could still grow doesn't stand for one whose finish can't" {
   all_sherry = journey_through([(sherry, 10)])
-  expect not all_sherry.is_no_better_than(journey_through([(bourbon, 5), (sherry, 10)]))
+  expect not all_sherry.is_no_better_than(
+    journey_through([(bourbon, 5), (sherry, 10)]),
+    each(false, true),
+  )
+}
+
+test "journeys that reach wood on different days are only compared if they come after wood" {
+  journeys = [journey_through([(sherry, 30)]), journey_through([(:steel, 10), (sherry, 20)])]
+  expect find_weakest(journeys, after_wood: false) == [0, 1]
+  expect find_weakest(journeys, after_wood: true) == [1]
 }

@@ -39,7 +39,7 @@ pub spec fn is_finished(component: Maturity, cask_type: Text, rules: Rules, ahea
 
 // This is why a journey that's no better than another can stand for both.
 pub proof fn the_weaker_decides(a: Maturity, b: Maturity, label: Label, rules: Rules, ahead: Size) {
-  require journey.is_no_more_mature(a, b)
+  require journey.is_no_more_mature(a, b, after_wood: false)
   claim is_true(label, [a], rules, ahead) == is_true(label, [a, b], rules, ahead)
 }
 

@@ -16,10 +16,8 @@ pub data Component { filling: Int, journey: Journey }
 // Some of a lot left its vessel on this date, and went on to be in a source today.
 data Exit { date: Date, onward: Journey }
 
-// The exits that came after the walk's place in the pours, so that a draw isn't traced to a pour
-// that followed it, even on the same day. The first `with_new_spirit` have been traced to new
-// spirit.
-data Exits { all: List<Exit> = [], with_new_spirit: Size = 0 }
+// Whether all, none or some of a lot has been in wood.
+type Past = all_in_wood | new_spirit | mixed
 
 // Returns the sources' components, oldest filling first. `pours` is in the order that they were
 // recorded, and may include some that have nothing to do with the sources.
@@ -28,22 +26,28 @@ data Exits { all: List<Exit> = [], with_new_spirit: Size = 0 }
 // new spirit that it was mixed with outside wood. Without the second, a spirit vat that's never
 // quite empty would put every filling that it has ever had into each cask.
 pub fn components(sources: [Lot], pours: [Pour], today: Date) -> List<Component> {
-  var exits = Map<Lot, Exits>()
-  for lot in sources {
-    exits[lot] = Exits { all: [Exit { date: today, onward: Journey() }] }
-  }
+  // At each point in the walk, this has the exits that came later. So a draw isn't traced to a pour
+  // that followed it, even on the same day.
+  var exits = Map<Lot, List<Exit>>()
+  for lot in sources { exits[lot] = [Exit { date: today, onward: Journey() }] }
 
-  is_new_spirit = find_new_spirit(pours)
+  pasts = pasts_after(pours)
   var found = List<Component>()
   for at, pour in reverse pours {
     edit later = exits.get(pour.into) else continue
-    for onward in later.journeys_from(pour, is_new_spirit[at]) {
+    journeys = later.map(exit => exit.onward.after(pour.period_until(exit.date)))
+    weakest = journey.find_weakest(journeys, after_wood: pasts[at] == :all_in_wood)
+
+    // An exit that's dropped would be no weaker from an earlier pour.
+    later = if pasts[at] == :new_spirit { [] } else { weakest.map(kept => later[kept]) }
+
+    for kept in weakest {
       if pour.drawn_from.is_empty() {
-        found.push(Component { filling: pour.movement, journey: onward })
+        found.push(Component { filling: pour.movement, journey: journeys[kept] })
       }
 
       for lot in pour.drawn_from {
-        exits.get_or_insert(lot, Exits {}).all.push(Exit { date: pour.date, onward })
+        exits.get_or_insert(lot, []).push(Exit { date: pour.date, onward: journeys[kept] })
       }
     }
   }
@@ -51,29 +55,28 @@ pub fn components(sources: [Lot], pours: [Pour], today: Date) -> List<Component>
   found.sorted_by(component => component.filling)
 }
 
-// Returns the weakest journeys that begin with this pour. The others' exits are dropped, since
-// they'd be no weaker from an earlier pour.
-fn Exits.journeys_from(edit self, pour: Pour, is_new_spirit: Bool) -> List<Journey> {
-  open = @all.split_off(if is_new_spirit { @with_new_spirit } else { 0 })
-  journeys = open.map(exit => exit.onward.after(pour.period_until(exit.date)))
-  weakest = journey.find_weakest(journeys)
-
-  for at in weakest { @all.push(open[at]) }
-  @with_new_spirit = if is_new_spirit { @all.size } else { 0 }
-  weakest.map(at => journeys[at])
-}
-
-// Says of each pour whether none of it has been in wood, counting the vessel that it goes into.
-fn find_new_spirit(pours: [Pour]) -> List<Bool> {
-  var has_seen_wood = Set<Lot>(), found = List<Bool>()
+// Returns, for each pour, the past of the lot that it goes into, once it's in.
+fn pasts_after(pours: [Pour]) -> List<Past> {
+  var lots = Map<Lot, Past>(), pasts = List<Past>()
   for pour in pours {
-    is_new =
-      pour.material is not :wood(_) and not pour.drawn_from.any(lot => has_seen_wood.has(lot))
-    if not is_new { has_seen_wood.add(pour.into) }
-    found.push(is_new)
+    var parts: List<Past> =
+      pour.drawn_from.map(lot => lots.get(lot) else panic("a lot is poured before it's drawn"))
+    if parts.is_empty() { parts.push(:new_spirit) }
+    if lots.get(pour.into) is some(held) { parts.push(held) }
+
+    past: Past = if pour.material is :wood(_) {
+      :all_in_wood
+    } else if parts.all(part => part == parts[0]) {
+      parts[0]
+    } else {
+      :mixed
+    }
+
+    lots[pour.into] = past
+    pasts.push(past)
   }
 
-  found
+  pasts
 }
 
 fn Pour.period_until(self, until: Date) -> Period {

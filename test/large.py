@@ -74,24 +74,24 @@ def vat_and_finish():
     timed("POST", "/mixtures", {"date": day(2020), "into": "VAT", "sources": sources})
     for n, butt in enumerate(butts):
         register(butt, "sherry")
-        send("POST", "/transfers", transfer(day(2020, n // 20), "VAT", butt, 100))
+        send("POST", "/transfers", transfer(day(2020, n), "VAT", butt, 100))
 
     sources = [{"vessel": butt, "litres": 90} for butt in butts]
     recipe = {"name": "Largest", "bottling_on": day(2100), "age": 100, "final_cask": "sherry"}
     id = timed("POST", "/recipes", {**recipe, "sources": sources})["id"]
     assert len(timed("GET", f"/recipes/{id}")["sources"]) == MAX_SOURCES
 
-    # The last cask was filled on 2005-06-22, and some of it waited 99 days in the vat.
+    # The last cask was filled on 2005-06-22, and some of it waited 1,999 days in the vat.
     assessment = timed("GET", f"/recipes/{id}/assessment")
-    assert assessment["supportable"] == {"age": 94, "final_cask": "sherry"}, assessment
-    assert assessment["earliest_date"] == "2105-09-29", assessment
+    assert assessment["supportable"] == {"age": 89, "final_cask": "sherry"}, assessment
+    assert assessment["earliest_date"] == str(datetime.date(2105, 6, 22) + datetime.timedelta(1999)), assessment
     assert assessment["held_back_by"][0]["component"]["filling"] == youngest, assessment
     assert timed("GET", f"/vessels/{butts[0]}/contents")["component_count"] == MAX_SOURCES
 
     # A page with several of the largest mixtures.
     sources = [{"vessel": butt, "litres": 0.001} for butt in butts]
     for _ in range(10):
-        last = send("POST", "/mixtures", {"date": day(2021), "into": "VAT", "sources": sources})["id"]
+        last = send("POST", "/mixtures", {"date": day(2026), "into": "VAT", "sources": sources})["id"]
     assert len(timed("GET", "/movements")["items"][0]["sources"]) == MAX_SOURCES
     timed("POST", f"/movements/{last}/void")
 
