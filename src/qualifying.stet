@@ -146,6 +146,34 @@ fn reason_for(component: Maturity, need: Need) -> Reason {
   }
 }
 
+// Whether, from today on, the component meets `need` on `first` and every later date, and on no
+// other.
+spec fn is_first_date(
+  first: Date?,
+  component: Maturity,
+  need: Need,
+  rules: Rules,
+  today: Date,
+) -> Bool {
+  opaque
+  every date: Date {
+    if date >= today {
+      meets(component, need, rules, time.epoch_day(date) - time.epoch_day(today))
+        == (first is some(day) and date >= day)
+    }
+  }
+}
+
+fn date_for(component: Maturity, need: Need, rules: Rules, today: Date) -> Date? {
+  claim is_first_date(result, component, need, rules, today)
+
+  prove every date: Date { time.epoch_day(date) <= 2_932_896 } by {
+    time.epoch_day_round_trip(date)
+  }
+
+  today.plus_days(try wait_for(component, need, rules))
+}
+
 // Returns what keeps the label from being true in `ahead` days.
 pub fn holdups(
   label: Label,
@@ -164,13 +192,17 @@ pub fn holdups(
       and is_slowest(mixture[holdup.component], mixture, holdup.need, rules)
   }
 
+  claim every holdup in result {
+    is_first_date(holdup.qualifies_on, mixture[holdup.component], holdup.need, rules, today)
+  }
+
   var found = List<Holdup>()
   for need in needs_of(label, rules) {
     component = find_slowest(mixture, need, rules)
     wait = wait_for(mixture[component], need, rules)
     if not is_longer(wait, than: ahead) { continue }
 
-    qualifies_on = if wait is some(days) { today.plus_days(days) } else { none }
+    qualifies_on = date_for(mixture[component], need, rules, today)
     found.push(Holdup {
       need,
       component,
