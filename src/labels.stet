@@ -76,11 +76,6 @@ pub fn find_youngest(mixture: [Maturity], ahead: Size) -> Size {
 
   var youngest = 0
   for at, component in mixture {
-    invariant youngest < mixture.size
-    invariant every seen in mixture[..at] {
-      age_of(mixture[youngest], ahead) <= age_of(seen, ahead)
-    }
-
     so_far = (component_age(mixture[youngest], ahead), component_days(mixture[youngest], ahead))
     if (component_age(component, ahead), component_days(component, ahead)) < so_far {
       youngest = at

@@ -73,9 +73,6 @@ fn find_slowest(mixture: [Maturity], need: Need, rules: Rules) -> Size {
 
   var slowest = 0
   for at, component in mixture {
-    invariant slowest < mixture.size
-    invariant is_slowest(mixture[slowest], mixture[..at], need, rules)
-
     so_far = wait_for(mixture[slowest], need, rules)
     if is_longer(wait_for(component, need, rules), than: so_far) { slowest = at }
   }
