@@ -182,6 +182,13 @@ pub fn holdups(
   require not mixture.is_empty()
   claim result.is_empty() == is_true(label, mixture, rules, ahead)
 
+  claim every holdup in result {
+    match holdup.need {
+      :age(years) => years == rules.minimum_age or label.age == years
+      :final_cask(cask_type) => label.final_cask == cask_type
+    }
+  }
+
   // The component that's blamed does fall short, and no other falls short for longer.
   claim every holdup in result {
     holdup.component < mixture.size
