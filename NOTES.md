@@ -26,3 +26,23 @@ SPEC.md is silent on these. Each has the answer that the service gives today.
 5. On the earliest qualifying date the label is true, and from today until then it isn't.
 6. Whisky can't be drawn from a vessel that doesn't hold it, even by two people at once.
 7. Only warehouse staff and managers record movements, and only managers change the labeling rules.
+
+## Other rules
+- Today is the date in Scotland. The day of a move counts for the vessel that the whisky goes into.
+- A movement may be dated in the past, but not before the latest movement of any of its vessels, and
+  not after today. Those on one day take effect in the order that they were recorded.
+- A vessel is empty when its litres reach zero, or when a draw says that it `empties` it, which writes
+  off the rest. Until then, what's left is mixed with whatever is poured in, and is part of every draw.
+- A stay in a cask counts as a final cask even if it began and ended on the same day.
+- A movement can only be voided while it's the latest of each of its vessels, so an older mistake
+  means voiding the later movements and recording them again. A voided movement stays on record.
+- Two vessels can't have codes that differ only in case. A request has to spell a code exactly.
+- A recipe reserves nothing. Each assessment uses what its vessels hold now and the rules as they are
+  now, and is refused if a vessel holds less than the recipe takes. Any blender may delete any recipe.
+- Nothing is assessed for a date that has passed. An overdue recipe is assessed for today, and a
+  label that's already true has today as its earliest date.
+- A label may state less than the whisky's age, or no age. The minimum age applies either way.
+- If parts of one filling took different ways, a part may be left out when another that first went
+  into wood on the same day, and has the same final cask type, is as young and has as short a finish.
+  New spirit that was mixed before any of it was in wood is listed once, under its latest filling.
+- A date after the year 9999 is given as null.

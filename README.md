@@ -1,4 +1,102 @@
 # The Age in the Cask
 
-An HTTP service on Postgres that follows whisky through a distillery's casks and tanks, and says what
-its label may claim.
+An HTTP service on Postgres that follows whisky through a distillery's casks and tanks. Warehouse
+staff record what they move, and blenders propose recipes. For each recipe it says what the label can
+claim, which component holds the rest back, and the earliest date on which the label will be true.
+NOTES.md says how it reads the labeling rules.
+
+## Running it
+It needs Postgres 14 or later.
+
+    stet build
+    export ADMIN_TOKEN=$(openssl rand -hex 16)
+    kit/bin/with-database tmp/main &
+
+That serves http://127.0.0.1:8080 on a development database. For your own, set `DATABASE_URL` and run
+the program directly. It creates its tables. `HOST` and `PORT` say where it listens, and `HOSTS`
+lists the names that it answers to. `ADMIN_TOKEN` signs in the first manager.
+
+## An example
+A bourbon barrel is emptied into a tank, and 90 days later the whisky goes into a sherry butt.
+
+    api() { curl -s -w '\n' -H "Authorization: Bearer $ADMIN_TOKEN" "127.0.0.1:8080$@"; }
+    api /rules/cask-types/bourbon -X PUT --json '{"finish_days": 90}'
+    api /rules/cask-types/sherry -X PUT --json '{"finish_days": 180}'
+    api /vessels --json '{"code": "B1", "material": "wood", "cask_type": "bourbon"}'
+    api /vessels --json '{"code": "S1", "material": "wood", "cask_type": "sherry"}'
+    api /vessels --json '{"code": "T1", "material": "steel"}'
+    api /fillings --json '{"date": "2015-01-01", "into": "B1", "litres": 125}'
+    api /transfers --json '{"date": "2026-01-01", "from": "B1", "into": "T1", "litres": 98, "empties": true}'
+    api /transfers --json '{"date": "2026-04-01", "from": "T1", "into": "S1", "litres": 98}'
+    api /recipes --json '{"name": "Sherry 18", "bottling_on": "2033-02-01", "age": 18,
+      "final_cask": "sherry", "sources": [{"vessel": "S1", "litres": 80}]}'
+    api /recipes/1/assessment
+
+The days in steel have put its eighteenth birthday back from January to April. The reply also has the
+`youngest` component, in the same form.
+
+    {"on": "2033-02-01", "intended": {"age": 18, "final_cask": "sherry"}, "qualifies": false,
+     "supportable": {"age": 17, "final_cask": "sherry"}, "earliest_date": "2033-04-01",
+     "held_back_by": [{"claim": "age", "reason": "too_young", "qualifies_on": "2033-04-01",
+       "component": {"filling": 1, "age": 17, "days_in_wood": 6516, "final_cask": "sherry",
+         "finish_days": 2498, "periods": [
+           {"vessel": "B1", "material": "wood", "cask_type": "bourbon", "from": "2015-01-01", "until": "2026-01-01"},
+           {"vessel": "T1", "material": "steel", "from": "2026-01-01", "until": "2026-04-01"},
+           {"vessel": "S1", "material": "wood", "cask_type": "sherry", "from": "2026-04-01", "until": "2033-02-01"}]}}]}
+
+`supportable` is the most that the label could claim, or null under the minimum age. A `reason` is
+`too_young` or `finish_too_short`, which waiting cures, or else `wrong_cask_type` or `outside_wood`,
+and then the dates are null. `filling` is the id of the movement that the component began with.
+
+## Routes
+Everyone with a token may read everything, and a manager may do everything. A field marked `?` may be
+left out. Litres are of pure alcohol, to three places.
+
+| Route | Who | Body or query |
+|-|-|-|
+| `POST /accounts` | manager | `name`, `role` (`blender`, `warehouse` or `manager`) |
+| `POST /accounts/:id/token` | manager | Returns a new token, and ends the last one |
+| `GET /rules` | | |
+| `PUT /rules/minimum-age` | manager | `years` |
+| `PUT /rules/cask-types/:name` | manager | `finish_days`. A name has `a-z`, digits and `-` |
+| `POST /vessels` | warehouse | `code` (letters, digits, `-` and `_`), `material` (`wood`, `steel` or `glass`), and for wood `cask_type` |
+| `PUT /vessels/:code` | warehouse | `material`, `cask_type?`. Corrects a vessel that hasn't been used |
+| `GET /vessels`, `/vessels/:code` | | |
+| `GET /vessels/:code/contents` | | `on?`, `skip?`, `limit?`. Its components, their periods, and what it could claim |
+| `POST /fillings` | warehouse | `date`, `into`, `litres`, `note?`. New spirit |
+| `POST /transfers` | warehouse | `date`, `from`, `into`, `litres`, `empties?`, `note?` |
+| `POST /mixtures` | warehouse | `date`, `into`, `sources` (each `vessel`, `litres`, `empties?`), `note?` |
+| `POST /withdrawals` | warehouse | `date`, `from`, `litres`, `empties?`, `note?`. A sample, a dispatch or a loss |
+| `POST /movements/:id/void` | warehouse | Takes back a mistake |
+| `GET /movements`, `/movements/:id` | | `vessel?` |
+| `POST /recipes` | blender | `name`, `bottling_on`, `age?`, `final_cask?`, `sources` (each `vessel`, `litres`) |
+| `DELETE /recipes/:id` | blender | |
+| `GET /recipes`, `/recipes/:id` | | |
+| `GET /recipes/:id/assessment` | | `on?`, to try another date |
+
+Lists take `limit`, and `after` with the last page's `next`. A write that's sent again with the same
+`Idempotency-Key` header isn't done twice. A refusal is JSON with an `error`, and where they apply a
+`code` and the `field` or `vessel` at fault. A mixture or a recipe may have 2,000 sources, and each
+amount may be ten million litres. `GET /healthz` needs no token.
+
+## What's proved, and what's tested
+These are proved for every input:
+- Given a component's periods, its days in wood and its finish count only the periods in wood, and
+  its age is the completed whole years that those days make.
+- Given a mixture's components, the supportable age is the youngest one's. A final cask type is
+  offered just when the mixture is old enough to bottle and every component has finished in that type.
+- The intended label is true on the earliest date and every day after it, and on no day from today
+  until then. If there's no date, waiting never makes it true.
+- Nothing holds a label back just when it's true. A component that's blamed does fall short, no other
+  falls short of that claim for longer, and its date is the first on which it doesn't.
+- Given a vessel's stock, a draw is refused just when it's too large, out of order or from an empty
+  vessel. A pour starts a new lot just when the vessel is empty.
+
+These are only tested:
+- Finding the components and their periods, which includes that a refill gets nothing from the lot
+  before it. That's compared with a plain model on generated histories.
+- Reading and writing the database, voiding, simultaneous draws, retries, roles, the `reason` that's
+  given, and putting the answers into replies.
+- The built server, on the largest mixture and recipe and on long histories (test/large.py).
+
+The database also checks on every write that no vessel's balance is below zero.
