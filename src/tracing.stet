@@ -23,8 +23,8 @@ type Past = all_in_wood | new_spirit | mixed
 // recorded, and may include some that have nothing to do with the sources.
 //
 // A component is only left out if another is no more mature, and is from the same filling or from
-// new spirit that it was mixed with outside wood. Without the second, a spirit vat that's never
-// quite empty would put every filling that it has ever had into each cask.
+// the latest of the new spirit that it was mixed with outside wood. Without the second, a spirit
+// vat that's never quite empty would put every filling that it has ever had into each cask.
 pub fn components(sources: [Lot], pours: [Pour], today: Date) -> List<Component> {
   // At each point in the walk, this has the exits that came later. So a draw isn't traced to a pour
   // that followed it, even on the same day.
@@ -32,8 +32,10 @@ pub fn components(sources: [Lot], pours: [Pour], today: Date) -> List<Component>
   for lot in sources { exits[lot] = [Exit { date: today, onward: Journey() }] }
 
   pasts = pasts_after(pours)
+  followed = lots_to_follow(pours, pasts)
   var found = List<Component>()
   for at, pour in reverse pours {
+    lots = followed[at] else continue
     edit later = exits.get(pour.into) else continue
     journeys = later.map(exit => exit.onward.after(pour.period_until(exit.date)))
     weakest = journey.find_weakest(journeys, after_wood: pasts[at] == :all_in_wood)
@@ -46,7 +48,7 @@ pub fn components(sources: [Lot], pours: [Pour], today: Date) -> List<Component>
         found.push(Component { filling: pour.movement, journey: journeys[kept] })
       }
 
-      for lot in pour.drawn_from {
+      for lot in lots {
         exits.get_or_insert(lot, []).push(Exit { date: pour.date, onward: journeys[kept] })
       }
     }
@@ -77,6 +79,33 @@ fn pasts_after(pours: [Pour]) -> List<Past> {
   }
 
   pasts
+}
+
+// Returns, for each pour, the lots to follow it back to, or none if it isn't followed at all. New
+// spirit is only followed along the way that its latest filling came.
+fn lots_to_follow(pours: [Pour], pasts: [Past]) -> List<[Lot]?> {
+  var latest_fillings = Map<Lot, (Date, Int)>(), followed = List<[Lot]?>()
+  for at, pour in pours {
+    var lots = pour.drawn_from[..]
+    if pasts[at] == :new_spirit {
+      var filling = (pour.date, pour.movement)
+      if lots.find_max_by(lot => latest_fillings[lot]) is some(source) {
+        filling = latest_fillings[lots[source]]
+        lots = lots[source..source + 1]
+      }
+
+      if latest_fillings.get(pour.into) is some(held) and held > filling {
+        followed.push(none)
+        continue
+      }
+
+      latest_fillings[pour.into] = filling
+    }
+
+    followed.push(lots)
+  }
+
+  followed
 }
 
 fn Pour.period_until(self, until: Date) -> Period {

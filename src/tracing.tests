@@ -3,12 +3,12 @@ import ./dates { date }
 import ./journey { WoodTime }
 import ./stock { Stock }
 
-type Vessel = butt | hogshead | barrel | tank | jar
+type Vessel = butt | hogshead | barrel | tank | jar | vat
 
 table material_of(vessel: Vessel) -> Material {
   :butt or :hogshead => :wood("sherry")
   :barrel            => :wood("bourbon")
-  :tank              => :steel
+  :tank or :vat      => :steel
   :jar               => :glass
 }
 
@@ -98,6 +98,34 @@ test "new spirit that's mixed outside wood is one component, under its latest fi
   expect warehouse.days_in(:butt) == [(4, 10)]
 }
 
+test "new spirit keeps its latest filling when an earlier one is poured on top" {
+  var warehouse = Warehouse {}
+  warehouse.pour(:jar)
+  warehouse.pour(:tank)
+  warehouse.pour(:tank, [(:jar, true)])
+  expect warehouse.days_in(:tank) == [(1, 0)]
+}
+
+test "a mixture of two vats of new spirit is one component, unless it's made in wood" {
+  var warehouse = Warehouse {}
+  warehouse.pour(:jar)
+  warehouse.pour(:tank)
+  warehouse.pour(:vat, [(:jar, false), (:tank, false)])
+  warehouse.pour(:butt, [(:jar, false), (:tank, false)])
+  expect warehouse.days_in(:vat) == [(1, 0)]
+  expect warehouse.days_in(:butt) == [(0, 0), (1, 0)]
+}
+
+test "a filling that's recorded late isn't the latest" {
+  var warehouse = Warehouse {}
+  warehouse.pour(:tank)
+  warehouse.wait(-1)
+  warehouse.pour(:jar)
+  warehouse.wait(1)
+  warehouse.pour(:tank, [(:jar, true)])
+  expect warehouse.days_in(:tank) == [(0, 0)]
+}
+
 // ## A plain model
 // It goes forward, has no lots, and keeps every portion that differs from another in any way.
 
@@ -117,7 +145,7 @@ fn Portion.arriving(self, vessel: Vessel, today: Date) -> Portion {
 fn Portion.is_as_weak_as(self, other: Portion) -> Bool {
   @days <= other.days
     and @finish_days <= other.finish_days
-    and self == Portion { ..other, filling: @filling, days: @days, finish_days: @finish_days }
+    and self == Portion { ..other, days: @days, finish_days: @finish_days }
 }
 
 fn portion_of(component: Component) -> Portion {
@@ -164,8 +192,11 @@ fn mix_both(
   if not sources.is_empty() { warehouse.pour(into, sources) }
 }
 
-fn is_filled_outside_wood(warehouse: Warehouse, portion: Portion) -> Bool {
-  warehouse.pours[portion.filling].material is :steel | :glass
+// A vessel that has nothing but new spirit has it all under the latest filling.
+fn merge_new_spirit(edit portions: Set<Portion>) {
+  if portions.any(each => each.first_day is not none) { return }
+  latest = portions.keys().map(each => each.filling).max() else return
+  portions.retain(each => each.filling == latest)
 }
 
 fn compare_with_model(steps: List<(Action, Days)>, recipe: Set<Vessel>) {
@@ -195,6 +226,8 @@ fn compare_with_model(steps: List<(Action, Days)>, recipe: Set<Vessel>) {
       }
     }
 
+    for edit portions in model { merge_new_spirit(edit portions) }
+
     warehouse.wait(days)
     for vessel in Vessel.all.filter(each => is_wood(each)) {
       model[Int(vessel)] = Set.of(model[Int(vessel)].keys().map(each => Portion {
@@ -214,14 +247,7 @@ fn compare_with_model(steps: List<(Action, Days)>, recipe: Set<Vessel>) {
       .filter(each => each.journey.maturity.is_ageing == is_ageing)
       .map(each => portion_of(each))
     expect kept.all(portion => real.has(portion))
-    for portion in real {
-      stand_ins = kept.filter(
-        each => each.filling == portion.filling
-          or (is_filled_outside_wood(warehouse, each)
-            and is_filled_outside_wood(warehouse, portion))
-      )
-      expect stand_ins.any(each => each.is_as_weak_as(portion))
-    }
+    for portion in real { expect kept.any(each => each.is_as_weak_as(portion)) }
   }
 
   // A component's periods run from its filling to today, with no gap.
@@ -253,4 +279,24 @@ test "tracing agrees with a plain model when whisky goes round and round" {
 
     compare_with_model(steps, Set.of([Vessel.all[rng.below(5)], Vessel.all[rng.below(5)]]))
   }
+}
+
+// Nor do they often mix several vats of new spirit before any of it is in wood.
+test "tracing agrees with a plain model when new spirit goes from vat to vat" (seed: u64) {
+  var rng = random.new(seed), steps = List<(Action, Days)>()
+  for _ in 0..10 {
+    var vats: List<Vessel> = [:tank, :jar, :vat]
+    rng.shuffle(edit vats)
+    sources = vats[1..].map(vat => (vat, rng.below(3) == 0))
+    action: Action = match rng.below(4) {
+      0 => :fill(vats[0])
+      1 => :mix(sources, vats[0])
+      2 => :mix([sources[0]], vats[0])
+      else => :mix([sources[0]], :butt)
+    }
+
+    steps.push((action, rng.below(2)))
+  }
+
+  compare_with_model(steps, Set.of([Vessel.butt, :vat]))
 }
