@@ -133,7 +133,23 @@ pub data Holdup { need: Need, component: Size, reason: Reason, qualifies_on: Dat
 pub type Reason = too_young | finish_too_short | wrong_cask_type | outside_wood
 pub Reason is Json
 
+// What each reason tells a blender about a component that falls short. Only one is ever true.
+spec fn is_reason(reason: Reason, component: Maturity, need: Need) -> Bool {
+  is_in_cask = component.is_ageing and component.wood is not none
+  is_wrong_type =
+    need is :final_cask(wanted) and component.wood is some(wood) and wood.final_cask != wanted
+
+  match reason {
+    :too_young => need is :age(_) and is_in_cask
+    :finish_too_short => need is :final_cask(_) and is_in_cask and not is_wrong_type
+    :wrong_cask_type => is_wrong_type
+    :outside_wood => not is_in_cask and not is_wrong_type
+  }
+}
+
 fn reason_for(component: Maturity, need: Need) -> Reason {
+  claim is_reason(result, component, need)
+
   wood = component.wood else return :outside_wood
   match need {
     :final_cask(cask_type) if wood.final_cask != cask_type => :wrong_cask_type
@@ -182,9 +198,20 @@ pub fn holdups(
   require not mixture.is_empty()
   claim result.is_empty() == is_true(label, mixture, rules, ahead)
 
+  // Each claim that falls short is listed, once.
+  claim result.count(holdup => holdup.need is :age(_))
+    == if is_true(Label { ..label, final_cask: none }, mixture, rules, ahead) { 0 } else { 1 }
+  claim result.count(holdup => holdup.need is :final_cask(_))
+    == if label.final_cask is some(wanted)
+        and not all_meet(mixture, :final_cask(wanted), rules, ahead) {
+          1
+        } else {
+          0
+        }
+
   claim every holdup in result {
     match holdup.need {
-      :age(years) => years == rules.minimum_age or label.age == years
+      :age(years) => years == max(rules.minimum_age, label.age else 0)
       :final_cask(cask_type) => label.final_cask == cask_type
     }
   }
@@ -198,6 +225,15 @@ pub fn holdups(
 
   claim every holdup in result {
     is_first_date(holdup.qualifies_on, mixture[holdup.component], holdup.need, rules, today)
+  }
+
+  claim every holdup in result {
+    is_reason(holdup.reason, mixture[holdup.component], holdup.need)
+  }
+
+  // A blender is never told to move whisky that only needs time.
+  claim every holdup in result {
+    if holdup.reason is :wrong_cask_type | :outside_wood { holdup.qualifies_on is none }
   }
 
   var found = List<Holdup>()
