@@ -157,6 +157,8 @@ pub fn find_weakest(journeys: [Journey], after_wood: Bool) -> List<Int> {
 
 // ## What periods add up to
 
+pub spec fn Journey.all_periods(self) -> [Period] { periods_of(@trail) }
+
 spec fn periods_of(trail: Trail) -> [Period] {
   match trail {
     :today => []

@@ -5,6 +5,8 @@
 import time { Date }
 import ./journey { Journey, Material, Period }
 
+part proofs/only_held
+
 pub data Lot { vessel: Text, number: Int }
 
 // A movement into a vessel. It's a filling if it's drawn from no lots.
@@ -12,6 +14,41 @@ pub data Pour { movement: Int, date: Date, into: Lot, material: Material, drawn_
 
 // Part of one filling. A filling that was split may be several components.
 pub data Component { filling: Int, journey: Journey }
+
+// ## What the sources hold
+// This is what tracing has to find, told forward and with nothing left out.
+
+// Whether some of the component's filling went through just its periods, and is in a source today.
+pub spec fn is_held(component: Component, sources: [Lot], pours: [Pour], today: Date) -> Bool {
+  any at, pour in pours {
+    pour.drawn_from.is_empty()
+      and pour.movement == component.filling
+      and is_way(component.journey.all_periods(), at, sources, pours, today)
+  }
+}
+
+// Whether whisky could take these periods from the pour `at` to a source. It only leaves a lot by a
+// later pour that's drawn from that lot, so it never passes to its vessel's next one.
+spec fn is_way(periods: [Period], at: Int, sources: [Lot], pours: [Pour], today: Date) -> Bool {
+  decreases periods.size
+
+  pour = pours.get(at) else return false
+  first = periods.first() else return false
+  if not pour.begins(first) { return false }
+  if periods.size == 1 { return sources.has(pour.into) and first.until == today }
+
+  any next in at + 1..pours.size {
+    pours[next].drawn_from.has(pour.into)
+      and pours[next].date == first.until
+      and is_way(periods[1..], next, sources, pours, today)
+  }
+}
+
+spec fn Pour.begins(self, period: Period) -> Bool {
+  period.vessel == @into.vessel and period.material == @material and period.from == @date
+}
+
+// ## Finding it
 
 // Some of a lot left its vessel on this date, and went on to be in a source today.
 data Exit { date: Date, onward: Journey }
@@ -26,35 +63,87 @@ type Past = all_in_wood | new_spirit | mixed
 // the latest of the new spirit that it was mixed with outside wood. Without the second, a spirit
 // vat that's never quite empty would put every filling that it has ever had into each cask.
 pub fn components(sources: [Lot], pours: [Pour], today: Date) -> List<Component> {
-  // At each point in the walk, this has the exits that came later. So a draw isn't traced to a pour
-  // that followed it, even on the same day.
-  var exits = Map<Lot, List<Exit>>()
-  for lot in sources { exits[lot] = [Exit { date: today, onward: Journey() }] }
+  claim every component in result { is_held(component, sources, pours, today) }
 
   pasts = pasts_after(pours)
   followed = lots_to_follow(pours, pasts)
-  var found = List<Component>()
+  var walk = Walk(sources, today)
   for at, pour in reverse pours {
+    invariant walk.is_sound(at, sources, pours, today)
+
     lots = followed[at] else continue
-    edit later = exits.get(pour.into) else continue
-    journeys = later.map(exit => exit.onward.after(pour.period_until(exit.date)))
-    weakest = journey.find_weakest(journeys, after_wood: pasts[at] == :all_in_wood)
-
-    // An exit that's dropped would be no weaker from an earlier pour.
-    later = if pasts[at] == :new_spirit { [] } else { weakest.map(kept => later[kept]) }
-
-    for kept in weakest {
-      if pour.drawn_from.is_empty() {
-        found.push(Component { filling: pour.movement, journey: journeys[kept] })
-      }
-
-      for lot in lots {
-        exits.get_or_insert(lot, []).push(Exit { date: pour.date, onward: journeys[kept] })
-      }
-    }
+    spec was = walk
+    walk.follow(pour, pasts[at], lots)
+    proof stays_sound(was, walk, at, sources, pours, today)
   }
 
-  found.sorted_by(component => component.filling)
+  walk.found.sorted_by(component => component.filling)
+}
+
+// At each point in the walk, it has the exits that came later. So a draw isn't traced to a pour
+// that followed it, even on the same day.
+data Walk { exits: Map<Lot, List<Exit>>, found: List<Component> }
+
+spec fn Walk.exits_of(self, lot: Lot) -> [Exit] { @exits.get(lot) else [] }
+
+fn Walk.new(sources: [Lot], today: Date) -> Walk {
+  claim result.found.is_empty()
+  claim every lot: Lot {
+    result.exits_of(lot)
+      == if sources.has(lot) { [Exit { date: today, onward: Journey() }] } else { [] }
+  }
+
+  var exits = Map<Lot, List<Exit>>()
+  for lot in sources { exits[lot] = [Exit { date: today, onward: Journey() }] }
+  Walk { exits, found: [] }
+}
+
+// Follows a pour back to `lots`, which are some or all of those that it was drawn from.
+fn Walk.follow(edit self, pour: Pour, past: Past, lots: [Lot]) {
+  claim if every lot in lots { pour.drawn_from.has(lot) } { @only_extends(old self, pour) }
+
+  edit later = @exits.get(pour.into) else return
+  journeys = keep_weakest(edit later, pour, after_wood: past == :all_in_wood)
+  if past == :new_spirit { later.clear() }
+
+  if pour.drawn_from.is_empty() {
+    @found.append(journeys.map(journey => Component { filling: pour.movement, journey }))
+  } else {
+    @add_exits(lots, journeys.map(onward => Exit { date: pour.date, onward }))
+  }
+}
+
+// Keeps the exits whose journeys from this pour are weakest, and returns those journeys. An exit
+// that's dropped would be no weaker from an earlier pour.
+fn keep_weakest(edit exits: List<Exit>, pour: Pour, after_wood: Bool) -> List<Journey> {
+  claim every exit in exits { (old exits).has(exit) }
+  claim result.size == exits.size
+  claim every at, exit in exits { pour.leads_to(exit, result[at]) }
+
+  journeys = exits.map(exit => pour.journey_by(exit))
+  weakest = journey.find_weakest(journeys, after_wood)
+  exits = weakest.map(kept => exits[kept])
+  weakest.map(kept => journeys[kept])
+}
+
+fn Walk.add_exits(edit self, lots: [Lot], exits: [Exit]) {
+  claim @has_added(old self, lots, exits)
+
+  for at, lot in lots {
+    invariant @has_added(old self, lots[..at], exits)
+
+    @exits.get_or_insert(lot, []).extend(exits)
+  }
+}
+
+// Whether each of `lots` has gained these exits since `was`, and no lot has gained or lost another.
+spec fn Walk.has_added(self, was: Walk, lots: [Lot], exits: [Exit]) -> Bool {
+  every lot: Lot {
+    every exit: Exit {
+      @exits_of(lot).has(exit)
+        == (was.exits_of(lot).has(exit) or (lots.has(lot) and exits.has(exit)))
+    }
+  }
 }
 
 // Returns, for each pour, the past of the lot that it goes into, once it's in.
@@ -84,6 +173,13 @@ fn pasts_after(pours: [Pour]) -> List<Past> {
 // Returns, for each pour, the lots to follow it back to, or none if it isn't followed at all. New
 // spirit is only followed along the way that its latest filling came.
 fn lots_to_follow(pours: [Pour], pasts: [Past]) -> List<[Lot]?> {
+  claim result.size == pours.size
+  claim every at, pour in pours {
+    if result[at] is some(lots) {
+      every lot in lots { pour.drawn_from.has(lot) }
+    }
+  }
+
   var latest_fillings = Map<Lot, (Date, Int)>(), followed = List<[Lot]?>()
   for at, pour in pours {
     var lots = pour.drawn_from[..]
@@ -108,6 +204,14 @@ fn lots_to_follow(pours: [Pour], pasts: [Past]) -> List<[Lot]?> {
   followed
 }
 
-fn Pour.period_until(self, until: Date) -> Period {
-  Period { vessel: @into.vessel, material: @material, from: @date, until }
+// The journey of whisky that came in by this pour and left by `exit`.
+fn Pour.journey_by(self, exit: Exit) -> Journey {
+  claim @leads_to(exit, result)
+
+  exit.onward.after(Period {
+    vessel: @into.vessel,
+    material: @material,
+    from: @date,
+    until: exit.date,
+  })
 }
