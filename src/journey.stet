@@ -2,6 +2,8 @@
 // up to.
 import time { Date }
 
+part proofs/tally
+
 pub type Material = wood(cask_type: Text) | steel | glass
 
 // The day of a move counts for the vessel that the whisky goes into, so `until` is left out.
@@ -29,6 +31,7 @@ pub type Journey { trail: Trail, pub readonly maturity: Maturity, is_one_cask_ty
   claim if @maturity.wood is some(wood) {
     @is_one_cask_type == is_all_in(periods_of(@trail), wood.final_cask)
   }
+  claim @tally() == tally_of(periods_of(@trail))
 
 type Trail = today | period(Period, Frozen<Trail>)
 
@@ -43,6 +46,7 @@ pub fn Journey.new() -> Journey {
 // Returns the journey that begins with `earlier`, and goes on as this one does.
 pub fn Journey.after(self, earlier: Period) -> Journey {
   claim periods_of(result.trail) == [earlier] + periods_of(@trail)
+  claim result.tally() == @tally().after(earlier.material, earlier.from, earlier.until)
 
   var maturity = @maturity, is_one_cask_type = @is_one_cask_type
   if @trail is :today { maturity.is_ageing = earlier.material is :wood(_) }

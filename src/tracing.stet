@@ -3,9 +3,9 @@
 // Going backward takes one pass over the movements. Going forward would copy every component of a
 // vat at each draw from it.
 import time { Date }
-import ./journey { Journey, Material, Period }
+import ./journey { Journey, Material, Period, Tally, tally_of }
 
-part proofs/only_held
+part proofs/only_held, proofs/pasts, proofs/none_missed
 
 pub data Lot { vessel: Text, number: Int }
 
@@ -65,16 +65,33 @@ type Past = all_in_wood | new_spirit | mixed
 pub fn components(sources: [Lot], pours: [Pour], today: Date) -> List<Component> {
   claim every component in result { is_held(component, sources, pours, today) }
 
+  // The youngest whisky is never missed, however little of it there is, and nor is the shortest
+  // finish.
+  claim every held: Component {
+    if is_held(held, sources, pours, today) {
+      any component in result {
+        journey.is_no_more_mature(
+          component.journey.maturity,
+          held.journey.maturity,
+          after_wood: false,
+        )
+      }
+    }
+  }
+
   pasts = pasts_after(pours)
   followed = lots_to_follow(pours, pasts)
   var walk = Walk(sources, today)
+  proof starts_complete(walk, sources, pours, today)
+
   for at, pour in reverse pours {
     invariant walk.is_sound(at, sources, pours, today)
+    invariant walk.is_complete(at, sources, pours, today)
 
-    lots = followed[at] else continue
     spec was = walk
-    walk.follow(pour, pasts[at], lots)
+    if followed[at] is some(lots) { walk.follow(pour, pasts[at], lots) }
     proof stays_sound(was, walk, at, sources, pours, today)
+    proof stays_complete(was, walk, at, followed[at], pasts, sources, pours, today)
   }
 
   walk.found.sorted_by(component => component.filling)
@@ -101,15 +118,27 @@ fn Walk.new(sources: [Lot], today: Date) -> Walk {
 // Follows a pour back to `lots`, which are some or all of those that it was drawn from.
 fn Walk.follow(edit self, pour: Pour, past: Past, lots: [Lot]) {
   claim if every lot in lots { pour.drawn_from.has(lot) } { @only_extends(old self, pour) }
+  claim @keeps_weakest(old self, pour, past, lots)
 
   edit later = @exits.get(pour.into) else return
   journeys = keep_weakest(edit later, pour, after_wood: past == :all_in_wood)
+  spec kept = later
   if past == :new_spirit { later.clear() }
 
   if pour.drawn_from.is_empty() {
     @found.append(journeys.map(journey => Component { filling: pour.movement, journey }))
   } else {
     @add_exits(lots, journeys.map(onward => Exit { date: pour.date, onward }))
+  }
+
+  prove every journey in journeys {
+    any exit in (old self).exits_of(pour.into) { pour.leads_to(exit, journey) }
+  }
+
+  prove every at, exit in kept { @has_followed(exit, pour, lots) } by {
+    prove pour.drawn_from.is_empty() or every lot in lots {
+      @exits_of(lot).has(Exit { date: pour.date, onward: journeys[at] })
+    }
   }
 }
 
@@ -119,6 +148,12 @@ fn keep_weakest(edit exits: List<Exit>, pour: Pour, after_wood: Bool) -> List<Jo
   claim every exit in exits { (old exits).has(exit) }
   claim result.size == exits.size
   claim every at, exit in exits { pour.leads_to(exit, result[at]) }
+  claim every at, exit in exits { result[at].tally() == pour.tally_by(exit) }
+  claim every exit in old exits {
+    any kept in exits {
+      pour.tally_by(kept).is_no_better_than(pour.tally_by(exit), after_wood)
+    }
+  }
 
   journeys = exits.map(exit => pour.journey_by(exit))
   weakest = journey.find_weakest(journeys, after_wood)
@@ -148,40 +183,61 @@ spec fn Walk.has_added(self, was: Walk, lots: [Lot], exits: [Exit]) -> Bool {
 
 // Returns, for each pour, the past of the lot that it goes into, once it's in.
 fn pasts_after(pours: [Pour]) -> List<Past> {
-  var lots = Map<Lot, Past>(), pasts = List<Past>()
-  for pour in pours {
-    var parts: List<Past> =
-      pour.drawn_from.map(lot => lots.get(lot) else panic("a lot is poured before it's drawn"))
-    if parts.is_empty() { parts.push(:new_spirit) }
-    if lots.get(pour.into) is some(held) { parts.push(held) }
+  claim are_pasts(result, pours)
 
-    past: Past = if pour.material is :wood(_) {
-      :all_in_wood
-    } else if parts.all(part => part == parts[0]) {
-      parts[0]
-    } else {
-      :mixed
-    }
+  var lots = Map<Lot, LotSoFar>(), pasts = List<Past>()
+  for at, pour in pours {
+    invariant pasts.size == at and sums_up(lots, pasts, pours)
+    invariant every done in 0..at { is_past_of(done, pasts, pours) }
 
-    lots[pour.into] = past
+    past = past_after(pour, lots)
+    spec was = lots
+    lots[pour.into] = LotSoFar { past, material: pour.material }
+    proof pasts_grow(was, lots, pasts, past, pours)
     pasts.push(past)
   }
 
   pasts
 }
 
+data LotSoFar { past: Past, material: Material }
+
+fn past_after(pour: Pour, lots: Map<Lot, LotSoFar>) -> Past {
+  claim follows_from(result, pour, lots)
+
+  var parts: List<Past> =
+    pour.drawn_from.map(lot => (lots.get(lot) else panic("a lot is poured before it's drawn")).past)
+  if parts.is_empty() { parts.push(:new_spirit) }
+  if lots.get(pour.into) is some(held) {
+    if held.material != pour.material { panic("a vessel that's been used never changes") }
+    parts.push(held.past)
+  }
+
+  if pour.material is :wood(_) {
+    :all_in_wood
+  } else if parts.all(part => part == parts[0]) {
+    parts[0]
+  } else {
+    :mixed
+  }
+}
+
 // Returns, for each pour, the lots to follow it back to, or none if it isn't followed at all. New
 // spirit is only followed along the way that its latest filling came.
 fn lots_to_follow(pours: [Pour], pasts: [Past]) -> List<[Lot]?> {
+  require pasts.size == pours.size
   claim result.size == pours.size
-  claim every at, pour in pours {
-    if result[at] is some(lots) {
-      every lot in lots { pour.drawn_from.has(lot) }
-    }
-  }
+  claim every at in 0..pours.size { is_enough_to_follow(result[at], at, pasts, pours) }
 
   var latest_fillings = Map<Lot, (Date, Int)>(), followed = List<[Lot]?>()
   for at, pour in pours {
+    invariant every lot: Lot {
+      if latest_fillings.has(lot) { is_poured_before(lot, at, pours) }
+    }
+
+    invariant followed.size == at
+    invariant every done in 0..at { is_enough_to_follow(followed[done], done, pasts, pours) }
+
     var lots = pour.drawn_from[..]
     if pasts[at] == :new_spirit {
       var filling = (pour.date, pour.movement)
@@ -206,7 +262,7 @@ fn lots_to_follow(pours: [Pour], pasts: [Past]) -> List<[Lot]?> {
 
 // The journey of whisky that came in by this pour and left by `exit`.
 fn Pour.journey_by(self, exit: Exit) -> Journey {
-  claim @leads_to(exit, result)
+  claim @leads_to(exit, result) and result.tally() == @tally_by(exit)
 
   exit.onward.after(Period {
     vessel: @into.vessel,

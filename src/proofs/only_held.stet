@@ -3,6 +3,7 @@ part of tracing
 
 // Whether `whole` is a stay from this pour until `exit`, and then that exit's onward journey.
 spec fn Pour.leads_to(self, exit: Exit, whole: Journey) -> Bool {
+  opaque
   periods = whole.all_periods()
   first = periods.first() else return false
   @begins(first) and first.until == exit.date and periods[1..] == exit.onward.all_periods()
