@@ -5,8 +5,8 @@ import sql { Row }
 import time { Date }
 import server/db { Tx }
 import ./access
-import ./journey { Material, Maturity }
-import ./labels { Rules }
+import ./journey { Material, Maturity, Period }
+import ./labels { Label, Rules, age_of, is_true }
 import ./ledger
 import ./rules
 import ./tracing { Component, Lot, Pour }
@@ -82,10 +82,115 @@ fn pours_behind(edit tx: Tx, lots: [Lot]) -> List<Pour> {
   })
 }
 
+// ## What the records mean
+// These are about all the whisky that the lots hold, whether or not tracing lists it.
+
+pub spec fn Records.holds(self, component: Component) -> Bool {
+  tracing.is_held(component, @lots, @pours, @today)
+}
+
+pub spec fn Records.days_until(self, on: Date) -> Int {
+  time.epoch_day(on) - time.epoch_day(@today)
+}
+
+pub spec fn Records.supports(self, label: Label, on: Date) -> Bool {
+  every held: Component {
+    if @holds(held) {
+      is_true(label, [held.journey.maturity], @rules, @days_until(on))
+    }
+  }
+}
+
+// Whether `best` is true and no true label claims more. It's none if no label is true.
+pub spec fn Records.is_best(self, best: Label?, on: Date) -> Bool {
+  if best is some(label) and not @supports(label, on) { return false }
+
+  every label: Label {
+    if @supports(label, on) {
+      best is some(most)
+        and (label.age else 0) <= (most.age else 0)
+        and (label.final_cask is none or label.final_cask == most.final_cask)
+    }
+  }
+}
+
+// Whether `held` is in the lots, and `view` has it as it will be `on` that date.
+pub spec fn Records.shows(self, view: ComponentView, held: Component, on: Date) -> Bool {
+  opaque
+  (maturity, periods) = (held.journey.maturity, held.journey.all_periods())
+  gained = if maturity.is_ageing { @days_until(on) } else { 0 }
+  has_wood_time = if maturity.wood is some(wood) {
+    view.days_in_wood == wood.days + gained
+      and view.final_cask == wood.final_cask
+      and view.finish_days == wood.finish_days + gained
+  } else {
+    view.days_in_wood == 0 and view.final_cask is none and view.finish_days == 0
+  }
+
+  @holds(held)
+    and view.filling == held.filling
+    and view.age == age_of(maturity, @days_until(on))
+    and has_wood_time
+    and view.periods.size == periods.size
+    and every at, period in periods {
+      view.periods[at].shows(period, until: if at == periods.size - 1 { on } else { period.until })
+    }
+}
+
+spec fn PeriodView.shows(self, period: Period, until: Date) -> Bool {
+  has_material = match period.material {
+    :wood(name) => @material == :wood and @cask_type == name
+    :steel => @material == :steel and @cask_type is none
+    :glass => @material == :glass and @cask_type is none
+  }
+
+  has_material and @vessel == period.vessel and @from == period.from and @until == until
+}
+
+pub spec fn Records.is_youngest(self, view: ComponentView, on: Date) -> Bool {
+  any held: Component { @shows(view, held, on) } and every held: Component {
+    if @holds(held) { view.age <= age_of(held.journey.maturity, @days_until(on)) }
+  }
+}
+
+// ## Blends
+
 // A mixture as it will be `on` a day that's `ahead` days from today, if nothing is moved.
 pub data Blend { on: Date, ahead: Size, components: List<Component>, maturities: List<Maturity> }
 
+// Whether the blend has only whisky that the lots hold, and none that they hold is weaker.
+pub spec fn Blend.stands_for(self, records: Records) -> Bool {
+  @ahead == records.days_until(@on)
+    and @maturities.size == @components.size
+    and every at, component in @components {
+      records.holds(component) and @maturities[at] == component.journey.maturity
+    }
+    and every held: Component {
+      if records.holds(held) {
+        any maturity in @maturities {
+          journey.is_no_more_mature(maturity, held.journey.maturity, after_wood: false)
+        }
+      }
+    }
+}
+
+// This is why a label only has to be tried on the components that tracing lists.
+pub proof fn the_blend_decides(blend: Blend, records: Records) {
+  require blend.stands_for(records)
+  claim every label: Label {
+    every on: Date {
+      if on >= records.today {
+        records.supports(label, on)
+          == is_true(label, blend.maturities, records.rules, records.days_until(on))
+      }
+    }
+  }
+}
+
 pub fn Records.blend_on(self, on: Date) -> Blend {
+  claim fails == (on < @today)
+  claim if succeeds { result.on == on and result.stands_for(self) }
+
   ahead = Size.of(time.days_between(@today, on))
     else fail error.with_field(error.bad_request("that date has passed", code: "bad_date"), "on")
 
@@ -106,23 +211,25 @@ pub ComponentView is Json { writes_null = true }
 
 pub data PeriodView { vessel: Text, material: MadeOf, cask_type: Text?, from: Date, until: Date }
 
+fn period_view(period: Period) -> PeriodView {
+  claim result.shows(period, period.until)
+
+  (material, cask_type): (MadeOf, Text?) = match period.material {
+    :wood(name) => (:wood, name)
+    :steel => (:steel, none)
+    :glass => (:glass, none)
+  }
+
+  PeriodView { vessel: period.vessel, material, cask_type, from: period.from, until: period.until }
+}
+
 pub fn Blend.view(self, at: Size) -> ComponentView {
-  var periods = @components[at].journey.periods().map(period => {
-    (material, cask_type): (MadeOf, Text?) = match period.material {
-      :wood(name) => (:wood, name)
-      :steel => (:steel, none)
-      :glass => (:glass, none)
-    }
+  claim result.age == age_of(@maturities[at], @ahead)
+  claim every records: Records {
+    if @stands_for(records) { records.shows(result, @components[at], @on) }
+  }
 
-    PeriodView {
-      vessel: period.vessel,
-      material,
-      cask_type,
-      from: period.from,
-      until: period.until,
-    }
-  })
-
+  var periods = @components[at].journey.periods().map(period => period_view(period))
   periods[periods.size - 1].until = @on
 
   wood = labels.forecast(@maturities[at], @ahead).wood
@@ -136,4 +243,18 @@ pub fn Blend.view(self, at: Size) -> ComponentView {
   }
 }
 
-pub fn Blend.youngest(self) -> ComponentView { @view(labels.find_youngest(@maturities, @ahead)) }
+pub fn Blend.youngest(self) -> ComponentView {
+  claim every records: Records {
+    if @stands_for(records) { records.is_youngest(result, @on) }
+  }
+
+  @view(labels.find_youngest(@maturities, @ahead))
+}
+
+pub fn Blend.best_label(self, records: Records) -> Label? {
+  proved require @stands_for(records)
+  claim records.is_best(result, @on)
+
+  proof the_blend_decides(self, records)
+  labels.best_label(@maturities, records.rules, @ahead)
+}

@@ -7,6 +7,7 @@ import server/verbs { Verbs }
 import ./blends { ComponentView, Records }
 import ./labels { Label }
 import ./ledger
+import ./tracing { Component }
 import ./vessels { Code }
 
 pub fn add_routes(edit router: http.Router<Text>) {
@@ -37,6 +38,16 @@ fn show(_: SignedIn<Text>, request: http.Request, code: Code, wanted: Wanted) ->
 }
 
 fn describe(records: Records, wanted: Wanted) -> Contents {
+  spec on = wanted.on else records.today
+  claim fails == (on < records.today)
+  claim if succeeds { result.on == on and records.is_best(result.supportable, on) }
+  claim if succeeds { records.is_youngest(result.youngest, on) }
+  claim if succeeds {
+    every view in result.components {
+      any held: Component { records.shows(view, held, on) }
+    }
+  }
+
   blend = records.blend_on(wanted.on else records.today)
   var components = List<ComponentView>()
   for at in wanted.skip..min(wanted.skip + wanted.limit, blend.components.size) {
@@ -45,7 +56,7 @@ fn describe(records: Records, wanted: Wanted) -> Contents {
 
   Contents {
     on: blend.on,
-    supportable: labels.best_label(blend.maturities, records.rules, blend.ahead),
+    supportable: blend.best_label(records),
     youngest: blend.youngest(),
     component_count: blend.components.size,
     components,
