@@ -8,19 +8,19 @@ import ./labels { Label, Rules, StatedAge, age_of, is_finished, is_true }
 // Something that a label asks of every component.
 pub type Need = age(years: StatedAge) | final_cask(cask_type: Text)
 
-spec fn meets(component: Maturity, need: Need, rules: Rules, ahead: Int) -> Bool {
+pub spec fn meets(component: Maturity, need: Need, rules: Rules, ahead: Int) -> Bool {
   match need {
     :age(years) => age_of(component, ahead) >= years
     :final_cask(cask_type) => is_finished(component, cask_type, rules, ahead)
   }
 }
 
-spec fn all_meet(mixture: [Maturity], need: Need, rules: Rules, ahead: Int) -> Bool {
+pub spec fn all_meet(mixture: [Maturity], need: Need, rules: Rules, ahead: Int) -> Bool {
   every component in mixture { meets(component, need, rules, ahead) }
 }
 
 // Whether the whole mixture meets `need` on any day that this component does.
-spec fn is_slowest(component: Maturity, mixture: [Maturity], need: Need, rules: Rules) -> Bool {
+pub spec fn is_slowest(component: Maturity, mixture: [Maturity], need: Need, rules: Rules) -> Bool {
   every ahead: Int {
     if ahead >= 0 and meets(component, need, rules, ahead) { all_meet(mixture, need, rules, ahead) }
   }
@@ -134,7 +134,7 @@ pub type Reason = too_young | finish_too_short | wrong_cask_type | outside_wood
 pub Reason is Json
 
 // What each reason tells a blender about a component that falls short. Only one is ever true.
-spec fn is_reason(reason: Reason, component: Maturity, need: Need) -> Bool {
+pub spec fn is_reason(reason: Reason, component: Maturity, need: Need) -> Bool {
   is_in_cask = component.is_ageing and component.wood is not none
   is_wrong_type =
     need is :final_cask(wanted) and component.wood is some(wood) and wood.final_cask != wanted
@@ -161,7 +161,7 @@ fn reason_for(component: Maturity, need: Need) -> Reason {
 
 // Whether, from today on, the component meets `need` on `first` and every later date, and on no
 // other.
-spec fn is_first_date(
+pub spec fn is_first_date(
   first: Date?,
   component: Maturity,
   need: Need,

@@ -1,0 +1,71 @@
+// The proof that what holds back the listed components holds back all of a recipe's whisky.
+part of assessments
+
+proof fn the_blend_meets(blend: Blend, records: Records) {
+  require blend.stands_for(records)
+  claim every need: Need {
+    every on: Date {
+      if on >= records.today {
+        is_met(need, records, on)
+          == all_meet(blend.maturities, need, records.rules, records.days_until(on))
+      }
+    }
+  }
+}
+
+proof fn the_slowest_decides(
+  slowest: Maturity,
+  mixture: [Maturity],
+  need: Need,
+  rules: Rules,
+  ahead: Size,
+) {
+  require is_slowest(slowest, mixture, need, rules), mixture.has(slowest)
+  claim all_meet(mixture, need, rules, ahead) == meets(slowest, need, rules, ahead)
+}
+
+proof fn blame_carries_over(
+  shown: HeldBack,
+  holdup: Holdup,
+  label: Label,
+  blend: Blend,
+  records: Records,
+) {
+  require blend.stands_for(records), holdup.component < blend.components.size
+
+  spec blamed = blend.maturities[holdup.component]
+
+  require shown.on_label.need(label, records.rules) == holdup.need
+  require records.shows(shown.component, blend.components[holdup.component], blend.on)
+  require not meets(blamed, holdup.need, records.rules, blend.ahead)
+  require is_slowest(blamed, blend.maturities, holdup.need, records.rules)
+  require is_reason(shown.reason, blamed, holdup.need)
+  require is_first_date(shown.qualifies_on, blamed, holdup.need, records.rules, records.today)
+
+  claim shown.is_right(label, records, blend.on)
+
+  prove every date: Date {
+    if date >= records.today {
+      is_met(holdup.need, records, date)
+        == meets(blamed, holdup.need, records.rules, records.days_until(date))
+    }
+  } by {
+    the_blend_meets(blend, records)
+    time.epoch_day_round_trip(date)
+    time.epoch_day_round_trip(records.today)
+    prove 0 <= records.days_until(date) <= Int.max_value()
+    prove is_met(holdup.need, records, date)
+      == all_meet(blend.maturities, holdup.need, records.rules, records.days_until(date))
+    the_slowest_decides(
+      blamed,
+      blend.maturities,
+      holdup.need,
+      records.rules,
+      records.days_until(date),
+    )
+  }
+
+  held = blend.components[holdup.component]
+  prove held.journey.maturity == blamed and blend.ahead == records.days_until(blend.on)
+  prove shown.blames(held, holdup.need, records, blend.on)
+}
