@@ -1,5 +1,6 @@
 // The tables.
 import server/db
+import server/db_rules
 import server/idempotency_sql
 
 pub type Migrations {}
@@ -94,6 +95,89 @@ pub Migrations is db.Schema {
       """
         alter table movement add column voided_by bigint references account;
         alter table entry add column is_void boolean not null default false
+        """,
+    ),
+
+    // These are on each insert and update, because `always` would read a vessel's whole history at
+    // every write. Together they keep each entry that counts following from the one before it.
+    db_rules.on_insert(
+      "entry_follows_the_last",
+      "entry",
+      """
+        not new.is_void
+          and case when new.is_pour then new.litres > 0 and new.written_off = 0
+            else new.written_off = 0 or new.balance = 0 end
+          and coalesce(
+            (select prior.movement_id < new.movement_id
+                and case when new.is_pour then
+                  new.balance = prior.balance + new.litres
+                    and new.lot = prior.lot + (prior.balance = 0)::int
+                else
+                  prior.balance > 0 and new.lot = prior.lot
+                    and new.balance = prior.balance - new.litres - new.written_off
+                end
+              from entry prior
+              where prior.vessel = new.vessel and prior.movement_id <> new.movement_id
+                and not prior.is_void
+              order by prior.movement_id desc limit 1),
+            new.is_pour and new.lot = 1 and new.balance = new.litres)
+        """,
+    ),
+
+    // As part of that rule, this would make the writers of all vessels take turns.
+    db.step(
+      "entry_is_in_date_order",
+      """
+        create function check_entry_date() returns trigger language plpgsql as $$
+        begin
+          if (select date from movement where id = new.movement_id) < (
+            select date from movement where id = (
+              select max(movement_id) from entry
+              where vessel = new.vessel and movement_id < new.movement_id and not is_void))
+          then
+            raise 'it broke the rule entry_is_in_date_order';
+          end if;
+          return null;
+        end $$;
+        create constraint trigger entry_is_in_date_order after insert on entry
+          initially deferred for each row execute function check_entry_date()
+        """,
+    ),
+    db_rules.on_update(
+      "entry_is_only_voided_if_last",
+      "entry",
+      """
+        new.is_void
+          and new.movement_id = old.movement_id and new.vessel = old.vessel and new.lot = old.lot
+          and new.is_pour = old.is_pour and new.litres = old.litres
+          and new.written_off = old.written_off and new.balance = old.balance
+          and not exists (
+            select 1 from entry later
+            where later.vessel = new.vessel and later.movement_id > new.movement_id
+              and not later.is_void)
+        """,
+    ),
+    db_rules.on_delete("entry_stays_on_record", "entry", "false"),
+    db_rules.on_update("movement_keeps_its_date", "movement", "new.date = old.date"),
+
+    // Tracing takes a pour that has no draws for new spirit, and can't see a draw that's missing.
+    db_rules.always(
+      "movement_is_whole",
+      "movement",
+      """
+        (select bool_and(is_void = (movement.voided_by is not null))
+            and count(*) filter (where is_pour) = (movement.kind <> 'withdrawal')::int
+            and case when movement.kind in ('filling', 'withdrawal') then count(*) = 1
+              else sum(case when is_pour then litres else -litres end) = 0 end
+          from entry where entry.movement_id = movement.id)
+        """,
+    ),
+    db_rules.on_update(
+      "used_vessel_is_fixed",
+      "vessel",
+      """
+        (new.material = old.material and new.cask_type is not distinct from old.cask_type)
+          or not exists (select 1 from entry where entry.vessel = new.code and not is_void)
         """,
     ),
   ]

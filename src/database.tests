@@ -1,0 +1,169 @@
+// No route should be able to break the ledger's rules, so these write to the tables directly.
+import error
+import fake_net
+import sql
+import server/db { Db, Schema, Tx }
+import server/test_db
+
+with fake_net.Network = test_db.network(),
+  Net = fake_net.FakeNet {},
+  test_db.TestDb = test_db.new(Migrations.steps)
+
+data Line { vessel: Text, lot: Int, is_pour: Bool, litres: Int, written_off: Int, balance: Int }
+
+fn pour(vessel: Str, lot: Int, litres: Int, balance: Int, written_off: Int = 0) -> Line {
+  Line { vessel, lot, is_pour: true, litres, written_off, balance }
+}
+
+fn draw(vessel: Str, lot: Int, litres: Int, balance: Int, written_off: Int = 0) -> Line {
+  Line { vessel, lot, is_pour: false, litres, written_off, balance }
+}
+
+fn insert(edit tx: Tx, id: Int, kind: Str, date: Str, lines: [Line]) {
+  tx.execute("""
+    insert into movement (id, kind, date, recorded_by) values ({id}, {kind}, {date}::date, 1)
+    """)
+  for Line { vessel, lot, is_pour, litres, written_off, balance } in lines {
+    tx.execute("""
+      insert into entry values ({id}, {vessel}, {lot}, {is_pour}, {litres}, {written_off}, {balance})
+      """)
+  }
+}
+
+fn void(edit tx: Tx, id: Int) {
+  tx.execute("update entry set is_void = true where movement_id = {id}")
+  tx.execute("update movement set voided_by = 1 where id = {id}")
+}
+
+// FULL holds 100 litres, and has a top-up that was voided. EMPTY has had one lot, and NEW has had
+// none.
+fn open_ledger() {
+  db.transaction(tx => {
+    tx.execute("insert into cask_type values ('sherry', 180), ('port', 90)")
+    tx.execute("""
+      insert into vessel
+      values ('FULL', 'wood', 'sherry'), ('EMPTY', 'steel', null), ('NEW', 'steel', null)
+      """)
+  })
+
+  db.transaction(tx => insert(edit tx, 10, "filling", "2020-01-01", [pour("FULL", 1, 100, 100)]))
+  db.transaction(tx => insert(edit tx, 20, "filling", "2019-01-01", [pour("EMPTY", 1, 50, 50)]))
+  db.transaction(tx => insert(edit tx, 30, "withdrawal", "2020-01-01", [draw("EMPTY", 1, 50, 0)]))
+  db.transaction(tx => insert(edit tx, 40, "filling", "2025-01-01", [pour("FULL", 1, 1, 101)]))
+  db.transaction(tx => void(edit tx, 40))
+}
+
+// Returns "saved", or why it wasn't.
+fn outcome_of(write: fn() fails error.Error) -> Text {
+  write() catch e { return "{e}" }
+  "saved"
+}
+
+fn try_movement(kind: Str, lines: [Line], date: Str = "2020-01-01", id: Int = 50) -> Text {
+  test_db.connect(f: connection => with db.Pool = db.new_pool(), Db = connection {
+    open_ledger()
+    outcome_of(() => db.transaction(tx => insert(edit tx, id, kind, date, lines)))
+  })
+}
+
+fn try_entry(line: Line, date: Str = "2020-01-01", id: Int = 50) -> Text {
+  try_movement(if line.is_pour { "filling" } else { "withdrawal" }, [line], date, id)
+}
+
+test "an entry that follows from its vessel's last is saved" {
+  line = each(
+    pour("NEW", lot: 1, litres: 5, balance: 5),
+    pour("EMPTY", lot: 2, litres: 5, balance: 5),
+    pour("FULL", lot: 1, litres: 5, balance: 105),
+    draw("FULL", lot: 1, litres: 5, balance: 95),
+    draw("FULL", lot: 1, litres: 0, balance: 0, written_off: 100),
+  )
+  expect try_entry(line) == "saved"
+}
+
+test "an entry starts the next lot just when its vessel was empty" {
+  line = each(
+    pour("NEW", lot: 2, litres: 5, balance: 5),
+    pour("EMPTY", lot: 1, litres: 5, balance: 5),
+    pour("EMPTY", lot: 3, litres: 5, balance: 5),
+    pour("FULL", lot: 2, litres: 5, balance: 105),
+    draw("FULL", lot: 2, litres: 5, balance: 95),
+  )
+  expect try_entry(line) == "it broke the rule entry_follows_the_last"
+}
+
+test "an entry's litres have to follow from its vessel's last balance" {
+  line = each(
+    pour("NEW", lot: 1, litres: 5, balance: 6),
+    pour("FULL", lot: 1, litres: 5, balance: 106),
+    pour("FULL", lot: 1, litres: 0, balance: 100),
+    pour("FULL", lot: 1, litres: 5, balance: 105, written_off: 1),
+    draw("FULL", lot: 1, litres: 101, balance: 0),
+    draw("FULL", lot: 1, litres: 5, balance: 90, written_off: 5),
+    draw("EMPTY", lot: 1, litres: 0, balance: 0),
+    draw("NEW", lot: 1, litres: 0, balance: 0),
+  )
+  expect try_entry(line) == "it broke the rule entry_follows_the_last"
+}
+
+test "an entry can't be put before its vessel's last" {
+  expect try_entry(pour("FULL", 1, 5, 105), id: 5) == "it broke the rule entry_follows_the_last"
+}
+
+test "an entry can't be dated before its vessel's last" {
+  line = each(pour("FULL", 1, 5, 105), draw("FULL", 1, 5, 95), pour("EMPTY", 2, 5, 5))
+  (date, outcome) = each(("2019-12-31", "it failed"), ("2020-01-01", "saved"))
+  expect try_entry(line, date) == outcome
+}
+
+test "a transfer that pours what it draws is saved" {
+  expect try_movement("transfer", [draw("FULL", 1, 5, 95), pour("NEW", 1, 5, 5)]) == "saved"
+}
+
+test "a movement can't lack an entry, or have one too many" {
+  (drawn, poured) = (draw("FULL", 1, 5, 95), pour("NEW", 1, 5, 5))
+  cases: List<(Text, List<Line>)> = [
+    ("filling", []),
+    ("filling", [drawn, poured]),
+    ("withdrawal", [poured]),
+    ("transfer", [poured]),
+    ("transfer", [drawn]),
+    ("mixture", [drawn, pour("NEW", 1, 6, 6)]),
+  ]
+  (kind, lines) = cases[each(0..cases.size)]
+  expect try_movement(kind, lines) == "it broke the rule movement_is_whole"
+}
+
+fn breaks(rule: Str, statement: sql.Statement) -> Bool {
+  outcome_of(() => db.transaction(tx => tx.execute(statement))) == "it broke the rule {rule}"
+}
+
+test "what's recorded can only be voided, whole and latest first" {
+  test_db.connect(f: connection => with db.Pool = db.new_pool(), Db = connection {
+    open_ledger()
+    rule = "entry_is_only_voided_if_last"
+    expect breaks(rule, "update entry set lot = 2 where movement_id = 10")
+    expect breaks(rule, "update entry set balance = 7 where movement_id = 40")
+    expect breaks(rule, "update entry set is_void = false where movement_id = 40")
+    expect breaks("entry_stays_on_record", "delete from entry where movement_id = 30")
+    expect breaks(
+      "movement_keeps_its_date",
+      "update movement set date = '1990-01-01' where id = 10",
+    )
+    expect breaks("movement_is_whole", "update movement set voided_by = 1 where id = 30")
+    expect breaks("movement_is_whole", "update entry set is_void = true where movement_id = 30")
+
+    expect [20, 30, 20].map(id => outcome_of(() => db.transaction(tx => void(edit tx, id))))
+      == ["it broke the rule {rule}", "saved", "saved"]
+  })
+}
+
+test "a vessel that's been used keeps its material and its cask type" {
+  test_db.connect(f: connection => with db.Pool = db.new_pool(), Db = connection {
+    open_ledger()
+    rule = "used_vessel_is_fixed"
+    expect breaks(rule, "update vessel set cask_type = 'port' where code = 'FULL'")
+    expect breaks(rule, "update vessel set material = 'glass' where code = 'EMPTY'")
+    db.transaction(tx => tx.must_change("update vessel set material = 'glass' where code = 'NEW'"))
+  })
+}
