@@ -1,11 +1,16 @@
 // These tests run the real server beside an empty database, on a simulated network and clock. Each
 // begins on 2027-03-01.
-import json
+import json { Json }
 import keys { FakeKeys }
+import random
 import tasks
+import time { Date }
 import server/db { Schema }
 import server/scenarios { Reply, TestClient, anonymous, as_user, day, kill, start, wait }
 import server/test_db
+import ./blends { ComponentView }
+import ./labels { Label }
+import ./plain_ledger { Draw, Movement, Portion, Stay, Vessel, today }
 
 with scenarios
 
@@ -576,4 +581,244 @@ test "each route is open to just the roles that need it" {
       expect client.put("/rules/cask-types/port", `{"finish_days":1}`).status() == 403
     }
   })
+}
+
+// ## Generated histories
+// These go through the routes and the database, and are compared with plain_ledger.tests.
+
+// `the_rest` takes a vessel's last litre without saying that it's emptied.
+type Share = a_litre | the_rest | a_litre_and_empties | too_much
+
+type Action =
+  | fill(Vessel)
+  | transfer(Vessel, Share, into: Vessel)
+  | mix(List<(Vessel, Share)>, into: Vessel)
+  | withdraw(Vessel, Share)
+  | void(Vessel, Back)
+
+// How many of a vessel's movements come after the one that's meant.
+type Back = Int where 0 <= it <= 1
+
+table Gap   | days: Int {
+  same_day  | 0
+  a_day     | 1
+  a_season  | 90
+  years     | 1096
+  backdated | -30
+}
+
+data Step { gap: Gap, action: Action }
+type Steps = List<Step> where it.size <= 16
+
+data SentDraw is Json { vessel: Text, litres: Int, empties: Bool }
+data SentSource is Json { vessel: Text, litres: Int }
+
+fn draws_of(wanted: [(Vessel, Share)], into: Vessel?, ledger: [Movement]) -> List<Draw> {
+  var draws = List<Draw>()
+  for (vessel, share) in wanted {
+    if vessel == into or draws.any(draw => draw.vessel == vessel) { continue }
+
+    held = plain_ledger.replay(ledger)[Int(vessel)].litres
+    litres = match share {
+      :a_litre | :a_litre_and_empties => 1
+      :the_rest => max(held, 1)
+      :too_much => held + 1
+    }
+
+    draws.push(Draw { vessel, litres, empties: share == :a_litre_and_empties })
+  }
+
+  draws
+}
+
+fn send(movement: Movement) -> Reply {
+  var body = json.object().put("date", Date.from_day_number(movement.day))
+  if movement.into is some(into) { body = body.put("into", into.code) }
+
+  sources = movement.draws.map(draw => SentDraw {
+    vessel: draw.vessel.code,
+    litres: draw.litres,
+    empties: draw.empties,
+  })
+
+  if sources.size > 1 {
+    return manager().post("/mixtures", body.put("sources", sources).finish())
+  }
+
+  body = body.put("litres", movement.litres)
+  source = sources.first() else return manager().post("/fillings", body.finish())
+  path = if movement.into is none { "/withdrawals" } else { "/transfers" }
+  manager().post(path, body.put("from", source.vessel).put("empties", source.empties).finish())
+}
+
+fn record_in_both(edit ledger: List<Movement>, on: Int, wanted: [(Vessel, Share)], into: Vessel?) {
+  draws = draws_of(wanted, into, ledger)
+  litres = if draws.is_empty() { 100 } else { draws.sum(draw => draw.litres) }
+  movement = Movement { id: 0, day: on, draws, into, litres }
+
+  (reply, faults) = (send(movement), plain_ledger.faults_of(movement, ledger))
+  if faults.is_empty() {
+    expect reply.status() == 201
+    ledger.push(Movement { ..movement, id: reply.int_at("id") })
+  } else {
+    expect reply.status() == 409 and faults.has(reply.text_at("code"))
+  }
+}
+
+fn void_in_both(edit ledger: List<Movement>, vessel: Vessel, back: Back) {
+  ids = ledger.filter(each => each.touches(vessel)).map(each => each.id).reversed()
+  at = ledger.find_where(each => each.id == ids.get(back)) else return
+  if plain_ledger.can_void(at, ledger) {
+    expect void(ledger.remove(at).id).status() == 204
+  } else {
+    expect refusal(void(ledger[at].id)) == (409, "out_of_order")
+  }
+}
+
+fn supportable_in(reply: Reply) -> (Int, Text?)? {
+  label = try json.decode<Label?>(reply.json_at("supportable"))
+  (label.age else 0, label.final_cask)
+}
+
+// Returns the model's form of a component, once its figures are seen to follow from its periods.
+fn checked_portion(view: ComponentView) -> Portion {
+  stays = view.periods.map(period => Stay {
+    vessel: Vessel.from_name(period.vessel.lower_ascii()) else panic("there are no other vessels"),
+    from: period.from.day_number(),
+  })
+
+  portion = Portion { filling: view.filling, stays }
+  wood = portion.wood_time(today)
+  expect (view.age, view.days_in_wood) == (wood.age(), wood.days)
+  expect (view.final_cask, view.finish_days) == (wood.final_cask, wood.finish_days)
+  portion
+}
+
+fn compare_vessels(ledger: [Movement]) {
+  for at, held in plain_ledger.replay(ledger) {
+    code = Vessel.all[at].code
+    expect litres_in(code) == "{held.litres}.000"
+
+    shown = contents_of(code)
+    if held.litres == 0 {
+      expect refusal(shown) == (409, "not_enough")
+      continue
+    }
+
+    views = json.decode<List<ComponentView>>(shown.json_at("components"))
+    listed = views.map(view => checked_portion(view))
+    expect listed.all(portion => held.portions.has(portion))
+    expect held.portions.all(portion => listed.any(each => each.stands_for(portion)))
+    expect supportable_in(shown) == plain_ledger.supportable(held.portions, today)
+  }
+}
+
+// The recipe takes all that these vessels hold, and claims a year more than it has today.
+fn compare_recipe(ledger: [Movement], wanted: [Vessel]) {
+  held = plain_ledger.replay(ledger)
+  used = wanted.filter(vessel => held[Int(vessel)].litres > 0)
+  portions = used.flat_map(vessel => held[Int(vessel)].portions)
+  if used.is_empty() { return }
+
+  age = age_on(today, portions) + 1
+  sources = used.map(vessel => SentSource { vessel: vessel.code, litres: held[Int(vessel)].litres })
+  recipe = json.object().put("name", "All").put("bottling_on", "2027-03-01").put("age", age)
+  assessed = assessment_of(propose(recipe.put("sources", sources).finish()))
+  expect supportable_in(assessed) == plain_ledger.supportable(portions, today)
+  expect assessed.json_at("qualifies") == "false"
+
+  blamed = checked_portion(json.decode<ComponentView>(assessed.json_at("held_back_by.0.component")))
+  expect portions.has(blamed)
+  if json.decode<Date?>(assessed.json_at("earliest_date")) is some(earliest) {
+    expect age_on(earliest.day_number(), portions) >= age
+    expect age_on(earliest.day_number() - 1, [blamed]) < age
+  } else {
+    expect age_on(today + 100_000, [blamed]) < age
+  }
+}
+
+fn age_on(on: Int, portions: [Portion]) -> Int {
+  (age, _) = plain_ledger.supportable(portions, on) else return 0
+  age
+}
+
+fn compare_with_plain_ledger(steps: [Step]) {
+  // The history's latest day is today, so that its last steps leave whisky young or unfinished.
+  offsets = List.filled_by(steps.size, at => steps[..at + 1].sum(step => step.gap.days))
+  first_day = today - (offsets.max() else 0)
+
+  with_distillery(() => {
+    var ledger = List<Movement>()
+    for at, step in steps {
+      on = first_day + offsets[at]
+      match step.action {
+        :fill(into) => record_in_both(edit ledger, on, [], into)
+        :transfer(from, share, into) => record_in_both(edit ledger, on, [(from, share)], into)
+        :mix(sources, into) => record_in_both(edit ledger, on, sources, into)
+        :withdraw(from, share) => record_in_both(edit ledger, on, [(from, share)], none)
+        :void(vessel, back) => void_in_both(edit ledger, vessel, back)
+      }
+
+      compare_vessels(ledger)
+    }
+
+    compare_recipe(ledger, Vessel.all)
+    compare_recipe(ledger, [:butt, :hogshead])
+  })
+}
+
+fn years_apart(actions: [Action]) -> List<Step> {
+  actions.map(action => Step { gap: :years, action })
+}
+
+test "the server agrees with a plain ledger" (steps: Steps) {
+  set_time_limit(5m)
+  compare_with_plain_ledger(years_apart([:fill(:butt), :fill(:barrel), :fill(:tank)]) + steps)
+}
+
+test "the server agrees with a plain ledger when a vessel is drained to zero and refilled" {
+  compare_with_plain_ledger(years_apart([
+    :fill(:butt),
+    :transfer(:butt, :a_litre, :tank),
+    :withdraw(:butt, :the_rest),
+    :fill(:butt),
+    :transfer(:butt, :a_litre, :jar),
+    :transfer(:tank, :the_rest, :butt),
+    :fill(:tank),
+  ]))
+}
+
+test "the server agrees with a plain ledger when a voided lot's number is used again" {
+  compare_with_plain_ledger(years_apart([
+    :fill(:butt),
+    :fill(:barrel),
+    :transfer(:barrel, :the_rest, :hogshead),
+    :void(:hogshead, 0),
+    :transfer(:butt, :a_litre, :hogshead),
+    :fill(:hogshead),
+    :void(:hogshead, 0),
+    :transfer(:hogshead, :the_rest, :tank),
+  ]))
+}
+
+// Generated steps are few, and many are refused. Most of these are accepted.
+test "the server agrees with a plain ledger over a long history" {
+  set_time_limit(5m)
+  var rng = random.new(each(1, 2, 3, 4)), steps = List<Step>()
+  for _ in 0..60 {
+    var order = copy Vessel.all[..]
+    rng.shuffle(edit order)
+    sources = order[1..3].map(vessel => (vessel, Share.all[rng.below(2) * rng.below(3)]))
+    action: Action = match rng.below(10) {
+      0..=2 => :fill(order[0])
+      3..=5 => :transfer(sources[0].0, sources[0].1, order[0])
+      6..=7 => :mix(sources, order[0])
+      8 => :withdraw(order[0], :the_rest)
+      else => :void(order[0], 0)
+    }
+
+    steps.push(Step { gap: Gap.all[rng.below(Gap.all.size)], action })
+  }
+
+  compare_with_plain_ledger(steps)
 }

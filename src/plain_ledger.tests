@@ -1,0 +1,138 @@
+// A plain model of the whole service, written from NOTES.md, that shares none of its code. It has
+// no lots or balances. It keeps the movements that count, and replays them to answer each question.
+import time { Date }
+import ./dates { date }
+
+pub table Vessel | code: Str  | cask_type: Str | finish_days: Int {
+  butt           | "BUTT"     | "sherry"       | 180
+  tank           | "TANK"     | ""             | 0
+  barrel         | "BARREL"   | "bourbon"      | 90
+  jar            | "JAR"      | ""             | 0
+  hogshead       | "HOGSHEAD" | "sherry"       | 180
+}
+
+// Days are numbers here.
+pub const today: Int = date("2027-03-01").day_number()
+
+pub data Draw { vessel: Vessel, litres: Int, empties: Bool }
+
+// A filling has no draws, and a withdrawal goes into no vessel.
+pub data Movement { id: Int, day: Int, draws: List<Draw>, into: Vessel?, litres: Int }
+
+pub fn Movement.touches(self, vessel: Vessel) -> Bool {
+  @into == vessel or @draws.any(draw => draw.vessel == vessel)
+}
+
+pub data Stay { vessel: Vessel, from: Int }
+pub data Portion { filling: Int, stays: List<Stay> }
+pub data Held { litres: Int = 0, portions: List<Portion> = [] }
+
+pub fn replay(movements: [Movement]) -> List<Held> {
+  var vessels = Vessel.all.map(_ => Held {})
+  for movement in movements {
+    var moved = movement.draws.flat_map(draw => vessels[Int(draw.vessel)].portions)
+    if movement.draws.is_empty() { moved.push(Portion { filling: movement.id, stays: [] }) }
+
+    for draw in movement.draws {
+      edit source = vessels[Int(draw.vessel)]
+      source.litres -= draw.litres
+      if draw.empties or source.litres == 0 { source = Held {} }
+    }
+
+    into = movement.into else continue
+    edit held = vessels[Int(into)]
+    held.litres += movement.litres
+    for portion in moved {
+      stays = portion.stays + [Stay { vessel: into, from: movement.day }]
+      _ = held.portions.push_unique(Portion { ..portion, stays })
+    }
+
+    if held.portions.all(each => each.wood_time(today).first_day is none) {
+      latest = held.portions.max_by(each => (each.stays[0].from, each.filling))?.filling
+      held.portions.retain(each => each.filling == latest)
+    }
+  }
+
+  vessels
+}
+
+// Returns the codes that `new` could be refused with, of which there are none if it's valid.
+pub fn faults_of(new: Movement, movements: [Movement]) -> List<Text> {
+  var faults = List<Text>()
+  for vessel in Vessel.all.filter(each => new.touches(each)) {
+    if movements.any(each => each.touches(vessel) and each.day > new.day) {
+      faults.push("out_of_order")
+    }
+  }
+
+  vessels = replay(movements)
+  for draw in new.draws {
+    held = vessels[Int(draw.vessel)].litres
+    if held == 0 or draw.litres > held { faults.push("not_enough") }
+  }
+
+  faults
+}
+
+pub fn can_void(at: Size, movements: [Movement]) -> Bool {
+  touched = Vessel.all.filter(vessel => movements[at].touches(vessel))
+  not movements[at + 1..].any(later => touched.any(vessel => later.touches(vessel)))
+}
+
+// ## Labels
+
+pub data WoodTime {
+  first_day: Int? = none,
+  days: Int = 0,
+  final_cask: Text? = none,
+  finish_days: Int = 0,
+}
+
+pub fn Portion.wood_time(self, on: Int) -> WoodTime {
+  var wood = WoodTime {}
+  for at, stay in @stays {
+    if stay.vessel.cask_type == "" { continue }
+
+    days = (@stays.get(at + 1)?.from else on) - stay.from
+    carried = if wood.final_cask == stay.vessel.cask_type { wood.finish_days } else { 0 }
+    wood = WoodTime {
+      first_day: wood.first_day else stay.from,
+      days: wood.days + days,
+      final_cask: stay.vessel.cask_type,
+      finish_days: carried + days,
+    }
+  }
+
+  wood
+}
+
+pub fn WoodTime.age(self) -> Int {
+  first_day = @first_day else return 0
+  (born, now) = (Date.from_day_number(first_day), Date.from_day_number(first_day + @days))
+  now.year - born.year - if (now.month, now.day) < (born.month, born.day) { 1 } else { 0 }
+}
+
+// Whether NOTES.md lets `other` be left out if this portion is listed.
+pub fn Portion.stands_for(self, other: Portion) -> Bool {
+  (own, theirs) = (@wood_time(today), other.wood_time(today))
+  (@filling, own.first_day, own.final_cask) == (other.filling, theirs.first_day, theirs.final_cask)
+    and own.days <= theirs.days
+    and own.finish_days <= theirs.finish_days
+}
+
+// Returns the age and any final cask type that can be claimed, or none under three years.
+pub fn supportable(portions: [Portion], on: Int) -> (Int, Text?)? {
+  times = portions.map(portion => portion.wood_time(on))
+  age = try times.map(wood => wood.age()).min()
+  if age < 3 { return none }
+
+  for cask in Vessel.all {
+    if times.all(
+      wood => wood.final_cask == cask.cask_type and wood.finish_days >= cask.finish_days
+    ) {
+      return (age, cask.cask_type)
+    }
+  }
+
+  (age, none)
+}
