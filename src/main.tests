@@ -5,6 +5,7 @@ import keys { FakeKeys }
 import random
 import tasks
 import time { Date }
+import server/access_test { Customer }
 import server/db { Schema }
 import server/scenarios { Reply, TestClient, anonymous, as_user, day, kill, start, wait }
 import server/test_db
@@ -581,6 +582,43 @@ test "each route is open to just the roles that need it" {
       expect client.put("/rules/cask-types/port", `{"finish_days":1}`).status() == 403
     }
   })
+}
+
+// Everyone works for the one distillery, so each "customer" is just some more staff and records.
+fn set_up_staff(name: Str) -> Customer {
+  (boss, staff, blender) = (hire(:manager), hire(:warehouse), hire(:blender))
+  for code in [name, "{name}-spare"] {
+    expect staff.post("/vessels", json.object().put("code", code).put("material", "steel").finish())
+        .status()
+      == 201
+  }
+
+  expect staff.put("/vessels/{name}-spare", `{"material":"glass"}`).status() == 204
+  _ = fill("2020-01-01", "BUTT", 10_000)
+  _ = transfer("2020-01-01", "BUTT", name, 10)
+  expect try_mix("2020-01-01", `[{"vessel":"BUTT","litres":1}]`, name).status() == 201
+  expect staff.post("/withdrawals", `{"date":"2020-01-01","from":"BUTT","litres":1}`).status()
+    == 201
+  expect blender.post("/recipes", recipe_of([name])).status() == 201
+
+  Customer {
+    people: [boss, staff, blender],
+    never_changes: [
+      ([blender], "select * from vessel"),
+      ([blender], "select * from movement"),
+      ([blender], "select * from entry"),
+      ([staff], "select * from recipe"),
+      ([staff, blender], "select * from labeling_rule"),
+      ([staff, blender], "select * from cask_type"),
+      ([staff, blender], "select id, name, role, token_hash::text from account"),
+    ],
+  }
+}
+
+// This finds the routes by itself, so it covers any that are added.
+test "no route lets a role change what isn't theirs to change" {
+  set_time_limit(5m)
+  access_test.run(with_distillery, set_up_staff, [:shared("/*")], read_rows: test_db.rows)
 }
 
 // ## Generated histories
