@@ -258,6 +258,20 @@ test "when an empty tank is filled twice at once, it holds both" {
   })
 }
 
+test "a cask that's drained and filled at once is mixed only if the filling came first" {
+  with_distillery(() => {
+    _ = fill("2000-01-01", "BUTT")
+    ids = simulate(only: [], () => tasks.map_index(2, at => {
+      if at == 0 { fill("2020-01-01", "BUTT") } else { transfer("2020-01-01", "BUTT", "TANK", 100) }
+    }))
+
+    (components, age) = if ids[0] < ids[1] { (2, 0) } else { (1, 20) }
+    expect contents_of("BUTT").int_at("component_count") == components
+    expect contents_of("TANK").int_at("youngest.age") == age
+    expect litres_in("BUTT") == "100.000" and litres_in("TANK") == "100.000"
+  })
+}
+
 test "everyone can read a vessel's movements, newest first" {
   with_distillery(() => {
     filling = fill("2010-01-01", "BUTT")
