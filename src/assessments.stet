@@ -5,7 +5,6 @@ import server/db
 import server/http { SignedIn }
 import server/verbs { Verbs }
 import ./blends { Blend, ComponentView, Records }
-import ./journey { Maturity }
 import ./labels { Label, Rules }
 import ./ledger
 import ./qualifying { Holdup, Need, Reason, all_meet, is_first_date, is_reason, is_slowest, meets }

@@ -191,9 +191,7 @@ fn pasts_after(pours: [Pour]) -> List<Past> {
     invariant every done in 0..at { is_past_of(done, pasts, pours) }
 
     past = past_after(pour, lots)
-    spec was = lots
     lots[pour.into] = LotSoFar { past, material: pour.material }
-    proof pasts_grow(was, lots, pasts, past, pours)
     pasts.push(past)
   }
 
@@ -236,7 +234,6 @@ fn lots_to_follow(pours: [Pour], pasts: [Past]) -> List<[Lot]?> {
     }
 
     invariant followed.size == at
-    invariant every done in 0..at { is_enough_to_follow(followed[done], done, pasts, pours) }
 
     var lots = pour.drawn_from[..]
     if pasts[at] == :new_spirit {

@@ -13,17 +13,6 @@ proof fn the_blend_meets(blend: Blend, records: Records) {
   }
 }
 
-proof fn the_slowest_decides(
-  slowest: Maturity,
-  mixture: [Maturity],
-  need: Need,
-  rules: Rules,
-  ahead: Size,
-) {
-  require is_slowest(slowest, mixture, need, rules), mixture.has(slowest)
-  claim all_meet(mixture, need, rules, ahead) == meets(slowest, need, rules, ahead)
-}
-
 proof fn blame_carries_over(
   shown: HeldBack,
   holdup: Holdup,
@@ -52,20 +41,5 @@ proof fn blame_carries_over(
   } by {
     the_blend_meets(blend, records)
     time.epoch_day_round_trip(date)
-    time.epoch_day_round_trip(records.today)
-    prove 0 <= records.days_until(date) <= Int.max_value()
-    prove is_met(holdup.need, records, date)
-      == all_meet(blend.maturities, holdup.need, records.rules, records.days_until(date))
-    the_slowest_decides(
-      blamed,
-      blend.maturities,
-      holdup.need,
-      records.rules,
-      records.days_until(date),
-    )
   }
-
-  held = blend.components[holdup.component]
-  prove held.journey.maturity == blamed and blend.ahead == records.days_until(blend.on)
-  prove shown.blames(held, holdup.need, records, blend.on)
 }

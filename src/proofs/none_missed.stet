@@ -46,7 +46,6 @@ proof fn weaker_reaches(
   decreases at
 
   pour = pours[at]
-  prove is_past_of(at, pasts, pours)
   prove every earlier in 0..at {
     if pour.drawn_from.has(pours[earlier].into)
         and reaches(target, pours[earlier].tally_until(pour, other), earlier, pours) {
@@ -72,19 +71,14 @@ proof fn new_spirit_reaches(target: Tally, onward: Tally, at: Int, pasts: [Past]
   decreases at
 
   pour = pours[at]
-  prove is_past_of(at, pasts, pours)
   prove every earlier in 0..at {
     if pour.drawn_from.has(pours[earlier].into) {
       reaches(target, pours[earlier].tally_until(pour, onward), earlier, pours)
         == onward.is_no_better_than(target, after_wood: false)
     }
   } by {
-    prove is_past_of(earlier, pasts, pours)
-    prove pours[earlier].tally_until(pour, onward) == onward
     new_spirit_reaches(target, onward, earlier, pasts, pours)
   }
-
-  prove if pour.drawn_from.first() is some(lot) { is_poured_before(lot, at, pours) }
 }
 
 // ## The walk
@@ -154,11 +148,7 @@ proof fn way_is_covered(
   claim walk.covers(target, pours.size, pours)
   decreases periods.size
 
-  if periods.size == 1 {
-    prove pours[at].tally_by(walk.exits_of(pours[at].into)[0]) == tally_of(periods)
-    prove walk.can_reach(target, at, pours)
-    return
-  }
+  if periods.size == 1 { return }
 
   prove every next in at + 1..pours.size {
     if pours[next].drawn_from.has(pours[at].into)
@@ -167,7 +157,6 @@ proof fn way_is_covered(
       walk.covers(target, pours.size, pours)
     }
   } by {
-    prove tally_of(periods) == pours[at].tally_until(pours[next], tally_of(periods[1..]))
     way_is_covered(walk, target, periods[1..], next, sources, pours, today)
   }
 }
@@ -230,10 +219,6 @@ proof fn followed_covers(
   new_spirit_reaches(target, tally, at, pasts, pours)
   prove every earlier in 0..at {
     if pours[earlier].into == lots[0] { walk.can_reach(target, earlier, pours) }
-  } by {
-    prove is_past_of(earlier, pasts, pours)
-    prove pours[earlier].tally_until(pour, tally) == tally
-    new_spirit_reaches(target, tally, earlier, pasts, pours)
   }
 }
 
@@ -251,10 +236,9 @@ proof fn new_spirit_is_alike(
   claim reaches(target, pours[earlier].tally_by(exit), earlier, pours)
     == reaches(target, pours[at].tally_by(exit), at, pours)
 
-  prove is_past_of(at, pasts, pours)
-
-  new_spirit_reaches(target, pours[earlier].tally_by(exit), earlier, pasts, pours)
+  // From either pour, only the exit's onward journey counts.
   new_spirit_reaches(target, pours[at].tally_by(exit), at, pasts, pours)
+  new_spirit_reaches(target, pours[earlier].tally_by(exit), earlier, pasts, pours)
 }
 
 // An exit that's weaker from one pour is weaker from an earlier one into the same lot.
@@ -273,9 +257,6 @@ proof fn weaker_exit_reaches(
     .is_no_better_than(pours[at].tally_by(exit), pasts[at] == :all_in_wood)
   require reaches(target, pours[earlier].tally_by(exit), earlier, pours)
   claim reaches(target, pours[earlier].tally_by(kept), earlier, pours)
-
-  prove is_past_of(at, pasts, pours)
-  prove pours[earlier].material == pours[at].material
 
   weaker_reaches(
     target,
@@ -312,19 +293,13 @@ proof fn following_covers(
       }
     }
   } by {
+    // A lot of new spirit loses its exits here, so this pour has to do for the earlier ones.
     if pasts[at] == :new_spirit { new_spirit_is_alike(target, exit, earlier, at, pasts, pours) }
     if pasts[at] == :new_spirit or earlier == at {
       weaker_exit_reaches(target, kept, exit, at, at, pasts, pours)
       followed_covers(now, target, kept, at, lots, pasts, pours)
     } else {
       weaker_exit_reaches(target, kept, exit, earlier, at, pasts, pours)
-      prove now.can_reach(target, earlier, pours)
-    }
-  }
-
-  prove every earlier in 0..at {
-    if pours[earlier].into != pours[at].into and was.can_reach(target, earlier, pours) {
-      now.can_reach(target, earlier, pours)
     }
   }
 }

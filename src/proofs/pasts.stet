@@ -55,27 +55,6 @@ spec fn follows_from(past: Past, pour: Pour, lots: Map<Lot, LotSoFar>) -> Bool {
   every lot in pour.drawn_from { lots[lot].past == past }
 }
 
-proof fn pasts_grow(
-  was: Map<Lot, LotSoFar>,
-  now: Map<Lot, LotSoFar>,
-  pasts: [Past],
-  past: Past,
-  pours: [Pour],
-) {
-  require pasts.size < pours.size
-
-  spec pour = pours[pasts.size]
-
-  require sums_up(was, pasts, pours), follows_from(past, pour, was)
-  require every at in 0..pasts.size { is_past_of(at, pasts, pours) }
-  require now.get(pour.into) == LotSoFar { past, material: pour.material }
-  require every lot: Lot { lot == pour.into or now.get(lot) == was.get(lot) }
-
-  claim sums_up(now, pasts + [past], pours)
-  claim every at in 0..pasts.size { is_past_of(at, pasts + [past], pours) }
-  claim is_past_of(pasts.size, pasts + [past], pours)
-}
-
 // Only new spirit may be followed in part, or left to an earlier pour into its lot.
 spec fn is_enough_to_follow(followed: [Lot]?, at: Int, pasts: [Past], pours: [Pour]) -> Bool {
   pour = pours.get(at) else return false
