@@ -26,6 +26,8 @@ SPEC.md is silent on these. Each has the answer that the service gives today.
 5. On the earliest qualifying date the label is true, and from today until then it isn't.
 6. Whisky can't be drawn from a vessel that doesn't hold it, even by two people at once.
 7. Only warehouse staff and managers record movements, and only managers change the labeling rules.
+8. A vessel's balance, lot and date after each movement follow from its movement before, and what's
+   recorded only changes by being voided. Tracing relies on this.
 
 ## Other rules
 - Today is the date in Scotland. The day of a move counts for the vessel that the whisky goes into.

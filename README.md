@@ -80,23 +80,39 @@ Lists take `limit`, and `after` with the last page's `next`. A write that's sent
 amount may be ten million litres. `GET /healthz` needs no token.
 
 ## What's proved, and what's tested
-These are proved for every input:
-- Given a component's periods, its days in wood and its finish count only the periods in wood, and
-  its age is the completed whole years that those days make.
-- Given a mixture's components, the supportable age is the youngest one's. A final cask type is
-  offered just when the mixture is old enough to bottle and every component has finished in that type.
-- The intended label is true on the earliest date and every day after it, and on no day from today
-  until then. If there's no date, waiting never makes it true.
-- Nothing holds a label back just when it's true. A component that's blamed does fall short, no other
-  falls short of that claim for longer, and its date is the first on which it doesn't.
-- Given a vessel's stock, a draw is refused just when it's too large, out of order or from an empty
-  vessel. A pour starts a new lot just when the vessel is empty.
+The proofs about labels start from the movements and rules as they're loaded from the database, and
+end at a reply's fields, before those are written as JSON. They cover every call that returns, and
+don't rule out one that panics or reaches a limit. Within that, these are proved for every input:
+- Each component that's shown is whisky that the vessels hold. Its periods are a way that some of its
+  filling took, from lot to lot. A lot is what a vessel holds from one time that it's empty to the
+  next, so a refill has nothing from the lot before it, unless that was poured back in.
+- Tracing never misses the youngest whisky or the shortest finish. Whatever it leaves out, it lists a
+  component that supports no more, today or later.
+- A component's days in wood and its finish count only its periods in wood, and its age is the
+  completed whole years that those days make.
+- `supportable` is true of all the whisky in the vessel or the recipe, and no true label claims more.
+  No whisky is younger, in years, than `youngest`.
+- A recipe `qualifies` just when its label is true of all its whisky. The label is true on the
+  earliest date and every day after it, and on no day from today until then. If there's no date,
+  waiting doesn't make it true by the end of 9999.
+- `held_back_by` has each claim that falls short, once, and no other. Its component does fall short,
+  for the `reason` given, and its date is the first on which that component, and the whole recipe,
+  meets the claim.
+
+It's also proved that, given a vessel's stock, a draw is refused just when it's too large, out of order
+or from an empty vessel, and that a pour starts a new lot just when the vessel is empty.
+
+The database checks these at each commit, and tests see that it does:
+- A new entry's balance, lot and date follow from its vessel's entry before it, and no balance is below
+  zero. Entries that were saved before this check was added aren't checked again.
+- A transfer or a mixture pours just the litres that it draws, and a movement is voided whole.
+- An entry can only be changed by voiding it, latest first. A movement keeps its date, and a vessel
+  that's been used keeps its material and cask type.
 
 These are only tested:
-- Finding the components and their periods, which includes that a refill gets nothing from the lot
-  before it. That's compared with a plain model on generated histories.
-- Reading and writing the database, voiding, simultaneous draws, retries, roles, the `reason` that's
-  given, and putting the answers into replies.
+- Loading the right movements, rules and recipe, recording and voiding, and writing the JSON. The
+  server and its database are compared with a plain model on generated histories.
+- That a component is only left out for another from its own filling, or from the latest of the new
+  spirit that it was mixed with. So are the order and the paging of a vessel's components.
+- Simultaneous requests, retries, and what each role can change, which is tried on every route.
 - The built server, on the largest mixture and recipe and on long histories (test/large.py).
-
-The database also checks on every write that no vessel's balance is below zero.
