@@ -262,7 +262,10 @@ fn compare_with_model(steps: List<(Action, Days)>, recipe: Set<Vessel>) {
   }
 }
 
-test "tracing agrees with a plain model" (steps: List<(Action, Days)>, recipe: Set<Vessel>) {
+// The model's portions can double at each step, so it can't finish a much longer history.
+type Steps = List<(Action, Days)> where it.size <= 64
+
+test "tracing agrees with a plain model" (steps: Steps, recipe: Set<Vessel>) {
   compare_with_model(steps, recipe)
 }
 
