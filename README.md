@@ -115,4 +115,5 @@ These are only tested:
 - That a component is only left out for another from its own filling, or from the latest of the new
   spirit that it was mixed with. So are the order and the paging of a vessel's components.
 - Simultaneous requests, retries, and what each role can change, which is tried on every route.
-- The built server, on the largest mixture and recipe and on long histories (test/large.py).
+- The built server, on the largest mixture and recipe (test/large.py) and on long histories
+  (test/long.py).
