@@ -101,6 +101,13 @@ test "only managers hand out tokens, and a new token ends the last one" {
   })
 }
 
+test "the first manager can't be given a token that would outlast ADMIN_TOKEN" {
+  with_server(() => {
+    reply = manager().post("/accounts/1/token", "")
+    expect reply.status() == 409 and reply.text_at("code") == "token_is_a_setting"
+  })
+}
+
 test "only managers say how long a finish takes" {
   with_server(() => {
     finish = `{"finish_days":180}`
