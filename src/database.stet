@@ -180,5 +180,15 @@ pub Migrations is db.Schema {
           or not exists (select 1 from entry where entry.vessel = new.code and not is_void)
         """,
     ),
+
+    // The first manager's token is the setting ADMIN_TOKEN, and a stored one would outlast that.
+    db.step(
+      "admin_has_no_stored_token",
+      """
+        update account set token_hash = null where id = 1;
+        alter table account add constraint admin_has_no_stored_token
+          check (id <> 1 or token_hash is null)
+        """,
+    ),
   ]
 }

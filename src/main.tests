@@ -3,6 +3,7 @@
 import json { Json }
 import keys { FakeKeys }
 import random
+import sql
 import tasks
 import time { Date }
 import server/access_test { Customer }
@@ -105,6 +106,19 @@ test "the first manager can't be given a token that would outlast ADMIN_TOKEN" {
   with_server(() => {
     reply = manager().post("/accounts/1/token", "")
     expect reply.status() == 409 and reply.text_at("code") == "token_is_a_setting"
+  })
+}
+
+test "an upgrade ends any token that was stored for the first manager, and no other" {
+  before_upgrade = database.Migrations.steps[..17]
+  tokens: Sql = """
+    insert into account (name, role) values ('other', 'manager');
+    update account set token_hash = sha256(name::bytea)
+    """
+
+  test_db.run(main, before_upgrade, inserts: [tokens], () => {
+    expect with_token("admin", "admin").get("/rules").status() == 401
+    expect with_token("other", "other").get("/rules").status() == 200
   })
 }
 
