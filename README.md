@@ -55,7 +55,7 @@ left out. Litres are of pure alcohol, to three places.
 | Route | Who | Body or query |
 |-|-|-|
 | `POST /accounts` | manager | `name`, `role` (`blender`, `warehouse` or `manager`) |
-| `POST /accounts/:id/token` | manager | Returns a new token, and ends the last one |
+| `POST /accounts/:id/token` | manager | Returns a new token, and ends the last one. Not for account 1, whose token is `ADMIN_TOKEN` |
 | `GET /rules` | | |
 | `PUT /rules/minimum-age` | manager | `years` |
 | `PUT /rules/cask-types/:name` | manager | `finish_days`. A name has `a-z`, digits and `-` |
