@@ -8,7 +8,7 @@ import tasks
 import time { Date }
 import server/access_test { Customer }
 import server/db { Schema }
-import server/scenarios { Reply, TestClient, anonymous, as_user, day, kill, start, wait }
+import server/scenarios { Reply, TestClient, anonymous, as_user, day, kill, set_peer, start, wait }
 import server/test_db
 import ./blends { ComponentView }
 import ./labels { Label }
@@ -30,10 +30,13 @@ fn with_token(name: Str, token: Str) -> TestClient {
 
 fn manager() -> TestClient { with_token("admin", admin_token) }
 
+fn with_new_token(name: Str, account: Int) -> TestClient {
+  with_token(name, manager().post("/accounts/{account}/token", "").text_at("token"))
+}
+
 fn hire(role: Role) -> TestClient {
   body = json.object().text("name", role.name).text("role", role.name).finish()
-  id = manager().post("/accounts", body).int_at("id")
-  with_token(role.name, manager().post("/accounts/{id}/token", "").text_at("token"))
+  with_new_token(role.name, manager().post("/accounts", body).int_at("id"))
 }
 
 // It has the casks BUTT, HOGSHEAD and BARREL, the steel TANK and the glass JAR, all unused.
@@ -99,6 +102,26 @@ test "only managers hand out tokens, and a new token ends the last one" {
     expect blender.post("/accounts/2/token", "").status() == 403
     expect manager().post("/accounts/2/token", "").status() == 201
     expect blender.post("/accounts/2/token", "").status() == 401
+  })
+}
+
+test "a manager can't keep their access by replacing their token as it's taken away" {
+  with_server(() => {
+    var leaver = hire(:manager)
+    set_peer("sql", :slow(10ms))
+    for head_start in 0..8 {
+      (_, kept) = tasks.all(
+        () => leaver.post("/accounts/2/token", ""),
+        () => {
+          wait(5ms * head_start)
+          with_new_token("leaver", 2)
+        },
+      )
+
+      // An account has one token, so if the admin has it, the leaver has none.
+      expect kept.get("/rules").status() == 200
+      leaver = kept
+    }
   })
 }
 
