@@ -679,6 +679,61 @@ test "no route lets a role change what isn't theirs to change" {
   access_test.run(with_distillery, set_up_staff, [:shared("/*")], read_rows: test_db.rows)
 }
 
+// A call for each route that writes, which has something new to save in each round.
+fn one_of_each_write(round: Int) -> List<(Text, Text, Text)> {
+  moved = `{"date":"2020-01-01","litres":1,`
+  [
+    ("POST", "/movements/{fill("2020-01-01", "JAR")}/void", ""),
+    ("DELETE", "/recipes/{propose(recipe_of(["BUTT"]))}", ""),
+    ("POST", "/recipes", recipe_of(["BUTT"])),
+    ("POST", "/accounts", `{"name":"spare","role":"manager"}`),
+    ("POST", "/accounts/3/token", ""),
+    ("PUT", "/rules/minimum-age", `{"years":` + "{4 + round}}"),
+    ("PUT", "/rules/cask-types/type-{round}", `{"finish_days":1}`),
+    ("POST", "/vessels", `{"material":"steel","code":"` + "V{round}" + `"}`),
+    ("PUT", "/vessels/BARREL", [`{"material":"steel"}`, `{"material":"glass"}`][round % 2]),
+    ("POST", "/fillings", moved + `"into":"BUTT"}`),
+    ("POST", "/transfers", moved + `"from":"BUTT","into":"TANK"}`),
+    ("POST", "/withdrawals", moved + `"from":"BUTT"}`),
+    (
+      "POST",
+      "/mixtures",
+      `{"date":"2020-01-01","into":"TANK","sources":[{"vessel":"BUTT","litres":1}]}`,
+    ),
+  ]
+}
+
+fn all_rows() -> List<List<Text?>> {
+  test_db.rows("""
+    select t::text from account t union select t::text from labeling_rule t
+    union select t::text from cask_type t union select t::text from vessel t
+    union select t::text from movement t union select t::text from recipe t order by 1
+    """)
+}
+
+test "once a token has been replaced, nothing more is saved with it" {
+  route = each(0..13)
+  with_distillery(() => {
+    var leaver = hire(:manager)
+    _ = (hire(:blender), fill("2020-01-01", "BUTT"))
+    set_peer("sql", :slow(10ms))
+    for round in 0..8 {
+      (method, path, body) = one_of_each_write(round)[route]
+      (reply, (next, saved)) = tasks.all(
+        () => leaver.call(method, path, body),
+        () => {
+          wait(5ms * round)
+          (with_new_token("leaver", 2), all_rows())
+        },
+      )
+
+      expect all_rows() == saved
+      expect reply.status() is 201 | 204 or (reply.status() == 401 and round < 7)
+      leaver = next
+    }
+  })
+}
+
 // ## Generated histories
 // These go through the routes and the database, and are compared with plain_ledger.tests.
 
