@@ -28,6 +28,7 @@ SPEC.md is silent on these. Each has the answer that the service gives today.
 7. Only warehouse staff and managers record movements, and only managers change the labeling rules.
 8. A vessel's balance, lot and date after each movement follow from its movement before, and what's
    recorded only changes by being voided. Tracing relies on this.
+9. Once a token has been replaced, nothing more is saved with it, even by a request that's under way.
 
 ## Other rules
 - Today is the date in Scotland. The day of a move counts for the vessel that the whisky goes into.

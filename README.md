@@ -114,6 +114,7 @@ These are only tested:
   server and its database are compared with a plain model on generated histories.
 - That a component is only left out for another from its own filling, or from the latest of the new
   spirit that it was mixed with. So are the order and the paging of a vessel's components.
-- Simultaneous requests, retries, and what each role can change, which is tried on every route.
+- Simultaneous requests and retries. On every route that writes, what each role can change, and that
+  a token saves nothing once it's been replaced.
 - The built server, on the largest mixture and recipe (test/large.py) and on long histories
   (test/long.py).

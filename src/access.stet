@@ -6,77 +6,115 @@ import json { Json }
 import keys
 import sql { Row }
 import server/auth
-import server/http { SignedIn, Staff }
+import server/db { Tx }
+import server/http { SignedIn }
 import server/row_ids
 import server/tables
 import server/verbs
 
 // ## Callers
 
-// The library knows a role by its number, and calls the last of these staff.
+// The library knows a role by its number.
 pub type Role = blender | warehouse | manager
 pub Role is Json
 pub Role is Row
 
-// Warehouse staff, or a manager.
-pub type Warehouse = verbs.HasRole<Text, 1>
-
-// A blender, or a manager.
-pub check Blender { pub account_id: Int }
-
-pub Blender is verbs.Caller<Text> {
-  checks = ["not warehouse"]
-
-  fn admit(take by: SignedIn<Text>, _: (), edit _tx: verbs.NoDatabase) -> Blender {
-    if by.role == Int(Role.warehouse) { fail error.forbidden("that's for blenders") }
-    Blender { account_id: account_id(by) }
-  }
-}
+// Who sent a request. The admin's token is a setting, and every other is stored, as its hash.
+pub type Account { id: Int, token_hash: [u8; 32]? }
 
 // The first migration adds this account, which is a manager's.
 pub const admin_id = 1
 
 data TokenOwner is Row { id: Int, role: Role }
 
-// The admin's token is a setting. Every other is stored, as its hash.
-pub fn sign_in(request: http.SignInRequest, admin_token: keys.Key) -> auth.SignIn<Text> {
+pub fn sign_in(request: http.SignInRequest, admin_token: keys.Key) -> auth.SignIn<Account> {
   proof = auth.verify_key("ADMIN_TOKEN", request.bearer(), admin_token) catch e {
     return auth.key_unavailable(e)
   }
 
   if proof is not none {
-    return auth.by_proof_lookup(proof, _ => :found("{admin_id}", Int(Role.manager)))
+    admin = Account { id: admin_id, token_hash: none }
+    return auth.by_proof_lookup_with_id(proof, _ => :found(admin, Int(Role.manager)), name_of)
   }
 
-  auth.by_hash(request.bearer(), hash => {
-    owner = Accounts.whole().find_by_token<TokenOwner>("token_hash", hash) else return :unknown
-    :found("{owner.id}", Int(owner.role))
-  })
+  auth.by_hash_with_id(request.bearer(), find_by_token, name_of)
 }
 
-pub fn account_id(caller: SignedIn<Text>) -> Int {
-  caller.id.to_int() else panic("sign_in gives an account's number")
+fn find_by_token(take token_hash: [u8; 32]) -> auth.LookupResult<Account> {
+  owner = Accounts.whole().find_by_token<TokenOwner>("token_hash", token_hash) else return :unknown
+  :found(Account { id: owner.id, token_hash }, Int(owner.role))
+}
+
+fn name_of(account: Account) -> Text { "{account.id}" }
+
+// ## Callers who write
+
+// Returns the account's id if it still has the token that it signed in with, which then can't be
+// replaced until the change has been saved.
+fn Account.hold_token(self, edit tx: Tx) -> Int {
+  token_hash = @token_hash else return @id
+  _ = tx.one<Text>("select pg_advisory_xact_lock_shared({@id})::text")
+
+  // Without `for share`, this wouldn't see a replacement that it had just waited for.
+  tx.one<Int>("select id from {Accounts.rows()} where token_hash = {token_hash} for share")
+    else fail error.new(401, code: "token_replaced")
+}
+
+// Waits for the changes that hold an account's token, and makes later ones wait in turn. The row's
+// own lock lets newcomers share it, so a busy account could keep its token from being replaced.
+pub fn wait_for_token(_: Manager, edit tx: Tx, id: Int) {
+  _ = tx.one<Text>("select pg_advisory_xact_lock(id)::text from {Accounts.rows()} where id = {id}")
+}
+
+pub check Manager {}
+
+pub Manager is verbs.Caller<Account> {
+  checks = ["current token"]
+  role = Int(Role.manager)
+
+  fn admit(take by: SignedIn<Account>, _: (), edit tx: Tx) -> Manager {
+    _ = by.id.hold_token(edit tx)
+    Manager {}
+  }
+}
+
+// Warehouse staff, or a manager.
+pub check Warehouse { pub readonly account_id: Int }
+
+pub Warehouse is verbs.Caller<Account> {
+  checks = ["current token"]
+  role = Int(Role.warehouse)
+
+  fn admit(take by: SignedIn<Account>, _: (), edit tx: Tx) -> Warehouse {
+    Warehouse { account_id: by.id.hold_token(edit tx) }
+  }
+}
+
+// A blender, or a manager.
+pub check Blender { pub readonly account_id: Int }
+
+pub Blender is verbs.Caller<Account> {
+  checks = ["not warehouse", "current token"]
+
+  fn admit(take by: SignedIn<Account>, _: (), edit tx: Tx) -> Blender {
+    if by.role == Int(Role.warehouse) { fail error.forbidden("that's for blenders") }
+    Blender { account_id: by.id.hold_token(edit tx) }
+  }
 }
 
 // ## Tables
 
 pub type Accounts {}
+Accounts is tables.Shared { name = "account" }
 
-Accounts is tables.OfMember {
-  name = "account"
-  member_column = "id"
-}
-
-pub fn accounts_for_staff(staff: Staff<Text>) -> sql.Writable<Accounts, sql.Everyone> {
-  Accounts.whole().for_staff(staff)
-}
+pub fn writable_accounts(_: Manager) -> sql.Writable<Accounts, sql.Everyone> { Accounts.rows() }
 
 pub type LabelingRule {}
 LabelingRule is tables.Shared { name = "labeling_rule" }
 
 pub fn labeling_rule() -> sql.Rows<LabelingRule> { LabelingRule.rows().read_only() }
 
-pub fn writable_labeling_rule(_: Staff<Text>) -> sql.Writable<LabelingRule, sql.Everyone> {
+pub fn writable_labeling_rule(_: Manager) -> sql.Writable<LabelingRule, sql.Everyone> {
   LabelingRule.rows()
 }
 
@@ -85,9 +123,7 @@ CaskTypes is tables.Shared { name = "cask_type" }
 
 pub fn cask_types() -> sql.Rows<CaskTypes> { CaskTypes.rows().read_only() }
 
-pub fn writable_cask_types(_: Staff<Text>) -> sql.Writable<CaskTypes, sql.Everyone> {
-  CaskTypes.rows()
-}
+pub fn writable_cask_types(_: Manager) -> sql.Writable<CaskTypes, sql.Everyone> { CaskTypes.rows() }
 
 pub type Vessels {}
 

@@ -4,6 +4,7 @@ import time { Date }
 import server/db
 import server/http { SignedIn }
 import server/verbs { Verbs }
+import ./access { Account }
 import ./blends { Blend, ComponentView, Records }
 import ./labels { Label, Rules }
 import ./ledger
@@ -14,7 +15,7 @@ import ./vessels
 
 part proofs/blame
 
-pub fn add_routes(edit router: http.Router<Text>) {
+pub fn add_routes(edit router: http.Router<Account>) {
   router.read("GET /recipes/:id/assessment", show)
 }
 
@@ -42,7 +43,7 @@ HeldBack is Json {
 }
 
 // Nothing is kept from an earlier assessment, since the vessels or the rules may have changed.
-fn show(_: SignedIn<Text>, request: http.Request, id: Int, wanted: Wanted) -> Assessment {
+fn show(_: SignedIn<Account>, request: http.Request, id: Int, wanted: Wanted) -> Assessment {
   (plan, records) = db.snapshot(tx => {
     recipe = recipes.find(edit tx, id)
     sources = vessels.find_all(edit tx, recipe.sources.map(source => source.vessel))

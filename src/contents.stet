@@ -4,13 +4,14 @@ import time { Date }
 import server/db
 import server/http { SignedIn }
 import server/verbs { Verbs }
+import ./access { Account }
 import ./blends { ComponentView, Records }
 import ./labels { Label }
 import ./ledger
 import ./tracing { Component }
 import ./vessels { Code }
 
-pub fn add_routes(edit router: http.Router<Text>) {
+pub fn add_routes(edit router: http.Router<Account>) {
   router.read("GET /vessels/:code/contents", show)
 }
 
@@ -27,7 +28,7 @@ data Contents {
 
 Contents is Json { writes_null = true }
 
-fn show(_: SignedIn<Text>, request: http.Request, code: Code, wanted: Wanted) -> Contents {
+fn show(_: SignedIn<Account>, request: http.Request, code: Code, wanted: Wanted) -> Contents {
   records = db.snapshot(tx => {
     vessel = vessels.find(edit tx, code)
     if vessel.litres == 0 { fail ledger.refused(vessel.code.value, :not_enough) }

@@ -8,12 +8,12 @@ import server/db { Page, Tx }
 import server/http { SignedIn }
 import server/owned
 import server/verbs { Verbs }
-import ./access
+import ./access { Account }
 import ./ledger { Entry, Kind }
 import ./stock { Held }
 import ./vessels { Code }
 
-pub fn add_routes(edit router: http.Router<Text>) {
+pub fn add_routes(edit router: http.Router<Account>) {
   router.query("GET /movements", list)
   router.query("GET /movements/:id", show)
 }
@@ -64,7 +64,7 @@ data Filter is http.Query { vessel: Code? = none }
 
 // Newest first.
 fn list(
-  _: SignedIn<Text>,
+  _: SignedIn<Account>,
   edit tx: Tx,
   filter: Filter,
   paging: owned.Wanted<50>,
@@ -80,7 +80,7 @@ fn list(
   Page { items: with_entries(edit tx, page.items), next: page.next }
 }
 
-fn show(_: SignedIn<Text>, edit tx: Tx, id: Int) -> Movement {
+fn show(_: SignedIn<Account>, edit tx: Tx, id: Int) -> Movement {
   heading = error.found(tx.find<Heading>(access.movements(), id))
   with_entries(edit tx, [heading])[0]
 }

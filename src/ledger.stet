@@ -56,7 +56,7 @@ pub fn record(edit tx: Tx, staff: Warehouse, new: NewMovement) -> Int {
 
   id = row.required(tx.execute_one<Int>("""
     insert into {access.writable_movements(staff)} (kind, date, note, recorded_by)
-    values ({new.kind}, {new.date}, {new.note}, {access.account_id(staff.caller)})
+    values ({new.kind}, {new.date}, {new.note}, {staff.account_id})
     returning id
     """))
 
@@ -92,7 +92,7 @@ pub fn void(edit tx: Tx, staff: Warehouse, id: Int) {
 
   tx.execute("update {access.writable_entries(staff)} set is_void = true where movement_id = {id}")
   tx.must_change("""
-    update {access.writable_movements(staff)} set voided_by = {access.account_id(staff.caller)}
+    update {access.writable_movements(staff)} set voided_by = {staff.account_id}
     where id = {id}
     """)
 }

@@ -9,7 +9,7 @@ import system
 import server/config
 import server/db { Db, Tx }
 import server/http
-import ./access { Role }
+import ./access { Account }
 import ./accounts
 import ./assessments
 import ./contents
@@ -21,7 +21,7 @@ import ./refusals
 import ./rules
 import ./vessels
 
-fn add_routes(edit router: http.Router<Text>) {
+fn add_routes(edit router: http.Router<Account>) {
   accounts.add_routes(edit router)
   rules.add_routes(edit router)
   vessels.add_routes(edit router)
@@ -43,7 +43,7 @@ fn main() {
     fail config.invalid("ADMIN_TOKEN", "it's under 16 bytes, so it could be guessed")
   }
 
-  http_config = http.Config { max_body: 1 << 20, staff_role: Int(Role.manager) }
+  http_config = http.Config { max_body: 1 << 20 }
 
   // Check the settings first, since a migration can't be undone.
   http_config.validate(host)

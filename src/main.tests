@@ -10,6 +10,7 @@ import server/access_test { Customer }
 import server/db { Schema }
 import server/scenarios { Reply, TestClient, anonymous, as_user, day, kill, set_peer, start, wait }
 import server/test_db
+import ./access { Role }
 import ./blends { ComponentView }
 import ./labels { Label }
 import ./plain_ledger { Draw, Movement, Portion, Stay, Vessel, today }
@@ -122,6 +123,25 @@ test "a manager can't keep their access by replacing their token as it's taken a
       expect kept.get("/rules").status() == 200
       leaver = kept
     }
+  })
+}
+
+test "an account can't keep its token by always having a change under way" {
+  with_server(() => {
+    busy = hire(:manager)
+    set_peer("sql", :slow(10ms))
+    (statuses, _) = tasks.all(
+      () => tasks.map_index(40, at => {
+        wait(10ms * at)
+        busy.put("/rules/cask-types/type-{at}", `{"finish_days":1}`).status()
+      }),
+      () => {
+        wait(200ms)
+        with_new_token("next", 2)
+      },
+    )
+
+    expect (statuses.first(), statuses.last()) == (204, 401)
   })
 }
 

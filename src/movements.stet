@@ -5,12 +5,12 @@ import time { Date }
 import server/db { Tx }
 import server/http { Created }
 import server/verbs { Verbs }
-import ./access { Warehouse }
+import ./access { Account, Warehouse }
 import ./ledger { Draw, NewMovement, Pour }
 import ./stock { Held, Moved }
 import ./vessels { Code }
 
-pub fn add_routes(edit router: http.Router<Text>) {
+pub fn add_routes(edit router: http.Router<Account>) {
   router.change("POST /fillings", fill)
   router.change("POST /transfers", transfer)
   router.change("POST /mixtures", mix)

@@ -9,14 +9,14 @@ import server/http { Created, SignedIn }
 import server/owned
 import server/row
 import server/verbs { Verbs }
-import ./access { Blender }
+import ./access { Account, Blender }
 import ./labels { StatedAge }
 import ./ledger
 import ./movements { Amount, max_sources }
 import ./rules { CaskTypeName }
 import ./vessels { Code }
 
-pub fn add_routes(edit router: http.Router<Text>) {
+pub fn add_routes(edit router: http.Router<Account>) {
   router.change("POST /recipes", propose)
   router.read("GET /recipes", list)
   router.query("GET /recipes/:id", show)
@@ -77,11 +77,11 @@ pub fn find(edit tx: Tx, id: Int) -> Recipe {
   Recipe { plan: format.Flat(plan), sources }
 }
 
-fn list(_: SignedIn<Text>, paging: owned.Wanted<100>) -> Page<Plan> {
+fn list(_: SignedIn<Account>, paging: owned.Wanted<100>) -> Page<Plan> {
   db.page<Plan>(access.recipes(), "id desc", paging.page())
 }
 
-fn show(_: SignedIn<Text>, edit tx: Tx, id: Int) -> Recipe { find(edit tx, id) }
+fn show(_: SignedIn<Account>, edit tx: Tx, id: Int) -> Recipe { find(edit tx, id) }
 
 fn remove(blender: Blender, edit tx: Tx, id: Int) {
   tx.must_change("delete from {access.writable_recipes(blender)} where id = {id}")

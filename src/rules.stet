@@ -3,13 +3,13 @@ import error
 import json { Json }
 import sql { Row }
 import server/db { Tx }
-import server/http { SignedIn, Staff }
+import server/http { SignedIn }
 import server/row
 import server/verbs { Verbs }
-import ./access
+import ./access { Account, Manager }
 import ./labels { FinishDays, MinimumAge, Rules }
 
-pub fn add_routes(edit router: http.Router<Text>) {
+pub fn add_routes(edit router: http.Router<Account>) {
   router.query("GET /rules", show)
   router.change("PUT /rules/minimum-age", set_minimum_age)
   router.change("PUT /rules/cask-types/:name", set_cask_type)
@@ -23,11 +23,11 @@ pub fn current(edit tx: Tx) -> Rules {
   Rules { minimum_age, finish_days: Map.of(cask_types, each => (each.name, each.finish_days)) }
 }
 
-fn show(_: SignedIn<Text>, edit tx: Tx) -> Rules { current(edit tx) }
+fn show(_: SignedIn<Account>, edit tx: Tx) -> Rules { current(edit tx) }
 
 data Minimum is Json { years: MinimumAge }
 
-fn set_minimum_age(manager: Staff<Text>, edit tx: Tx, minimum: Minimum) {
+fn set_minimum_age(manager: Manager, edit tx: Tx, minimum: Minimum) {
   tx.must_change(
     "update {access.writable_labeling_rule(manager)} set minimum_age = {minimum.years}"
   )
@@ -40,7 +40,7 @@ pub type CaskTypeName = Text where 1 <= it.size <= 64 and it.bytes.all(c => name
 
 data Finish is Json { finish_days: FinishDays }
 
-fn set_cask_type(manager: Staff<Text>, edit tx: Tx, name: CaskTypeName, finish: Finish) {
+fn set_cask_type(manager: Manager, edit tx: Tx, name: CaskTypeName, finish: Finish) {
   tx.execute("""
     insert into {access.writable_cask_types(manager)} (name, finish_days)
     values ({name}, {finish.finish_days})

@@ -8,12 +8,12 @@ import server/http { Created, SignedIn }
 import server/owned
 import server/row_ids { Id }
 import server/verbs { Verbs }
-import ./access { Vessels, Warehouse }
+import ./access { Account, Vessels, Warehouse }
 import ./refusals { about_vessel }
 import ./rules { CaskTypeName }
 import ./stock { Held, Stock }
 
-pub fn add_routes(edit router: http.Router<Text>) {
+pub fn add_routes(edit router: http.Router<Account>) {
   router.change("POST /vessels", register)
   router.change("PUT /vessels/:code", correct)
   router.read("GET /vessels", list)
@@ -124,8 +124,8 @@ fn correct(staff: Warehouse, edit tx: Tx, code: Code, new: Correction) {
     """)
 }
 
-fn list(_: SignedIn<Text>, paging: owned.Wanted<100>) -> Page<Vessel> {
+fn list(_: SignedIn<Account>, paging: owned.Wanted<100>) -> Page<Vessel> {
   db.page<Vessel>(with_stock(), "code", paging.page())
 }
 
-fn show(_: SignedIn<Text>, edit tx: Tx, code: Code) -> Vessel { find(edit tx, code) }
+fn show(_: SignedIn<Account>, edit tx: Tx, code: Code) -> Vessel { find(edit tx, code) }
