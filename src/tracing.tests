@@ -126,6 +126,81 @@ test "a filling that's recorded late isn't the latest" {
   expect warehouse.days_in(:tank) == [(0, 0)]
 }
 
+// ## Long histories
+// A distillery does the same things to many casks, and these vessels are never emptied.
+
+table Place  | material: Material | is_shared: Bool {
+  spirit_vat | :steel             | true
+  tank       | :steel             | true
+  tun        | :wood("sherry")    | true
+  own_barrel | :wood("bourbon")   | false
+  own_butt   | :wood("sherry")    | false
+}
+
+// It's a filling if it's from nowhere.
+data Move { from: Place?, into: Place }
+
+// The moves are made once a day, each time with the next barrel and butt.
+data Routine { moves: List<Move>, turns: Turns }
+type Turns = once | first_to_last | last_to_first
+
+const casks = 200
+
+fn Place.lot(self, turn: Int) -> Lot {
+  Lot { vessel: if @is_shared { @name } else { "{@name} {turn}" }, number: 1 }
+}
+
+// Returns how many pours the routines make, and how many components are listed for all the butts.
+fn trace_routines(routines: [Routine]) -> (Int, Int) {
+  var pours = List<Pour>(), filled = Set<Lot>(), day = date("2000-01-01").day_number()
+  for routine in routines {
+    for nth in 0..(if routine.turns == :once { 1 } else { casks }) {
+      turn = if routine.turns == :last_to_first { casks - 1 - nth } else { nth }
+      day += 1
+      for Move { from, into } in routine.moves {
+        drawn_from: List<Lot> = if from is some(place) { [place.lot(turn)] } else { [] }
+        if from == into or drawn_from.any(lot => not filled.has(lot)) { continue }
+
+        filled.add(into.lot(turn))
+        pours.push(Pour {
+          movement: pours.size,
+          date: Date.from_day_number(day),
+          into: into.lot(turn),
+          material: into.material,
+          drawn_from,
+        })
+      }
+    }
+  }
+
+  butts = List.filled_by(casks, turn => Place.own_butt.lot(turn))
+  (pours.size, components(butts, pours, Date.from_day_number(day)).size)
+}
+
+fn routine_of(turns: Turns, moves: [(Place?, Place)]) -> Routine {
+  Routine { moves: moves.map(((from, into)) => Move { from, into }), turns }
+}
+
+test "a cask that was tipped back doesn't put all of a spirit vat's fillings in each later cask" {
+  (_, listed) = trace_routines([
+    routine_of(:once, [(none, :own_barrel), (:own_barrel, :spirit_vat)]),
+    routine_of(:first_to_last, [(none, :spirit_vat), (:spirit_vat, :own_butt)]),
+  ])
+
+  // Each butt has its own day's spirit, and they all have some of the barrel's.
+  expect listed == casks + 1
+}
+
+test "a filling that's finished in many casks is listed for its youngest and its shortest finish" {
+  (_, listed) = trace_routines([
+    routine_of(:first_to_last, [(none, :tun), (:tun, :tank)]),
+    routine_of(:first_to_last, [(:tank, :own_barrel)]),
+    routine_of(:last_to_first, [(:own_barrel, :own_butt)]),
+  ])
+
+  expect listed == 2 * casks
+}
+
 // ## A plain model
 // It goes forward, has no lots, and keeps every portion that differs from another in any way.
 

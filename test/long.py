@@ -20,9 +20,14 @@ def solera():
 
 
 def spirit_vat():
-    """Fills a cask each day from a vat of new spirit that's never emptied, and blends them all."""
+    """Fills a cask each day from a vat of new spirit that's never emptied, and blends them all.
+
+    The vat also has what's left of a leaking cask that was tipped back into it."""
     casks = [f"N{n}" for n in range(MAX_SOURCES)]
     register("SPIRIT")
+    register("LEAKING", "bourbon")
+    fill(day(1999), "LEAKING", 120)
+    send("POST", "/transfers", transfer(day(1999, 1), "LEAKING", "SPIRIT", 100))
     for n, cask in enumerate(casks):
         register(cask, "bourbon")
         fill(day(2000, n), "SPIRIT", 130)
