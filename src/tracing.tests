@@ -201,6 +201,29 @@ test "a filling that's finished in many casks is listed for its youngest and its
   expect listed == 2 * casks
 }
 
+// Whisky that ends in a butt has been in one type of cask or in several, and of each there's a
+// youngest part and one with the shortest finish.
+test "whatever the routine, each pour adds at most four components" {
+  set_time_limit(120s)
+  var rng = random.new(1)
+  for _ in 0..100 {
+    var routines = List<Routine>(), from: Place? = none
+    for _ in 0..4 {
+      var moves = List<Move>()
+      for _ in 0..=rng.below(3) {
+        into = Place.all[rng.below(Place.all.size)]
+        moves.push(Move { from: if rng.below(5) == 0 { none } else { from }, into })
+        from = into
+      }
+
+      routines.push(Routine { moves, turns: Turns.all[rng.below(Turns.all.size)] })
+    }
+
+    (pours, listed) = trace_routines(routines)
+    expect listed <= 4 * pours
+  }
+}
+
 // ## A plain model
 // It goes forward, has no lots, and keeps every portion that differs from another in any way.
 
