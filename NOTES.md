@@ -47,7 +47,7 @@ SPEC.md is silent on these. Each has the answer that the service gives today.
 - A label may state less than the whisky's age, or no age. The minimum age applies either way.
 - If parts of one filling took different ways, a part may be left out when another that first went
   into wood on the same day, and has the same final cask type, is as young and has as short a finish.
-  New spirit that was mixed before any of it was in wood is listed once, under its latest filling.
-  That's the latest by date, and then the last recorded. Spirit that first meets in a cask, or in a
-  vessel with whisky that has been in one, is listed apart.
+- New spirit that was mixed before it went into wood is listed once, under its latest filling, even
+  if there was older whisky in the vessel too. That's the latest by date, and then the last recorded.
+  Spirit that first meets in a cask is listed apart.
 - A date after the year 9999 is given as null.

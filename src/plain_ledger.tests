@@ -47,10 +47,9 @@ pub fn replay(movements: [Movement]) -> List<Held> {
       _ = held.portions.push_unique(Portion { ..portion, stays })
     }
 
-    if held.portions.all(each => each.wood_time(today).first_day is none) {
-      latest = held.portions.max_by(each => (each.stays[0].from, each.filling))?.filling
-      held.portions.retain(each => each.filling == latest)
-    }
+    spirit = held.portions.filter(each => each.wood_time(today).first_day is none)
+    latest = spirit.max_by(each => (each.stays[0].from, each.filling))?.filling
+    held.portions.retain(each => not spirit.has(each) or each.filling == latest)
   }
 
   vessels

@@ -1,11 +1,11 @@
 // Follows whisky back from the vessels that hold it today to the fillings that it came from.
 //
-// Going backward takes one pass over the movements. Going forward would copy every component of a
-// vat at each draw from it.
+// It goes backward, first to each cask that the whisky has been in, and then from those to its
+// fillings. Going forward would copy every component of a vat at each draw from it.
 import time { Date }
 import ./journey { Journey, Material, Period, Tally, tally_of }
 
-part proofs/only_held, proofs/pasts, proofs/none_missed
+part proofs/only_held, proofs/none_missed, proofs/spirit
 
 pub data Lot { vessel: Text, number: Int }
 
@@ -50,18 +50,11 @@ spec fn Pour.begins(self, period: Period) -> Bool {
 
 // ## Finding it
 
-// Some of a lot left its vessel on this date, and went on to be in a source today.
-data Exit { date: Date, onward: Journey }
-
-// Whether all, none or some of a lot has been in wood.
-type Past = all_in_wood | new_spirit | mixed
-
 // Returns the sources' components, oldest filling first. `pours` is in the order that they were
 // recorded, and may include some that have nothing to do with the sources.
 //
 // A component is only left out if another is no more mature, and is from the same filling or from
-// the latest of the new spirit that it was mixed with outside wood. Without the second, a spirit
-// vat that's never quite empty would put every filling that it has ever had into each cask.
+// the latest of the new spirit that it was mixed with outside wood.
 pub fn components(sources: [Lot], pours: [Pour], today: Date) -> List<Component> {
   claim every component in result { is_held(component, sources, pours, today) }
 
@@ -79,32 +72,171 @@ pub fn components(sources: [Lot], pours: [Pour], today: Date) -> List<Component>
     }
   }
 
-  pasts = pasts_after(pours)
-  followed = lots_to_follow(pours, pasts)
-  var walk = Walk(sources, today)
-  proof starts_complete(walk, sources, pours, today)
+  onward = journeys_after(sources, pours, today)
+  followed = spirit_to_follow(pours)
+  found = back_to_fillings(onward, followed, sources, pours, today)
+  found.sorted_by(component => component.filling)
+}
+
+// Returns, for each pour, the weakest journeys from it to a source, for whisky that has been in
+// wood by the time that it's in.
+fn journeys_after(sources: [Lot], pours: [Pour], today: Date) -> List<List<Journey>> {
+  claim are_ways(result, sources, pours, today) and are_weakest(result, 0, sources, pours, today)
+
+  check_materials(pours)
+  var walk = Walk(sources, today), onward = List.filled(pours.size, List<Journey>())
+  for at, pour in reverse pours {
+    invariant are_ways(onward, sources, pours, today) and walk.is_sound(at, sources, pours, today)
+    invariant are_weakest(onward, at, sources, pours, today)
+    invariant walk.is_complete(onward, at, sources, pours, today)
+
+    spec was = walk
+    spec before = onward
+    journeys = walk.keep_weakest(pour, after_wood: true)
+    spec pruned = walk
+    walk.add_exits(pour.drawn_from, pour.date, journeys)
+    onward[at] = journeys
+
+    proof ways_grow(was, onward[at], at, sources, pours, today)
+    proof stays_sound(was, pruned, walk, pour.drawn_from, onward[at], at, sources, pours, today)
+    proof stays_weakest(was, before, onward, at, sources, pours, today)
+    proof stays_complete(was, pruned, walk, before, onward, at, sources, pours, today)
+  }
+
+  onward
+}
+
+fn check_materials(pours: [Pour]) {
+  claim has_fixed_materials(pours)
+
+  var materials = Map<Lot, Material>()
+  for at, pour in pours {
+    invariant every done in 0..at { materials.get(pours[done].into) == pours[done].material }
+
+    if materials.get_or_insert(pour.into, pour.material) != pour.material {
+      panic("a vessel that's been used never changes")
+    }
+  }
+}
+
+// Returns, for each pour, the lots to follow its new spirit back to, or none if it has none to
+// follow. Outside wood, spirit is only followed along the way that its latest filling came.
+// Otherwise a vat that's never quite empty would put all of its fillings into each cask.
+fn spirit_to_follow(pours: [Pour]) -> List<List<Lot>?> {
+  claim result.size == pours.size and is_enough_to_follow(result, pours)
+
+  var latest_fillings = Map<Lot, (Date, Int)>(), followed = List<List<Lot>?>()
+  for at, pour in pours {
+    invariant followed.size == at and is_enough_to_follow(followed, pours)
+    invariant every lot: Lot {
+      latest_fillings.has(lot) == has_spirit(lot, at, followed, pours)
+    }
+
+    spec before = followed
+    followed.push(pour_spirit(pour, edit latest_fillings))
+    proof spirit_stays(before, followed, pours)
+  }
+
+  followed
+}
+
+// `latest_fillings` has the date and id of the latest filling in each lot that has new spirit.
+fn pour_spirit(pour: Pour, edit latest_fillings: Map<Lot, (Date, Int)>) -> List<Lot>? {
+  claim pour.moves_spirit(result, old latest_fillings, latest_fillings)
+
+  var lots = pour.drawn_from.filter(lot => latest_fillings.has(lot))
+  if lots.is_empty() and not pour.drawn_from.is_empty() { return none }
+  if pour.material is :wood(_) { return lots }
+
+  var filling = (pour.date, pour.movement)
+  if lots.find_max_by(lot => latest_fillings[lot]) is some(source) {
+    filling = latest_fillings[lots[source]]
+    lots = [lots[source]]
+  }
+
+  if latest_fillings.get(pour.into) is some(held) and held > filling { return none }
+
+  latest_fillings[pour.into] = filling
+  lots
+}
+
+// Follows new spirit back from each cask that it went into, and from the sources that hold some.
+fn back_to_fillings(
+  onward: [List<Journey>],
+  followed: [List<Lot>?],
+  sources: [Lot],
+  pours: [Pour],
+  today: Date,
+) -> List<Component> {
+  proved require are_ways(onward, sources, pours, today),
+    are_weakest(onward, 0, sources, pours, today)
+  proved require followed.size == pours.size, is_enough_to_follow(followed, pours)
+  claim every component in result { is_held(component, sources, pours, today) }
+  claim every held: Component {
+    if is_held(held, sources, pours, today) { is_found(held.journey.tally(), result) }
+  }
+
+  var walk = Walk(sources, today), found = List<Component>()
+  proof starts_covered(walk, onward, followed, sources, pours, today)
 
   for at, pour in reverse pours {
     invariant walk.is_sound(at, sources, pours, today)
-    invariant walk.is_complete(at, sources, pours, today)
+    invariant every component in found { is_held(component, sources, pours, today) }
+    invariant every held: Component {
+      if is_held(held, sources, pours, today) {
+        is_found(held.journey.tally(), found)
+          or walk.covers(held.journey.tally(), at, onward, followed, pours)
+      }
+    }
 
+    lots = followed[at] else continue
     spec was = walk
-    if followed[at] is some(lots) { walk.follow(pour, pasts[at], lots) }
-    proof stays_sound(was, walk, at, sources, pours, today)
-    proof stays_complete(was, walk, at, followed[at], pasts, sources, pours, today)
+    spec before = found
+    journeys = if pour.material is :wood(_) { onward[at] } else { walk.take_spirit(pour) }
+    spec pruned = walk
+    walk.add_exits(lots, pour.date, journeys)
+    if pour.drawn_from.is_empty() {
+      found.append(journeys.map(journey => Component { filling: pour.movement, journey }))
+    }
+
+    prove if pour.material is not :wood(_) {
+      are_ways_from(journeys, at, sources, pours, today)
+    } by {
+      ways_grow(was, journeys, at, sources, pours, today)
+    }
+
+    proof stays_sound(was, pruned, walk, lots, journeys, at, sources, pours, today)
+    prove every target: Tally {
+      if is_found(target, before)
+          or (pour.drawn_from.is_empty() and has_weaker(journeys, target, after_wood: false)) {
+        is_found(target, found)
+      }
+    }
+
+    prove every target: Tally {
+      if not target.is_empty and was.covers(target, at + 1, onward, followed, pours) {
+        is_found(target, found) or walk.covers(target, at, onward, followed, pours)
+      }
+    } by {
+      stays_covered(was, pruned, walk, target, lots, journeys, at, onward, followed, pours)
+    }
   }
 
-  walk.found.sorted_by(component => component.filling)
+  found
 }
+
+// ## Walking backward
+
+// Some of a lot left its vessel on this date, and went on to be in a source today.
+data Exit { date: Date, onward: Journey }
 
 // At each point in the walk, it has the exits that came later. So a draw isn't traced to a pour
 // that followed it, even on the same day.
-data Walk { exits: Map<Lot, List<Exit>>, found: List<Component> }
+data Walk { exits: Map<Lot, List<Exit>> }
 
 spec fn Walk.exits_of(self, lot: Lot) -> [Exit] { @exits.get(lot) else [] }
 
 fn Walk.new(sources: [Lot], today: Date) -> Walk {
-  claim result.found.is_empty()
   claim every lot: Lot {
     result.exits_of(lot)
       == if sources.has(lot) { [Exit { date: today, onward: Journey() }] } else { [] }
@@ -112,38 +244,21 @@ fn Walk.new(sources: [Lot], today: Date) -> Walk {
 
   var exits = Map<Lot, List<Exit>>()
   for lot in sources { exits[lot] = [Exit { date: today, onward: Journey() }] }
-  Walk { exits, found: [] }
-}
-
-// Follows a pour back to `lots`, which are some or all of those that it was drawn from.
-fn Walk.follow(edit self, pour: Pour, past: Past, lots: [Lot]) {
-  claim if every lot in lots { pour.drawn_from.has(lot) } { @only_extends(old self, pour) }
-  claim @keeps_weakest(old self, pour, past, lots)
-
-  edit later = @exits.get(pour.into) else return
-  journeys = keep_weakest(edit later, pour, after_wood: past == :all_in_wood)
-  spec kept = later
-  if past == :new_spirit { later.clear() }
-
-  if pour.drawn_from.is_empty() {
-    @found.append(journeys.map(journey => Component { filling: pour.movement, journey }))
-  } else {
-    @add_exits(lots, journeys.map(onward => Exit { date: pour.date, onward }))
-  }
-
-  prove every journey in journeys {
-    any exit in (old self).exits_of(pour.into) { pour.leads_to(exit, journey) }
-  }
-
-  prove every at, exit in kept { @has_followed(exit, pour, lots) } by {
-    prove pour.drawn_from.is_empty() or every lot in lots {
-      @exits_of(lot).has(Exit { date: pour.date, onward: journeys[at] })
-    }
-  }
+  Walk { exits }
 }
 
 // Keeps the exits whose journeys from this pour are weakest, and returns those journeys. An exit
 // that's dropped would be no weaker from an earlier pour.
+fn Walk.keep_weakest(edit self, pour: Pour, after_wood: Bool) -> List<Journey> {
+  claim @only_drops(old self, pour.into) and (old self).leads_to(result, pour, after_wood)
+  claim every exit in (old self).exits_of(pour.into) {
+    @has_weaker(pour, pour.tally_by(exit), after_wood)
+  }
+
+  edit exits = @exits.get(pour.into) else return []
+  keep_weakest(edit exits, pour, after_wood)
+}
+
 fn keep_weakest(edit exits: List<Exit>, pour: Pour, after_wood: Bool) -> List<Journey> {
   claim every exit in exits { (old exits).has(exit) }
   claim result.size == exits.size
@@ -161,100 +276,39 @@ fn keep_weakest(edit exits: List<Exit>, pour: Pour, after_wood: Bool) -> List<Jo
   weakest.map(kept => journeys[kept])
 }
 
-fn Walk.add_exits(edit self, lots: [Lot], exits: [Exit]) {
-  claim @has_added(old self, lots, exits)
+// This pour's spirit stands for all that came before it in its lot, so it uses up the lot's exits.
+fn Walk.take_spirit(edit self, pour: Pour) -> List<Journey> {
+  claim @only_drops(old self, pour.into) and (old self).leads_to(result, pour, after_wood: false)
+
+  journeys = @keep_weakest(pour, after_wood: false)
+  _ = @exits.swap_remove(pour.into)
+  journeys
+}
+
+fn Walk.add_exits(edit self, lots: [Lot], date: Date, journeys: [Journey]) {
+  claim @has_added(old self, lots, date, journeys)
+
+  exits = journeys.map(onward => Exit { date, onward })
+  prove every exit: Exit {
+    exits.has(exit) == (exit.date == date and journeys.has(exit.onward))
+  }
 
   for at, lot in lots {
-    invariant @has_added(old self, lots[..at], exits)
+    invariant @has_added(old self, lots[..at], date, journeys)
 
     @exits.get_or_insert(lot, []).extend(exits)
   }
 }
 
 // Whether each of `lots` has gained these exits since `was`, and no lot has gained or lost another.
-spec fn Walk.has_added(self, was: Walk, lots: [Lot], exits: [Exit]) -> Bool {
+spec fn Walk.has_added(self, was: Walk, lots: [Lot], date: Date, journeys: [Journey]) -> Bool {
   every lot: Lot {
     every exit: Exit {
       @exits_of(lot).has(exit)
-        == (was.exits_of(lot).has(exit) or (lots.has(lot) and exits.has(exit)))
+        == (was.exits_of(lot).has(exit)
+          or (lots.has(lot) and exit.date == date and journeys.has(exit.onward)))
     }
   }
-}
-
-// Returns, for each pour, the past of the lot that it goes into, once it's in.
-fn pasts_after(pours: [Pour]) -> List<Past> {
-  claim are_pasts(result, pours)
-
-  var lots = Map<Lot, LotSoFar>(), pasts = List<Past>()
-  for at, pour in pours {
-    invariant pasts.size == at and sums_up(lots, pasts, pours)
-    invariant every done in 0..at { is_past_of(done, pasts, pours) }
-
-    past = past_after(pour, lots)
-    lots[pour.into] = LotSoFar { past, material: pour.material }
-    pasts.push(past)
-  }
-
-  pasts
-}
-
-data LotSoFar { past: Past, material: Material }
-
-fn past_after(pour: Pour, lots: Map<Lot, LotSoFar>) -> Past {
-  claim follows_from(result, pour, lots)
-
-  var parts: List<Past> =
-    pour.drawn_from.map(lot => (lots.get(lot) else panic("a lot is poured before it's drawn")).past)
-  if parts.is_empty() { parts.push(:new_spirit) }
-  if lots.get(pour.into) is some(held) {
-    if held.material != pour.material { panic("a vessel that's been used never changes") }
-    parts.push(held.past)
-  }
-
-  if pour.material is :wood(_) {
-    :all_in_wood
-  } else if parts.all(part => part == parts[0]) {
-    parts[0]
-  } else {
-    :mixed
-  }
-}
-
-// Returns, for each pour, the lots to follow it back to, or none if it isn't followed at all. New
-// spirit is only followed along the way that its latest filling came.
-fn lots_to_follow(pours: [Pour], pasts: [Past]) -> List<[Lot]?> {
-  require pasts.size == pours.size
-  claim result.size == pours.size
-  claim every at in 0..pours.size { is_enough_to_follow(result[at], at, pasts, pours) }
-
-  var latest_fillings = Map<Lot, (Date, Int)>(), followed = List<[Lot]?>()
-  for at, pour in pours {
-    invariant every lot: Lot {
-      if latest_fillings.has(lot) { is_poured_before(lot, at, pours) }
-    }
-
-    invariant followed.size == at
-
-    var lots = pour.drawn_from[..]
-    if pasts[at] == :new_spirit {
-      var filling = (pour.date, pour.movement)
-      if lots.find_max_by(lot => latest_fillings[lot]) is some(source) {
-        filling = latest_fillings[lots[source]]
-        lots = lots[source..source + 1]
-      }
-
-      if latest_fillings.get(pour.into) is some(held) and held > filling {
-        followed.push(none)
-        continue
-      }
-
-      latest_fillings[pour.into] = filling
-    }
-
-    followed.push(lots)
-  }
-
-  followed
 }
 
 // The journey of whisky that came in by this pour and left by `exit`.

@@ -290,11 +290,11 @@ fn mix_both(
   if not sources.is_empty() { warehouse.pour(into, sources) }
 }
 
-// A vessel that has nothing but new spirit has it all under the latest filling.
+// A vessel has all of its new spirit under the latest filling.
 fn merge_new_spirit(edit portions: Set<Portion>) {
-  if portions.any(each => each.first_day is not none) { return }
-  latest = portions.keys().map(each => each.filling).max() else return
-  portions.retain(each => each.filling == latest)
+  spirit = portions.keys().filter(each => each.first_day is none)
+  latest = spirit.map(each => each.filling).max()
+  portions.retain(each => each.first_day is not none or each.filling == latest)
 }
 
 fn compare_with_model(steps: List<(Action, Days)>, recipe: Set<Vessel>) {

@@ -9,24 +9,33 @@ spec fn Pour.leads_to(self, exit: Exit, whole: Journey) -> Bool {
   @begins(first) and first.until == exit.date and periods[1..] == exit.onward.all_periods()
 }
 
-// Whether all that's new since `was` leads through this pour to one of its lot's exits.
-spec fn Walk.only_extends(self, was: Walk, pour: Pour) -> Bool {
-  later = was.exits_of(pour.into)
-  has_exits = every lot: Lot {
-    every exit in @exits_of(lot) {
-      was.exits_of(lot).has(exit)
-        or (pour.drawn_from.has(lot)
-          and exit.date == pour.date
-          and any next in later { pour.leads_to(next, exit.onward) })
-    }
-  }
+// Whether all that has changed since `was` is that `pruned` has lost some exits.
+spec fn Walk.only_drops(self, was: Walk, pruned: Lot) -> Bool {
+  every exit in @exits_of(pruned) { was.exits_of(pruned).has(exit) }
+    and every lot: Lot { lot == pruned or @exits_of(lot) == was.exits_of(lot) }
+}
 
-  has_exits and every component in @found {
-    was.found.has(component)
-      or (pour.drawn_from.is_empty()
-        and component.filling == pour.movement
-        and any next in later { pour.leads_to(next, component.journey) })
-  }
+// Whether these journeys go from the pour by its lot's exits, and none by another exit is weaker.
+spec fn Walk.leads_to(self, journeys: [Journey], pour: Pour, after_wood: Bool) -> Bool {
+  exits = @exits_of(pour.into)
+  every journey in journeys {
+    any exit in exits { pour.leads_to(exit, journey) }
+  } and every exit in exits { has_weaker(journeys, pour.tally_by(exit), after_wood) }
+}
+
+spec fn are_ways_from(
+  journeys: [Journey],
+  at: Int,
+  sources: [Lot],
+  pours: [Pour],
+  today: Date,
+) -> Bool {
+  every journey in journeys { is_way(journey.all_periods(), at, sources, pours, today) }
+}
+
+spec fn are_ways(onward: [List<Journey>], sources: [Lot], pours: [Pour], today: Date) -> Bool {
+  onward.size == pours.size
+    and every at, journeys in onward { are_ways_from(journeys, at, sources, pours, today) }
 }
 
 // Whether whisky did leave `lot` in this way, by the pour `at` or a later one, or is still there.
@@ -43,7 +52,7 @@ spec fn Exit.is_real(self, lot: Lot, at: Int, sources: [Lot], pours: [Pour], tod
 }
 
 spec fn Walk.is_sound(self, at: Int, sources: [Lot], pours: [Pour], today: Date) -> Bool {
-  every component in @found { is_held(component, sources, pours, today) } and every lot: Lot {
+  every lot: Lot {
     every exit in @exits_of(lot) { exit.is_real(lot, at, sources, pours, today) }
   }
 }
@@ -62,16 +71,47 @@ proof fn way_grows(
   claim is_way(whole.all_periods(), at, sources, pours, today)
 }
 
-proof fn stays_sound(was: Walk, now: Walk, at: Int, sources: [Lot], pours: [Pour], today: Date) {
-  require 0 <= at < pours.size
-  require was.is_sound(at + 1, sources, pours, today), now.only_extends(was, pours[at])
-  claim now.is_sound(at, sources, pours, today)
+proof fn ways_grow(
+  walk: Walk,
+  journeys: [Journey],
+  at: Int,
+  sources: [Lot],
+  pours: [Pour],
+  today: Date,
+) {
+  require 0 <= at < pours.size, walk.is_sound(at + 1, sources, pours, today)
+  require every journey in journeys {
+    any exit in walk.exits_of(pours[at].into) { pours[at].leads_to(exit, journey) }
+  }
 
-  prove every exit in was.exits_of(pours[at].into) {
-    every whole: Journey {
+  claim are_ways_from(journeys, at, sources, pours, today)
+
+  prove every exit in walk.exits_of(pours[at].into) {
+    every whole in journeys {
       if pours[at].leads_to(exit, whole) { is_way(whole.all_periods(), at, sources, pours, today) }
     }
   } by {
     way_grows(exit, whole, at, sources, pours, today)
   }
+}
+
+proof fn stays_sound(
+  was: Walk,
+  pruned: Walk,
+  now: Walk,
+  lots: [Lot],
+  journeys: [Journey],
+  at: Int,
+  sources: [Lot],
+  pours: [Pour],
+  today: Date,
+) {
+  require 0 <= at < pours.size, was.is_sound(at + 1, sources, pours, today)
+  require pruned.only_drops(was, pours[at].into),
+    now.has_added(pruned, lots, pours[at].date, journeys)
+  require are_ways_from(journeys, at, sources, pours, today)
+  require every lot in lots { pours[at].drawn_from.has(lot) }
+  claim now.is_sound(at, sources, pours, today)
+
+  prove pruned.is_sound(at, sources, pours, today)
 }

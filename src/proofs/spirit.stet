@@ -1,0 +1,312 @@
+// The proof that following new spirit back leaves out no whisky that could decide a label.
+//
+// Take any whisky that the sources hold, and call its tally the target. At each point in the walk,
+// a component that's no better has been found, or else a pour that's still to be followed leads to
+// one. Time outside wood adds nothing, so it doesn't matter which way the spirit is followed.
+part of tracing
+
+// ## Which pours are followed
+
+// Whether a pour before `at` that's followed has put new spirit in this lot.
+spec fn has_spirit(lot: Lot, at: Int, followed: [List<Lot>?], pours: [Pour]) -> Bool {
+  any earlier, pour in pours {
+    earlier < at
+      and earlier < followed.size
+      and followed[earlier] is not none
+      and pour.into == lot
+      and pour.material is not :wood(_)
+  }
+}
+
+spec fn carries_spirit(at: Int, followed: [List<Lot>?], pours: [Pour]) -> Bool {
+  pour = pours.get(at) else return false
+  pour.drawn_from.is_empty() or any lot in pour.drawn_from { has_spirit(lot, at, followed, pours) }
+}
+
+// Spirit is followed to a lot that has some, or else is left to an earlier pour into its own lot.
+spec fn is_enough_at(at: Int, followed: [List<Lot>?], pours: [Pour]) -> Bool {
+  if not (0 <= at < followed.size <= pours.size) { return false }
+
+  pour = pours[at]
+  lots = followed[at]
+    else return not carries_spirit(at, followed, pours)
+      or (pour.material is not :wood(_) and has_spirit(pour.into, at, followed, pours))
+
+  lots.is_empty() == pour.drawn_from.is_empty() and every lot in lots {
+    pour.drawn_from.has(lot) and has_spirit(lot, at, followed, pours)
+  }
+}
+
+spec fn is_enough_to_follow(followed: [List<Lot>?], pours: [Pour]) -> Bool {
+  every at in 0..followed.size { is_enough_at(at, followed, pours) }
+}
+
+// The same, in terms of the lots that have spirit before and after the pour.
+spec fn Pour.moves_spirit(
+  self,
+  followed: List<Lot>?,
+  was: Map<Lot, (Date, Int)>,
+  now: Map<Lot, (Date, Int)>,
+) -> Bool {
+  is_stored = followed is not none and @material is not :wood(_)
+  is_enough = if followed is some(lots) {
+    lots.is_empty() == @drawn_from.is_empty()
+      and every lot in lots { @drawn_from.has(lot) and was.has(lot) }
+  } else {
+    (not @drawn_from.is_empty() and every lot in @drawn_from { not was.has(lot) })
+      or (@material is not :wood(_) and was.has(@into))
+  }
+
+  is_enough and every lot: Lot {
+    now.has(lot) == (was.has(lot) or (is_stored and lot == @into))
+  }
+}
+
+proof fn spirit_stays(before: [List<Lot>?], followed: [List<Lot>?], pours: [Pour]) {
+  require before.size < followed.size, every at in 0..before.size { followed[at] == before[at] }
+  claim every lot: Lot {
+    every at in 0..=before.size {
+      has_spirit(lot, at, followed, pours) == has_spirit(lot, at, before, pours)
+    }
+  }
+}
+
+// ## The walk
+
+spec fn Walk.can_reach(
+  self,
+  target: Tally,
+  at: Int,
+  onward: [List<Journey>],
+  followed: [List<Lot>?],
+  pours: [Pour],
+) -> Bool {
+  if not (0 <= at < pours.size and at < onward.size and at < followed.size) { return false }
+
+  followed[at] is not none
+    and if pours[at].material is :wood(_) {
+      has_weaker(onward[at], target, after_wood: false)
+    } else {
+      @has_weaker(pours[at], target, after_wood: false)
+    }
+}
+
+// Whether something no better than the target can be found from the pours before `at`.
+spec fn Walk.covers(
+  self,
+  target: Tally,
+  at: Int,
+  onward: [List<Journey>],
+  followed: [List<Lot>?],
+  pours: [Pour],
+) -> Bool {
+  any earlier in 0..at { @can_reach(target, earlier, onward, followed, pours) }
+}
+
+spec fn is_found(target: Tally, found: [Component]) -> Bool {
+  any component in found {
+    component.journey.tally().is_no_better_than(target, after_wood: false)
+  }
+}
+
+// What new spirit comes to, whichever vessel it leaves by this exit.
+spec fn Exit.spirit_tally(self) -> Tally { @onward.tally().after(:steel, @date, @date) }
+
+proof fn exit_covers(
+  walk: Walk,
+  target: Tally,
+  lot: Lot,
+  exit: Exit,
+  at: Int,
+  onward: [List<Journey>],
+  followed: [List<Lot>?],
+  pours: [Pour],
+) {
+  require onward.size == pours.size,
+    has_spirit(lot, at, followed, pours),
+    walk.exits_of(lot).has(exit)
+  require exit.spirit_tally().is_no_better_than(target, after_wood: false)
+  claim walk.covers(target, at, onward, followed, pours)
+
+  prove every pour in pours {
+    if pour.into == lot and pour.material is not :wood(_) {
+      walk.has_weaker(pour, target, after_wood: false)
+    }
+  } by {
+    prove pour.tally_by(exit) == exit.spirit_tally()
+  }
+}
+
+// The journeys from a pour into a cask all have the same first day in wood.
+proof fn cask_has_weaker(
+  periods: [Period],
+  at: Int,
+  onward: [List<Journey>],
+  sources: [Lot],
+  pours: [Pour],
+  today: Date,
+) {
+  require are_ways(onward, sources, pours, today), are_weakest(onward, 0, sources, pours, today)
+  require is_way(periods, at, sources, pours, today), pours[at].material is :wood(_)
+  claim has_weaker(onward[at], tally_of(periods), after_wood: false)
+
+  no_way_is_weaker(periods, at, onward, sources, pours, today)
+  prove tally_of(periods).wood?.first_day == pours[at].date
+  prove every journey in onward[at] { journey.tally().wood?.first_day == pours[at].date } by {
+    prove is_way(journey.all_periods(), at, sources, pours, today)
+    prove journey.tally() == tally_of(journey.all_periods())
+  }
+}
+
+proof fn way_is_covered(
+  walk: Walk,
+  periods: [Period],
+  at: Int,
+  onward: [List<Journey>],
+  followed: [List<Lot>?],
+  sources: [Lot],
+  pours: [Pour],
+  today: Date,
+) {
+  require every lot in sources {
+    walk.exits_of(lot) == [Exit { date: today, onward: Journey() }]
+  }
+
+  require are_ways(onward, sources, pours, today), are_weakest(onward, 0, sources, pours, today)
+  require followed.size == pours.size, is_enough_to_follow(followed, pours)
+  require is_way(periods, at, sources, pours, today), carries_spirit(at, followed, pours)
+  claim walk.covers(tally_of(periods), pours.size, onward, followed, pours)
+  decreases periods.size
+
+  (pour, target) = (pours[at], tally_of(periods))
+  prove is_enough_at(at, followed, pours)
+  if pour.material is :wood(_) {
+    cask_has_weaker(periods, at, onward, sources, pours, today)
+    prove walk.can_reach(target, at, onward, followed, pours)
+    return
+  }
+
+  prove has_spirit(pour.into, at + 1, followed, pours)
+  if periods.size == 1 {
+    exit_covers(
+      walk,
+      target,
+      pour.into,
+      Exit { date: today, onward: Journey() },
+      pours.size,
+      onward,
+      followed,
+      pours,
+    )
+    return
+  }
+
+  prove target == tally_of(periods[1..])
+  prove every next in at + 1..pours.size {
+    if pours[next].drawn_from.has(pour.into) and is_way(periods[1..], next, sources, pours, today) {
+      walk.covers(target, pours.size, onward, followed, pours)
+    }
+  } by {
+    prove has_spirit(pour.into, next, followed, pours)
+    way_is_covered(walk, periods[1..], next, onward, followed, sources, pours, today)
+  }
+}
+
+proof fn starts_covered(
+  walk: Walk,
+  onward: [List<Journey>],
+  followed: [List<Lot>?],
+  sources: [Lot],
+  pours: [Pour],
+  today: Date,
+) {
+  require every lot in sources {
+    walk.exits_of(lot) == [Exit { date: today, onward: Journey() }]
+  }
+
+  require are_ways(onward, sources, pours, today), are_weakest(onward, 0, sources, pours, today)
+  require followed.size == pours.size, is_enough_to_follow(followed, pours)
+  claim every held: Component {
+    if is_held(held, sources, pours, today) {
+      walk.covers(held.journey.tally(), pours.size, onward, followed, pours)
+    }
+  }
+
+  prove every held: Component {
+    every at, pour in pours {
+      if pour.drawn_from.is_empty()
+          and is_way(held.journey.all_periods(), at, sources, pours, today) {
+        walk.covers(held.journey.tally(), pours.size, onward, followed, pours)
+      }
+    }
+  } by {
+    way_is_covered(walk, held.journey.all_periods(), at, onward, followed, sources, pours, today)
+  }
+}
+
+proof fn stays_covered(
+  was: Walk,
+  pruned: Walk,
+  now: Walk,
+  target: Tally,
+  lots: List<Lot>,
+  journeys: [Journey],
+  at: Int,
+  onward: [List<Journey>],
+  followed: [List<Lot>?],
+  pours: [Pour],
+) {
+  require onward.size == pours.size,
+    is_enough_at(at, followed, pours),
+    followed[at] == lots,
+    not target.is_empty
+
+  spec pour = pours[at]
+
+  require if pour.material is :wood(_) {
+    identical(pruned, was) and journeys == onward[at]
+  } else {
+    pruned.only_drops(was, pour.into) and was.leads_to(journeys, pour, after_wood: false)
+  }
+
+  require now.has_added(pruned, lots, pour.date, journeys),
+    was.covers(target, at + 1, onward, followed, pours)
+
+  claim now.covers(target, at, onward, followed, pours)
+    or (pour.drawn_from.is_empty() and has_weaker(journeys, target, after_wood: false))
+
+  if not has_weaker(journeys, target, after_wood: false) {
+    // The target wasn't reached by this pour, or by any exit that it used up.
+    prove pour.material is :wood(_) or every exit in was.exits_of(pour.into) {
+      not exit.spirit_tally().is_no_better_than(target, after_wood: false)
+    }
+
+    prove not was.can_reach(target, at, onward, followed, pours)
+    prove every earlier in 0..at {
+      if was.can_reach(target, earlier, onward, followed, pours) {
+        now.can_reach(target, earlier, onward, followed, pours)
+      }
+    } by {
+      lot = pours[earlier].into
+      prove every exit in pruned.exits_of(lot) { now.exits_of(lot).has(exit) }
+      prove pours[earlier].material is :wood(_) or pruned.exits_of(lot) == was.exits_of(lot)
+    }
+  } else if not pour.drawn_from.is_empty() {
+    prove every journey in journeys {
+      if journey.tally().is_no_better_than(target, after_wood: false) {
+        now.covers(target, at, onward, followed, pours)
+      }
+    } by {
+      exit_covers(
+        now,
+        target,
+        lots[0],
+        Exit { date: pour.date, onward: journey },
+        at,
+        onward,
+        followed,
+        pours,
+      )
+    }
+  }
+}
