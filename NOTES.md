@@ -45,8 +45,9 @@ SPEC.md is silent on these. Each has the answer that the service gives today.
 - Nothing is assessed for a date that has passed. An overdue recipe is assessed for today, and a
   label that's already true has today as its earliest date.
 - A label may state less than the whisky's age, or no age. The minimum age applies either way.
-- If parts of one filling took different ways, a part may be left out when another that first went
-  into wood on the same day, and has the same final cask type, is as young and has as short a finish.
+- If parts of one filling took different ways, but first went into wood on the same day and have the
+  same final cask type, the youngest and the one with the shortest finish are listed. The rest may be
+  left out.
 - New spirit that was mixed before it went into wood is listed once, under its latest filling, even
   if there was older whisky in the vessel too. That's the latest by date, and then the last recorded.
   Spirit that first meets in a cask is listed apart.

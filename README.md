@@ -87,7 +87,7 @@ don't rule out one that panics or reaches a limit. Within that, these are proved
   filling took, from lot to lot. A lot is what a vessel holds from one time that it's empty to the
   next, so a refill has nothing from the lot before it, unless that was poured back in.
 - Tracing never misses the youngest whisky or the shortest finish. Whatever it leaves out, it lists a
-  component that supports no more, today or later.
+  component that's as young, and one with the same final cask and as short a finish.
 - A component's days in wood and its finish count only its periods in wood, and its age is the
   completed whole years that those days make.
 - `supportable` is true of all the whisky in the vessel or the recipe, and no true label claims more.
@@ -112,7 +112,7 @@ The database checks these at each commit, and tests see that it does:
 These are only tested:
 - Loading the right movements, rules and recipe, recording and voiding, and writing the JSON. The
   server and its database are compared with a plain model on generated histories.
-- That a component is only left out for another from its own filling, or from the latest of the new
+- That a component is only left out for others from its own filling, or from the latest of the new
   spirit that it was mixed with. So are the order and the paging of a vessel's components.
 - Simultaneous requests and retries. On every route that writes, what each role can change, and that
   a token saves nothing once it's been replaced.

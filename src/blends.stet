@@ -5,7 +5,7 @@ import sql { Row }
 import time { Date }
 import server/db { Tx }
 import ./access
-import ./journey { Material, Maturity, Period }
+import ./journey { Material, Maturity, Measure, Period }
 import ./labels { Label, Rules, age_of, is_true }
 import ./ledger
 import ./rules
@@ -167,8 +167,10 @@ pub spec fn Blend.stands_for(self, records: Records) -> Bool {
     }
     and every held: Component {
       if records.holds(held) {
-        any maturity in @maturities {
-          journey.is_no_more_mature(maturity, held.journey.maturity, after_wood: false)
+        every measure: Measure {
+          any maturity in @maturities {
+            journey.is_no_more_mature(maturity, held.journey.maturity, measure, after_wood: false)
+          }
         }
       }
     }

@@ -99,64 +99,110 @@ pub fn Journey.periods(self) -> List<Period> {
 
 // ## Leaving out journeys that can't matter
 // Whisky that's split and mixed again doubles its journeys each time, so only the weakest are
-// followed.
+// followed. Each claim on a label depends on just one measure, so those are the least by each.
 
-// Whether this journey supports no label that `other` doesn't, whatever came before them both. If
-// they come `after_wood`, their first day in wood is an earlier one, so their own needn't match.
-pub fn Journey.is_no_better_than(self, other: Journey, after_wood: Bool) -> Bool {
-  is_no_more_mature(@maturity, other.maturity, after_wood)
+pub type Measure = age | finish
+
+pub fn WoodTime.by(self, measure: Measure) -> Int {
+  match measure {
+    :age => @days
+    :finish => @finish_days
+  }
+}
+
+// Whether this journey is no further on than `other` by that measure, whatever came before them
+// both. If they come `after_wood`, their first day in wood is an earlier one, so their own needn't
+// match.
+pub fn Journey.is_no_better_than(self, other: Journey, measure: Measure, after_wood: Bool) -> Bool {
+  is_no_more_mature(@maturity, other.maturity, measure, after_wood)
     and @is_one_cask_type == other.is_one_cask_type
 }
 
-pub fn is_no_more_mature(a: Maturity, b: Maturity, after_wood: Bool) -> Bool {
+pub fn is_no_more_mature(a: Maturity, b: Maturity, measure: Measure, after_wood: Bool) -> Bool {
   if a.is_ageing != b.is_ageing { return false }
   match (a.wood, b.wood) {
     (none, none) => true
     (some(x), some(y)) => (after_wood or x.first_day == y.first_day)
       and x.final_cask == y.final_cask
-      and x.days <= y.days
-      and x.finish_days <= y.finish_days
+      and x.by(measure) <= y.by(measure)
     else => false
   }
 }
 
 // Once an earlier period in wood has been added, the first days match too.
-pub proof fn stays_no_better(a: Journey, b: Journey, after_wood: Bool, earlier: Period) {
-  require a.is_no_better_than(b, after_wood) and a.trail is not :today and b.trail is not :today
-  claim a.after(earlier).is_no_better_than(b.after(earlier), after_wood and not is_in_wood(earlier))
+pub proof fn stays_no_better(
+  a: Journey,
+  b: Journey,
+  measure: Measure,
+  after_wood: Bool,
+  earlier: Period,
+) {
+  require a.is_no_better_than(b, measure, after_wood)
+    and a.trail is not :today
+    and b.trail is not :today
+  claim a.after(earlier)
+    .is_no_better_than(b.after(earlier), measure, after_wood and not is_in_wood(earlier))
 }
 
-// Journeys that can be compared sort together, with the fewest days first.
-fn Journey.sort_key(self, after_wood: Bool) -> (Bool, Bool, (Int, Str, Int, Int)) {
+// Journeys that can be compared sort together, with the least first. A tie goes by the other
+// measure, so a journey that's least by both is chosen for both.
+fn Journey.sort_key(
+  self,
+  measure: Measure,
+  after_wood: Bool,
+) -> (Bool, Bool, (Int, Str), (Int, Int, Int)) {
   (is_ageing, is_one_cask_type) = (@maturity.is_ageing, @is_one_cask_type)
-  wood = @maturity.wood else return (is_ageing, is_one_cask_type, (0, "", 0, 0))
+  wood = @maturity.wood else return (is_ageing, is_one_cask_type, (0, ""), (0, 0, 0))
   first_day: Int = if after_wood { 0 } else { wood.first_day.day_number() }
-  (is_ageing, is_one_cask_type, (first_day, wood.final_cask[..], wood.days, wood.finish_days))
+  days = (wood.by(measure), wood.days, wood.finish_days)
+  (is_ageing, is_one_cask_type, (first_day, wood.final_cask[..]), days)
 }
 
 // Returns the positions of the journeys to keep.
 pub fn find_weakest(journeys: [Journey], after_wood: Bool) -> List<Int> {
   claim every kept in result { 0 <= kept < journeys.size }
-  claim every journey in journeys {
-    any kept in result { journeys[kept].is_no_better_than(journey, after_wood) }
+  claim every measure: Measure {
+    every journey in journeys {
+      any kept in result {
+        journeys[kept].is_no_better_than(journey, measure, after_wood)
+      }
+    }
   }
 
-  order = List.filled_by(journeys.size, at => at).sorted_by(at => journeys[at].sort_key(after_wood))
-  var weakest = List<Int>()
+  youngest = find_least(journeys, :age, after_wood)
+  least_finished = find_least(journeys, :finish, after_wood)
+  Set.of(youngest + least_finished).keys()
+}
+
+fn find_least(journeys: [Journey], measure: Measure, after_wood: Bool) -> List<Int> {
+  claim every kept in result { 0 <= kept < journeys.size }
+  claim every journey in journeys {
+    any kept in result {
+      journeys[kept].is_no_better_than(journey, measure, after_wood)
+    }
+  }
+
+  order = List
+    .filled_by(journeys.size, at => at)
+    .sorted_by(at => journeys[at].sort_key(measure, after_wood))
+  var least = List<Int>()
   for done, at in order {
-    invariant every kept in weakest { 0 <= kept < journeys.size }
+    invariant every kept in least { 0 <= kept < journeys.size }
     invariant every seen in order[..done] {
-      any kept in weakest { journeys[kept].is_no_better_than(journeys[seen], after_wood) }
+      any kept in least {
+        journeys[kept].is_no_better_than(journeys[seen], measure, after_wood)
+      }
     }
 
-    if weakest.last() is some(last) and journeys[last].is_no_better_than(journeys[at], after_wood) {
+    if least.last() is some(last)
+        and journeys[last].is_no_better_than(journeys[at], measure, after_wood) {
       continue
     }
 
-    weakest.push(at)
+    least.push(at)
   }
 
-  weakest
+  least
 }
 
 // ## What periods add up to

@@ -47,13 +47,14 @@ test "a long journey gives back all of its periods, oldest first" {
   expect periods.size == 100_000 and periods.map(period => period.from).is_sorted()
 }
 
-test "a journey is only left out if another is as weak in both age and finish" {
+test "the youngest journey and the shortest finish are kept, for each final cask" {
   journeys = [
     journey_through([(bourbon, 100), (sherry, 30)]),
     journey_through([(bourbon, 100), (sherry, 20)]),
     journey_through([(bourbon, 10), (sherry, 40)]),
     journey_through([(bourbon, 100), (sherry, 20)]),
     journey_through([(bourbon, 500)]),
+    journey_through([(bourbon, 50), (sherry, 30)]),
   ]
 
   expect find_weakest(journeys, after_wood: false).sorted() == [1, 2, 4]
@@ -63,6 +64,7 @@ test "a journey whose finish could still grow doesn't stand for one whose finish
   all_sherry = journey_through([(sherry, 10)])
   expect not all_sherry.is_no_better_than(
     journey_through([(bourbon, 5), (sherry, 10)]),
+    each(Measure.all),
     each(false, true),
   )
 }

@@ -2,7 +2,7 @@
 // mixture is just the maturities of its components, as they are today.
 import json { Json }
 import ./age
-import ./journey { Maturity }
+import ./journey { Maturity, Measure }
 
 pub type MinimumAge = Int where it >= 3  // The law's, for Scotch.
 pub type StatedAge = Int where it >= 1
@@ -37,9 +37,9 @@ pub spec fn is_finished(component: Maturity, cask_type: Text, rules: Rules, ahea
     and wood.finish_days + (if component.is_ageing { ahead } else { 0 }) >= needed
 }
 
-// This is why a journey that's no better than another can stand for both.
+// This is why a journey that's no better than another by either measure can stand for both.
 pub proof fn the_weaker_decides(a: Maturity, b: Maturity, label: Label, rules: Rules, ahead: Size) {
-  require journey.is_no_more_mature(a, b, after_wood: false)
+  require every measure: Measure { journey.is_no_more_mature(a, b, measure, after_wood: false) }
   claim is_true(label, [a], rules, ahead) == is_true(label, [a, b], rules, ahead)
 }
 

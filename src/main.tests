@@ -879,7 +879,7 @@ fn compare_vessels(ledger: [Movement]) {
     views = json.decode<List<ComponentView>>(shown.json_at("components"))
     listed = views.map(view => checked_portion(view))
     expect listed.all(portion => held.portions.has(portion))
-    expect held.portions.all(portion => listed.any(each => each.stands_for(portion)))
+    expect held.portions.all(portion => portion.is_covered_by(listed))
     expect supportable_in(shown) == plain_ledger.supportable(held.portions, today)
   }
 }

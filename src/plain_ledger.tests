@@ -111,12 +111,16 @@ pub fn WoodTime.age(self) -> Int {
   now.year - born.year - if (now.month, now.day) < (born.month, born.day) { 1 } else { 0 }
 }
 
-// Whether NOTES.md lets `other` be left out if this portion is listed.
-pub fn Portion.stands_for(self, other: Portion) -> Bool {
-  (own, theirs) = (@wood_time(today), other.wood_time(today))
-  (@filling, own.first_day, own.final_cask) == (other.filling, theirs.first_day, theirs.final_cask)
-    and own.days <= theirs.days
-    and own.finish_days <= theirs.finish_days
+// Whether NOTES.md lets this portion be left out if those are listed.
+pub fn Portion.is_covered_by(self, listed: [Portion]) -> Bool {
+  own = @wood_time(today)
+  alike = listed
+    .filter(each => each.filling == @filling)
+    .map(each => each.wood_time(today))
+    .filter(each => (each.first_day, each.final_cask) == (own.first_day, own.final_cask))
+
+  alike.any(each => each.days <= own.days)
+    and alike.any(each => each.finish_days <= own.finish_days)
 }
 
 // Returns the age and any final cask type that can be claimed, or none under three years.

@@ -3,7 +3,7 @@
 // It goes backward, first to each cask that the whisky has been in, and then from those to its
 // fillings. Going forward would copy every component of a vat at each draw from it.
 import time { Date }
-import ./journey { Journey, Material, Period, Tally, tally_of }
+import ./journey { Journey, Material, Measure, Period, Tally, tally_of }
 
 part proofs/only_held, proofs/none_missed, proofs/spirit
 
@@ -53,8 +53,9 @@ spec fn Pour.begins(self, period: Period) -> Bool {
 // Returns the sources' components, oldest filling first. `pours` is in the order that they were
 // recorded, and may include some that have nothing to do with the sources.
 //
-// A component is only left out if another is no more mature, and is from the same filling or from
-// the latest of the new spirit that it was mixed with outside wood.
+// A component is only left out if one that's listed is as young, and one has as short a finish.
+// Those are from its own filling, or the latest of the new spirit that it was mixed with outside
+// wood.
 pub fn components(sources: [Lot], pours: [Pour], today: Date) -> List<Component> {
   claim every component in result { is_held(component, sources, pours, today) }
 
@@ -62,12 +63,15 @@ pub fn components(sources: [Lot], pours: [Pour], today: Date) -> List<Component>
   // finish.
   claim every held: Component {
     if is_held(held, sources, pours, today) {
-      any component in result {
-        journey.is_no_more_mature(
-          component.journey.maturity,
-          held.journey.maturity,
-          after_wood: false,
-        )
+      every measure: Measure {
+        any component in result {
+          journey.is_no_more_mature(
+            component.journey.maturity,
+            held.journey.maturity,
+            measure,
+            after_wood: false,
+          )
+        }
       }
     }
   }
@@ -173,19 +177,24 @@ fn back_to_fillings(
   proved require followed.size == pours.size, is_enough_to_follow(followed, pours)
   claim every component in result { is_held(component, sources, pours, today) }
   claim every held: Component {
-    if is_held(held, sources, pours, today) { is_found(held.journey.tally(), result) }
+    if is_held(held, sources, pours, today) {
+      every measure: Measure { is_found(held.target(measure), result) }
+    }
   }
 
   var walk = Walk(sources, today), found = List<Component>()
-  proof starts_covered(walk, onward, followed, sources, pours, today)
+  proof starts_covered(walk, :age, onward, followed, sources, pours, today)
+  proof starts_covered(walk, :finish, onward, followed, sources, pours, today)
 
   for at, pour in reverse pours {
     invariant walk.is_sound(at, sources, pours, today)
     invariant every component in found { is_held(component, sources, pours, today) }
     invariant every held: Component {
       if is_held(held, sources, pours, today) {
-        is_found(held.journey.tally(), found)
-          or walk.covers(held.journey.tally(), at, onward, followed, pours)
+        every measure: Measure {
+          is_found(held.target(measure), found)
+            or walk.covers(held.target(measure), at, onward, followed, pours)
+        }
       }
     }
 
@@ -206,15 +215,15 @@ fn back_to_fillings(
     }
 
     proof stays_sound(was, pruned, walk, lots, journeys, at, sources, pours, today)
-    prove every target: Tally {
+    prove every target: Target {
       if is_found(target, before)
           or (pour.drawn_from.is_empty() and has_weaker(journeys, target, after_wood: false)) {
         is_found(target, found)
       }
     }
 
-    prove every target: Tally {
-      if not target.is_empty and was.covers(target, at + 1, onward, followed, pours) {
+    prove every target: Target {
+      if not target.tally.is_empty and was.covers(target, at + 1, onward, followed, pours) {
         is_found(target, found) or walk.covers(target, at, onward, followed, pours)
       }
     } by {
@@ -251,9 +260,7 @@ fn Walk.new(sources: [Lot], today: Date) -> Walk {
 // that's dropped would be no weaker from an earlier pour.
 fn Walk.keep_weakest(edit self, pour: Pour, after_wood: Bool) -> List<Journey> {
   claim @only_drops(old self, pour.into) and (old self).leads_to(result, pour, after_wood)
-  claim every exit in (old self).exits_of(pour.into) {
-    @has_weaker(pour, pour.tally_by(exit), after_wood)
-  }
+  claim @keeps_weakest(old self, pour, after_wood)
 
   edit exits = @exits.get(pour.into) else return []
   keep_weakest(edit exits, pour, after_wood)
@@ -264,9 +271,11 @@ fn keep_weakest(edit exits: List<Exit>, pour: Pour, after_wood: Bool) -> List<Jo
   claim result.size == exits.size
   claim every at, exit in exits { pour.leads_to(exit, result[at]) }
   claim every at, exit in exits { result[at].tally() == pour.tally_by(exit) }
-  claim every exit in old exits {
-    any kept in exits {
-      pour.tally_by(kept).is_no_better_than(pour.tally_by(exit), after_wood)
+  claim every measure: Measure {
+    every exit in old exits {
+      any kept in exits {
+        pour.tally_by(kept).is_no_better_than(pour.tally_by(exit), measure, after_wood)
+      }
     }
   }
 

@@ -240,10 +240,8 @@ fn Portion.arriving(self, vessel: Vessel, today: Date) -> Portion {
   }
 }
 
-fn Portion.is_as_weak_as(self, other: Portion) -> Bool {
-  @days <= other.days
-    and @finish_days <= other.finish_days
-    and self == Portion { ..other, days: @days, finish_days: @finish_days }
+fn Portion.differs_only_in_days(self, other: Portion) -> Bool {
+  self == Portion { ..other, days: @days, finish_days: @finish_days }
 }
 
 fn portion_of(component: Component) -> Portion {
@@ -345,7 +343,11 @@ fn compare_with_model(steps: List<(Action, Days)>, recipe: Set<Vessel>) {
       .filter(each => each.journey.maturity.is_ageing == is_ageing)
       .map(each => portion_of(each))
     expect kept.all(portion => real.has(portion))
-    for portion in real { expect kept.any(each => each.is_as_weak_as(portion)) }
+    for portion in real {
+      alike = kept.filter(each => each.differs_only_in_days(portion))
+      expect alike.any(each => each.days <= portion.days)
+      expect alike.any(each => each.finish_days <= portion.finish_days)
+    }
   }
 
   // A component's periods run from its filling to today, with no gap.

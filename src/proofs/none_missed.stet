@@ -18,30 +18,51 @@ spec fn Pour.tally_until(self, date: Date, onward: Tally) -> Tally {
 
 spec fn Pour.tally_by(self, exit: Exit) -> Tally { @tally_until(exit.date, exit.onward.tally()) }
 
-spec fn has_weaker(journeys: [Journey], target: Tally, after_wood: Bool) -> Bool {
-  any journey in journeys { journey.tally().is_no_better_than(target, after_wood) }
+// Some whisky that tracing has to match, by one measure.
+spec data Target { tally: Tally, measure: Measure }
+
+spec fn Component.target(self, measure: Measure) -> Target {
+  Target { tally: @journey.tally(), measure }
 }
 
-spec fn Walk.has_weaker(self, pour: Pour, target: Tally, after_wood: Bool) -> Bool {
-  any exit in @exits_of(pour.into) { pour.tally_by(exit).is_no_better_than(target, after_wood) }
+spec fn Target.is_met_by(self, tally: Tally, after_wood: Bool) -> Bool {
+  tally.is_no_better_than(@tally, @measure, after_wood)
 }
 
-// Whether `tally` is that of staying in the pour's lot until today, or of going on by one of the
+spec fn has_weaker(journeys: [Journey], target: Target, after_wood: Bool) -> Bool {
+  any journey in journeys { target.is_met_by(journey.tally(), after_wood) }
+}
+
+spec fn Walk.has_weaker(self, pour: Pour, target: Target, after_wood: Bool) -> Bool {
+  any exit in @exits_of(pour.into) { target.is_met_by(pour.tally_by(exit), after_wood) }
+}
+
+// Whether the exits that are left of the pour's lot are as weak as any that it had in `was`.
+spec fn Walk.keeps_weakest(self, was: Walk, pour: Pour, after_wood: Bool) -> Bool {
+  every measure: Measure {
+    every exit in was.exits_of(pour.into) {
+      @has_weaker(pour, Target { tally: pour.tally_by(exit), measure }, after_wood)
+    }
+  }
+}
+
+// Whether the target is that of staying in the pour's lot until today, or of going on by one of the
 // journeys of the pour `from` or a later one.
 spec fn Pour.steps_to(
   self,
-  tally: Tally,
+  target: Target,
   onward: [List<Journey>],
   from: Int,
   sources: [Lot],
   pours: [Pour],
   today: Date,
 ) -> Bool {
-  (sources.has(@into) and tally == @tally_until(today, tally_of([]))) or any next, later in pours {
-    from <= next < onward.size
-      and later.drawn_from.has(@into)
-      and any journey in onward[next] { tally == @tally_until(later.date, journey.tally()) }
-  }
+  (sources.has(@into) and target.tally == @tally_until(today, tally_of([])))
+    or any next, later in pours {
+      from <= next < onward.size and later.drawn_from.has(@into) and any journey in onward[next] {
+        target.tally == @tally_until(later.date, journey.tally())
+      }
+    }
 }
 
 // Whether the pours from `from` on have their weakest journeys.
@@ -53,9 +74,9 @@ spec fn are_weakest(
   today: Date,
 ) -> Bool {
   onward.size == pours.size and every at, pour in pours {
-    every tally: Tally {
-      if at >= from and pour.steps_to(tally, onward, at + 1, sources, pours, today) {
-        has_weaker(onward[at], tally, after_wood: true)
+    every target: Target {
+      if at >= from and pour.steps_to(target, onward, at + 1, sources, pours, today) {
+        has_weaker(onward[at], target, after_wood: true)
       }
     }
   }
@@ -71,9 +92,9 @@ spec fn Walk.is_complete(
   today: Date,
 ) -> Bool {
   every pour in pours {
-    every tally: Tally {
-      if pour.steps_to(tally, onward, from, sources, pours, today) {
-        @has_weaker(pour, tally, after_wood: true)
+    every target: Target {
+      if pour.steps_to(target, onward, from, sources, pours, today) {
+        @has_weaker(pour, target, after_wood: true)
       }
     }
   }
@@ -99,13 +120,13 @@ proof fn stays_weakest(
   claim are_weakest(onward, at, sources, pours, today)
 
   prove every done in at..pours.size {
-    every tally: Tally {
-      if pours[done].steps_to(tally, onward, done + 1, sources, pours, today) {
-        has_weaker(onward[done], tally, after_wood: true)
+    every target: Target {
+      if pours[done].steps_to(target, onward, done + 1, sources, pours, today) {
+        has_weaker(onward[done], target, after_wood: true)
       }
     }
   } by {
-    prove pours[done].steps_to(tally, before, done + 1, sources, pours, today)
+    prove pours[done].steps_to(target, before, done + 1, sources, pours, today)
     cases done == at
   }
 }
@@ -127,27 +148,27 @@ proof fn stays_complete(
   spec pour = pours[at]
 
   require pruned.only_drops(was, pour.into)
-  require every exit in was.exits_of(pour.into) {
-    pruned.has_weaker(pour, pour.tally_by(exit), after_wood: true)
-  }
+  require pruned.keeps_weakest(was, pour, after_wood: true)
 
   require now.has_added(pruned, pour.drawn_from, pour.date, onward[at])
 
   claim now.is_complete(onward, at, sources, pours, today)
 
   prove every other in pours {
-    every tally: Tally {
-      if other.steps_to(tally, onward, at, sources, pours, today) {
-        now.has_weaker(other, tally, after_wood: true)
+    every target: Target {
+      if other.steps_to(target, onward, at, sources, pours, today) {
+        now.has_weaker(other, target, after_wood: true)
       }
     }
   } by {
-    if other.steps_to(tally, before, at + 1, sources, pours, today) {
-      pruning_keeps(was, pruned, pour, other, tally)
+    if other.steps_to(target, before, at + 1, sources, pours, today) {
+      pruning_keeps(was, pruned, pour, other, target)
       prove every exit in pruned.exits_of(other.into) { now.exits_of(other.into).has(exit) }
     } else {
-      prove pour.drawn_from.has(other.into)
-        and any journey in onward[at] { tally == other.tally_until(pour.date, journey.tally()) }
+      prove pour.drawn_from.has(other.into) and any journey in onward[at] {
+        target.tally == other.tally_until(pour.date, journey.tally())
+      }
+
       prove every journey in onward[at] {
         now.exits_of(other.into).has(Exit { date: pour.date, onward: journey })
       }
@@ -156,12 +177,10 @@ proof fn stays_complete(
 }
 
 // An exit that's weaker from one pour is weaker from any other into the same lot.
-proof fn pruning_keeps(was: Walk, pruned: Walk, pour: Pour, other: Pour, target: Tally) {
+proof fn pruning_keeps(was: Walk, pruned: Walk, pour: Pour, other: Pour, target: Target) {
   require pruned.only_drops(was, pour.into),
     other.into != pour.into or other.material == pour.material
-  require every exit in was.exits_of(pour.into) {
-    pruned.has_weaker(pour, pour.tally_by(exit), after_wood: true)
-  }
+  require pruned.keeps_weakest(was, pour, after_wood: true)
 
   require was.has_weaker(other, target, after_wood: true)
   claim pruned.has_weaker(other, target, after_wood: true)
@@ -170,9 +189,10 @@ proof fn pruning_keeps(was: Walk, pruned: Walk, pour: Pour, other: Pour, target:
 
   prove every exit in was.exits_of(pour.into) {
     every kept in pruned.exits_of(pour.into) {
-      if pour.tally_by(kept).is_no_better_than(pour.tally_by(exit), after_wood: true)
-          and other.tally_by(exit).is_no_better_than(target, after_wood: true) {
-        other.tally_by(kept).is_no_better_than(target, after_wood: true)
+      if pour.tally_by(kept)
+            .is_no_better_than(pour.tally_by(exit), target.measure, after_wood: true)
+          and target.is_met_by(other.tally_by(exit), after_wood: true) {
+        target.is_met_by(other.tally_by(kept), after_wood: true)
       }
     }
   }
@@ -180,6 +200,7 @@ proof fn pruning_keeps(was: Walk, pruned: Walk, pour: Pour, other: Pour, target:
 
 proof fn no_way_is_weaker(
   periods: [Period],
+  measure: Measure,
   at: Int,
   onward: [List<Journey>],
   sources: [Lot],
@@ -187,12 +208,13 @@ proof fn no_way_is_weaker(
   today: Date,
 ) {
   require are_weakest(onward, 0, sources, pours, today), is_way(periods, at, sources, pours, today)
-  claim has_weaker(onward[at], tally_of(periods), after_wood: true)
+  claim has_weaker(onward[at], Target { tally: tally_of(periods), measure }, after_wood: true)
   decreases periods.size
 
   (pour, until) = (pours[at], periods[0].until)
+  target = Target { tally: tally_of(periods), measure }
   if periods.size == 1 {
-    prove pour.steps_to(tally_of(periods), onward, at + 1, sources, pours, today)
+    prove pour.steps_to(target, onward, at + 1, sources, pours, today)
     return
   }
 
@@ -200,18 +222,18 @@ proof fn no_way_is_weaker(
     if pours[next].drawn_from.has(pour.into)
         and pours[next].date == until
         and is_way(periods[1..], next, sources, pours, today) {
-      has_weaker(onward[at], tally_of(periods), after_wood: true)
+      has_weaker(onward[at], target, after_wood: true)
     }
   } by {
-    no_way_is_weaker(periods[1..], next, onward, sources, pours, today)
+    no_way_is_weaker(periods[1..], measure, next, onward, sources, pours, today)
     prove every journey in onward[next] {
-      if journey.tally().is_no_better_than(tally_of(periods[1..]), after_wood: true) {
-        has_weaker(onward[at], tally_of(periods), after_wood: true)
+      if journey.tally().is_no_better_than(tally_of(periods[1..]), measure, after_wood: true) {
+        has_weaker(onward[at], target, after_wood: true)
       }
     } by {
       step = pour.tally_until(until, journey.tally())
-      prove pour.steps_to(step, onward, at + 1, sources, pours, today)
-      prove step.is_no_better_than(tally_of(periods), after_wood: true)
+      prove pour.steps_to(Target { tally: step, measure }, onward, at + 1, sources, pours, today)
+      prove target.is_met_by(step, after_wood: true)
     }
   }
 }

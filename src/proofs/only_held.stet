@@ -20,7 +20,12 @@ spec fn Walk.leads_to(self, journeys: [Journey], pour: Pour, after_wood: Bool) -
   exits = @exits_of(pour.into)
   every journey in journeys {
     any exit in exits { pour.leads_to(exit, journey) }
-  } and every exit in exits { has_weaker(journeys, pour.tally_by(exit), after_wood) }
+  }
+    and every measure: Measure {
+      every exit in exits {
+        has_weaker(journeys, Target { tally: pour.tally_by(exit), measure }, after_wood)
+      }
+    }
 }
 
 spec fn are_ways_from(

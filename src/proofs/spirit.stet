@@ -1,8 +1,9 @@
 // The proof that following new spirit back leaves out no whisky that could decide a label.
 //
-// Take any whisky that the sources hold, and call its tally the target. At each point in the walk,
-// a component that's no better has been found, or else a pour that's still to be followed leads to
-// one. Time outside wood adds nothing, so it doesn't matter which way the spirit is followed.
+// Take any whisky that the sources hold, and either measure, as the target. At each point in the
+// walk, a component that's no better has been found, or else a pour that's still to be followed
+// leads to one. Time outside wood adds nothing, so it doesn't matter which way the spirit is
+// followed.
 part of tracing
 
 // ## Which pours are followed
@@ -75,7 +76,7 @@ proof fn spirit_stays(before: [List<Lot>?], followed: [List<Lot>?], pours: [Pour
 
 spec fn Walk.can_reach(
   self,
-  target: Tally,
+  target: Target,
   at: Int,
   onward: [List<Journey>],
   followed: [List<Lot>?],
@@ -94,7 +95,7 @@ spec fn Walk.can_reach(
 // Whether something no better than the target can be found from the pours before `at`.
 spec fn Walk.covers(
   self,
-  target: Tally,
+  target: Target,
   at: Int,
   onward: [List<Journey>],
   followed: [List<Lot>?],
@@ -103,9 +104,9 @@ spec fn Walk.covers(
   any earlier in 0..at { @can_reach(target, earlier, onward, followed, pours) }
 }
 
-spec fn is_found(target: Tally, found: [Component]) -> Bool {
+spec fn is_found(target: Target, found: [Component]) -> Bool {
   any component in found {
-    component.journey.tally().is_no_better_than(target, after_wood: false)
+    target.is_met_by(component.journey.tally(), after_wood: false)
   }
 }
 
@@ -114,7 +115,7 @@ spec fn Exit.spirit_tally(self) -> Tally { @onward.tally().after(:steel, @date, 
 
 proof fn exit_covers(
   walk: Walk,
-  target: Tally,
+  target: Target,
   lot: Lot,
   exit: Exit,
   at: Int,
@@ -125,7 +126,7 @@ proof fn exit_covers(
   require onward.size == pours.size,
     has_spirit(lot, at, followed, pours),
     walk.exits_of(lot).has(exit)
-  require exit.spirit_tally().is_no_better_than(target, after_wood: false)
+  require target.is_met_by(exit.spirit_tally(), after_wood: false)
   claim walk.covers(target, at, onward, followed, pours)
 
   prove every pour in pours {
@@ -140,6 +141,7 @@ proof fn exit_covers(
 // The journeys from a pour into a cask all have the same first day in wood.
 proof fn cask_has_weaker(
   periods: [Period],
+  measure: Measure,
   at: Int,
   onward: [List<Journey>],
   sources: [Lot],
@@ -148,9 +150,9 @@ proof fn cask_has_weaker(
 ) {
   require are_ways(onward, sources, pours, today), are_weakest(onward, 0, sources, pours, today)
   require is_way(periods, at, sources, pours, today), pours[at].material is :wood(_)
-  claim has_weaker(onward[at], tally_of(periods), after_wood: false)
+  claim has_weaker(onward[at], Target { tally: tally_of(periods), measure }, after_wood: false)
 
-  no_way_is_weaker(periods, at, onward, sources, pours, today)
+  no_way_is_weaker(periods, measure, at, onward, sources, pours, today)
   prove tally_of(periods).wood?.first_day == pours[at].date
   prove every journey in onward[at] { journey.tally().wood?.first_day == pours[at].date } by {
     prove is_way(journey.all_periods(), at, sources, pours, today)
@@ -161,6 +163,7 @@ proof fn cask_has_weaker(
 proof fn way_is_covered(
   walk: Walk,
   periods: [Period],
+  measure: Measure,
   at: Int,
   onward: [List<Journey>],
   followed: [List<Lot>?],
@@ -175,13 +178,19 @@ proof fn way_is_covered(
   require are_ways(onward, sources, pours, today), are_weakest(onward, 0, sources, pours, today)
   require followed.size == pours.size, is_enough_to_follow(followed, pours)
   require is_way(periods, at, sources, pours, today), carries_spirit(at, followed, pours)
-  claim walk.covers(tally_of(periods), pours.size, onward, followed, pours)
+  claim walk.covers(
+    Target { tally: tally_of(periods), measure },
+    pours.size,
+    onward,
+    followed,
+    pours,
+  )
   decreases periods.size
 
-  (pour, target) = (pours[at], tally_of(periods))
+  (pour, target) = (pours[at], Target { tally: tally_of(periods), measure })
   prove is_enough_at(at, followed, pours)
   if pour.material is :wood(_) {
-    cask_has_weaker(periods, at, onward, sources, pours, today)
+    cask_has_weaker(periods, measure, at, onward, sources, pours, today)
     prove walk.can_reach(target, at, onward, followed, pours)
     return
   }
@@ -201,19 +210,20 @@ proof fn way_is_covered(
     return
   }
 
-  prove target == tally_of(periods[1..])
+  prove target.tally == tally_of(periods[1..])
   prove every next in at + 1..pours.size {
     if pours[next].drawn_from.has(pour.into) and is_way(periods[1..], next, sources, pours, today) {
       walk.covers(target, pours.size, onward, followed, pours)
     }
   } by {
     prove has_spirit(pour.into, next, followed, pours)
-    way_is_covered(walk, periods[1..], next, onward, followed, sources, pours, today)
+    way_is_covered(walk, periods[1..], measure, next, onward, followed, sources, pours, today)
   }
 }
 
 proof fn starts_covered(
   walk: Walk,
+  measure: Measure,
   onward: [List<Journey>],
   followed: [List<Lot>?],
   sources: [Lot],
@@ -228,7 +238,7 @@ proof fn starts_covered(
   require followed.size == pours.size, is_enough_to_follow(followed, pours)
   claim every held: Component {
     if is_held(held, sources, pours, today) {
-      walk.covers(held.journey.tally(), pours.size, onward, followed, pours)
+      walk.covers(held.target(measure), pours.size, onward, followed, pours)
     }
   }
 
@@ -236,11 +246,21 @@ proof fn starts_covered(
     every at, pour in pours {
       if pour.drawn_from.is_empty()
           and is_way(held.journey.all_periods(), at, sources, pours, today) {
-        walk.covers(held.journey.tally(), pours.size, onward, followed, pours)
+        walk.covers(held.target(measure), pours.size, onward, followed, pours)
       }
     }
   } by {
-    way_is_covered(walk, held.journey.all_periods(), at, onward, followed, sources, pours, today)
+    way_is_covered(
+      walk,
+      held.journey.all_periods(),
+      measure,
+      at,
+      onward,
+      followed,
+      sources,
+      pours,
+      today,
+    )
   }
 }
 
@@ -248,7 +268,7 @@ proof fn stays_covered(
   was: Walk,
   pruned: Walk,
   now: Walk,
-  target: Tally,
+  target: Target,
   lots: List<Lot>,
   journeys: [Journey],
   at: Int,
@@ -259,7 +279,7 @@ proof fn stays_covered(
   require onward.size == pours.size,
     is_enough_at(at, followed, pours),
     followed[at] == lots,
-    not target.is_empty
+    not target.tally.is_empty
 
   spec pour = pours[at]
 
@@ -278,7 +298,7 @@ proof fn stays_covered(
   if not has_weaker(journeys, target, after_wood: false) {
     // The target wasn't reached by this pour, or by any exit that it used up.
     prove pour.material is :wood(_) or every exit in was.exits_of(pour.into) {
-      not exit.spirit_tally().is_no_better_than(target, after_wood: false)
+      not target.is_met_by(exit.spirit_tally(), after_wood: false)
     }
 
     prove not was.can_reach(target, at, onward, followed, pours)
@@ -293,7 +313,7 @@ proof fn stays_covered(
     }
   } else if not pour.drawn_from.is_empty() {
     prove every journey in journeys {
-      if journey.tally().is_no_better_than(target, after_wood: false) {
+      if target.is_met_by(journey.tally(), after_wood: false) {
         now.covers(target, at, onward, followed, pours)
       }
     } by {

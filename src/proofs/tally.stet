@@ -48,15 +48,19 @@ pub spec fn Tally.after(self, material: Material, from: Date, until: Date) -> Ta
   Tally { is_empty: false, is_ageing, wood }
 }
 
-pub spec fn Tally.is_no_better_than(self, other: Tally, after_wood: Bool) -> Bool {
+pub spec fn Tally.is_no_better_than(
+  self,
+  other: Tally,
+  measure: Measure,
+  after_wood: Bool,
+) -> Bool {
   if @is_empty != other.is_empty or @is_ageing != other.is_ageing { return false }
   match (@wood, other.wood) {
     (none, none) => true
     (some(x), some(y)) => (after_wood or x.first_day == y.first_day)
       and x.final_cask == y.final_cask
       and x.is_one_cask_type == y.is_one_cask_type
-      and x.days <= y.days
-      and x.finish_days <= y.finish_days
+      and if measure == :age { x.days <= y.days } else { x.finish_days <= y.finish_days }
     else => false
   }
 }
