@@ -431,6 +431,25 @@ test "a refill gets no age from a cask's past, and a reused tank passes on no yo
   })
 }
 
+// The movements that are read to say what a vessel holds.
+fn loaded_for(code: vessels.Code) -> List<Int> {
+  with db.Pool = db.new_pool(), db.Db = test_db.of_scene() {
+    db.snapshot(tx => {
+      vessel = vessels.find(edit tx, code)
+      blends.load(edit tx, [vessel]).pours.map(pour => pour.movement)
+    })
+  }
+}
+
+test "what a tank has had since a cask was filled from it isn't read for that cask" {
+  with_distillery(() => {
+    own = [fill("2000-01-01", "TANK"), transfer("2000-01-01", "TANK", "BUTT", 99)]
+    _ = fill("2001-01-01", "BARREL")
+    _ = transfer("2020-01-01", "BARREL", "TANK", 100)
+    expect loaded_for("BUTT") == own
+  })
+}
+
 // ## Recipes
 
 // It takes ten litres from each vessel.
