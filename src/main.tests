@@ -895,6 +895,7 @@ fn compare_vessels(ledger: [Movement]) {
       continue
     }
 
+    expect loaded_for(code) == held.poured_by.keys().sorted()
     views = json.decode<List<ComponentView>>(shown.json_at("components"))
     listed = views.map(view => checked_portion(view))
     expect listed.all(portion => held.portions.has(portion))

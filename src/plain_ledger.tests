@@ -25,12 +25,15 @@ pub fn Movement.touches(self, vessel: Vessel) -> Bool {
 
 pub data Stay { vessel: Vessel, from: Int }
 pub data Portion { filling: Int, stays: List<Stay> }
-pub data Held { litres: Int = 0, portions: List<Portion> = [] }
+
+// `poured_by` has each movement that any of it has been through.
+pub data Held { litres: Int = 0, portions: List<Portion> = [], poured_by: Set<Int> = Set() }
 
 pub fn replay(movements: [Movement]) -> List<Held> {
   var vessels = Vessel.all.map(_ => Held {})
   for movement in movements {
     var moved = movement.draws.flat_map(draw => vessels[Int(draw.vessel)].portions)
+    earlier = movement.draws.flat_map(draw => vessels[Int(draw.vessel)].poured_by.keys())
     if movement.draws.is_empty() { moved.push(Portion { filling: movement.id, stays: [] }) }
 
     for draw in movement.draws {
@@ -42,6 +45,7 @@ pub fn replay(movements: [Movement]) -> List<Held> {
     into = movement.into else continue
     edit held = vessels[Int(into)]
     held.litres += movement.litres
+    held.poured_by.extend(earlier + [movement.id])
     for portion in moved {
       stays = portion.stays + [Stay { vessel: into, from: movement.day }]
       _ = held.portions.push_unique(Portion { ..portion, stays })
