@@ -36,29 +36,36 @@ data PourRow is Row {
   drawn_lots: List<Int>,
 }
 
-// Returns the pours into these lots, into the lots that those were drawn from, and so on.
+// Returns the pours that these lots' whisky has been through. It goes from each pour to the one
+// before it in each lot that it touches, so it skips what a tank was given after the whisky left.
 //
 // Each `offset 0` keeps its subquery a lookup by index. Postgres can't guess the size of a
 // recursive query, and given joins, it chose a plan that ran out of time for 30,000 casks.
 fn pours_behind(edit tx: Tx, lots: [Lot]) -> List<Pour> {
+  // For the same reason, it would spend a quarter of a second compiling this even for one cask.
+  _ = tx.one<Text>("select set_config('jit', 'off', true)")
+
   (codes, numbers) = (lots.map(lot => lot.vessel), lots.map(lot => lot.number))
   entries = access.entries()
   rows = tx.all<PourRow>("""
-    with recursive wanted (vessel, lot) as (
-      select * from unnest({codes}::text[], {numbers}::bigint[])
+    with recursive poured as (
+      select latest.* from unnest({codes}::text[], {numbers}::bigint[]) source (vessel, lot),
+        lateral (select movement_id, vessel, lot from {entries}
+          where entry.vessel = source.vessel and entry.lot = source.lot and is_pour
+          order by movement_id desc limit 1) latest
       union
-      select drawn.vessel, drawn.lot from wanted,
-        lateral (select movement_id from {entries}
-          where entry.vessel = wanted.vessel and entry.lot = wanted.lot and is_pour offset 0) poured,
+      select earlier.* from poured,
         lateral (select vessel, lot from {entries}
-          where entry.movement_id = poured.movement_id and not is_pour offset 0) drawn)
-    select poured.movement_id as id, date, wanted.vessel, wanted.lot, material, cask_type,
+          where entry.movement_id = poured.movement_id offset 0) touched,
+        lateral (select movement_id, vessel, lot from {entries}
+          where entry.vessel = touched.vessel and entry.lot = touched.lot and is_pour
+            and entry.movement_id < poured.movement_id
+          order by movement_id desc limit 1) earlier)
+    select poured.movement_id as id, date, poured.vessel, poured.lot, material, cask_type,
       coalesce(drawn.vessels, '\{}') as drawn_vessels, coalesce(drawn.lots, '\{}') as drawn_lots
-    from wanted,
+    from poured,
       lateral (select material, cask_type from {access.vessels()}
-        where code = wanted.vessel offset 0) made,
-      lateral (select movement_id from {entries}
-        where entry.vessel = wanted.vessel and entry.lot = wanted.lot and is_pour offset 0) poured,
+        where code = poured.vessel offset 0) made,
       lateral (select date from {access.movements()} where id = poured.movement_id offset 0) dated,
       lateral (
         select array_agg(vessel order by vessel) as vessels, array_agg(lot order by vessel) as lots

@@ -190,5 +190,12 @@ pub Migrations is db.Schema {
           check (id <> 1 or token_hash is null)
         """,
     ),
+    db.step(
+      "index_pours_in_order",
+      """
+        create index pour_in_order on entry (vessel, lot, movement_id) where is_pour;
+        drop index pour_by_lot
+        """,
+    ),
   ]
 }
