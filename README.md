@@ -91,7 +91,7 @@ don't rule out one that panics or reaches a limit. Within that, these are proved
 - A component's days in wood and its finish count only its periods in wood, and its age is the
   completed whole years that those days make.
 - `supportable` is true of all the whisky in the vessel or the recipe, and no true label claims more.
-  No whisky is younger, in years, than `youngest`.
+  No whisky is younger in years than `youngest`, or has the same years and fewer days in wood.
 - A recipe `qualifies` just when its label is true of all its whisky. The label is true on the
   earliest date and every day after it, and on no day from today until then. If there's no date,
   waiting doesn't make it true by the end of 9999.

@@ -6,7 +6,7 @@ import time { Date }
 import server/db { Tx }
 import ./access
 import ./journey { Material, Maturity, Measure, Period }
-import ./labels { Label, Rules, age_of, is_true }
+import ./labels { Label, Rules, age_of, days_of, is_true }
 import ./ledger
 import ./rules
 import ./tracing { Component, Lot, Pour }
@@ -156,8 +156,13 @@ spec fn PeriodView.shows(self, period: Period, until: Date) -> Bool {
 
 pub spec fn Records.is_youngest(self, view: ComponentView, on: Date) -> Bool {
   any held: Component { @shows(view, held, on) } and every held: Component {
-    if @holds(held) { view.age <= age_of(held.journey.maturity, @days_until(on)) }
+    if @holds(held) { view.is_as_young_as(held.journey.maturity, @days_until(on)) }
   }
+}
+
+spec fn ComponentView.is_as_young_as(self, other: Maturity, ahead: Int) -> Bool {
+  years = age_of(other, ahead)
+  @age < years or (@age == years and @days_in_wood <= days_of(other, ahead))
 }
 
 // ## Blends
@@ -234,6 +239,7 @@ fn period_view(period: Period) -> PeriodView {
 
 pub fn Blend.view(self, at: Size) -> ComponentView {
   claim result.age == age_of(@maturities[at], @ahead)
+  claim result.days_in_wood == days_of(@maturities[at], @ahead)
   claim every records: Records {
     if @stands_for(records) { records.shows(result, @components[at], @on) }
   }
@@ -257,7 +263,16 @@ pub fn Blend.youngest(self) -> ComponentView {
     if @stands_for(records) { records.is_youngest(result, @on) }
   }
 
-  @view(labels.find_youngest(@maturities, @ahead))
+  view = @view(labels.find_youngest(@maturities, @ahead))
+  prove every listed in @maturities {
+    every other: Maturity {
+      if journey.is_no_more_mature(listed, other, :age, after_wood: false) {
+        view.is_as_young_as(other, @ahead)
+      }
+    }
+  }
+
+  view
 }
 
 pub fn Blend.best_label(self, records: Records) -> Label? {

@@ -27,7 +27,12 @@ pub spec fn is_true(label: Label, mixture: [Maturity], rules: Rules, ahead: Int)
 
 pub spec fn age_of(component: Maturity, ahead: Int) -> Int {
   wood = component.wood else return 0
-  age.years_of(wood.first_day, wood.days + if component.is_ageing { ahead } else { 0 })
+  age.years_of(wood.first_day, days_of(component, ahead))
+}
+
+pub spec fn days_of(component: Maturity, ahead: Int) -> Int {
+  wood = component.wood else return 0
+  wood.days + if component.is_ageing { ahead } else { 0 }
 }
 
 pub spec fn is_finished(component: Maturity, cask_type: Text, rules: Rules, ahead: Int) -> Bool {
@@ -64,6 +69,8 @@ pub fn component_age(component: Maturity, ahead: Size) -> Int {
 }
 
 fn component_days(component: Maturity, ahead: Size) -> Int {
+  claim result == days_of(component, ahead)
+
   forecast(component, ahead).wood?.days else 0
 }
 
@@ -73,6 +80,11 @@ pub fn find_youngest(mixture: [Maturity], ahead: Size) -> Size {
   require not mixture.is_empty()
   claim result < mixture.size
   claim every component in mixture { age_of(mixture[result], ahead) <= age_of(component, ahead) }
+  claim every component in mixture {
+    if age_of(mixture[result], ahead) == age_of(component, ahead) {
+      days_of(mixture[result], ahead) <= days_of(component, ahead)
+    }
+  }
 
   var youngest = 0
   for at, component in mixture {

@@ -7,6 +7,10 @@ test "a mixture is as old as its youngest component" {
   expect best_label(mixture, rules(), 1) == Label { age: 12, final_cask: "sherry" }
 }
 
+test "of components with the same age in years, the youngest has the fewest days" {
+  expect find_youngest([in_cask("2014-06-01", "sherry"), in_cask("2015-01-01", "sherry")], 0) == 1
+}
+
 test "a component in steel becomes the youngest as the others age" {
   mixture = [in_tank("2015-01-01", "sherry"), in_cask("2016-01-01", "sherry")]
   expect find_youngest(mixture, 0) == 1 and find_youngest(mixture, 3650) == 0
