@@ -3,19 +3,30 @@
 ## Open questions for the owner
 SPEC.md is silent on these. Each has the answer that the service gives today.
 
+- **How do broken periods add up to years?** A component's birthday is the anniversary of the day it
+  first went into a cask, put back a day for each day that it has since spent outside wood. The
+  anniversary of 29 February is 1 March in a common year. So whisky that's been out of wood can come
+  of age a day early. Spirit that was in a cask for an hour on 2025-02-28, and was casked again on
+  2025-03-02, is three on 2028-03-01. The stricter way is to ask such whisky for the most days that
+  those years can have, which would put many dates back a day.
 - **What are the distillery's labeling rules?** Managers set two: the minimum age of anything that
   is bottled (three years, the legal least for Scotch, until they raise it), and for each cask type,
   the days that a finish in it takes.
 - **What does a claim about the final cask type mean?** That every component was last in a cask of
   that type, and has had the type's days in such casks since it was last in any other type. Steel or
   glass in between neither adds to those days nor resets them.
-- **How do broken periods add up to years?** A component's birthday is the anniversary of its first
-  day in wood, put back a day for each day that it has since spent outside wood. The anniversary of
-  29 February is 1 March in a common year, which is the later and safer reading.
 - **What does a forecast assume?** That everything stays where it is today. So whisky that is too
   young and is in steel has no qualifying date until its return to wood is recorded.
 - **Does all wood count?** Every vessel that is registered as a cask does. The service doesn't know
   a cask's size or timber, so register a vat that mustn't add age as steel.
+- **How should an old mistake be put right?** By voiding every later movement that depends on it. So
+  a cask that was registered with the wrong type, or a filling with the wrong year, can hardly be
+  corrected once its whisky has been through a busy vat. Managers could be given a way to amend them.
+- **Should managers be able to list and close accounts?** They can't. They take a leaver's access
+  away by replacing the token, and nothing shows any other accounts that a leaving manager added.
+- **Will over 100,000 casks go through one vat without its being emptied?** They're all part of
+  what's drawn from it, and each is read for every assessment. README.md has the limit. To go
+  further, the service would have to store what each vat holds.
 
 ## Rules that must always hold
 1. A label never says that whisky is older than its youngest component, however little of it

@@ -75,9 +75,13 @@ left out. Litres are of pure alcohol, to three places.
 | `GET /recipes/:id/assessment` | | `on?`, to try another date |
 
 Lists take `limit`, and `after` with the last page's `next`. A write that's sent again with the same
-`Idempotency-Key` header isn't done twice. A refusal is JSON with an `error`, and where they apply a
-`code` and the `field` or `vessel` at fault. A mixture or a recipe may have 2,000 sources, and each
-amount may be ten million litres. `GET /healthz` needs no token.
+`Idempotency-Key` header within a day isn't done twice, unless it asks for a new token. A refusal is
+JSON with an `error`, and where they apply a `code` and the `field` or `vessel` at fault.
+`GET /healthz` needs no token.
+
+A mixture or a recipe may have 2,000 sources, and each amount may be ten million litres. An assessment,
+or a vessel's contents, reads every movement that its whisky has been through. That takes about 3 s
+for whisky from 100,000 casks, and from about 250,000 it can fail with 500.
 
 ## What's proved, and what's tested
 The proofs about labels start from the movements and rules as they're loaded from the database, and
@@ -110,8 +114,10 @@ The database checks these at each commit, and tests see that it does:
   that's been used keeps its material and cask type.
 
 These are only tested:
-- Loading the right movements, rules and recipe, recording and voiding, and writing the JSON. The
+- Loading just the right movements, rules and recipe, recording and voiding, and writing the JSON. The
   server and its database are compared with a plain model on generated histories.
+- Which date is assessed if none is given, and that a recipe's vessels hold enough for it.
+- That the components that are listed grow no faster than the movements behind them.
 - That a component is only left out for others from its own filling, or from the latest of the new
   spirit that it was mixed with. So are the order and the paging of a vessel's components.
 - Simultaneous requests and retries. On every route that writes, what each role can change, and that

@@ -557,6 +557,18 @@ test "whisky that's a day short in steel has no date until it's back in wood" {
   })
 }
 
+// This is the first open question in NOTES.md.
+test "a leap day counts by the first day in wood, however short that stay was" {
+  with_distillery(() => {
+    _ = fill("2025-02-28", "BARREL")
+    _ = transfer("2025-02-28", "BARREL", "TANK", 100)
+    _ = transfer("2025-03-02", "TANK", "BUTT", 100)
+    _ = fill("2025-03-02", "HOGSHEAD")
+    expect assessment_of(propose(recipe_of(["BUTT"]))).text_at("earliest_date") == "2028-03-01"
+    expect assessment_of(propose(recipe_of(["HOGSHEAD"]))).text_at("earliest_date") == "2028-03-02"
+  })
+}
+
 test "a recipe follows what its cask holds now" {
   with_distillery(() => {
     _ = fill("1990-01-01", "BUTT")
