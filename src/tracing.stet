@@ -136,9 +136,7 @@ fn spirit_to_follow(pours: [Pour]) -> List<List<Lot>?> {
       latest_fillings.has(lot) == has_spirit(lot, at, followed, pours)
     }
 
-    spec before = followed
     followed.push(pour_spirit(pour, edit latest_fillings))
-    proof spirit_stays(before, followed, pours)
   }
 
   followed

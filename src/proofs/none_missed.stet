@@ -213,10 +213,7 @@ proof fn no_way_is_weaker(
 
   (pour, until) = (pours[at], periods[0].until)
   target = Target { tally: tally_of(periods), measure }
-  if periods.size == 1 {
-    prove pour.steps_to(target, onward, at + 1, sources, pours, today)
-    return
-  }
+  if periods.size == 1 { return }
 
   prove every next in at + 1..pours.size {
     if pours[next].drawn_from.has(pour.into)

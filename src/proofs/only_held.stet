@@ -62,20 +62,6 @@ spec fn Walk.is_sound(self, at: Int, sources: [Lot], pours: [Pour], today: Date)
   }
 }
 
-proof fn way_grows(
-  exit: Exit,
-  whole: Journey,
-  at: Int,
-  sources: [Lot],
-  pours: [Pour],
-  today: Date,
-) {
-  require 0 <= at < pours.size
-  require exit.is_real(pours[at].into, at + 1, sources, pours, today)
-  require pours[at].leads_to(exit, whole)
-  claim is_way(whole.all_periods(), at, sources, pours, today)
-}
-
 proof fn ways_grow(
   walk: Walk,
   journeys: [Journey],
@@ -90,14 +76,6 @@ proof fn ways_grow(
   }
 
   claim are_ways_from(journeys, at, sources, pours, today)
-
-  prove every exit in walk.exits_of(pours[at].into) {
-    every whole in journeys {
-      if pours[at].leads_to(exit, whole) { is_way(whole.all_periods(), at, sources, pours, today) }
-    }
-  } by {
-    way_grows(exit, whole, at, sources, pours, today)
-  }
 }
 
 proof fn stays_sound(

@@ -63,15 +63,6 @@ spec fn Pour.moves_spirit(
   }
 }
 
-proof fn spirit_stays(before: [List<Lot>?], followed: [List<Lot>?], pours: [Pour]) {
-  require before.size < followed.size, every at in 0..before.size { followed[at] == before[at] }
-  claim every lot: Lot {
-    every at in 0..=before.size {
-      has_spirit(lot, at, followed, pours) == has_spirit(lot, at, before, pours)
-    }
-  }
-}
-
 // ## The walk
 
 spec fn Walk.can_reach(
@@ -128,14 +119,6 @@ proof fn exit_covers(
     walk.exits_of(lot).has(exit)
   require target.is_met_by(exit.spirit_tally(), after_wood: false)
   claim walk.covers(target, at, onward, followed, pours)
-
-  prove every pour in pours {
-    if pour.into == lot and pour.material is not :wood(_) {
-      walk.has_weaker(pour, target, after_wood: false)
-    }
-  } by {
-    prove pour.tally_by(exit) == exit.spirit_tally()
-  }
 }
 
 // The journeys from a pour into a cask all have the same first day in wood.
@@ -188,35 +171,21 @@ proof fn way_is_covered(
   decreases periods.size
 
   (pour, target) = (pours[at], Target { tally: tally_of(periods), measure })
-  prove is_enough_at(at, followed, pours)
   if pour.material is :wood(_) {
     cask_has_weaker(periods, measure, at, onward, sources, pours, today)
-    prove walk.can_reach(target, at, onward, followed, pours)
     return
   }
 
   prove has_spirit(pour.into, at + 1, followed, pours)
-  if periods.size == 1 {
-    exit_covers(
-      walk,
-      target,
-      pour.into,
-      Exit { date: today, onward: Journey() },
-      pours.size,
-      onward,
-      followed,
-      pours,
-    )
-    return
-  }
+  if periods.size == 1 { return }
 
+  // The stay outside wood adds nothing, so the target is the same from the next pour.
   prove target.tally == tally_of(periods[1..])
   prove every next in at + 1..pours.size {
     if pours[next].drawn_from.has(pour.into) and is_way(periods[1..], next, sources, pours, today) {
       walk.covers(target, pours.size, onward, followed, pours)
     }
   } by {
-    prove has_spirit(pour.into, next, followed, pours)
     way_is_covered(walk, periods[1..], measure, next, onward, followed, sources, pours, today)
   }
 }
@@ -299,17 +268,6 @@ proof fn stays_covered(
     // The target wasn't reached by this pour, or by any exit that it used up.
     prove pour.material is :wood(_) or every exit in was.exits_of(pour.into) {
       not target.is_met_by(exit.spirit_tally(), after_wood: false)
-    }
-
-    prove not was.can_reach(target, at, onward, followed, pours)
-    prove every earlier in 0..at {
-      if was.can_reach(target, earlier, onward, followed, pours) {
-        now.can_reach(target, earlier, onward, followed, pours)
-      }
-    } by {
-      lot = pours[earlier].into
-      prove every exit in pruned.exits_of(lot) { now.exits_of(lot).has(exit) }
-      prove pours[earlier].material is :wood(_) or pruned.exits_of(lot) == was.exits_of(lot)
     }
   } else if not pour.drawn_from.is_empty() {
     prove every journey in journeys {
