@@ -50,7 +50,7 @@ spec fn Pour.begins(self, period: Period) -> Bool {
 
 // ## Finding it
 
-// Returns the sources' components, oldest filling first. `pours` is in the order that they were
+// Returns the sources' components, by their fillings' ids. `pours` is in the order that they were
 // recorded, and may include some that have nothing to do with the sources.
 //
 // A component is only left out if one that's listed is as young, and one has as short a finish.
@@ -87,7 +87,7 @@ pub fn components(sources: [Lot], pours: [Pour], today: Date) -> List<Component>
 fn journeys_after(sources: [Lot], pours: [Pour], today: Date) -> List<List<Journey>> {
   claim are_ways(result, sources, pours, today) and are_weakest(result, 0, sources, pours, today)
 
-  check_materials(pours)
+  check_history(pours)
   var walk = Walk(sources, today), onward = List.filled(pours.size, List<Journey>())
   for at, pour in reverse pours {
     invariant are_ways(onward, sources, pours, today) and walk.is_sound(at, sources, pours, today)
@@ -110,12 +110,17 @@ fn journeys_after(sources: [Lot], pours: [Pour], today: Date) -> List<List<Journ
   onward
 }
 
-fn check_materials(pours: [Pour]) {
+// Whisky from a lot whose pours were missing would go unseen, and might be the youngest.
+fn check_history(pours: [Pour]) {
   claim has_fixed_materials(pours)
 
   var materials = Map<Lot, Material>()
   for at, pour in pours {
     invariant every done in 0..at { materials.get(pours[done].into) == pours[done].material }
+
+    if not pour.drawn_from.all(lot => materials.has(lot)) {
+      panic("a lot is poured before it's drawn")
+    }
 
     if materials.get_or_insert(pour.into, pour.material) != pour.material {
       panic("a vessel that's been used never changes")

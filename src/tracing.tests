@@ -1,4 +1,6 @@
 import random
+import sim
+import tasks
 import ./dates { date }
 import ./journey { WoodTime }
 import ./stock { Stock }
@@ -124,6 +126,16 @@ test "a filling that's recorded late isn't the latest" {
   warehouse.wait(1)
   warehouse.pour(:tank, [(:jar, true)])
   expect warehouse.days_in(:tank) == [(0, 0)]
+}
+
+test "a history that lacks a lot's pours gives no answer" {
+  var warehouse = Warehouse {}
+  warehouse.pour(:butt)
+  warehouse.pour(:barrel)
+  warehouse.pour(:tank, [(:butt, false), (:barrel, false)])
+  _ = warehouse.pours.remove(1)
+  sim.allow_panics(1)
+  expect tasks.isolated(() => warehouse.days_in(:tank)) fails tasks.StopReport { .. }
 }
 
 // ## Long histories
