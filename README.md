@@ -48,6 +48,10 @@ The days in steel have put its eighteenth birthday back from January to April. T
 `too_young` or `finish_too_short`, which waiting cures, or else `wrong_cask_type` or `outside_wood`,
 and then the dates are null. `filling` is the id of the movement that the component began with.
 
+Around a leap day, whisky that has been out of wood can come of age a day earlier than another way of
+counting would give. Spirit that was in a cask for an hour on 2025-02-28, and was casked again on
+2025-03-02, is three on 2028-03-01. Counting from its second cask would give 2028-03-02.
+
 ## Routes
 Everyone with a token may read everything, and a manager may do everything. A field marked `?` may be
 left out. Litres are of pure alcohol, to three places.

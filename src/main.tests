@@ -557,7 +557,7 @@ test "whisky that's a day short in steel has no date until it's back in wood" {
   })
 }
 
-// This is the first open question in NOTES.md.
+// This is README.md's example of whisky that comes of age a day early.
 test "a leap day counts by the first day in wood, however short that stay was" {
   with_distillery(() => {
     _ = fill("2025-02-28", "BARREL")
