@@ -53,12 +53,13 @@ counting would give. Spirit that was in a cask for an hour on 2025-02-28, and wa
 2025-03-02, is three on 2028-03-01. Counting from its second cask would give 2028-03-02.
 
 ## Routes
-Everyone with a token may read everything, and a manager may do everything. A field marked `?` may be
-left out. Litres are of pure alcohol, to three places.
+Everyone with a token may read everything but the accounts, and a manager may do everything. A field
+marked `?` may be left out. Litres are of pure alcohol, to three places.
 
 | Route | Who | Body or query |
 |-|-|-|
 | `POST /accounts` | manager | `name`, `role` (`blender`, `warehouse` or `manager`) |
+| `GET /accounts` | manager | Each one's `id`, `name` and `role`, oldest first |
 | `POST /accounts/:id/token` | manager | Returns a new token, and ends the last one. Not for account 1, whose token is `ADMIN_TOKEN` |
 | `GET /rules` | | |
 | `PUT /rules/minimum-age` | manager | `years` |

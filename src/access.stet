@@ -1,5 +1,5 @@
 // Who is calling, and which tables they may change. Everyone who is signed in works for the one
-// distillery, and may read all of its records.
+// distillery, and may read all of its records apart from the accounts.
 
 import error
 import json { Json }
@@ -46,6 +46,19 @@ fn find_by_token(take token_hash: [u8; 32]) -> auth.LookupResult<Account> {
 }
 
 fn name_of(account: Account) -> Text { "{account.id}" }
+
+// A manager who only reads. A `Manager` locks its token, which a query isn't allowed to do.
+pub check ReadingManager {}
+
+pub ReadingManager is verbs.Caller<Account> {
+  checks = []
+  role = Int(Role.manager)
+  may_write = false
+
+  fn admit(take _: SignedIn<Account>, _: (), edit _: verbs.NoDatabase) -> ReadingManager {
+    ReadingManager {}
+  }
+}
 
 // ## Callers who write
 
@@ -106,6 +119,8 @@ pub Blender is verbs.Caller<Account> {
 
 pub type Accounts {}
 Accounts is tables.Shared { name = "account" }
+
+pub fn accounts(_: ReadingManager) -> sql.Rows<Accounts> { Accounts.rows().read_only() }
 
 pub fn writable_accounts(_: Manager) -> sql.Writable<Accounts, sql.Everyone> { Accounts.rows() }
 

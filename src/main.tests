@@ -106,6 +106,33 @@ test "only managers hand out tokens, and a new token ends the last one" {
   })
 }
 
+test "only managers list the accounts, oldest first and with nothing of their tokens" {
+  with_server(() => {
+    added = manager().post("/accounts", `{"name":"second","role":"manager"}`)
+    second = with_new_token("second", added.int_at("id"))
+    third = with_new_token(
+      "third",
+      second.post("/accounts", `{"name":"third","role":"blender"}`).int_at("id"),
+    )
+
+    accounts = [
+      `{"id":1,"name":"admin","role":"manager"}`,
+      `{"id":2,"name":"second","role":"manager"}`,
+      `{"id":3,"name":"third","role":"blender"}`,
+    ]
+
+    for client in [manager(), second] {
+      expect client.get("/accounts").json_at("items") == "[{accounts.join(",")}]"
+    }
+
+    next = second.get("/accounts?limit=2").text_at("next")
+    expect second.get("/accounts?after={next}").json_at("items") == "[{accounts[2]}]"
+
+    expect [anonymous(), third, hire(:warehouse)].map(client => client.get("/accounts").status())
+      == [401, 403, 403]
+  })
+}
+
 test "a manager can't keep their access by replacing their token as it's taken away" {
   with_server(() => {
     var leaver = hire(:manager)
