@@ -197,5 +197,61 @@ pub Migrations is db.Schema {
         drop index pour_by_lot
         """,
     ),
+    db.step(
+      "create_amendment",
+      """
+        create table amendment (
+          id bigserial primary key,
+          vessel text references vessel,
+          was_material text,
+          was_cask_type text,
+          now_material text,
+          now_cask_type text,
+          movement_id bigint references movement,
+          was_date date,
+          now_date date,
+          reason text not null check (reason <> ''),
+          amended_by bigint not null references account,
+          amended_at timestamptz not null default now(),
+          check (num_nonnulls(vessel, movement_id) = 1))
+        """,
+    ),
+    db_rules.on_update("amendment_is_final", "amendment", "false"),
+    db_rules.on_delete("amendment_stays_on_record", "amendment", "false"),
+
+    // A record names its last amendment, and only moves on to a later one. So an old amendment
+    // can't excuse a second change.
+    db.step(
+      "add_vessel_last_amendment",
+      "alter table vessel add column last_amendment bigint references amendment",
+    ),
+    db.step(
+      "add_movement_last_amendment",
+      "alter table movement add column last_amendment bigint references amendment",
+    ),
+    db_rules.on_insert(
+      "amendment_is_applied",
+      "amendment",
+      """
+        exists (select 1 from vessel where code = new.vessel and last_amendment = new.id)
+          or exists (select 1 from movement where id = new.movement_id and last_amendment = new.id)
+        """,
+    ),
+    db_rules.on_update(
+      "used_vessel_is_only_amended",
+      "vessel",
+      """
+        case when new.last_amendment is not distinct from old.last_amendment then
+          (new.material = old.material and new.cask_type is not distinct from old.cask_type)
+            or not exists (select 1 from entry where entry.vessel = new.code and not is_void)
+        else
+          new.last_amendment > coalesce(old.last_amendment, 0) and exists (
+            select 1 from amendment where id = new.last_amendment and amendment.vessel = new.code
+              and was_material = old.material and was_cask_type is not distinct from old.cask_type
+              and now_material = new.material and now_cask_type is not distinct from new.cask_type)
+        end
+        """,
+    ),
+    db_rules.drop("used_vessel_is_fixed"),
   ]
 }

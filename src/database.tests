@@ -158,12 +158,95 @@ test "what's recorded can only be voided, whole and latest first" {
   })
 }
 
-test "a vessel that's been used keeps its material and its cask type" {
+test "a vessel that's been used keeps its material and its cask type, if it isn't amended" {
   test_db.connect(f: connection => with db.Pool = db.new_pool(), Db = connection {
     open_ledger()
-    rule = "used_vessel_is_fixed"
+    rule = "used_vessel_is_only_amended"
     expect breaks(rule, "update vessel set cask_type = 'port' where code = 'FULL'")
     expect breaks(rule, "update vessel set material = 'glass' where code = 'EMPTY'")
     db.transaction(tx => tx.must_change("update vessel set material = 'glass' where code = 'NEW'"))
+  })
+}
+
+// ## Amendments
+
+// A material and a cask type.
+type Made = (Text, Text?)
+
+const sherry: Made = ("wood", "sherry")
+const port: Made = ("wood", "port")
+const steel: Made = ("steel", none)
+const glass: Made = ("glass", none)
+
+fn vessel_amendment(id: Int, code: Str, was: Made, now: Made) -> sql.Statement {
+  """
+    insert into amendment
+      (id, vessel, was_material, was_cask_type, now_material, now_cask_type, reason, amended_by)
+    values ({id}, {code}, {was.0}, {was.1}, {now.0}, {now.1}, 'misread', 1)
+    """
+}
+
+fn set_vessel(code: Str, made: Made, amendment: Int?) -> sql.Statement {
+  """
+    update vessel set material = {made.0}, cask_type = {made.1}, last_amendment = {amendment}
+    where code = {code}
+    """
+}
+
+fn try_both(amendment: sql.Statement, change: sql.Statement) -> Text {
+  outcome_of(() => db.transaction(tx => {
+    tx.execute(amendment)
+    tx.execute(change)
+  }))
+}
+
+test "a used vessel only changes as its amendment says" {
+  test_db.connect(f: connection => with db.Pool = db.new_pool(), Db = connection {
+    open_ledger()
+    for (code, was, now, made) in [
+      ("FULL", port, steel, steel),
+      ("FULL", sherry, steel, glass),
+      ("FULL", sherry, port, sherry),
+      ("EMPTY", glass, port, port),
+    ] {
+      expect try_both(vessel_amendment(1, code, was, now), set_vessel(code, made, 1))
+        == "it broke the rule used_vessel_is_only_amended"
+    }
+
+    expect breaks("amendment_is_applied", vessel_amendment(1, "FULL", sherry, port))
+    expect try_both(vessel_amendment(1, "FULL", sherry, port), set_vessel("FULL", port, 1))
+      == "saved"
+  })
+}
+
+test "a vessel's amendment can't be used again, or for another vessel" {
+  test_db.connect(f: connection => with db.Pool = db.new_pool(), Db = connection {
+    open_ledger()
+    rule = "used_vessel_is_only_amended"
+    expect try_both(vessel_amendment(1, "NEW", steel, glass), set_vessel("NEW", glass, 1))
+      == "saved"
+    expect breaks(rule, set_vessel("EMPTY", glass, 1))
+
+    // It's corrected while it's unused, so it's as its last amendment found it.
+    db.transaction(tx => tx.must_change(set_vessel("NEW", steel, 1)))
+    db.transaction(tx => insert(edit tx, 50, "filling", "2020-01-01", [pour("NEW", 1, 5, 5)]))
+    expect breaks(rule, set_vessel("NEW", glass, 1))
+    expect breaks(rule, set_vessel("NEW", steel, none))
+
+    expect try_both(vessel_amendment(2, "NEW", steel, port), set_vessel("NEW", port, 2)) == "saved"
+    expect try_both(vessel_amendment(3, "NEW", port, steel), set_vessel("NEW", steel, 3)) == "saved"
+    expect breaks(rule, set_vessel("NEW", port, 2))
+  })
+}
+
+test "an amendment stays on record, unchanged" {
+  test_db.connect(f: connection => with db.Pool = db.new_pool(), Db = connection {
+    open_ledger()
+    expect try_both(vessel_amendment(1, "FULL", sherry, port), set_vessel("FULL", port, 1))
+      == "saved"
+    expect try_both(vessel_amendment(2, "FULL", port, steel), set_vessel("FULL", steel, 2))
+      == "saved"
+    expect breaks("amendment_is_final", "update amendment set reason = 'no reason'")
+    expect breaks("amendment_stays_on_record", "delete from amendment where id = 1")
   })
 }
