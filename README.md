@@ -66,6 +66,7 @@ marked `?` may be left out. Litres are of pure alcohol, to three places.
 | `PUT /rules/cask-types/:name` | manager | `finish_days`. A name has `a-z`, digits and `-` |
 | `POST /vessels` | warehouse | `code` (letters, digits, `-` and `_`), `material` (`wood`, `steel` or `glass`), and for wood `cask_type` |
 | `PUT /vessels/:code` | warehouse | `material`, `cask_type?`. Corrects a vessel that hasn't been used |
+| `POST /vessels/:code/amendments` | manager | `material`, `cask_type?`, `reason`. Says what a vessel has always been |
 | `GET /vessels`, `/vessels/:code` | | |
 | `GET /vessels/:code/contents` | | `on?`, `skip?`, `limit?`. Its components, their periods, and what it could claim |
 | `POST /fillings` | warehouse | `date`, `into`, `litres`, `note?`. New spirit |

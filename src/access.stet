@@ -79,15 +79,14 @@ pub fn wait_for_token(_: Manager, edit tx: Tx, id: Int) {
   _ = tx.one<Text>("select pg_advisory_xact_lock(id)::text from {Accounts.rows()} where id = {id}")
 }
 
-pub check Manager {}
+pub check Manager { pub readonly account_id: Int }
 
 pub Manager is verbs.Caller<Account> {
   checks = ["current token"]
   role = Int(Role.manager)
 
   fn admit(take by: SignedIn<Account>, _: (), edit tx: Tx) -> Manager {
-    _ = by.id.hold_token(edit tx)
-    Manager {}
+    Manager { account_id: by.id.hold_token(edit tx) }
   }
 }
 
@@ -155,6 +154,8 @@ pub fn vessels() -> sql.Rows<Vessels> { Vessels.rows().read_only() }
 
 pub fn writable_vessels(_: Warehouse) -> sql.Writable<Vessels, sql.Everyone> { Vessels.rows() }
 
+pub fn amendable_vessels(_: Manager) -> sql.Writable<Vessels, sql.Everyone> { Vessels.rows() }
+
 pub type Movements {}
 Movements is tables.Shared { name = "movement" }
 
@@ -173,6 +174,13 @@ pub fn entries() -> sql.Rows<Entries> { Entries.rows().where("not is_void").read
 pub fn entries_with_voided() -> sql.Rows<Entries> { Entries.rows().read_only() }
 
 pub fn writable_entries(_: Warehouse) -> sql.Writable<Entries, sql.Everyone> { Entries.rows() }
+
+pub type Amendments {}
+Amendments is tables.Shared { name = "amendment" }
+
+pub fn writable_amendments(_: Manager) -> sql.Writable<Amendments, sql.Everyone> {
+  Amendments.rows()
+}
 
 pub type Recipes {}
 Recipes is tables.Shared { name = "recipe" }

@@ -11,6 +11,7 @@ import server/db { Db, Tx }
 import server/http
 import ./access { Account }
 import ./accounts
+import ./amendments
 import ./assessments
 import ./contents
 import ./database
@@ -26,6 +27,7 @@ fn add_routes(edit router: http.Router<Account>) {
   rules.add_routes(edit router)
   vessels.add_routes(edit router)
   movements.add_routes(edit router)
+  amendments.add_routes(edit router)
   history.add_routes(edit router)
   contents.add_routes(edit router)
   recipes.add_routes(edit router)

@@ -693,6 +693,116 @@ test "a vessel can be corrected, but not once it has held whisky" {
   })
 }
 
+// ## Amendments
+
+const bourbon: Str = `{"material":"wood","cask_type":"bourbon"}`
+const sherry: Str = `{"material":"wood","cask_type":"sherry"}`
+const steel: Str = `{"material":"steel"}`
+
+fn with_field(object: Str, name: Str, value: Str) -> Text {
+  "\{{json.quote(name)}:{json.quote(value)},{object[1..]}"
+}
+
+// A and B are filled from the vat V, and then A and C are mixed in T and racked into D.
+fn with_old_records(a_is: Str = sherry, c_filled_on: Str = "2021-06-01", scene: fn()) {
+  with_distillery(() => {
+    for (code, made) in [
+      ("V", steel),
+      ("T", steel),
+      ("A", a_is),
+      ("B", bourbon),
+      ("C", bourbon),
+      ("D", bourbon),
+    ] {
+      expect manager().post("/vessels", with_field(made, "code", code)).status() == 201
+    }
+
+    halves = `[{"vessel":"A","litres":50},{"vessel":"C","litres":50}]`
+    expect fill("2015-01-05", "V", 250) == 1
+    expect transfer("2015-01-05", "V", "A", 125) == 2
+    expect transfer("2015-01-12", "V", "B", 125) == 3
+    expect fill(c_filled_on, "C") == 4
+    expect try_mix("2026-01-01", halves, "T").int_at("id") == 5
+    expect transfer("2026-02-01", "T", "D", 100) == 6
+    scene()
+  })
+}
+
+fn amend_vessel(
+  code: Str,
+  made: Str,
+  reason: Str = "misread",
+  by: TestClient = manager(),
+) -> Reply {
+  by.post("/vessels/{code}/amendments", with_field(made, "reason", reason))
+}
+
+fn supportable_on(date: Str, vessel: Str) -> (Int, Text?)? {
+  supportable_in(contents_of(vessel, "on={date}"))
+}
+
+test "a cask's wrong type is amended for all the whisky that has been in it" {
+  with_old_records(() => {
+    recipe = propose(recipe_of(["A"], final_cask: "sherry", on: "2035-01-05"))
+    expect supportable_on("2035-01-05", "A") == (20, "sherry")
+    expect assessment_of(recipe).json_at("qualifies") == "true"
+
+    amended = amend_vessel("A", bourbon)
+    expect amended.status() == 201 and amended.body == `{"id":1}`
+    expect supportable_on("2035-01-05", "A") == (20, "bourbon")
+    expect holdup_in(assessment_of(recipe), 0) == ("final_cask", "wrong_cask_type", 1)
+
+    racked = contents_of("D")
+    expect racked.int_at("components.0.filling") == 1
+    expect racked.json_at("components.0.periods.1")
+      == `{"vessel":"A","material":"wood","cask_type":"bourbon","from":"2015-01-05","until":"2026-01-01"}`
+    expect refusal(manager().put("/vessels/A", sherry)) == (409, "vessel_used")
+  })
+}
+
+test "a vessel that's amended to steel never added any age" {
+  with_old_records(() => {
+    expect amend_vessel("A", steel).status() == 201
+    expect contents_of("A", "on=2035-01-01").json_at("supportable") == "null"
+    expect supportable_on("2035-01-01", "D") == (8, "bourbon")
+  })
+}
+
+test "a vessel's amendment needs a reason, a change, and all that registering it would" {
+  with_old_records(() => {
+    (staff, blender) = (hire(:warehouse), hire(:blender))
+    saved = all_rows()
+    for (made, expected) in [
+      (`{"material":"wood","cask_type":"port"}`, (400, "unknown_cask_type")),
+      (`{"material":"wood"}`, (400, "cask_type_mismatch")),
+      (`{"material":"steel","cask_type":"sherry"}`, (400, "cask_type_mismatch")),
+      (sherry, (409, "no_change")),
+    ] {
+      expect refusal(amend_vessel("A", made)) == expected
+    }
+
+    expect refusal(amend_vessel("V", steel)) == (409, "no_change")
+    expect amend_vessel("Z", steel).status() == 404 and amend_vessel("a", steel).status() == 404
+    expect manager().post("/vessels/A/amendments", steel).status() == 400
+    for reason in ["", "é".repeat(1001), "a\0b"] {
+      expect amend_vessel("A", steel, reason).status() == 400
+    }
+
+    for client in [staff, blender] { expect amend_vessel("A", steel, by: client).status() == 403 }
+
+    expect all_rows() == saved
+    expect amend_vessel("A", steel, "é".repeat(1000)).status() == 201
+  })
+}
+
+test "an unused vessel can be amended, and then still be corrected" {
+  with_distillery(() => {
+    expect amend_vessel("JAR", steel).status() == 201
+    expect manager().put("/vessels/JAR", sherry).status() == 204
+    expect amend_vessel("JAR", steel).status() == 201
+  })
+}
+
 // ## Roles
 
 test "each route is open to just the roles that need it" {
@@ -732,6 +842,7 @@ fn set_up_staff(name: Str) -> Customer {
   expect staff.put("/vessels/{name}-spare", `{"material":"glass"}`).status() == 204
   _ = fill("2020-01-01", "BUTT", 10_000)
   _ = transfer("2020-01-01", "BUTT", name, 10)
+  expect amend_vessel(name, bourbon, name, by: boss).status() == 201
   expect try_mix("2020-01-01", `[{"vessel":"BUTT","litres":1}]`, name).status() == 201
   expect staff.post("/withdrawals", `{"date":"2020-01-01","from":"BUTT","litres":1}`).status()
     == 201
@@ -744,6 +855,7 @@ fn set_up_staff(name: Str) -> Customer {
       ([blender], "select * from movement"),
       ([blender], "select * from entry"),
       ([staff], "select * from recipe"),
+      ([staff, blender], "select * from amendment"),
       ([staff, blender], "select * from labeling_rule"),
       ([staff, blender], "select * from cask_type"),
       ([staff, blender], "select id, name, role, token_hash::text from account"),
@@ -760,6 +872,7 @@ test "no route lets a role change what isn't theirs to change" {
 // A call for each route that writes, which has something new to save in each round.
 fn one_of_each_write(round: Int) -> List<(Text, Text, Text)> {
   moved = `{"date":"2020-01-01","litres":1,`
+  other_than_butt = if manager().get("/vessels/BUTT").contains("sherry") { bourbon } else { sherry }
   [
     ("POST", "/movements/{fill("2020-01-01", "JAR")}/void", ""),
     ("DELETE", "/recipes/{propose(recipe_of(["BUTT"]))}", ""),
@@ -770,6 +883,7 @@ fn one_of_each_write(round: Int) -> List<(Text, Text, Text)> {
     ("PUT", "/rules/cask-types/type-{round}", `{"finish_days":1}`),
     ("POST", "/vessels", `{"material":"steel","code":"` + "V{round}" + `"}`),
     ("PUT", "/vessels/BARREL", [`{"material":"steel"}`, `{"material":"glass"}`][round % 2]),
+    ("POST", "/vessels/BUTT/amendments", with_field(other_than_butt, "reason", "misread")),
     ("POST", "/fillings", moved + `"into":"BUTT"}`),
     ("POST", "/transfers", moved + `"from":"BUTT","into":"TANK"}`),
     ("POST", "/withdrawals", moved + `"from":"BUTT"}`),
@@ -785,12 +899,13 @@ fn all_rows() -> List<List<Text?>> {
   test_db.rows("""
     select t::text from account t union select t::text from labeling_rule t
     union select t::text from cask_type t union select t::text from vessel t
-    union select t::text from movement t union select t::text from recipe t order by 1
+    union select t::text from movement t union select t::text from recipe t
+    union select t::text from amendment t order by 1
     """)
 }
 
 test "once a token has been replaced, nothing more is saved with it" {
-  route = each(0..13)
+  route = each(0..14)
   with_distillery(() => {
     var leaver = hire(:manager)
     _ = (hire(:blender), fill("2020-01-01", "BUTT"))

@@ -84,7 +84,7 @@ pub fn find_all(edit tx: Tx, codes: [Code]) -> List<Vessel> {
 
 data NewVessel is Json { code: Code, material: MadeOf, cask_type: CaskTypeName? }
 
-fn check_material(edit tx: Tx, material: MadeOf, cask_type: CaskTypeName?) {
+pub fn check_material(edit tx: Tx, material: MadeOf, cask_type: CaskTypeName?) {
   error.check(
     (material == :wood) == (cask_type is not none),
     "a vessel has a cask type if it's wood, and not otherwise",
@@ -111,7 +111,8 @@ fn register(staff: Warehouse, edit tx: Tx, new: NewVessel) -> Created<Vessel> {
 
 data Correction is Json { material: MadeOf, cask_type: CaskTypeName? }
 
-// Changing a vessel that has held whisky would change the past of all that whisky.
+// Changing a vessel that has held whisky would change the past of all that whisky, so that takes a
+// manager's amendment.
 fn correct(staff: Warehouse, edit tx: Tx, code: Code, new: Correction) {
   if find(edit tx, code).last_moved_on is not none {
     fail about_vessel(code, error.conflict("the vessel has been used", code: "vessel_used"))
