@@ -253,5 +253,45 @@ pub Migrations is db.Schema {
         """,
     ),
     db_rules.drop("used_vessel_is_fixed"),
+    db_rules.on_update(
+      "date_is_only_amended",
+      "movement",
+      """
+        case when new.last_amendment is not distinct from old.last_amendment then
+          new.date = old.date
+        else
+          new.last_amendment > coalesce(old.last_amendment, 0) and exists (
+            select 1 from amendment where id = new.last_amendment and movement_id = new.id
+              and was_date = old.date and now_date = new.date)
+        end
+        """,
+    ),
+
+    // This is a plain trigger for the same reason as entry_is_in_date_order.
+    db.step(
+      "amended_date_is_in_order",
+      """
+        create function check_amended_date() returns trigger language plpgsql as $$
+        begin
+          if exists (
+            select 1 from entry own
+            where own.movement_id = new.id and not own.is_void and (
+              new.date < (select date from movement where id = (
+                select max(movement_id) from entry
+                where vessel = own.vessel and movement_id < new.id and not is_void))
+              or new.date > (select date from movement where id = (
+                select min(movement_id) from entry
+                where vessel = own.vessel and movement_id > new.id and not is_void))))
+          then
+            raise 'it broke the rule amended_date_is_in_order';
+          end if;
+          return null;
+        end $$;
+        create constraint trigger amended_date_is_in_order after update on movement
+          initially deferred for each row when (new.date <> old.date)
+          execute function check_amended_date()
+        """,
+    ),
+    db_rules.drop("movement_keeps_its_date"),
   ]
 }

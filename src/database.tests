@@ -146,10 +146,7 @@ test "what's recorded can only be voided, whole and latest first" {
     expect breaks(rule, "update entry set balance = 7 where movement_id = 40")
     expect breaks(rule, "update entry set is_void = false where movement_id = 40")
     expect breaks("entry_stays_on_record", "delete from entry where movement_id = 30")
-    expect breaks(
-      "movement_keeps_its_date",
-      "update movement set date = '1990-01-01' where id = 10",
-    )
+    expect breaks("date_is_only_amended", "update movement set date = '1990-01-01' where id = 10")
     expect breaks("movement_is_whole", "update movement set voided_by = 1 where id = 30")
     expect breaks("movement_is_whole", "update entry set is_void = true where movement_id = 30")
 
@@ -236,6 +233,54 @@ test "a vessel's amendment can't be used again, or for another vessel" {
     expect try_both(vessel_amendment(2, "NEW", steel, port), set_vessel("NEW", port, 2)) == "saved"
     expect try_both(vessel_amendment(3, "NEW", port, steel), set_vessel("NEW", steel, 3)) == "saved"
     expect breaks(rule, set_vessel("NEW", port, 2))
+  })
+}
+
+fn date_amendment(id: Int, movement: Int, was: Str, now: Str) -> sql.Statement {
+  """
+    insert into amendment (id, movement_id, was_date, now_date, reason, amended_by)
+    values ({id}, {movement}, {was}::date, {now}::date, 'misread', 1)
+    """
+}
+
+fn set_date(movement: Int, date: Str, amendment: Int?) -> sql.Statement {
+  "update movement set date = {date}::date, last_amendment = {amendment} where id = {movement}"
+}
+
+test "a movement's date only changes as a new amendment of its own says" {
+  test_db.connect(f: connection => with db.Pool = db.new_pool(), Db = connection {
+    open_ledger()
+    (rule, first, second, other) =
+      ("date_is_only_amended", "2020-01-01", "2021-01-01", "2022-01-01")
+    for (was, now) in [(other, second), (first, other)] {
+      expect try_both(date_amendment(1, 10, was, now), set_date(10, second, 1))
+        == "it broke the rule {rule}"
+    }
+
+    expect breaks("amendment_is_applied", date_amendment(1, 10, first, second))
+    expect try_both(date_amendment(1, 10, first, second), set_date(10, second, 1)) == "saved"
+    expect breaks(rule, set_date(30, second, 1))
+
+    expect try_both(date_amendment(2, 10, second, first), set_date(10, first, 2)) == "saved"
+    expect breaks(rule, set_date(10, second, 1)) and breaks(rule, set_date(10, second, 2))
+    expect breaks(rule, set_date(10, first, none))
+  })
+}
+
+test "an amended date stays between its vessel's others, apart from voided ones" {
+  (movement, was, now, outcome) = each(
+    (20, "2019-01-01", "2020-01-01", "saved"),
+    (20, "2019-01-01", "2020-01-02", "it failed"),
+    (30, "2020-01-01", "2019-01-01", "saved"),
+    (30, "2020-01-01", "2018-12-31", "it failed"),
+    (10, "2020-01-01", "2026-01-01", "saved"),
+    (50, "2026-06-01", "2020-01-01", "saved"),
+  )
+
+  test_db.connect(f: connection => with db.Pool = db.new_pool(), Db = connection {
+    open_ledger()
+    db.transaction(tx => insert(edit tx, 50, "withdrawal", "2026-06-01", [draw("FULL", 1, 5, 95)]))
+    expect try_both(date_amendment(1, movement, was, now), set_date(movement, now, 1)) == outcome
   })
 }
 
