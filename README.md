@@ -74,6 +74,7 @@ marked `?` may be left out. Litres are of pure alcohol, to three places.
 | `POST /mixtures` | warehouse | `date`, `into`, `sources` (each `vessel`, `litres`, `empties?`), `note?` |
 | `POST /withdrawals` | warehouse | `date`, `from`, `litres`, `empties?`, `note?`. A sample, a dispatch or a loss |
 | `POST /movements/:id/void` | warehouse | Takes back a mistake |
+| `POST /movements/:id/amendments` | manager | `date`, `reason`. Corrects the date, within those of its vessels' previous and next movements |
 | `GET /movements`, `/movements/:id` | | `vessel?` |
 | `POST /recipes` | blender | `name`, `bottling_on`, `age?`, `final_cask?`, `sources` (each `vessel`, `litres`) |
 | `DELETE /recipes/:id` | blender | |

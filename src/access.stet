@@ -165,6 +165,8 @@ pub fn writable_movements(_: Warehouse) -> sql.Writable<Movements, sql.Everyone>
   Movements.rows()
 }
 
+pub fn amendable_movements(_: Manager) -> sql.Writable<Movements, sql.Everyone> { Movements.rows() }
+
 pub type Entries {}
 Entries is tables.Shared { name = "entry" }
 

@@ -2,17 +2,21 @@
 // that's worked out from it is stored, so all that's read afterward is as if it had always been so.
 import error
 import json { Json }
+import sql { Row }
+import time { Date }
 import server/db { Tx }
 import server/http { Created }
 import server/row
 import server/verbs { Verbs }
 import ./access { Account, Manager }
+import ./ledger
 import ./refusals { about_vessel }
 import ./rules { CaskTypeName }
 import ./vessels { Code, MadeOf }
 
 pub fn add_routes(edit router: http.Router<Account>) {
   router.change("POST /vessels/:code/amendments", amend_vessel)
+  router.change("POST /movements/:id/amendments", amend_date)
 }
 
 type Reason = Text where 1 <= it.char_count() <= 1000
@@ -52,4 +56,55 @@ fn amend_vessel(
     """)
 
   Created(Amended { id })
+}
+
+data DateAmendment is Json { date: Date, reason: Reason }
+data Dated is Row { id: Int, date: Date, voided_by: Int? }
+
+fn amend_date(manager: Manager, edit tx: Tx, id: Int, new: DateAmendment) -> Created<Amended> {
+  was = error.found(tx.find<Dated>(access.movements(), id))
+  ledger.check_date(edit tx, new.date)
+  if was.voided_by is not none {
+    fail error.conflict("that movement was voided", code: "voided")
+  }
+
+  if was.date == new.date { fail no_change() }
+  check_order(edit tx, id, new.date)
+
+  amendment = row.required(tx.execute_one<Int>("""
+    insert into {access.writable_amendments(manager)}
+      (movement_id, was_date, now_date, reason, amended_by)
+    values ({id}, {was.date}, {new.date}, {new.reason}, {manager.account_id})
+    returning id
+    """))
+
+  tx.must_change("""
+    update {access.amendable_movements(manager)} set date = {new.date}, last_amendment = {amendment}
+    where id = {id}
+    """)
+
+  Created(Amended { id: amendment })
+}
+
+// Fails if the date would be before the previous movement's, or after the next one's, in any of
+// this movement's vessels. Transactions are serializable, so that still holds at the commit.
+fn check_order(edit tx: Tx, id: Int, date: Date) {
+  (entries, movements) = (access.entries(), access.movements())
+  code = tx.one<Text>("""
+    select own.vessel from {entries} own
+    where own.movement_id = {id} and (
+      {date} < (select movement.date from {movements} where movement.id = (
+        select max(earlier.movement_id) from {entries} earlier
+        where earlier.vessel = own.vessel and earlier.movement_id < {id}))
+      or {date} > (select movement.date from {movements} where movement.id = (
+        select min(later.movement_id) from {entries} later
+        where later.vessel = own.vessel and later.movement_id > {id})))
+    order by own.vessel limit 1
+    """)
+    else return
+
+  fail about_vessel(
+    code,
+    error.conflict("that date would put the vessel's movements out of order", code: "out_of_order"),
+  )
 }

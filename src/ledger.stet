@@ -44,11 +44,15 @@ pub fn today(edit tx: Tx) -> Date {
   row.required(tx.one<Date>("select (now() at time zone 'Europe/London')::date"))
 }
 
+pub fn check_date(edit tx: Tx, date: Date) {
+  error.check(date.year >= 1, "there was no year 0", code: "bad_date")
+  error.check(date <= today(edit tx), "that date hasn't come yet", code: "bad_date")
+}
+
 // Returns the new movement's id. Transactions are serializable, and this reads the vessels before
 // it takes an id, so each vessel's movements have ids in the order that they took effect.
 pub fn record(edit tx: Tx, staff: Warehouse, new: NewMovement) -> Int {
-  error.check(new.date.year >= 1, "there was no year 0", code: "bad_date")
-  error.check(new.date <= today(edit tx), "that date hasn't come yet", code: "bad_date")
+  check_date(edit tx, new.date)
 
   var codes: List<Code> = new.draws.map(draw => draw.vessel)
   if new.pour is some(pour) { codes.push(pour.vessel) }

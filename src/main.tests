@@ -803,6 +803,137 @@ test "an unused vessel can be amended, and then still be corrected" {
   })
 }
 
+fn amend_date(id: Int, date: Str, reason: Str = "misread", by: TestClient = manager()) -> Reply {
+  body = json.object().text("date", date).text("reason", reason).finish()
+  by.post("/movements/{id}/amendments", body)
+}
+
+fn try_sample(date: Str, from: Str) -> Reply {
+  manager().post(
+    "/withdrawals",
+    json.object().put("date", date).put("from", from).put("litres", 1).finish(),
+  )
+}
+
+fn date_of(id: Int) -> Text { manager().get("/movements/{id}").text_at("date") }
+
+fn out_of_order_in(reply: Reply) -> Text {
+  expect refusal(reply) == (409, "out_of_order")
+  reply.text_at("vessel")
+}
+
+test "a filling's wrong year is amended after its whisky has been vatted" {
+  with_old_records(() => {
+    recipe = propose(recipe_of(["D"], age: 20, on: "2035-01-01"))
+    wrong = assessment_of(recipe)
+    expect wrong.int_at("supportable.age") == 13 and wrong.text_at("earliest_date") == "2041-07-02"
+    expect holdup_in(wrong, 0) == ("age", "too_young", 4)
+
+    amended = amend_date(4, "2012-06-01")
+    expect amended.status() == 201 and amended.body == `{"id":1}`
+    right = assessment_of(recipe)
+    expect right.int_at("supportable.age") == 19 and right.text_at("earliest_date") == "2035-02-05"
+    expect holdup_in(right, 0) == ("age", "too_young", 1)
+    expect date_of(4) == "2012-06-01"
+  })
+}
+
+test "an amended date may reach its vessels' other movements, but not pass them or today" {
+  with_old_records(() => {
+    saved = all_rows()
+    expect out_of_order_in(amend_date(4, "2026-01-02")) == "C"
+    expect out_of_order_in(amend_date(3, "2015-01-04")) == "V"
+    expect out_of_order_in(amend_date(5, "2021-05-31")) == "C"
+    expect out_of_order_in(amend_date(5, "2026-02-02")) == "T"
+    expect refusal(amend_date(6, "2027-03-02")) == (400, "bad_date")
+    expect refusal(amend_date(1, "0000-12-31")) == (400, "bad_date")
+    expect refusal(amend_date(6, "2026-02-01")) == (409, "no_change")
+    expect all_rows() == saved
+
+    expect amend_date(4, "2026-01-01").status() == 201
+    expect contents_of("D", "on=2035-01-01").int_at("supportable.age") == 8
+    for (id, date) in [(3, "2015-01-05"), (6, "2027-03-01"), (1, "0001-01-01")] {
+      expect amend_date(id, date).status() == 201 and date_of(id) == date
+    }
+
+    expect contents_of("D").text_at("components.0.periods.0.from") == "0001-01-01"
+  })
+}
+
+test "a date's amendment needs a manager, a movement and a reason" {
+  with_old_records(() => {
+    (staff, blender) = (hire(:warehouse), hire(:blender))
+    saved = all_rows()
+    for client in [staff, blender] {
+      expect amend_date(4, "2012-06-01", by: client).status() == 403
+    }
+
+    expect amend_date(7, "2012-06-01").status() == 404
+    expect manager().post("/movements/4/amendments", `{"date":"2012-06-01"}`).status() == 400
+    for reason in ["", "é".repeat(1001)] {
+      expect amend_date(4, "2012-06-01", reason).status() == 400
+    }
+
+    expect all_rows() == saved
+  })
+}
+
+test "a voided movement can't be amended, and doesn't stand in another's way" {
+  with_old_records(() => {
+    mistake = try_sample("2020-01-01", "B").int_at("id")
+    expect void(mistake).status() == 204
+    expect refusal(amend_date(mistake, "2020-01-02")) == (409, "voided")
+    expect refusal(amend_date(mistake, "2020-01-01")) == (409, "voided")
+
+    expect amend_date(3, "2021-01-01").status() == 201
+    expect manager().get("/vessels/B").text_at("last_moved_on") == "2021-01-01"
+    expect out_of_order_in(try_sample("2020-06-01", "B")) == "B"
+
+    // An amended movement can still be voided.
+    expect void(3).status() == 204 and litres_in("B") == "0.000"
+  })
+}
+
+// Sends two requests at once, in many orders, and gives `check` their replies.
+fn race(
+  first: concurrent fn() -> Reply,
+  second: concurrent fn() -> Reply,
+  check: fn(Reply, Reply),
+) {
+  with_old_records(() => {
+    (one, other) = simulate(only: [], () => tasks.all(() => first(), () => second()))
+    check(one, other)
+  })
+}
+
+fn just_one_is_in_order(one: Reply, other: Reply) {
+  (saved, refused) = if one.status() == 201 { (one, other) } else { (other, one) }
+  expect saved.status() == 201 and refusal(refused) == (409, "out_of_order")
+}
+
+test "an amendment and a new movement can't pass each other by coming at once" {
+  race(() => amend_date(3, "2021-01-01"), () => try_sample("2020-06-01", "B"), just_one_is_in_order)
+}
+
+test "two movements can't pass each other by being amended at once" {
+  race(() => amend_date(4, "2025-01-01"), () => amend_date(5, "2022-01-01"), just_one_is_in_order)
+}
+
+test "a movement that's amended and voided at once is only amended if that came first" {
+  race(
+    () => amend_date(6, "2026-03-01"),
+    () => void(6),
+    (amended, voided) => {
+      expect voided.status() == 204
+      if amended.status() == 201 {
+        expect date_of(6) == "2026-03-01"
+      } else {
+        expect refusal(amended) == (409, "voided") and date_of(6) == "2026-02-01"
+      }
+    },
+  )
+}
+
 // ## Roles
 
 test "each route is open to just the roles that need it" {
@@ -841,6 +972,7 @@ fn set_up_staff(name: Str) -> Customer {
 
   expect staff.put("/vessels/{name}-spare", `{"material":"glass"}`).status() == 204
   _ = fill("2020-01-01", "BUTT", 10_000)
+  expect amend_date(fill("2020-01-01", name), "2019-01-01", name, by: boss).status() == 201
   _ = transfer("2020-01-01", "BUTT", name, 10)
   expect amend_vessel(name, bourbon, name, by: boss).status() == 201
   expect try_mix("2020-01-01", `[{"vessel":"BUTT","litres":1}]`, name).status() == 201
@@ -875,6 +1007,11 @@ fn one_of_each_write(round: Int) -> List<(Text, Text, Text)> {
   other_than_butt = if manager().get("/vessels/BUTT").contains("sherry") { bourbon } else { sherry }
   [
     ("POST", "/movements/{fill("2020-01-01", "JAR")}/void", ""),
+    (
+      "POST",
+      "/movements/{fill("{2010 + round}-01-01", "HOGSHEAD")}/amendments",
+      with_field(`{"reason":"misread"}`, "date", "{2010 + round}-01-02"),
+    ),
     ("DELETE", "/recipes/{propose(recipe_of(["BUTT"]))}", ""),
     ("POST", "/recipes", recipe_of(["BUTT"])),
     ("POST", "/accounts", `{"name":"spare","role":"manager"}`),
@@ -905,7 +1042,7 @@ fn all_rows() -> List<List<Text?>> {
 }
 
 test "once a token has been replaced, nothing more is saved with it" {
-  route = each(0..14)
+  route = each(0..15)
   with_distillery(() => {
     var leaver = hire(:manager)
     _ = (hire(:blender), fill("2020-01-01", "BUTT"))
