@@ -76,6 +76,7 @@ marked `?` may be left out. Litres are of pure alcohol, to three places.
 | `POST /movements/:id/void` | warehouse | Takes back a mistake |
 | `POST /movements/:id/amendments` | manager | `date`, `reason`. Corrects the date, within those of its vessels' previous and next movements |
 | `GET /movements`, `/movements/:id` | | `vessel?` |
+| `GET /amendments` | | Newest first. Each has `id`, `vessel` or `movement`, `was`, `now`, `reason`, `amended_by` and `amended_at` |
 | `POST /recipes` | blender | `name`, `bottling_on`, `age?`, `final_cask?`, `sources` (each `vessel`, `litres`) |
 | `DELETE /recipes/:id` | blender | |
 | `GET /recipes`, `/recipes/:id` | | |

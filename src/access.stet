@@ -180,6 +180,8 @@ pub fn writable_entries(_: Warehouse) -> sql.Writable<Entries, sql.Everyone> { E
 pub type Amendments {}
 Amendments is tables.Shared { name = "amendment" }
 
+pub fn amendments() -> sql.Rows<Amendments> { Amendments.rows().read_only() }
+
 pub fn writable_amendments(_: Manager) -> sql.Writable<Amendments, sql.Everyone> {
   Amendments.rows()
 }

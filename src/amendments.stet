@@ -4,8 +4,9 @@ import error
 import json { Json }
 import sql { Row }
 import time { Date }
-import server/db { Tx }
-import server/http { Created }
+import server/db { Page, Tx }
+import server/http { Created, SignedIn }
+import server/owned
 import server/row
 import server/verbs { Verbs }
 import ./access { Account, Manager }
@@ -17,7 +18,10 @@ import ./vessels { Code, MadeOf }
 pub fn add_routes(edit router: http.Router<Account>) {
   router.change("POST /vessels/:code/amendments", amend_vessel)
   router.change("POST /movements/:id/amendments", amend_date)
+  router.read("GET /amendments", list)
 }
+
+// ## Amending
 
 type Reason = Text where 1 <= it.char_count() <= 1000
 
@@ -107,4 +111,58 @@ fn check_order(edit tx: Tx, id: Int, date: Date) {
     code,
     error.conflict("that date would put the vessel's movements out of order", code: "out_of_order"),
   )
+}
+
+// ## The record of amendments
+
+data AmendmentRow is Row {
+  id: Int,
+  vessel: Text?,
+  was_material: MadeOf?,
+  was_cask_type: Text?,
+  now_material: MadeOf?,
+  now_cask_type: Text?,
+  movement_id: Int?,
+  was_date: Date?,
+  now_date: Date?,
+  reason: Text,
+  amended_by: Int,
+  amended_at: Moment,
+}
+
+// Either a date, or a material and a cask type. The others are left out, and `some(none)` is null.
+data Details is Json { date: Date? = none, material: MadeOf? = none, cask_type: Text?? = none }
+
+fn details(date: Date?, material: MadeOf?, take cask_type: Text?) -> Details {
+  if material is none { Details { date } } else { Details { material, cask_type: some(cask_type) } }
+}
+
+data Amendment {
+  id: Int,
+  vessel: Text?,
+  movement: Int?,
+  was: Details,
+  now: Details,
+  reason: Text,
+  amended_by: Int,
+  amended_at: Moment,
+}
+
+Amendment is Json { writes_null = true }
+
+// Newest first.
+fn list(_: SignedIn<Account>, paging: owned.Wanted<100>) -> Page<Amendment> {
+  page = db.page<AmendmentRow>(access.amendments(), "id desc", paging.page())
+  items = page.items.map(saved => Amendment {
+    id: saved.id,
+    vessel: saved.vessel,
+    movement: saved.movement_id,
+    was: details(saved.was_date, saved.was_material, saved.was_cask_type),
+    now: details(saved.now_date, saved.now_material, saved.now_cask_type),
+    reason: saved.reason,
+    amended_by: saved.amended_by,
+    amended_at: saved.amended_at,
+  })
+
+  Page { items, next: page.next }
 }

@@ -894,6 +894,47 @@ test "a voided movement can't be amended, and doesn't stand in another's way" {
   })
 }
 
+test "everyone can read the amendments, newest first, with what each replaced, by whom and why" {
+  with_old_records(() => {
+    (boss, blender) = (hire(:manager), hire(:blender))
+    expect amend_date(4, "2012-06-01", "digits swapped", by: boss).status() == 201
+    let_pass(day)
+    expect amend_vessel("A", steel, "it's a drum").status() == 201
+
+    listed = blender.get("/amendments")
+    times = [0, 1].map(at => listed.json_at("items.{at}.amended_at"))
+    expect times[0].starts_with(`"2027-03-02T09:`) and times[1].starts_with(`"2027-03-01T09:`)
+    expect listed.int_at("items.size") == 2
+    expect listed.json_at("items.0")
+      == `{"id":2,"vessel":"A","movement":null,"was":{"material":"wood","cask_type":"sherry"},`
+        + `"now":{"material":"steel","cask_type":null},"reason":"it's a drum","amended_by":1,`
+        + `"amended_at":`
+        + "{times[0]}}"
+    expect listed.json_at("items.1")
+      == `{"id":1,"vessel":null,"movement":4,"was":{"date":"2021-06-01"},`
+        + `"now":{"date":"2012-06-01"},"reason":"digits swapped","amended_by":2,`
+        + `"amended_at":`
+        + "{times[1]}}"
+
+    // Amending them again leaves the first two as they were.
+    expect amend_date(4, "2021-06-01").status() == 201 and amend_vessel("A", sherry).status() == 201
+    newest = blender.get("/amendments?limit=2")
+    expect newest.json_at("items.0.was") == `{"material":"steel","cask_type":null}`
+    expect newest.json_at("items.1.was") == `{"date":"2012-06-01"}`
+    expect blender.get("/amendments?after={newest.text_at("next")}").body == listed.body
+  })
+}
+
+test "a retry is answered with the first amendment, even if a reply is lost" {
+  with_old_records(() => {
+    boss = manager().with_header("idempotency-key", "k")
+    _ = simulate(only: [:lost_reply], () => amend_date(4, "2012-06-01", by: boss))
+    id = amend_date(4, "2012-06-01", by: boss).int_at("id")
+    listed = manager().get("/amendments")
+    expect listed.int_at("items.size") == 1 and listed.int_at("items.0.id") == id
+  })
+}
+
 // Sends two requests at once, in many orders, and gives `check` their replies.
 fn race(
   first: concurrent fn() -> Reply,
@@ -934,6 +975,21 @@ test "a movement that's amended and voided at once is only amended if that came 
   )
 }
 
+test "when a vessel is amended twice at once, the later one records what the earlier made it" {
+  race(
+    () => amend_vessel("A", bourbon),
+    () => amend_vessel("A", steel),
+    (one, other) => {
+      expect one.status() == 201 and other.status() == 201
+      listed = manager().get("/amendments")
+      expect listed.json_at("items.1.was") == sherry
+      expect listed.json_at("items.0.was") == listed.json_at("items.1.now")
+      expect listed.json_at("items.0.now.material")
+        == manager().get("/vessels/A").json_at("material")
+    },
+  )
+}
+
 // ## Roles
 
 test "each route is open to just the roles that need it" {
@@ -941,7 +997,7 @@ test "each route is open to just the roles that need it" {
     (blender, staff) = (hire(:blender), hire(:warehouse))
     for path in [
       "/rules", "/vessels", "/vessels/A", "/vessels/A/contents", "/movements", "/movements/1",
-      "/recipes", "/recipes/1", "/recipes/1/assessment",
+      "/recipes", "/recipes/1", "/recipes/1/assessment", "/amendments",
     ] {
       expect anonymous().get(path).status() == 401
     }
@@ -979,6 +1035,7 @@ fn set_up_staff(name: Str) -> Customer {
   expect staff.post("/withdrawals", `{"date":"2020-01-01","from":"BUTT","litres":1}`).status()
     == 201
   expect blender.post("/recipes", recipe_of([name])).status() == 201
+  expect staff.get("/vessels?after={staff.get("/vessels?limit=1").text_at("next")}").status() == 200
 
   Customer {
     people: [boss, staff, blender],
