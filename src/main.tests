@@ -13,7 +13,7 @@ import server/test_db
 import ./access { Role }
 import ./blends { ComponentView }
 import ./labels { Label }
-import ./plain_ledger { Draw, Movement, Portion, Stay, Vessel, today }
+import ./plain_ledger { Draw, Ledger, Movement, Portion, Stay, Vessel, today }
 
 with scenarios
 
@@ -935,6 +935,26 @@ test "a retry is answered with the first amendment, even if a reply is lost" {
   })
 }
 
+// The contents of each vessel that has any, and an assessment of them all.
+fn all_answers() -> List<Text> {
+  full: List<Str> = ["A", "B", "C", "D"]
+  recipe = propose(recipe_of(full, age: 20, final_cask: "bourbon", on: "2035-01-01"))
+  replies = full.map(code => contents_of(code)) + [assessment_of(recipe)]
+  expect replies.all(reply => reply.status() == 200)
+  replies.map(reply => reply.body)
+}
+
+test "amended records give just the answers that they would have if they'd always been right" {
+  (a_is, c_filled_on) = (each(bourbon, steel), each("2012-06-01", "2026-01-01"))
+  var expected = List<Text>()
+  with_old_records(a_is, c_filled_on, () => expected = all_answers())
+  with_old_records(() => {
+    expect all_answers() != expected
+    expect amend_vessel("A", a_is).status() == 201 and amend_date(4, c_filled_on).status() == 201
+    expect all_answers() == expected
+  })
+}
+
 // Sends two requests at once, in many orders, and gives `check` their replies.
 fn race(
   first: concurrent fn() -> Reply,
@@ -1133,9 +1153,23 @@ type Action =
   | mix(List<(Vessel, Share)>, into: Vessel)
   | withdraw(Vessel, Share)
   | void(Vessel, Back)
+  | amend_date(Vessel, FarBack, Shift)
+  | amend_vessel(Vessel, like: Vessel)
 
 // How many of a vessel's movements come after the one that's meant.
 type Back = Int where 0 <= it <= 1
+type FarBack = Int where 0 <= it <= 3
+
+// Those that match a Gap can put a movement on the day of its neighbor.
+table Shift        | days: Int {
+  unchanged        | 0
+  a_day_earlier    | -1
+  a_day_later      | 1
+  a_season_earlier | -90
+  a_season_later   | 90
+  years_earlier    | -1096
+  years_later      | 1096
+}
 
 table Gap   | days: Int {
   same_day  | 0
@@ -1151,7 +1185,7 @@ type Steps = List<Step> where it.size <= 16
 data SentDraw is Json { vessel: Text, litres: Int, empties: Bool }
 data SentSource is Json { vessel: Text, litres: Int }
 
-fn draws_of(wanted: [(Vessel, Share)], into: Vessel?, ledger: [Movement]) -> List<Draw> {
+fn draws_of(wanted: [(Vessel, Share)], into: Vessel?, ledger: Ledger) -> List<Draw> {
   var draws = List<Draw>()
   for (vessel, share) in wanted {
     if vessel == into or draws.any(draw => draw.vessel == vessel) { continue }
@@ -1189,7 +1223,7 @@ fn send(movement: Movement) -> Reply {
   manager().post(path, body.put("from", source.vessel).put("empties", source.empties).finish())
 }
 
-fn record_in_both(edit ledger: List<Movement>, on: Int, wanted: [(Vessel, Share)], into: Vessel?) {
+fn record_in_both(edit ledger: Ledger, on: Int, wanted: [(Vessel, Share)], into: Vessel?) {
   draws = draws_of(wanted, into, ledger)
   litres = if draws.is_empty() { 100 } else { draws.sum(draw => draw.litres) }
   movement = Movement { id: 0, day: on, draws, into, litres }
@@ -1197,19 +1231,59 @@ fn record_in_both(edit ledger: List<Movement>, on: Int, wanted: [(Vessel, Share)
   (reply, faults) = (send(movement), plain_ledger.faults_of(movement, ledger))
   if faults.is_empty() {
     expect reply.status() == 201
-    ledger.push(Movement { ..movement, id: reply.int_at("id") })
+    ledger.movements.push(Movement { ..movement, id: reply.int_at("id") })
   } else {
     expect reply.status() == 409 and faults.has(reply.text_at("code"))
   }
 }
 
-fn void_in_both(edit ledger: List<Movement>, vessel: Vessel, back: Back) {
-  ids = ledger.filter(each => each.touches(vessel)).map(each => each.id).reversed()
-  at = ledger.find_where(each => each.id == ids.get(back)) else return
-  if plain_ledger.can_void(at, ledger) {
-    expect void(ledger.remove(at).id).status() == 204
+fn find_back(movements: [Movement], vessel: Vessel, back: Int) -> Size? {
+  ids = movements.filter(each => each.touches(vessel)).map(each => each.id).reversed()
+  movements.find_where(each => each.id == ids.get(back))
+}
+
+fn void_in_both(edit ledger: Ledger, vessel: Vessel, back: Back) {
+  at = find_back(ledger.movements, vessel, back) else return
+  if plain_ledger.can_void(at, ledger.movements) {
+    expect void(ledger.movements.remove(at).id).status() == 204
   } else {
-    expect refusal(void(ledger[at].id)) == (409, "out_of_order")
+    expect refusal(void(ledger.movements[at].id)) == (409, "out_of_order")
+  }
+}
+
+fn amend_date_in_both(edit ledger: Ledger, vessel: Vessel, back: FarBack, shift: Shift) {
+  at = find_back(ledger.movements, vessel, back) else return
+  var amended = copy ledger.movements
+  amended[at].day += shift.days
+
+  reply = amend_date(amended[at].id, "{Date.from_day_number(amended[at].day)}")
+  disordered = plain_ledger.out_of_order(amended)
+  if amended[at].day > today {
+    expect refusal(reply) == (400, "bad_date")
+  } else if amended == ledger.movements {
+    expect refusal(reply) == (409, "no_change")
+  } else if disordered.is_empty() {
+    expect reply.status() == 201
+    ledger.movements = amended
+  } else {
+    expect disordered.any(each => each.code == out_of_order_in(reply))
+  }
+}
+
+// It's amended to the cask type that `like` was registered with, or else to its own steel or glass.
+fn amend_vessel_in_both(edit ledger: Ledger, vessel: Vessel, like: Vessel) {
+  made = if like.cask_type == "" {
+    json.object().put("material", if vessel == :jar { "glass" } else { "steel" })
+  } else {
+    json.object().put("material", "wood").put("cask_type", like.cask_type)
+  }
+
+  reply = amend_vessel(vessel.code, made.finish())
+  if ledger.cask_types[Int(vessel)] == like.cask_type {
+    expect refusal(reply) == (409, "no_change")
+  } else {
+    expect reply.status() == 201
+    ledger.cask_types[Int(vessel)] = like.cask_type
   }
 }
 
@@ -1222,6 +1296,7 @@ fn supportable_in(reply: Reply) -> (Int, Text?)? {
 fn checked_portion(view: ComponentView) -> Portion {
   stays = view.periods.map(period => Stay {
     vessel: Vessel.from_name(period.vessel.lower_ascii()) else panic("there are no other vessels"),
+    cask_type: period.cask_type else "",
     from: period.from.day_number(),
   })
 
@@ -1232,7 +1307,7 @@ fn checked_portion(view: ComponentView) -> Portion {
   portion
 }
 
-fn compare_vessels(ledger: [Movement]) {
+fn compare_vessels(ledger: Ledger) {
   for at, held in plain_ledger.replay(ledger) {
     code = Vessel.all[at].code
     expect litres_in(code) == "{held.litres}.000"
@@ -1253,7 +1328,7 @@ fn compare_vessels(ledger: [Movement]) {
 }
 
 // The recipe takes all that these vessels hold, and claims a year more than it has today.
-fn compare_recipe(ledger: [Movement], wanted: [Vessel]) {
+fn compare_recipe(ledger: Ledger, wanted: [Vessel]) {
   held = plain_ledger.replay(ledger)
   used = wanted.filter(vessel => held[Int(vessel)].litres > 0)
   portions = used.flat_map(vessel => held[Int(vessel)].portions)
@@ -1287,7 +1362,7 @@ fn compare_with_plain_ledger(steps: [Step]) {
   first_day = today - (offsets.max() else 0)
 
   with_distillery(() => {
-    var ledger = List<Movement>()
+    var ledger = Ledger()
     for at, step in steps {
       on = first_day + offsets[at]
       match step.action {
@@ -1296,6 +1371,8 @@ fn compare_with_plain_ledger(steps: [Step]) {
         :mix(sources, into) => record_in_both(edit ledger, on, sources, into)
         :withdraw(from, share) => record_in_both(edit ledger, on, [(from, share)], none)
         :void(vessel, back) => void_in_both(edit ledger, vessel, back)
+        :amend_date(vessel, back, shift) => amend_date_in_both(edit ledger, vessel, back, shift)
+        :amend_vessel(vessel, like) => amend_vessel_in_both(edit ledger, vessel, like)
       }
 
       compare_vessels(ledger)
@@ -1341,10 +1418,9 @@ test "the server agrees with a plain ledger when a voided lot's number is used a
 }
 
 // Generated steps are few, and many are refused. Most of these are accepted.
-test "the server agrees with a plain ledger over a long history" {
-  set_time_limit(5m)
-  var rng = random.new(each(1, 2, 3, 4)), steps = List<Step>()
-  for _ in 0..60 {
+fn busy_history(edit rng: random.Rng, size: Int) -> List<Step> {
+  var steps = List<Step>()
+  for _ in 0..size {
     var order = copy Vessel.all[..]
     rng.shuffle(edit order)
     sources = order[1..3].map(vessel => (vessel, Share.all[rng.below(2) * rng.below(3)]))
@@ -1357,6 +1433,31 @@ test "the server agrees with a plain ledger over a long history" {
     }
 
     steps.push(Step { gap: Gap.all[rng.below(Gap.all.size)], action })
+  }
+
+  steps
+}
+
+test "the server agrees with a plain ledger over a long history" {
+  set_time_limit(5m)
+  var rng = random.new(each(1, 2, 3, 4))
+  compare_with_plain_ledger(busy_history(edit rng, 60))
+}
+
+test "the server agrees with a plain ledger as a long history is amended, and goes on" {
+  set_time_limit(5m)
+  var rng = random.new(each(5, 6, 7))
+  var steps = busy_history(edit rng, 20)
+  for step in busy_history(edit rng, 10) {
+    picked = List.filled_by(3, _ => Vessel.all[rng.below(Vessel.all.size)])
+    actions: List<Action> = [
+      :amend_vessel(picked[0], picked[1]),
+      :amend_date(picked[1], rng.below(4), Shift.all[rng.below(Shift.all.size)]),
+      :amend_date(picked[2], rng.below(4), Shift.all[rng.below(Shift.all.size)]),
+    ]
+
+    steps.append(actions.map(action => Step { gap: :same_day, action }))
+    steps.push(step)
   }
 
   compare_with_plain_ledger(steps)

@@ -1,8 +1,11 @@
 // A plain model of the whole service, written from NOTES.md, that shares none of its code. It has
 // no lots or balances. It keeps the movements that count, and replays them to answer each question.
+// It knows nothing of amendments but how to refuse one, so it answers as if each record had always
+// been as it is now.
 import time { Date }
 import ./dates { date }
 
+// These are the cask types that the vessels are registered with.
 pub table Vessel | code: Str  | cask_type: Str | finish_days: Int {
   butt           | "BUTT"     | "sherry"       | 180
   tank           | "TANK"     | ""             | 0
@@ -23,15 +26,22 @@ pub fn Movement.touches(self, vessel: Vessel) -> Bool {
   @into == vessel or @draws.any(draw => draw.vessel == vessel)
 }
 
-pub data Stay { vessel: Vessel, from: Int }
+// `cask_types` has one for each vessel, which is "" if it isn't wood.
+pub data Ledger { movements: List<Movement>, cask_types: List<Text> }
+
+pub fn Ledger.new() -> Ledger {
+  Ledger { movements: [], cask_types: Vessel.all.map(vessel => "{vessel.cask_type}") }
+}
+
+pub data Stay { vessel: Vessel, cask_type: Text, from: Int }
 pub data Portion { filling: Int, stays: List<Stay> }
 
 // `poured_by` has each movement that any of it has been through.
 pub data Held { litres: Int = 0, portions: List<Portion> = [], poured_by: Set<Int> = Set() }
 
-pub fn replay(movements: [Movement]) -> List<Held> {
+pub fn replay(ledger: Ledger) -> List<Held> {
   var vessels = Vessel.all.map(_ => Held {})
-  for movement in movements {
+  for movement in ledger.movements {
     var moved = movement.draws.flat_map(draw => vessels[Int(draw.vessel)].portions)
     earlier = movement.draws.flat_map(draw => vessels[Int(draw.vessel)].poured_by.keys())
     if movement.draws.is_empty() { moved.push(Portion { filling: movement.id, stays: [] }) }
@@ -46,9 +56,9 @@ pub fn replay(movements: [Movement]) -> List<Held> {
     edit held = vessels[Int(into)]
     held.litres += movement.litres
     held.poured_by.extend(earlier + [movement.id])
+    stay = Stay { vessel: into, cask_type: ledger.cask_types[Int(into)], from: movement.day }
     for portion in moved {
-      stays = portion.stays + [Stay { vessel: into, from: movement.day }]
-      _ = held.portions.push_unique(Portion { ..portion, stays })
+      _ = held.portions.push_unique(Portion { ..portion, stays: portion.stays + [stay] })
     }
 
     spirit = held.portions.filter(each => each.wood_time(today).first_day is none)
@@ -60,15 +70,15 @@ pub fn replay(movements: [Movement]) -> List<Held> {
 }
 
 // Returns the codes that `new` could be refused with, of which there are none if it's valid.
-pub fn faults_of(new: Movement, movements: [Movement]) -> List<Text> {
+pub fn faults_of(new: Movement, ledger: Ledger) -> List<Text> {
   var faults = List<Text>()
   for vessel in Vessel.all.filter(each => new.touches(each)) {
-    if movements.any(each => each.touches(vessel) and each.day > new.day) {
+    if ledger.movements.any(each => each.touches(vessel) and each.day > new.day) {
       faults.push("out_of_order")
     }
   }
 
-  vessels = replay(movements)
+  vessels = replay(ledger)
   for draw in new.draws {
     held = vessels[Int(draw.vessel)].litres
     if held == 0 or draw.litres > held { faults.push("not_enough") }
@@ -80,6 +90,13 @@ pub fn faults_of(new: Movement, movements: [Movement]) -> List<Text> {
 pub fn can_void(at: Size, movements: [Movement]) -> Bool {
   touched = Vessel.all.filter(vessel => movements[at].touches(vessel))
   not movements[at + 1..].any(later => touched.any(vessel => later.touches(vessel)))
+}
+
+// Returns the vessels whose movements aren't in date order.
+pub fn out_of_order(movements: [Movement]) -> List<Vessel> {
+  Vessel.all.filter(
+    vessel => not movements.filter(each => each.touches(vessel)).map(each => each.day).is_sorted()
+  )
 }
 
 // ## Labels
@@ -94,14 +111,14 @@ pub data WoodTime {
 pub fn Portion.wood_time(self, on: Int) -> WoodTime {
   var wood = WoodTime {}
   for at, stay in @stays {
-    if stay.vessel.cask_type == "" { continue }
+    if stay.cask_type == "" { continue }
 
     days = (@stays.get(at + 1)?.from else on) - stay.from
-    carried = if wood.final_cask == stay.vessel.cask_type { wood.finish_days } else { 0 }
+    carried = if wood.final_cask == stay.cask_type { wood.finish_days } else { 0 }
     wood = WoodTime {
       first_day: wood.first_day else stay.from,
       days: wood.days + days,
-      final_cask: stay.vessel.cask_type,
+      final_cask: stay.cask_type,
       finish_days: carried + days,
     }
   }
