@@ -1417,6 +1417,24 @@ test "the server agrees with a plain ledger when a voided lot's number is used a
   ]))
 }
 
+test "the server agrees with a plain ledger as a date is amended up to its neighbors, and past" {
+  history: List<Action> = [
+    :fill(:butt),
+    :fill(:barrel),
+    :withdraw(:butt, :a_litre),
+    :void(:butt, 0),
+    :mix([(:butt, :a_litre), (:barrel, :a_litre)], :tank),
+    :transfer(:tank, :a_litre, :butt),
+    :withdraw(:butt, :a_litre),
+  ]
+
+  nudge = Action.amend_date(:butt, each(0..4), each(Shift.a_day_earlier, Shift.a_day_later))
+  compare_with_plain_ledger(
+    history.map(action => Step { gap: :a_day, action })
+      + List.filled(5, Step { gap: :same_day, action: nudge })
+  )
+}
+
 // Generated steps are few, and many are refused. Most of these are accepted.
 fn busy_history(edit rng: random.Rng, size: Int) -> List<Step> {
   var steps = List<Step>()
