@@ -1,6 +1,7 @@
 #!/usr/bin/env python3
-"""Sends the built server its largest mixture and recipe, and many draws at once."""
+"""Sends the built server its largest mixture and recipe, amends them, and races requests."""
 import datetime
+import json
 from concurrent.futures import ThreadPoolExecutor
 
 from distillery import MAX_SOURCES, call, day, fill, register, run, send, timed, transfer
@@ -16,7 +17,7 @@ def vat_and_finish():
         youngest = fill(day(2000, n), cask, 120)
 
     sources = [{"vessel": cask, "litres": 100, "empties": True} for cask in casks]
-    timed("POST", "/mixtures", {"date": day(2020), "into": "VAT", "sources": sources})
+    vatting = timed("POST", "/mixtures", {"date": day(2020), "into": "VAT", "sources": sources})["id"]
     for n, butt in enumerate(butts):
         register(butt, "sherry")
         send("POST", "/transfers", transfer(day(2020, n), "VAT", butt, 100))
@@ -33,12 +34,28 @@ def vat_and_finish():
     assert assessment["held_back_by"][0]["component"]["filling"] == youngest, assessment
     assert timed("GET", f"/vessels/{butts[0]}/contents")["component_count"] == MAX_SOURCES
 
+    # A year more in the vat takes a year off its age, unless the vat was really a cask.
+    reason = "\N{TUMBLER GLASS}" * 1000
+    timed("POST", f"/movements/{vatting}/amendments", {"date": day(2019), "reason": reason})
+    assert timed("GET", f"/recipes/{id}/assessment")["supportable"]["age"] == 88
+    timed("POST", "/vessels/VAT/amendments", {"material": "wood", "cask_type": "sherry", "reason": reason})
+    assert timed("GET", f"/recipes/{id}/assessment")["earliest_date"] == "2105-06-22"
+
+    status, text = call("POST", f"/movements/{vatting}/amendments", {"date": day(2000, 1998), "reason": reason})
+    assert (status, json.loads(text)["vessel"]) == (409, casks[-1]), text
+
     # A page with several of the largest mixtures.
     sources = [{"vessel": butt, "litres": 0.001} for butt in butts]
     for _ in range(10):
         last = send("POST", "/mixtures", {"date": day(2026), "into": "VAT", "sources": sources})["id"]
     assert len(timed("GET", "/movements")["items"][0]["sources"]) == MAX_SOURCES
+    timed("POST", f"/movements/{last}/amendments", {"date": day(2026, 1), "reason": reason})
     timed("POST", f"/movements/{last}/void")
+
+    # A page of the longest reasons.
+    for n in range(100):
+        send("POST", f"/movements/{vatting}/amendments", {"date": day(2018, n), "reason": reason})
+    assert [each["reason"] for each in timed("GET", "/amendments")["items"]] == [reason] * 100
 
 
 def draw_at_once():
@@ -57,4 +74,18 @@ def draw_at_once():
     assert send("GET", "/vessels/SHARED")["litres"] == 0
 
 
-run(draw_at_once, vat_and_finish)
+def amend_and_record_at_once():
+    """Each cask's filling is amended to after a sample that's being recorded from it."""
+    requests = []
+    for cask in [f"R{n}" for n in range(50)]:
+        register(cask, "sherry")
+        filling = fill(day(2000), cask, 100)
+        requests.append((f"/movements/{filling}/amendments", {"date": day(2021), "reason": "misread"}))
+        requests.append(("/withdrawals", {"date": day(2020), "from": cask, "litres": 1}))
+
+    with ThreadPoolExecutor(8) as pool:
+        statuses = list(pool.map(lambda request: call("POST", *request)[0], requests))
+    assert all(sorted(statuses[at:at + 2]) == [201, 409] for at in range(0, len(statuses), 2)), statuses
+
+
+run(draw_at_once, amend_and_record_at_once, vat_and_finish)
