@@ -82,6 +82,10 @@ marked `?` may be left out. Litres are of pure alcohol, to three places.
 | `GET /recipes`, `/recipes/:id` | | |
 | `GET /recipes/:id/assessment` | | `on?`, to try another date |
 
+An amendment's `reason` has 1 to 1,000 characters, and its reply is its `id`. It can get 409 `no_change`,
+and one to a date can get 409 `voided` or `out_of_order`, or 400 `bad_date`. In the list, `was` and
+`now` are each `{"date"}` or `{"material", "cask_type"}`.
+
 Lists take `limit`, and `after` with the last page's `next`. A write that's sent again with the same
 `Idempotency-Key` header within a day isn't done twice, unless it asks for a new token. A refusal is
 JSON with an `error`, and where they apply a `code` and the `field` or `vessel` at fault.
@@ -118,17 +122,23 @@ The database checks these at each commit, and tests see that it does:
 - A new entry's balance, lot and date follow from its vessel's entry before it, and no balance is below
   zero. Entries that were saved before this check was added aren't checked again.
 - A transfer or a mixture pours just the litres that it draws, and a movement is voided whole.
-- An entry can only be changed by voiding it, latest first. A movement keeps its date, and a vessel
-  that's been used keeps its material and cask type.
+- An entry can only be changed by voiding it, latest first.
+- A movement's date, or a used vessel's material and cask type, only changes along with a new
+  amendment that has its old and new values. An amendment can't be changed or deleted.
+- An amended date is within those of its vessels' previous and next movements. For changes at the same
+  moment, the checks on date order rely on serializable transactions, which the server always uses.
 
 These are only tested:
-- Loading just the right movements, rules and recipe, recording and voiding, and writing the JSON. The
-  server and its database are compared with a plain model on generated histories.
+- Loading just the right movements, rules and recipe, recording, voiding and amending, and writing the
+  JSON. The server and its database are compared with a plain model on generated histories.
+- That amended records give the answers that they would have if they'd been right from the start, and
+  that a refused amendment changes nothing.
+- The lists of amendments and of accounts, and who may read them.
 - Which date is assessed if none is given, and that a recipe's vessels hold enough for it.
 - That the components that are listed grow no faster than the movements behind them.
 - That a component is only left out for others from its own filling, or from the latest of the new
   spirit that it was mixed with. So are the order and the paging of a vessel's components.
-- Simultaneous requests and retries. On every route that writes, what each role can change, and that
-  a token saves nothing once it's been replaced.
+- Simultaneous requests, amendments among them, and retries. On every route that writes, what each
+  role can change, and that a token saves nothing once it's been replaced.
 - The built server, on the largest mixture and recipe (test/large.py) and on long histories
   (test/long.py).

@@ -123,7 +123,7 @@ fn check_history(pours: [Pour]) {
     }
 
     if materials.get_or_insert(pour.into, pour.material) != pour.material {
-      panic("a vessel that's been used never changes")
+      panic("a vessel has one material in a snapshot")
     }
   }
 }
