@@ -9,7 +9,8 @@ There are none.
 2. Only days in wood add age. Days in steel or glass add none.
 3. What a cask held before it was emptied has no bearing on what it holds now.
 4. A label names a final cask type only if every component was finished in that type for long enough.
-5. On the earliest qualifying date the label is true, and from today until then it isn't.
+5. The label is true on the earliest date and every day after it, and on no day from the ready date
+   until then. A recipe with no plan is ready today.
 6. Whisky can't be drawn from a vessel that doesn't hold it, even by two people at once.
 7. Only warehouse staff and managers record movements, and only managers change the labeling rules.
 8. A vessel's balance, lot and date after each movement follow from its movement before, and what's
@@ -22,6 +23,11 @@ There are none.
 11. Each vessel's movements stay in date order, even when people amend and record at the same moment.
 12. Only a manager can amend. Every amendment stays on record, unchanged, with what it replaced, who
     made it and why. A refused one changes nothing.
+13. A plan gives every component just the age and finish that it would have if the plan were carried
+    out and recorded. However its sources are moved, the youngest whisky and the shortest finish are
+    never missed.
+14. A plan earns nothing for a day that has passed. It changes no record, no vessel's contents and no
+    other recipe's answer.
 
 ## Other rules
 - A component's birthday is the anniversary of the day it first went into a cask, put back a day for
@@ -32,8 +38,16 @@ There are none.
 - A claim about the final cask type means that every component was last in a cask of that type, and
   has had the type's days in such casks since it was last in any other type. Steel or glass in between
   neither adds to those days nor resets them.
-- A forecast assumes that everything stays where it is today. So whisky that is too young and is in
-  steel has no qualifying date until its return to wood is recorded.
+- A forecast assumes that nothing moves but by the recipe's own plan. So whisky that is too young and
+  is in steel has no qualifying date until its return to wood is planned or recorded.
+- Each source's whisky is kept apart through a plan, so a move takes just the sources that it names,
+  even if an earlier one took them along with others. New spirit from two sources is listed apart.
+- A move may be planned into the kind of vessel that the whisky is already in. Its `sources` are codes
+  of the recipe's own vessels, spelled exactly.
+- A recipe is shown with its moves as they were proposed, even once their dates have passed. The list
+  of recipes leaves out plans, as it does sources.
+- If a proposal has several faults, those in its label and its own sources come before those in its
+  moves, which are checked in order. A `bottling_on` that's only too early for the plan comes last.
 - Every vessel that is registered as a cask adds age. The service doesn't know a cask's size or timber,
   so register a vat that mustn't add age as steel.
 - All the casks that go through a vat without its being emptied are part of what's drawn from it, and
@@ -60,8 +74,8 @@ There are none.
 - Two vessels can't have codes that differ only in case. A request has to spell a code exactly.
 - A recipe reserves nothing. Each assessment uses what its vessels hold now and the rules as they are
   now, and is refused if a vessel holds less than the recipe takes. Any blender may delete any recipe.
-- Nothing is assessed for a date that has passed. An overdue recipe is assessed for today, and a
-  label that's already true has today as its earliest date.
+- Nothing is assessed for a date before the recipe's ready date. An overdue recipe is assessed for its
+  ready date, and a label that's true by then has that as its earliest date.
 - A label may state less than the whisky's age, or no age. The minimum age applies either way.
 - If parts of one filling took different ways, but first went into wood on the same day and have the
   same final cask type, the youngest and the one with the shortest finish are listed. The rest may be
