@@ -44,7 +44,7 @@ HeldBack is Json {
 
 // Nothing is kept from an earlier assessment, since the vessels or the rules may have changed.
 fn show(_: SignedIn<Account>, request: http.Request, id: Int, wanted: Wanted) -> Assessment {
-  (plan, records) = db.snapshot(tx => {
+  (heading, records) = db.snapshot(tx => {
     recipe = recipes.find(edit tx, id)
     sources = vessels.find_all(edit tx, recipe.sources.map(source => source.vessel))
     for at, vessel in sources {
@@ -53,12 +53,12 @@ fn show(_: SignedIn<Account>, request: http.Request, id: Int, wanted: Wanted) ->
       }
     }
 
-    (recipe.plan.value, blends.load(edit tx, sources))
+    (recipe.heading.value, blends.load(edit tx, sources))
   })
 
   // A bottling that's overdue can't happen before today.
-  on = wanted.on else max(plan.bottling_on, records.today)
-  intended = Label { age: plan.age, final_cask: plan.final_cask }
+  on = wanted.on else max(heading.bottling_on, records.today)
+  intended = Label { age: heading.age, final_cask: heading.final_cask }
   request.compute(() => assess(intended, records, on))
 }
 

@@ -56,7 +56,7 @@ fn propose(blender: Blender, edit tx: Tx, new: NewRecipe) -> Created<Proposed> {
   Created(Proposed { id })
 }
 
-pub data Plan {
+pub data Heading {
   id: Int,
   name: Text,
   bottling_on: Date,
@@ -65,20 +65,20 @@ pub data Plan {
   proposed_by: Int,
 }
 
-pub Plan is Json { writes_null = true }
-pub Plan is Row
+pub Heading is Json { writes_null = true }
+pub Heading is Row
 
-pub data Recipe is Json { plan: format.Flat<Plan>, sources: List<Source> }
+pub data Recipe is Json { heading: format.Flat<Heading>, sources: List<Source> }
 
 pub fn find(edit tx: Tx, id: Int) -> Recipe {
-  plan = error.found(tx.find<Plan>(access.recipes(), id))
+  heading = error.found(tx.find<Heading>(access.recipes(), id))
   sources =
     tx.all<Source>("select * from {access.recipe_sources()} where recipe_id = {id} order by vessel")
-  Recipe { plan: format.Flat(plan), sources }
+  Recipe { heading: format.Flat(heading), sources }
 }
 
-fn list(_: SignedIn<Account>, paging: owned.Wanted<100>) -> Page<Plan> {
-  db.page<Plan>(access.recipes(), "id desc", paging.page())
+fn list(_: SignedIn<Account>, paging: owned.Wanted<100>) -> Page<Heading> {
+  db.page<Heading>(access.recipes(), "id desc", paging.page())
 }
 
 fn show(_: SignedIn<Account>, edit tx: Tx, id: Int) -> Recipe { find(edit tx, id) }
