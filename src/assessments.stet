@@ -53,17 +53,17 @@ fn show(_: SignedIn<Account>, request: http.Request, id: Int, wanted: Wanted) ->
       }
     }
 
-    (recipe.heading.value, blends.load(edit tx, sources))
+    (recipe.heading.value, recipe.plan().carry_out(blends.load(edit tx, sources)))
   })
 
-  // A bottling that's overdue can't happen before today.
-  on = wanted.on else max(heading.bottling_on, records.today)
+  // A bottling that's overdue can't happen before its plan has been carried out.
+  on = wanted.on else max(heading.bottling_on, records.ready)
   intended = Label { age: heading.age, final_cask: heading.final_cask }
   request.compute(() => assess(intended, records, on))
 }
 
 fn assess(intended: Label, records: Records, on: Date) -> Assessment {
-  claim fails == (on < records.today)
+  claim fails == (on < records.ready)
   claim if succeeds { result.on == on and result.intended == intended }
   claim if succeeds { result.qualifies == records.supports(intended, on) }
   claim if succeeds { records.is_best(result.supportable, on) }
@@ -97,8 +97,8 @@ fn assess(intended: Label, records: Records, on: Date) -> Assessment {
   }
 
   blend = records.blend_on(on)
-  Records { rules, today, .. } = records
-  holdups = qualifying.holdups(intended, blend.maturities, rules, today, blend.ahead)
+  Records { rules, ready, .. } = records
+  holdups = qualifying.holdups(intended, blend.maturities, rules, ready, blend.ahead)
   held_back_by = holdups.map(holdup => held_back(holdup, blend))
 
   proof blends.the_blend_decides(blend, records)
@@ -116,7 +116,7 @@ fn assess(intended: Label, records: Records, on: Date) -> Assessment {
     intended,
     qualifies: holdups.is_empty(),
     supportable: blend.best_label(records),
-    earliest_date: qualifying.earliest_date(intended, blend.maturities, rules, today),
+    earliest_date: qualifying.earliest_date(intended, blend.maturities, rules, ready),
     held_back_by,
     youngest: blend.youngest(),
   }
@@ -145,10 +145,10 @@ fn held_back(holdup: Holdup, blend: Blend) -> HeldBack {
 // ## What makes an assessment right
 
 spec fn is_earliest(earliest: Date?, label: Label, records: Records) -> Bool {
-  if earliest is some(first) and first < records.today { return false }
+  if earliest is some(first) and first < records.ready { return false }
 
   every date: Date {
-    if date >= records.today {
+    if date >= records.ready {
       records.supports(label, date) == (earliest is some(first) and date >= first)
     }
   }
@@ -176,7 +176,7 @@ spec fn HeldBack.is_right(self, label: Label, records: Records, on: Date) -> Boo
   opaque
   need = @on_label.need(label, records.rules) else return false
   any held: Component { @blames(held, need, records, on) } and every date: Date {
-    if date >= records.today {
+    if date >= records.ready {
       is_met(need, records, date) == (@qualifies_on is some(first) and date >= first)
     }
   }
@@ -188,5 +188,5 @@ spec fn HeldBack.blames(self, held: Component, need: Need, records: Records, on:
   records.shows(@component, held, on)
     and not meets(maturity, need, records.rules, records.days_until(on))
     and is_reason(@reason, maturity, need)
-    and is_first_date(@qualifies_on, maturity, need, records.rules, records.today)
+    and is_first_date(@qualifies_on, maturity, need, records.rules, records.ready)
 }

@@ -1,4 +1,4 @@
-// What several vessels hold today, taken as one mixture, and how its components are shown.
+// What several vessels hold, taken as one mixture, and how its components are shown.
 import error
 import json { Json }
 import sql { Row }
@@ -12,13 +12,25 @@ import ./rules
 import ./tracing { Component, Lot, Pour }
 import ./vessels { MadeOf, Vessel }
 
-// All that's needed to judge a mixture, from one snapshot of the database.
-pub data Records { today: Date, rules: Rules, lots: List<Lot>, pours: List<Pour> }
+// All that's needed to judge a mixture, from one snapshot of the database. The whisky is in
+// `lots` on the day `as_of`, and can be bottled from `ready` on. Both are today unless a plan has
+// been added, and the days between them are its rest in steel.
+pub data Records {
+  today: Date,
+  as_of: Date,
+  ready: Date,
+  rules: Rules,
+  lots: List<Lot>,
+  pours: List<Pour>,
+} where today <= as_of <= ready
 
 pub fn load(edit tx: Tx, sources: [Vessel]) -> Records {
   lots = sources.map(source => Lot { vessel: source.code.value, number: source.lot })
+  today = ledger.today(edit tx)
   Records {
-    today: ledger.today(edit tx),
+    today,
+    as_of: today,
+    ready: today,
     rules: rules.current(edit tx),
     pours: pours_behind(edit tx, lots),
     lots,
@@ -93,11 +105,15 @@ fn pours_behind(edit tx: Tx, lots: [Lot]) -> List<Pour> {
 // These are about all the whisky that the lots hold, whether or not tracing lists it.
 
 pub spec fn Records.holds(self, component: Component) -> Bool {
-  tracing.is_held(component, @lots, @pours, @today)
+  tracing.is_held(component, @lots, @pours, @as_of)
 }
 
+spec fn Records.rest_days(self) -> Int { time.epoch_day(@ready) - time.epoch_day(@as_of) }
+
+// How many more days the whisky stays in its lots, if it's to have its rest and be bottled `on`
+// that date.
 pub spec fn Records.days_until(self, on: Date) -> Int {
-  time.epoch_day(on) - time.epoch_day(@today)
+  time.epoch_day(on) - @rest_days() - time.epoch_day(@as_of)
 }
 
 pub spec fn Records.supports(self, label: Label, on: Date) -> Bool {
@@ -126,6 +142,7 @@ pub spec fn Records.shows(self, view: ComponentView, held: Component, on: Date) 
   opaque
   (maturity, periods) = (held.journey.maturity, held.journey.all_periods())
   gained = if maturity.is_ageing { @days_until(on) } else { 0 }
+  rest_from = time.epoch_day(on) - @rest_days()
   has_wood_time = if maturity.wood is some(wood) {
     view.days_in_wood == wood.days + gained
       and view.final_cask == wood.final_cask
@@ -138,20 +155,29 @@ pub spec fn Records.shows(self, view: ComponentView, held: Component, on: Date) 
     and view.filling == held.filling
     and view.age == age_of(maturity, @days_until(on))
     and has_wood_time
-    and view.periods.size == periods.size
+    and view.periods.size == periods.size + (if @rest_days() > 0 { 1 } else { 0 })
     and every at, period in periods {
-      view.periods[at].shows(period, until: if at == periods.size - 1 { on } else { period.until })
+      until = if at == periods.size - 1 { rest_from } else { time.epoch_day(period.until) }
+      view.periods[at].shows(period.vessel, period.material, time.epoch_day(period.from), until)
+    }
+    and if @rest_days() > 0 {
+      view.periods[periods.size].shows(none, :steel, rest_from, time.epoch_day(on))
     }
 }
 
-spec fn PeriodView.shows(self, period: Period, until: Date) -> Bool {
-  has_material = match period.material {
+// `from` and `until` are epoch days.
+spec fn PeriodView.shows(self, vessel: Text?, material: Material, from: Int, until: Int) -> Bool {
+  has_material = match material {
     :wood(name) => @material == :wood and @cask_type == name
     :steel => @material == :steel and @cask_type is none
     :glass => @material == :glass and @cask_type is none
   }
 
-  has_material and @vessel == period.vessel and @from == period.from and @until == until
+  has_material
+    and @vessel == vessel
+    and (if vessel is none { @planned == true } else { @planned is none })
+    and time.epoch_day(@from) == from
+    and time.epoch_day(@until) == until
 }
 
 pub spec fn Records.is_youngest(self, view: ComponentView, on: Date) -> Bool {
@@ -167,12 +193,20 @@ spec fn ComponentView.is_as_young_as(self, other: Maturity, ahead: Int) -> Bool 
 
 // ## Blends
 
-// A mixture as it will be `on` a day that's `ahead` days from today, if nothing is moved.
-pub data Blend { on: Date, ahead: Size, components: List<Component>, maturities: List<Maturity> }
+// A mixture that stays in its lots for `ahead` more days, until `rest_from`, and is then in steel
+// until it's bottled `on` that date.
+pub data Blend {
+  on: Date,
+  rest_from: Date,
+  ahead: Size,
+  components: List<Component>,
+  maturities: List<Maturity>,
+}
 
 // Whether the blend has only whisky that the lots hold, and none that they hold is weaker.
 pub spec fn Blend.stands_for(self, records: Records) -> Bool {
   @ahead == records.days_until(@on)
+    and time.epoch_day(@rest_from) == time.epoch_day(@on) - records.rest_days()
     and @maturities.size == @components.size
     and every at, component in @components {
       records.holds(component) and @maturities[at] == component.journey.maturity
@@ -193,7 +227,7 @@ pub proof fn the_blend_decides(blend: Blend, records: Records) {
   require blend.stands_for(records)
   claim every label: Label {
     every on: Date {
-      if on >= records.today {
+      if on >= records.ready {
         records.supports(label, on)
           == is_true(label, blend.maturities, records.rules, records.days_until(on))
       }
@@ -202,14 +236,31 @@ pub proof fn the_blend_decides(blend: Blend, records: Records) {
 }
 
 pub fn Records.blend_on(self, on: Date) -> Blend {
-  claim fails == (on < @today)
+  claim fails == (on < @ready)
   claim if succeeds { result.on == on and result.stands_for(self) }
 
-  ahead = Size.of(time.days_between(@today, on))
-    else fail error.with_field(error.bad_request("that date has passed", code: "bad_date"), "on")
+  ahead =
+    Size.of(time.days_between(@ready, on)) else fail error.with_field(too_early(on, @today), "on")
 
-  components = tracing.components(@lots, @pours, @today)
-  Blend { on, ahead, maturities: components.map(each => each.journey.maturity), components }
+  rest_from = @as_of.plus_days(ahead) else panic("the rest begins by the day of bottling")
+
+  components = tracing.components(@lots, @pours, @as_of)
+  Blend {
+    on,
+    rest_from,
+    ahead,
+    maturities: components.map(each => each.journey.maturity),
+    components,
+  }
+}
+
+// The refusal of a day of bottling that's before the ready date.
+pub fn too_early(on: Date, today: Date) -> error.Error {
+  if on < today {
+    return error.bad_request("that date has passed", code: "bad_date")
+  }
+
+  error.bad_request("that's before the plan's ready date", code: "bad_date")
 }
 
 pub data ComponentView {
@@ -223,10 +274,23 @@ pub data ComponentView {
 
 pub ComponentView is Json { writes_null = true }
 
-pub data PeriodView { vessel: Text, material: MadeOf, cask_type: Text?, from: Date, until: Date }
+// A period is either planned or in a vessel, and the other of those fields is left out.
+pub data PeriodView {
+  planned: Bool?,
+  vessel: Text?,
+  material: MadeOf,
+  cask_type: Text?,
+  from: Date,
+  until: Date,
+}
 
 fn period_view(period: Period) -> PeriodView {
-  claim result.shows(period, period.until)
+  claim result.shows(
+    period.vessel,
+    period.material,
+    time.epoch_day(period.from),
+    time.epoch_day(period.until),
+  )
 
   (material, cask_type): (MadeOf, Text?) = match period.material {
     :wood(name) => (:wood, name)
@@ -234,7 +298,15 @@ fn period_view(period: Period) -> PeriodView {
     :glass => (:glass, none)
   }
 
-  PeriodView { vessel: period.vessel, material, cask_type, from: period.from, until: period.until }
+  planned: Bool? = if period.vessel is none { true } else { none }
+  PeriodView {
+    planned,
+    vessel: period.vessel,
+    material,
+    cask_type,
+    from: period.from,
+    until: period.until,
+  }
 }
 
 pub fn Blend.view(self, at: Size) -> ComponentView {
@@ -245,7 +317,15 @@ pub fn Blend.view(self, at: Size) -> ComponentView {
   }
 
   var periods = @components[at].journey.periods().map(period => period_view(period))
-  periods[periods.size - 1].until = @on
+  periods[periods.size - 1].until = @rest_from
+  if @rest_from < @on {
+    periods.push(period_view(Period {
+      vessel: none,
+      material: :steel,
+      from: @rest_from,
+      until: @on,
+    }))
+  }
 
   wood = labels.forecast(@maturities[at], @ahead).wood
   ComponentView {

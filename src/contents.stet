@@ -39,8 +39,8 @@ fn show(_: SignedIn<Account>, request: http.Request, code: Code, wanted: Wanted)
 }
 
 fn describe(records: Records, wanted: Wanted) -> Contents {
-  spec on = wanted.on else records.today
-  claim fails == (on < records.today)
+  spec on = wanted.on else records.ready
+  claim fails == (on < records.ready)
   claim if succeeds { result.on == on and records.is_best(result.supportable, on) }
   claim if succeeds { records.is_youngest(result.youngest, on) }
   claim if succeeds {
@@ -49,7 +49,7 @@ fn describe(records: Records, wanted: Wanted) -> Contents {
     }
   }
 
-  blend = records.blend_on(wanted.on else records.today)
+  blend = records.blend_on(wanted.on else records.ready)
   var components = List<ComponentView>()
   for at in wanted.skip..min(wanted.skip + wanted.limit, blend.components.size) {
     components.push(blend.view(at))

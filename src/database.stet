@@ -293,5 +293,9 @@ pub Migrations is db.Schema {
         """,
     ),
     db_rules.drop("movement_keeps_its_date"),
+    db.step(
+      "add_recipe_rest_days",
+      "alter table recipe add column rest_days bigint not null default 0 check (rest_days >= 0)",
+    ),
   ]
 }

@@ -6,8 +6,9 @@ part proofs/tally
 
 pub type Material = wood(cask_type: Text) | steel | glass
 
-// The day of a move counts for the vessel that the whisky goes into, so `until` is left out.
-pub data Period { vessel: Text, material: Material, from: Date, until: Date } where from <= until
+// The day of a move counts for the vessel that the whisky goes into, so `until` is left out. A
+// period that's only planned has no vessel.
+pub data Period { vessel: Text?, material: Material, from: Date, until: Date } where from <= until
 
 fn Period.days(self) -> Int { time.days_between(@from, @until) }
 

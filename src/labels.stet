@@ -1,5 +1,6 @@
 // The labeling rules: what a mixture's label may claim. A component's share never matters, so a
-// mixture is just the maturities of its components, as they are today.
+// mixture is just the maturities of its components, as they would be bottled on its ready date.
+// That's today, unless it has a plan.
 import json { Json }
 import ./age
 import ./journey { Maturity, Measure }
@@ -15,7 +16,7 @@ pub data Label { age: StatedAge?, final_cask: Text? }
 pub Label is Json { writes_null = true }
 
 // ## What makes a label true
-// Each of these is about the day that is `ahead` days from today, if nothing is moved before then.
+// Each of these is about the day that is `ahead` days from the ready date.
 
 pub spec fn is_true(label: Label, mixture: [Maturity], rules: Rules, ahead: Int) -> Bool {
   every component in mixture {

@@ -8,7 +8,9 @@ import tasks
 import time { Date }
 import server/access_test { Customer }
 import server/db { Schema }
-import server/scenarios { Reply, TestClient, anonymous, as_user, day, kill, set_peer, start, wait }
+import server/scenarios {
+  Reply, TestClient, anonymous, as_user, day, kill, move_clock, set_peer, start, wait,
+}
 import server/test_db
 import ./access { Role }
 import ./blends { ComponentView }
@@ -1010,6 +1012,99 @@ test "when a vessel is amended twice at once, the later one records what the ear
   )
 }
 
+// ## Plans
+
+// Today is 2027-01-08. B is a bourbon cask, S is a sherry cask, and T and N are steel.
+fn with_whisky_to_plan(scene: fn()) {
+  with_distillery(() => {
+    move_clock(day * -52)
+    for (code, made) in [("B", bourbon), ("S", sherry), ("T", steel), ("N", steel)] {
+      expect manager().post("/vessels", with_field(made, "code", code)).status() == 201
+    }
+
+    expect fill("2015-03-01", "B", 200) == 1
+    expect fill("2014-06-01", "S", 200) == 2
+    expect transfer("2026-10-01", "B", "T", 100) == 3
+    expect fill("2026-12-01", "N") == 4
+    scene()
+  })
+}
+
+// It takes 50 litres from each vessel.
+fn plan_of(
+  vessels: [Str],
+  age: Int? = none,
+  final_cask: Text? = none,
+  on: Str = "2027-06-01",
+  rest_days: Int = 0,
+) -> Text {
+  sources = vessels.map(vessel => recipes.Source { vessel, litres: 50 })
+  body = json.object().put("name", "Planned").put("bottling_on", on).put("sources", sources)
+  body.put("age", age).put("final_cask", final_cask).put("rest_days", rest_days).finish()
+}
+
+fn assessed(recipe: Str) -> Reply { assessment_of(propose(recipe)) }
+
+// The reasons that it's held back for, and its earliest date.
+fn verdict_in(reply: Reply) -> (List<Text>, Text?) {
+  reasons = List.filled_by(reply.int_at("held_back_by.size"), at => holdup_in(reply, at).1)
+  expect reply.json_at("qualifies") == "{reasons.is_empty()}"
+  (reasons, json.decode<Text?>(reply.json_at("earliest_date")))
+}
+
+test "a rest in steel adds no age, and shifts with the date that's assessed" {
+  with_whisky_to_plan(() => {
+    expect verdict_in(assessed(plan_of(["B"], 12, on: "2027-03-15"))) == ([], "2027-03-01")
+
+    id = propose(plan_of(["B"], 12, on: "2027-03-15", rest_days: 30))
+    rested = assessment_of(id)
+    expect supportable_in(rested) == (11, "bourbon")
+    expect verdict_in(rested) == (["too_young"], "2027-03-31")
+    expect rested.text_at("held_back_by.0.qualifies_on") == "2027-03-31"
+    expect rested.json_at("youngest.periods")
+      == `[{"vessel":"B","material":"wood","cask_type":"bourbon","from":"2015-03-01","until":"2027-02-13"},`
+        + `{"planned":true,"material":"steel","from":"2027-02-13","until":"2027-03-15"}]`
+
+    expect verdict_in(assessment_of(id, "on=2027-03-30")) == (["too_young"], "2027-03-31")
+    later = assessment_of(id, "on=2027-03-31")
+    expect verdict_in(later) == ([], "2027-03-31")
+    expect later.text_at("youngest.periods.1.from") == "2027-03-01"
+  })
+}
+
+test "a rest can't have begun before today, even once its recipe is overdue" {
+  with_whisky_to_plan(() => {
+    too_soon = plan_of(["B"], on: "2027-02-06", rest_days: 30)
+    expect refusal(manager().post("/recipes", too_soon)) == (400, "bad_date")
+    expect verdict_in(assessed(plan_of(["B"], on: "2027-02-07", rest_days: 30)))
+      == ([], "2027-02-07")
+
+    id = propose(plan_of(["B"], 12, on: "2027-03-15", rest_days: 30))
+    let_pass(day * 61)  // to 2027-03-10
+    overdue = assessment_of(id)
+    expect overdue.text_at("on") == "2027-04-09" and verdict_in(overdue) == ([], "2027-04-09")
+    for (on, why) in [("2027-04-08", "ready date"), ("2027-03-09", "has passed")] {
+      refused = assessment_of(id, "on={on}")
+      expect refusal(refused) == (400, "bad_date") and refused.contains(why)
+    }
+  })
+}
+
+test "a rest is from 0 to 3,650 days, and a recipe shows it" {
+  with_whisky_to_plan(() => {
+    for (rest_days, status) in [(-1, 400), (3651, 400), (3650, 201)] {
+      expect manager()
+          .post("/recipes", plan_of(["B"], on: "2050-01-01", rest_days: rest_days))
+          .status()
+        == status
+    }
+
+    expect manager().get("/recipes").int_at("items.size") == 1
+    expect manager().get("/recipes/1").int_at("rest_days") == 3650
+    expect manager().get("/recipes/{propose(recipe_of(["B"]))}").int_at("rest_days") == 0
+  })
+}
+
 // ## Roles
 
 test "each route is open to just the roles that need it" {
@@ -1295,7 +1390,8 @@ fn supportable_in(reply: Reply) -> (Int, Text?)? {
 // Returns the model's form of a component, once its figures are seen to follow from its periods.
 fn checked_portion(view: ComponentView) -> Portion {
   stays = view.periods.map(period => Stay {
-    vessel: Vessel.from_name(period.vessel.lower_ascii()) else panic("there are no other vessels"),
+    vessel: Vessel.all.first_where(each => each.code == period.vessel)
+      else panic("there are no other vessels"),
     cask_type: period.cask_type else "",
     from: period.from.day_number(),
   })

@@ -1,4 +1,7 @@
 // When a mixture will be able to carry a label, and which component it's waiting for.
+//
+// `ready` is the first day on which it could be bottled, and the maturities are those that it would
+// be bottled with on that day.
 import json { Json }
 import time { Date }
 import ./age
@@ -26,7 +29,7 @@ pub spec fn is_slowest(component: Maturity, mixture: [Maturity], need: Need, rul
   }
 }
 
-// A wait is a number of days from today, or none if it will never end.
+// A wait is a number of days from `ready`, or none if it will never end.
 spec fn is_over(wait: Int?, ahead: Int) -> Bool { wait is some(days) and ahead >= days }
 
 fn age_needed(label: Label, rules: Rules) -> Need {
@@ -80,14 +83,14 @@ fn find_slowest(mixture: [Maturity], need: Need, rules: Rules) -> Size {
   slowest
 }
 
-// Returns the first date from today on which the label is true, or none if waiting won't make it
+// Returns the first date from `ready` on which the label is true, or none if waiting won't make it
 // so.
-pub fn earliest_date(label: Label, mixture: [Maturity], rules: Rules, today: Date) -> Date? {
+pub fn earliest_date(label: Label, mixture: [Maturity], rules: Rules, ready: Date) -> Date? {
   require not mixture.is_empty()
-  claim if result is some(earliest) { earliest >= today }
+  claim if result is some(earliest) { earliest >= ready }
   claim every date: Date {
-    if date >= today {
-      is_true(label, mixture, rules, time.epoch_day(date) - time.epoch_day(today))
+    if date >= ready {
+      is_true(label, mixture, rules, time.epoch_day(date) - time.epoch_day(ready))
         == (result is some(earliest) and date >= earliest)
     }
   }
@@ -96,7 +99,7 @@ pub fn earliest_date(label: Label, mixture: [Maturity], rules: Rules, today: Dat
     time.epoch_day_round_trip(date)
   }
 
-  today.plus_days(try wait_for_label(label, mixture, rules))
+  ready.plus_days(try wait_for_label(label, mixture, rules))
 }
 
 fn wait_for_label(label: Label, mixture: [Maturity], rules: Rules) -> Int? {
@@ -159,32 +162,32 @@ fn reason_for(component: Maturity, need: Need) -> Reason {
   }
 }
 
-// Whether, from today on, the component meets `need` on `first` and every later date, and on no
+// Whether, from `ready` on, the component meets `need` on `first` and every later date, and on no
 // other.
 pub spec fn is_first_date(
   first: Date?,
   component: Maturity,
   need: Need,
   rules: Rules,
-  today: Date,
+  ready: Date,
 ) -> Bool {
   opaque
   every date: Date {
-    if date >= today {
-      meets(component, need, rules, time.epoch_day(date) - time.epoch_day(today))
+    if date >= ready {
+      meets(component, need, rules, time.epoch_day(date) - time.epoch_day(ready))
         == (first is some(day) and date >= day)
     }
   }
 }
 
-fn date_for(component: Maturity, need: Need, rules: Rules, today: Date) -> Date? {
-  claim is_first_date(result, component, need, rules, today)
+fn date_for(component: Maturity, need: Need, rules: Rules, ready: Date) -> Date? {
+  claim is_first_date(result, component, need, rules, ready)
 
   prove every date: Date { time.epoch_day(date) <= 2_932_896 } by {
     time.epoch_day_round_trip(date)
   }
 
-  today.plus_days(try wait_for(component, need, rules))
+  ready.plus_days(try wait_for(component, need, rules))
 }
 
 // Returns what keeps the label from being true in `ahead` days.
@@ -192,7 +195,7 @@ pub fn holdups(
   label: Label,
   mixture: [Maturity],
   rules: Rules,
-  today: Date,
+  ready: Date,
   ahead: Size,
 ) -> List<Holdup> {
   require not mixture.is_empty()
@@ -224,7 +227,7 @@ pub fn holdups(
   }
 
   claim every holdup in result {
-    is_first_date(holdup.qualifies_on, mixture[holdup.component], holdup.need, rules, today)
+    is_first_date(holdup.qualifies_on, mixture[holdup.component], holdup.need, rules, ready)
   }
 
   claim every holdup in result {
@@ -242,7 +245,7 @@ pub fn holdups(
     wait = wait_for(mixture[component], need, rules)
     if not is_longer(wait, than: ahead) { continue }
 
-    qualifies_on = date_for(mixture[component], need, rules, today)
+    qualifies_on = date_for(mixture[component], need, rules, ready)
     found.push(Holdup {
       need,
       component,

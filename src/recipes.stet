@@ -10,9 +10,11 @@ import server/owned
 import server/row
 import server/verbs { Verbs }
 import ./access { Account, Blender }
+import ./blends
 import ./labels { StatedAge }
 import ./ledger
 import ./movements { Amount, max_sources }
+import ./plans { Plan, RestDays }
 import ./rules { CaskTypeName }
 import ./vessels { Code }
 
@@ -34,6 +36,7 @@ data NewRecipe is Json {
   age: StatedAge?,
   final_cask: CaskTypeName?,
   sources: Sources,
+  rest_days: RestDays = 0,
 }
 
 data SourceRow is Row { recipe_id: Int, source: Source }
@@ -41,13 +44,20 @@ data Proposed is Json { id: Int }
 
 // A recipe may name a vessel that's yet to be filled, and a label that isn't true yet.
 fn propose(blender: Blender, edit tx: Tx, new: NewRecipe) -> Created<Proposed> {
-  error.check(new.bottling_on >= ledger.today(edit tx), "that date has passed", code: "bad_date")
+  today = ledger.today(edit tx)
+  error.check(new.bottling_on >= today, "that date has passed", code: "bad_date")
   if new.final_cask is some(name) { rules.check_cask_type(edit tx, "final_cask", name) }
   _ = vessels.find_all(edit tx, new.sources.map(source => source.vessel))
 
+  plan = Plan { rest_days: new.rest_days }
+  is_ready = plan.ready_date(today) is some(ready) and ready <= new.bottling_on
+  if not is_ready { fail blends.too_early(new.bottling_on, today) }
+
   id = row.required(tx.execute_one<Int>("""
-    insert into {access.writable_recipes(blender)} (name, bottling_on, age, final_cask, proposed_by)
-    values ({new.name}, {new.bottling_on}, {new.age}, {new.final_cask}, {blender.account_id})
+    insert into {access.writable_recipes(blender)}
+      (name, bottling_on, age, final_cask, rest_days, proposed_by)
+    values ({new.name}, {new.bottling_on}, {new.age}, {new.final_cask}, {new.rest_days},
+      {blender.account_id})
     returning id
     """))
 
@@ -68,13 +78,21 @@ pub data Heading {
 pub Heading is Json { writes_null = true }
 pub Heading is Row
 
-pub data Recipe is Json { heading: format.Flat<Heading>, sources: List<Source> }
+pub data Recipe is Json {
+  heading: format.Flat<Heading>,
+  sources: List<Source>,
+  rest_days: RestDays,
+}
+
+pub fn Recipe.plan(self) -> Plan { Plan { rest_days: @rest_days } }
+
+data RecipeRow is Row { heading: Heading, rest_days: RestDays }
 
 pub fn find(edit tx: Tx, id: Int) -> Recipe {
-  heading = error.found(tx.find<Heading>(access.recipes(), id))
+  RecipeRow { heading, rest_days } = error.found(tx.find<RecipeRow>(access.recipes(), id))
   sources =
     tx.all<Source>("select * from {access.recipe_sources()} where recipe_id = {id} order by vessel")
-  Recipe { heading: format.Flat(heading), sources }
+  Recipe { heading: format.Flat(heading), sources, rest_days }
 }
 
 fn list(_: SignedIn<Account>, paging: owned.Wanted<100>) -> Page<Heading> {

@@ -5,7 +5,7 @@ proof fn the_blend_meets(blend: Blend, records: Records) {
   require blend.stands_for(records)
   claim every need: Need {
     every on: Date {
-      if on >= records.today {
+      if on >= records.ready {
         is_met(need, records, on)
           == all_meet(blend.maturities, need, records.rules, records.days_until(on))
       }
@@ -29,12 +29,12 @@ proof fn blame_carries_over(
   require not meets(blamed, holdup.need, records.rules, blend.ahead)
   require is_slowest(blamed, blend.maturities, holdup.need, records.rules)
   require is_reason(shown.reason, blamed, holdup.need)
-  require is_first_date(shown.qualifies_on, blamed, holdup.need, records.rules, records.today)
+  require is_first_date(shown.qualifies_on, blamed, holdup.need, records.rules, records.ready)
 
   claim shown.is_right(label, records, blend.on)
 
   prove every date: Date {
-    if date >= records.today {
+    if date >= records.ready {
       is_met(holdup.need, records, date)
         == meets(blamed, holdup.need, records.rules, records.days_until(date))
     }
