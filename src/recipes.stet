@@ -49,7 +49,7 @@ fn propose(blender: Blender, edit tx: Tx, new: NewRecipe) -> Created<Proposed> {
   if new.final_cask is some(name) { rules.check_cask_type(edit tx, "final_cask", name) }
   _ = vessels.find_all(edit tx, new.sources.map(source => source.vessel))
 
-  plan = Plan { rest_days: new.rest_days }
+  plan = Plan { moves: [], rest_days: new.rest_days }
   is_ready = plan.ready_date(today) is some(ready) and ready <= new.bottling_on
   if not is_ready { fail blends.too_early(new.bottling_on, today) }
 
@@ -84,7 +84,7 @@ pub data Recipe is Json {
   rest_days: RestDays,
 }
 
-pub fn Recipe.plan(self) -> Plan { Plan { rest_days: @rest_days } }
+pub fn Recipe.plan(self) -> Plan { Plan { moves: [], rest_days: @rest_days } }
 
 data RecipeRow is Row { heading: Heading, rest_days: RestDays }
 

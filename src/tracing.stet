@@ -2,14 +2,18 @@
 //
 // It goes backward, first to each cask that the whisky has been in, and then from those to its
 // fillings. Going forward would copy every component of a vat at each draw from it.
+//
+// If the pours include a plan's, "today" here and in journey.stet is the day of its last move.
 import time { Date }
 import ./journey { Journey, Material, Measure, Period, Tally, tally_of }
 
 part proofs/only_held, proofs/none_missed, proofs/spirit
 
-pub data Lot { vessel: Text, number: Int }
+// A lot that's only planned has no vessel.
+pub data Lot { vessel: Text?, number: Int }
 
-// A movement into a vessel. It's a filling if it's drawn from no lots.
+// A movement into a vessel. It's a filling if it's drawn from no lots. `movement` is its id, or if
+// it's only planned, its position in the plan.
 pub data Pour { movement: Int, date: Date, into: Lot, material: Material, drawn_from: List<Lot> }
 
 // Part of one filling. A filling that was split may be several components.
