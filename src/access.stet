@@ -201,3 +201,12 @@ pub fn recipe_sources() -> sql.Rows<RecipeSources> { RecipeSources.rows().read_o
 pub fn writable_recipe_sources(_: Blender) -> sql.Writable<RecipeSources, sql.Everyone> {
   RecipeSources.rows()
 }
+
+pub type RecipeMoves {}
+RecipeMoves is tables.Shared { name = "recipe_move" }
+
+pub fn recipe_moves() -> sql.Rows<RecipeMoves> { RecipeMoves.rows().read_only() }
+
+pub fn writable_recipe_moves(_: Blender) -> sql.Writable<RecipeMoves, sql.Everyone> {
+  RecipeMoves.rows()
+}

@@ -89,11 +89,7 @@ fn pours_behind(edit tx: Tx, lots: [Lot]) -> List<Pour> {
     movement: row.id,
     date: row.date,
     into: Lot { vessel: row.vessel, number: row.lot },
-    material: match row.material {
-      :wood => :wood(row.cask_type else panic("the table gives each cask a type"))
-      :steel => :steel
-      :glass => :glass
-    },
+    material: vessels.material_of(row.material, row.cask_type),
     drawn_from: List.filled_by(row.drawn_vessels.size, at => Lot {
       vessel: row.drawn_vessels[at],
       number: row.drawn_lots[at],

@@ -297,5 +297,19 @@ pub Migrations is db.Schema {
       "add_recipe_rest_days",
       "alter table recipe add column rest_days bigint not null default 0 check (rest_days >= 0)",
     ),
+    db.step(
+      "create_recipe_move",
+      """
+        create table recipe_move (
+          recipe_id bigint not null references recipe on delete cascade,
+          position bigint not null,
+          date date not null,
+          material text not null check (material in ('wood', 'steel', 'glass')),
+          cask_type text references cask_type,
+          sources text[] check (cardinality(sources) > 0),
+          check ((material = 'wood') = (cask_type is not null)),
+          primary key (recipe_id, position))
+        """,
+    ),
   ]
 }

@@ -1036,12 +1036,22 @@ fn plan_of(
   age: Int? = none,
   final_cask: Text? = none,
   on: Str = "2027-06-01",
+  moves: [Str] = [],
   rest_days: Int = 0,
 ) -> Text {
   sources = vessels.map(vessel => recipes.Source { vessel, litres: 50 })
   body = json.object().put("name", "Planned").put("bottling_on", on).put("sources", sources)
-  body.put("age", age).put("final_cask", final_cask).put("rest_days", rest_days).finish()
+  recipe = body.put("age", age).put("final_cask", final_cask).put("rest_days", rest_days).finish()
+  `{"moves":[` + moves.join(",") + "]," + recipe[1..]
 }
+
+fn move_to(made: Str, date: Str, sources: Str? = none) -> Text {
+  move = with_field(made, "date", date)
+  codes = sources else return move
+  move[..move.size - 1] + `,"sources":` + codes + "}"
+}
+
+const sherry_move: Str = `{"date":"2027-02-01","material":"wood","cask_type":"sherry"}`
 
 fn assessed(recipe: Str) -> Reply { assessment_of(propose(recipe)) }
 
@@ -1105,6 +1115,185 @@ test "a rest is from 0 to 3,650 days, and a recipe shows it" {
   })
 }
 
+fn wood_time_in(reply: Reply, component: Str = "youngest") -> (Int, Int) {
+  (reply.int_at("{component}.days_in_wood"), reply.int_at("{component}.finish_days"))
+}
+
+test "a planned finish gives a date, and changes no vessel and no other recipe" {
+  with_whisky_to_plan(() => {
+    unplanned = propose(plan_of(["B"], 12, "sherry"))
+    expect verdict_in(assessment_of(unplanned)) == (["wrong_cask_type"], none)
+    paths: List<Text> = [
+      "/recipes/{unplanned}/assessment",
+      "/vessels/B/contents",
+      "/vessels",
+      "/movements",
+    ]
+    before = paths.map(path => manager().get(path).body)
+
+    finished = assessed(plan_of(["B"], 12, "sherry", moves: [sherry_move]))
+    expect supportable_in(finished) == (12, none)
+    expect verdict_in(finished) == (["finish_too_short"], "2027-07-31")
+    expect wood_time_in(finished, "held_back_by.0.component") == (4475, 120)
+    expect finished.json_at("held_back_by.0.component.periods")
+      == `[{"vessel":"B","material":"wood","cask_type":"bourbon","from":"2015-03-01","until":"2027-02-01"},`
+        + `{"planned":true,"material":"wood","cask_type":"sherry","from":"2027-02-01","until":"2027-06-01"}]`
+
+    expect paths.map(path => manager().get(path).body) == before
+  })
+}
+
+test "whisky and new spirit in steel get a date once a move into wood is planned" {
+  with_whisky_to_plan(() => {
+    expect verdict_in(assessed(plan_of(["T"], 12))) == (["outside_wood"], none)
+    expect verdict_in(assessed(plan_of(["T"], 12, moves: [sherry_move])))
+      == (["too_young"], "2027-07-02")
+
+    spirit = assessed(plan_of(["N"], moves: [sherry_move]))
+    expect supportable_in(spirit) is none and verdict_in(spirit) == (["too_young"], "2030-02-01")
+  })
+}
+
+test "a move to steel isn't a rest, so waiting doesn't cure it" {
+  with_whisky_to_plan(() => {
+    recipe = plan_of(["B"], 12, on: "2027-03-15", moves: [move_to(steel, "2027-02-13")])
+    expect verdict_in(assessed(recipe)) == (["outside_wood"], none)
+  })
+}
+
+test "a move may take some of the sources" {
+  with_whisky_to_plan(() => {
+    from_b = move_to(sherry, "2027-02-01", `["B"]`)
+    stuck = assessed(plan_of(["B", "S", "T"], 12, "sherry", "2027-09-01", [from_b]))
+    expect verdict_in(stuck) == (["outside_wood", "wrong_cask_type"], none)
+    for at in 0..2 {
+      expect stuck.json_at("held_back_by.{at}.qualifies_on") == "null"
+      expect stuck.json_at("held_back_by.{at}.component.periods.1")
+        == `{"vessel":"T","material":"steel","from":"2026-10-01","until":"2027-09-01"}`
+    }
+
+    from_t = move_to(sherry, "2027-03-01", `["T"]`)
+    moved = assessed(plan_of(["B", "S", "T"], 12, "sherry", "2027-09-01", [from_b, from_t], 14))
+    expect supportable_in(moved) == (12, none)
+    expect verdict_in(moved) == (["finish_too_short"], "2027-09-11")
+    expect moved.text_at("held_back_by.0.component.periods.1.vessel") == "T"
+    expect wood_time_in(moved, "held_back_by.0.component") == (4402, 170)
+  })
+}
+
+test "a planned move can keep a claim, lose it, and earn it again" {
+  with_whisky_to_plan(() => {
+    kept = assessed(plan_of(["S"], 12, "sherry", moves: [sherry_move]))
+    expect verdict_in(kept) == ([], "2027-02-01") and kept.int_at("youngest.finish_days") == 4748
+
+    expect verdict_in(assessed(plan_of(["B"], none, "bourbon"))) == ([], "2027-01-08")
+    lost = plan_of(["B"], none, "bourbon", moves: [sherry_move])
+    expect verdict_in(assessed(lost)) == (["wrong_cask_type"], none)
+
+    earned = plan_of(["B"], none, "bourbon", moves: [sherry_move, move_to(bourbon, "2027-03-01")])
+    expect verdict_in(assessed(earned)) == ([], "2027-05-30")
+
+    // On one day, they take effect in the order listed.
+    same_day = plan_of(["B"], none, "bourbon", moves: [sherry_move, move_to(bourbon, "2027-02-01")])
+    expect verdict_in(assessed(same_day)) == ([], "2027-05-02")
+  })
+}
+
+test "nothing is bottled before the last move and the rest that follows it" {
+  with_whisky_to_plan(() => {
+    too_soon = plan_of(["S"], 12, "sherry", "2027-03-02", [sherry_move], 30)
+    expect refusal(manager().post("/recipes", too_soon)) == (400, "bad_date")
+
+    id = propose(plan_of(["S"], 12, "sherry", "2027-03-03", [sherry_move], 30))
+    expect verdict_in(assessment_of(id)) == ([], "2027-03-03")
+    expect refusal(assessment_of(id, "on=2027-03-02")) == (400, "bad_date")
+
+    shown = manager().get("/recipes/{id}")
+    expect shown.json_at("moves") == "[{sherry_move}]" and shown.int_at("rest_days") == 30
+  })
+}
+
+test "a move that's overdue is assessed as if it were made today, and shown as it was planned" {
+  with_whisky_to_plan(() => {
+    id = propose(plan_of(["B"], 12, "sherry", moves: [sherry_move]))
+    let_pass(day * 61)  // to 2027-03-10
+    overdue = assessment_of(id)
+    expect overdue.text_at("youngest.periods.1.from") == "2027-03-10"
+    expect wood_time_in(overdue) == (4475, 83)
+    expect verdict_in(overdue) == (["finish_too_short"], "2027-09-06")
+    expect manager().get("/recipes/{id}").json_at("moves") == "[{sherry_move}]"
+  })
+}
+
+test "a plan that's refused saves nothing" {
+  with_whisky_to_plan(() => {
+    saved = all_rows()
+    faults: List<(List<Text>, Text, Text?)> = [
+      ([move_to(sherry, "2027-01-07")], "bad_date", none),
+      ([move_to(sherry, "2027-03-01"), sherry_move], "bad_date", none),
+      ([move_to(`{"material":"wood"}`, "2027-02-01")], "cask_type_mismatch", none),
+      (
+        [move_to(`{"material":"glass","cask_type":"sherry"}`, "2027-02-01")],
+        "cask_type_mismatch",
+        none,
+      ),
+      (
+        [move_to(`{"material":"wood","cask_type":"port"}`, "2027-02-01")],
+        "unknown_cask_type",
+        none,
+      ),
+      ([move_to(sherry, "2027-02-01", `["S"]`)], "unknown_source", "S"),
+      ([sherry_move, move_to(sherry, "2027-02-01", `["B","b"]`)], "unknown_source", "b"),
+      ([move_to(sherry, "2027-02-01", `["B","B"]`)], "repeated_vessel", "B"),
+    ]
+
+    for (moves, code, vessel) in faults {
+      refused = manager().post("/recipes", plan_of(["B"], moves: moves.map(move => move[..])))
+      expect refusal(refused) == (400, code)
+      if vessel is some(named) { expect refused.text_at("vessel") == named }
+    }
+
+    for recipe in [
+      plan_of(["B"], moves: [move_to(sherry, "2027-02-01", "[]")]),
+      plan_of(["B"], moves: List.filled(11, sherry_move)),
+      plan_of(["B"], on: "9999-12-31", moves: [move_to(sherry, "9999-12-31")], rest_days: 1),
+    ] {
+      expect manager().post("/recipes", recipe).status() == 400
+    }
+
+    expect all_rows() == saved
+  })
+}
+
+test "ten moves may be dated today, and are shown in order and deleted with their recipe" {
+  with_whisky_to_plan(() => {
+    saved = all_rows()
+    kinds = [move_to(steel, "2027-01-08", `["T","B"]`), move_to(bourbon, "2027-01-08")]
+    moves = List.filled_by(10, at => kinds[at % 2][..])
+    id = propose(plan_of(["B", "T"], moves: moves))
+    expect manager().get("/recipes/{id}").json_at("moves") == "[{moves.join(",")}]"
+    expect assessment_of(id).int_at("youngest.periods.size") == 12
+    expect manager().delete("/recipes/{id}").status() == 204 and all_rows() == saved
+  })
+}
+
+test "a recipe that was saved before plans has none" {
+  before_upgrade = database.Migrations.steps[..30]
+  recipe: Sql = """
+    insert into vessel values ('OLD', 'steel', null);
+    insert into recipe (name, bottling_on, proposed_by) values ('Old', '2027-06-01', 1);
+    insert into recipe_source values (1, 'OLD', 10)
+    """
+
+  test_db.run(main, before_upgrade, inserts: [recipe], () => {
+    shown = manager().get("/recipes/1")
+    expect shown.json_at("moves") == "[]" and shown.int_at("rest_days") == 0
+    _ = fill("2020-01-01", "OLD")
+    expect assessment_of(1).json_at("youngest.periods")
+      == `[{"vessel":"OLD","material":"steel","from":"2020-01-01","until":"2027-06-01"}]`
+  })
+}
+
 // ## Roles
 
 test "each route is open to just the roles that need it" {
@@ -1150,6 +1339,10 @@ fn set_up_staff(name: Str) -> Customer {
   expect staff.post("/withdrawals", `{"date":"2020-01-01","from":"BUTT","litres":1}`).status()
     == 201
   expect blender.post("/recipes", recipe_of([name])).status() == 201
+  moves = [move_to(sherry, "2027-04-01", json.encode([name]))]
+  expect blender.post("/recipes", plan_of([name], 12, "sherry", moves: moves, rest_days: 30))
+      .status()
+    == 201
   expect staff.get("/vessels?after={staff.get("/vessels?limit=1").text_at("next")}").status() == 200
 
   Customer {
@@ -1159,6 +1352,7 @@ fn set_up_staff(name: Str) -> Customer {
       ([blender], "select * from movement"),
       ([blender], "select * from entry"),
       ([staff], "select * from recipe"),
+      ([staff], "select * from recipe_move"),
       ([staff, blender], "select * from amendment"),
       ([staff, blender], "select * from labeling_rule"),
       ([staff, blender], "select * from cask_type"),
@@ -1209,7 +1403,7 @@ fn all_rows() -> List<List<Text?>> {
     select t::text from account t union select t::text from labeling_rule t
     union select t::text from cask_type t union select t::text from vessel t
     union select t::text from movement t union select t::text from recipe t
-    union select t::text from amendment t order by 1
+    union select t::text from amendment t union select t::text from recipe_move t order by 1
     """)
 }
 

@@ -9,6 +9,7 @@ import server/owned
 import server/row_ids { Id }
 import server/verbs { Verbs }
 import ./access { Account, Vessels, Warehouse }
+import ./journey { Material }
 import ./refusals { about_vessel }
 import ./rules { CaskTypeName }
 import ./stock { Held, Stock }
@@ -66,10 +67,7 @@ pub fn find_all(edit tx: Tx, codes: [Code]) -> List<Vessel> {
 
   var seen = Set<Text>(), found = List<Vessel>()
   for code in codes {
-    if seen.has(code) {
-      fail about_vessel(code, error.bad_request("a vessel is named twice", code: "repeated_vessel"))
-    }
-
+    if seen.has(code) { fail named_twice(code) }
     seen.add(code)
     found.push(
       by_code.get(code) else fail about_vessel(
@@ -82,6 +80,10 @@ pub fn find_all(edit tx: Tx, codes: [Code]) -> List<Vessel> {
   found
 }
 
+pub fn named_twice(code: Str) -> error.Error {
+  about_vessel(code, error.bad_request("a vessel is named twice", code: "repeated_vessel"))
+}
+
 data NewVessel is Json { code: Code, material: MadeOf, cask_type: CaskTypeName? }
 
 pub fn check_material(edit tx: Tx, material: MadeOf, cask_type: CaskTypeName?) {
@@ -92,6 +94,15 @@ pub fn check_material(edit tx: Tx, material: MadeOf, cask_type: CaskTypeName?) {
   )
 
   if cask_type is some(name) { rules.check_cask_type(edit tx, "cask_type", name) }
+}
+
+// For a pair that has passed `check_material`.
+pub fn material_of(material: MadeOf, cask_type: Text?) -> Material {
+  match material {
+    :wood => :wood(cask_type else panic("each cask has a type"))
+    :steel => :steel
+    :glass => :glass
+  }
 }
 
 fn register(staff: Warehouse, edit tx: Tx, new: NewVessel) -> Created<Vessel> {
