@@ -33,7 +33,8 @@ pub fn Ledger.new() -> Ledger {
   Ledger { movements: [], cask_types: Vessel.all.map(vessel => "{vessel.cask_type}") }
 }
 
-pub data Stay { vessel: Vessel, cask_type: Text, from: Int }
+// A planned stay has no vessel.
+pub data Stay { vessel: Vessel?, cask_type: Text, from: Int }
 pub data Portion { filling: Int, stays: List<Stay> }
 
 // `poured_by` has each movement that any of it has been through.
@@ -159,4 +160,32 @@ pub fn supportable(portions: [Portion], on: Int) -> (Int, Text?)? {
   }
 
   (age, none)
+}
+
+// ## Plans
+
+// It takes every source if it names none.
+pub data Move { day: Int, cask_type: Text, sources: List<Vessel> }
+pub data Plan { moves: List<Move>, rest_days: Int }
+
+pub fn Plan.ready_day(self) -> Int { max(@moves.last()?.day else today, today) + @rest_days }
+
+// Returns all that the sources hold, with the stays that it will have had if it's bottled `on` that
+// day.
+pub fn Plan.bottled(self, sources: [Vessel], held: [Held], on: Int) -> List<Portion> {
+  var portions = List<Portion>()
+  for source in sources {
+    var stays = @moves
+      .filter(move => move.sources.is_empty() or move.sources.has(source))
+      .map(move => Stay { vessel: none, cask_type: move.cask_type, from: max(move.day, today) })
+    if @rest_days > 0 {
+      stays.push(Stay { vessel: none, cask_type: "", from: on - @rest_days })
+    }
+
+    for portion in held[Int(source)].portions {
+      portions.push(Portion { ..portion, stays: portion.stays + stays })
+    }
+  }
+
+  portions
 }
