@@ -20,7 +20,8 @@ import ./rules { CaskTypeName }
 import ./vessels { Code, MadeOf }
 
 pub fn add_routes(edit router: http.Router<Account>) {
-  router.change("POST /recipes", propose)
+  // The largest plan names 2,000 vessels in each of its moves, which takes 1.5 MB even unindented.
+  router.with(http.Options { max_body: 4 << 20 }, group => group.change("POST /recipes", propose))
   router.read("GET /recipes", list)
   router.query("GET /recipes/:id", show)
   router.change("DELETE /recipes/:id", remove)

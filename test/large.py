@@ -1,5 +1,5 @@
 #!/usr/bin/env python3
-"""Sends the built server its largest mixture and recipe, amends them, and races requests."""
+"""Sends the built server its largest mixture, recipe and plan, amends them, and races requests."""
 import datetime
 import json
 from concurrent.futures import ThreadPoolExecutor
@@ -34,6 +34,8 @@ def vat_and_finish():
     assert assessment["held_back_by"][0]["component"]["filling"] == youngest, assessment
     assert timed("GET", f"/vessels/{butts[0]}/contents")["component_count"] == MAX_SOURCES
 
+    largest_plans({**recipe, "sources": sources}, butts)
+
     # A year more in the vat takes a year off its age, unless the vat was really a cask.
     reason = "\N{TUMBLER GLASS}" * 1000
     timed("POST", f"/movements/{vatting}/amendments", {"date": day(2019), "reason": reason})
@@ -56,6 +58,38 @@ def vat_and_finish():
     for n in range(100):
         send("POST", f"/movements/{vatting}/amendments", {"date": day(2018, n), "reason": reason})
     assert [each["reason"] for each in timed("GET", "/amendments")["items"]] == [reason] * 100
+
+
+def largest_plans(recipe, butts):
+    """Plans the most moves and the longest rest for the butts, whose youngest is 100 on `unplanned`."""
+    unplanned = datetime.date(2105, 6, 22) + datetime.timedelta(1999)
+
+    def days_later(moves):
+        id = timed("POST", "/recipes", {**recipe, "moves": moves, "rest_days": 3650})["id"]
+        assert timed("GET", f"/recipes/{id}")["moves"] == moves
+        earliest = timed("GET", f"/recipes/{id}/assessment")["earliest_date"]
+        return (datetime.date.fromisoformat(earliest) - unplanned).days
+
+    def move(n, sources):
+        made = {"material": "wood", "cask_type": "sherry"} if n % 2 else {"material": "steel"}
+        return {"date": day(2080, n * 100), **made, "sources": sources}
+
+    # Every move names every butt, and five of them are followed by 100 days in steel.
+    assert days_later([move(n, butts) for n in range(10)]) == 3650 + 500
+
+    # The butts go 512 ways, until the last move puts them all in wood. Butt `at` had already waited
+    # that many days in the vat.
+    def days_in_steel(at):
+        days, is_in_steel = at, False
+        for n in range(9):
+            if at >> n & 1:
+                is_in_steel = n % 2 == 0
+            days += 100 * is_in_steel
+        return days
+
+    moves = [move(n, [butt for at, butt in enumerate(butts) if at >> n & 1]) for n in range(9)]
+    longest = max(map(days_in_steel, range(MAX_SOURCES)))
+    assert days_later(moves + [move(9, butts)]) == 3650 + longest - 1999
 
 
 def draw_at_once():
