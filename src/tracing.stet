@@ -33,7 +33,7 @@ pub spec fn is_held(component: Component, sources: [Lot], pours: [Pour], today: 
 
 // Whether whisky could take these periods from the pour `at` to a source. It only leaves a lot by a
 // later pour that's drawn from that lot, so it never passes to its vessel's next one.
-spec fn is_way(periods: [Period], at: Int, sources: [Lot], pours: [Pour], today: Date) -> Bool {
+pub spec fn is_way(periods: [Period], at: Int, sources: [Lot], pours: [Pour], today: Date) -> Bool {
   decreases periods.size
 
   pour = pours.get(at) else return false
