@@ -66,7 +66,13 @@ pub ReadingManager is verbs.Caller<Account> {
 // replaced until the change has been saved.
 fn Account.hold_token(self, edit tx: Tx) -> Int {
   token_hash = @token_hash else return @id
-  _ = tx.one<Text>("select pg_advisory_xact_lock_shared({@id})::text")
+  is_read_only = tx.one<Bool>("""
+    select current_setting('transaction_read_only')::boolean from pg_advisory_xact_lock_shared({@id})
+    """)
+
+  // A caller may also be admitted ahead of a large body, in a transaction that can neither lock a
+  // row nor save anything. They're admitted again in the change's own.
+  if is_read_only == true { return @id }
 
   // Without `for share`, this wouldn't see a replacement that it had just waited for.
   tx.one<Int>("select id from {Accounts.rows()} where token_hash = {token_hash} for share")

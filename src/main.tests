@@ -1278,6 +1278,18 @@ test "ten moves may be dated today, and are shown in order and deleted with thei
   })
 }
 
+test "a blender may send a recipe of up to 4 MiB, and other bodies are limited to 1 MiB" {
+  with_distillery(() => {
+    (blender, staff) = (hire(:blender), hire(:warehouse))
+    for (excess, status) in [(1, 413), (0, 201)] {
+      recipe = recipe_of(["BUTT"]).pad_end((4 << 20) + excess)
+      expect blender.post("/recipes", recipe).status() == status
+      vessel = with_field(steel, "code", "VAT").pad_end((1 << 20) + excess)
+      expect staff.post("/vessels", vessel).status() == status
+    }
+  })
+}
+
 test "a recipe that was saved before plans has none" {
   before_upgrade = database.Migrations.steps[..30]
   recipe: Sql = """
@@ -1410,11 +1422,14 @@ fn all_rows() -> List<List<Text?>> {
 
 test "once a token has been replaced, nothing more is saved with it" {
   route = each(0..15)
+
+  // A recipe's caller is also admitted ahead of its body, so it needs a longer head start to win.
+  last_round = if route == 3 { 15 } else { 7 }
   with_distillery(() => {
     var leaver = hire(:manager)
     _ = (hire(:blender), fill("2020-01-01", "BUTT"))
     set_peer("sql", :slow(10ms))
-    for round in 0..8 {
+    for round in 0..=last_round {
       (method, path, body) = one_of_each_write(round)[route]
       (reply, (next, saved)) = tasks.all(
         () => leaver.call(method, path, body),
@@ -1425,7 +1440,7 @@ test "once a token has been replaced, nothing more is saved with it" {
       )
 
       expect all_rows() == saved
-      expect reply.status() is 201 | 204 or (reply.status() == 401 and round < 7)
+      expect reply.status() is 201 | 204 or (reply.status() == 401 and round < last_round)
       leaver = next
     }
   })
