@@ -58,16 +58,14 @@ pub fn Plan.carry_out(self, take records: Records) -> Records {
   spec recorded = records.pours
   var pours = take records.pours, lots = List<Lot>()
   for done, source in sources {
-    invariant only_adds_planned(recorded, pours, today)
     invariant lots.size == done and every lot in lots { is_made(lot, pours) }
-    invariant every at, lot in lots { ends_in(lot, pours, sources[at], @moves, recorded, today) }
+
+    // Each source that's done has been taken by its own moves, whatever is added for the rest.
+    invariant only_adds_planned(recorded, pours, today)
+      and every at, lot in lots { ends_in(lot, pours, sources[at], @moves, recorded, today) }
 
     spec before = pours
     last = add_pours(edit pours, @moves, source, today)
-    prove every at, lot in lots { ends_in(lot, pours, sources[at], @moves, recorded, today) } by {
-      still_ends_in(lot, before, pours, sources[at], @moves, recorded, today)
-    }
-
     proof ends_from_the_record(last, before, pours, source, @moves, recorded, today)
     lots.push(last)
   }
@@ -103,10 +101,7 @@ fn add_pours(edit pours: List<Pour>, moves: [Move], source: Lot, today: Date) ->
     invariant only_adds_planned(old pours, pours, today) and is_made(lot, pours)
     invariant ends_in(lot, pours, source, moves[..at], old pours, today)
 
-    if not move.takes(source) {
-      proof skips_move(lot, pours, source, moves[..at + 1], old pours, today)
-      continue
-    }
+    if not move.takes(source) { continue }
 
     spec before = pours
     spec left = lot

@@ -83,7 +83,6 @@ proof fn ways_go_on(way: Way, lot: Lot, before: [Pour], pours: [Pour]) {
 
   (rest, earlier, stay) =
     (way.periods[1..], way.periods[..way.periods.size - 1], way.periods[way.periods.size - 1])
-  prove earlier[1..] == rest[..rest.size - 1]
   is_added = stay.vessel == added.into.vessel
     and stay.material == added.material
     and stay.from == added.date
@@ -117,19 +116,6 @@ proof fn way_has_one_end(way: Way, lots: [Lot], pours: [Pour]) {
 
 // ## One source's moves
 
-proof fn skips_move(
-  lot: Lot,
-  pours: [Pour],
-  source: Lot,
-  moves: [Move],
-  recorded: [Pour],
-  today: Date,
-) {
-  require not moves.is_empty(), not moves[moves.size - 1].takes(source)
-  require ends_in(lot, pours, source, moves[..moves.size - 1], recorded, today)
-  claim ends_in(lot, pours, source, moves, recorded, today)
-}
-
 proof fn makes_move(
   lot: Lot,
   before: [Pour],
@@ -159,32 +145,10 @@ proof fn makes_move(
     }
   } by {
     ways_go_on(way, lot, before, pours)
-    prove if way.periods.last() is some(stay) {
-      way.before(stay).reaches([lot], before)
-        == way.before(stay).follows(source, moves[..moves.size - 1], recorded, today)
-    }
   }
 }
 
 // ## All the sources
-
-proof fn still_ends_in(
-  lot: Lot,
-  before: [Pour],
-  pours: [Pour],
-  source: Lot,
-  moves: [Move],
-  recorded: [Pour],
-  today: Date,
-) {
-  require is_made(lot, before), only_adds_planned(before, pours, today)
-  require ends_in(lot, before, source, moves, recorded, today)
-  claim ends_in(lot, pours, source, moves, recorded, today)
-
-  prove every way: Way { way.reaches([lot], pours) == way.reaches([lot], before) } by {
-    other_ways_stay(way, lot, before, pours)
-  }
-}
 
 proof fn other_sources_add_nothing(
   way: Way,
@@ -246,20 +210,5 @@ proof fn holds_just_the_plan(planned: Records, plan: Plan, records: Records, com
   } by {
     way = Way { periods, at, until }
     way_has_one_end(way, planned.lots, planned.pours)
-    prove every nth, source in records.lots {
-      way.reaches([planned.lots[nth]], planned.pours)
-        == way.follows(source, plan.moves, records.pours, records.today)
-    } by {
-      prove ends_in(
-        planned.lots[nth],
-        planned.pours,
-        source,
-        plan.moves,
-        records.pours,
-        records.today,
-      )
-    }
   }
-
-  prove every at, pour in records.pours { planned.pours[at] == pour }
 }
