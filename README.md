@@ -52,6 +52,37 @@ Around a leap day, whisky that has been out of wood can come of age a day earlie
 counting would give. Spirit that was in a cask for an hour on 2025-02-28, and was casked again on
 2025-03-02, is three on 2028-03-01. Counting from its second cask would give 2028-03-02.
 
+## Planning a finish and a rest
+A recipe may plan up to 10 `moves`, and `rest_days` in steel just before bottling. This one puts the
+whisky above back into bourbon for a last finish, and then rests it for 30 days.
+
+    api /recipes --json '{"name": "Bourbon 18", "bottling_on": "2033-02-01", "age": 18,
+      "final_cask": "bourbon", "sources": [{"vessel": "S1", "litres": 80}], "rest_days": 30,
+      "moves": [{"date": "2032-09-01", "material": "wood", "cask_type": "bourbon"}]}'
+    api /recipes/2/assessment
+
+The rest puts its `earliest_date` back to 2033-05-01, and its periods now end with these.
+
+    {"vessel": "S1", "material": "wood", "cask_type": "sherry", "from": "2026-04-01", "until": "2032-09-01"},
+    {"planned": true, "material": "wood", "cask_type": "bourbon", "from": "2032-09-01", "until": "2033-01-02"},
+    {"planned": true, "material": "steel", "from": "2033-01-02", "until": "2033-02-01"}
+
+On a move's date the whisky goes into an empty vessel of that kind, and it stays there until its next
+move or the rest. A move with `sources`, such as `["S1"]`, takes only the whisky from those of the
+recipe's vessels. Moves are listed in date order, from today on, and those on one day take effect in
+that order. The rest shifts with the date that's assessed, and a `reason` goes by where the whisky is
+just before it.
+
+The *ready date* is the last move's date, or today if that's later or there are no moves, plus
+`rest_days`. A `bottling_on` or an `on` before it gets 400 `bad_date`. Without `on`, a recipe is assessed
+for the later of `bottling_on` and the ready date. `earliest_date` and `qualifies_on` are bottling
+dates, from the ready date on, so they include the rest.
+
+**A move whose date has passed hasn't been made, so it's assessed as if it were made today.** A plan
+isn't matched with movements that are recorded later: it always starts from what the recipe's vessels
+hold now. So once a move has been made and recorded, propose a new recipe from the vessels that the
+whisky is then in, with what's left of the plan.
+
 ## Routes
 Everyone with a token may read everything but the accounts, and a manager may do everything. A field
 marked `?` may be left out. Litres are of pure alcohol, to three places.
@@ -77,31 +108,40 @@ marked `?` may be left out. Litres are of pure alcohol, to three places.
 | `POST /movements/:id/amendments` | manager | `date`, `reason`. Corrects the date, within those of its vessels' previous and next movements |
 | `GET /movements`, `/movements/:id` | | `vessel?` |
 | `GET /amendments` | | Newest first. Each has `id`, `vessel` or `movement`, `was`, `now`, `reason`, `amended_by` and `amended_at` |
-| `POST /recipes` | blender | `name`, `bottling_on`, `age?`, `final_cask?`, `sources` (each `vessel`, `litres`) |
+| `POST /recipes` | blender | `name`, `bottling_on`, `age?`, `final_cask?`, `sources` (each `vessel`, `litres`), `moves?` (each `date`, `material`, `cask_type?`, `sources?`), `rest_days?` (0 to 3,650) |
 | `DELETE /recipes/:id` | blender | |
-| `GET /recipes`, `/recipes/:id` | | |
+| `GET /recipes`, `/recipes/:id` | | Only the second has `sources`, `moves` and `rest_days` |
 | `GET /recipes/:id/assessment` | | `on?`, to try another date |
 
 An amendment's `reason` has 1 to 1,000 characters, and its reply is its `id`. It can get 409 `no_change`,
 and one to a date can get 409 `voided` or `out_of_order`, or 400 `bad_date`. In the list, `was` and
 `now` are each `{"date"}` or `{"material", "cask_type"}`.
 
+A move's material and cask type are checked as a vessel's are. One that's out of order or before today
+gets 400 `bad_date`, and a code in its `sources` can get 400 `unknown_source` or `repeated_vessel`.
+
 Lists take `limit`, and `after` with the last page's `next`. A write that's sent again with the same
 `Idempotency-Key` header within a day isn't done twice, unless it asks for a new token. A refusal is
 JSON with an `error`, and where they apply a `code` and the `field` or `vessel` at fault.
 `GET /healthz` needs no token.
 
-A mixture or a recipe may have 2,000 sources, and each amount may be ten million litres. An assessment,
-or a vessel's contents, reads every movement that its whisky has been through. That takes about 3 s
-for whisky from 100,000 casks, and from about 250,000 it can fail with 500.
+A mixture or a recipe may have 2,000 sources, and each amount may be ten million litres. A recipe's
+body may be 4 MiB, and any other 1 MiB. An assessment, or a vessel's contents, reads every movement
+that its whisky has been through. That takes about 3 s for whisky from 100,000 casks, and from about
+250,000 it can fail with 500.
 
 ## What's proved, and what's tested
-The proofs about labels start from the movements and rules as they're loaded from the database, and
-end at a reply's fields, before those are written as JSON. They cover every call that returns, and
+The proofs about labels start from the movements, rules and plan as they're loaded from the database,
+and end at a reply's fields, before those are written as JSON. They cover every call that returns, and
 don't rule out one that panics or reaches a limit. Within that, these are proved for every input:
 - Each component that's shown is whisky that the vessels hold. Its periods are a way that some of its
   filling took, from lot to lot. A lot is what a vessel holds from one time that it's empty to the
   next, so a refill has nothing from the lot before it, unless that was poured back in.
+- With a plan, the whisky that's assessed is just what the vessels hold, each part with one more period
+  for each move that takes its source, in order. A move is made on its date, or today if that has
+  passed, and no recorded movement is changed. The other points here are about that whisky.
+- A rest is the last period, in steel, and ends on the day that's assessed. It adds no age and no
+  finish. The ready date is as it's given above, and an assessment is refused if it's for an earlier day.
 - Tracing never misses the youngest whisky or the shortest finish. Whatever it leaves out, it lists a
   component that's as young, and one with the same final cask and as short a finish.
 - A component's days in wood and its finish count only its periods in wood, and its age is the
@@ -109,8 +149,8 @@ don't rule out one that panics or reaches a limit. Within that, these are proved
 - `supportable` is true of all the whisky in the vessel or the recipe, and no true label claims more.
   No whisky is younger in years than `youngest`, or has the same years and fewer days in wood.
 - A recipe `qualifies` just when its label is true of all its whisky. The label is true on the
-  earliest date and every day after it, and on no day from today until then. If there's no date,
-  waiting doesn't make it true by the end of 9999.
+  earliest date and every day after it, and on no day from the ready date until then. If there's no
+  date, waiting doesn't make it true by the end of 9999.
 - `held_back_by` has each claim that falls short, once, and no other. Its component does fall short,
   for the `reason` given, and its date is the first on which that component, and the whole recipe,
   meets the claim.
@@ -134,11 +174,13 @@ These are only tested:
 - That amended records give the answers that they would have if they'd been right from the start, and
   that a refused amendment changes nothing.
 - The lists of amendments and of accounts, and who may read them.
+- Checking, saving and showing a plan, and that it changes no vessel and no other recipe. Generated
+  plans are compared with the plain model, and with carrying them out and recording them.
 - Which date is assessed if none is given, and that a recipe's vessels hold enough for it.
 - That the components that are listed grow no faster than the movements behind them.
 - That a component is only left out for others from its own filling, or from the latest of the new
   spirit that it was mixed with. So are the order and the paging of a vessel's components.
 - Simultaneous requests, amendments among them, and retries. On every route that writes, what each
   role can change, and that a token saves nothing once it's been replaced.
-- The built server, on the largest mixture and recipe (test/large.py) and on long histories
+- The built server, on the largest mixture, recipe and plan (test/large.py) and on long histories
   (test/long.py).
