@@ -39,7 +39,7 @@ fn show(_: SignedIn<Account>, request: http.Request, code: Code, wanted: Wanted)
 }
 
 fn describe(records: Records, wanted: Wanted) -> Contents {
-  spec on = wanted.on else records.ready
+  spec on = wanted.on else records.today
   claim fails == (on < records.ready)
   claim if succeeds { result.on == on and records.is_best(result.supportable, on) }
   claim if succeeds { records.is_youngest(result.youngest, on) }
@@ -49,7 +49,7 @@ fn describe(records: Records, wanted: Wanted) -> Contents {
     }
   }
 
-  blend = records.blend_on(wanted.on else records.ready)
+  blend = records.blend_on(wanted.on else records.today)
   var components = List<ComponentView>()
   for at in wanted.skip..min(wanted.skip + wanted.limit, blend.components.size) {
     components.push(blend.view(at))
