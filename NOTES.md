@@ -1,7 +1,10 @@
 # Notes
 
 ## Open questions for the owner
-There are none.
+- Should a manager be able to amend just one of a cask's seasonings? An amendment still says what a
+  vessel has always been, so on a re-seasoned cask it gives all the whisky that has ever been in it the
+  one type. Until that's decided, a wrong seasoning is put right by voiding what has been recorded in
+  the cask since, and seasoning it again. A wrong type from before a seasoning can't be amended alone.
 
 ## Rules that must always hold
 1. A label never says that whisky is older than its youngest component, however little of it
@@ -14,9 +17,9 @@ There are none.
 6. Whisky can't be drawn from a vessel that doesn't hold it, even by two people at once.
 7. Only warehouse staff and managers record movements, and only managers change the labeling rules.
 8. A vessel's balance, lot and date after each movement follow from its movement before, and what's
-   recorded only changes by being voided. Tracing relies on this. The one exception is that a date, or
-   a used vessel's material and cask type, may change by an amendment. The database refuses such a
-   change without one.
+   recorded only changes by being voided. Tracing relies on this. The exceptions are that a date, or
+   a used vessel's material and cask type, may change by an amendment, and an empty cask's type by a
+   seasoning. The database refuses such a change without one.
 9. Once a token has been replaced, nothing more is saved with it, even by a request that's under way.
 10. After an amendment, every assessment and every vessel's contents are just what they would be if
     the record had been right from the start.
@@ -28,6 +31,10 @@ There are none.
     never missed.
 14. A plan earns nothing for a day that has passed. It changes no record, no vessel's contents and no
     other recipe's answer.
+15. Only an empty cask is re-seasoned, even if someone is filling it at the same moment.
+16. Only warehouse staff and managers can record a seasoning, and a refused one changes nothing.
+17. A seasoning changes nothing about the whisky that was in the cask before it. Those periods keep
+    the type that the cask had when their pours were recorded.
 
 ## Other rules
 - A component's birthday is the anniversary of the day it first went into a cask, put back a day for
@@ -61,12 +68,15 @@ There are none.
 - A movement can only be voided while it's the latest of each of its vessels, so an older mistake in
   its litres or vessels means voiding the later movements and recording them again. A voided movement
   stays on record, and can't be amended.
+- The movement that emptied a cask can't be voided while the cask has another type than that whisky was
+  in. Seasoning it back to that type lets it be voided. Voiding never undoes a seasoning.
 - An amendment to a vessel says what it has always been, so it applies to all the whisky that has ever
-  been in it. A vessel that's unused may be amended too.
+  been in it, even before a seasoning. A vessel that's unused may be amended too.
 - A movement's date may be amended to any from its vessels' previous movements' to their next ones',
   leaving out voided ones, but not to after today. Movements keep their recorded order, so several
   that have the wrong year are amended one at a time, starting from the side that they're moving to.
-- An amendment that would change nothing is refused. A record may be amended again.
+- An amendment that would change nothing is refused. One to the type that a cask has now is a change if
+  whisky was in it under another. A record may be amended again.
 - If an amendment has several faults, an unknown record comes before a bad date or cask type, and then
   come `voided`, `no_change` and `out_of_order`.
 - Accounts aren't closed. A manager ends someone's access by replacing their token, and the account
