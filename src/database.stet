@@ -311,5 +311,68 @@ pub Migrations is db.Schema {
           primary key (recipe_id, position))
         """,
     ),
+
+    // A seasoning has no date, so it's placed after its cask's latest movement and amendment, with
+    // 0 for none. An older build would give a cask's new type to all the whisky that it has ever
+    // held.
+    db.step(
+      "create_seasoning",
+      """
+        create table seasoning (
+          id bigserial primary key,
+          vessel text not null references vessel,
+          after_movement bigint not null,
+          after_amendment bigint not null,
+          was_cask_type text not null references cask_type,
+          now_cask_type text not null references cask_type,
+          recorded_by bigint not null references account,
+          recorded_at timestamptz not null default now());
+        create index seasoning_in_order on seasoning (vessel, after_amendment, after_movement, id)
+        """,
+    ).block_rollback(),
+    db_rules.on_update("seasoning_is_final", "seasoning", "false"),
+    db_rules.on_delete("seasoning_stays_on_record", "seasoning", "false"),
+    db.step(
+      "add_vessel_last_seasoning",
+      "alter table vessel add column last_seasoning bigint references seasoning",
+    ),
+    db_rules.on_insert(
+      "seasoning_is_applied",
+      "seasoning",
+      "exists (select 1 from vessel where code = new.vessel and last_seasoning = new.id)",
+    ),
+    db_rules.on_insert(
+      "seasoned_cask_is_empty",
+      "seasoning",
+      """
+        coalesce(
+          (select balance = 0 and movement_id = new.after_movement from entry
+            where entry.vessel = new.vessel and not is_void order by movement_id desc limit 1),
+          new.after_movement = 0)
+        """,
+    ),
+    db_rules.on_update(
+      "used_vessel_is_only_amended_or_seasoned",
+      "vessel",
+      """
+        case when new.last_seasoning is distinct from old.last_seasoning then
+          new.last_seasoning > coalesce(old.last_seasoning, 0)
+            and new.last_amendment is not distinct from old.last_amendment
+            and exists (
+              select 1 from seasoning where id = new.last_seasoning and seasoning.vessel = new.code
+                and after_amendment = coalesce(new.last_amendment, 0)
+                and was_cask_type = old.cask_type and now_cask_type = new.cask_type)
+        when new.last_amendment is distinct from old.last_amendment then
+          new.last_amendment > coalesce(old.last_amendment, 0) and exists (
+            select 1 from amendment where id = new.last_amendment and amendment.vessel = new.code
+              and was_material = old.material and was_cask_type is not distinct from old.cask_type
+              and now_material = new.material and now_cask_type is not distinct from new.cask_type)
+        else
+          (new.material = old.material and new.cask_type is not distinct from old.cask_type)
+            or not exists (select 1 from entry where entry.vessel = new.code and not is_void)
+        end
+        """,
+    ),
+    db_rules.drop("used_vessel_is_only_amended"),
   ]
 }

@@ -158,7 +158,7 @@ test "what's recorded can only be voided, whole and latest first" {
 test "a vessel that's been used keeps its material and its cask type, if it isn't amended" {
   test_db.connect(f: connection => with db.Pool = db.new_pool(), Db = connection {
     open_ledger()
-    rule = "used_vessel_is_only_amended"
+    rule = "used_vessel_is_only_amended_or_seasoned"
     expect breaks(rule, "update vessel set cask_type = 'port' where code = 'FULL'")
     expect breaks(rule, "update vessel set material = 'glass' where code = 'EMPTY'")
     db.transaction(tx => tx.must_change("update vessel set material = 'glass' where code = 'NEW'"))
@@ -207,7 +207,7 @@ test "a used vessel only changes as its amendment says" {
       ("EMPTY", glass, port, port),
     ] {
       expect try_both(vessel_amendment(1, code, was, now), set_vessel(code, made, 1))
-        == "it broke the rule used_vessel_is_only_amended"
+        == "it broke the rule used_vessel_is_only_amended_or_seasoned"
     }
 
     expect breaks("amendment_is_applied", vessel_amendment(1, "FULL", sherry, port))
@@ -219,7 +219,7 @@ test "a used vessel only changes as its amendment says" {
 test "a vessel's amendment can't be used again, or for another vessel" {
   test_db.connect(f: connection => with db.Pool = db.new_pool(), Db = connection {
     open_ledger()
-    rule = "used_vessel_is_only_amended"
+    rule = "used_vessel_is_only_amended_or_seasoned"
     expect try_both(vessel_amendment(1, "NEW", steel, glass), set_vessel("NEW", glass, 1))
       == "saved"
     expect breaks(rule, set_vessel("EMPTY", glass, 1))
@@ -293,5 +293,88 @@ test "an amendment stays on record, unchanged" {
       == "saved"
     expect breaks("amendment_is_final", "update amendment set reason = 'no reason'")
     expect breaks("amendment_stays_on_record", "delete from amendment where id = 1")
+  })
+}
+
+// ## Seasonings
+
+// As it stands, this is right for the cask that `open_with_empty_cask` leaves.
+data Seasoning {
+  id: Int = 1,
+  vessel: Text = "CASK",
+  after_movement: Int = 60,
+  after_amendment: Int = 0,
+  was: Text = "sherry",
+  now: Text = "port",
+}
+
+fn open_with_empty_cask() {
+  open_ledger()
+  db.transaction(tx => tx.execute("insert into vessel values ('CASK', 'wood', 'sherry')"))
+  db.transaction(tx => insert(edit tx, 50, "filling", "2020-01-01", [pour("CASK", 1, 5, 5)]))
+  db.transaction(tx => insert(edit tx, 60, "withdrawal", "2021-01-01", [draw("CASK", 1, 5, 0)]))
+}
+
+fn Seasoning.insert(self) -> sql.Statement {
+  """
+    insert into seasoning
+    values ({@id}, {@vessel}, {@after_movement}, {@after_amendment}, {@was}, {@now}, 1)
+    """
+}
+
+fn set_cask_type(code: Str, cask_type: Str, seasoning: Int?) -> sql.Statement {
+  "update vessel set cask_type = {cask_type}, last_seasoning = {seasoning} where code = {code}"
+}
+
+fn try_seasoning(new: Seasoning) -> Text {
+  try_both(new.insert(), set_cask_type(new.vessel, new.now, new.id))
+}
+
+test "a seasoning has to come just after the movement that emptied its cask" {
+  test_db.connect(f: connection => with db.Pool = db.new_pool(), Db = connection {
+    open_with_empty_cask()
+    for (vessel, after_movement) in [("FULL", 10), ("FULL", 0), ("CASK", 50), ("CASK", 70)] {
+      expect try_seasoning(Seasoning { vessel, after_movement })
+        == "it broke the rule seasoned_cask_is_empty"
+    }
+
+    db.transaction(tx => void(edit tx, 60))
+    expect try_seasoning(Seasoning {}) == "it broke the rule seasoned_cask_is_empty"
+  })
+}
+
+test "an emptied cask's type only changes as a new seasoning of its own says" {
+  test_db.connect(f: connection => with db.Pool = db.new_pool(), Db = connection {
+    open_with_empty_cask()
+    rule = "used_vessel_is_only_amended_or_seasoned"
+    expect breaks(rule, set_cask_type("CASK", "port", none))
+    expect breaks("seasoning_is_applied", Seasoning {}.insert())
+    for wrong in [
+      Seasoning { was: "port" },
+      Seasoning { now: "sherry" },
+      Seasoning { after_amendment: 1 },
+    ] {
+      expect try_both(wrong.insert(), set_cask_type("CASK", "port", 1))
+        == "it broke the rule {rule}"
+    }
+
+    expect try_seasoning(Seasoning {}) == "saved"
+    expect breaks(rule, set_cask_type("FULL", "port", 1))
+
+    expect try_seasoning(Seasoning { id: 2, was: "port", now: "sherry" }) == "saved"
+    expect breaks(rule, set_cask_type("CASK", "port", 1))
+    expect breaks(rule, set_cask_type("CASK", "port", 2))
+    expect breaks(rule, set_cask_type("CASK", "sherry", none))
+  })
+}
+
+test "a seasoning stays on record, unchanged" {
+  test_db.connect(f: connection => with db.Pool = db.new_pool(), Db = connection {
+    open_with_empty_cask()
+    expect try_seasoning(Seasoning {}) == "saved"
+    expect breaks("seasoning_is_final", "update seasoning set was_cask_type = 'port'")
+
+    expect try_seasoning(Seasoning { id: 2, was: "port", now: "sherry" }) == "saved"
+    expect breaks("seasoning_stays_on_record", "delete from seasoning where id = 1")
   })
 }
