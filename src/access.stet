@@ -162,6 +162,15 @@ pub fn writable_vessels(_: Warehouse) -> sql.Writable<Vessels, sql.Everyone> { V
 
 pub fn amendable_vessels(_: Manager) -> sql.Writable<Vessels, sql.Everyone> { Vessels.rows() }
 
+pub type Seasonings {}
+Seasonings is tables.Shared { name = "seasoning" }
+
+pub fn seasonings() -> sql.Rows<Seasonings> { Seasonings.rows().read_only() }
+
+pub fn writable_seasonings(_: Warehouse) -> sql.Writable<Seasonings, sql.Everyone> {
+  Seasonings.rows()
+}
+
 pub type Movements {}
 Movements is tables.Shared { name = "movement" }
 

@@ -20,12 +20,14 @@ import ./movements
 import ./recipes
 import ./refusals
 import ./rules
+import ./seasonings
 import ./vessels
 
 fn add_routes(edit router: http.Router<Account>) {
   accounts.add_routes(edit router)
   rules.add_routes(edit router)
   vessels.add_routes(edit router)
+  seasonings.add_routes(edit router)
   movements.add_routes(edit router)
   amendments.add_routes(edit router)
   history.add_routes(edit router)

@@ -1307,6 +1307,201 @@ test "a recipe that was saved before plans has none" {
   })
 }
 
+// ## Seasonings
+
+// Today is 2027-01-08. B, C and U are bourbon casks, and T is steel. C has been emptied, and U has
+// never been used.
+fn with_emptied_cask(scene: fn()) {
+  with_distillery(() => {
+    move_clock(day * -52)
+    for (code, made) in [("B", bourbon), ("C", bourbon), ("U", bourbon), ("T", steel)] {
+      expect manager().post("/vessels", with_field(made, "code", code)).status() == 201
+    }
+
+    emptying = `{"date":"2026-06-01","from":"C","litres":150,"empties":true}`
+    expect fill("2010-01-01", "C", 200) == 1
+    expect fill("2015-03-01", "B", 200) == 2
+    expect manager().post("/withdrawals", emptying).int_at("id") == 3
+    scene()
+  })
+}
+
+fn try_season(code: Str, cask_type: Str, by: TestClient = manager()) -> Reply {
+  by.post("/vessels/{code}/seasonings", json.object().text("cask_type", cask_type).finish())
+}
+
+fn season(code: Str, cask_type: Str) { expect try_season(code, cask_type).status() == 201 }
+
+fn cask_type_of(code: Str) -> Text { manager().get("/vessels/{code}").text_at("cask_type") }
+
+test "a cask comes back with a new type, which outlasts a restart and isn't a movement" {
+  with_emptied_cask(() => {
+    staff = hire(:warehouse)
+    cask = `{"code":"C","material":"wood","cask_type":"sherry","litres":0.000,"lot":1,"last_moved_on":"2026-06-01"}`
+    seasoned = try_season("C", "sherry", by: staff)
+    expect seasoned.status() == 201 and seasoned.body == cask
+
+    let_pass(1h)
+    expect staff.get("/vessels/C").body == cask and staff.get("/vessels").body.contains(cask)
+    expect staff.get("/movements").int_at("items.size") == 3
+    expect refusal(try_season("C", "sherry", by: staff)) == (409, "no_change")
+  })
+}
+
+test "a retry is answered with the first seasoning, even if a reply is lost" {
+  with_emptied_cask(() => {
+    staff = hire(:warehouse).with_header("idempotency-key", "k")
+    _ = simulate(only: [:lost_reply], () => try_season("C", "sherry", by: staff))
+    first = try_season("C", "sherry", by: staff)
+    expect first.status() == 201 and first.body == manager().get("/vessels/C").body
+
+    season("C", "bourbon")
+    expect try_season("C", "sherry", by: staff).body == first.body
+    expect cask_type_of("C") == "bourbon"
+  })
+}
+
+test "whisky is finished in a re-seasoned cask" {
+  with_emptied_cask(() => {
+    season("C", "sherry")
+    _ = transfer("2027-01-08", "B", "C", 100)
+    finished = assessed(plan_of(["C"], 12, "sherry"))
+    expect supportable_in(finished) == (12, none)
+    expect verdict_in(finished) == (["finish_too_short"], "2027-07-07")
+    expect wood_time_in(finished, "held_back_by.0.component") == (4475, 144)
+    expect finished.json_at("held_back_by.0.component.periods.1")
+      == `{"vessel":"C","material":"wood","cask_type":"sherry","from":"2027-01-08","until":"2027-06-01"}`
+  })
+}
+
+test "the next pour goes into a cask of the new type, whatever its date" {
+  with_emptied_cask(() => {
+    season("C", "sherry")
+    _ = fill("2026-12-01", "C")
+    shown = contents_of("C")
+    expect supportable_in(shown) is none and shown.int_at("component_count") == 1
+    expect shown.int_at("youngest.age") == 0 and wood_time_in(shown) == (38, 38)
+    expect shown.text_at("youngest.final_cask") == "sherry"
+    expect assessed(plan_of(["C"], none, "sherry")).text_at("earliest_date") == "2029-12-01"
+  })
+}
+
+test "a cask may be re-seasoned again, or before it's used" {
+  with_emptied_cask(() => {
+    for (code, cask_type) in [("C", "sherry"), ("C", "bourbon"), ("U", "sherry")] {
+      season(code, cask_type)
+    }
+
+    _ = transfer("2027-01-08", "B", "C", 100)
+    kept = assessed(plan_of(["C"], 12, "bourbon"))
+    expect verdict_in(kept) == ([], "2027-03-01") and wood_time_in(kept) == (4475, 4475)
+
+    expect manager().put("/vessels/U", steel).status() == 204
+    _ = fill("2020-01-01", "U")
+    expect wood_time_in(contents_of("U")) == (0, 0)
+  })
+}
+
+test "a cask isn't re-seasoned until its last drop is out" {
+  with_emptied_cask(() => {
+    from_b = `{"date":"2027-01-08","from":"B","litres":`
+    expect manager().post("/withdrawals", from_b + "199.999}").status() == 201
+    for cask_type in ["sherry", "bourbon"] {
+      expect refusal(try_season("B", cask_type)) == (409, "not_empty")
+    }
+
+    expect cask_type_of("B") == "bourbon"
+    expect manager().post("/withdrawals", from_b + "0.001}").status() == 201
+    season("B", "sherry")
+  })
+}
+
+test "a seasoning that's refused changes nothing" {
+  with_emptied_cask(() => {
+    blender = hire(:blender)
+    saved = all_rows()
+    expect try_season("C", "sherry", by: blender).status() == 403
+    for unknown in ["port", "Sherry", ""] {
+      expect try_season("X", unknown).status() == 404
+      for code in ["C", "T", "B"] {
+        expect refusal(try_season(code, unknown)) == (400, "unknown_cask_type")
+      }
+    }
+
+    for (code, cask_type, why) in [
+      ("T", "sherry", "not_a_cask"),
+      ("JAR", "sherry", "not_a_cask"),
+      ("B", "sherry", "not_empty"),
+      ("C", "bourbon", "no_change"),
+    ] {
+      refused = try_season(code, cask_type)
+      expect refusal(refused) == (409, why) and refused.text_at("vessel") == code
+    }
+
+    expect manager().post("/vessels/C/seasonings", `{}`).status() == 400
+    expect try_season("C", "a\0b").status() == 400
+    expect refusal(manager().put("/vessels/C", sherry)) == (409, "vessel_used")
+    expect all_rows() == saved
+
+    _ = fill("2027-01-08", "T")
+    expect refusal(try_season("T", "sherry")) == (409, "not_a_cask")
+  })
+}
+
+test "whisky that has left a cask keeps the type that the cask had" {
+  with_emptied_cask(() => {
+    _ = transfer("2026-01-01", "B", "T", 200)
+    recipe = propose(plan_of(["T"], none, "sherry"))
+    before = (contents_of("T").body, assessment_of(recipe).body)
+    season("B", "sherry")
+    expect (contents_of("T").body, assessment_of(recipe).body) == before
+
+    // It goes back into the same cask, and out again before that's bourbon once more.
+    _ = (transfer("2026-01-01", "T", "B", 200), transfer("2026-02-01", "B", "T", 200))
+    season("B", "bourbon")
+    shown = contents_of("T")
+    expect [0, 2].map(at => shown.text_at("youngest.periods.{at}.cask_type"))
+      == ["bourbon", "sherry"]
+    expect shown.int_at("youngest.finish_days") == 31
+  })
+}
+
+test "a cask that's filled and re-seasoned at once is only re-seasoned if that came first" {
+  (code, date) = (each("C", "U"), "2027-01-08")
+  with_emptied_cask(() => {
+    (seasoned, _) =
+      simulate(only: [], () => tasks.all(() => try_season(code, "sherry"), () => fill(date, code)))
+    expect seasoned.status() == 201 or refusal(seasoned) == (409, "not_empty")
+    cask_type = if seasoned.status() == 201 { "sherry" } else { "bourbon" }
+    expect cask_type_of(code) == cask_type
+    expect contents_of(code).text_at("youngest.final_cask") == cask_type
+  })
+}
+
+test "when several people record a seasoning at once, it's saved once" {
+  with_emptied_cask(() => {
+    statuses = simulate(only: [], () => tasks.map_index(3, _ => try_season("C", "sherry").status()))
+    expect statuses.sorted() == [201, 409, 409]
+  })
+}
+
+test "a cask that was emptied before there were seasonings can be re-seasoned" {
+  before_upgrade = database.Migrations.steps[..32]
+  history: Sql = """
+    insert into cask_type values ('bourbon', 90), ('sherry', 180);
+    insert into vessel values ('OLD', 'wood', 'bourbon'), ('TANK', 'steel', null);
+    with added as (insert into movement values (1, 'filling', '2010-01-01', null, 1))
+      insert into entry values (1, 'OLD', 1, true, 5, 0, 5);
+    with added as (insert into movement values (2, 'transfer', '2020-01-01', null, 1))
+      insert into entry values (2, 'OLD', 1, false, 5, 0, 0), (2, 'TANK', 1, true, 5, 0, 5)
+    """
+
+  test_db.run(main, before_upgrade, inserts: [history], () => {
+    season("OLD", "sherry")
+    expect supportable_in(contents_of("TANK")) == (10, "bourbon")
+  })
+}
+
 // ## Roles
 
 test "each route is open to just the roles that need it" {
@@ -1321,6 +1516,7 @@ test "each route is open to just the roles that need it" {
 
     for path in [
       "/vessels", "/fillings", "/transfers", "/mixtures", "/withdrawals", "/movements/1/void",
+      "/vessels/A/seasonings",
     ] {
       expect anonymous().post(path, "").status() == 401 and blender.post(path, "").status() == 403
     }
@@ -1344,6 +1540,8 @@ fn set_up_staff(name: Str) -> Customer {
   }
 
   expect staff.put("/vessels/{name}-spare", `{"material":"glass"}`).status() == 204
+  expect staff.post("/vessels", with_field(bourbon, "code", "{name}-cask")).status() == 201
+  expect try_season("{name}-cask", "sherry", by: staff).status() == 201
   _ = fill("2020-01-01", "BUTT", 10_000)
   expect amend_date(fill("2020-01-01", name), "2019-01-01", name, by: boss).status() == 201
   _ = transfer("2020-01-01", "BUTT", name, 10)
@@ -1362,6 +1560,7 @@ fn set_up_staff(name: Str) -> Customer {
     people: [boss, staff, blender],
     never_changes: [
       ([blender], "select * from vessel"),
+      ([blender], "select * from seasoning"),
       ([blender], "select * from movement"),
       ([blender], "select * from entry"),
       ([staff], "select * from recipe"),
@@ -1384,6 +1583,12 @@ test "no route lets a role change what isn't theirs to change" {
 fn one_of_each_write(round: Int) -> List<(Text, Text, Text)> {
   moved = `{"date":"2020-01-01","litres":1,`
   other_than_butt = if manager().get("/vessels/BUTT").contains("sherry") { bourbon } else { sherry }
+  other_than_barrel = if manager().get("/vessels/BARREL").contains("sherry") {
+    "bourbon"
+  } else {
+    "sherry"
+  }
+
   [
     ("POST", "/movements/{fill("2020-01-01", "JAR")}/void", ""),
     (
@@ -1408,6 +1613,11 @@ fn one_of_each_write(round: Int) -> List<(Text, Text, Text)> {
       "/mixtures",
       `{"date":"2020-01-01","into":"TANK","sources":[{"vessel":"BUTT","litres":1}]}`,
     ),
+    (
+      "POST",
+      "/vessels/BARREL/seasonings",
+      json.object().text("cask_type", other_than_barrel).finish(),
+    ),
   ]
 }
 
@@ -1416,12 +1626,13 @@ fn all_rows() -> List<List<Text?>> {
     select t::text from account t union select t::text from labeling_rule t
     union select t::text from cask_type t union select t::text from vessel t
     union select t::text from movement t union select t::text from recipe t
-    union select t::text from amendment t union select t::text from recipe_move t order by 1
+    union select t::text from amendment t union select t::text from recipe_move t
+    union select t::text from seasoning t order by 1
     """)
 }
 
 test "once a token has been replaced, nothing more is saved with it" {
-  route = each(0..15)
+  route = each(0..16)
 
   // A recipe's caller is also admitted ahead of its body, so it needs a longer head start to win.
   last_round = if route == 3 { 15 } else { 7 }

@@ -1,0 +1,72 @@
+// The route by which staff record that an empty cask has a new type. The whisky that was in it
+// before keeps the old one, so each seasoning is saved with the type that it ended.
+import error
+import json { Json }
+import sql { Row }
+import server/db { Tx }
+import server/http { Created }
+import server/row
+import server/verbs { Verbs }
+import ./access { Account, Warehouse }
+import ./refusals { about_vessel }
+import ./rules
+import ./vessels { Code, MadeOf, Vessel }
+
+pub fn add_routes(edit router: http.Router<Account>) {
+  router.change("POST /vessels/:code/seasonings", season)
+}
+
+// It takes any text, so that a name that no type could have is refused as any unknown one is.
+data Seasoning is Json { cask_type: Text }
+
+// Transactions are serializable, so the cask is still empty at the commit.
+fn season(staff: Warehouse, edit tx: Tx, code: Code, new: Seasoning) -> Created<Vessel> {
+  cask = vessels.find(edit tx, code)
+  rules.check_cask_type(edit tx, "cask_type", new.cask_type)
+  was = cask.cask_type
+    else fail about_vessel(code, error.conflict("the vessel isn't a cask", code: "not_a_cask"))
+
+  if cask.litres > 0 {
+    fail about_vessel(code, error.conflict("the cask isn't empty", code: "not_empty"))
+  }
+
+  if was == new.cask_type {
+    fail about_vessel(code, error.conflict("the cask already has that type", code: "no_change"))
+  }
+
+  id = row.required(tx.execute_one<Int>("""
+    insert into {access.writable_seasonings(staff)}
+      (vessel, after_movement, after_amendment, was_cask_type, now_cask_type, recorded_by)
+    values ({code},
+      (select coalesce(max(entry.movement_id), 0) from {access.entries()} where entry.vessel = {code}),
+      (select coalesce(vessel.last_amendment, 0) from {access.vessels()} where vessel.code = {code}),
+      {was}, {new.cask_type}, {staff.account_id})
+    returning id
+    """))
+
+  tx.must_change("""
+    update {access.writable_vessels(staff)} set cask_type = {new.cask_type}, last_seasoning = {id}
+    where code = {code}
+    """)
+
+  Created(Vessel { ..cask, cask_type: new.cask_type })
+}
+
+pub data EntryWithMaterial { movement_id: Int, vessel: Text, material: MadeOf, cask_type: Text? }
+pub EntryWithMaterial is Row
+
+// The entries that count, each with what its vessel was at the time. A cask had the type that its
+// next seasoning ended, or if there's none, the one that it has now. An amendment says what it has
+// always been, so the seasonings before that are left out.
+pub fn entries_with_material() -> sql.Rows<EntryWithMaterial> {
+  """
+    select entry.movement_id, entry.vessel, material,
+      coalesce(ended.was_cask_type, vessel.cask_type) as cask_type
+    from {access.entries()} join {access.vessels()} on vessel.code = entry.vessel
+    left join lateral (
+      select was_cask_type from {access.seasonings()}
+      where seasoning.vessel = vessel.code and after_movement >= entry.movement_id
+        and after_amendment = coalesce(vessel.last_amendment, 0)
+      order by after_movement, seasoning.id limit 1) ended on true
+    """
+}
