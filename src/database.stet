@@ -374,5 +374,18 @@ pub Migrations is db.Schema {
         """,
     ),
     db_rules.drop("used_vessel_is_only_amended"),
+    db_rules.on_update(
+      "voided_entry_has_its_cask_type",
+      "entry",
+      """
+        coalesce(
+          (select seasoning.was_cask_type = vessel.cask_type
+            from vessel join seasoning on seasoning.vessel = vessel.code
+            where vessel.code = new.vessel and seasoning.after_movement >= new.movement_id
+              and seasoning.after_amendment = coalesce(vessel.last_amendment, 0)
+            order by seasoning.after_movement, seasoning.id limit 1),
+          true)
+        """,
+    ),
   ]
 }

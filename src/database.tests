@@ -368,6 +368,18 @@ test "an emptied cask's type only changes as a new seasoning of its own says" {
   })
 }
 
+test "a cask only gets its whisky back while it has the type that it had" {
+  test_db.connect(f: connection => with db.Pool = db.new_pool(), Db = connection {
+    open_with_empty_cask()
+    expect try_seasoning(Seasoning {}) == "saved"
+    expect outcome_of(() => db.transaction(tx => void(edit tx, 60)))
+      == "it broke the rule voided_entry_has_its_cask_type"
+
+    expect try_seasoning(Seasoning { id: 2, was: "port", now: "sherry" }) == "saved"
+    db.transaction(tx => void(edit tx, 60))
+  })
+}
+
 test "a seasoning stays on record, unchanged" {
   test_db.connect(f: connection => with db.Pool = db.new_pool(), Db = connection {
     open_with_empty_cask()

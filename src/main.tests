@@ -1485,6 +1485,46 @@ test "when several people record a seasoning at once, it's saved once" {
   })
 }
 
+test "a cask's emptying can't be voided while it has another type" {
+  with_emptied_cask(() => {
+    season("C", "sherry")
+    expect void(fill("2026-12-01", "C")).status() == 204 and cask_type_of("C") == "sherry"
+
+    saved = all_rows()
+    refused = void(3)
+    expect refusal(refused) == (409, "reseasoned") and refused.text_at("vessel") == "C"
+    expect all_rows() == saved
+
+    season("C", "bourbon")
+    expect void(3).status() == 204
+    _ = transfer("2027-01-08", "B", "C", 100)
+    expect supportable_in(contents_of("C")) == (11, "bourbon")
+  })
+}
+
+test "a cask whose movements were all voided can be corrected, whatever it was seasoned with" {
+  with_emptied_cask(() => {
+    for cask_type in ["sherry", "bourbon"] { season("C", cask_type) }
+    expect void(3).status() == 204 and void(1).status() == 204
+    expect manager().put("/vessels/C", sherry).status() == 204
+    _ = fill("2010-01-01", "C")
+    expect supportable_in(contents_of("C")) == (17, "sherry")
+  })
+}
+
+test "a cask can't be re-seasoned while its emptying is voided" {
+  with_emptied_cask(() => {
+    (seasoned, voided) =
+      simulate(only: [], () => tasks.all(() => try_season("C", "sherry"), () => void(3)))
+    expect (seasoned.status(), voided.status(), cask_type_of("C"), litres_in("C")) is (
+      201,
+      409,
+      "sherry",
+      "0.000",
+    ) | (409, 204, "bourbon", "200.000")
+  })
+}
+
 test "a cask that was emptied before there were seasonings can be re-seasoned" {
   before_upgrade = database.Migrations.steps[..32]
   history: Sql = """

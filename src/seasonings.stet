@@ -70,3 +70,19 @@ pub fn entries_with_material() -> sql.Rows<EntryWithMaterial> {
       order by after_movement, seasoning.id limit 1) ended on true
     """
 }
+
+// Fails if voiding the movement would put whisky back in a cask that now has another type. That
+// cask would then have been re-seasoned while it was full.
+pub fn check_void(edit tx: Tx, movement_id: Int) {
+  code = tx.one<Text>("""
+    select code from {entries_with_material()} own join {access.vessels()} on code = own.vessel
+    where own.movement_id = {movement_id} and own.cask_type <> vessel.cask_type
+    order by code limit 1
+    """)
+    else return
+
+  fail about_vessel(
+    code,
+    error.conflict("the cask has since been given another type", code: "reseasoned"),
+  )
+}
