@@ -13,6 +13,7 @@ import ./access { Account, Manager }
 import ./ledger
 import ./refusals { about_vessel }
 import ./rules { CaskTypeName }
+import ./seasonings
 import ./vessels { Code, MadeOf }
 
 pub fn add_routes(edit router: http.Router<Account>) {
@@ -41,15 +42,17 @@ fn amend_vessel(
 ) -> Created<Amended> {
   was = vessels.find(edit tx, code)
   vessels.check_material(edit tx, new.material, new.cask_type)
-  if was.material == new.material and was.cask_type == new.cask_type {
+  earlier = seasonings.earlier_types(edit tx, was)
+  if was.material == new.material and was.cask_type == new.cask_type and earlier.is_empty() {
     fail about_vessel(code, no_change())
   }
 
   id = row.required(tx.execute_one<Int>("""
     insert into {access.writable_amendments(manager)}
-      (vessel, was_material, was_cask_type, now_material, now_cask_type, reason, amended_by)
-    values ({code}, {was.material}, {was.cask_type}, {new.material}, {new.cask_type}, {new.reason},
-      {manager.account_id})
+      (vessel, was_material, was_cask_type, earlier_cask_types, now_material, now_cask_type, reason,
+        amended_by)
+    values ({code}, {was.material}, {was.cask_type}, {earlier}::text[], {new.material},
+      {new.cask_type}, {new.reason}, {manager.account_id})
     returning id
     """))
 
@@ -120,6 +123,7 @@ data AmendmentRow is Row {
   vessel: Text?,
   was_material: MadeOf?,
   was_cask_type: Text?,
+  earlier_cask_types: List<Text>,
   now_material: MadeOf?,
   now_cask_type: Text?,
   movement_id: Int?,
@@ -142,6 +146,7 @@ data Amendment {
   vessel: Text?,
   movement: Int?,
   was: Details,
+  earlier_cask_types: List<Text>??,  // left out unless it replaced some
   now: Details,
   reason: Text,
   amended_by: Int,
@@ -158,6 +163,11 @@ fn list(_: SignedIn<Account>, paging: owned.Wanted<100>) -> Page<Amendment> {
     vessel: saved.vessel,
     movement: saved.movement_id,
     was: details(saved.was_date, saved.was_material, saved.was_cask_type),
+    earlier_cask_types: if saved.earlier_cask_types.is_empty() {
+      none
+    } else {
+      some(saved.earlier_cask_types)
+    },
     now: details(saved.now_date, saved.now_material, saved.now_cask_type),
     reason: saved.reason,
     amended_by: saved.amended_by,

@@ -387,5 +387,9 @@ pub Migrations is db.Schema {
           true)
         """,
     ),
+    db.step(
+      "add_amendment_earlier_cask_types",
+      "alter table amendment add column earlier_cask_types text[] not null default '\{}'",
+    ),
   ]
 }

@@ -1525,6 +1525,56 @@ test "a cask can't be re-seasoned while its emptying is voided" {
   })
 }
 
+test "an amendment says what a re-seasoned cask has always been, and lists each type it replaced" {
+  (made, label) =
+    each<(Str, (Int, Text?)?)>((sherry, (10, "sherry")), (bourbon, (10, "bourbon")), (steel, none))
+  with_emptied_cask(() => {
+    _ = transfer("2026-01-01", "B", "T", 200)
+    season("B", "sherry")
+    expect amend_vessel("B", made).status() == 201
+    expect supportable_in(contents_of("T")) == label
+    expect refusal(amend_vessel("B", made)) == (409, "no_change")
+
+    listed = manager().get("/amendments")
+    expect listed.json_at("items.0.was") == sherry
+    expect listed.json_at("items.0.earlier_cask_types") == `["bourbon"]`
+  })
+}
+
+test "a cask's past whisky keeps an amended type through a later seasoning" {
+  with_emptied_cask(() => {
+    _ = transfer("2026-01-01", "B", "T", 200)
+    season("B", "sherry")
+    expect amend_vessel("B", sherry).status() == 201
+    season("B", "bourbon")
+    expect supportable_in(contents_of("T")) == (10, "sherry")
+  })
+}
+
+test "a type that a cask never held whisky under needs no amendment" {
+  with_emptied_cask(() => {
+    season("U", "sherry")
+    _ = fill("2020-01-01", "U")
+    expect refusal(amend_vessel("U", sherry)) == (409, "no_change")
+  })
+}
+
+test "a cask that's amended and re-seasoned at once has always been as the amendment says" {
+  with_emptied_cask(() => {
+    expect manager().put("/rules/cask-types/port", `{"finish_days":90}`).status() == 204
+    _ = transfer("2026-01-01", "B", "T", 200)
+    (amended, _) = simulate(
+      only: [],
+      () => tasks.all(() => amend_vessel("B", sherry), () => season("B", "port")),
+    )
+    expect amended.status() == 201 and supportable_in(contents_of("T")) == (10, "sherry")
+    expect (manager().get("/amendments").text_at("items.0.was.cask_type"), cask_type_of("B")) is (
+      "bourbon",
+      "port",
+    ) | ("port", "sherry")
+  })
+}
+
 test "a cask that was emptied before there were seasonings can be re-seasoned" {
   before_upgrade = database.Migrations.steps[..32]
   history: Sql = """

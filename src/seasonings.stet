@@ -71,6 +71,16 @@ pub fn entries_with_material() -> sql.Rows<EntryWithMaterial> {
     """
 }
 
+// Returns the types that a cask has held whisky under, apart from the one that it has now, oldest
+// first.
+pub fn earlier_types(edit tx: Tx, cask: Vessel) -> List<Text> {
+  tx.all<Text>("""
+    select cask_type from {entries_with_material()} own
+    where own.vessel = {cask.code} and cask_type <> {cask.cask_type}
+    group by cask_type order by min(movement_id)
+    """)
+}
+
 // Fails if voiding the movement would put whisky back in a cask that now has another type. That
 // cask would then have been re-seasoned while it was full.
 pub fn check_void(edit tx: Tx, movement_id: Int) {
