@@ -1761,6 +1761,9 @@ type Action =
   | void(Vessel, Back)
   | amend_date(Vessel, FarBack, Shift)
   | amend_vessel(Vessel, like: Vessel)
+  | season(Vessel, CaskType)
+
+type CaskType = sherry | bourbon
 
 // How many of a vessel's movements come after the one that's meant.
 type Back = Int where 0 <= it <= 1
@@ -1832,7 +1835,7 @@ fn send(movement: Movement) -> Reply {
 fn record_in_both(edit ledger: Ledger, on: Int, wanted: [(Vessel, Share)], into: Vessel?) {
   draws = draws_of(wanted, into, ledger)
   litres = if draws.is_empty() { 100 } else { draws.sum(draw => draw.litres) }
-  movement = Movement { id: 0, day: on, draws, into, litres }
+  movement = Movement { id: 0, day: on, draws, into, litres, cask_types: ledger.cask_types }
 
   (reply, faults) = (send(movement), plain_ledger.faults_of(movement, ledger))
   if faults.is_empty() {
@@ -1850,10 +1853,16 @@ fn find_back(movements: [Movement], vessel: Vessel, back: Int) -> Size? {
 
 fn void_in_both(edit ledger: Ledger, vessel: Vessel, back: Back) {
   at = find_back(ledger.movements, vessel, back) else return
-  if plain_ledger.can_void(at, ledger.movements) {
-    expect void(ledger.movements.remove(at).id).status() == 204
+  reply = void(ledger.movements[at].id)
+  reseasoned = plain_ledger.reseasoned_since(ledger.movements[at], ledger)
+  if not plain_ledger.can_void(at, ledger.movements) {
+    expect refusal(reply) == (409, "out_of_order")
+  } else if reseasoned.is_empty() {
+    expect reply.status() == 204
+    _ = ledger.movements.remove(at)
   } else {
-    expect refusal(void(ledger.movements[at].id)) == (409, "out_of_order")
+    expect refusal(reply) == (409, "reseasoned")
+    expect reseasoned.any(each => each.code == reply.text_at("vessel"))
   }
 }
 
@@ -1885,11 +1894,27 @@ fn amend_vessel_in_both(edit ledger: Ledger, vessel: Vessel, like: Vessel) {
   }
 
   reply = amend_vessel(vessel.code, made.finish())
-  if ledger.cask_types[Int(vessel)] == like.cask_type {
+  var amended = copy ledger
+  amended.cask_types[Int(vessel)] = like.cask_type
+  for edit movement in amended.movements {
+    if movement.touches(vessel) { movement.cask_types[Int(vessel)] = like.cask_type }
+  }
+
+  if amended == ledger {
     expect refusal(reply) == (409, "no_change")
   } else {
     expect reply.status() == 201
-    ledger.cask_types[Int(vessel)] = like.cask_type
+    ledger = amended
+  }
+}
+
+fn season_in_both(edit ledger: Ledger, vessel: Vessel, cask_type: Str) {
+  reply = try_season(vessel.code, cask_type)
+  if plain_ledger.seasoning_fault(vessel, cask_type, ledger) is some(fault) {
+    expect refusal(reply) == (409, fault)
+  } else {
+    expect reply.status() == 201
+    ledger.cask_types[Int(vessel)] = cask_type
   }
 }
 
@@ -1986,6 +2011,7 @@ fn with_history(steps: [Step], scene: fn(Ledger)) {
         :void(vessel, back) => void_in_both(edit ledger, vessel, back)
         :amend_date(vessel, back, shift) => amend_date_in_both(edit ledger, vessel, back, shift)
         :amend_vessel(vessel, like) => amend_vessel_in_both(edit ledger, vessel, like)
+        :season(vessel, cask_type) => season_in_both(edit ledger, vessel, cask_type.name)
       }
 
       compare_vessels(ledger)
@@ -2090,6 +2116,59 @@ test "the server agrees with a plain ledger as a long history is amended, and go
 
     steps.append(actions.map(action => Step { gap: :same_day, action }))
     steps.push(step)
+  }
+
+  compare_with_plain_ledger(steps)
+}
+
+test "the server agrees with a plain ledger as a cask's seasonings and lots are taken back" {
+  lot: List<Action> = [:fill(:butt), :transfer(:butt, :the_rest, :tank)]
+  voids: List<Action> = [:void(:butt, 0), :void(:butt, 0)]
+  to_bourbon: List<Action> = [:season(:butt, :bourbon)]
+  to_sherry: List<Action> = [:season(:butt, :sherry)]
+  compare_with_plain_ledger(
+    years_apart(
+      lot
+        + lot
+        + to_bourbon
+        + lot
+        + voids
+        + voids
+        + to_sherry
+        + voids
+        + to_bourbon
+        + lot
+        + to_sherry
+        + lot
+    )
+  )
+}
+
+// Two casks are emptied into each other and a tank, so they're often empty, unlike in
+// `busy_history`.
+test "the server agrees with a plain ledger as casks are emptied and re-seasoned over and over" {
+  set_time_limit(5m)
+  var rng = random.new(each(8, 9, 10)), steps = years_apart([:fill(:tank)])
+  for _ in 0..15 {
+    var casks: List<Vessel> = [:butt, :barrel], types = copy CaskType.all[..]
+    rng.shuffle(edit casks)
+    rng.shuffle(edit types)
+    var actions: List<Action> = [
+      :transfer(:tank, :a_litre, casks[0]),
+      :transfer(casks[0], :the_rest, [casks[1], :tank][rng.below(2)]),
+      :season(casks[0], types[0]),
+    ]
+
+    for _ in 0..rng.below(4) {
+      actions.push(match rng.below(5) {
+        0..=1 => :void(casks[0], 0)
+        2..=3 => :season(casks[0], types[1])
+        else => :amend_vessel(casks[0], casks[rng.below(2)])
+      })
+    }
+
+    gap = Gap.all[rng.below(3)]
+    steps.append(actions.map(action => Step { gap, action }))
   }
 
   compare_with_plain_ledger(steps)

@@ -19,8 +19,16 @@ pub const today: Int = date("2027-03-01").day_number()
 
 pub data Draw { vessel: Vessel, litres: Int, empties: Bool }
 
-// A filling has no draws, and a withdrawal goes into no vessel.
-pub data Movement { id: Int, day: Int, draws: List<Draw>, into: Vessel?, litres: Int }
+// A filling has no draws, and a withdrawal goes into no vessel. `cask_types` is a copy of the
+// ledger's, from when it was recorded.
+pub data Movement {
+  id: Int,
+  day: Int,
+  draws: List<Draw>,
+  into: Vessel?,
+  litres: Int,
+  cask_types: List<Text>,
+}
 
 pub fn Movement.touches(self, vessel: Vessel) -> Bool {
   @into == vessel or @draws.any(draw => draw.vessel == vessel)
@@ -57,7 +65,7 @@ pub fn replay(ledger: Ledger) -> List<Held> {
     edit held = vessels[Int(into)]
     held.litres += movement.litres
     held.poured_by.extend(earlier + [movement.id])
-    stay = Stay { vessel: into, cask_type: ledger.cask_types[Int(into)], from: movement.day }
+    stay = Stay { vessel: into, cask_type: movement.cask_types[Int(into)], from: movement.day }
     for portion in moved {
       _ = held.portions.push_unique(Portion { ..portion, stays: portion.stays + [stay] })
     }
@@ -91,6 +99,21 @@ pub fn faults_of(new: Movement, ledger: Ledger) -> List<Text> {
 pub fn can_void(at: Size, movements: [Movement]) -> Bool {
   touched = Vessel.all.filter(vessel => movements[at].touches(vessel))
   not movements[at + 1..].any(later => touched.any(vessel => later.touches(vessel)))
+}
+
+// Returns the movement's vessels that have another type now.
+pub fn reseasoned_since(movement: Movement, ledger: Ledger) -> List<Vessel> {
+  Vessel.all.filter(
+    vessel => movement.touches(vessel)
+      and movement.cask_types[Int(vessel)] != ledger.cask_types[Int(vessel)]
+  )
+}
+
+pub fn seasoning_fault(vessel: Vessel, cask_type: Str, ledger: Ledger) -> Text? {
+  if ledger.cask_types[Int(vessel)] == "" { return "not_a_cask" }
+  if not replay(ledger)[Int(vessel)].portions.is_empty() { return "not_empty" }
+  if ledger.cask_types[Int(vessel)] == cask_type { return "no_change" }
+  none
 }
 
 // Returns the vessels whose movements aren't in date order.
