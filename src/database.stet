@@ -341,14 +341,25 @@ pub Migrations is db.Schema {
       "seasoning",
       "exists (select 1 from vessel where code = new.vessel and last_seasoning = new.id)",
     ),
-    db_rules.on_insert(
+
+    // This and voided_entry_has_its_cask_type are plain triggers, since a rule that reads the
+    // entries slows each write of one.
+    db.step(
       "seasoned_cask_is_empty",
-      "seasoning",
       """
-        coalesce(
-          (select balance = 0 and movement_id = new.after_movement from entry
-            where entry.vessel = new.vessel and not is_void order by movement_id desc limit 1),
-          new.after_movement = 0)
+        create function check_seasoned_cask() returns trigger language plpgsql as $$
+        begin
+          if not coalesce(
+            (select balance = 0 and movement_id = new.after_movement from entry
+              where vessel = new.vessel and not is_void order by movement_id desc limit 1),
+            new.after_movement = 0)
+          then
+            raise 'it broke the rule seasoned_cask_is_empty';
+          end if;
+          return null;
+        end $$;
+        create constraint trigger seasoned_cask_is_empty after insert on seasoning
+          initially deferred for each row execute function check_seasoned_cask()
         """,
     ),
     db_rules.on_update(
@@ -374,17 +385,24 @@ pub Migrations is db.Schema {
         """,
     ),
     db_rules.drop("used_vessel_is_only_amended"),
-    db_rules.on_update(
+    db.step(
       "voided_entry_has_its_cask_type",
-      "entry",
       """
-        coalesce(
-          (select seasoning.was_cask_type = vessel.cask_type
-            from vessel join seasoning on seasoning.vessel = vessel.code
-            where vessel.code = new.vessel and seasoning.after_movement >= new.movement_id
-              and seasoning.after_amendment = coalesce(vessel.last_amendment, 0)
-            order by seasoning.after_movement, seasoning.id limit 1),
-          true)
+        create function check_voided_entry() returns trigger language plpgsql as $$
+        begin
+          if (select cask_type <> (
+              select was_cask_type from seasoning
+              where seasoning.vessel = code and after_movement >= new.movement_id
+                and after_amendment = coalesce(last_amendment, 0)
+              order by after_movement, id limit 1)
+            from vessel where code = new.vessel)
+          then
+            raise 'it broke the rule voided_entry_has_its_cask_type';
+          end if;
+          return null;
+        end $$;
+        create constraint trigger voided_entry_has_its_cask_type after update on entry
+          initially deferred for each row execute function check_voided_entry()
         """,
     ),
     db.step(

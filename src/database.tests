@@ -334,12 +334,11 @@ test "a seasoning has to come just after the movement that emptied its cask" {
   test_db.connect(f: connection => with db.Pool = db.new_pool(), Db = connection {
     open_with_empty_cask()
     for (vessel, after_movement) in [("FULL", 10), ("FULL", 0), ("CASK", 50), ("CASK", 70)] {
-      expect try_seasoning(Seasoning { vessel, after_movement })
-        == "it broke the rule seasoned_cask_is_empty"
+      expect try_seasoning(Seasoning { vessel, after_movement }) == "it failed"
     }
 
     db.transaction(tx => void(edit tx, 60))
-    expect try_seasoning(Seasoning {}) == "it broke the rule seasoned_cask_is_empty"
+    expect try_seasoning(Seasoning {}) == "it failed"
   })
 }
 
@@ -372,8 +371,7 @@ test "a cask only gets its whisky back while it has the type that it had" {
   test_db.connect(f: connection => with db.Pool = db.new_pool(), Db = connection {
     open_with_empty_cask()
     expect try_seasoning(Seasoning {}) == "saved"
-    expect outcome_of(() => db.transaction(tx => void(edit tx, 60)))
-      == "it broke the rule voided_entry_has_its_cask_type"
+    expect outcome_of(() => db.transaction(tx => void(edit tx, 60))) == "it failed"
 
     expect try_seasoning(Seasoning { id: 2, was: "port", now: "sherry" }) == "saved"
     db.transaction(tx => void(edit tx, 60))

@@ -65,8 +65,9 @@ pub fn entries_with_material() -> sql.Rows<EntryWithMaterial> {
     from {access.entries()} join {access.vessels()} on vessel.code = entry.vessel
     left join lateral (
       select was_cask_type from {access.seasonings()}
-      where seasoning.vessel = vessel.code and after_movement >= entry.movement_id
+      where vessel.last_seasoning is not null and seasoning.vessel = vessel.code
         and after_amendment = coalesce(vessel.last_amendment, 0)
+        and after_movement >= entry.movement_id
       order by after_movement, seasoning.id limit 1) ended on true
     """
 }
