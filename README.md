@@ -83,6 +83,22 @@ isn't matched with movements that are recorded later: it always starts from what
 hold now. So once a move has been made and recorded, propose a new recipe from the vessels that the
 whisky is then in, with what's left of the plan.
 
+## Re-seasoning a cask
+An empty cask can come back from the cooperage with a new type, and keep its code.
+
+    api /vessels/B1/seasonings --json '{"cask_type": "sherry"}'
+
+A seasoning has no date. The next pour that's recorded goes into a sherry cask, whatever its date, and
+the whisky that was in B1 before still shows its years there as bourbon. So record any late paperwork
+for the old type first. Voiding the movement that emptied the cask now gets 409 `reseasoned`, unless
+it's first seasoned back to bourbon.
+
+**An amendment still says what a vessel has always been.** On a re-seasoned cask, it gives that one type
+to all the whisky that has ever been in it, even before a seasoning.
+
+A build from before seasonings would give a cask's new type to its past whisky. It won't start on an
+upgraded database, but stop any that's still running before you record one.
+
 ## Routes
 Everyone with a token may read everything but the accounts, and a manager may do everything. A field
 marked `?` may be left out. Litres are of pure alcohol, to three places.
@@ -97,6 +113,7 @@ marked `?` may be left out. Litres are of pure alcohol, to three places.
 | `PUT /rules/cask-types/:name` | manager | `finish_days`. A name has `a-z`, digits and `-` |
 | `POST /vessels` | warehouse | `code` (letters, digits, `-` and `_`), `material` (`wood`, `steel` or `glass`), and for wood `cask_type` |
 | `PUT /vessels/:code` | warehouse | `material`, `cask_type?`. Corrects a vessel that hasn't been used |
+| `POST /vessels/:code/seasonings` | warehouse | `cask_type`. Gives an empty cask a new type, and returns the vessel |
 | `POST /vessels/:code/amendments` | manager | `material`, `cask_type?`, `reason`. Says what a vessel has always been |
 | `GET /vessels`, `/vessels/:code` | | |
 | `GET /vessels/:code/contents` | | `on?`, `skip?`, `limit?`. Its components, their periods, and what it could claim |
@@ -113,9 +130,13 @@ marked `?` may be left out. Litres are of pure alcohol, to three places.
 | `GET /recipes`, `/recipes/:id` | | Only the second has `sources`, `moves` and `rest_days` |
 | `GET /recipes/:id/assessment` | | `on?`, to try another date |
 
+A seasoning's refusals come in this order: 404, 400 `unknown_cask_type`, and 409 `not_a_cask`,
+`not_empty` or `no_change`.
+
 An amendment's `reason` has 1 to 1,000 characters, and its reply is its `id`. It can get 409 `no_change`,
 and one to a date can get 409 `voided` or `out_of_order`, or 400 `bad_date`. In the list, `was` and
-`now` are each `{"date"}` or `{"material", "cask_type"}`.
+`now` are each `{"date"}` or `{"material", "cask_type"}`. If a re-seasoned cask had held whisky under
+other types than the one in `was`, its amendment also lists those, as `earlier_cask_types`.
 
 A move's material and cask type are checked as a vessel's are. One that's out of order or before today
 gets 400 `bad_date`, and a code in its `sources` can get 400 `unknown_source` or `repeated_vessel`.
@@ -164,15 +185,21 @@ The database checks these at each commit, and tests see that it does:
 - A transfer or a mixture pours just the litres that it draws, and a movement is voided whole.
 - An entry can only be changed by voiding it, latest first.
 - A movement's date, or a used vessel's material and cask type, only changes along with a new
-  amendment that has its old and new values. An amendment can't be changed or deleted.
+  amendment or seasoning that has its old and new values. Neither can be changed or deleted.
+- A cask is empty when it's re-seasoned, and a movement isn't voided while one of its casks has another
+  type than it had then.
 - An amended date is within those of its vessels' previous and next movements. For changes at the same
-  moment, the checks on date order rely on serializable transactions, which the server always uses.
+  moment, the checks on date order and on re-seasoned casks rely on serializable transactions, which the
+  server always uses.
 
 These are only tested:
 - Loading just the right movements, rules and recipe, recording, voiding and amending, and writing the
   JSON. The server and its database are compared with a plain model on generated histories.
 - That amended records give the answers that they would have if they'd been right from the start, and
   that a refused amendment changes nothing.
+- That each period has the type that its cask had when the pour was recorded, so a seasoning changes no
+  past whisky. The generated histories mix seasonings with voids and amendments.
+- A seasoning's refusals, and that they change nothing.
 - The lists of amendments and of accounts, and who may read them.
 - Checking, saving and showing a plan, and that it changes no vessel and no other recipe. Generated
   plans are compared with the plain model, and with carrying them out and recording them.
@@ -180,7 +207,7 @@ These are only tested:
 - That the components that are listed grow no faster than the movements behind them.
 - That a component is only left out for others from its own filling, or from the latest of the new
   spirit that it was mixed with. So are the order and the paging of a vessel's components.
-- Simultaneous requests, amendments among them, and retries. On every route that writes, what each
-  role can change, and that a token saves nothing once it's been replaced.
-- The built server, on the largest mixture, recipe and plan (test/large.py) and on long histories
-  (test/long.py).
+- Simultaneous requests, amendments and seasonings among them, and retries. On every route that writes,
+  what each role can change, and that a token saves nothing once it's been replaced.
+- The built server, on the largest mixture, recipe and plan (test/large.py), on long histories
+  (test/long.py) and on many seasonings (test/seasonings.py).
