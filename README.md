@@ -152,19 +152,20 @@ that its whisky has been through. That takes about 3 s for whisky from 100,000 c
 250,000 it can fail with 500.
 
 ## What's proved, and what's tested
-The proofs about labels start from the movements, rules and plan as they're loaded from the database,
-and end at a reply's fields, before those are written as JSON. They cover every call that returns, and
-don't rule out one that panics or reaches a limit. Within that, these are proved for every input:
-- Each component that's shown is whisky that the vessels hold. Its periods are a way that some of its
-  filling took, from lot to lot. A lot is what a vessel holds from one time that it's empty to the
-  next, so a refill has nothing from the lot before it, unless that was poured back in.
-- With a plan, the whisky that's assessed is just what the vessels hold, each part with one more period
-  for each move that takes its source, in order. A move is made on its date, or today if that has
-  passed, and no recorded movement is changed. The other points here are about that whisky.
+The proofs about labels take what's loaded from the database as right: the movements, what each vessel
+was made of and its cask type at the time, the rules, the recipe and today's date. Loading those is only
+tested, as is writing the reply as JSON. The proofs don't rule out a request that panics or reaches a
+limit. Within that, these are proved for every input:
+- Each component that's shown is whisky that the vessels hold, and some of its filling went through just
+  those periods. A cask that was emptied and refilled has nothing from before, unless that was poured
+  back in.
+- A plan adds one period for each move, in order, to just the whisky that the move takes. A move is made
+  on its date, or today if that has passed, and no recorded movement is changed. The other points hold
+  with a plan too.
 - A rest is the last period, in steel, and ends on the day that's assessed. It adds no age and no
   finish. The ready date is as it's given above, and an assessment is refused if it's for an earlier day.
-- Tracing never misses the youngest whisky or the shortest finish. Whatever it leaves out, it lists a
-  component that's as young, and one with the same final cask and as short a finish.
+- A label is never judged without the youngest whisky or the shortest finish, however little of it there
+  is. That a vessel's list of `components` shows them is only tested.
 - A component's days in wood and its finish count only its periods in wood, and its age is the
   completed whole years that those days make.
 - `supportable` is true of all the whisky in the vessel or the recipe, and no true label claims more.
@@ -176,37 +177,41 @@ don't rule out one that panics or reaches a limit. Within that, these are proved
   for the `reason` given, and its date is the first on which that component, and the whole recipe,
   meets the claim.
 
-It's also proved that, given a vessel's stock, a draw is refused just when it's too large, out of order
-or from an empty vessel, and that a pour starts a new lot just when the vessel is empty.
+A *lot* is what a vessel holds from one time that it's empty to the next. Given a vessel's litres, lot
+and last date, it's also proved that a pour starts a new lot just when the vessel is empty, and that a
+draw is refused just when it's too large, out of order or from an empty vessel.
 
-The database checks these at each commit, and tests see that it does:
+A movement is saved with an *entry* for each of its vessels, whose balance is what that vessel then
+holds. The database checks these at each commit, and tests see that it does:
 - A new entry's balance, lot and date follow from its vessel's entry before it, and no balance is below
   zero. Entries that were saved before this check was added aren't checked again.
 - A transfer or a mixture pours just the litres that it draws, and a movement is voided whole.
 - An entry can only be changed by voiding it, latest first.
 - A movement's date, or a used vessel's material and cask type, only changes along with a new
-  amendment or seasoning that has its old and new values. Neither can be changed or deleted.
+  amendment or seasoning that has its old and new values. Those can't be changed or deleted.
 - A cask is empty when it's re-seasoned, and a movement isn't voided while one of its casks has another
   type than it had then.
-- An amended date is within those of its vessels' previous and next movements. For changes at the same
-  moment, the checks on date order and on re-seasoned casks rely on serializable transactions, which the
-  server always uses.
+- An amended date is within those of its vessels' previous and next movements.
+
+For changes at the same moment, the checks on date order and on re-seasoned casks rely on serializable
+transactions, which the server always uses.
 
 These are only tested:
 - Loading just the right movements, rules and recipe, recording, voiding and amending, and writing the
   JSON. The server and its database are compared with a plain model on generated histories.
 - That amended records give the answers that they would have if they'd been right from the start, and
   that a refused amendment changes nothing.
-- That each period has the type that its cask had when the pour was recorded, so a seasoning changes no
-  past whisky. The generated histories mix seasonings with voids and amendments.
+- That each period has the type that its cask had when the pour was recorded, unless the cask has since
+  been amended. So a seasoning changes no past whisky. The generated histories mix seasonings with voids
+  and amendments.
 - A seasoning's refusals, and that they change nothing.
 - The lists of amendments and of accounts, and who may read them.
 - Checking, saving and showing a plan, and that it changes no vessel and no other recipe. Generated
   plans are compared with the plain model, and with carrying them out and recording them.
 - Which date is assessed if none is given, and that a recipe's vessels hold enough for it.
-- That the components that are listed grow no faster than the movements behind them.
-- That a component is only left out for others from its own filling, or from the latest of the new
-  spirit that it was mixed with. So are the order and the paging of a vessel's components.
+- Which of a vessel's components are listed, and their count, order and paging. One is only left out for
+  others from its own filling, or from the latest of the new spirit that it was mixed with. The list
+  grows no faster than the movements behind it.
 - Simultaneous requests, amendments and seasonings among them, and retries. On every route that writes,
   what each role can change, and that a token saves nothing once it's been replaced.
 - The built server, on the largest mixture, recipe and plan (test/large.py), on long histories
