@@ -1592,6 +1592,41 @@ test "a cask that was emptied before there were seasonings can be re-seasoned" {
   })
 }
 
+// ## Slips in a movement
+
+test "a slip in the year can't date a movement before 1900" {
+  with_distillery(() => {
+    saved = all_rows()
+    for date in ["0215-01-01", "1899-12-31"] {
+      expect refusal(try_fill(date, "BARREL")) == (400, "bad_date")
+    }
+
+    expect all_rows() == saved
+
+    filling = fill("1900-01-01", "BARREL")
+    expect refusal(amend_date(filling, "1899-12-31")) == (400, "bad_date")
+    expect supportable_in(contents_of("BARREL")) == (127, "bourbon")
+  })
+}
+
+test "a filling that was saved with a date before 1900 still counts, and can be amended" {
+  cask: Sql = """
+    insert into cask_type values ('bourbon', 90);
+    insert into vessel values ('OLD', 'wood', 'bourbon');
+    with added as (insert into movement values (1, 'filling', '0215-01-01', null, 1))
+      insert into entry values (1, 'OLD', 1, true, 5, 0, 5)
+    """
+
+  test_db.run(main, database.Migrations.steps[..42], inserts: [cask], () => {
+    shown = contents_of("OLD")
+    expect supportable_in(shown) == (1812, "bourbon")
+    expect shown.text_at("youngest.periods.0.from") == "0215-01-01"
+
+    expect amend_date(1, "2015-01-01").status() == 201
+    expect supportable_in(contents_of("OLD")) == (12, "bourbon")
+  })
+}
+
 // ## Roles
 
 test "each route is open to just the roles that need it" {
