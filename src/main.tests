@@ -1609,6 +1609,31 @@ test "a slip in the year can't date a movement before 1900" {
   })
 }
 
+// Every way to give a movement its date.
+fn try_dating(date: Str) -> List<Reply> {
+  [
+    amend_date(1, date),
+    try_fill(date, "BARREL"),
+    try_transfer(date, "BUTT", "TANK", 1),
+    try_mix(date, `[{"vessel":"BUTT","litres":1}]`, "JAR"),
+    try_sample(date, "BUTT"),
+  ]
+}
+
+test "a movement can be given any date from 1900 to today, and no other" (drawn: Date) {
+  date = each("{drawn}", "1899-12-31", "1900-01-01", "2027-03-01", "2027-03-02")
+  with_distillery(() => {
+    _ = fill(if date == "2000-01-01" { "2000-01-02" } else { "2000-01-01" }, "BUTT")
+    for reply in try_dating(date) {
+      if "1900-01-01" <= date <= "2027-03-01" {
+        expect reply.status() == 201
+      } else {
+        expect refusal(reply) == (400, "bad_date")
+      }
+    }
+  })
+}
+
 test "a filling that was saved with a date before 1900 still counts, and can be amended" {
   cask: Sql = """
     insert into cask_type values ('bourbon', 90);
