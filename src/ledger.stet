@@ -46,7 +46,7 @@ pub fn today(edit tx: Tx) -> Date {
 }
 
 pub fn check_date(edit tx: Tx, date: Date) {
-  error.check(date.year >= 1, "there was no year 0", code: "bad_date")
+  error.check(date.year >= 1900, "that date is before 1900", code: "bad_date")
   error.check(date <= today(edit tx), "that date hasn't come yet", code: "bad_date")
 }
 

@@ -855,11 +855,11 @@ test "an amended date may reach its vessels' other movements, but not pass them 
 
     expect amend_date(4, "2026-01-01").status() == 201
     expect contents_of("D", "on=2035-01-01").int_at("supportable.age") == 8
-    for (id, date) in [(3, "2015-01-05"), (6, "2027-03-01"), (1, "0001-01-01")] {
+    for (id, date) in [(3, "2015-01-05"), (6, "2027-03-01"), (1, "1900-01-01")] {
       expect amend_date(id, date).status() == 201 and date_of(id) == date
     }
 
-    expect contents_of("D").text_at("components.0.periods.0.from") == "0001-01-01"
+    expect contents_of("D").text_at("components.0.periods.0.from") == "1900-01-01"
   })
 }
 
@@ -1933,7 +1933,7 @@ fn amend_date_in_both(edit ledger: Ledger, vessel: Vessel, back: FarBack, shift:
 
   reply = amend_date(amended[at].id, "{Date.from_day_number(amended[at].day)}")
   disordered = plain_ledger.out_of_order(amended)
-  if amended[at].day > today {
+  if not plain_ledger.is_possible_day(amended[at].day) {
     expect refusal(reply) == (400, "bad_date")
   } else if amended == ledger.movements {
     expect refusal(reply) == (409, "no_change")

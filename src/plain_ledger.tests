@@ -17,6 +17,8 @@ pub table Vessel | code: Str  | cask_type: Str | finish_days: Int {
 // Days are numbers here.
 pub const today: Int = date("2027-03-01").day_number()
 
+pub fn is_possible_day(day: Int) -> Bool { date("1900-01-01").day_number() <= day <= today }
+
 pub data Draw { vessel: Vessel, litres: Int, empties: Bool }
 
 // A filling has no draws, and a withdrawal goes into no vessel. `cask_types` is a copy of the
