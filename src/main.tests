@@ -1652,6 +1652,81 @@ test "a filling that was saved with a date before 1900 still counts, and can be 
   })
 }
 
+fn try_emptying(from: Str, litres: Str, date: Str = "2026-06-01") -> Reply {
+  body = json.object().put("date", date).put("from", from).put("empties", true).finish()
+  manager().post("/withdrawals", `{"litres":` + "{litres},{body[1..]}")
+}
+
+// TANK holds 10,000 litres of three-year-old whisky, and BUTT holds 200.
+fn with_full_tank(scene: fn()) {
+  with_distillery(() => {
+    _ = (fill("2023-01-01", "BARREL", 10_000), fill("2000-01-01", "BUTT", 200))
+    _ = transfer("2026-06-01", "BARREL", "TANK", 10_000)
+    scene()
+  })
+}
+
+test "a sample can't write off a tank" {
+  with_full_tank(() => {
+    saved = all_rows()
+    moved = `{"date":"2026-06-01","from":"TANK","into":"JAR","litres":999.999,"empties":true}`
+    sources =
+      `[{"vessel":"BUTT","litres":100,"empties":true},{"vessel":"TANK","litres":1,"empties":true}]`
+    for refused in [
+      try_emptying("TANK", "0.1"),
+      manager().post("/transfers", moved),
+      try_mix("2026-06-01", sources, "JAR"),
+    ] {
+      expect refusal(refused) == (409, "large_write_off") and refused.text_at("vessel") == "TANK"
+    }
+
+    expect all_rows() == saved
+    _ = transfer("2026-06-01", "BUTT", "TANK", 200)
+    expect contents_of("TANK").int_at("supportable.age") == 3
+  })
+}
+
+test "a tank is written off by a draw of a tenth of it, or of nothing" {
+  with_full_tank(() => {
+    for (litres, written_off) in [("1000", "9000.000"), ("0", "10000.000")] {
+      id = try_emptying("TANK", litres).int_at("id")
+      expect manager().get("/movements/{id}").json_at("sources.0.written_off") == written_off
+      expect void(id).status() == 204
+    }
+  })
+}
+
+test "a large write-off is refused after any other fault, in any of the movement's vessels" {
+  with_full_tank(() => {
+    _ = fill("2027-01-01", "HOGSHEAD")
+    sample = `[{"vessel":"TANK","litres":1,"empties":true}`
+    for (reply, code) in [
+      (try_emptying("TANK", "1", "2027-03-02"), "bad_date"),
+      (try_emptying("TANK", "1", "2026-05-31"), "out_of_order"),
+      (try_mix("2026-06-01", sample + "]", "VAT"), "unknown_vessel"),
+      (try_mix("2026-06-01", sample + "]", "HOGSHEAD"), "out_of_order"),
+      (try_mix("2026-06-01", sample + `,{"vessel":"BUTT","litres":201}]`, "JAR"), "not_enough"),
+    ] {
+      expect reply.text_at("code") == code
+    }
+  })
+}
+
+test "a large write-off that was saved still counts, and can be amended and voided" {
+  history: Sql = """
+    insert into vessel values ('OLD', 'steel', null);
+    with added as (insert into movement values (1, 'filling', '2010-01-01', null, 1))
+      insert into entry values (1, 'OLD', 1, true, 100, 0, 100);
+    with added as (insert into movement values (2, 'withdrawal', '2020-01-01', null, 1))
+      insert into entry values (2, 'OLD', 1, false, 1, 99, 0)
+    """
+
+  test_db.run(main, database.Migrations.steps[..42], inserts: [history], () => {
+    expect litres_in("OLD") == "0.000" and amend_date(2, "2021-01-01").status() == 201
+    expect void(2).status() == 204 and litres_in("OLD") == "100.000"
+  })
+}
+
 // ## Roles
 
 test "each route is open to just the roles that need it" {
