@@ -65,14 +65,27 @@ pub fn record(edit tx: Tx, staff: Warehouse, new: NewMovement) -> Int {
     returning id
     """))
 
+  _ = tx.insert_all(access.writable_entries(staff), entries_of(id, new, touched))
+  id
+}
+
+// `touched` has the vessel of each draw, and then the one that's poured into.
+fn entries_of(id: Int, new: NewMovement, touched: [Vessel]) -> List<Entry> {
+  // Whisky that's still there mustn't drop out of the records. So a movement that takes any of a
+  // vessel's whisky accounts for at least a tenth of what the vessel loses.
+  claim if succeeds {
+    every at, entry in result {
+      entry.litres == 0 or touched[at].litres - entry.balance <= entry.litres * 10
+    }
+  }
+
   var entries = List<Entry>()
   for at, draw in new.draws { entries.push(draw_entry(id, touched[at], draw, new.date)) }
   if new.pour is some(pour) {
     entries.push(pour_entry(id, touched[new.draws.size], pour.litres, new.date))
   }
 
-  _ = tx.insert_all(access.writable_entries(staff), entries)
-  id
+  entries
 }
 
 data Voided is Row { voided_by: Int? }
