@@ -35,6 +35,7 @@
 16. Only warehouse staff and managers can record a seasoning, and a refused one changes nothing.
 17. A seasoning changes nothing about the whisky that was in the cask before it. Those periods keep
     the type that the cask had when their pours were recorded.
+18. A new draw that takes any whisky never writes off more than nine tenths of what its vessel holds.
 
 ## Other rules
 - A component's birthday is the anniversary of the day it first went into a cask, put back a day for
@@ -64,6 +65,7 @@
   not after today. Those on one day take effect in the order that they were recorded.
 - A vessel is empty when its litres reach zero, or when a draw says that it `empties` it, which writes
   off the rest. Until then, what's left is mixed with whatever is poured in, and is part of every draw.
+- If several of a mixture's sources would be large write-offs, the first that it lists is named.
 - A stay in a cask counts as a final cask even if it began and ended on the same day.
 - A movement can only be voided while it's the latest of each of its vessels, so an older mistake in
   its litres or vessels means voiding the later movements and recording them again. A voided movement

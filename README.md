@@ -130,8 +130,11 @@ marked `?` may be left out. Litres are of pure alcohol, to three places.
 | `GET /recipes`, `/recipes/:id` | | Only the second has `sources`, `moves` and `rest_days` |
 | `GET /recipes/:id/assessment` | | `on?`, to try another date |
 
-A movement's date is from 1900-01-01 to today, and any other gets 400 `bad_date`. One that an earlier
-build saved with an older date still counts, and can be amended.
+A movement's date is from 1900-01-01 to today, and any other gets 400 `bad_date`. A draw that `empties`
+its vessel has to take at least a tenth of what that holds, or it gets 409 `large_write_off`, after any
+other refusal. For a real loss, record a withdrawal first. A withdrawal of 0 litres with `empties`
+writes off any amount. Movements that an earlier build saved outside these two limits still count, and
+can be amended and voided.
 
 A seasoning's refusals come in this order: 404, 400 `unknown_cask_type`, and 409 `not_a_cask`,
 `not_empty` or `no_change`.

@@ -85,6 +85,13 @@ fn entries_of(id: Int, new: NewMovement, touched: [Vessel]) -> List<Entry> {
     entries.push(pour_entry(id, touched[new.draws.size], pour.litres, new.date))
   }
 
+  // This comes after every other refusal, for any of the vessels.
+  for at, draw in new.draws {
+    if touched[at].stock().is_large_write_off(draw.litres, draw.empties) {
+      fail refused(draw.vessel, :large_write_off)
+    }
+  }
+
   entries
 }
 
@@ -153,5 +160,9 @@ pub fn refused(code: Str, refusal: Refusal) -> error.Error {
     :out_of_order => error.conflict("the vessel has a later movement", code: "out_of_order")
     :not_enough =>
       error.conflict("the vessel is empty, or holds less than that", code: "not_enough")
+    :large_write_off => error.conflict(
+      "that would write off over nine tenths of the vessel, so record any loss as a withdrawal first",
+      code: "large_write_off",
+    )
   })
 }

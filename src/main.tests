@@ -1885,8 +1885,14 @@ test "once a token has been replaced, nothing more is saved with it" {
 // ## Generated histories
 // These go through the routes and the database, and are compared with plain_ledger.tests.
 
-// `the_rest` takes a vessel's last litre without saying that it's emptied.
-type Share = a_litre | the_rest | a_litre_and_empties | too_much
+// `the_rest` takes a vessel's last litre without saying that it's emptied. A tenth is rounded up.
+type Share =
+  | a_litre
+  | the_rest
+  | a_tenth_and_empties
+  | under_a_tenth_and_empties
+  | a_litre_and_empties
+  | too_much
 
 type Action =
   | fill(Vessel)
@@ -1938,10 +1944,13 @@ fn draws_of(wanted: [(Vessel, Share)], into: Vessel?, ledger: Ledger) -> List<Dr
     litres = match share {
       :a_litre | :a_litre_and_empties => 1
       :the_rest => max(held, 1)
+      :a_tenth_and_empties => max(held.ceil_div(10), 1)
+      :under_a_tenth_and_empties => max(held.ceil_div(10) - 1, 1)
       :too_much => held + 1
     }
 
-    draws.push(Draw { vessel, litres, empties: share == :a_litre_and_empties })
+    empties = share is :a_tenth_and_empties | :under_a_tenth_and_empties | :a_litre_and_empties
+    draws.push(Draw { vessel, litres, empties })
   }
 
   draws

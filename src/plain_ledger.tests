@@ -95,6 +95,13 @@ pub fn faults_of(new: Movement, ledger: Ledger) -> List<Text> {
     if held == 0 or draw.litres > held { faults.push("not_enough") }
   }
 
+  if not faults.is_empty() { return faults }
+
+  for draw in new.draws {
+    written_off = if draw.empties { vessels[Int(draw.vessel)].litres - draw.litres } else { 0 }
+    if draw.litres > 0 and written_off > 9 * draw.litres { faults.push("large_write_off") }
+  }
+
   faults
 }
 

@@ -13,7 +13,7 @@ pub data Stock { litres: Held, lot: Int, moved_on: Date? }
 
 pub const unused = Stock { litres: 0, lot: 0, moved_on: none }
 
-pub type Refusal = out_of_order | not_enough
+pub type Refusal = out_of_order | not_enough | large_write_off
 
 fn Stock.has_moved_after(self, date: Date) -> Bool { @moved_on is some(last) and last > date }
 
@@ -46,4 +46,9 @@ pub fn Stock.after_draw(self, litres: Held, empties: Bool, date: Date) -> Stock 
   if @has_moved_after(date) { fail Refusal.out_of_order }
   if not @can_supply(litres) { fail Refusal.not_enough }
   Stock { litres: if empties { 0 } else { @litres - litres }, lot: @lot, moved_on: date }
+}
+
+// Such a draw is more likely a sample that was said to empty its vessel by mistake.
+pub fn Stock.is_large_write_off(self, litres: Held, empties: Bool) -> Bool {
+  empties and litres > 0 and litres * 10 < @litres
 }
