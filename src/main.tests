@@ -1592,6 +1592,46 @@ test "a cask that was emptied before there were seasonings can be re-seasoned" {
   })
 }
 
+// ## Amending a seasoning
+
+// Today is 2027-01-08. C is a bourbon cask, and T and U are steel.
+fn with_cask_to_season(scene: fn()) {
+  with_distillery(() => {
+    move_clock(day * -52)
+    expect manager().put("/rules/cask-types/port", `{"finish_days":180}`).status() == 204
+    for (code, made) in [("C", bourbon), ("T", steel), ("U", steel)] {
+      expect manager().post("/vessels", with_field(made, "code", code)).status() == 201
+    }
+
+    scene()
+  })
+}
+
+// C has been emptied into T, seasoned as port and refilled.
+fn with_port_seasoning(scene: fn()) {
+  with_cask_to_season(() => {
+    expect fill("2010-01-01", "C", 200) == 1
+    expect transfer("2026-06-01", "C", "T", 150, empties: true) == 2
+    season("C", "port")
+    expect fill("2026-07-01", "C", 200) == 3
+    scene()
+  })
+}
+
+test "amending a re-seasoned cask can't relabel its earlier whisky" {
+  with_port_seasoning(() => {
+    saved = all_rows()
+    for cask_type in ["sherry", "port", "bourbon"] {
+      refused = amend_vessel("C", made_of(cask_type))
+      expect supportable_in(contents_of("T")) == (16, "bourbon")
+      expect refusal(refused) == (409, "reseasoned") and refused.text_at("vessel") == "C"
+    }
+
+    expect refusal(amend_vessel("C", made_of("rum"))) == (400, "unknown_cask_type")
+    expect all_rows() == saved
+  })
+}
+
 // ## Slips in a movement
 
 test "a slip in the year can't date a movement before 1900" {
