@@ -1632,6 +1632,40 @@ test "amending a re-seasoned cask can't relabel its earlier whisky" {
   })
 }
 
+type Wood = bourbon | sherry | port
+type Woods = List<Wood> where 1 <= it.size <= 4
+
+// C is given each type in turn, and its whisky from under each goes into a tank of its own. `scene`
+// gets those types, without any that would be no change.
+fn with_tank_for_each(woods: [Wood], scene: fn([Wood])) {
+  var types: List<Wood> = [Wood.bourbon] + woods
+  types.dedup()
+  with_cask_to_season(() => {
+    for at, wood in types {
+      if at > 0 { season("C", wood.name) }
+      expect manager().post("/vessels", with_field(steel, "code", "T{at}")).status() == 201
+      _ = (fill("{2000 + at}-01-01", "C"), transfer("{2001 + at}-01-01", "C", "T{at}", 100))
+    }
+
+    scene(types)
+  })
+}
+
+fn final_casks(tanks: Size) -> List<Text> {
+  List.filled_by(tanks, at => contents_of("T{at}").text_at("youngest.final_cask"))
+}
+
+test "amending a cask never gives a type to whisky on both sides of a seasoning" (
+  woods: Woods,
+  amended: Wood,
+) {
+  with_tank_for_each(woods, types => {
+    _ = amend_vessel("C", made_of(amended.name))
+    expected = if types.size == 1 { [amended.name] } else { types.map(wood => wood.name) }
+    expect final_casks(types.size).join(" ") == expected.join(" ")
+  })
+}
+
 // ## Slips in a movement
 
 test "a slip in the year can't date a movement before 1900" {
