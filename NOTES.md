@@ -73,13 +73,13 @@
 - The movement that emptied a cask can't be voided while the cask has another type than that whisky was
   in. Seasoning it back to that type lets it be voided. Voiding never undoes a seasoning.
 - An amendment to a vessel says what it has always been, so it applies to all the whisky that has ever
-  been in it, even before a seasoning. A vessel that's unused may be amended too.
+  been in it. A vessel that's unused may be amended too. A re-seasoned cask that's amended to steel or
+  glass lists no seasonings, so it can then be amended to wood, with one type for all its whisky.
 - A movement's date may be amended to any from its vessels' previous movements' to their next ones',
   leaving out voided ones, but not to before 1900 or after today. Movements keep their recorded order,
   so several that have the wrong year are amended one at a time, starting from the side that they're
   moving to.
-- An amendment that would change nothing is refused. One to the type that a cask has now is a change if
-  whisky was in it under another. A record may be amended again.
+- An amendment that would change nothing is refused. A record may be amended again.
 - If an amendment has several faults, an unknown record comes before a bad date or cask type, and then
   come `voided`, `no_change` and `out_of_order`.
 - Accounts aren't closed. A manager ends someone's access by replacing their token, and the account

@@ -42,11 +42,12 @@ fn amend_vessel(
 ) -> Created<Amended> {
   was = vessels.find(edit tx, code)
   vessels.check_material(edit tx, new.material, new.cask_type)
-  earlier = seasonings.earlier_types(edit tx, was)
-  if was.material == new.material and was.cask_type == new.cask_type and earlier.is_empty() {
+  if new.material == :wood { seasonings.check_one_type(edit tx, code) }
+  if was.material == new.material and was.cask_type == new.cask_type {
     fail about_vessel(code, no_change())
   }
 
+  earlier = seasonings.earlier_types(edit tx, was)
   id = row.required(tx.execute_one<Int>("""
     insert into {access.writable_amendments(manager)}
       (vessel, was_material, was_cask_type, earlier_cask_types, now_material, now_cask_type, reason,

@@ -409,5 +409,26 @@ pub Migrations is db.Schema {
       "add_amendment_earlier_cask_types",
       "alter table amendment add column earlier_cask_types text[] not null default '\{}'",
     ),
+
+    // Correcting an unused vessel replaces its seasonings up to this one. Older builds kept no
+    // record of that, but it shows wherever a seasoning's type isn't the one that came next.
+    db.step(
+      "add_vessel_last_replaced_seasoning",
+      "alter table vessel add column last_replaced_seasoning bigint not null default 0",
+    ),
+    db.step(
+      "find_replaced_seasonings",
+      """
+        update vessel set last_replaced_seasoning = replaced.id
+        from (
+          select code, max(id) as id from (
+            select code, id, now_cask_type,
+              lead(was_cask_type, 1, cask_type) over (partition by code order by id) as next_type
+            from seasoning join vessel on code = seasoning.vessel
+            where after_amendment = coalesce(last_amendment, 0)) followed
+          where now_cask_type is distinct from next_type group by code) replaced
+        where replaced.code = vessel.code
+        """,
+    ),
   ]
 }

@@ -1526,13 +1526,12 @@ test "a cask can't be re-seasoned while its emptying is voided" {
 }
 
 test "an amendment says what a re-seasoned cask has always been, and lists each type it replaced" {
-  (made, label) =
-    each<(Str, (Int, Text?)?)>((sherry, (10, "sherry")), (bourbon, (10, "bourbon")), (steel, none))
+  made = each<Str>(steel, `{"material":"glass"}`)
   with_emptied_cask(() => {
     _ = transfer("2026-01-01", "B", "T", 200)
     season("B", "sherry")
     expect amend_vessel("B", made).status() == 201
-    expect supportable_in(contents_of("T")) == label
+    expect supportable_in(contents_of("T")) is none
     expect refusal(amend_vessel("B", made)) == (409, "no_change")
 
     listed = manager().get("/amendments")
@@ -1545,21 +1544,34 @@ test "a cask's past whisky keeps an amended type through a later seasoning" {
   with_emptied_cask(() => {
     _ = transfer("2026-01-01", "B", "T", 200)
     season("B", "sherry")
-    expect amend_vessel("B", sherry).status() == 201
+    for made in [steel, sherry] { expect amend_vessel("B", made).status() == 201 }
     season("B", "bourbon")
     expect supportable_in(contents_of("T")) == (10, "sherry")
   })
 }
 
-test "a type that a cask never held whisky under needs no amendment" {
+test "an amendment doesn't list a type that a cask never held whisky under" {
   with_emptied_cask(() => {
     season("U", "sherry")
     _ = fill("2020-01-01", "U")
-    expect refusal(amend_vessel("U", sherry)) == (409, "no_change")
+    expect refusal(amend_vessel("U", sherry)) == (409, "reseasoned")
+    expect amend_vessel("U", steel).status() == 201
+    expect not manager().get("/amendments").contains("earlier_cask_types")
   })
 }
 
-test "a cask that's amended and re-seasoned at once has always been as the amendment says" {
+test "a cask that was corrected after its seasonings can be amended as a whole" {
+  with_emptied_cask(() => {
+    season("U", "sherry")
+    expect manager().put("/vessels/U", each(sherry, bourbon)).status() == 204
+    _ = fill("2020-01-01", "U")
+    expect manager().put("/rules/cask-types/port", `{"finish_days":90}`).status() == 204
+    expect amend_vessel("U", made_of("port")).status() == 201
+    expect supportable_in(contents_of("U")) == (7, "port")
+  })
+}
+
+test "a cask that's amended and re-seasoned at once is only amended if that came first" {
   with_emptied_cask(() => {
     expect manager().put("/rules/cask-types/port", `{"finish_days":90}`).status() == 204
     _ = transfer("2026-01-01", "B", "T", 200)
@@ -1567,11 +1579,14 @@ test "a cask that's amended and re-seasoned at once has always been as the amend
       only: [],
       () => tasks.all(() => amend_vessel("B", sherry), () => season("B", "port")),
     )
-    expect amended.status() == 201 and supportable_in(contents_of("T")) == (10, "sherry")
-    expect (manager().get("/amendments").text_at("items.0.was.cask_type"), cask_type_of("B")) is (
-      "bourbon",
-      "port",
-    ) | ("port", "sherry")
+    expect cask_type_of("B") == "port"
+    if amended.status() == 201 {
+      expect supportable_in(contents_of("T")) == (10, "sherry")
+      expect manager().get("/amendments").json_at("items.0.was") == bourbon
+    } else {
+      expect refusal(amended) == (409, "reseasoned")
+      expect supportable_in(contents_of("T")) == (10, "bourbon")
+    }
   })
 }
 
@@ -2118,7 +2133,10 @@ fn amend_vessel_in_both(edit ledger: Ledger, vessel: Vessel, like: Vessel) {
     if movement.touches(vessel) { movement.cask_types[Int(vessel)] = like.cask_type }
   }
 
-  if amended == ledger {
+  amended.seasonings[Int(vessel)].clear()
+  if like.cask_type != "" and not ledger.seasonings[Int(vessel)].is_empty() {
+    expect refusal(reply) == (409, "reseasoned")
+  } else if amended == ledger {
     expect refusal(reply) == (409, "no_change")
   } else {
     expect reply.status() == 201
@@ -2132,7 +2150,7 @@ fn season_in_both(edit ledger: Ledger, vessel: Vessel, cask_type: Str) {
     expect refusal(reply) == (409, fault)
   } else {
     expect reply.status() == 201
-    ledger.cask_types[Int(vessel)] = cask_type
+    ledger.season(vessel, cask_type)
   }
 }
 

@@ -36,11 +36,30 @@ pub fn Movement.touches(self, vessel: Vessel) -> Bool {
   @into == vessel or @draws.any(draw => draw.vessel == vessel)
 }
 
-// `cask_types` has one for each vessel, which is "" if it isn't wood.
-pub data Ledger { movements: List<Movement>, cask_types: List<Text> }
+pub data Seasoning { old_cask_type: Text, new_cask_type: Text }
+
+// For each vessel, it has a cask type, which is "" if it isn't wood, and the seasonings to list.
+pub data Ledger {
+  movements: List<Movement>,
+  cask_types: List<Text>,
+  seasonings: List<List<Seasoning>>,
+}
 
 pub fn Ledger.new() -> Ledger {
-  Ledger { movements: [], cask_types: Vessel.all.map(vessel => "{vessel.cask_type}") }
+  Ledger {
+    movements: [],
+    cask_types: Vessel.all.map(vessel => "{vessel.cask_type}"),
+    seasonings: List.filled(Vessel.all.size, List<Seasoning>()),
+  }
+}
+
+pub fn Ledger.season(edit self, vessel: Vessel, new_cask_type: Str) {
+  @seasonings[Int(vessel)].push(Seasoning {
+    old_cask_type: @cask_types[Int(vessel)],
+    new_cask_type,
+  })
+
+  @cask_types[Int(vessel)] = new_cask_type
 }
 
 // A planned stay has no vessel.

@@ -17,10 +17,10 @@ pub fn add_routes(edit router: http.Router<Account>) {
 }
 
 // It takes any text, so that a name that no type could have is refused as any unknown one is.
-data Seasoning is Json { cask_type: Text }
+data NewSeasoning is Json { cask_type: Text }
 
 // Transactions are serializable, so the cask is still empty at the commit.
-fn season(staff: Warehouse, edit tx: Tx, code: Code, new: Seasoning) -> Created<Vessel> {
+fn season(staff: Warehouse, edit tx: Tx, code: Code, new: NewSeasoning) -> Created<Vessel> {
   cask = vessels.find(edit tx, code)
   rules.check_cask_type(edit tx, "cask_type", new.cask_type)
   was = cask.cask_type
@@ -50,6 +50,37 @@ fn season(staff: Warehouse, edit tx: Tx, code: Code, new: Seasoning) -> Created<
     """)
 
   Created(Vessel { ..cask, cask_type: new.cask_type })
+}
+
+pub data Seasoning {
+  id: Int,
+  old_cask_type: Text,
+  new_cask_type: Text,
+  recorded_by: Int,
+  recorded_at: Moment,
+}
+
+pub Seasoning is Row
+
+// A vessel's seasonings since it was last amended or corrected as a whole.
+fn listed(code: Str) -> sql.Rows<Seasoning> {
+  """
+    select id, was_cask_type as old_cask_type, now_cask_type as new_cask_type, recorded_by, recorded_at
+    from {access.seasonings()} join {access.vessels()} on vessel.code = seasoning.vessel
+    where vessel.code = {code} and after_amendment = coalesce(vessel.last_amendment, 0)
+      and id > last_replaced_seasoning
+    """
+}
+
+// Fails if the cask has a seasoning, so that no one type is right for all its whisky.
+pub fn check_one_type(edit tx: Tx, code: Code) {
+  if tx.one<Int>("select id from {listed(code)} limit 1") is not none {
+    fail reseasoned(code, "the cask has been re-seasoned, so amend one of its seasonings")
+  }
+}
+
+fn reseasoned(code: Str, why: error.Sentence) -> error.Error {
+  about_vessel(code, error.conflict(why, code: "reseasoned"))
 }
 
 pub data EntryWithMaterial { movement_id: Int, vessel: Text, material: MadeOf, cask_type: Text? }
@@ -92,8 +123,5 @@ pub fn check_void(edit tx: Tx, movement_id: Int) {
     """)
     else return
 
-  fail about_vessel(
-    code,
-    error.conflict("the cask has since been given another type", code: "reseasoned"),
-  )
+  fail reseasoned(code, "the cask has since been given another type")
 }

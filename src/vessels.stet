@@ -131,7 +131,8 @@ fn correct(staff: Warehouse, edit tx: Tx, code: Code, new: Correction) {
 
   check_material(edit tx, new.material, new.cask_type)
   tx.must_change("""
-    update {access.writable_vessels(staff)} set material = {new.material}, cask_type = {new.cask_type}
+    update {access.writable_vessels(staff)} set material = {new.material}, cask_type = {new.cask_type},
+      last_replaced_seasoning = coalesce(last_seasoning, 0)
     where code = {code}
     """)
 }

@@ -68,6 +68,7 @@ def reseasoned_daily():
 
     assert types_shown("OFTEN") == types
     timed("POST", f"/movements/{last}/void")
+    timed("POST", "/vessels/OFTEN/amendments", {"material": "steel", "reason": "misread"})
     timed("POST", "/vessels/OFTEN/amendments", {"material": "wood", "cask_type": "sherry", "reason": "misread"})
     assert types_shown("WAITING") == ["sherry"] * (len(types) - 1)
 
