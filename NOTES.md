@@ -72,6 +72,8 @@
   stays on record, and can't be amended.
 - The movement that emptied a cask can't be voided while the cask has another type than that whisky was
   in. Seasoning it back to that type lets it be voided. Voiding never undoes a seasoning.
+- Older builds kept no record of a `PUT`. So the seasonings from before one of theirs are still listed
+  if it left the cask with the type that it already had.
 - An amendment to a vessel says what it has always been, so it applies to all the whisky that has ever
   been in it. A vessel that's unused may be amended too. A re-seasoned cask that's amended to steel or
   glass lists no seasonings, so it can then be amended to wood, with one type for all its whisky.

@@ -114,6 +114,7 @@ marked `?` may be left out. Litres are of pure alcohol, to three places.
 | `POST /vessels` | warehouse | `code` (letters, digits, `-` and `_`), `material` (`wood`, `steel` or `glass`), and for wood `cask_type` |
 | `PUT /vessels/:code` | warehouse | `material`, `cask_type?`. Corrects a vessel that hasn't been used |
 | `POST /vessels/:code/seasonings` | warehouse | `cask_type`. Gives an empty cask a new type, and returns the vessel |
+| `GET /vessels/:code/seasonings` | | Oldest first, since the vessel's last amendment or `PUT`. Each has `id`, `old_cask_type`, `new_cask_type`, `recorded_by` and `recorded_at` |
 | `POST /vessels/:code/amendments` | manager | `material`, `cask_type?`, `reason`. Says what a vessel has always been |
 | `GET /vessels`, `/vessels/:code` | | |
 | `GET /vessels/:code/contents` | | `on?`, `skip?`, `limit?`. Its components, their periods, and what it could claim |

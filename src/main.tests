@@ -1607,6 +1607,72 @@ test "a cask that was emptied before there were seasonings can be re-seasoned" {
   })
 }
 
+data Listed is Json { id: Int, old_cask_type: Text, new_cask_type: Text }
+
+fn seasonings_of(code: Str, query: Str = "") -> List<Listed> {
+  json.decode<List<Listed>>(manager().get("/vessels/{code}/seasonings?{query}").json_at("items"))
+}
+
+fn changes_of(code: Str) -> List<Text> {
+  seasonings_of(code).map(each => "{each.old_cask_type} to {each.new_cask_type}")
+}
+
+test "everyone can list a vessel's seasonings, oldest first" {
+  with_emptied_cask(() => {
+    (staff, blender) = (hire(:warehouse), hire(:blender))
+    expect try_season("C", "sherry", by: staff).status() == 201
+    season("U", "sherry")
+    season("C", "bourbon")
+
+    first = blender.get("/vessels/C/seasonings?limit=1")
+    recorded_at = first.json_at("items.0.recorded_at")
+    expect recorded_at.starts_with(`"2027-01-08T09:`)
+    expect first.json_at("items")
+      == `[{"id":1,"old_cask_type":"bourbon","new_cask_type":"sherry","recorded_by":2,"recorded_at":`
+        + "{recorded_at}}]"
+    expect seasonings_of("C", "after={first.text_at("next")}")
+      == [Listed { id: 3, old_cask_type: "sherry", new_cask_type: "bourbon" }]
+
+    expect changes_of("B").is_empty() and changes_of("T").is_empty()
+    expect blender.get("/vessels/X/seasonings").status() == 404
+  })
+}
+
+test "seasonings from before a vessel was amended or corrected aren't listed" {
+  with_emptied_cask(() => {
+    for code in ["C", "U"] { season(code, "sherry") }
+    for made in [steel, sherry] { expect amend_vessel("C", made).status() == 201 }
+    expect manager().put("/vessels/U", sherry).status() == 204
+
+    for code in ["C", "U"] {
+      expect changes_of(code).is_empty()
+      season(code, "bourbon")
+      expect changes_of(code) == ["sherry to bourbon"]
+    }
+  })
+}
+
+test "an upgrade leaves out the seasonings that a correction is seen to have replaced" {
+  history: Sql = """
+    insert into cask_type values ('bourbon', 90), ('sherry', 180), ('port', 180);
+    insert into vessel select code, 'wood', 'bourbon' from unnest(array['A', 'B', 'C', 'D']) code;
+    with added as (
+      insert into seasoning (vessel, after_movement, after_amendment, was_cask_type, now_cask_type, recorded_by)
+      select code, 0, 0, 'bourbon', 'sherry', 1 from vessel returning id, vessel)
+    update vessel set cask_type = 'sherry', last_seasoning = added.id from added where code = added.vessel;
+    set constraints all immediate;
+    update vessel set cask_type = 'port' where code in ('B', 'C');
+    update vessel set material = 'steel', cask_type = null where code = 'D';
+    with added as (insert into seasoning values (5, 'C', 0, 0, 'port', 'bourbon', 1))
+      update vessel set cask_type = 'bourbon', last_seasoning = 5 where code = 'C'
+    """
+
+  test_db.run(main, database.Migrations.steps[..42], inserts: [history], () => {
+    expect ["A", "B", "C", "D"].map(code => changes_of(code).join(", "))
+      == ["bourbon to sherry", "", "port to bourbon", ""]
+  })
+}
+
 // ## Amending a seasoning
 
 // Today is 2027-01-08. C is a bourbon cask, and T and U are steel.
@@ -1823,7 +1889,7 @@ test "each route is open to just the roles that need it" {
     (blender, staff) = (hire(:blender), hire(:warehouse))
     for path in [
       "/rules", "/vessels", "/vessels/A", "/vessels/A/contents", "/movements", "/movements/1",
-      "/recipes", "/recipes/1", "/recipes/1/assessment", "/amendments",
+      "/recipes", "/recipes/1", "/recipes/1/assessment", "/amendments", "/vessels/A/seasonings",
     ] {
       expect anonymous().get(path).status() == 401
     }

@@ -1,10 +1,11 @@
-// The route by which staff record that an empty cask has a new type. The whisky that was in it
-// before keeps the old one, so each seasoning is saved with the type that it ended.
+// The routes by which staff record that an empty cask has a new type, and look that up. The whisky
+// that was in it before keeps the old one, so each seasoning is saved with the type that it ended.
 import error
 import json { Json }
 import sql { Row }
-import server/db { Tx }
-import server/http { Created }
+import server/db { Page, Tx }
+import server/http { Created, SignedIn }
+import server/owned
 import server/row
 import server/verbs { Verbs }
 import ./access { Account, Warehouse }
@@ -14,6 +15,7 @@ import ./vessels { Code, MadeOf, Vessel }
 
 pub fn add_routes(edit router: http.Router<Account>) {
   router.change("POST /vessels/:code/seasonings", season)
+  router.query("GET /vessels/:code/seasonings", list)
 }
 
 // It takes any text, so that a name that no type could have is refused as any unknown one is.
@@ -60,6 +62,7 @@ pub data Seasoning {
   recorded_at: Moment,
 }
 
+pub Seasoning is Json
 pub Seasoning is Row
 
 // A vessel's seasonings since it was last amended or corrected as a whole.
@@ -70,6 +73,17 @@ fn listed(code: Str) -> sql.Rows<Seasoning> {
     where vessel.code = {code} and after_amendment = coalesce(vessel.last_amendment, 0)
       and id > last_replaced_seasoning
     """
+}
+
+// Oldest first.
+fn list(
+  _: SignedIn<Account>,
+  edit tx: Tx,
+  code: Code,
+  paging: owned.Wanted<100>,
+) -> Page<Seasoning> {
+  _ = vessels.find(edit tx, code)
+  tx.page<Seasoning>(listed(code), "id", paging.page())
 }
 
 // Fails if the cask has a seasoning, so that no one type is right for all its whisky.
