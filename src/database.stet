@@ -430,5 +430,116 @@ pub Migrations is db.Schema {
         where replaced.code = vessel.code
         """,
     ),
+
+    // A seasoning that follows some voids is now placed no earlier than its cask's last one, so
+    // that the first after a pour is the one that ended that pour's type.
+    db_rules.drop("seasoning_is_final"),
+    db.step(
+      "keep_seasonings_in_order",
+      """
+        update seasoning set after_movement = placed.after_movement
+        from (
+          select id, max(after_movement) over (partition by vessel order by id) as after_movement
+          from seasoning) placed
+        where placed.id = seasoning.id and placed.after_movement > seasoning.after_movement;
+        create or replace function check_seasoned_cask() returns trigger language plpgsql as $$
+        declare
+          latest entry;
+        begin
+          select * into latest from entry
+            where vessel = new.vessel and not is_void order by movement_id desc limit 1;
+          if latest.balance > 0 or new.after_movement <> greatest(0, latest.movement_id, (
+            select max(after_movement) from seasoning
+            where vessel = new.vessel and after_amendment = new.after_amendment and id < new.id))
+          then
+            raise 'it broke the rule seasoned_cask_is_empty';
+          end if;
+          return null;
+        end $$
+        """,
+    ),
+
+    // Such an amendment corrects the type that one seasoning began and the next ended. Either may
+    // be missing, and the request named one of them. An older build would let it be overwritten
+    // with one type for all the cask's whisky.
+    db.step(
+      "add_amendment_seasoning",
+      """
+        alter table amendment
+          add column seasoning_id bigint references seasoning,
+          add column began_by bigint references seasoning,
+          add column ended_by bigint references seasoning
+        """,
+    ).block_rollback(),
+    db.step(
+      "add_seasoning_last_amendment",
+      "alter table seasoning add column last_amendment bigint references amendment",
+    ),
+    db_rules.on_update(
+      "seasoning_is_only_amended",
+      "seasoning",
+      """
+        new.id = old.id and new.vessel = old.vessel
+          and new.after_movement = old.after_movement and new.after_amendment = old.after_amendment
+          and new.recorded_by = old.recorded_by and new.recorded_at = old.recorded_at
+          and new.last_amendment > coalesce(old.last_amendment, 0)
+          and exists (
+            select 1 from amendment where id = new.last_amendment and amendment.vessel = new.vessel
+              and case when ended_by = new.id then
+                was_cask_type = old.was_cask_type and now_cask_type = new.was_cask_type
+                  and new.now_cask_type = old.now_cask_type
+              when began_by = new.id then
+                was_cask_type = old.now_cask_type and now_cask_type = new.now_cask_type
+                  and new.was_cask_type = old.was_cask_type
+              else false end)
+        """,
+    ),
+    db_rules.on_insert(
+      "amendment_is_applied_whole",
+      "amendment",
+      """
+        case when new.seasoning_id is null then
+          exists (select 1 from vessel where code = new.vessel and last_amendment = new.id)
+            or exists (select 1 from movement where id = new.movement_id and last_amendment = new.id)
+        else
+          new.seasoning_id in (new.began_by, new.ended_by)
+            and (new.began_by is null
+              or exists (select 1 from seasoning where id = new.began_by and last_amendment = new.id))
+            and (exists (select 1 from seasoning where id = new.ended_by and last_amendment = new.id)
+              or (new.ended_by is null and exists (
+                select 1 from vessel where code = new.vessel and last_seasoning = new.began_by
+                  and cask_type = new.now_cask_type)))
+        end
+        """,
+    ),
+    db_rules.drop("amendment_is_applied"),
+    db_rules.on_update(
+      "used_vessel_only_changes_on_record",
+      "vessel",
+      """
+        case when new.last_seasoning is distinct from old.last_seasoning then
+          new.last_seasoning > coalesce(old.last_seasoning, 0)
+            and new.last_amendment is not distinct from old.last_amendment
+            and exists (
+              select 1 from seasoning where id = new.last_seasoning and seasoning.vessel = new.code
+                and after_amendment = coalesce(new.last_amendment, 0)
+                and was_cask_type = old.cask_type and now_cask_type = new.cask_type)
+        when new.last_amendment is distinct from old.last_amendment then
+          new.last_amendment > coalesce(old.last_amendment, 0) and exists (
+            select 1 from amendment where id = new.last_amendment and amendment.vessel = new.code
+              and was_material = old.material and was_cask_type is not distinct from old.cask_type
+              and now_material = new.material and now_cask_type is not distinct from new.cask_type)
+        else
+          (new.material = old.material and new.cask_type is not distinct from old.cask_type)
+            or not exists (select 1 from entry where entry.vessel = new.code and not is_void)
+            or exists (
+              select 1 from seasoning where id = new.last_seasoning
+                and id > old.last_replaced_seasoning
+                and after_amendment = coalesce(new.last_amendment, 0)
+                and now_cask_type = new.cask_type)
+        end
+        """,
+    ),
+    db_rules.drop("used_vessel_is_only_amended_or_seasoned"),
   ]
 }

@@ -158,7 +158,7 @@ test "what's recorded can only be voided, whole and latest first" {
 test "a vessel that's been used keeps its material and its cask type, if it isn't amended" {
   test_db.connect(f: connection => with db.Pool = db.new_pool(), Db = connection {
     open_ledger()
-    rule = "used_vessel_is_only_amended_or_seasoned"
+    rule = "used_vessel_only_changes_on_record"
     expect breaks(rule, "update vessel set cask_type = 'port' where code = 'FULL'")
     expect breaks(rule, "update vessel set material = 'glass' where code = 'EMPTY'")
     db.transaction(tx => tx.must_change("update vessel set material = 'glass' where code = 'NEW'"))
@@ -207,10 +207,10 @@ test "a used vessel only changes as its amendment says" {
       ("EMPTY", glass, port, port),
     ] {
       expect try_both(vessel_amendment(1, code, was, now), set_vessel(code, made, 1))
-        == "it broke the rule used_vessel_is_only_amended_or_seasoned"
+        == "it broke the rule used_vessel_only_changes_on_record"
     }
 
-    expect breaks("amendment_is_applied", vessel_amendment(1, "FULL", sherry, port))
+    expect breaks("amendment_is_applied_whole", vessel_amendment(1, "FULL", sherry, port))
     expect try_both(vessel_amendment(1, "FULL", sherry, port), set_vessel("FULL", port, 1))
       == "saved"
   })
@@ -219,7 +219,7 @@ test "a used vessel only changes as its amendment says" {
 test "a vessel's amendment can't be used again, or for another vessel" {
   test_db.connect(f: connection => with db.Pool = db.new_pool(), Db = connection {
     open_ledger()
-    rule = "used_vessel_is_only_amended_or_seasoned"
+    rule = "used_vessel_only_changes_on_record"
     expect try_both(vessel_amendment(1, "NEW", steel, glass), set_vessel("NEW", glass, 1))
       == "saved"
     expect breaks(rule, set_vessel("EMPTY", glass, 1))
@@ -257,7 +257,7 @@ test "a movement's date only changes as a new amendment of its own says" {
         == "it broke the rule {rule}"
     }
 
-    expect breaks("amendment_is_applied", date_amendment(1, 10, first, second))
+    expect breaks("amendment_is_applied_whole", date_amendment(1, 10, first, second))
     expect try_both(date_amendment(1, 10, first, second), set_date(10, second, 1)) == "saved"
     expect breaks(rule, set_date(30, second, 1))
 
@@ -345,7 +345,7 @@ test "a seasoning has to come just after the movement that emptied its cask" {
 test "an emptied cask's type only changes as a new seasoning of its own says" {
   test_db.connect(f: connection => with db.Pool = db.new_pool(), Db = connection {
     open_with_empty_cask()
-    rule = "used_vessel_is_only_amended_or_seasoned"
+    rule = "used_vessel_only_changes_on_record"
     expect breaks(rule, set_cask_type("CASK", "port", none))
     expect breaks("seasoning_is_applied", Seasoning {}.insert())
     for wrong in [
@@ -378,13 +378,89 @@ test "a cask only gets its whisky back while it has the type that it had" {
   })
 }
 
-test "a seasoning stays on record, unchanged" {
+test "a seasoning stays on record, unchanged unless it's amended" {
   test_db.connect(f: connection => with db.Pool = db.new_pool(), Db = connection {
     open_with_empty_cask()
     expect try_seasoning(Seasoning {}) == "saved"
-    expect breaks("seasoning_is_final", "update seasoning set was_cask_type = 'port'")
+    expect breaks("seasoning_is_only_amended", "update seasoning set was_cask_type = 'port'")
 
     expect try_seasoning(Seasoning { id: 2, was: "port", now: "sherry" }) == "saved"
     expect breaks("seasoning_stays_on_record", "delete from seasoning where id = 1")
+  })
+}
+
+test "a seasoning that follows a void isn't placed before its cask's last seasoning" {
+  test_db.connect(f: connection => with db.Pool = db.new_pool(), Db = connection {
+    open_with_empty_cask()
+    expect try_seasoning(Seasoning {}) == "saved"
+    expect try_seasoning(Seasoning { id: 2, was: "port", now: "sherry" }) == "saved"
+    for id in [60, 50] { db.transaction(tx => void(edit tx, id)) }
+
+    expect try_seasoning(Seasoning { id: 3, after_movement: 0 }) == "it failed"
+    expect try_seasoning(Seasoning { id: 3 }) == "saved"
+  })
+}
+
+// ## Amending a seasoning
+
+// CASK has gone from sherry to port by seasoning 1, and back by 2.
+fn open_with_seasonings() {
+  open_with_empty_cask()
+  db.transaction(tx => tx.execute("insert into cask_type values ('rum', 90)"))
+  expect try_seasoning(Seasoning {}) == "saved"
+  expect try_seasoning(Seasoning { id: 2, was: "port", now: "sherry" }) == "saved"
+}
+
+// Saves an amendment from `was` to rum, along with some changes.
+fn try_amending(began_by: Int?, ended_by: Int?, was: Str, changes: [sql.Statement]) -> Text {
+  outcome_of(() => db.transaction(tx => {
+    tx.execute("""
+      insert into amendment
+        (id, vessel, seasoning_id, began_by, ended_by, was_cask_type, now_cask_type, reason, amended_by)
+      values (1, 'CASK', {began_by else ended_by}, {began_by}, {ended_by}, {was}, 'rum', 'misread', 1)
+      """)
+    for change in changes { tx.execute(change) }
+  }))
+}
+
+fn set_types(id: Int, was: Str, now: Str) -> sql.Statement {
+  """
+    update seasoning set was_cask_type = {was}, now_cask_type = {now}, last_amendment = 1
+    where id = {id}
+    """
+}
+
+test "a seasoning only changes as a new amendment says, along with its neighbor" {
+  test_db.connect(f: connection => with db.Pool = db.new_pool(), Db = connection {
+    open_with_seasonings()
+    rule = "seasoning_is_only_amended"
+    (first, second) = (set_types(1, "sherry", "rum"), set_types(2, "rum", "sherry"))
+    for (was, changes) in [
+      ("sherry", [first, second]),
+      ("port", [set_types(1, "rum", "rum"), second]),
+      ("port", [first, set_types(2, "rum", "rum")]),
+      ("port", [first, set_types(2, "sherry", "sherry")]),
+    ] {
+      expect try_amending(1, 2, was, changes) == "it broke the rule {rule}"
+    }
+
+    for half in [first, second] {
+      expect try_amending(1, 2, "port", [half]) == "it broke the rule amendment_is_applied_whole"
+    }
+
+    expect try_amending(1, 2, "port", [first, second]) == "saved"
+    expect breaks(rule, set_types(1, "sherry", "port"))
+  })
+}
+
+test "a cask's type is amended along with its last seasoning, and no other" {
+  test_db.connect(f: connection => with db.Pool = db.new_pool(), Db = connection {
+    open_with_seasonings()
+    (last, cask) = (set_types(2, "port", "rum"), set_cask_type("CASK", "rum", 2))
+    expect breaks("used_vessel_only_changes_on_record", cask)
+    expect try_amending(2, none, "sherry", [last]) == "it broke the rule amendment_is_applied_whole"
+    expect try_amending(none, 1, "sherry", [set_types(1, "rum", "port"), cask])
+      == "it broke the rule used_vessel_only_changes_on_record"
+    expect try_amending(2, none, "sherry", [last, cask]) == "saved"
   })
 }

@@ -40,7 +40,11 @@ fn season(staff: Warehouse, edit tx: Tx, code: Code, new: NewSeasoning) -> Creat
     insert into {access.writable_seasonings(staff)}
       (vessel, after_movement, after_amendment, was_cask_type, now_cask_type, recorded_by)
     values ({code},
-      (select coalesce(max(entry.movement_id), 0) from {access.entries()} where entry.vessel = {code}),
+      greatest(0,
+        (select max(entry.movement_id) from {access.entries()} where entry.vessel = {code}),
+        (select last.after_movement from {access.seasonings()} last
+          join {access.vessels()} on vessel.last_seasoning = last.id
+          where vessel.code = {code} and last.after_amendment = coalesce(vessel.last_amendment, 0))),
       (select coalesce(vessel.last_amendment, 0) from {access.vessels()} where vessel.code = {code}),
       {was}, {new.cask_type}, {staff.account_id})
     returning id
