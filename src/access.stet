@@ -171,6 +171,10 @@ pub fn writable_seasonings(_: Warehouse) -> sql.Writable<Seasonings, sql.Everyon
   Seasonings.rows()
 }
 
+pub fn amendable_seasonings(_: Manager) -> sql.Writable<Seasonings, sql.Everyone> {
+  Seasonings.rows()
+}
+
 pub type Movements {}
 Movements is tables.Shared { name = "movement" }
 

@@ -13,11 +13,12 @@ import ./access { Account, Manager }
 import ./ledger
 import ./refusals { about_vessel }
 import ./rules { CaskTypeName }
-import ./seasonings
+import ./seasonings { Side, Spell }
 import ./vessels { Code, MadeOf }
 
 pub fn add_routes(edit router: http.Router<Account>) {
   router.change("POST /vessels/:code/amendments", amend_vessel)
+  router.change("POST /seasonings/:id/amendments", amend_seasoning)
   router.change("POST /movements/:id/amendments", amend_date)
   router.read("GET /amendments", list)
 }
@@ -64,6 +65,57 @@ fn amend_vessel(
     """)
 
   Created(Amended { id })
+}
+
+// Like a seasoning, it takes any text for a type.
+data SeasoningAmendment is Json { old_cask_type: Text?, new_cask_type: Text?, reason: Reason }
+
+fn amend_seasoning(
+  manager: Manager,
+  edit tx: Tx,
+  id: Int,
+  new: SeasoningAmendment,
+) -> Created<Amended> {
+  (side, field, cask_type): (Side, Str, Text) = match (new.old_cask_type, new.new_cask_type) {
+    (some(name), none) => (:earlier, "old_cask_type", name)
+    (none, some(name)) => (:later, "new_cask_type", name)
+    else => fail error.bad_request("give just one of old_cask_type and new_cask_type")
+  }
+
+  spell = seasonings.spell_beside(edit tx, id, side)
+  rules.check_cask_type(edit tx, field, cask_type)
+  if spell.cask_type == cask_type { fail about_vessel(spell.vessel, no_change()) }
+
+  amendment = row.required(tx.execute_one<Int>("""
+    insert into {access.writable_amendments(manager)}
+      (vessel, seasoning_id, began_by, ended_by, was_cask_type, now_cask_type, reason, amended_by)
+    values ({spell.vessel}, {id}, {spell.began_by}, {spell.ended_by}, {spell.cask_type}, {cask_type},
+      {new.reason}, {manager.account_id})
+    returning id
+    """))
+
+  set_type(manager, edit tx, spell, cask_type, amendment)
+  Created(Amended { id: amendment })
+}
+
+// A spell's type is saved at each of its ends. If it hasn't ended, it's the cask's own.
+fn set_type(manager: Manager, edit tx: Tx, spell: Spell, cask_type: Str, amendment: Int) {
+  amendable = access.amendable_seasonings(manager)
+  if spell.began_by is some(id) {
+    tx.must_change("""
+      update {amendable} set now_cask_type = {cask_type}, last_amendment = {amendment} where id = {id}
+      """)
+  }
+
+  if spell.ended_by is some(id) {
+    tx.must_change("""
+      update {amendable} set was_cask_type = {cask_type}, last_amendment = {amendment} where id = {id}
+      """)
+  } else {
+    tx.must_change("""
+      update {access.amendable_vessels(manager)} set cask_type = {cask_type} where code = {spell.vessel}
+      """)
+  }
 }
 
 data DateAmendment is Json { date: Date, reason: Reason }
@@ -127,6 +179,8 @@ data AmendmentRow is Row {
   earlier_cask_types: List<Text>,
   now_material: MadeOf?,
   now_cask_type: Text?,
+  seasoning_id: Int?,
+  ended_by: Int?,
   movement_id: Int?,
   was_date: Date?,
   now_date: Date?,
@@ -135,16 +189,27 @@ data AmendmentRow is Row {
   amended_at: Moment,
 }
 
-// Either a date, or a material and a cask type. The others are left out, and `some(none)` is null.
-data Details is Json { date: Date? = none, material: MadeOf? = none, cask_type: Text?? = none }
+// A date, a material and a cask type, or one of a seasoning's types. The others are left out, and
+// `some(none)` is null.
+data Details is Json {
+  date: Date? = none,
+  material: MadeOf? = none,
+  cask_type: Text?? = none,
+  old_cask_type: Text? = none,
+  new_cask_type: Text? = none,
+}
 
-fn details(date: Date?, material: MadeOf?, take cask_type: Text?) -> Details {
-  if material is none { Details { date } } else { Details { material, cask_type: some(cask_type) } }
+fn AmendmentRow.details(self, date: Date?, material: MadeOf?, take cask_type: Text?) -> Details {
+  if @movement_id is not none { return Details { date } }
+  if @seasoning_id is none { return Details { material, cask_type: some(cask_type) } }
+  if @seasoning_id == @ended_by { return Details { old_cask_type: cask_type } }
+  Details { new_cask_type: cask_type }
 }
 
 data Amendment {
   id: Int,
   vessel: Text?,
+  seasoning: Int??,  // left out unless it's to one
   movement: Int?,
   was: Details,
   earlier_cask_types: List<Text>??,  // left out unless it replaced some
@@ -162,14 +227,15 @@ fn list(_: SignedIn<Account>, paging: owned.Wanted<100>) -> Page<Amendment> {
   items = page.items.map(saved => Amendment {
     id: saved.id,
     vessel: saved.vessel,
+    seasoning: if saved.seasoning_id is none { none } else { some(saved.seasoning_id) },
     movement: saved.movement_id,
-    was: details(saved.was_date, saved.was_material, saved.was_cask_type),
+    was: saved.details(saved.was_date, saved.was_material, saved.was_cask_type),
     earlier_cask_types: if saved.earlier_cask_types.is_empty() {
       none
     } else {
       some(saved.earlier_cask_types)
     },
-    now: details(saved.now_date, saved.now_material, saved.now_cask_type),
+    now: saved.details(saved.now_date, saved.now_material, saved.now_cask_type),
     reason: saved.reason,
     amended_by: saved.amended_by,
     amended_at: saved.amended_at,

@@ -1713,6 +1713,110 @@ test "amending a re-seasoned cask can't relabel its earlier whisky" {
   })
 }
 
+fn amend_seasoning(id: Int, field: Str, cask_type: Str, by: TestClient = manager()) -> Reply {
+  by.post("/seasonings/{id}/amendments", with_field(`{"reason":"misread"}`, field, cask_type))
+}
+
+// The final cask type and finish of a vessel's only component.
+fn finish_in(vessel: Str) -> (Text, Int) {
+  shown = contents_of(vessel)
+  expect shown.int_at("component_count") == 1
+  (shown.text_at("youngest.final_cask"), shown.int_at("youngest.finish_days"))
+}
+
+test "a wrong seasoning is amended for just the whisky that came after it" {
+  with_port_seasoning(() => {
+    expect changes_of("C") == ["bourbon to port"]
+    amended = amend_seasoning(1, "new_cask_type", "sherry")
+    expect amended.status() == 201 and amended.body == `{"id":1}`
+
+    for _ in 0..2 {
+      expect cask_type_of("C") == "sherry" and finish_in("C") == ("sherry", 191)
+      expect supportable_in(contents_of("T")) == (16, "bourbon")
+      expect verdict_in(assessed(plan_of(["T"], 12, "sherry"))) == (["wrong_cask_type"], none)
+      expect changes_of("C") == ["bourbon to sherry"]
+      expect manager()
+        .get("/amendments")
+        .json_at("items.0")
+        .starts_with(
+          `{"id":1,"vessel":"C","seasoning":1,"movement":null,"was":{"new_cask_type":"port"},`
+            + `"now":{"new_cask_type":"sherry"},"reason":"misread","amended_by":1,"amended_at":`
+        )
+
+      let_pass(1h)
+    }
+  })
+}
+
+test "the type before a seasoning is amended for just the whisky that came before it" {
+  with_port_seasoning(() => {
+    expect amend_seasoning(1, "old_cask_type", "sherry").status() == 201
+    expect supportable_in(contents_of("T")) == (16, "sherry")
+    expect cask_type_of("C") == "port" and finish_in("C") == ("port", 191)
+
+    listed = manager().get("/amendments")
+    expect listed.json_at("items.0.was") == `{"old_cask_type":"bourbon"}`
+    expect listed.json_at("items.0.now") == `{"old_cask_type":"sherry"}`
+
+    expect amend_seasoning(1, "old_cask_type", "port").status() == 201
+    expect changes_of("C") == ["port to port"]
+  })
+}
+
+test "the type between two seasonings is amended from either of them" {
+  (id, field) = each((2, "old_cask_type"), (1, "new_cask_type"))
+  with_port_seasoning(() => {
+    _ = transfer("2026-12-01", "C", "U", 200)
+    season("C", "bourbon")
+    expect amend_seasoning(id, field, "sherry").status() == 201
+    expect changes_of("C") == ["bourbon to sherry", "sherry to bourbon"]
+    expect finish_in("U") == ("sherry", 153) and cask_type_of("C") == "bourbon"
+    expect supportable_in(contents_of("T")) == (16, "bourbon")
+
+    listed = manager().get("/amendments")
+    expect listed.int_at("items.0.seasoning") == id
+    expect listed.text_at("items.0.was.{field}") == "port"
+  })
+}
+
+test "a seasoning's amendment that's refused changes nothing" {
+  with_port_seasoning(() => {
+    (staff, blender) = (hire(:warehouse), hire(:blender))
+    saved = all_rows()
+    for client in [staff, blender] {
+      expect amend_seasoning(1, "new_cask_type", "sherry", by: client).status() == 403
+      expect client.post("/seasonings/2/amendments", `{}`).status() == 403
+    }
+
+    for body in [
+      `{"old_cask_type":"sherry","new_cask_type":"sherry","reason":"misread"}`,
+      `{"reason":"misread"}`,
+      `{"new_cask_type":"sherry"}`,
+      `{"new_cask_type":"sherry","reason":""}`,
+    ] {
+      for id in [1, 2] {
+        expect manager().post("/seasonings/{id}/amendments", body).status() == 400
+      }
+    }
+
+    for (field, now) in [("old_cask_type", "bourbon"), ("new_cask_type", "port")] {
+      expect amend_seasoning(2, field, "rum").status() == 404
+      for unknown in ["rum", "Sherry"] {
+        refused = amend_seasoning(1, field, unknown)
+        expect refusal(refused) == (400, "unknown_cask_type") and refused.text_at("field") == field
+      }
+
+      expect refusal(amend_seasoning(1, field, now)) == (409, "no_change")
+    }
+
+    expect all_rows() == saved
+
+    expect amend_vessel("C", steel).status() == 201 and changes_of("C").is_empty()
+    expect amend_seasoning(1, "new_cask_type", "sherry").status() == 404
+    expect supportable_in(contents_of("T")) is none
+  })
+}
+
 type Wood = bourbon | sherry | port
 type Woods = List<Wood> where 1 <= it.size <= 4
 
@@ -1744,6 +1848,24 @@ test "amending a cask never gives a type to whisky on both sides of a seasoning"
     _ = amend_vessel("C", made_of(amended.name))
     expected = if types.size == 1 { [amended.name] } else { types.map(wood => wood.name) }
     expect final_casks(types.size).join(" ") == expected.join(" ")
+  })
+}
+
+test "amending a seasoning changes the whisky from one side of it, and no other" (
+  woods: Woods,
+  amendments: List<(u8, Bool, Wood)>,
+) {
+  with_tank_for_each(woods, types => {
+    var expected = types.map(wood => "{wood.name}")
+    for (drawn, is_new, wood) in amendments.first_items(4) {
+      id = 1 + Int(drawn) % types.size
+      (field, tank) = if is_new { ("new_cask_type", id) } else { ("old_cask_type", id - 1) }
+      status = if id == types.size { 404 } else if expected[tank] == wood.name { 409 } else { 201 }
+      expect amend_seasoning(id, field, wood.name).status() == status
+      if status == 201 { expected[tank] = wood.name }
+
+      expect final_casks(types.size) == expected and cask_type_of("C") == expected.last()
+    }
   })
 }
 
@@ -1922,6 +2044,13 @@ fn set_up_staff(name: Str) -> Customer {
   expect staff.put("/vessels/{name}-spare", `{"material":"glass"}`).status() == 204
   expect staff.post("/vessels", with_field(bourbon, "code", "{name}-cask")).status() == 201
   expect try_season("{name}-cask", "sherry", by: staff).status() == 201
+  expect try_season("{name}-cask", "bourbon", by: staff).status() == 201
+  first = staff.get("/vessels/{name}-cask/seasonings?limit=1")
+  expect staff.get("/vessels/{name}-cask/seasonings?after={first.text_at("next")}").status() == 200
+  for (field, cask_type) in [("old_cask_type", "sherry"), ("new_cask_type", "bourbon")] {
+    expect amend_seasoning(first.int_at("items.0.id"), field, cask_type, by: boss).status() == 201
+  }
+
   _ = fill("2020-01-01", "BUTT", 10_000)
   expect amend_date(fill("2020-01-01", name), "2019-01-01", name, by: boss).status() == 201
   _ = transfer("2020-01-01", "BUTT", name, 10)
@@ -1969,6 +2098,9 @@ fn one_of_each_write(round: Int) -> List<(Text, Text, Text)> {
     "sherry"
   }
 
+  was_sherry = seasonings_of("HOGSHEAD")[0].old_cask_type == "sherry"
+  other_than_hogshead = if was_sherry { "bourbon" } else { "sherry" }
+
   [
     ("POST", "/movements/{fill("2020-01-01", "JAR")}/void", ""),
     (
@@ -1998,6 +2130,11 @@ fn one_of_each_write(round: Int) -> List<(Text, Text, Text)> {
       "/vessels/BARREL/seasonings",
       json.object().text("cask_type", other_than_barrel).finish(),
     ),
+    (
+      "POST",
+      "/seasonings/1/amendments",
+      with_field(`{"reason":"misread"}`, "old_cask_type", other_than_hogshead),
+    ),
   ]
 }
 
@@ -2012,13 +2149,14 @@ fn all_rows() -> List<List<Text?>> {
 }
 
 test "once a token has been replaced, nothing more is saved with it" {
-  route = each(0..16)
+  route = each(0..17)
 
   // A recipe's caller is also admitted ahead of its body, so it needs a longer head start to win.
   last_round = if route == 3 { 15 } else { 7 }
   with_distillery(() => {
     var leaver = hire(:manager)
     _ = (hire(:blender), fill("2020-01-01", "BUTT"))
+    season("HOGSHEAD", "bourbon")
     set_peer("sql", :slow(10ms))
     for round in 0..=last_round {
       (method, path, body) = one_of_each_write(round)[route]

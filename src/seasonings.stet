@@ -90,6 +90,29 @@ fn list(
   tx.page<Seasoning>(listed(code), "id", paging.page())
 }
 
+// The time for which a cask had one type. No seasoning began its first, or has ended its last.
+pub data Spell { vessel: Code, cask_type: Text, began_by: Int?, ended_by: Int? }
+
+// The spell that a seasoning ended, or the one that it began.
+pub type Side = earlier | later
+
+// Fails with 404 unless the seasoning is listed.
+pub fn spell_beside(edit tx: Tx, id: Int, side: Side) -> Spell {
+  vessel = error.found(tx.one<Code>("select vessel from {access.seasonings()} where id = {id}"))
+  all = listed(vessel)
+  own = error.found(tx.one<Seasoning>("select * from {all} where id = {id}"))
+  match side {
+    :earlier => {
+      began_by = tx.one<Int>("select id from {all} where id < {id} order by id desc limit 1")
+      Spell { vessel, cask_type: own.old_cask_type, began_by, ended_by: id }
+    }
+    :later => {
+      ended_by = tx.one<Int>("select id from {all} where id > {id} order by id limit 1")
+      Spell { vessel, cask_type: own.new_cask_type, began_by: id, ended_by }
+    }
+  }
+}
+
 // Fails if the cask has a seasoning, so that no one type is right for all its whisky.
 pub fn check_one_type(edit tx: Tx, code: Code) {
   if tx.one<Int>("select id from {listed(code)} limit 1") is not none {
