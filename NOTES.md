@@ -1,10 +1,11 @@
 # Notes
 
 ## Open questions for the owner
-- Should a manager be able to amend just one of a cask's seasonings? An amendment still says what a
-  vessel has always been, so on a re-seasoned cask it gives all the whisky that has ever been in it the
-  one type. Until that's decided, a wrong seasoning is put right by voiding what has been recorded in
-  the cask since, and seasoning it again. A wrong type from before a seasoning can't be amended alone.
+- Should a seasoning be amended if whisky stayed in the cask through it? That happens when an emptying
+  is voided after the seasoning, which is allowed while the types agree. An amendment that would then
+  leave the cask holding whisky of another type than its own, or give two types to whisky that was in it
+  together, breaks rule 15. So it gets 409 `reseasoned`, which the ticket doesn't list. The first can be
+  made once the cask is empty. The second can't, without voiding the later pour.
 
 ## Rules that must always hold
 1. A label never says that whisky is older than its youngest component, however little of it
@@ -19,7 +20,7 @@
 8. A vessel's balance, lot and date after each movement follow from its movement before, and what's
    recorded only changes by being voided. Tracing relies on this. The exceptions are that a date, or
    a used vessel's material and cask type, may change by an amendment, and an empty cask's type by a
-   seasoning. The database refuses such a change without one.
+   seasoning, whose own types may be amended. The database refuses such a change without one.
 9. Once a token has been replaced, nothing more is saved with it, even by a request that's under way.
 10. After an amendment, every assessment and every vessel's contents are just what they would be if
     the record had been right from the start.
@@ -31,11 +32,14 @@
     never missed.
 14. A plan earns nothing for a day that has passed. It changes no record, no vessel's contents and no
     other recipe's answer.
-15. Only an empty cask is re-seasoned, even if someone is filling it at the same moment.
+15. Only an empty cask is re-seasoned, even if someone is filling it at the same moment. No void or
+    amendment gives a cask another type than the whisky in it.
 16. Only warehouse staff and managers can record a seasoning, and a refused one changes nothing.
 17. A seasoning changes nothing about the whisky that was in the cask before it. Those periods keep
     the type that the cask had when their pours were recorded.
 18. A new draw that takes any whisky never writes off more than nine tenths of what its vessel holds.
+19. Amending a seasoning changes only the whisky that was poured in while the cask had the type being
+    corrected.
 
 ## Other rules
 - A component's birthday is the anniversary of the day it first went into a cask, put back a day for

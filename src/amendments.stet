@@ -85,6 +85,7 @@ fn amend_seasoning(
   spell = seasonings.spell_beside(edit tx, id, side)
   rules.check_cask_type(edit tx, field, cask_type)
   if spell.cask_type == cask_type { fail about_vessel(spell.vessel, no_change()) }
+  seasonings.check_whole_lots(edit tx, spell)
 
   amendment = row.required(tx.execute_one<Int>("""
     insert into {access.writable_amendments(manager)}

@@ -541,5 +541,28 @@ pub Migrations is db.Schema {
         """,
     ),
     db_rules.drop("used_vessel_is_only_amended_or_seasoned"),
+
+    // Whisky can be poured in on one side of a seasoning and drawn on the other, so it's the pour
+    // that has its type.
+    db.step(
+      "voided_entry_has_its_pours_cask_type",
+      """
+        create or replace function check_voided_entry() returns trigger language plpgsql as $$
+        begin
+          if (select cask_type <> (
+              select was_cask_type from seasoning
+              where seasoning.vessel = code and after_amendment = coalesce(vessel.last_amendment, 0)
+                and after_movement >= (
+                  select max(movement_id) from entry
+                  where vessel = new.vessel and lot = new.lot and is_pour and not is_void)
+              order by after_movement, id limit 1)
+            from vessel where code = new.vessel)
+          then
+            raise 'it broke the rule voided_entry_has_its_cask_type';
+          end if;
+          return null;
+        end $$
+        """,
+    ),
   ]
 }

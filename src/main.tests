@@ -1660,7 +1660,6 @@ test "an upgrade leaves out the seasonings that a correction is seen to have rep
       insert into seasoning (vessel, after_movement, after_amendment, was_cask_type, now_cask_type, recorded_by)
       select code, 0, 0, 'bourbon', 'sherry', 1 from vessel returning id, vessel)
     update vessel set cask_type = 'sherry', last_seasoning = added.id from added where code = added.vessel;
-    set constraints all immediate;
     update vessel set cask_type = 'port' where code in ('B', 'C');
     update vessel set material = 'steel', cask_type = null where code = 'D';
     with added as (insert into seasoning values (5, 'C', 0, 0, 'port', 'bourbon', 1))
@@ -1814,6 +1813,111 @@ test "a seasoning's amendment that's refused changes nothing" {
     expect amend_vessel("C", steel).status() == 201 and changes_of("C").is_empty()
     expect amend_seasoning(1, "new_cask_type", "sherry").status() == 404
     expect supportable_in(contents_of("T")) is none
+  })
+}
+
+// C's seasoning is amended to be no change, and its whisky from 2010 is put back in it.
+fn void_past_the_seasoning() {
+  expect void(3).status() == 204 and refusal(void(2)) == (409, "reseasoned")
+  expect amend_seasoning(1, "new_cask_type", "bourbon").status() == 201
+  expect void(2).status() == 204
+}
+
+test "an amendment can't give a cask another type than the whisky that it holds" {
+  with_port_seasoning(() => {
+    void_past_the_seasoning()
+    saved = all_rows()
+    for field in ["old_cask_type", "new_cask_type"] {
+      refused = amend_seasoning(1, field, "sherry")
+      expect refusal(refused) == (409, "reseasoned") and refused.text_at("vessel") == "C"
+    }
+
+    expect all_rows() == saved
+  })
+}
+
+test "an amendment can't give two types to whisky that was in a cask together" {
+  with_port_seasoning(() => {
+    void_past_the_seasoning()
+    _ = (fill("2011-01-01", "C"), transfer("2026-06-01", "C", "T", 300))
+    for field in ["old_cask_type", "new_cask_type"] {
+      expect refusal(amend_seasoning(1, field, "sherry")) == (409, "reseasoned")
+    }
+
+    expect supportable_in(contents_of("T")) == (15, "bourbon")
+  })
+}
+
+test "whisky has the type from when it was poured in, even if its emptying was recorded again" {
+  (field, in_tank, cask) =
+    each(("old_cask_type", "sherry", "bourbon"), ("new_cask_type", "bourbon", "sherry"))
+  with_port_seasoning(() => {
+    void_past_the_seasoning()
+    emptying = transfer("2026-06-01", "C", "T", 160, empties: true)
+    expect amend_seasoning(1, field, "sherry").status() == 201
+    expect supportable_in(contents_of("T")) == (16, in_tank) and cask_type_of("C") == cask
+    expect refusal(void(emptying)) == (409, "reseasoned")
+
+    season("C", in_tank)
+    expect void(emptying).status() == 204 and supportable_in(contents_of("C")) == (17, in_tank)
+  })
+}
+
+test "an upgrade puts a seasoning that followed some voids after the earlier ones" {
+  history: Sql = """
+    insert into cask_type values ('bourbon', 90), ('sherry', 180), ('port', 180);
+    insert into vessel values ('C', 'wood', 'bourbon'), ('T', 'steel', null);
+    with added as (insert into movement values (1, 'filling', '2010-01-01', null, 1))
+      insert into entry values (1, 'C', 1, true, 5, 0, 5);
+    with added as (insert into movement values (2, 'transfer', '2020-01-01', null, 1))
+      insert into entry values (2, 'C', 1, false, 5, 0, 0), (2, 'T', 1, true, 5, 0, 5);
+    with added as (insert into movement values (3, 'filling', '2021-01-01', null, 1))
+      insert into entry values (3, 'C', 2, true, 5, 0, 5);
+    with added as (insert into movement values (4, 'withdrawal', '2022-01-01', null, 1))
+      insert into entry values (4, 'C', 2, false, 5, 0, 0);
+    with added as (insert into seasoning values (1, 'C', 4, 0, 'bourbon', 'port', 1))
+      update vessel set cask_type = 'port', last_seasoning = 1 where code = 'C';
+    with added as (insert into seasoning values (2, 'C', 4, 0, 'port', 'bourbon', 1))
+      update vessel set cask_type = 'bourbon', last_seasoning = 2 where code = 'C';
+    with voided as (update movement set voided_by = 1 where id > 2)
+      update entry set is_void = true where movement_id > 2;
+    with added as (insert into seasoning values (3, 'C', 2, 0, 'bourbon', 'port', 1))
+      update vessel set cask_type = 'port', last_seasoning = 3 where code = 'C'
+    """
+
+  test_db.run(main, database.Migrations.steps[..42], inserts: [history], () => {
+    expect amend_seasoning(3, "old_cask_type", "sherry").status() == 201
+    expect supportable_in(contents_of("T")) == (10, "bourbon")
+    expect amend_seasoning(1, "old_cask_type", "port").status() == 201
+    expect supportable_in(contents_of("T")) == (10, "port")
+  })
+}
+
+test "a seasoning can't be amended while its cask's whisky is put back" {
+  with_port_seasoning(() => {
+    expect void(3).status() == 204
+      and amend_seasoning(1, "new_cask_type", "bourbon").status() == 201
+    (amended, voided) = simulate(
+      only: [],
+      () => tasks.all(() => amend_seasoning(1, "old_cask_type", "sherry"), () => void(2)),
+    )
+    expect (amended.status(), voided.status(), litres_in("C")) is (201, 409, "0.000")
+      | (409, 204, "200.000")
+  })
+}
+
+test "a cask that's re-seasoned as its last seasoning is amended keeps both" {
+  with_port_seasoning(() => {
+    _ = transfer("2026-12-01", "C", "U", 200)
+    (amended, _) = simulate(
+      only: [],
+      () => tasks.all(
+        () => amend_seasoning(1, "new_cask_type", "sherry"),
+        () => season("C", "bourbon"),
+      ),
+    )
+    expect amended.status() == 201 and changes_of("C") == ["bourbon to sherry", "sherry to bourbon"]
+    expect finish_in("U") == ("sherry", 153) and cask_type_of("C") == "bourbon"
   })
 }
 

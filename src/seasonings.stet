@@ -124,15 +124,20 @@ fn reseasoned(code: Str, why: error.Sentence) -> error.Error {
   about_vessel(code, error.conflict(why, code: "reseasoned"))
 }
 
-pub data EntryWithMaterial { movement_id: Int, vessel: Text, material: MadeOf, cask_type: Text? }
-pub EntryWithMaterial is Row
+pub data PourWithMaterial is Row {
+  movement_id: Int,
+  vessel: Text,
+  lot: Int,
+  material: MadeOf,
+  cask_type: Text?,
+}
 
-// The entries that count, each with what its vessel was at the time. A cask had the type that its
-// next seasoning ended, or if there's none, the one that it has now. An amendment says what it has
-// always been, so the seasonings before that are left out.
-pub fn entries_with_material() -> sql.Rows<EntryWithMaterial> {
+// The pours that count, each with what its vessel was at the time. A cask had the type that its
+// next seasoning ended, or if there's none, the one that it has now. An amendment to the whole
+// vessel says what it has always been, so the seasonings before that are left out.
+pub fn pours_with_material() -> sql.Rows<PourWithMaterial> {
   """
-    select entry.movement_id, entry.vessel, material,
+    select entry.movement_id, entry.vessel, entry.lot, material,
       coalesce(ended.was_cask_type, vessel.cask_type) as cask_type
     from {access.entries()} join {access.vessels()} on vessel.code = entry.vessel
     left join lateral (
@@ -141,6 +146,7 @@ pub fn entries_with_material() -> sql.Rows<EntryWithMaterial> {
         and after_amendment = coalesce(vessel.last_amendment, 0)
         and after_movement >= entry.movement_id
       order by after_movement, seasoning.id limit 1) ended on true
+    where is_pour
     """
 }
 
@@ -148,21 +154,49 @@ pub fn entries_with_material() -> sql.Rows<EntryWithMaterial> {
 // first.
 pub fn earlier_types(edit tx: Tx, cask: Vessel) -> List<Text> {
   tx.all<Text>("""
-    select cask_type from {entries_with_material()} own
+    select cask_type from {pours_with_material()} own
     where own.vessel = {cask.code} and cask_type <> {cask.cask_type}
     group by cask_type order by min(movement_id)
     """)
 }
 
-// Fails if voiding the movement would put whisky back in a cask that now has another type. That
-// cask would then have been re-seasoned while it was full.
+// ## Keeping a full cask to one type
+// A cask's type can't change while it holds whisky. So all the pours of a lot have one type, which
+// tracing relies on, and the cask has that type for as long as it holds the lot.
+
+// Fails if voiding the movement would put whisky back in a cask that now has another type.
 pub fn check_void(edit tx: Tx, movement_id: Int) {
   code = tx.one<Text>("""
-    select code from {entries_with_material()} own join {access.vessels()} on code = own.vessel
-    where own.movement_id = {movement_id} and own.cask_type <> vessel.cask_type
+    select code from {access.entries()} join {access.vessels()} on code = entry.vessel
+    where entry.movement_id = {movement_id} and vessel.cask_type <> (
+      select own.cask_type from {pours_with_material()} own
+      where own.vessel = entry.vessel and own.lot = entry.lot order by own.movement_id desc limit 1)
     order by code limit 1
     """)
     else return
 
   fail reseasoned(code, "the cask has since been given another type")
+}
+
+// Fails if the spell can't be given another type, because it has just a part of some lot. That
+// takes a void, which put the lot back in the cask after a seasoning. If the cask still holds it,
+// it has a part in the last spell.
+pub fn check_whole_lots(edit tx: Tx, spell: Spell) {
+  cask = vessels.find(edit tx, spell.vessel)
+  all = access.seasonings()
+  split = tx.one<Int>("""
+    select lot from (
+      select lot,
+        movement_id > coalesce((select after_movement from {all} where id = {spell.began_by}), 0)
+          and coalesce(movement_id <= (select after_movement from {all} where id = {spell.ended_by}), true)
+          as is_in_spell
+      from {access.entries()} where vessel = {spell.vessel} and is_pour
+      union all
+      select {cask.lot}::bigint, {spell.ended_by is none} where {cask.litres > 0}) parts
+    group by lot having bool_or(is_in_spell) and not bool_and(is_in_spell) limit 1
+    """)
+
+  if split is not none {
+    fail reseasoned(spell.vessel, "the cask would change its type while it held whisky")
+  }
 }
