@@ -2300,10 +2300,11 @@ type Action =
   | amend_date(Vessel, FarBack, Shift)
   | amend_vessel(Vessel, like: Vessel)
   | season(Vessel, CaskType)
+  | amend_seasoning(Vessel, FarBack, is_new: Bool, CaskType)
 
 type CaskType = sherry | bourbon
 
-// How many of a vessel's movements come after the one that's meant.
+// How many of a vessel's movements, or its seasonings, come after the one that's meant.
 type Back = Int where 0 <= it <= 1
 type FarBack = Int where 0 <= it <= 3
 
@@ -2376,7 +2377,8 @@ fn send(movement: Movement) -> Reply {
 fn record_in_both(edit ledger: Ledger, on: Int, wanted: [(Vessel, Share)], into: Vessel?) {
   draws = draws_of(wanted, into, ledger)
   litres = if draws.is_empty() { 100 } else { draws.sum(draw => draw.litres) }
-  movement = Movement { id: 0, day: on, draws, into, litres, cask_types: ledger.cask_types }
+  (cask_types, seasoned) = (ledger.cask_types, ledger.seasonings.map(each => Int(each.size)))
+  movement = Movement { id: 0, day: on, draws, into, litres, cask_types, seasoned }
 
   (reply, faults) = (send(movement), plain_ledger.faults_of(movement, ledger))
   if faults.is_empty() {
@@ -2395,12 +2397,21 @@ fn find_back(movements: [Movement], vessel: Vessel, back: Int) -> Size? {
 fn void_in_both(edit ledger: Ledger, vessel: Vessel, back: Back) {
   at = find_back(ledger.movements, vessel, back) else return
   reply = void(ledger.movements[at].id)
-  reseasoned = plain_ledger.reseasoned_since(ledger.movements[at], ledger)
   if not plain_ledger.can_void(at, ledger.movements) {
     expect refusal(reply) == (409, "out_of_order")
-  } else if reseasoned.is_empty() {
-    expect reply.status() == 204
-    _ = ledger.movements.remove(at)
+    return
+  }
+
+  var voided = copy ledger
+  _ = voided.movements.remove(at)
+  keep_unless_reseasoned(edit ledger, voided, reply, 204)
+}
+
+fn keep_unless_reseasoned(edit ledger: Ledger, take changed: Ledger, reply: Reply, status: Int) {
+  reseasoned = plain_ledger.reseasoned_while_full(changed)
+  if reseasoned.is_empty() {
+    expect reply.status() == status
+    ledger = changed
   } else {
     expect refusal(reply) == (409, "reseasoned")
     expect reseasoned.any(each => each.code == reply.text_at("vessel"))
@@ -2439,6 +2450,7 @@ fn amend_vessel_in_both(edit ledger: Ledger, vessel: Vessel, like: Vessel) {
   amended.cask_types[Int(vessel)] = like.cask_type
   for edit movement in amended.movements {
     if movement.touches(vessel) { movement.cask_types[Int(vessel)] = like.cask_type }
+    movement.seasoned[Int(vessel)] = 0
   }
 
   amended.seasonings[Int(vessel)].clear()
@@ -2460,6 +2472,32 @@ fn season_in_both(edit ledger: Ledger, vessel: Vessel, cask_type: Str) {
     expect reply.status() == 201
     ledger.season(vessel, cask_type)
   }
+}
+
+fn amend_seasoning_in_both(
+  edit ledger: Ledger,
+  vessel: Vessel,
+  back: FarBack,
+  is_new: Bool,
+  cask_type: Str,
+) {
+  listed = seasonings_of(vessel.code)
+  at = Size.of(listed.size - 1 - back) else return
+  (field, seasoned, was) = if is_new {
+    ("new_cask_type", at + 1, listed[at].new_cask_type)
+  } else {
+    ("old_cask_type", at, listed[at].old_cask_type)
+  }
+
+  reply = amend_seasoning(listed[at].id, field, cask_type)
+  if was == cask_type {
+    expect refusal(reply) == (409, "no_change")
+    return
+  }
+
+  var amended = copy ledger
+  amended.retype(vessel, seasoned, cask_type)
+  keep_unless_reseasoned(edit ledger, amended, reply, 201)
 }
 
 fn supportable_in(reply: Reply) -> (Int, Text?)? {
@@ -2488,6 +2526,11 @@ fn compare_vessels(ledger: Ledger) {
   for at, held in plain_ledger.replay(ledger) {
     code = Vessel.all[at].code
     expect litres_in(code) == "{held.litres}.000"
+    if not ledger.seasonings[at].is_empty() {
+      expect cask_type_of(code) == ledger.cask_types[at]
+      expect changes_of(code)
+        == ledger.seasonings[at].map(each => "{each.old_cask_type} to {each.new_cask_type}")
+    }
 
     shown = contents_of(code)
     if held.litres == 0 {
@@ -2556,6 +2599,8 @@ fn with_history(steps: [Step], scene: fn(Ledger)) {
         :amend_date(vessel, back, shift) => amend_date_in_both(edit ledger, vessel, back, shift)
         :amend_vessel(vessel, like) => amend_vessel_in_both(edit ledger, vessel, like)
         :season(vessel, cask_type) => season_in_both(edit ledger, vessel, cask_type.name)
+        :amend_seasoning(vessel, back, is_new, cask_type) =>
+          amend_seasoning_in_both(edit ledger, vessel, back, is_new, cask_type.name)
       }
 
       compare_vessels(ledger)
@@ -2711,11 +2756,35 @@ test "the server agrees with a plain ledger as casks are emptied and re-seasoned
       })
     }
 
+    // Only a cask that has been amended to steel loses its seasonings, and can be amended to wood.
+    if rng.below(4) == 0 {
+      actions.append([:amend_vessel(casks[0], :tank), :amend_vessel(casks[0], casks[1])])
+    }
+
     gap = Gap.all[rng.below(3)]
     steps.append(actions.map(action => Step { gap, action }))
   }
 
   compare_with_plain_ledger(steps)
+}
+
+// A cask is often seasoned away from its type and back, so that its emptying can be voided.
+test "the server agrees with a plain ledger as a cask's seasonings are amended" {
+  set_time_limit(5m)
+  var rng = random.new(each(11..17)), actions = List<Action>()
+  for _ in 0..25 {
+    cask_type = CaskType.all[rng.below(2)]
+    emptying: List<Action> = [:fill(:butt), :transfer(:butt, :the_rest, :tank)]
+    actions.append(match rng.below(8) {
+      0..=1 => emptying + [Action.season(:butt, cask_type)]
+      2 => [:season(:butt, :bourbon), :season(:butt, :sherry), :void(:butt, 0)]
+      3 => [:transfer(:butt, :the_rest, :jar)]
+      4 => [:void(:butt, 0), :void(:butt, 0)]
+      else => [:amend_seasoning(:butt, rng.below(4), rng.below(2) == 0, cask_type)]
+    })
+  }
+
+  compare_with_plain_ledger(actions.map(action => Step { gap: :a_season, action }))
 }
 
 // ## Generated plans

@@ -22,7 +22,7 @@ pub fn is_possible_day(day: Int) -> Bool { date("1900-01-01").day_number() <= da
 pub data Draw { vessel: Vessel, litres: Int, empties: Bool }
 
 // A filling has no draws, and a withdrawal goes into no vessel. `cask_types` is a copy of the
-// ledger's, from when it was recorded.
+// ledger's from when it was recorded, and `seasoned` counts each vessel's seasonings until then.
 pub data Movement {
   id: Int,
   day: Int,
@@ -30,6 +30,7 @@ pub data Movement {
   into: Vessel?,
   litres: Int,
   cask_types: List<Text>,
+  seasoned: List<Int>,
 }
 
 pub fn Movement.touches(self, vessel: Vessel) -> Bool {
@@ -60,6 +61,21 @@ pub fn Ledger.season(edit self, vessel: Vessel, new_cask_type: Str) {
   })
 
   @cask_types[Int(vessel)] = new_cask_type
+}
+
+// Gives the vessel this type for as long as it had had just so many seasonings.
+pub fn Ledger.retype(edit self, vessel: Vessel, seasoned: Size, cask_type: Str) {
+  edit seasonings = @seasonings[Int(vessel)]
+  if seasoned > 0 { seasonings[seasoned - 1].new_cask_type = cask_type }
+  if seasoned < seasonings.size {
+    seasonings[seasoned].old_cask_type = cask_type
+  } else {
+    @cask_types[Int(vessel)] = cask_type
+  }
+
+  for edit movement in @movements {
+    if movement.seasoned[Int(vessel)] == seasoned { movement.cask_types[Int(vessel)] = cask_type }
+  }
 }
 
 // A planned stay has no vessel.
@@ -129,12 +145,20 @@ pub fn can_void(at: Size, movements: [Movement]) -> Bool {
   not movements[at + 1..].any(later => touched.any(vessel => later.touches(vessel)))
 }
 
-// Returns the movement's vessels that have another type now.
-pub fn reseasoned_since(movement: Movement, ledger: Ledger) -> List<Vessel> {
-  Vessel.all.filter(
-    vessel => movement.touches(vessel)
-      and movement.cask_types[Int(vessel)] != ledger.cask_types[Int(vessel)]
-  )
+// Returns the vessels that hold whisky of another type than their own, or ever held two at once.
+pub fn reseasoned_while_full(ledger: Ledger) -> List<Vessel> {
+  var found = List<Vessel>()
+  for count in 0..=ledger.movements.size {
+    vessels = replay(Ledger { ..ledger, movements: ledger.movements[..count] })
+    for vessel in Vessel.all {
+      var types =
+        Set.of(vessels[Int(vessel)].portions.map(each => each.stays[each.stays.size - 1].cask_type))
+      if count == ledger.movements.size { types.add(ledger.cask_types[Int(vessel)]) }
+      if types.size > 1 { _ = found.push_unique(vessel) }
+    }
+  }
+
+  found
 }
 
 pub fn seasoning_fault(vessel: Vessel, cask_type: Str, ledger: Ledger) -> Text? {
