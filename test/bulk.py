@@ -54,18 +54,23 @@ class History:
     def withdraw(self, date, source, litres):
         self.record("withdrawal", date, [(source, -litres)])
 
-    def record(self, kind, date, changes):
+    def fill_and_void(self, date, into, litres):
+        before = self.stock[into]
+        self.record("filling", date, [(into, litres)], voided_by=1)
+        self.stock[into] = before
+
+    def record(self, kind, date, changes, voided_by=""):
         self.last_id += 1
-        self.movements.append((self.last_id, kind, date, 1))
+        self.movements.append((self.last_id, kind, date, 1, voided_by))
         for vessel, litres in changes:
             lot, held = self.stock[vessel]
             self.stock[vessel] = (lot + (held == 0), held + litres)
-            self.entries.append((self.last_id, vessel, litres > 0, abs(litres), 0, *self.stock[vessel]))
+            self.entries.append((self.last_id, vessel, litres > 0, abs(litres), 0, *self.stock[vessel], voided_by != ""))
 
     def save(self):
         copy("vessel (code, material, cask_type)", self.vessels)
-        copy("movement (id, kind, date, recorded_by)", self.movements)
-        copy("entry (movement_id, vessel, is_pour, litres, written_off, lot, balance)", self.entries)
+        copy("movement (id, kind, date, recorded_by, voided_by)", self.movements)
+        copy("entry (movement_id, vessel, is_pour, litres, written_off, lot, balance, is_void)", self.entries)
         self.vessels, self.movements, self.entries = [], [], []
 
 
