@@ -52,11 +52,18 @@ data PourRow is Row {
 // Returns the pours that these lots' whisky has been through. It goes from each pour to the one
 // before it in each lot that it touches, so it skips what a tank was given after the whisky left.
 //
-// Each `offset 0` keeps its subquery a lookup by index. Postgres can't guess the size of a
-// recursive query, and given joins, it chose a plan that ran out of time for 30,000 casks.
+// Postgres can't guess the size of a recursive query, and its statistics may be out of date, so
+// each step is written to have one good plan, which is a lookup by index:
+// - `offset 0` keeps a subquery from becoming a join.
+// - A lot's earlier pour is the last row before it in the index pour_in_order, if that's of the
+//   same lot. Were the lot in the subquery's `where`, any index by movement would give the same
+//   order, and with few vessels Postgres would scan one of those.
 fn pours_behind(edit tx: Tx, lots: [Lot]) -> List<Pour> {
-  // For the same reason, it would spend a quarter of a second compiling this even for one cask.
-  _ = tx.one<Text>("select set_config('jit', 'off', true)")
+  // It would also spend a quarter of a second compiling this even for one cask, and would keep a
+  // plan that scans a table from when that was small.
+  _ = tx.one<Text>(
+    "select set_config('jit', 'off', true) || set_config('plan_cache_mode', 'force_custom_plan', true)"
+  )
 
   (codes, numbers) = (lots.map(lot => lot.vessel), lots.map(lot => lot.number))
   entries = access.entries()
@@ -64,20 +71,21 @@ fn pours_behind(edit tx: Tx, lots: [Lot]) -> List<Pour> {
     with recursive poured as (
       select latest.* from unnest({codes}::text[], {numbers}::bigint[]) source (vessel, lot),
         lateral (select movement_id, vessel, lot from {entries}
-          where entry.vessel = source.vessel and entry.lot = source.lot and is_pour
-          order by movement_id desc limit 1) latest
+          where is_pour and (vessel, lot) <= (source.vessel, source.lot)
+          order by vessel desc, lot desc, movement_id desc limit 1) latest
+      where (latest.vessel, latest.lot) = (source.vessel, source.lot)
       union
       select earlier.* from poured,
         lateral (select vessel, lot from {entries}
           where entry.movement_id = poured.movement_id offset 0) touched,
         lateral (select movement_id, vessel, lot from {entries}
-          where entry.vessel = touched.vessel and entry.lot = touched.lot and is_pour
-            and entry.movement_id < poured.movement_id
-          order by movement_id desc limit 1) earlier)
+          where is_pour and (vessel, lot, movement_id) < (touched.vessel, touched.lot, poured.movement_id)
+          order by vessel desc, lot desc, movement_id desc limit 1) earlier
+      where (earlier.vessel, earlier.lot) = (touched.vessel, touched.lot))
     select poured.movement_id as id, date, poured.vessel, poured.lot, material, cask_type,
       coalesce(drawn.vessels, '\{}') as drawn_vessels, coalesce(drawn.lots, '\{}') as drawn_lots
     from poured,
-      lateral (select material, cask_type from {seasonings.pours_with_material()} own
+      lateral (select material, cask_type from {seasonings.entries_with_material()} own
         where own.movement_id = poured.movement_id and own.vessel = poured.vessel offset 0) made,
       lateral (select date from {access.movements()} where id = poured.movement_id offset 0) dated,
       lateral (

@@ -564,5 +564,14 @@ pub Migrations is db.Schema {
         end $$
         """,
     ),
+
+    // Tracing would step over a lot's voided pours again for each draw from it.
+    db.step(
+      "index_pours_that_count",
+      """
+        drop index pour_in_order;
+        create index pour_in_order on entry (vessel, lot, movement_id) where is_pour and not is_void
+        """,
+    ),
   ]
 }

@@ -124,20 +124,21 @@ fn reseasoned(code: Str, why: error.Sentence) -> error.Error {
   about_vessel(code, error.conflict(why, code: "reseasoned"))
 }
 
-pub data PourWithMaterial is Row {
+pub data EntryWithMaterial is Row {
   movement_id: Int,
   vessel: Text,
   lot: Int,
+  is_pour: Bool,
   material: MadeOf,
   cask_type: Text?,
 }
 
-// The pours that count, each with what its vessel was at the time. A cask had the type that its
+// The entries that count, each with what its vessel was at the time. A cask had the type that its
 // next seasoning ended, or if there's none, the one that it has now. An amendment to the whole
 // vessel says what it has always been, so the seasonings before that are left out.
-pub fn pours_with_material() -> sql.Rows<PourWithMaterial> {
+pub fn entries_with_material() -> sql.Rows<EntryWithMaterial> {
   """
-    select entry.movement_id, entry.vessel, entry.lot, material,
+    select entry.movement_id, entry.vessel, entry.lot, is_pour, material,
       coalesce(ended.was_cask_type, vessel.cask_type) as cask_type
     from {access.entries()} join {access.vessels()} on vessel.code = entry.vessel
     left join lateral (
@@ -146,7 +147,6 @@ pub fn pours_with_material() -> sql.Rows<PourWithMaterial> {
         and after_amendment = coalesce(vessel.last_amendment, 0)
         and after_movement >= entry.movement_id
       order by after_movement, seasoning.id limit 1) ended on true
-    where is_pour
     """
 }
 
@@ -154,8 +154,8 @@ pub fn pours_with_material() -> sql.Rows<PourWithMaterial> {
 // first.
 pub fn earlier_types(edit tx: Tx, cask: Vessel) -> List<Text> {
   tx.all<Text>("""
-    select cask_type from {pours_with_material()} own
-    where own.vessel = {cask.code} and cask_type <> {cask.cask_type}
+    select cask_type from {entries_with_material()} own
+    where own.vessel = {cask.code} and is_pour and cask_type <> {cask.cask_type}
     group by cask_type order by min(movement_id)
     """)
 }
@@ -169,8 +169,8 @@ pub fn check_void(edit tx: Tx, movement_id: Int) {
   code = tx.one<Text>("""
     select code from {access.entries()} join {access.vessels()} on code = entry.vessel
     where entry.movement_id = {movement_id} and vessel.cask_type <> (
-      select own.cask_type from {pours_with_material()} own
-      where own.vessel = entry.vessel and own.lot = entry.lot order by own.movement_id desc limit 1)
+      select own.cask_type from {entries_with_material()} own
+      where own.vessel = entry.vessel and own.lot = entry.lot and own.is_pour limit 1)
     order by code limit 1
     """)
     else return

@@ -45,6 +45,8 @@ pub fn Vessel.stock(self) -> Stock {
   Stock { litres: @litres, lot: @lot, moved_on: @last_moved_on }
 }
 
+// Given `=` in place of `between`, Postgres may look for a vessel's latest entry by scanning back
+// through those of every vessel.
 fn with_stock() -> sql.Rows<Vessel> {
   """
     select code, material, cask_type, coalesce(latest.balance, 0) as litres,
@@ -52,7 +54,8 @@ fn with_stock() -> sql.Rows<Vessel> {
     from {access.vessels()} left join lateral (
       select balance, lot, date from {access.entries()}
       join {access.movements()} on movement.id = entry.movement_id
-      where entry.vessel = vessel.code order by movement_id desc limit 1) latest on true
+      where entry.vessel between vessel.code and vessel.code
+      order by entry.vessel desc, movement_id desc limit 1) latest on true
     """
 }
 
