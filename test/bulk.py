@@ -16,7 +16,7 @@ def copy(table, rows):
 
 
 def afresh(check):
-    """Runs the check on an empty database, which has no statistics until the check gathers them."""
+    """Runs the check on a database that has to be empty, and has no statistics until the check gathers them."""
 
     def set_up():
         for table in ["vessel", "movement", "entry", "seasoning"]:
@@ -25,8 +25,11 @@ def afresh(check):
         # Checking these would take most of the time.
         sql("alter table entry drop constraint entry_movement_id_fkey, drop constraint entry_vessel_fkey")
 
-    sql("set client_min_messages = warning; drop schema public cascade; create schema public")
-    run(set_up, check)
+    sql("do $$ begin assert to_regclass('vessel') is null, 'this database is in use'; end $$")
+    try:
+        run(set_up, check)
+    finally:
+        sql("set client_min_messages = warning; drop schema public cascade; create schema public")
 
 
 def gather_statistics():
