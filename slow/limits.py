@@ -1,0 +1,89 @@
+#!/usr/bin/env python3
+"""Has the built server trace whisky at README.md's limits, moved in each way. It takes about five minutes.
+
+    DATA=$(mktemp -d) PORT=8081 PROGRAM=$PWD/tmp/main kit/bin/with-database slow/limits.py
+
+To run only some of the histories, name them."""
+import pathlib
+import sys
+from functools import partial
+
+sys.path.append(str(pathlib.Path(__file__).resolve().parent.parent / "test"))
+
+from bulk import History, afresh, expect_label, gather_statistics
+from distillery import MAX_SOURCES, day
+
+ENTRIES = 600_000
+PERIODS = 4_000_000
+MOVED_ON = day(2020)
+
+# Each of these leaves whisky in T that's 11 years old, and has only been in bourbon.
+
+
+def fill_casks(history, count):
+    casks = [f"B{n:063}" for n in range(count)]
+    for n, cask in enumerate(casks):
+        history.register(cask, "bourbon")
+        history.fill(f"{2000 + n % 9}-06-01", cask, 100)
+    return casks
+
+
+def transfers(history):
+    for cask in fill_casks(history, ENTRIES // 3):
+        history.transfer(MOVED_ON, cask, "T", 100)
+
+
+def mixtures(history):
+    casks = fill_casks(history, ENTRIES // 2 - ENTRIES // MAX_SOURCES)
+    for at in range(0, len(casks), MAX_SOURCES):
+        sources = casks[at:at + MAX_SOURCES]
+        history.record("mixture", MOVED_ON, [(cask, -100) for cask in sources] + [("T", 100 * len(sources))])
+
+
+def fillings(history):
+    history.register("TUN", "bourbon")
+    for _ in range(ENTRIES - 2):
+        history.fill(day(2009), "TUN", 1)
+    history.transfer(MOVED_ON, "TUN", "T", 1)
+
+
+def back_and_forth(history, fillings=1, trips=ENTRIES // 4 - 1):
+    history.register("C" * 64, "bourbon")
+    for _ in range(fillings):
+        history.fill(day(2009), "C" * 64, 1)
+    for _ in range(trips):
+        history.transfer(MOVED_ON, "C" * 64, "T", fillings)
+        history.transfer(MOVED_ON, "T", "C" * 64, fillings)
+    history.transfer(MOVED_ON, "C" * 64, "T", fillings)
+
+
+def longest_page(history):
+    back_and_forth(history, fillings=100, trips=PERIODS // 200 - 1)
+
+
+def spirit_vat(history):
+    history.register("SPIRIT")
+    casks = [f"B{n:063}" for n in range(ENTRIES // 5)]
+    for n, cask in enumerate(casks):
+        history.register(cask, "bourbon")
+        history.fill(day(2009, (n - len(casks)) // 100), "SPIRIT", 101)
+        history.transfer(day(2009, (n - len(casks)) // 100), "SPIRIT", cask, 100)
+    for cask in casks:
+        history.transfer(MOVED_ON, cask, "T", 100)
+
+
+def trace(move):
+    print(move.__name__)
+    history = History()
+    history.register("T")
+    move(history)
+    assert len(history.entries) <= ENTRIES
+    history.save()
+    expect_label("T", 11, "bourbon")
+    gather_statistics()
+    expect_label("T", 11, "bourbon")
+
+
+for move in [transfers, mixtures, fillings, back_and_forth, longest_page, spirit_vat]:
+    if move.__name__ in sys.argv or len(sys.argv) == 1:
+        afresh(partial(trace, move))
