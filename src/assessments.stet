@@ -16,7 +16,7 @@ import ./vessels
 part proofs/blame
 
 pub fn add_routes(edit router: http.Router<Account>) {
-  router.read("GET /recipes/:id/assessment", show)
+  router.with(blends.limits, group => group.read("GET /recipes/:id/assessment", show))
 }
 
 data Wanted is http.Query { on: Date? = none }

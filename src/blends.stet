@@ -4,6 +4,7 @@ import json { Json }
 import sql { Row }
 import time { Date }
 import server/db { Tx }
+import server/http
 import ./access
 import ./journey { Material, Maturity, Measure, Period }
 import ./labels { Label, Rules, age_of, days_of, is_true }
@@ -12,6 +13,10 @@ import ./rules
 import ./seasonings
 import ./tracing { Component, Lot, Pour }
 import ./vessels { MadeOf, Vessel }
+
+// For the routes that trace whisky. The rows behind README.md's largest vessel are read without a
+// pause, which alone takes more CPU time and memory than a request has by default.
+pub const limits = http.Options { cpu: 10s, memory: 2 << 30, time_limit: 60s }
 
 // All that's needed to judge a mixture, from one snapshot of the database. The whisky is in
 // `lots` on the day `as_of`, and can be bottled from `ready` on. Both are today unless a plan has

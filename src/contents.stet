@@ -12,7 +12,7 @@ import ./tracing { Component }
 import ./vessels { Code }
 
 pub fn add_routes(edit router: http.Router<Account>) {
-  router.read("GET /vessels/:code/contents", show)
+  router.with(blends.limits, group => group.read("GET /vessels/:code/contents", show))
 }
 
 type PageSize = Int where 1 <= it <= 100
