@@ -213,6 +213,19 @@ test "a filling that's finished in many casks is listed for its youngest and its
   expect listed == 2 * casks
 }
 
+test "leftover spirit that goes back to its vat doesn't lengthen the way of each later cask" {
+  var warehouse = Warehouse {}
+  warehouse.pour(:vat)
+  for _ in 0..casks {
+    warehouse.pour(:tank, [(:vat, false)])
+    warehouse.pour(:butt, [(:tank, false)])
+    warehouse.pour(:vat, [(:tank, true)])
+    warehouse.wait(1)
+  }
+
+  expect warehouse.trace([:butt]).map(each => each.journey.periods().size) == List.filled(casks, 3)
+}
+
 // Whisky that ends in a butt has been in one type of cask or in several, and of each there's a
 // youngest part and one with the shortest finish.
 test "whatever the routine, each pour adds at most four components" {
