@@ -226,6 +226,25 @@ test "leftover spirit that goes back to its vat doesn't lengthen the way of each
   expect warehouse.trace([:butt]).map(each => each.journey.periods().size) == List.filled(casks, 3)
 }
 
+test "new spirit is followed by a shortest way, however it goes between vats" (
+  moves: List<(u8, u8, Bool)>,
+) {
+  vats: List<Vessel> = [:vat, :tank, :jar]
+  var warehouse = Warehouse {}, shortest: List<Int?> = [1, none, none]
+  warehouse.pour(:vat)
+  for (a, b, empties) in moves {
+    (from, into) = (Int(a) % 3, Int(b) % 3)
+    if from == into { continue }
+
+    periods = 1 + (shortest[from] else continue)
+    warehouse.pour(vats[into], [(vats[from], empties)])
+    shortest[into] = min(periods, shortest[into] else periods)
+    if empties { shortest[from] = none }
+
+    expect warehouse.trace([vats[into]])[0].journey.periods().size == shortest[into]
+  }
+}
+
 // Whisky that ends in a butt has been in one type of cask or in several, and of each there's a
 // youngest part and one with the shortest finish.
 test "whatever the routine, each pour adds at most four components" {
