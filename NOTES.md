@@ -101,5 +101,6 @@
   left out.
 - New spirit that was mixed before it went into wood is listed once, under its latest filling, even
   if there was older whisky in the vessel too. That's the latest by date, and then the last recorded.
-  Spirit that first meets in a cask is listed apart.
+  If that filling came by several ways, one with the fewest moves is shown. Spirit that first meets in
+  a cask is listed apart.
 - A date after the year 9999 is given as null.

@@ -1,5 +1,5 @@
 #!/usr/bin/env python3
-"""Has the built server trace whisky at README.md's limits, moved in each way. It takes about five minutes.
+"""Has the built server trace whisky at README.md's limits, moved in each way. It takes about six minutes.
 
     DATA=$(mktemp -d) PORT=8081 PROGRAM=$PWD/tmp/main kit/bin/with-database slow/limits.py
 
@@ -72,6 +72,35 @@ def spirit_vat(history):
         history.transfer(MOVED_ON, cask, "T", 100)
 
 
+def leftovers(history):
+    history.register("SPIRIT")
+    history.register("FILLER")
+    history.fill(day(1900), "SPIRIT", 10_000_000)
+    days = range(-39_000, 1)
+    for n in days:
+        history.register(f"B{-n}", "bourbon")
+        history.transfer(day(2009, n), "SPIRIT", "FILLER", 110)
+        history.transfer(day(2009, n), "FILLER", f"B{-n}", 100)
+        history.transfer(day(2009, n), "FILLER", "SPIRIT", 10)
+    for n in days:
+        history.transfer(MOVED_ON, f"B{-n}", "T", 100)
+
+
+def wandering_batch(history):
+    tanks = ["EAST", "WEST"]
+    for tank in tanks:
+        history.register(tank)
+    history.fill(day(2000), "EAST", 1_000_000)
+    days = range(-1999, 1)
+    for n in days:
+        history.register(f"B{-n}", "bourbon")
+        history.transfer(day(2009, n), *tanks, history.stock[tanks[0]][1])
+        tanks.reverse()
+        history.transfer(day(2009, n), tanks[0], f"B{-n}", 100)
+    for n in days:
+        history.transfer(MOVED_ON, f"B{-n}", "T", 100)
+
+
 def trace(move):
     print(move.__name__)
     history = History()
@@ -84,6 +113,6 @@ def trace(move):
     expect_label("T", 11, "bourbon")
 
 
-for move in [transfers, mixtures, fillings, back_and_forth, longest_page, spirit_vat]:
+for move in [transfers, mixtures, fillings, back_and_forth, longest_page, spirit_vat, leftovers, wandering_batch]:
     if move.__name__ in sys.argv or len(sys.argv) == 1:
         afresh(partial(trace, move))

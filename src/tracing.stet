@@ -132,13 +132,18 @@ fn check_history(pours: [Pour]) {
   }
 }
 
+// A filling's date and id, and then minus the number of moves that its spirit has made since. Of
+// the spirit that's in one lot, the greatest is followed.
+type Spirit = (Date, Int, Int)
+
 // Returns, for each pour, the lots to follow its new spirit back to, or none if it has none to
-// follow. Outside wood, spirit is only followed along the way that its latest filling came.
-// Otherwise a vat that's never quite empty would put all of its fillings into each cask.
+// follow. Outside wood, spirit is only followed along a shortest way that its latest filling came.
+// Otherwise a vat that's never quite empty would put all of its fillings into each cask, and all
+// the round trips of its leftovers.
 fn spirit_to_follow(pours: [Pour]) -> List<List<Lot>?> {
   claim result.size == pours.size and is_enough_to_follow(result, pours)
 
-  var latest_fillings = Map<Lot, (Date, Int)>(), followed = List<List<Lot>?>()
+  var latest_fillings = Map<Lot, Spirit>(), followed = List<List<Lot>?>()
   for at, pour in pours {
     invariant followed.size == at and is_enough_to_follow(followed, pours)
     invariant every lot: Lot {
@@ -151,17 +156,18 @@ fn spirit_to_follow(pours: [Pour]) -> List<List<Lot>?> {
   followed
 }
 
-// `latest_fillings` has the date and id of the latest filling in each lot that has new spirit.
-fn pour_spirit(pour: Pour, edit latest_fillings: Map<Lot, (Date, Int)>) -> List<Lot>? {
+// `latest_fillings` has what's followed from each lot that has new spirit.
+fn pour_spirit(pour: Pour, edit latest_fillings: Map<Lot, Spirit>) -> List<Lot>? {
   claim pour.moves_spirit(result, old latest_fillings, latest_fillings)
 
   var lots = pour.drawn_from.filter(lot => latest_fillings.has(lot))
   if lots.is_empty() and not pour.drawn_from.is_empty() { return none }
   if pour.material is :wood(_) { return lots }
 
-  var filling = (pour.date, pour.movement)
+  var filling: Spirit = (pour.date, pour.movement, 0)
   if lots.find_max_by(lot => latest_fillings[lot]) is some(source) {
     filling = latest_fillings[lots[source]]
+    filling.2 -= 1
     lots = [lots[source]]
   }
 

@@ -46,8 +46,8 @@ spec fn is_enough_to_follow(followed: [List<Lot>?], pours: [Pour]) -> Bool {
 spec fn Pour.moves_spirit(
   self,
   followed: List<Lot>?,
-  was: Map<Lot, (Date, Int)>,
-  now: Map<Lot, (Date, Int)>,
+  was: Map<Lot, Spirit>,
+  now: Map<Lot, Spirit>,
 ) -> Bool {
   is_stored = followed is not none and @material is not :wood(_)
   is_enough = if followed is some(lots) {
