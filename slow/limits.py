@@ -1,5 +1,5 @@
 #!/usr/bin/env python3
-"""Has the built server trace whisky at README.md's limits, moved in each way. It takes about six minutes.
+"""Has the built server trace whisky at README.md's limits, moved in each way. It takes about seven minutes.
 
     DATA=$(mktemp -d) PORT=8081 PROGRAM=$PWD/tmp/main kit/bin/with-database slow/limits.py
 
@@ -11,13 +11,13 @@ from functools import partial
 sys.path.append(str(pathlib.Path(__file__).resolve().parent.parent / "test"))
 
 from bulk import History, afresh, expect_label, gather_statistics
-from distillery import MAX_SOURCES, day
+from distillery import MAX_SOURCES, day, send
 
 ENTRIES = 600_000
-PERIODS = 4_000_000
+PERIODS = 4_000_000  # twice README.md's, since a period's names could be longer
 MOVED_ON = day(2020)
 
-# Each of these leaves whisky in T that's 11 years old, and has only been in bourbon.
+# Each of these leaves whisky in T that's 11 years old. All but the last keep it to bourbon casks.
 
 
 def fill_casks(history, count):
@@ -101,6 +101,17 @@ def wandering_batch(history):
         history.transfer(MOVED_ON, f"B{-n}", "T", 100)
 
 
+def several_finishes(history):
+    history.register("TUN", "bourbon")
+    for _ in range(ENTRIES - 12):
+        history.fill(day(2009), "TUN", 1)
+    send("PUT", "/rules/cask-types/port", {"finish_days": 180})
+    for cask_type in ["bourbon", "sherry", "port"]:
+        history.register(cask_type, cask_type)
+        history.transfer(day(2019), "TUN", cask_type, 1)
+        history.transfer(MOVED_ON, cask_type, "T", 1)
+
+
 def trace(move):
     print(move.__name__)
     history = History()
@@ -108,11 +119,16 @@ def trace(move):
     move(history)
     assert len(history.entries) <= ENTRIES
     history.save()
-    expect_label("T", 11, "bourbon")
+
+    final_cask = None if move is several_finishes else "bourbon"
+    expect_label("T", 11, final_cask)
     gather_statistics()
-    expect_label("T", 11, "bourbon")
+    expect_label("T", 11, final_cask)
 
 
-for move in [transfers, mixtures, fillings, back_and_forth, longest_page, spirit_vat, leftovers, wandering_batch]:
+for move in [
+    transfers, mixtures, fillings, back_and_forth, longest_page, spirit_vat, leftovers, wandering_batch,
+    several_finishes,
+]:
     if move.__name__ in sys.argv or len(sys.argv) == 1:
         afresh(partial(trace, move))

@@ -67,6 +67,13 @@ def reseasoned_daily():
         return [period["cask_type"] for period in periods[::2]]
 
     assert types_shown("OFTEN") == types
+
+    listed = timed("GET", "/vessels/OFTEN/seasonings")["items"]
+    assert [each["old_cask_type"] for each in listed] == types[:100]
+    types[99] = "bourbon"
+    timed("POST", f"/seasonings/{listed[99]['id']}/amendments", {"old_cask_type": "bourbon", "reason": "misread"})
+    assert types_shown("OFTEN") == types
+
     timed("POST", f"/movements/{last}/void")
     timed("POST", "/vessels/OFTEN/amendments", {"material": "steel", "reason": "misread"})
     timed("POST", "/vessels/OFTEN/amendments", {"material": "wood", "cask_type": "sherry", "reason": "misread"})
