@@ -6,6 +6,9 @@
   leave the cask holding whisky of another type than its own, or give two types to whisky that was in it
   together, breaks rule 15. So it gets 409 `reseasoned`, which the ticket doesn't list. The first can be
   made once the cask is empty. The second can't, without voiding the later pour.
+- Should a re-seasoned cask that's amended to steel or glass be kept from going back to wood? It then
+  lists no seasonings, so a second amendment gives one type to all the whisky that it has ever held.
+  That's allowed, and the first amendment lists the types that it replaced.
 
 ## Rules that must always hold
 1. A label never says that whisky is older than its youngest component, however little of it
@@ -36,10 +39,12 @@
     amendment gives a cask another type than the whisky in it.
 16. Only warehouse staff and managers can record a seasoning, and a refused one changes nothing.
 17. A seasoning changes nothing about the whisky that was in the cask before it. Those periods keep
-    the type that the cask had when their pours were recorded.
+    the type that the cask had when their pours were recorded, unless it's amended.
 18. A new draw that takes any whisky never writes off more than nine tenths of what its vessel holds.
 19. Amending a seasoning changes only the whisky that was poured in while the cask had the type being
     corrected.
+20. Every vessel within README.md's limits gets an answer, however its whisky was moved and however few
+    other vessels there are.
 
 ## Other rules
 - A component's birthday is the anniversary of the day it first went into a cask, put back a day for
@@ -75,12 +80,12 @@
   its litres or vessels means voiding the later movements and recording them again. A voided movement
   stays on record, and can't be amended.
 - The movement that emptied a cask can't be voided while the cask has another type than that whisky was
-  in. Seasoning it back to that type lets it be voided. Voiding never undoes a seasoning.
+  poured in under. Seasoning it back to that type, or amending the types to agree, lets it be voided.
+  Voiding never undoes a seasoning.
 - Older builds kept no record of a `PUT`. So the seasonings from before one of theirs are still listed
   if it left the cask with the type that it already had.
 - An amendment to a vessel says what it has always been, so it applies to all the whisky that has ever
-  been in it. A vessel that's unused may be amended too. A re-seasoned cask that's amended to steel or
-  glass lists no seasonings, so it can then be amended to wood, with one type for all its whisky.
+  been in it. A vessel that's unused may be amended too.
 - A movement's date may be amended to any from its vessels' previous movements' to their next ones',
   leaving out voided ones, but not to before 1900 or after today. Movements keep their recorded order,
   so several that have the wrong year are amended one at a time, starting from the side that they're

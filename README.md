@@ -16,6 +16,10 @@ That serves http://127.0.0.1:8080 on a development database. For your own, set `
 the program directly. It creates its tables. `HOST` and `PORT` say where it listens, and `HOSTS`
 lists the names that it answers to. `ADMIN_TOKEN` signs in the first manager.
 
+**Stop every older build before you upgrade.** It won't start again on the upgraded database, but one
+that's left running can approve a false label. A build from before plans ignores `rest_days`, and one
+from before seasonings gives a cask's new type to its past whisky.
+
 ## An example
 A bourbon barrel is emptied into a tank, and 90 days later the whisky goes into a sherry butt.
 
@@ -93,11 +97,17 @@ the whisky that was in B1 before still shows its years there as bourbon. So reco
 for the old type first. Voiding the movement that emptied the cask now gets 409 `reseasoned`, unless
 it's first seasoned back to bourbon.
 
-**An amendment still says what a vessel has always been.** On a re-seasoned cask, it gives that one type
-to all the whisky that has ever been in it, even before a seasoning.
+If the wrong type was recorded, a manager finds the seasoning and amends one side of it.
 
-A build from before seasonings would give a cask's new type to its past whisky. It won't start on an
-upgraded database, but stop any that's still running before you record one.
+    api /vessels/B1/seasonings
+    api /seasonings/1/amendments --json '{"new_cask_type": "bourbon", "reason": "It was another cask"}'
+
+That corrects the cask's type from this seasoning to its next, or to today if there's none.
+`old_cask_type` corrects it back to the one before, or to the start. Only the whisky that was poured in
+during that time changes, and the two sides may end up the same.
+
+An amendment to the whole vessel says what it has always been. So while a cask has a seasoning listed,
+it can be amended to steel or glass, but one to wood gets 409 `reseasoned`, ahead of `no_change`.
 
 ## Routes
 Everyone with a token may read everything but the accounts, and a manager may do everything. A field
@@ -116,6 +126,7 @@ marked `?` may be left out. Litres are of pure alcohol, to three places.
 | `POST /vessels/:code/seasonings` | warehouse | `cask_type`. Gives an empty cask a new type, and returns the vessel |
 | `GET /vessels/:code/seasonings` | | Oldest first, since the vessel's last amendment or `PUT`. Each has `id`, `old_cask_type`, `new_cask_type`, `recorded_by` and `recorded_at` |
 | `POST /vessels/:code/amendments` | manager | `material`, `cask_type?`, `reason`. Says what a vessel has always been |
+| `POST /seasonings/:id/amendments` | manager | `reason`, and one of `old_cask_type` and `new_cask_type` |
 | `GET /vessels`, `/vessels/:code` | | |
 | `GET /vessels/:code/contents` | | `on?`, `skip?`, `limit?`. Its components, their periods, and what it could claim |
 | `POST /fillings` | warehouse | `date`, `into`, `litres`, `note?`. New spirit |
@@ -138,12 +149,16 @@ writes off any amount. Movements that an earlier build saved outside these two l
 can be amended and voided.
 
 A seasoning's refusals come in this order: 404, 400 `unknown_cask_type`, and 409 `not_a_cask`,
-`not_empty` or `no_change`.
+`not_empty` or `no_change`. An amendment to one gets 400 for a bad body, 404 if it isn't listed, 400
+`unknown_cask_type`, 409 `no_change`, and last 409 `reseasoned`. That's only if a void has put whisky
+back in the cask after a seasoning, and the cask would now change its type while it held that whisky.
 
 An amendment's `reason` has 1 to 1,000 characters, and its reply is its `id`. It can get 409 `no_change`,
 and one to a date can get 409 `voided` or `out_of_order`, or 400 `bad_date`. In the list, `was` and
-`now` are each `{"date"}` or `{"material", "cask_type"}`. If a re-seasoned cask had held whisky under
-other types than the one in `was`, its amendment also lists those, as `earlier_cask_types`.
+`now` are each `{"date"}` or `{"material", "cask_type"}`. An amendment to a seasoning has both `vessel`
+and `seasoning`, and its `was` and `now` each hold the one type. If a re-seasoned cask had held whisky
+under other types than the one in `was`, an amendment to the whole of it also lists those, as
+`earlier_cask_types`.
 
 A move's material and cask type are checked as a vessel's are. One that's out of order or before today
 gets 400 `bad_date`, and a code in its `sources` can get 400 `unknown_source` or `repeated_vessel`.
@@ -153,10 +168,32 @@ Lists take `limit`, and `after` with the last page's `next`. A write that's sent
 JSON with an `error`, and where they apply a `code` and the `field` or `vessel` at fault.
 `GET /healthz` needs no token.
 
+## Limits
 A mixture or a recipe may have 2,000 sources, and each amount may be ten million litres. A recipe's
-body may be 4 MiB, and any other 1 MiB. An assessment, or a vessel's contents, reads every movement
-that its whisky has been through. That takes about 3 s for whisky from 100,000 casks, and from about
-250,000 it can fail with 500.
+body may be 4 MiB, and any other 1 MiB.
+
+An assessment, or a vessel's contents, reads every movement that its whisky has been through. A movement
+has an *entry* for each of its vessels, so a filling has one and a transfer two. **The limit is 600,000
+entries,** which is 200,000 casks that were filled and then tipped in by transfers, or nearly 300,000 by
+mixtures. These times are for one request at a time, on four cores shared with Postgres.
+
+| The vessel's whisky | Entries | Seconds |
+|-|-|-|
+| 20,000 transfers from one cask | 40,000 | 0.5 |
+| 100,000 casks, by transfers | 300,000 | 5 |
+| 140,000 casks, by transfers | 420,000 | 7 |
+| 200,000 casks, by transfers | 600,000 | 9 to 14 |
+| 300,000 casks, by mixtures | 600,000 | 7 to 9 |
+| 600,000 fillings into one cask | 600,000 | 13 to 21 |
+
+Two things can outgrow the entries, and each has a limit of two million:
+- The periods of all the components on one page of contents. A lower `limit` gets a shorter page.
+- The moves that whisky made before it was split, times the ways that it then went. A way is a final
+  cask type, or for one filling's new spirit, a first day in wood. So a batch of spirit that fills
+  casks on 1,000 days may have moved from tank to tank 2,000 times. Leftovers that go back to a vat
+  that still has some of the batch don't count.
+
+Such a request may take 2 GiB and 60 s, and past the limits it can get 500, 504 or 507.
 
 ## What's proved, and what's tested
 The proofs about labels take what's loaded from the database as right: the movements, what each vessel
@@ -185,19 +222,22 @@ limit. Within that, these are proved for every input:
   meets the claim.
 
 A *lot* is what a vessel holds from one time that it's empty to the next. Given a vessel's litres, lot
-and last date, it's also proved that a pour starts a new lot just when the vessel is empty, and that a
-draw is refused just when it's too large, out of order or from an empty vessel.
+and last date, it's also proved that a pour starts a new lot just when the vessel is empty, and that,
+large write-offs apart, a draw is refused just when it's too large, out of order or from an empty vessel.
+A new movement that takes any of a vessel's whisky is proved to write off at most nine tenths of what
+that holds. That no other draw gets `large_write_off` is only tested.
 
-A movement is saved with an *entry* for each of its vessels, whose balance is what that vessel then
-holds. The database checks these at each commit, and tests see that it does:
+An entry's balance is what its vessel then holds. The database checks these at each commit, and tests
+see that it does:
 - A new entry's balance, lot and date follow from its vessel's entry before it, and no balance is below
   zero. Entries that were saved before this check was added aren't checked again.
 - A transfer or a mixture pours just the litres that it draws, and a movement is voided whole.
 - An entry can only be changed by voiding it, latest first.
 - A movement's date, or a used vessel's material and cask type, only changes along with a new
-  amendment or seasoning that has its old and new values. Those can't be changed or deleted.
-- A cask is empty when it's re-seasoned, and a movement isn't voided while one of its casks has another
-  type than it had then.
+  amendment or seasoning that has its old and new values. Those can't be deleted, and all that can
+  change in them is a seasoning's two types, again along with a new amendment.
+- A cask is empty when it's re-seasoned, and a void doesn't put whisky back in a cask that has another
+  type than it was poured in under.
 - An amended date is within those of its vessels' previous and next movements.
 
 For changes at the same moment, the checks on date order and on re-seasoned casks rely on serializable
@@ -208,11 +248,12 @@ These are only tested:
   JSON. The server and its database are compared with a plain model on generated histories.
 - That amended records give the answers that they would have if they'd been right from the start, and
   that a refused amendment changes nothing.
-- That each period has the type that its cask had when the pour was recorded, unless the cask has since
-  been amended. So a seasoning changes no past whisky. The generated histories mix seasonings with voids
-  and amendments.
-- A seasoning's refusals, and that they change nothing.
-- The lists of amendments and of accounts, and who may read them.
+- That each period has the type that its cask had when the pour was recorded, unless that type has since
+  been amended. So a seasoning changes no past whisky, and amending one changes only the whisky from one
+  side of it. The generated histories mix seasonings with voids and amendments.
+- A seasoning's refusals and its amendment's, and that they change nothing.
+- That a movement's date is from 1900 to today, on each route that sets one.
+- The lists of amendments, seasonings and accounts, and who may read them.
 - Checking, saving and showing a plan, and that it changes no vessel and no other recipe. Generated
   plans are compared with the plain model, and with carrying them out and recording them.
 - Which date is assessed if none is given, and that a recipe's vessels hold enough for it.
@@ -222,4 +263,6 @@ These are only tested:
 - Simultaneous requests, amendments and seasonings among them, and retries. On every route that writes,
   what each role can change, and that a token saves nothing once it's been replaced.
 - The built server, on the largest mixture, recipe and plan (test/large.py), on long histories
-  (test/long.py) and on many seasonings (test/seasonings.py).
+  (test/long.py), on many seasonings (test/seasonings.py), on few vessels with any statistics
+  (test/few_vessels.py) and on 200,000 casks (test/many_casks.py). slow/limits.py, which is run by hand,
+  tries the limits on whisky that was moved in nine ways. Those three need `psql`.

@@ -36,6 +36,8 @@ fn season(staff: Warehouse, edit tx: Tx, code: Code, new: NewSeasoning) -> Creat
     fail about_vessel(code, error.conflict("the cask already has that type", code: "no_change"))
   }
 
+  // It's placed after the cask's latest movement, and no earlier than its last seasoning, whose
+  // movement may have been voided.
   id = row.required(tx.execute_one<Int>("""
     insert into {access.writable_seasonings(staff)}
       (vessel, after_movement, after_amendment, was_cask_type, now_cask_type, recorded_by)
@@ -135,7 +137,8 @@ pub data EntryWithMaterial is Row {
 
 // The entries that count, each with what its vessel was at the time. A cask had the type that its
 // next seasoning ended, or if there's none, the one that it has now. An amendment to the whole
-// vessel says what it has always been, so the seasonings before that are left out.
+// vessel says what it has always been, so the seasonings before that are left out. It's a pour's
+// type that its whisky has, and not a draw's.
 pub fn entries_with_material() -> sql.Rows<EntryWithMaterial> {
   """
     select entry.movement_id, entry.vessel, entry.lot, is_pour, material,
