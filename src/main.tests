@@ -43,21 +43,59 @@ fn hire(role: Role) -> TestClient {
   with_new_token(role.name, manager().post("/accounts", body).int_at("id"))
 }
 
+// What a vessel is made of. It may be a pair that the server refuses.
+data Made is Json { material: Text, cask_type: Text? = none }
+
+const bourbon = Made { material: "wood", cask_type: "bourbon" }
+const sherry = Made { material: "wood", cask_type: "sherry" }
+const steel = Made { material: "steel" }
+const glass = Made { material: "glass" }
+
+fn cask_of(cask_type: Str) -> Made { Made { material: "wood", cask_type: "{cask_type}" } }
+
+// Begins a request's body, for more fields to be added.
+fn Made.body(self) -> json.Writer {
+  body = json.object().put("material", @material)
+  if @cask_type is some(name) { body.put("cask_type", name) } else { body }
+}
+
+fn try_register(code: Str, made: Made, by: TestClient = manager()) -> Reply {
+  by.post("/vessels", made.body().put("code", code).finish())
+}
+
+fn register(vessels: [(Str, Made)], by: TestClient = manager()) {
+  for (code, made) in vessels { expect try_register(code, made, by).status() == 201 }
+}
+
+fn try_correct(code: Str, made: Made, by: TestClient = manager()) -> Reply {
+  by.put("/vessels/{code}", made.body().finish())
+}
+
+fn add_cask_type(name: Str, finish_days: Int) {
+  body = json.object().put("finish_days", finish_days).finish()
+  expect manager().put("/rules/cask-types/{name}", body).status() == 204
+}
+
 // It has the casks BUTT, HOGSHEAD and BARREL, the steel TANK and the glass JAR, all unused.
 fn with_distillery(scene: fn()) {
   with_server(() => {
-    expect manager().put("/rules/cask-types/sherry", `{"finish_days":180}`).status() == 204
-    expect manager().put("/rules/cask-types/bourbon", `{"finish_days":90}`).status() == 204
-    for vessel in [
-      `{"code":"BUTT","material":"wood","cask_type":"sherry"}`,
-      `{"code":"HOGSHEAD","material":"wood","cask_type":"sherry"}`,
-      `{"code":"BARREL","material":"wood","cask_type":"bourbon"}`,
-      `{"code":"TANK","material":"steel"}`,
-      `{"code":"JAR","material":"glass"}`,
-    ] {
-      expect manager().post("/vessels", vessel).status() == 201
-    }
+    add_cask_type("sherry", 180)
+    add_cask_type("bourbon", 90)
+    register([
+      ("BUTT", sherry),
+      ("HOGSHEAD", sherry),
+      ("BARREL", bourbon),
+      ("TANK", steel),
+      ("JAR", glass),
+    ])
+    scene()
+  })
+}
 
+// The same, but it begins on another date.
+fn with_distillery_on(date: Str, scene: fn()) {
+  with_distillery(() => {
+    move_clock(day * time.days_between(dates.date("2027-03-01"), dates.date(date)))
     scene()
   })
 }
@@ -684,42 +722,34 @@ test "a filling can't be voided while someone else draws from it" {
 
 test "a vessel can be corrected, but not once it has held whisky" {
   with_distillery(() => {
-    cask = `{"material":"wood","cask_type":"sherry"}`
     filling = fill("2000-01-01", "TANK")
     moved = transfer("2020-01-01", "TANK", "JAR", 100)
-    expect refusal(manager().put("/vessels/TANK", cask)) == (409, "vessel_used")
+    expect refusal(try_correct("TANK", sherry)) == (409, "vessel_used")
 
     expect void(moved).status() == 204 and void(filling).status() == 204
-    expect hire(:blender).put("/vessels/TANK", cask).status() == 403
-    expect manager().put("/vessels/TANK", cask).status() == 204
+    expect try_correct("TANK", sherry, by: hire(:blender)).status() == 403
+    expect try_correct("TANK", sherry).status() == 204
     expect manager().get("/vessels/TANK").text_at("cask_type") == "sherry"
   })
 }
 
 // ## Amendments
 
-const bourbon: Str = `{"material":"wood","cask_type":"bourbon"}`
-const sherry: Str = `{"material":"wood","cask_type":"sherry"}`
-const steel: Str = `{"material":"steel"}`
-
 fn with_field(object: Str, name: Str, value: Str) -> Text {
   "\{{json.quote(name)}:{json.quote(value)},{object[1..]}"
 }
 
 // A and B are filled from the vat V, and then A and C are mixed in T and racked into D.
-fn with_old_records(a_is: Str = sherry, c_filled_on: Str = "2021-06-01", scene: fn()) {
+fn with_old_records(a_is: Made = sherry, c_filled_on: Str = "2021-06-01", scene: fn()) {
   with_distillery(() => {
-    for (code, made) in [
+    register([
       ("V", steel),
       ("T", steel),
       ("A", a_is),
       ("B", bourbon),
       ("C", bourbon),
       ("D", bourbon),
-    ] {
-      expect manager().post("/vessels", with_field(made, "code", code)).status() == 201
-    }
-
+    ])
     halves = `[{"vessel":"A","litres":50},{"vessel":"C","litres":50}]`
     expect fill("2015-01-05", "V", 250) == 1
     expect transfer("2015-01-05", "V", "A", 125) == 2
@@ -733,11 +763,11 @@ fn with_old_records(a_is: Str = sherry, c_filled_on: Str = "2021-06-01", scene: 
 
 fn amend_vessel(
   code: Str,
-  made: Str,
+  made: Made,
   reason: Str = "misread",
   by: TestClient = manager(),
 ) -> Reply {
-  by.post("/vessels/{code}/amendments", with_field(made, "reason", reason))
+  by.post("/vessels/{code}/amendments", made.body().put("reason", reason).finish())
 }
 
 fn supportable_on(date: Str, vessel: Str) -> (Int, Text?)? {
@@ -759,7 +789,7 @@ test "a cask's wrong type is amended for all the whisky that has been in it" {
     expect racked.int_at("components.0.filling") == 1
     expect racked.json_at("components.0.periods.1")
       == `{"vessel":"A","material":"wood","cask_type":"bourbon","from":"2015-01-05","until":"2026-01-01"}`
-    expect refusal(manager().put("/vessels/A", sherry)) == (409, "vessel_used")
+    expect refusal(try_correct("A", sherry)) == (409, "vessel_used")
   })
 }
 
@@ -776,9 +806,9 @@ test "a vessel's amendment needs a reason, a change, and all that registering it
     (staff, blender) = (hire(:warehouse), hire(:blender))
     saved = all_rows()
     for (made, expected) in [
-      (`{"material":"wood","cask_type":"port"}`, (400, "unknown_cask_type")),
-      (`{"material":"wood"}`, (400, "cask_type_mismatch")),
-      (`{"material":"steel","cask_type":"sherry"}`, (400, "cask_type_mismatch")),
+      (cask_of("port"), (400, "unknown_cask_type")),
+      (Made { material: "wood" }, (400, "cask_type_mismatch")),
+      (Made { material: "steel", cask_type: "sherry" }, (400, "cask_type_mismatch")),
       (sherry, (409, "no_change")),
     ] {
       expect refusal(amend_vessel("A", made)) == expected
@@ -786,7 +816,7 @@ test "a vessel's amendment needs a reason, a change, and all that registering it
 
     expect refusal(amend_vessel("V", steel)) == (409, "no_change")
     expect amend_vessel("Z", steel).status() == 404 and amend_vessel("a", steel).status() == 404
-    expect manager().post("/vessels/A/amendments", steel).status() == 400
+    expect manager().post("/vessels/A/amendments", steel.body().finish()).status() == 400
     for reason in ["", "é".repeat(1001), "a\0b"] {
       expect amend_vessel("A", steel, reason).status() == 400
     }
@@ -801,7 +831,7 @@ test "a vessel's amendment needs a reason, a change, and all that registering it
 test "an unused vessel can be amended, and then still be corrected" {
   with_distillery(() => {
     expect amend_vessel("JAR", steel).status() == 201
-    expect manager().put("/vessels/JAR", sherry).status() == 204
+    expect try_correct("JAR", sherry).status() == 204
     expect amend_vessel("JAR", steel).status() == 201
   })
 }
@@ -1005,7 +1035,7 @@ test "when a vessel is amended twice at once, the later one records what the ear
     (one, other) => {
       expect one.status() == 201 and other.status() == 201
       listed = manager().get("/amendments")
-      expect listed.json_at("items.1.was") == sherry
+      expect listed.json_at("items.1.was") == json.encode(sherry)
       expect listed.json_at("items.0.was") == listed.json_at("items.1.now")
       expect listed.json_at("items.0.now.material")
         == manager().get("/vessels/A").json_at("material")
@@ -1015,14 +1045,10 @@ test "when a vessel is amended twice at once, the later one records what the ear
 
 // ## Plans
 
-// Today is 2027-01-08. B is a bourbon cask, S is a sherry cask, and T and N are steel.
+// B is a bourbon cask, S is a sherry cask, and T and N are steel.
 fn with_whisky_to_plan(scene: fn()) {
-  with_distillery(() => {
-    move_clock(day * -52)
-    for (code, made) in [("B", bourbon), ("S", sherry), ("T", steel), ("N", steel)] {
-      expect manager().post("/vessels", with_field(made, "code", code)).status() == 201
-    }
-
+  with_distillery_on("2027-01-08", () => {
+    register([("B", bourbon), ("S", sherry), ("T", steel), ("N", steel)])
     expect fill("2015-03-01", "B", 200) == 1
     expect fill("2014-06-01", "S", 200) == 2
     expect transfer("2026-10-01", "B", "T", 100) == 3
@@ -1046,8 +1072,8 @@ fn plan_of(
   `{"moves":[` + moves.join(",") + "]," + recipe[1..]
 }
 
-fn move_to(made: Str, date: Str, sources: Str? = none) -> Text {
-  move = with_field(made, "date", date)
+fn move_to(made: Made, date: Str, sources: Str? = none) -> Text {
+  move = with_field(made.body().finish(), "date", date)
   codes = sources else return move
   move[..move.size - 1] + `,"sources":` + codes + "}"
 }
@@ -1232,17 +1258,13 @@ test "a plan that's refused saves nothing" {
     faults: List<(List<Text>, Text, Text?)> = [
       ([move_to(sherry, "2027-01-07")], "bad_date", none),
       ([move_to(sherry, "2027-03-01"), sherry_move], "bad_date", none),
-      ([move_to(`{"material":"wood"}`, "2027-02-01")], "cask_type_mismatch", none),
+      ([move_to(Made { material: "wood" }, "2027-02-01")], "cask_type_mismatch", none),
       (
-        [move_to(`{"material":"glass","cask_type":"sherry"}`, "2027-02-01")],
+        [move_to(Made { material: "glass", cask_type: "sherry" }, "2027-02-01")],
         "cask_type_mismatch",
         none,
       ),
-      (
-        [move_to(`{"material":"wood","cask_type":"port"}`, "2027-02-01")],
-        "unknown_cask_type",
-        none,
-      ),
+      ([move_to(cask_of("port"), "2027-02-01")], "unknown_cask_type", none),
       ([move_to(sherry, "2027-02-01", `["S"]`)], "unknown_source", "S"),
       ([sherry_move, move_to(sherry, "2027-02-01", `["B","b"]`)], "unknown_source", "b"),
       ([move_to(sherry, "2027-02-01", `["B","B"]`)], "repeated_vessel", "B"),
@@ -1284,7 +1306,7 @@ test "a blender may send a recipe of up to 4 MiB, and other bodies are limited t
     for (excess, status) in [(1, 413), (0, 201)] {
       recipe = recipe_of(["BUTT"]).pad_end((4 << 20) + excess)
       expect blender.post("/recipes", recipe).status() == status
-      vessel = with_field(steel, "code", "VAT").pad_end((1 << 20) + excess)
+      vessel = steel.body().put("code", "VAT").finish().pad_end((1 << 20) + excess)
       expect staff.post("/vessels", vessel).status() == status
     }
   })
@@ -1309,15 +1331,10 @@ test "a recipe that was saved before plans has none" {
 
 // ## Seasonings
 
-// Today is 2027-01-08. B, C and U are bourbon casks, and T is steel. C has been emptied, and U has
-// never been used.
+// B, C and U are bourbon casks, and T is steel. C has been emptied, and U has never been used.
 fn with_emptied_cask(scene: fn()) {
-  with_distillery(() => {
-    move_clock(day * -52)
-    for (code, made) in [("B", bourbon), ("C", bourbon), ("U", bourbon), ("T", steel)] {
-      expect manager().post("/vessels", with_field(made, "code", code)).status() == 201
-    }
-
+  with_distillery_on("2027-01-08", () => {
+    register([("B", bourbon), ("C", bourbon), ("U", bourbon), ("T", steel)])
     emptying = `{"date":"2026-06-01","from":"C","litres":150,"empties":true}`
     expect fill("2010-01-01", "C", 200) == 1
     expect fill("2015-03-01", "B", 200) == 2
@@ -1396,7 +1413,7 @@ test "a cask may be re-seasoned again, or before it's used" {
     kept = assessed(plan_of(["C"], 12, "bourbon"))
     expect verdict_in(kept) == ([], "2027-03-01") and wood_time_in(kept) == (4475, 4475)
 
-    expect manager().put("/vessels/U", steel).status() == 204
+    expect try_correct("U", steel).status() == 204
     _ = fill("2020-01-01", "U")
     expect wood_time_in(contents_of("U")) == (0, 0)
   })
@@ -1440,7 +1457,7 @@ test "a seasoning that's refused changes nothing" {
 
     expect manager().post("/vessels/C/seasonings", `{}`).status() == 400
     expect try_season("C", "a\0b").status() == 400
-    expect refusal(manager().put("/vessels/C", sherry)) == (409, "vessel_used")
+    expect refusal(try_correct("C", sherry)) == (409, "vessel_used")
     expect all_rows() == saved
 
     _ = fill("2027-01-08", "T")
@@ -1506,7 +1523,7 @@ test "a cask whose movements were all voided can be corrected, whatever it was s
   with_emptied_cask(() => {
     for cask_type in ["sherry", "bourbon"] { season("C", cask_type) }
     expect void(3).status() == 204 and void(1).status() == 204
-    expect manager().put("/vessels/C", sherry).status() == 204
+    expect try_correct("C", sherry).status() == 204
     _ = fill("2010-01-01", "C")
     expect supportable_in(contents_of("C")) == (17, "sherry")
   })
@@ -1526,7 +1543,7 @@ test "a cask can't be re-seasoned while its emptying is voided" {
 }
 
 test "an amendment says what a re-seasoned cask has always been, and lists each type it replaced" {
-  made = each<Str>(steel, `{"material":"glass"}`)
+  made = each(steel, glass)
   with_emptied_cask(() => {
     _ = transfer("2026-01-01", "B", "T", 200)
     season("B", "sherry")
@@ -1535,7 +1552,7 @@ test "an amendment says what a re-seasoned cask has always been, and lists each 
     expect refusal(amend_vessel("B", made)) == (409, "no_change")
 
     listed = manager().get("/amendments")
-    expect listed.json_at("items.0.was") == sherry
+    expect listed.json_at("items.0.was") == json.encode(sherry)
     expect listed.json_at("items.0.earlier_cask_types") == `["bourbon"]`
   })
 }
@@ -1563,17 +1580,17 @@ test "an amendment doesn't list a type that a cask never held whisky under" {
 test "a cask that was corrected after its seasonings can be amended as a whole" {
   with_emptied_cask(() => {
     season("U", "sherry")
-    expect manager().put("/vessels/U", each(sherry, bourbon)).status() == 204
+    expect try_correct("U", each(sherry, bourbon)).status() == 204
     _ = fill("2020-01-01", "U")
-    expect manager().put("/rules/cask-types/port", `{"finish_days":90}`).status() == 204
-    expect amend_vessel("U", made_of("port")).status() == 201
+    add_cask_type("port", 90)
+    expect amend_vessel("U", cask_of("port")).status() == 201
     expect supportable_in(contents_of("U")) == (7, "port")
   })
 }
 
 test "a cask that's amended and re-seasoned at once is only amended if that came first" {
   with_emptied_cask(() => {
-    expect manager().put("/rules/cask-types/port", `{"finish_days":90}`).status() == 204
+    add_cask_type("port", 90)
     _ = transfer("2026-01-01", "B", "T", 200)
     (amended, _) = simulate(
       only: [],
@@ -1582,7 +1599,7 @@ test "a cask that's amended and re-seasoned at once is only amended if that came
     expect cask_type_of("B") == "port"
     if amended.status() == 201 {
       expect supportable_in(contents_of("T")) == (10, "sherry")
-      expect manager().get("/amendments").json_at("items.0.was") == bourbon
+      expect manager().get("/amendments").json_at("items.0.was") == json.encode(bourbon)
     } else {
       expect refusal(amended) == (409, "reseasoned")
       expect supportable_in(contents_of("T")) == (10, "bourbon")
@@ -1642,7 +1659,7 @@ test "seasonings from before a vessel was amended or corrected aren't listed" {
   with_emptied_cask(() => {
     for code in ["C", "U"] { season(code, "sherry") }
     for made in [steel, sherry] { expect amend_vessel("C", made).status() == 201 }
-    expect manager().put("/vessels/U", sherry).status() == 204
+    expect try_correct("U", sherry).status() == 204
 
     for code in ["C", "U"] {
       expect changes_of(code).is_empty()
@@ -1674,15 +1691,11 @@ test "an upgrade leaves out the seasonings that a correction is seen to have rep
 
 // ## Amending a seasoning
 
-// Today is 2027-01-08. C is a bourbon cask, and T and U are steel.
+// C is a bourbon cask, and T and U are steel.
 fn with_cask_to_season(scene: fn()) {
-  with_distillery(() => {
-    move_clock(day * -52)
-    expect manager().put("/rules/cask-types/port", `{"finish_days":180}`).status() == 204
-    for (code, made) in [("C", bourbon), ("T", steel), ("U", steel)] {
-      expect manager().post("/vessels", with_field(made, "code", code)).status() == 201
-    }
-
+  with_distillery_on("2027-01-08", () => {
+    add_cask_type("port", 180)
+    register([("C", bourbon), ("T", steel), ("U", steel)])
     scene()
   })
 }
@@ -1702,12 +1715,12 @@ test "amending a re-seasoned cask can't relabel its earlier whisky" {
   with_port_seasoning(() => {
     saved = all_rows()
     for cask_type in ["sherry", "port", "bourbon"] {
-      refused = amend_vessel("C", made_of(cask_type))
+      refused = amend_vessel("C", cask_of(cask_type))
       expect supportable_in(contents_of("T")) == (16, "bourbon")
       expect refusal(refused) == (409, "reseasoned") and refused.text_at("vessel") == "C"
     }
 
-    expect refusal(amend_vessel("C", made_of("rum"))) == (400, "unknown_cask_type")
+    expect refusal(amend_vessel("C", cask_of("rum"))) == (400, "unknown_cask_type")
     expect all_rows() == saved
   })
 }
@@ -1932,7 +1945,7 @@ fn with_tank_for_each(woods: [Wood], scene: fn([Wood])) {
   with_cask_to_season(() => {
     for at, wood in types {
       if at > 0 { season("C", wood.name) }
-      expect manager().post("/vessels", with_field(steel, "code", "T{at}")).status() == 201
+      register([("T{at}", steel)])
       _ = (fill("{2000 + at}-01-01", "C"), transfer("{2001 + at}-01-01", "C", "T{at}", 100))
     }
 
@@ -1949,7 +1962,7 @@ test "amending a cask never gives a type to whisky on both sides of a seasoning"
   amended: Wood,
 ) {
   with_tank_for_each(woods, types => {
-    _ = amend_vessel("C", made_of(amended.name))
+    _ = amend_vessel("C", cask_of(amended.name))
     expected = if types.size == 1 { [amended.name] } else { types.map(wood => wood.name) }
     expect final_casks(types.size).join(" ") == expected.join(" ")
   })
@@ -2139,14 +2152,9 @@ test "each route is open to just the roles that need it" {
 // Everyone works for the one distillery, so each "customer" is just some more staff and records.
 fn set_up_staff(name: Str) -> Customer {
   (boss, staff, blender) = (hire(:manager), hire(:warehouse), hire(:blender))
-  for code in [name, "{name}-spare"] {
-    expect staff.post("/vessels", json.object().put("code", code).put("material", "steel").finish())
-        .status()
-      == 201
-  }
-
-  expect staff.put("/vessels/{name}-spare", `{"material":"glass"}`).status() == 204
-  expect staff.post("/vessels", with_field(bourbon, "code", "{name}-cask")).status() == 201
+  register([(name, steel), ("{name}-spare", steel)], by: staff)
+  expect try_correct("{name}-spare", glass, by: staff).status() == 204
+  register([("{name}-cask", bourbon)], by: staff)
   expect try_season("{name}-cask", "sherry", by: staff).status() == 201
   expect try_season("{name}-cask", "bourbon", by: staff).status() == 201
   first = staff.get("/vessels/{name}-cask/seasonings?limit=1")
@@ -2220,7 +2228,7 @@ fn one_of_each_write(round: Int) -> List<(Text, Text, Text)> {
     ("PUT", "/rules/cask-types/type-{round}", `{"finish_days":1}`),
     ("POST", "/vessels", `{"material":"steel","code":"` + "V{round}" + `"}`),
     ("PUT", "/vessels/BARREL", [`{"material":"steel"}`, `{"material":"glass"}`][round % 2]),
-    ("POST", "/vessels/BUTT/amendments", with_field(other_than_butt, "reason", "misread")),
+    ("POST", "/vessels/BUTT/amendments", other_than_butt.body().put("reason", "misread").finish()),
     ("POST", "/fillings", moved + `"into":"BUTT"}`),
     ("POST", "/transfers", moved + `"from":"BUTT","into":"TANK"}`),
     ("POST", "/withdrawals", moved + `"from":"BUTT"}`),
@@ -2439,13 +2447,8 @@ fn amend_date_in_both(edit ledger: Ledger, vessel: Vessel, back: FarBack, shift:
 
 // It's amended to the cask type that `like` was registered with, or else to its own steel or glass.
 fn amend_vessel_in_both(edit ledger: Ledger, vessel: Vessel, like: Vessel) {
-  made = if like.cask_type == "" {
-    json.object().put("material", if vessel == :jar { "glass" } else { "steel" })
-  } else {
-    json.object().put("material", "wood").put("cask_type", like.cask_type)
-  }
-
-  reply = amend_vessel(vessel.code, made.finish())
+  made = if like.cask_type == "" and vessel == :jar { glass } else { made_of(like.cask_type) }
+  reply = amend_vessel(vessel.code, made)
   var amended = copy ledger
   amended.cask_types[Int(vessel)] = like.cask_type
   for edit movement in amended.movements {
@@ -2793,8 +2796,9 @@ data Proposal { sources: List<Vessel>, plan: Plan, age: Int, final_cask: Text?, 
 
 fn date_text(day_number: Int) -> Text { "{Date.from_day_number(day_number)}" }
 
-fn made_of(cask_type: Str) -> Text {
-  if cask_type == "" { steel } else { with_field(`{"material":"wood"}`, "cask_type", cask_type) }
+// The plain ledger's cask type is "" outside wood.
+fn made_of(cask_type: Str) -> Made {
+  if cask_type == "" { steel } else { cask_of(cask_type) }
 }
 
 // Its first moves may be overdue by as much as 30 days. Its label is about what it could claim.
@@ -2916,14 +2920,13 @@ fn Proposal.record(self) -> Text {
       if not move.sources.is_empty() and not move.sources.has(source) { continue }
 
       into = "{source.code}-{step}"
-      expect manager().post("/vessels", with_field(made_of(move.cask_type), "code", into)).status()
-        == 201
+      register([(into, made_of(move.cask_type))])
       _ = transfer(date_text(max(move.day, today)), places[at], into, 1)
       places[at] = into
     }
   }
 
-  expect manager().post("/vessels", with_field(steel, "code", "REST")).status() == 201
+  register([("REST", steel)])
   sources = json.encode(places.map(vessel => SentSource { vessel, litres: 1 }))
   expect try_mix(date_text(@on - @plan.rest_days), sources, "REST").status() == 201
   "REST"
