@@ -1,5 +1,6 @@
 // These tests run the real server beside an empty database, on a simulated network and clock. Each
 // begins on 2027-03-01.
+import format
 import json { Json }
 import keys { FakeKeys }
 import random
@@ -17,6 +18,7 @@ import ./blends { ComponentView }
 import ./dates
 import ./labels { Label }
 import ./plain_ledger { Draw, Held, Ledger, Movement, Plan, Portion, Stay, Vessel, today }
+import ./stock { Litres }
 
 with scenarios
 
@@ -129,9 +131,21 @@ fn transfer(date: Str, from: Str, into: Str, litres: Int, empties: Bool = false)
   try_transfer(date, from, into, litres, empties).int_at("id")
 }
 
-fn try_mix(date: Str, sources: Str, into: Str) -> Reply {
-  manager()
-    .post("/mixtures", `{"date":"` + date + `","sources":` + sources + `,"into":"` + into + `"}`)
+// A vessel that a mixture or a recipe draws from.
+data Source is Json { vessel: Text, litres: Litres, empties: Bool? }
+
+fn source_of(vessel: Str, litres: Litres, empties: Bool? = none) -> Source {
+  Source { vessel, litres, empties }
+}
+
+fn try_mix(date: Str, sources: [Source], into: Str) -> Reply {
+  body = json.object().put("date", date).put("sources", sources).put("into", into)
+  manager().post("/mixtures", body.finish())
+}
+
+fn try_withdraw(date: Str, from: Str, litres: Litres = 1, empties: Bool = false) -> Reply {
+  body = json.object().put("date", date).put("from", from).put("litres", litres)
+  manager().post("/withdrawals", (if empties { body.put("empties", true) } else { body }).finish())
 }
 
 fn litres_in(vessel: Str) -> Text { manager().get("/vessels/{vessel}").json_at("litres") }
@@ -346,10 +360,10 @@ test "a transfer moves litres, and writes off the rest of a cask that it empties
 test "a mixture is recorded whole or not at all" {
   with_distillery(() => {
     _ = fill("2010-01-01", "BUTT")
-    sources = `[{"vessel":"BUTT","litres":60,"empties":true},{"vessel":"BARREL","litres":0.001}]`
+    sources = [source_of("BUTT", 60, empties: true), source_of("BARREL", 0.001)]
     expect try_mix("2020-01-01", sources, "TANK").text_at("vessel") == "BARREL"
-    expect try_mix("2020-01-01", "[]", "TANK").status() == 400
-    twice = `[{"vessel":"BUTT","litres":60},{"vessel":"BUTT","litres":60}]`
+    expect try_mix("2020-01-01", [], "TANK").status() == 400
+    twice = [source_of("BUTT", 60), source_of("BUTT", 60)]
     expect refusal(try_mix("2020-01-01", twice, "TANK")) == (400, "repeated_vessel")
     expect litres_in("BUTT") == "100.000" and litres_in("TANK") == "0.000"
 
@@ -362,13 +376,11 @@ test "a mixture is recorded whole or not at all" {
 test "a withdrawal takes a sample, or writes off a cask that has leaked dry" {
   with_distillery(() => {
     _ = fill("2010-01-01", "BUTT")
-    sample = `{"date":"2020-01-01","from":"BUTT","litres":0.1}`
-    expect manager().post("/withdrawals", sample).status() == 201 and litres_in("BUTT") == "99.900"
+    expect try_withdraw("2020-01-01", "BUTT", 0.1).status() == 201 and litres_in("BUTT") == "99.900"
 
-    nothing = `{"date":"2020-01-01","from":"BUTT","litres":0}`
-    expect refusal(manager().post("/withdrawals", nothing)) == (400, "nothing_moved")
-    leak = `{"date":"2020-01-01","from":"BUTT","litres":0,"empties":true}`
-    expect manager().post("/withdrawals", leak).status() == 201 and litres_in("BUTT") == "0.000"
+    expect refusal(try_withdraw("2020-01-01", "BUTT", 0)) == (400, "nothing_moved")
+    expect try_withdraw("2020-01-01", "BUTT", 0, empties: true).status() == 201
+    expect litres_in("BUTT") == "0.000"
   })
 }
 
@@ -471,7 +483,7 @@ test "a millilitre of young whisky sets the age of a whole tank" {
   with_distillery(() => {
     _ = fill("1990-01-01", "BUTT", 10_000)
     young = fill("2022-01-01", "BARREL")
-    sources = `[{"vessel":"BUTT","litres":10000},{"vessel":"BARREL","litres":0.001}]`
+    sources = [source_of("BUTT", 10_000), source_of("BARREL", 0.001)]
     expect try_mix("2027-01-01", sources, "TANK").status() == 201
 
     shown = contents_of("TANK")
@@ -520,16 +532,28 @@ test "what a tank has had since a cask was filled from it isn't read for that ca
 
 // ## Recipes
 
-// It takes ten litres from each vessel.
+data Move is Json { date: Text, made: format.Flat<Made>, sources: List<Text>? }
+
+fn move_to(made: Made, date: Str, sources: List<Text>? = none) -> Move {
+  Move { date, made: format.Flat(made), sources }
+}
+
+// It takes `litres` from each vessel. `moves` and `rest_days` are only sent if they're given.
 fn recipe_of(
   vessels: [Str],
   age: Int? = none,
   final_cask: Text? = none,
-  on: Str = "2027-03-01",
+  on: Str = "2027-06-01",
+  moves: List<Move>? = none,
+  rest_days: Int? = none,
+  litres: Litres = 50,
 ) -> Text {
-  sources = vessels.map(vessel => recipes.Source { vessel, litres: 10 })
-  body = json.object().put("name", "Spring release").put("bottling_on", on).put("sources", sources)
-  body.put("age", age).put("final_cask", final_cask).finish()
+  var body = json.object().put("name", "Spring release").put("bottling_on", on)
+  body = body.put("age", age).put("final_cask", final_cask)
+  body = body.put("sources", vessels.map(vessel => source_of(vessel, litres)))
+  if moves is some(planned) { body = body.put("moves", planned) }
+  if rest_days is some(days) { body = body.put("rest_days", days) }
+  body.finish()
 }
 
 test "blenders propose recipes and delete them, and everyone can read them" {
@@ -615,7 +639,7 @@ test "whisky that's a day short in steel has no date until it's back in wood" {
     expect holdup_in(stuck, 0) == ("age", "outside_wood", filling)
 
     _ = transfer("2027-03-01", "TANK", "BARREL", 100)
-    id = propose(recipe_of(["BARREL"], age: 12))
+    id = propose(recipe_of(["BARREL"], age: 12, on: "2027-03-01"))
     expect assessment_of(id).text_at("earliest_date") == "2027-03-02"
 
     let_pass(day * 3)
@@ -640,7 +664,7 @@ test "a leap day counts by the first day in wood, however short that stay was" {
 test "a recipe follows what its cask holds now" {
   with_distillery(() => {
     _ = fill("1990-01-01", "BUTT")
-    id = propose(recipe_of(["BUTT"], age: 30))
+    id = propose(recipe_of(["BUTT"], age: 30, on: "2027-03-01", litres: 10))
     expect assessment_of(id).json_at("qualifies") == "true"
 
     _ = transfer("2027-02-01", "BUTT", "TANK", 91)
@@ -655,7 +679,7 @@ test "a recipe follows what its cask holds now" {
 test "a recipe follows the rules as they are now" {
   with_distillery(() => {
     _ = fill("2022-01-01", "BUTT")
-    id = propose(recipe_of(["BUTT"], final_cask: "sherry"))
+    id = propose(recipe_of(["BUTT"], final_cask: "sherry", on: "2027-03-01"))
     expect assessment_of(id).json_at("qualifies") == "true"
 
     expect manager().put("/rules/minimum-age", `{"years":6}`).status() == 204
@@ -735,10 +759,6 @@ test "a vessel can be corrected, but not once it has held whisky" {
 
 // ## Amendments
 
-fn with_field(object: Str, name: Str, value: Str) -> Text {
-  "\{{json.quote(name)}:{json.quote(value)},{object[1..]}"
-}
-
 // A and B are filled from the vat V, and then A and C are mixed in T and racked into D.
 fn with_old_records(a_is: Made = sherry, c_filled_on: Str = "2021-06-01", scene: fn()) {
   with_distillery(() => {
@@ -750,7 +770,7 @@ fn with_old_records(a_is: Made = sherry, c_filled_on: Str = "2021-06-01", scene:
       ("C", bourbon),
       ("D", bourbon),
     ])
-    halves = `[{"vessel":"A","litres":50},{"vessel":"C","litres":50}]`
+    halves = [source_of("A", 50), source_of("C", 50)]
     expect fill("2015-01-05", "V", 250) == 1
     expect transfer("2015-01-05", "V", "A", 125) == 2
     expect transfer("2015-01-12", "V", "B", 125) == 3
@@ -841,13 +861,6 @@ fn amend_date(id: Int, date: Str, reason: Str = "misread", by: TestClient = mana
   by.post("/movements/{id}/amendments", body)
 }
 
-fn try_sample(date: Str, from: Str) -> Reply {
-  manager().post(
-    "/withdrawals",
-    json.object().put("date", date).put("from", from).put("litres", 1).finish(),
-  )
-}
-
 fn date_of(id: Int) -> Text { manager().get("/movements/{id}").text_at("date") }
 
 fn out_of_order_in(reply: Reply) -> Text {
@@ -913,14 +926,14 @@ test "a date's amendment needs a manager, a movement and a reason" {
 
 test "a voided movement can't be amended, and doesn't stand in another's way" {
   with_old_records(() => {
-    mistake = try_sample("2020-01-01", "B").int_at("id")
+    mistake = try_withdraw("2020-01-01", "B").int_at("id")
     expect void(mistake).status() == 204
     expect refusal(amend_date(mistake, "2020-01-02")) == (409, "voided")
     expect refusal(amend_date(mistake, "2020-01-01")) == (409, "voided")
 
     expect amend_date(3, "2021-01-01").status() == 201
     expect manager().get("/vessels/B").text_at("last_moved_on") == "2021-01-01"
-    expect out_of_order_in(try_sample("2020-06-01", "B")) == "B"
+    expect out_of_order_in(try_withdraw("2020-06-01", "B")) == "B"
 
     // An amended movement can still be voided.
     expect void(3).status() == 204 and litres_in("B") == "0.000"
@@ -1006,7 +1019,11 @@ fn just_one_is_in_order(one: Reply, other: Reply) {
 }
 
 test "an amendment and a new movement can't pass each other by coming at once" {
-  race(() => amend_date(3, "2021-01-01"), () => try_sample("2020-06-01", "B"), just_one_is_in_order)
+  race(
+    () => amend_date(3, "2021-01-01"),
+    () => try_withdraw("2020-06-01", "B"),
+    just_one_is_in_order,
+  )
 }
 
 test "two movements can't pass each other by being amended at once" {
@@ -1057,28 +1074,7 @@ fn with_whisky_to_plan(scene: fn()) {
   })
 }
 
-fn plan_of(
-  vessels: [Str],
-  age: Int? = none,
-  final_cask: Text? = none,
-  on: Str = "2027-06-01",
-  moves: [Str] = [],
-  rest_days: Int = 0,
-  litres: Int = 50,
-) -> Text {
-  sources = vessels.map(vessel => SentSource { vessel, litres })
-  body = json.object().put("name", "Planned").put("bottling_on", on).put("sources", sources)
-  recipe = body.put("age", age).put("final_cask", final_cask).put("rest_days", rest_days).finish()
-  `{"moves":[` + moves.join(",") + "]," + recipe[1..]
-}
-
-fn move_to(made: Made, date: Str, sources: Str? = none) -> Text {
-  move = with_field(made.body().finish(), "date", date)
-  codes = sources else return move
-  move[..move.size - 1] + `,"sources":` + codes + "}"
-}
-
-const sherry_move: Str = `{"date":"2027-02-01","material":"wood","cask_type":"sherry"}`
+const sherry_move = move_to(sherry, "2027-02-01")
 
 fn assessed(recipe: Str) -> Reply { assessment_of(propose(recipe)) }
 
@@ -1091,9 +1087,9 @@ fn verdict_in(reply: Reply) -> (List<Text>, Text?) {
 
 test "a rest in steel adds no age, and shifts with the date that's assessed" {
   with_whisky_to_plan(() => {
-    expect verdict_in(assessed(plan_of(["B"], 12, on: "2027-03-15"))) == ([], "2027-03-01")
+    expect verdict_in(assessed(recipe_of(["B"], 12, on: "2027-03-15"))) == ([], "2027-03-01")
 
-    id = propose(plan_of(["B"], 12, on: "2027-03-15", rest_days: 30))
+    id = propose(recipe_of(["B"], 12, on: "2027-03-15", rest_days: 30))
     rested = assessment_of(id)
     expect supportable_in(rested) == (11, "bourbon")
     expect verdict_in(rested) == (["too_young"], "2027-03-31")
@@ -1111,12 +1107,12 @@ test "a rest in steel adds no age, and shifts with the date that's assessed" {
 
 test "a rest can't have begun before today, even once its recipe is overdue" {
   with_whisky_to_plan(() => {
-    too_soon = plan_of(["B"], on: "2027-02-06", rest_days: 30)
+    too_soon = recipe_of(["B"], on: "2027-02-06", rest_days: 30)
     expect refusal(manager().post("/recipes", too_soon)) == (400, "bad_date")
-    expect verdict_in(assessed(plan_of(["B"], on: "2027-02-07", rest_days: 30)))
+    expect verdict_in(assessed(recipe_of(["B"], on: "2027-02-07", rest_days: 30)))
       == ([], "2027-02-07")
 
-    id = propose(plan_of(["B"], 12, on: "2027-03-15", rest_days: 30))
+    id = propose(recipe_of(["B"], 12, on: "2027-03-15", rest_days: 30))
     let_pass(day * 61)  // to 2027-03-10
     overdue = assessment_of(id)
     expect overdue.text_at("on") == "2027-04-09" and verdict_in(overdue) == ([], "2027-04-09")
@@ -1131,7 +1127,7 @@ test "a rest is from 0 to 3,650 days, and a recipe shows it" {
   with_whisky_to_plan(() => {
     for (rest_days, status) in [(-1, 400), (3651, 400), (3650, 201)] {
       expect manager()
-          .post("/recipes", plan_of(["B"], on: "2050-01-01", rest_days: rest_days))
+          .post("/recipes", recipe_of(["B"], on: "2050-01-01", rest_days: rest_days))
           .status()
         == status
     }
@@ -1148,7 +1144,7 @@ fn wood_time_in(reply: Reply, component: Str = "youngest") -> (Int, Int) {
 
 test "a planned finish gives a date, and changes no vessel and no other recipe" {
   with_whisky_to_plan(() => {
-    unplanned = propose(plan_of(["B"], 12, "sherry"))
+    unplanned = propose(recipe_of(["B"], 12, "sherry"))
     expect verdict_in(assessment_of(unplanned)) == (["wrong_cask_type"], none)
     paths: List<Text> = [
       "/recipes/{unplanned}/assessment",
@@ -1158,7 +1154,7 @@ test "a planned finish gives a date, and changes no vessel and no other recipe" 
     ]
     before = paths.map(path => manager().get(path).body)
 
-    finished = assessed(plan_of(["B"], 12, "sherry", moves: [sherry_move]))
+    finished = assessed(recipe_of(["B"], 12, "sherry", moves: [sherry_move]))
     expect supportable_in(finished) == (12, none)
     expect verdict_in(finished) == (["finish_too_short"], "2027-07-31")
     expect wood_time_in(finished, "held_back_by.0.component") == (4475, 120)
@@ -1172,26 +1168,26 @@ test "a planned finish gives a date, and changes no vessel and no other recipe" 
 
 test "whisky and new spirit in steel get a date once a move into wood is planned" {
   with_whisky_to_plan(() => {
-    expect verdict_in(assessed(plan_of(["T"], 12))) == (["outside_wood"], none)
-    expect verdict_in(assessed(plan_of(["T"], 12, moves: [sherry_move])))
+    expect verdict_in(assessed(recipe_of(["T"], 12))) == (["outside_wood"], none)
+    expect verdict_in(assessed(recipe_of(["T"], 12, moves: [sherry_move])))
       == (["too_young"], "2027-07-02")
 
-    spirit = assessed(plan_of(["N"], moves: [sherry_move]))
+    spirit = assessed(recipe_of(["N"], moves: [sherry_move]))
     expect supportable_in(spirit) is none and verdict_in(spirit) == (["too_young"], "2030-02-01")
   })
 }
 
 test "a move to steel isn't a rest, so waiting doesn't cure it" {
   with_whisky_to_plan(() => {
-    recipe = plan_of(["B"], 12, on: "2027-03-15", moves: [move_to(steel, "2027-02-13")])
+    recipe = recipe_of(["B"], 12, on: "2027-03-15", moves: [move_to(steel, "2027-02-13")])
     expect verdict_in(assessed(recipe)) == (["outside_wood"], none)
   })
 }
 
 test "a move may take some of the sources" {
   with_whisky_to_plan(() => {
-    from_b = move_to(sherry, "2027-02-01", `["B"]`)
-    stuck = assessed(plan_of(["B", "S", "T"], 12, "sherry", "2027-09-01", [from_b]))
+    from_b = move_to(sherry, "2027-02-01", ["B"])
+    stuck = assessed(recipe_of(["B", "S", "T"], 12, "sherry", "2027-09-01", [from_b]))
     expect verdict_in(stuck) == (["outside_wood", "wrong_cask_type"], none)
     for at in 0..2 {
       expect stuck.json_at("held_back_by.{at}.qualifies_on") == "null"
@@ -1199,8 +1195,8 @@ test "a move may take some of the sources" {
         == `{"vessel":"T","material":"steel","from":"2026-10-01","until":"2027-09-01"}`
     }
 
-    from_t = move_to(sherry, "2027-03-01", `["T"]`)
-    moved = assessed(plan_of(["B", "S", "T"], 12, "sherry", "2027-09-01", [from_b, from_t], 14))
+    from_t = move_to(sherry, "2027-03-01", ["T"])
+    moved = assessed(recipe_of(["B", "S", "T"], 12, "sherry", "2027-09-01", [from_b, from_t], 14))
     expect supportable_in(moved) == (12, none)
     expect verdict_in(moved) == (["finish_too_short"], "2027-09-11")
     expect moved.text_at("held_back_by.0.component.periods.1.vessel") == "T"
@@ -1210,52 +1206,55 @@ test "a move may take some of the sources" {
 
 test "a planned move can keep a claim, lose it, and earn it again" {
   with_whisky_to_plan(() => {
-    kept = assessed(plan_of(["S"], 12, "sherry", moves: [sherry_move]))
+    kept = assessed(recipe_of(["S"], 12, "sherry", moves: [sherry_move]))
     expect verdict_in(kept) == ([], "2027-02-01") and kept.int_at("youngest.finish_days") == 4748
 
-    expect verdict_in(assessed(plan_of(["B"], none, "bourbon"))) == ([], "2027-01-08")
-    lost = plan_of(["B"], none, "bourbon", moves: [sherry_move])
+    expect verdict_in(assessed(recipe_of(["B"], none, "bourbon"))) == ([], "2027-01-08")
+    lost = recipe_of(["B"], none, "bourbon", moves: [sherry_move])
     expect verdict_in(assessed(lost)) == (["wrong_cask_type"], none)
 
-    earned = plan_of(["B"], none, "bourbon", moves: [sherry_move, move_to(bourbon, "2027-03-01")])
+    earned = recipe_of(["B"], none, "bourbon", moves: [sherry_move, move_to(bourbon, "2027-03-01")])
     expect verdict_in(assessed(earned)) == ([], "2027-05-30")
 
     // On one day, they take effect in the order listed.
-    same_day = plan_of(["B"], none, "bourbon", moves: [sherry_move, move_to(bourbon, "2027-02-01")])
+    same_day =
+      recipe_of(["B"], none, "bourbon", moves: [sherry_move, move_to(bourbon, "2027-02-01")])
     expect verdict_in(assessed(same_day)) == ([], "2027-05-02")
   })
 }
 
 test "nothing is bottled before the last move and the rest that follows it" {
   with_whisky_to_plan(() => {
-    too_soon = plan_of(["S"], 12, "sherry", "2027-03-02", [sherry_move], 30)
+    too_soon = recipe_of(["S"], 12, "sherry", "2027-03-02", [sherry_move], 30)
     expect refusal(manager().post("/recipes", too_soon)) == (400, "bad_date")
 
-    id = propose(plan_of(["S"], 12, "sherry", "2027-03-03", [sherry_move], 30))
+    id = propose(recipe_of(["S"], 12, "sherry", "2027-03-03", [sherry_move], 30))
     expect verdict_in(assessment_of(id)) == ([], "2027-03-03")
     expect refusal(assessment_of(id, "on=2027-03-02")) == (400, "bad_date")
 
     shown = manager().get("/recipes/{id}")
-    expect shown.json_at("moves") == "[{sherry_move}]" and shown.int_at("rest_days") == 30
+    expect shown.json_at("moves")
+      == `[{"date":"2027-02-01","material":"wood","cask_type":"sherry"}]`
+    expect shown.int_at("rest_days") == 30
   })
 }
 
 test "a move that's overdue is assessed as if it were made today, and shown as it was planned" {
   with_whisky_to_plan(() => {
-    id = propose(plan_of(["B"], 12, "sherry", moves: [sherry_move]))
+    id = propose(recipe_of(["B"], 12, "sherry", moves: [sherry_move]))
     let_pass(day * 61)  // to 2027-03-10
     overdue = assessment_of(id)
     expect overdue.text_at("youngest.periods.1.from") == "2027-03-10"
     expect wood_time_in(overdue) == (4475, 83)
     expect verdict_in(overdue) == (["finish_too_short"], "2027-09-06")
-    expect manager().get("/recipes/{id}").json_at("moves") == "[{sherry_move}]"
+    expect manager().get("/recipes/{id}").json_at("moves") == json.encode([sherry_move])
   })
 }
 
 test "a plan that's refused saves nothing" {
   with_whisky_to_plan(() => {
     saved = all_rows()
-    faults: List<(List<Text>, Text, Text?)> = [
+    faults: List<(List<Move>, Text, Text?)> = [
       ([move_to(sherry, "2027-01-07")], "bad_date", none),
       ([move_to(sherry, "2027-03-01"), sherry_move], "bad_date", none),
       ([move_to(Made { material: "wood" }, "2027-02-01")], "cask_type_mismatch", none),
@@ -1265,21 +1264,21 @@ test "a plan that's refused saves nothing" {
         none,
       ),
       ([move_to(cask_of("port"), "2027-02-01")], "unknown_cask_type", none),
-      ([move_to(sherry, "2027-02-01", `["S"]`)], "unknown_source", "S"),
-      ([sherry_move, move_to(sherry, "2027-02-01", `["B","b"]`)], "unknown_source", "b"),
-      ([move_to(sherry, "2027-02-01", `["B","B"]`)], "repeated_vessel", "B"),
+      ([move_to(sherry, "2027-02-01", ["S"])], "unknown_source", "S"),
+      ([sherry_move, move_to(sherry, "2027-02-01", ["B", "b"])], "unknown_source", "b"),
+      ([move_to(sherry, "2027-02-01", ["B", "B"])], "repeated_vessel", "B"),
     ]
 
     for (moves, code, vessel) in faults {
-      refused = manager().post("/recipes", plan_of(["B"], moves: moves.map(move => move[..])))
+      refused = manager().post("/recipes", recipe_of(["B"], moves: moves))
       expect refusal(refused) == (400, code)
       if vessel is some(named) { expect refused.text_at("vessel") == named }
     }
 
     for recipe in [
-      plan_of(["B"], moves: [move_to(sherry, "2027-02-01", "[]")]),
-      plan_of(["B"], moves: List.filled(11, sherry_move)),
-      plan_of(["B"], on: "9999-12-31", moves: [move_to(sherry, "9999-12-31")], rest_days: 1),
+      recipe_of(["B"], moves: [move_to(sherry, "2027-02-01", [])]),
+      recipe_of(["B"], moves: List.filled(11, sherry_move)),
+      recipe_of(["B"], on: "9999-12-31", moves: [move_to(sherry, "9999-12-31")], rest_days: 1),
     ] {
       expect manager().post("/recipes", recipe).status() == 400
     }
@@ -1291,10 +1290,10 @@ test "a plan that's refused saves nothing" {
 test "ten moves may be dated today, and are shown in order and deleted with their recipe" {
   with_whisky_to_plan(() => {
     saved = all_rows()
-    kinds = [move_to(steel, "2027-01-08", `["T","B"]`), move_to(bourbon, "2027-01-08")]
-    moves = List.filled_by(10, at => kinds[at % 2][..])
-    id = propose(plan_of(["B", "T"], moves: moves))
-    expect manager().get("/recipes/{id}").json_at("moves") == "[{moves.join(",")}]"
+    kinds = [move_to(steel, "2027-01-08", ["T", "B"]), move_to(bourbon, "2027-01-08")]
+    moves = List.filled_by(10, at => kinds[at % 2])
+    id = propose(recipe_of(["B", "T"], moves: moves))
+    expect manager().get("/recipes/{id}").json_at("moves") == json.encode(moves)
     expect assessment_of(id).int_at("youngest.periods.size") == 12
     expect manager().delete("/recipes/{id}").status() == 204 and all_rows() == saved
   })
@@ -1335,10 +1334,9 @@ test "a recipe that was saved before plans has none" {
 fn with_emptied_cask(scene: fn()) {
   with_distillery_on("2027-01-08", () => {
     register([("B", bourbon), ("C", bourbon), ("U", bourbon), ("T", steel)])
-    emptying = `{"date":"2026-06-01","from":"C","litres":150,"empties":true}`
     expect fill("2010-01-01", "C", 200) == 1
     expect fill("2015-03-01", "B", 200) == 2
-    expect manager().post("/withdrawals", emptying).int_at("id") == 3
+    expect try_withdraw("2026-06-01", "C", 150, empties: true).int_at("id") == 3
     scene()
   })
 }
@@ -1382,7 +1380,7 @@ test "whisky is finished in a re-seasoned cask" {
   with_emptied_cask(() => {
     season("C", "sherry")
     _ = transfer("2027-01-08", "B", "C", 100)
-    finished = assessed(plan_of(["C"], 12, "sherry"))
+    finished = assessed(recipe_of(["C"], 12, "sherry"))
     expect supportable_in(finished) == (12, none)
     expect verdict_in(finished) == (["finish_too_short"], "2027-07-07")
     expect wood_time_in(finished, "held_back_by.0.component") == (4475, 144)
@@ -1399,7 +1397,7 @@ test "the next pour goes into a cask of the new type, whatever its date" {
     expect supportable_in(shown) is none and shown.int_at("component_count") == 1
     expect shown.int_at("youngest.age") == 0 and wood_time_in(shown) == (38, 38)
     expect shown.text_at("youngest.final_cask") == "sherry"
-    expect assessed(plan_of(["C"], none, "sherry")).text_at("earliest_date") == "2029-12-01"
+    expect assessed(recipe_of(["C"], none, "sherry")).text_at("earliest_date") == "2029-12-01"
   })
 }
 
@@ -1410,7 +1408,7 @@ test "a cask may be re-seasoned again, or before it's used" {
     }
 
     _ = transfer("2027-01-08", "B", "C", 100)
-    kept = assessed(plan_of(["C"], 12, "bourbon"))
+    kept = assessed(recipe_of(["C"], 12, "bourbon"))
     expect verdict_in(kept) == ([], "2027-03-01") and wood_time_in(kept) == (4475, 4475)
 
     expect try_correct("U", steel).status() == 204
@@ -1421,14 +1419,13 @@ test "a cask may be re-seasoned again, or before it's used" {
 
 test "a cask isn't re-seasoned until its last drop is out" {
   with_emptied_cask(() => {
-    from_b = `{"date":"2027-01-08","from":"B","litres":`
-    expect manager().post("/withdrawals", from_b + "199.999}").status() == 201
+    expect try_withdraw("2027-01-08", "B", 199.999).status() == 201
     for cask_type in ["sherry", "bourbon"] {
       expect refusal(try_season("B", cask_type)) == (409, "not_empty")
     }
 
     expect cask_type_of("B") == "bourbon"
-    expect manager().post("/withdrawals", from_b + "0.001}").status() == 201
+    expect try_withdraw("2027-01-08", "B", 0.001).status() == 201
     season("B", "sherry")
   })
 }
@@ -1468,7 +1465,7 @@ test "a seasoning that's refused changes nothing" {
 test "whisky that has left a cask keeps the type that the cask had" {
   with_emptied_cask(() => {
     _ = transfer("2026-01-01", "B", "T", 200)
-    recipe = propose(plan_of(["T"], none, "sherry"))
+    recipe = propose(recipe_of(["T"], none, "sherry"))
     before = (contents_of("T").body, assessment_of(recipe).body)
     season("B", "sherry")
     expect (contents_of("T").body, assessment_of(recipe).body) == before
@@ -1726,7 +1723,8 @@ test "amending a re-seasoned cask can't relabel its earlier whisky" {
 }
 
 fn amend_seasoning(id: Int, field: Str, cask_type: Str, by: TestClient = manager()) -> Reply {
-  by.post("/seasonings/{id}/amendments", with_field(`{"reason":"misread"}`, field, cask_type))
+  body = json.object().text(field, cask_type).text("reason", "misread").finish()
+  by.post("/seasonings/{id}/amendments", body)
 }
 
 // The final cask type and finish of a vessel's only component.
@@ -1745,7 +1743,7 @@ test "a wrong seasoning is amended for just the whisky that came after it" {
     for _ in 0..2 {
       expect cask_type_of("C") == "sherry" and finish_in("C") == ("sherry", 191)
       expect supportable_in(contents_of("T")) == (16, "bourbon")
-      expect verdict_in(assessed(plan_of(["T"], 12, "sherry"))) == (["wrong_cask_type"], none)
+      expect verdict_in(assessed(recipe_of(["T"], 12, "sherry"))) == (["wrong_cask_type"], none)
       expect changes_of("C") == ["bourbon to sherry"]
       expect manager()
         .get("/amendments")
@@ -2009,8 +2007,8 @@ fn try_dating(date: Str) -> List<Reply> {
     amend_date(1, date),
     try_fill(date, "BARREL"),
     try_transfer(date, "BUTT", "TANK", 1),
-    try_mix(date, `[{"vessel":"BUTT","litres":1}]`, "JAR"),
-    try_sample(date, "BUTT"),
+    try_mix(date, [source_of("BUTT", 1)], "JAR"),
+    try_withdraw(date, "BUTT"),
   ]
 }
 
@@ -2046,11 +2044,6 @@ test "a filling that was saved with a date before 1900 still counts, and can be 
   })
 }
 
-fn try_emptying(from: Str, litres: Str, date: Str = "2026-06-01") -> Reply {
-  body = json.object().put("date", date).put("from", from).put("empties", true).finish()
-  manager().post("/withdrawals", `{"litres":` + "{litres},{body[1..]}")
-}
-
 // TANK holds 10,000 litres of three-year-old whisky, and BUTT holds 200.
 fn with_full_tank(scene: fn()) {
   with_distillery(() => {
@@ -2064,10 +2057,9 @@ test "a sample can't write off a tank" {
   with_full_tank(() => {
     saved = all_rows()
     moved = `{"date":"2026-06-01","from":"TANK","into":"JAR","litres":999.999,"empties":true}`
-    sources =
-      `[{"vessel":"BUTT","litres":100,"empties":true},{"vessel":"TANK","litres":1,"empties":true}]`
+    sources = [source_of("BUTT", 100, empties: true), source_of("TANK", 1, empties: true)]
     for refused in [
-      try_emptying("TANK", "0.1"),
+      try_withdraw("2026-06-01", "TANK", 0.1, empties: true),
       manager().post("/transfers", moved),
       try_mix("2026-06-01", sources, "JAR"),
     ] {
@@ -2082,8 +2074,8 @@ test "a sample can't write off a tank" {
 
 test "a tank is written off by a draw of a tenth of it, or of nothing" {
   with_full_tank(() => {
-    for (litres, written_off) in [("1000", "9000.000"), ("0", "10000.000")] {
-      id = try_emptying("TANK", litres).int_at("id")
+    for (litres, written_off) in [(Litres(1000), "9000.000"), (Litres(0), "10000.000")] {
+      id = try_withdraw("2026-06-01", "TANK", litres, empties: true).int_at("id")
       expect manager().get("/movements/{id}").json_at("sources.0.written_off") == written_off
       expect void(id).status() == 204
     }
@@ -2093,13 +2085,13 @@ test "a tank is written off by a draw of a tenth of it, or of nothing" {
 test "a large write-off is refused after any other fault, in any of the movement's vessels" {
   with_full_tank(() => {
     _ = fill("2027-01-01", "HOGSHEAD")
-    sample = `[{"vessel":"TANK","litres":1,"empties":true}`
+    sample = source_of("TANK", 1, empties: true)
     for (reply, code) in [
-      (try_emptying("TANK", "1", "2027-03-02"), "bad_date"),
-      (try_emptying("TANK", "1", "2026-05-31"), "out_of_order"),
-      (try_mix("2026-06-01", sample + "]", "VAT"), "unknown_vessel"),
-      (try_mix("2026-06-01", sample + "]", "HOGSHEAD"), "out_of_order"),
-      (try_mix("2026-06-01", sample + `,{"vessel":"BUTT","litres":201}]`, "JAR"), "not_enough"),
+      (try_withdraw("2027-03-02", "TANK", 1, empties: true), "bad_date"),
+      (try_withdraw("2026-05-31", "TANK", 1, empties: true), "out_of_order"),
+      (try_mix("2026-06-01", [sample], "VAT"), "unknown_vessel"),
+      (try_mix("2026-06-01", [sample], "HOGSHEAD"), "out_of_order"),
+      (try_mix("2026-06-01", [sample, source_of("BUTT", 201)], "JAR"), "not_enough"),
     ] {
       expect reply.text_at("code") == code
     }
@@ -2167,12 +2159,12 @@ fn set_up_staff(name: Str) -> Customer {
   expect amend_date(fill("2020-01-01", name), "2019-01-01", name, by: boss).status() == 201
   _ = transfer("2020-01-01", "BUTT", name, 10)
   expect amend_vessel(name, bourbon, name, by: boss).status() == 201
-  expect try_mix("2020-01-01", `[{"vessel":"BUTT","litres":1}]`, name).status() == 201
+  expect try_mix("2020-01-01", [source_of("BUTT", 1)], name).status() == 201
   expect staff.post("/withdrawals", `{"date":"2020-01-01","from":"BUTT","litres":1}`).status()
     == 201
   expect blender.post("/recipes", recipe_of([name])).status() == 201
-  moves = [move_to(sherry, "2027-04-01", json.encode([name]))]
-  expect blender.post("/recipes", plan_of([name], 12, "sherry", moves: moves, rest_days: 30))
+  moves = [move_to(sherry, "2027-04-01", ["{name}"])]
+  expect blender.post("/recipes", recipe_of([name], 12, "sherry", moves: moves, rest_days: 30))
       .status()
     == 201
   expect staff.get("/vessels?after={staff.get("/vessels?limit=1").text_at("next")}").status() == 200
@@ -2200,78 +2192,98 @@ test "no route lets a role change what isn't theirs to change" {
   access_test.run(with_distillery, set_up_staff, [:shared("/*")], read_rows: test_db.rows)
 }
 
-// A call for each route that writes, which has something new to save in each round.
-fn one_of_each_write(round: Int) -> List<(Text, Text, Text)> {
-  moved = `{"date":"2020-01-01","litres":1,`
-  other_than_butt = if manager().get("/vessels/BUTT").contains("sherry") { bourbon } else { sherry }
-  other_than_barrel = if manager().get("/vessels/BARREL").contains("sherry") {
-    "bourbon"
-  } else {
-    "sherry"
-  }
+// Each route that writes.
+type Write =
+  | add_account
+  | replace_token
+  | set_minimum_age
+  | set_cask_type
+  | register
+  | correct
+  | fill
+  | transfer
+  | mix
+  | withdraw
+  | void
+  | season
+  | amend_date
+  | amend_vessel
+  | amend_seasoning
+  | propose
+  | delete_recipe
 
-  was_sherry = seasonings_of("HOGSHEAD")[0].old_cask_type == "sherry"
-  other_than_hogshead = if was_sherry { "bourbon" } else { "sherry" }
-
-  [
-    ("POST", "/movements/{fill("2020-01-01", "JAR")}/void", ""),
-    (
-      "POST",
-      "/movements/{fill("{2010 + round}-01-01", "HOGSHEAD")}/amendments",
-      with_field(`{"reason":"misread"}`, "date", "{2010 + round}-01-02"),
-    ),
-    ("DELETE", "/recipes/{propose(recipe_of(["BUTT"]))}", ""),
-    ("POST", "/recipes", recipe_of(["BUTT"])),
-    ("POST", "/accounts", `{"name":"spare","role":"manager"}`),
-    ("POST", "/accounts/3/token", ""),
-    ("PUT", "/rules/minimum-age", `{"years":` + "{4 + round}}"),
-    ("PUT", "/rules/cask-types/type-{round}", `{"finish_days":1}`),
-    ("POST", "/vessels", `{"material":"steel","code":"` + "V{round}" + `"}`),
-    ("PUT", "/vessels/BARREL", [`{"material":"steel"}`, `{"material":"glass"}`][round % 2]),
-    ("POST", "/vessels/BUTT/amendments", other_than_butt.body().put("reason", "misread").finish()),
-    ("POST", "/fillings", moved + `"into":"BUTT"}`),
-    ("POST", "/transfers", moved + `"from":"BUTT","into":"TANK"}`),
-    ("POST", "/withdrawals", moved + `"from":"BUTT"}`),
-    (
-      "POST",
-      "/mixtures",
-      `{"date":"2020-01-01","into":"TANK","sources":[{"vessel":"BUTT","litres":1}]}`,
-    ),
-    (
-      "POST",
-      "/vessels/BARREL/seasonings",
-      json.object().text("cask_type", other_than_barrel).finish(),
-    ),
-    (
-      "POST",
-      "/seasonings/1/amendments",
-      with_field(`{"reason":"misread"}`, "old_cask_type", other_than_hogshead),
-    ),
-  ]
+fn other_than(cask_type: Str) -> Text {
+  if cask_type == "sherry" { "bourbon" } else { "sherry" }
 }
 
+// Returns the method, path and body of a request that has something new to save in each round.
+fn Write.prepare(self, round: Int) -> (Text, Text, Text) {
+  moved = json.object().put("date", "2020-01-01")
+  amended = json.object().put("reason", "misread")
+  match self {
+    :add_account => ("POST", "/accounts", `{"name":"spare","role":"manager"}`)
+    :replace_token => ("POST", "/accounts/3/token", "")
+    :set_minimum_age =>
+      ("PUT", "/rules/minimum-age", json.object().put("years", 4 + round).finish())
+    :set_cask_type => ("PUT", "/rules/cask-types/type-{round}", `{"finish_days":1}`)
+    :register => ("POST", "/vessels", steel.body().put("code", "V{round}").finish())
+    :correct => ("PUT", "/vessels/BARREL", [steel, glass][round % 2].body().finish())
+    :fill => ("POST", "/fillings", moved.put("into", "BUTT").put("litres", 1).finish())
+    :transfer => {
+      body = moved.put("from", "BUTT").put("into", "TANK").put("litres", 1)
+      ("POST", "/transfers", body.finish())
+    }
+    :mix => {
+      body = moved.put("sources", [source_of("BUTT", 1)]).put("into", "TANK")
+      ("POST", "/mixtures", body.finish())
+    }
+    :withdraw => ("POST", "/withdrawals", moved.put("from", "BUTT").put("litres", 1).finish())
+    :void => ("POST", "/movements/{fill("2020-01-01", "JAR")}/void", "")
+    :season => {
+      body = json.object().put("cask_type", other_than(cask_type_of("BARREL")))
+      ("POST", "/vessels/BARREL/seasonings", body.finish())
+    }
+    :amend_date => {
+      id = fill("{2010 + round}-01-01", "HOGSHEAD")
+      ("POST", "/movements/{id}/amendments", amended.put("date", "{2010 + round}-01-02").finish())
+    }
+    :amend_vessel => {
+      body = amended.put("material", "wood").put("cask_type", other_than(cask_type_of("BUTT")))
+      ("POST", "/vessels/BUTT/amendments", body.finish())
+    }
+    :amend_seasoning => {
+      body = amended.put("old_cask_type", other_than(seasonings_of("HOGSHEAD")[0].old_cask_type))
+      ("POST", "/seasonings/1/amendments", body.finish())
+    }
+    :propose => ("POST", "/recipes", recipe_of(["BUTT"]))
+    :delete_recipe => ("DELETE", "/recipes/{propose(recipe_of(["BUTT"]))}", "")
+  }
+}
+
+// All that's saved, apart from the replies that are kept for retries.
 fn all_rows() -> List<List<Text?>> {
   test_db.rows("""
     select t::text from account t union select t::text from labeling_rule t
     union select t::text from cask_type t union select t::text from vessel t
-    union select t::text from movement t union select t::text from recipe t
-    union select t::text from amendment t union select t::text from recipe_move t
-    union select t::text from seasoning t order by 1
+    union select t::text from movement t union select t::text from entry t
+    union select t::text from seasoning t union select t::text from amendment t
+    union select t::text from recipe t union select t::text from recipe_source t
+    union select t::text from recipe_move t order by 1
     """)
 }
 
 test "once a token has been replaced, nothing more is saved with it" {
-  route = each(0..17)
+  write = each(Write.all)
 
   // A recipe's caller is also admitted ahead of its body, so it needs a longer head start to win.
-  last_round = if route == 3 { 15 } else { 7 }
+  last_round = if write == :propose { 15 } else { 7 }
   with_distillery(() => {
     var leaver = hire(:manager)
     _ = (hire(:blender), fill("2020-01-01", "BUTT"))
     season("HOGSHEAD", "bourbon")
     set_peer("sql", :slow(10ms))
     for round in 0..=last_round {
-      (method, path, body) = one_of_each_write(round)[route]
+      (method, path, body) = write.prepare(round)
       (reply, (next, saved)) = tasks.all(
         () => leaver.call(method, path, body),
         () => {
@@ -2338,9 +2350,6 @@ table Gap   | days: Int {
 data Step { gap: Gap, action: Action }
 type Steps = List<Step> where it.size <= 16
 
-data SentDraw is Json { vessel: Text, litres: Int, empties: Bool }
-data SentSource is Json { vessel: Text, litres: Int }
-
 fn draws_of(wanted: [(Vessel, Share)], into: Vessel?, ledger: Ledger) -> List<Draw> {
   var draws = List<Draw>()
   for (vessel, share) in wanted {
@@ -2366,20 +2375,16 @@ fn send(movement: Movement) -> Reply {
   var body = json.object().put("date", Date.from_day_number(movement.day))
   if movement.into is some(into) { body = body.put("into", into.code) }
 
-  sources = movement.draws.map(draw => SentDraw {
-    vessel: draw.vessel.code,
-    litres: draw.litres,
-    empties: draw.empties,
-  })
-
+  sources =
+    movement.draws.map(draw => source_of(draw.vessel.code, Litres(draw.litres), draw.empties))
   if sources.size > 1 {
     return manager().post("/mixtures", body.put("sources", sources).finish())
   }
 
   body = body.put("litres", movement.litres)
-  source = sources.first() else return manager().post("/fillings", body.finish())
+  from = sources.first() else return manager().post("/fillings", body.finish())
   path = if movement.into is none { "/withdrawals" } else { "/transfers" }
-  manager().post(path, body.put("from", source.vessel).put("empties", source.empties).finish())
+  manager().post(path, body.put("from", from.vessel).put("empties", from.empties).finish())
 }
 
 fn record_in_both(edit ledger: Ledger, on: Int, wanted: [(Vessel, Share)], into: Vessel?) {
@@ -2558,7 +2563,7 @@ fn compare_recipe(ledger: Ledger, wanted: [Vessel]) {
   if used.is_empty() { return }
 
   age = age_on(today, portions) + 1
-  sources = used.map(vessel => SentSource { vessel: vessel.code, litres: held[Int(vessel)].litres })
+  sources = used.map(vessel => source_of(vessel.code, Litres(held[Int(vessel)].litres)))
   recipe = json.object().put("name", "All").put("bottling_on", "2027-03-01").put("age", age)
   assessed = assessment_of(propose(recipe.put("sources", sources).finish()))
   expect supportable_in(assessed) == plain_ledger.supportable(portions, today)
@@ -2830,24 +2835,16 @@ fn draw_proposal(edit rng: random.Rng, held: [Held]) -> Proposal {
 // It's proposed 30 days before today, and takes a litre from each source.
 fn Proposal.assess(self) -> Reply {
   moves = @plan.moves.map(move => {
-    codes = json.encode(move.sources.map(source => source.code))
+    named = move.sources.map(source => "{source.code}")
     move_to(
       made_of(move.cask_type),
       date_text(move.day),
-      if move.sources.is_empty() { none } else { codes },
+      if named.is_empty() { none } else { named },
     )
   })
 
   codes = @sources.map(source => source.code)
-  recipe = plan_of(
-    codes,
-    @age,
-    @final_cask,
-    date_text(@on),
-    moves.map(move => move[..]),
-    @plan.rest_days,
-    litres: 1,
-  )
+  recipe = recipe_of(codes, @age, @final_cask, date_text(@on), moves, @plan.rest_days, litres: 1)
   move_clock(day * -30)
   id = propose(recipe)
   move_clock(day * 30)
@@ -2927,7 +2924,7 @@ fn Proposal.record(self) -> Text {
   }
 
   register([("REST", steel)])
-  sources = json.encode(places.map(vessel => SentSource { vessel, litres: 1 }))
+  sources = places.map(vessel => source_of(vessel, 1))
   expect try_mix(date_text(@on - @plan.rest_days), sources, "REST").status() == 201
   "REST"
 }
