@@ -1,154 +1,34 @@
-// These tests run the real server beside an empty database, on a simulated network and clock. Each
-// begins on 2027-03-01.
-import format
-import json { Json }
-import keys { FakeKeys }
+// Scenes that run the real server. src/scenes/helpers.tests has what they share.
+import json
 import random
 import sql
 import tasks
 import time { Date }
 import server/access_test { Customer }
 import server/db { Schema }
-import server/scenarios {
-  Reply, TestClient, anonymous, as_user, day, kill, move_clock, set_peer, start, wait,
-}
+import server/scenarios { Reply, anonymous, day, move_clock, set_peer, wait }
 import server/test_db
-import ./access { Role }
 import ./blends { ComponentView }
 import ./dates
-import ./labels { Label }
 import ./plain_ledger { Draw, Held, Ledger, Movement, Plan, Portion, Stay, Vessel, today }
 import ./stock { Litres }
+import ./scenes/helpers {
+  Listed, Made, Move, add_cask_type, all_rows, amend_date, amend_seasoning, amend_vessel, assessed,
+  assessment_of, bourbon, cask_of, cask_type_of, changes_of, contents_of, fill, glass, hire,
+  holdup_in, let_pass, litres_in, loaded_for, manager, move_to, out_of_order_in, propose, recipe_of,
+  refusal, register, season, seasonings_of, server_keys, sherry, source_of, steel, supportable_in,
+  transfer, try_correct, try_fill, try_mix, try_season, try_transfer, try_withdraw, verdict_in,
+  void, with_distillery, with_distillery_on, with_emptied_cask, with_new_token, with_server,
+  with_token, wood_time_in,
+}
 
 with scenarios
+with Keys, KeyChecks = server_keys()
 
-const admin_token: Str = "the admin's token for tests"
-
-// The test database accepts any client, so its password is empty.
-with Keys, KeyChecks =
-  FakeKeys.with_keys([("DATABASE_URL", "".bytes), ("ADMIN_TOKEN", admin_token.bytes)])
-
-fn with_server(scene: fn()) { test_db.run(main, database.Migrations.steps, scene) }
-
-fn with_token(name: Str, token: Str) -> TestClient {
-  as_user(name).with_header("authorization", "Bearer {token}")
+// Starts the server on a database that has had these `steps`, and then these `inserts`.
+pub fn run_scene(steps: [db.Step], inserts: [Sql], scene: fn()) {
+  test_db.run(main, steps, inserts: inserts, scene)
 }
-
-fn manager() -> TestClient { with_token("admin", admin_token) }
-
-fn with_new_token(name: Str, account: Int) -> TestClient {
-  with_token(name, manager().post("/accounts/{account}/token", "").text_at("token"))
-}
-
-fn hire(role: Role) -> TestClient {
-  body = json.object().text("name", role.name).text("role", role.name).finish()
-  with_new_token(role.name, manager().post("/accounts", body).int_at("id"))
-}
-
-// What a vessel is made of. It may be a pair that the server refuses.
-data Made is Json { material: Text, cask_type: Text? = none }
-
-const bourbon = Made { material: "wood", cask_type: "bourbon" }
-const sherry = Made { material: "wood", cask_type: "sherry" }
-const steel = Made { material: "steel" }
-const glass = Made { material: "glass" }
-
-fn cask_of(cask_type: Str) -> Made { Made { material: "wood", cask_type: "{cask_type}" } }
-
-// Begins a request's body, for more fields to be added.
-fn Made.body(self) -> json.Writer {
-  body = json.object().put("material", @material)
-  if @cask_type is some(name) { body.put("cask_type", name) } else { body }
-}
-
-fn try_register(code: Str, made: Made, by: TestClient = manager()) -> Reply {
-  by.post("/vessels", made.body().put("code", code).finish())
-}
-
-fn register(vessels: [(Str, Made)], by: TestClient = manager()) {
-  for (code, made) in vessels { expect try_register(code, made, by).status() == 201 }
-}
-
-fn try_correct(code: Str, made: Made, by: TestClient = manager()) -> Reply {
-  by.put("/vessels/{code}", made.body().finish())
-}
-
-fn add_cask_type(name: Str, finish_days: Int) {
-  body = json.object().put("finish_days", finish_days).finish()
-  expect manager().put("/rules/cask-types/{name}", body).status() == 204
-}
-
-// It has the casks BUTT, HOGSHEAD and BARREL, the steel TANK and the glass JAR, all unused.
-fn with_distillery(scene: fn()) {
-  with_server(() => {
-    add_cask_type("sherry", 180)
-    add_cask_type("bourbon", 90)
-    register([
-      ("BUTT", sherry),
-      ("HOGSHEAD", sherry),
-      ("BARREL", bourbon),
-      ("TANK", steel),
-      ("JAR", glass),
-    ])
-    scene()
-  })
-}
-
-// The same, but it begins on another date.
-fn with_distillery_on(date: Str, scene: fn()) {
-  with_distillery(() => {
-    move_clock(day * time.days_between(dates.date("2027-03-01"), dates.date(date)))
-    scene()
-  })
-}
-
-fn refusal(reply: Reply) -> (Int, Text) { (reply.status(), reply.text_at("code")) }
-
-// Time passes quickest while the server is off.
-fn let_pass(time: Duration) {
-  kill()
-  wait(time)
-  start([])
-}
-
-fn try_fill(date: Str, into: Str, litres: Int = 100, by: TestClient = manager()) -> Reply {
-  by.post(
-    "/fillings",
-    json.object().text("date", date).text("into", into).int("litres", litres).finish(),
-  )
-}
-
-fn fill(date: Str, into: Str, litres: Int = 100) -> Int {
-  try_fill(date, into, litres).int_at("id")
-}
-
-fn try_transfer(date: Str, from: Str, into: Str, litres: Int, empties: Bool = false) -> Reply {
-  body = json.object().put("date", date).put("from", from).put("into", into).put("litres", litres)
-  manager().post("/transfers", body.put("empties", empties).finish())
-}
-
-fn transfer(date: Str, from: Str, into: Str, litres: Int, empties: Bool = false) -> Int {
-  try_transfer(date, from, into, litres, empties).int_at("id")
-}
-
-// A vessel that a mixture or a recipe draws from.
-data Source is Json { vessel: Text, litres: Litres, empties: Bool? }
-
-fn source_of(vessel: Str, litres: Litres, empties: Bool? = none) -> Source {
-  Source { vessel, litres, empties }
-}
-
-fn try_mix(date: Str, sources: [Source], into: Str) -> Reply {
-  body = json.object().put("date", date).put("sources", sources).put("into", into)
-  manager().post("/mixtures", body.finish())
-}
-
-fn try_withdraw(date: Str, from: Str, litres: Litres = 1, empties: Bool = false) -> Reply {
-  body = json.object().put("date", date).put("from", from).put("litres", litres)
-  manager().post("/withdrawals", (if empties { body.put("empties", true) } else { body }).finish())
-}
-
-fn litres_in(vessel: Str) -> Text { manager().get("/vessels/{vessel}").json_at("litres") }
 
 // ## Accounts and rules
 
@@ -241,7 +121,7 @@ test "an upgrade ends any token that was stored for the first manager, and no ot
     update account set token_hash = sha256(name::bytea)
     """
 
-  test_db.run(main, before_upgrade, inserts: [tokens], () => {
+  run_scene(before_upgrade, [tokens], () => {
     expect with_token("admin", "admin").get("/rules").status() == 401
     expect with_token("other", "other").get("/rules").status() == 200
   })
@@ -438,10 +318,6 @@ test "everyone can read a vessel's movements, newest first" {
 
 // ## Contents
 
-fn contents_of(vessel: Str, query: Str = "") -> Reply {
-  manager().get("/vessels/{vessel}/contents?{query}")
-}
-
 test "a component shows each of its periods, and ages only in wood" {
   with_distillery(() => {
     filling = fill("2014-12-01", "TANK")
@@ -511,16 +387,6 @@ test "a refill gets no age from a cask's past, and a reused tank passes on no yo
   })
 }
 
-// The movements that are read to say what a vessel holds.
-fn loaded_for(code: vessels.Code) -> List<Int> {
-  with db.Pool = db.new_pool(), db.Db = test_db.of_scene() {
-    db.snapshot(tx => {
-      vessel = vessels.find(edit tx, code)
-      blends.load(edit tx, [vessel]).pours.map(pour => pour.movement)
-    })
-  }
-}
-
 test "what a tank has had since a cask was filled from it isn't read for that cask" {
   with_distillery(() => {
     own = [fill("2000-01-01", "TANK"), transfer("2000-01-01", "TANK", "BUTT", 99)]
@@ -531,30 +397,6 @@ test "what a tank has had since a cask was filled from it isn't read for that ca
 }
 
 // ## Recipes
-
-data Move is Json { date: Text, made: format.Flat<Made>, sources: List<Text>? }
-
-fn move_to(made: Made, date: Str, sources: List<Text>? = none) -> Move {
-  Move { date, made: format.Flat(made), sources }
-}
-
-// It takes `litres` from each vessel. `moves` and `rest_days` are only sent if they're given.
-fn recipe_of(
-  vessels: [Str],
-  age: Int? = none,
-  final_cask: Text? = none,
-  on: Str = "2027-06-01",
-  moves: List<Move>? = none,
-  rest_days: Int? = none,
-  litres: Litres = 50,
-) -> Text {
-  var body = json.object().put("name", "Spring release").put("bottling_on", on)
-  body = body.put("age", age).put("final_cask", final_cask)
-  body = body.put("sources", vessels.map(vessel => source_of(vessel, litres)))
-  if moves is some(planned) { body = body.put("moves", planned) }
-  if rest_days is some(days) { body = body.put("rest_days", days) }
-  body.finish()
-}
 
 test "blenders propose recipes and delete them, and everyone can read them" {
   with_distillery(() => {
@@ -591,21 +433,6 @@ test "a recipe needs known vessels, a known cask type and a date that hasn't pas
 }
 
 // ## Assessments
-
-fn propose(recipe: Str) -> Int { manager().post("/recipes", recipe).int_at("id") }
-
-fn assessment_of(id: Int, query: Str = "") -> Reply {
-  manager().get("/recipes/{id}/assessment?{query}")
-}
-
-fn holdup_in(reply: Reply, at: Int) -> (Text, Text, Int) {
-  path = "held_back_by.{at}"
-  (
-    reply.text_at("{path}.claim"),
-    reply.text_at("{path}.reason"),
-    reply.int_at("{path}.component.filling"),
-  )
-}
 
 test "an assessment gives what can be claimed, what holds the rest back, and the earliest date" {
   with_distillery(() => {
@@ -693,8 +520,6 @@ test "a recipe follows the rules as they are now" {
 
 // ## Corrections
 
-fn void(id: Int) -> Reply { manager().post("/movements/{id}/void", "") }
-
 test "a voided movement no longer counts, but stays on record" {
   with_distillery(() => {
     _ = fill("2000-01-01", "BUTT")
@@ -781,15 +606,6 @@ fn with_old_records(a_is: Made = sherry, c_filled_on: Str = "2021-06-01", scene:
   })
 }
 
-fn amend_vessel(
-  code: Str,
-  made: Made,
-  reason: Str = "misread",
-  by: TestClient = manager(),
-) -> Reply {
-  by.post("/vessels/{code}/amendments", made.body().put("reason", reason).finish())
-}
-
 fn supportable_on(date: Str, vessel: Str) -> (Int, Text?)? {
   supportable_in(contents_of(vessel, "on={date}"))
 }
@@ -856,17 +672,7 @@ test "an unused vessel can be amended, and then still be corrected" {
   })
 }
 
-fn amend_date(id: Int, date: Str, reason: Str = "misread", by: TestClient = manager()) -> Reply {
-  body = json.object().text("date", date).text("reason", reason).finish()
-  by.post("/movements/{id}/amendments", body)
-}
-
 fn date_of(id: Int) -> Text { manager().get("/movements/{id}").text_at("date") }
-
-fn out_of_order_in(reply: Reply) -> Text {
-  expect refusal(reply) == (409, "out_of_order")
-  reply.text_at("vessel")
-}
 
 test "a filling's wrong year is amended after its whisky has been vatted" {
   with_old_records(() => {
@@ -1076,15 +882,6 @@ fn with_whisky_to_plan(scene: fn()) {
 
 const sherry_move = move_to(sherry, "2027-02-01")
 
-fn assessed(recipe: Str) -> Reply { assessment_of(propose(recipe)) }
-
-// The reasons that it's held back for, and its earliest date.
-fn verdict_in(reply: Reply) -> (List<Text>, Text?) {
-  reasons = List.filled_by(reply.int_at("held_back_by.size"), at => holdup_in(reply, at).1)
-  expect reply.json_at("qualifies") == "{reasons.is_empty()}"
-  (reasons, json.decode<Text?>(reply.json_at("earliest_date")))
-}
-
 test "a rest in steel adds no age, and shifts with the date that's assessed" {
   with_whisky_to_plan(() => {
     expect verdict_in(assessed(recipe_of(["B"], 12, on: "2027-03-15"))) == ([], "2027-03-01")
@@ -1136,10 +933,6 @@ test "a rest is from 0 to 3,650 days, and a recipe shows it" {
     expect manager().get("/recipes/1").int_at("rest_days") == 3650
     expect manager().get("/recipes/{propose(recipe_of(["B"]))}").int_at("rest_days") == 0
   })
-}
-
-fn wood_time_in(reply: Reply, component: Str = "youngest") -> (Int, Int) {
-  (reply.int_at("{component}.days_in_wood"), reply.int_at("{component}.finish_days"))
 }
 
 test "a planned finish gives a date, and changes no vessel and no other recipe" {
@@ -1319,7 +1112,7 @@ test "a recipe that was saved before plans has none" {
     insert into recipe_source values (1, 'OLD', 10)
     """
 
-  test_db.run(main, before_upgrade, inserts: [recipe], () => {
+  run_scene(before_upgrade, [recipe], () => {
     shown = manager().get("/recipes/1")
     expect shown.json_at("moves") == "[]" and shown.int_at("rest_days") == 0
     _ = fill("2020-01-01", "OLD")
@@ -1329,25 +1122,6 @@ test "a recipe that was saved before plans has none" {
 }
 
 // ## Seasonings
-
-// B, C and U are bourbon casks, and T is steel. C has been emptied, and U has never been used.
-fn with_emptied_cask(scene: fn()) {
-  with_distillery_on("2027-01-08", () => {
-    register([("B", bourbon), ("C", bourbon), ("U", bourbon), ("T", steel)])
-    expect fill("2010-01-01", "C", 200) == 1
-    expect fill("2015-03-01", "B", 200) == 2
-    expect try_withdraw("2026-06-01", "C", 150, empties: true).int_at("id") == 3
-    scene()
-  })
-}
-
-fn try_season(code: Str, cask_type: Str, by: TestClient = manager()) -> Reply {
-  by.post("/vessels/{code}/seasonings", json.object().text("cask_type", cask_type).finish())
-}
-
-fn season(code: Str, cask_type: Str) { expect try_season(code, cask_type).status() == 201 }
-
-fn cask_type_of(code: Str) -> Text { manager().get("/vessels/{code}").text_at("cask_type") }
 
 test "a cask comes back with a new type, which outlasts a restart and isn't a movement" {
   with_emptied_cask(() => {
@@ -1615,20 +1389,10 @@ test "a cask that was emptied before there were seasonings can be re-seasoned" {
       insert into entry values (2, 'OLD', 1, false, 5, 0, 0), (2, 'TANK', 1, true, 5, 0, 5)
     """
 
-  test_db.run(main, before_upgrade, inserts: [history], () => {
+  run_scene(before_upgrade, [history], () => {
     season("OLD", "sherry")
     expect supportable_in(contents_of("TANK")) == (10, "bourbon")
   })
-}
-
-data Listed is Json { id: Int, old_cask_type: Text, new_cask_type: Text }
-
-fn seasonings_of(code: Str, query: Str = "") -> List<Listed> {
-  json.decode<List<Listed>>(manager().get("/vessels/{code}/seasonings?{query}").json_at("items"))
-}
-
-fn changes_of(code: Str) -> List<Text> {
-  seasonings_of(code).map(each => "{each.old_cask_type} to {each.new_cask_type}")
 }
 
 test "everyone can list a vessel's seasonings, oldest first" {
@@ -1680,7 +1444,7 @@ test "an upgrade leaves out the seasonings that a correction is seen to have rep
       update vessel set cask_type = 'bourbon', last_seasoning = 5 where code = 'C'
     """
 
-  test_db.run(main, database.Migrations.steps[..42], inserts: [history], () => {
+  run_scene(database.Migrations.steps[..42], [history], () => {
     expect ["A", "B", "C", "D"].map(code => changes_of(code).join(", "))
       == ["bourbon to sherry", "", "port to bourbon", ""]
   })
@@ -1720,11 +1484,6 @@ test "amending a re-seasoned cask can't relabel its earlier whisky" {
     expect refusal(amend_vessel("C", cask_of("rum"))) == (400, "unknown_cask_type")
     expect all_rows() == saved
   })
-}
-
-fn amend_seasoning(id: Int, field: Str, cask_type: Str, by: TestClient = manager()) -> Reply {
-  body = json.object().text(field, cask_type).text("reason", "misread").finish()
-  by.post("/seasonings/{id}/amendments", body)
 }
 
 // The final cask type and finish of a vessel's only component.
@@ -1896,7 +1655,7 @@ test "an upgrade puts a seasoning that followed some voids after the earlier one
       update vessel set cask_type = 'port', last_seasoning = 3 where code = 'C'
     """
 
-  test_db.run(main, database.Migrations.steps[..42], inserts: [history], () => {
+  run_scene(database.Migrations.steps[..42], [history], () => {
     expect amend_seasoning(3, "old_cask_type", "sherry").status() == 201
     expect supportable_in(contents_of("T")) == (10, "bourbon")
     expect amend_seasoning(1, "old_cask_type", "port").status() == 201
@@ -1933,6 +1692,7 @@ test "a cask that's re-seasoned as its last seasoning is amended keeps both" {
 }
 
 type Wood = bourbon | sherry | port
+
 type Woods = List<Wood> where 1 <= it.size <= 4
 
 // C is given each type in turn, and its whisky from under each goes into a tank of its own. `scene`
@@ -2034,7 +1794,7 @@ test "a filling that was saved with a date before 1900 still counts, and can be 
       insert into entry values (1, 'OLD', 1, true, 5, 0, 5)
     """
 
-  test_db.run(main, database.Migrations.steps[..42], inserts: [cask], () => {
+  run_scene(database.Migrations.steps[..42], [cask], () => {
     shown = contents_of("OLD")
     expect supportable_in(shown) == (1812, "bourbon")
     expect shown.text_at("youngest.periods.0.from") == "0215-01-01"
@@ -2107,7 +1867,7 @@ test "a large write-off that was saved still counts, and can be amended and void
       insert into entry values (2, 'OLD', 1, false, 1, 99, 0)
     """
 
-  test_db.run(main, database.Migrations.steps[..42], inserts: [history], () => {
+  run_scene(database.Migrations.steps[..42], [history], () => {
     expect litres_in("OLD") == "0.000" and amend_date(2, "2021-01-01").status() == 201
     expect void(2).status() == 204 and litres_in("OLD") == "100.000"
   })
@@ -2260,18 +2020,6 @@ fn Write.prepare(self, round: Int) -> (Text, Text, Text) {
   }
 }
 
-// All that's saved, apart from the replies that are kept for retries.
-fn all_rows() -> List<List<Text?>> {
-  test_db.rows("""
-    select t::text from account t union select t::text from labeling_rule t
-    union select t::text from cask_type t union select t::text from vessel t
-    union select t::text from movement t union select t::text from entry t
-    union select t::text from seasoning t union select t::text from amendment t
-    union select t::text from recipe t union select t::text from recipe_source t
-    union select t::text from recipe_move t order by 1
-    """)
-}
-
 test "once a token has been replaced, nothing more is saved with it" {
   write = each(Write.all)
 
@@ -2326,6 +2074,7 @@ type CaskType = sherry | bourbon
 
 // How many of a vessel's movements, or its seasonings, come after the one that's meant.
 type Back = Int where 0 <= it <= 1
+
 type FarBack = Int where 0 <= it <= 3
 
 // Those that match a Gap can put a movement on the day of its neighbor.
@@ -2348,6 +2097,7 @@ table Gap   | days: Int {
 }
 
 data Step { gap: Gap, action: Action }
+
 type Steps = List<Step> where it.size <= 16
 
 fn draws_of(wanted: [(Vessel, Share)], into: Vessel?, ledger: Ledger) -> List<Draw> {
@@ -2506,11 +2256,6 @@ fn amend_seasoning_in_both(
   var amended = copy ledger
   amended.retype(vessel, seasoned, cask_type)
   keep_unless_reseasoned(edit ledger, amended, reply, 201)
-}
-
-fn supportable_in(reply: Reply) -> (Int, Text?)? {
-  label = try json.decode<Label?>(reply.json_at("supportable"))
-  (label.age else 0, label.final_cask)
 }
 
 // Returns the model's form of a component, once its figures are seen to follow from its periods.
