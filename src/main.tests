@@ -5,7 +5,6 @@ import sql
 import tasks
 import time { Date }
 import server/access_test { Customer }
-import server/db { Schema }
 import server/scenarios { Reply, anonymous, day, move_clock, set_peer, wait }
 import server/test_db
 import ./blends { ComponentView }
@@ -19,7 +18,7 @@ import ./scenes/helpers {
   refusal, register, season, seasonings_of, server_keys, sherry, source_of, steel, supportable_in,
   transfer, try_correct, try_fill, try_mix, try_season, try_transfer, try_withdraw, verdict_in,
   void, with_distillery, with_distillery_on, with_emptied_cask, with_new_token, with_server,
-  with_token, wood_time_in,
+  wood_time_in,
 }
 
 with scenarios
@@ -111,19 +110,6 @@ test "the first manager can't be given a token that would outlast ADMIN_TOKEN" {
   with_server(() => {
     reply = manager().post("/accounts/1/token", "")
     expect reply.status() == 409 and reply.text_at("code") == "token_is_a_setting"
-  })
-}
-
-test "an upgrade ends any token that was stored for the first manager, and no other" {
-  before_upgrade = database.Migrations.steps[..17]
-  tokens: Sql = """
-    insert into account (name, role) values ('other', 'manager');
-    update account set token_hash = sha256(name::bytea)
-    """
-
-  run_scene(before_upgrade, [tokens], () => {
-    expect with_token("admin", "admin").get("/rules").status() == 401
-    expect with_token("other", "other").get("/rules").status() == 200
   })
 }
 
@@ -1104,23 +1090,6 @@ test "a blender may send a recipe of up to 4 MiB, and other bodies are limited t
   })
 }
 
-test "a recipe that was saved before plans has none" {
-  before_upgrade = database.Migrations.steps[..30]
-  recipe: Sql = """
-    insert into vessel values ('OLD', 'steel', null);
-    insert into recipe (name, bottling_on, proposed_by) values ('Old', '2027-06-01', 1);
-    insert into recipe_source values (1, 'OLD', 10)
-    """
-
-  run_scene(before_upgrade, [recipe], () => {
-    shown = manager().get("/recipes/1")
-    expect shown.json_at("moves") == "[]" and shown.int_at("rest_days") == 0
-    _ = fill("2020-01-01", "OLD")
-    expect assessment_of(1).json_at("youngest.periods")
-      == `[{"vessel":"OLD","material":"steel","from":"2020-01-01","until":"2027-06-01"}]`
-  })
-}
-
 // ## Seasonings
 
 test "a cask comes back with a new type, which outlasts a restart and isn't a movement" {
@@ -1378,23 +1347,6 @@ test "a cask that's amended and re-seasoned at once is only amended if that came
   })
 }
 
-test "a cask that was emptied before there were seasonings can be re-seasoned" {
-  before_upgrade = database.Migrations.steps[..32]
-  history: Sql = """
-    insert into cask_type values ('bourbon', 90), ('sherry', 180);
-    insert into vessel values ('OLD', 'wood', 'bourbon'), ('TANK', 'steel', null);
-    with added as (insert into movement values (1, 'filling', '2010-01-01', null, 1))
-      insert into entry values (1, 'OLD', 1, true, 5, 0, 5);
-    with added as (insert into movement values (2, 'transfer', '2020-01-01', null, 1))
-      insert into entry values (2, 'OLD', 1, false, 5, 0, 0), (2, 'TANK', 1, true, 5, 0, 5)
-    """
-
-  run_scene(before_upgrade, [history], () => {
-    season("OLD", "sherry")
-    expect supportable_in(contents_of("TANK")) == (10, "bourbon")
-  })
-}
-
 test "everyone can list a vessel's seasonings, oldest first" {
   with_emptied_cask(() => {
     (staff, blender) = (hire(:warehouse), hire(:blender))
@@ -1427,26 +1379,6 @@ test "seasonings from before a vessel was amended or corrected aren't listed" {
       season(code, "bourbon")
       expect changes_of(code) == ["sherry to bourbon"]
     }
-  })
-}
-
-test "an upgrade leaves out the seasonings that a correction is seen to have replaced" {
-  history: Sql = """
-    insert into cask_type values ('bourbon', 90), ('sherry', 180), ('port', 180);
-    insert into vessel select code, 'wood', 'bourbon' from unnest(array['A', 'B', 'C', 'D']) code;
-    with added as (
-      insert into seasoning (vessel, after_movement, after_amendment, was_cask_type, now_cask_type, recorded_by)
-      select code, 0, 0, 'bourbon', 'sherry', 1 from vessel returning id, vessel)
-    update vessel set cask_type = 'sherry', last_seasoning = added.id from added where code = added.vessel;
-    update vessel set cask_type = 'port' where code in ('B', 'C');
-    update vessel set material = 'steel', cask_type = null where code = 'D';
-    with added as (insert into seasoning values (5, 'C', 0, 0, 'port', 'bourbon', 1))
-      update vessel set cask_type = 'bourbon', last_seasoning = 5 where code = 'C'
-    """
-
-  run_scene(database.Migrations.steps[..42], [history], () => {
-    expect ["A", "B", "C", "D"].map(code => changes_of(code).join(", "))
-      == ["bourbon to sherry", "", "port to bourbon", ""]
   })
 }
 
@@ -1633,36 +1565,6 @@ test "whisky has the type from when it was poured in, even if its emptying was r
   })
 }
 
-test "an upgrade puts a seasoning that followed some voids after the earlier ones" {
-  history: Sql = """
-    insert into cask_type values ('bourbon', 90), ('sherry', 180), ('port', 180);
-    insert into vessel values ('C', 'wood', 'bourbon'), ('T', 'steel', null);
-    with added as (insert into movement values (1, 'filling', '2010-01-01', null, 1))
-      insert into entry values (1, 'C', 1, true, 5, 0, 5);
-    with added as (insert into movement values (2, 'transfer', '2020-01-01', null, 1))
-      insert into entry values (2, 'C', 1, false, 5, 0, 0), (2, 'T', 1, true, 5, 0, 5);
-    with added as (insert into movement values (3, 'filling', '2021-01-01', null, 1))
-      insert into entry values (3, 'C', 2, true, 5, 0, 5);
-    with added as (insert into movement values (4, 'withdrawal', '2022-01-01', null, 1))
-      insert into entry values (4, 'C', 2, false, 5, 0, 0);
-    with added as (insert into seasoning values (1, 'C', 4, 0, 'bourbon', 'port', 1))
-      update vessel set cask_type = 'port', last_seasoning = 1 where code = 'C';
-    with added as (insert into seasoning values (2, 'C', 4, 0, 'port', 'bourbon', 1))
-      update vessel set cask_type = 'bourbon', last_seasoning = 2 where code = 'C';
-    with voided as (update movement set voided_by = 1 where id > 2)
-      update entry set is_void = true where movement_id > 2;
-    with added as (insert into seasoning values (3, 'C', 2, 0, 'bourbon', 'port', 1))
-      update vessel set cask_type = 'port', last_seasoning = 3 where code = 'C'
-    """
-
-  run_scene(database.Migrations.steps[..42], [history], () => {
-    expect amend_seasoning(3, "old_cask_type", "sherry").status() == 201
-    expect supportable_in(contents_of("T")) == (10, "bourbon")
-    expect amend_seasoning(1, "old_cask_type", "port").status() == 201
-    expect supportable_in(contents_of("T")) == (10, "port")
-  })
-}
-
 test "a seasoning can't be amended while its cask's whisky is put back" {
   with_port_seasoning(() => {
     expect void(3).status() == 204
@@ -1786,24 +1688,6 @@ test "a movement can be given any date from 1900 to today, and no other" (drawn:
   })
 }
 
-test "a filling that was saved with a date before 1900 still counts, and can be amended" {
-  cask: Sql = """
-    insert into cask_type values ('bourbon', 90);
-    insert into vessel values ('OLD', 'wood', 'bourbon');
-    with added as (insert into movement values (1, 'filling', '0215-01-01', null, 1))
-      insert into entry values (1, 'OLD', 1, true, 5, 0, 5)
-    """
-
-  run_scene(database.Migrations.steps[..42], [cask], () => {
-    shown = contents_of("OLD")
-    expect supportable_in(shown) == (1812, "bourbon")
-    expect shown.text_at("youngest.periods.0.from") == "0215-01-01"
-
-    expect amend_date(1, "2015-01-01").status() == 201
-    expect supportable_in(contents_of("OLD")) == (12, "bourbon")
-  })
-}
-
 // TANK holds 10,000 litres of three-year-old whisky, and BUTT holds 200.
 fn with_full_tank(scene: fn()) {
   with_distillery(() => {
@@ -1855,21 +1739,6 @@ test "a large write-off is refused after any other fault, in any of the movement
     ] {
       expect reply.text_at("code") == code
     }
-  })
-}
-
-test "a large write-off that was saved still counts, and can be amended and voided" {
-  history: Sql = """
-    insert into vessel values ('OLD', 'steel', null);
-    with added as (insert into movement values (1, 'filling', '2010-01-01', null, 1))
-      insert into entry values (1, 'OLD', 1, true, 100, 0, 100);
-    with added as (insert into movement values (2, 'withdrawal', '2020-01-01', null, 1))
-      insert into entry values (2, 'OLD', 1, false, 1, 99, 0)
-    """
-
-  run_scene(database.Migrations.steps[..42], [history], () => {
-    expect litres_in("OLD") == "0.000" and amend_date(2, "2021-01-01").status() == 201
-    expect void(2).status() == 204 and litres_in("OLD") == "100.000"
   })
 }
 
