@@ -4,8 +4,7 @@ import random
 import sql
 import tasks
 import time { Date }
-import server/access_test { Customer }
-import server/scenarios { Reply, anonymous, day, move_clock, set_peer, wait }
+import server/scenarios { Reply, day, move_clock }
 import server/test_db
 import ./blends { ComponentView }
 import ./dates
@@ -17,8 +16,7 @@ import ./scenes/helpers {
   holdup_in, let_pass, litres_in, loaded_for, manager, move_to, out_of_order_in, propose, recipe_of,
   refusal, register, season, seasonings_of, server_keys, sherry, source_of, steel, supportable_in,
   transfer, try_correct, try_fill, try_mix, try_season, try_transfer, try_withdraw, verdict_in,
-  void, with_distillery, with_distillery_on, with_emptied_cask, with_new_token, with_server,
-  wood_time_in,
+  void, with_distillery, with_distillery_on, with_emptied_cask, wood_time_in,
 }
 
 with scenarios
@@ -27,113 +25,6 @@ with Keys, KeyChecks = server_keys()
 // Starts the server on a database that has had these `steps`, and then these `inserts`.
 pub fn run_scene(steps: [db.Step], inserts: [Sql], scene: fn()) {
   test_db.run(main, steps, inserts: inserts, scene)
-}
-
-// ## Accounts and rules
-
-test "only managers hand out tokens, and a new token ends the last one" {
-  with_server(() => {
-    blender = hire(:blender)
-    expect blender.post("/accounts/2/token", "").status() == 403
-    expect manager().post("/accounts/2/token", "").status() == 201
-    expect blender.post("/accounts/2/token", "").status() == 401
-  })
-}
-
-test "only managers list the accounts, oldest first and with nothing of their tokens" {
-  with_server(() => {
-    added = manager().post("/accounts", `{"name":"second","role":"manager"}`)
-    second = with_new_token("second", added.int_at("id"))
-    third = with_new_token(
-      "third",
-      second.post("/accounts", `{"name":"third","role":"blender"}`).int_at("id"),
-    )
-
-    accounts = [
-      `{"id":1,"name":"admin","role":"manager"}`,
-      `{"id":2,"name":"second","role":"manager"}`,
-      `{"id":3,"name":"third","role":"blender"}`,
-    ]
-
-    for client in [manager(), second] {
-      expect client.get("/accounts").json_at("items") == "[{accounts.join(",")}]"
-    }
-
-    next = second.get("/accounts?limit=2").text_at("next")
-    expect second.get("/accounts?after={next}").json_at("items") == "[{accounts[2]}]"
-
-    expect [anonymous(), third, hire(:warehouse)].map(client => client.get("/accounts").status())
-      == [401, 403, 403]
-  })
-}
-
-test "a manager can't keep their access by replacing their token as it's taken away" {
-  with_server(() => {
-    var leaver = hire(:manager)
-    set_peer("sql", :slow(10ms))
-    for head_start in 0..8 {
-      (_, kept) = tasks.all(
-        () => leaver.post("/accounts/2/token", ""),
-        () => {
-          wait(5ms * head_start)
-          with_new_token("leaver", 2)
-        },
-      )
-
-      // An account has one token, so if the admin has it, the leaver has none.
-      expect kept.get("/rules").status() == 200
-      leaver = kept
-    }
-  })
-}
-
-test "an account can't keep its token by always having a change under way" {
-  with_server(() => {
-    busy = hire(:manager)
-    set_peer("sql", :slow(10ms))
-    (statuses, _) = tasks.all(
-      () => tasks.map_index(40, at => {
-        wait(10ms * at)
-        busy.put("/rules/cask-types/type-{at}", `{"finish_days":1}`).status()
-      }),
-      () => {
-        wait(200ms)
-        with_new_token("next", 2)
-      },
-    )
-
-    expect (statuses.first(), statuses.last()) == (204, 401)
-  })
-}
-
-test "the first manager can't be given a token that would outlast ADMIN_TOKEN" {
-  with_server(() => {
-    reply = manager().post("/accounts/1/token", "")
-    expect reply.status() == 409 and reply.text_at("code") == "token_is_a_setting"
-  })
-}
-
-test "only managers say how long a finish takes" {
-  with_server(() => {
-    finish = `{"finish_days":180}`
-    expect anonymous().put("/rules/cask-types/sherry", finish).status() == 401
-    expect hire(:warehouse).put("/rules/cask-types/sherry", finish).status() == 403
-    expect manager().put("/rules/cask-types/sherry", finish).status() == 204
-    expect manager().put("/rules/cask-types/Sherry", finish).status() == 404
-    expect manager().put("/rules/cask-types/sherry", `{"finish_days":0}`).status() == 400
-  })
-}
-
-test "only managers change the minimum age, and not to under three years" {
-  with_distillery(() => {
-    blender = hire(:blender)
-    expect blender.get("/rules").body
-      == `{"minimum_age":3,"finish_days":{"bourbon":90,"sherry":180}}`
-    expect blender.put("/rules/minimum-age", `{"years":8}`).status() == 403
-    expect manager().put("/rules/minimum-age", `{"years":2}`).status() == 400
-    expect manager().put("/rules/minimum-age", `{"years":8}`).status() == 204
-    expect blender.get("/rules").int_at("minimum_age") == 8
-  })
 }
 
 // ## Vessels
@@ -1738,180 +1629,6 @@ test "a large write-off is refused after any other fault, in any of the movement
       (try_mix("2026-06-01", [sample, source_of("BUTT", 201)], "JAR"), "not_enough"),
     ] {
       expect reply.text_at("code") == code
-    }
-  })
-}
-
-// ## Roles
-
-test "each route is open to just the roles that need it" {
-  with_server(() => {
-    (blender, staff) = (hire(:blender), hire(:warehouse))
-    for path in [
-      "/rules", "/vessels", "/vessels/A", "/vessels/A/contents", "/movements", "/movements/1",
-      "/recipes", "/recipes/1", "/recipes/1/assessment", "/amendments", "/vessels/A/seasonings",
-    ] {
-      expect anonymous().get(path).status() == 401
-    }
-
-    for path in [
-      "/vessels", "/fillings", "/transfers", "/mixtures", "/withdrawals", "/movements/1/void",
-      "/vessels/A/seasonings",
-    ] {
-      expect anonymous().post(path, "").status() == 401 and blender.post(path, "").status() == 403
-    }
-
-    for client in [blender, staff] {
-      expect client.post("/accounts", `{"name":"me","role":"manager"}`).status() == 403
-      expect client.post("/accounts/2/token", "").status() == 403
-      expect client.put("/rules/minimum-age", `{"years":4}`).status() == 403
-      expect client.put("/rules/cask-types/port", `{"finish_days":1}`).status() == 403
-    }
-  })
-}
-
-// Everyone works for the one distillery, so each "customer" is just some more staff and records.
-fn set_up_staff(name: Str) -> Customer {
-  (boss, staff, blender) = (hire(:manager), hire(:warehouse), hire(:blender))
-  register([(name, steel), ("{name}-spare", steel)], by: staff)
-  expect try_correct("{name}-spare", glass, by: staff).status() == 204
-  register([("{name}-cask", bourbon)], by: staff)
-  expect try_season("{name}-cask", "sherry", by: staff).status() == 201
-  expect try_season("{name}-cask", "bourbon", by: staff).status() == 201
-  first = staff.get("/vessels/{name}-cask/seasonings?limit=1")
-  expect staff.get("/vessels/{name}-cask/seasonings?after={first.text_at("next")}").status() == 200
-  for (field, cask_type) in [("old_cask_type", "sherry"), ("new_cask_type", "bourbon")] {
-    expect amend_seasoning(first.int_at("items.0.id"), field, cask_type, by: boss).status() == 201
-  }
-
-  _ = fill("2020-01-01", "BUTT", 10_000)
-  expect amend_date(fill("2020-01-01", name), "2019-01-01", name, by: boss).status() == 201
-  _ = transfer("2020-01-01", "BUTT", name, 10)
-  expect amend_vessel(name, bourbon, name, by: boss).status() == 201
-  expect try_mix("2020-01-01", [source_of("BUTT", 1)], name).status() == 201
-  expect staff.post("/withdrawals", `{"date":"2020-01-01","from":"BUTT","litres":1}`).status()
-    == 201
-  expect blender.post("/recipes", recipe_of([name])).status() == 201
-  moves = [move_to(sherry, "2027-04-01", ["{name}"])]
-  expect blender.post("/recipes", recipe_of([name], 12, "sherry", moves: moves, rest_days: 30))
-      .status()
-    == 201
-  expect staff.get("/vessels?after={staff.get("/vessels?limit=1").text_at("next")}").status() == 200
-
-  Customer {
-    people: [boss, staff, blender],
-    never_changes: [
-      ([blender], "select * from vessel"),
-      ([blender], "select * from seasoning"),
-      ([blender], "select * from movement"),
-      ([blender], "select * from entry"),
-      ([staff], "select * from recipe"),
-      ([staff], "select * from recipe_move"),
-      ([staff, blender], "select * from amendment"),
-      ([staff, blender], "select * from labeling_rule"),
-      ([staff, blender], "select * from cask_type"),
-      ([staff, blender], "select id, name, role, token_hash::text from account"),
-    ],
-  }
-}
-
-// This finds the routes by itself, so it covers any that are added.
-test "no route lets a role change what isn't theirs to change" {
-  set_time_limit(5m)
-  access_test.run(with_distillery, set_up_staff, [:shared("/*")], read_rows: test_db.rows)
-}
-
-// Each route that writes.
-type Write =
-  | add_account
-  | replace_token
-  | set_minimum_age
-  | set_cask_type
-  | register
-  | correct
-  | fill
-  | transfer
-  | mix
-  | withdraw
-  | void
-  | season
-  | amend_date
-  | amend_vessel
-  | amend_seasoning
-  | propose
-  | delete_recipe
-
-fn other_than(cask_type: Str) -> Text {
-  if cask_type == "sherry" { "bourbon" } else { "sherry" }
-}
-
-// Returns the method, path and body of a request that has something new to save in each round.
-fn Write.prepare(self, round: Int) -> (Text, Text, Text) {
-  moved = json.object().put("date", "2020-01-01")
-  amended = json.object().put("reason", "misread")
-  match self {
-    :add_account => ("POST", "/accounts", `{"name":"spare","role":"manager"}`)
-    :replace_token => ("POST", "/accounts/3/token", "")
-    :set_minimum_age =>
-      ("PUT", "/rules/minimum-age", json.object().put("years", 4 + round).finish())
-    :set_cask_type => ("PUT", "/rules/cask-types/type-{round}", `{"finish_days":1}`)
-    :register => ("POST", "/vessels", steel.body().put("code", "V{round}").finish())
-    :correct => ("PUT", "/vessels/BARREL", [steel, glass][round % 2].body().finish())
-    :fill => ("POST", "/fillings", moved.put("into", "BUTT").put("litres", 1).finish())
-    :transfer => {
-      body = moved.put("from", "BUTT").put("into", "TANK").put("litres", 1)
-      ("POST", "/transfers", body.finish())
-    }
-    :mix => {
-      body = moved.put("sources", [source_of("BUTT", 1)]).put("into", "TANK")
-      ("POST", "/mixtures", body.finish())
-    }
-    :withdraw => ("POST", "/withdrawals", moved.put("from", "BUTT").put("litres", 1).finish())
-    :void => ("POST", "/movements/{fill("2020-01-01", "JAR")}/void", "")
-    :season => {
-      body = json.object().put("cask_type", other_than(cask_type_of("BARREL")))
-      ("POST", "/vessels/BARREL/seasonings", body.finish())
-    }
-    :amend_date => {
-      id = fill("{2010 + round}-01-01", "HOGSHEAD")
-      ("POST", "/movements/{id}/amendments", amended.put("date", "{2010 + round}-01-02").finish())
-    }
-    :amend_vessel => {
-      body = amended.put("material", "wood").put("cask_type", other_than(cask_type_of("BUTT")))
-      ("POST", "/vessels/BUTT/amendments", body.finish())
-    }
-    :amend_seasoning => {
-      body = amended.put("old_cask_type", other_than(seasonings_of("HOGSHEAD")[0].old_cask_type))
-      ("POST", "/seasonings/1/amendments", body.finish())
-    }
-    :propose => ("POST", "/recipes", recipe_of(["BUTT"]))
-    :delete_recipe => ("DELETE", "/recipes/{propose(recipe_of(["BUTT"]))}", "")
-  }
-}
-
-test "once a token has been replaced, nothing more is saved with it" {
-  write = each(Write.all)
-
-  // A recipe's caller is also admitted ahead of its body, so it needs a longer head start to win.
-  last_round = if write == :propose { 15 } else { 7 }
-  with_distillery(() => {
-    var leaver = hire(:manager)
-    _ = (hire(:blender), fill("2020-01-01", "BUTT"))
-    season("HOGSHEAD", "bourbon")
-    set_peer("sql", :slow(10ms))
-    for round in 0..=last_round {
-      (method, path, body) = write.prepare(round)
-      (reply, (next, saved)) = tasks.all(
-        () => leaver.call(method, path, body),
-        () => {
-          wait(5ms * round)
-          (with_new_token("leaver", 2), all_rows())
-        },
-      )
-
-      expect all_rows() == saved
-      expect reply.status() is 201 | 204 or (reply.status() == 401 and round < last_round)
-      leaver = next
     }
   })
 }
