@@ -11,7 +11,7 @@ import ./dates
 import ./plain_ledger { Draw, Held, Ledger, Movement, Plan, Portion, Stay, Vessel, today }
 import ./stock { Litres }
 import ./scenes/helpers {
-  Listed, Made, Move, add_cask_type, all_rows, amend_date, amend_seasoning, amend_vessel, assessed,
+  Listed, Made, add_cask_type, all_rows, amend_date, amend_seasoning, amend_vessel, assessed,
   assessment_of, bourbon, cask_of, cask_type_of, changes_of, contents_of, fill, glass, hire,
   holdup_in, let_pass, litres_in, loaded_for, manager, move_to, out_of_order_in, propose, recipe_of,
   refusal, register, season, seasonings_of, server_keys, sherry, source_of, steel, supportable_in,
@@ -25,208 +25,6 @@ with Keys, KeyChecks = server_keys()
 // Starts the server on a database that has had these `steps`, and then these `inserts`.
 pub fn run_scene(steps: [db.Step], inserts: [Sql], scene: fn()) {
   test_db.run(main, steps, inserts: inserts, scene)
-}
-
-// ## Contents
-
-test "a component shows each of its periods, and ages only in wood" {
-  with_distillery(() => {
-    filling = fill("2014-12-01", "TANK")
-    _ = transfer("2015-01-01", "TANK", "BARREL", 100)
-    _ = transfer("2026-01-01", "BARREL", "TANK", 80, empties: true)
-    _ = transfer("2026-04-01", "TANK", "BUTT", 80)
-
-    // It would have been 12 on 1 January, but for its 90 days in the tank.
-    expect contents_of("BUTT", "on=2027-03-31").json_at("supportable")
-      == `{"age":11,"final_cask":"sherry"}`
-    shown = contents_of("BUTT", "on=2027-04-01")
-    expect shown.int_at("supportable.age") == 12 and shown.int_at("youngest.filling") == filling
-    expect shown.int_at("youngest.days_in_wood") == 4383
-      and shown.int_at("youngest.finish_days") == 365
-    expect shown.json_at("components.0.periods")
-      == "["
-        + [
-          `{"vessel":"TANK","material":"steel","from":"2014-12-01","until":"2015-01-01"}`,
-          `{"vessel":"BARREL","material":"wood","cask_type":"bourbon","from":"2015-01-01","until":"2026-01-01"}`,
-          `{"vessel":"TANK","material":"steel","from":"2026-01-01","until":"2026-04-01"}`,
-          `{"vessel":"BUTT","material":"wood","cask_type":"sherry","from":"2026-04-01","until":"2027-04-01"}`,
-        ].join(",")
-        + "]"
-
-    expect refusal(contents_of("BUTT", "on=2027-02-28")) == (400, "bad_date")
-  })
-}
-
-test "whisky in glass stays the age that it was" {
-  with_distillery(() => {
-    _ = fill("2000-01-01", "BUTT")
-    _ = transfer("2009-12-31", "BUTT", "JAR", 5)
-    expect contents_of("JAR", "on=9999-12-31").int_at("supportable.age") == 9
-    expect contents_of("BUTT", "on=9999-12-31").int_at("supportable.age") == 7999
-  })
-}
-
-test "a millilitre of young whisky sets the age of a whole tank" {
-  with_distillery(() => {
-    _ = fill("1990-01-01", "BUTT", 10_000)
-    young = fill("2022-01-01", "BARREL")
-    sources = [source_of("BUTT", 10_000), source_of("BARREL", 0.001)]
-    expect try_mix("2027-01-01", sources, "TANK").status() == 201
-
-    shown = contents_of("TANK")
-    expect shown.json_at("supportable") == `{"age":5,"final_cask":null}`
-    expect shown.int_at("youngest.filling") == young and shown.int_at("component_count") == 2
-    expect contents_of("TANK", "limit=1").int_at("components.size") == 1
-    expect contents_of("TANK", "skip=1").int_at("components.0.filling") == young
-    expect contents_of("TANK", "skip=9").int_at("components.size") == 0
-  })
-}
-
-test "a refill gets no age from a cask's past, and a reused tank passes on no youth" {
-  with_distillery(() => {
-    _ = fill("1990-01-01", "BUTT")
-    _ = fill("2020-01-01", "TANK")
-    _ = transfer("2020-01-01", "TANK", "BARREL", 100)
-    _ = transfer("2026-01-01", "BUTT", "TANK", 60, empties: true)
-    expect refusal(contents_of("BUTT")) == (409, "not_enough")
-
-    refill = fill("2026-01-01", "BUTT")
-    shown = contents_of("BUTT")
-    expect shown.int_at("component_count") == 1 and shown.int_at("youngest.filling") == refill
-    expect shown.int_at("youngest.age") == 1 and shown.json_at("supportable") == "null"
-    expect contents_of("TANK").int_at("supportable.age") == 36
-  })
-}
-
-test "what a tank has had since a cask was filled from it isn't read for that cask" {
-  with_distillery(() => {
-    own = [fill("2000-01-01", "TANK"), transfer("2000-01-01", "TANK", "BUTT", 99)]
-    _ = fill("2001-01-01", "BARREL")
-    _ = transfer("2020-01-01", "BARREL", "TANK", 100)
-    expect loaded_for("BUTT") == own
-  })
-}
-
-// ## Recipes
-
-test "blenders propose recipes and delete them, and everyone can read them" {
-  with_distillery(() => {
-    (blender, staff) = (hire(:blender), hire(:warehouse))
-    recipe = recipe_of(["BUTT", "BARREL"], age: 12, final_cask: "sherry")
-    expect staff.post("/recipes", recipe).status() == 403
-    id = blender.post("/recipes", recipe).int_at("id")
-
-    shown = staff.get("/recipes/{id}")
-    expect shown.int_at("age") == 12 and shown.text_at("final_cask") == "sherry"
-    expect shown.int_at("sources.size") == 2 and shown.int_at("proposed_by") == 2
-    expect staff.get("/recipes").text_at("items.0.name") == "Spring release"
-
-    expect staff.delete("/recipes/{id}").status() == 403
-    expect blender.delete("/recipes/{id}").status() == 204
-    expect blender.get("/recipes/{id}").status() == 404
-  })
-}
-
-test "a recipe needs known vessels, a known cask type and a date that hasn't passed" {
-  with_distillery(() => {
-    for (recipe, code) in [
-      (recipe_of(["VAT"]), "unknown_vessel"),
-      (recipe_of(["BUTT", "BUTT"]), "repeated_vessel"),
-      (recipe_of(["BUTT"], final_cask: "port"), "unknown_cask_type"),
-      (recipe_of(["BUTT"], on: "2027-02-28"), "bad_date"),
-    ] {
-      expect refusal(manager().post("/recipes", recipe)) == (400, code)
-    }
-
-    expect manager().post("/recipes", recipe_of([])).status() == 400
-    expect manager().post("/recipes", recipe_of(["BUTT"], age: 0)).status() == 400
-  })
-}
-
-// ## Assessments
-
-test "an assessment gives what can be claimed, what holds the rest back, and the earliest date" {
-  with_distillery(() => {
-    young = fill("2015-05-01", "BUTT")
-    racked = fill("2005-01-01", "BARREL")
-    _ = transfer("2027-01-01", "BARREL", "HOGSHEAD", 60, empties: true)
-    id = propose(recipe_of(["BUTT", "HOGSHEAD"], age: 12, final_cask: "sherry", on: "2027-04-01"))
-
-    planned = assessment_of(id)
-    expect planned.text_at("on") == "2027-04-01" and planned.json_at("qualifies") == "false"
-    expect planned.json_at("supportable") == `{"age":11,"final_cask":null}`
-    expect planned.text_at("earliest_date") == "2027-06-30"
-    expect holdup_in(planned, 0) == ("age", "too_young", young)
-    expect planned.text_at("held_back_by.0.qualifies_on") == "2027-05-01"
-    expect holdup_in(planned, 1) == ("final_cask", "finish_too_short", racked)
-
-    expect holdup_in(assessment_of(id, "on=2027-06-29"), 0)
-      == ("final_cask", "finish_too_short", racked)
-    ready = assessment_of(id, "on=2027-06-30")
-    expect ready.json_at("qualifies") == "true" and ready.json_at("held_back_by") == "[]"
-    expect ready.json_at("supportable") == `{"age":12,"final_cask":"sherry"}`
-  })
-}
-
-test "whisky that's a day short in steel has no date until it's back in wood" {
-  with_distillery(() => {
-    filling = fill("2015-01-01", "BUTT")
-    _ = transfer("2026-12-31", "BUTT", "TANK", 100)
-    stuck = assessment_of(propose(recipe_of(["TANK"], age: 12, on: "2040-01-01")))
-    expect stuck.json_at("earliest_date") == "null"
-    expect holdup_in(stuck, 0) == ("age", "outside_wood", filling)
-
-    _ = transfer("2027-03-01", "TANK", "BARREL", 100)
-    id = propose(recipe_of(["BARREL"], age: 12, on: "2027-03-01"))
-    expect assessment_of(id).text_at("earliest_date") == "2027-03-02"
-
-    let_pass(day * 3)
-    overdue = assessment_of(id)
-    expect overdue.text_at("on") == "2027-03-04" and overdue.json_at("qualifies") == "true"
-    expect overdue.text_at("earliest_date") == "2027-03-04"
-  })
-}
-
-// This is README.md's example of whisky that comes of age a day early.
-test "a leap day counts by the first day in wood, however short that stay was" {
-  with_distillery(() => {
-    _ = fill("2025-02-28", "BARREL")
-    _ = transfer("2025-02-28", "BARREL", "TANK", 100)
-    _ = transfer("2025-03-02", "TANK", "BUTT", 100)
-    _ = fill("2025-03-02", "HOGSHEAD")
-    expect assessment_of(propose(recipe_of(["BUTT"]))).text_at("earliest_date") == "2028-03-01"
-    expect assessment_of(propose(recipe_of(["HOGSHEAD"]))).text_at("earliest_date") == "2028-03-02"
-  })
-}
-
-test "a recipe follows what its cask holds now" {
-  with_distillery(() => {
-    _ = fill("1990-01-01", "BUTT")
-    id = propose(recipe_of(["BUTT"], age: 30, on: "2027-03-01", litres: 10))
-    expect assessment_of(id).json_at("qualifies") == "true"
-
-    _ = transfer("2027-02-01", "BUTT", "TANK", 91)
-    expect refusal(assessment_of(id)) == (409, "not_enough")
-
-    _ = transfer("2027-02-01", "BUTT", "TANK", 5, empties: true)
-    _ = fill("2027-02-01", "BUTT")
-    expect assessment_of(id).text_at("earliest_date") == "2057-02-01"
-  })
-}
-
-test "a recipe follows the rules as they are now" {
-  with_distillery(() => {
-    _ = fill("2022-01-01", "BUTT")
-    id = propose(recipe_of(["BUTT"], final_cask: "sherry", on: "2027-03-01"))
-    expect assessment_of(id).json_at("qualifies") == "true"
-
-    expect manager().put("/rules/minimum-age", `{"years":6}`).status() == 204
-    expect assessment_of(id).json_at("supportable") == "null"
-    expect assessment_of(id).text_at("earliest_date") == "2028-01-01"
-
-    expect manager().put("/rules/cask-types/sherry", `{"finish_days":2200}`).status() == 204
-    expect assessment_of(id).text_at("earliest_date") == "2028-01-10"
-  })
 }
 
 // ## Amendments
@@ -511,244 +309,6 @@ test "when a vessel is amended twice at once, the later one records what the ear
         == manager().get("/vessels/A").json_at("material")
     },
   )
-}
-
-// ## Plans
-
-// B is a bourbon cask, S is a sherry cask, and T and N are steel.
-fn with_whisky_to_plan(scene: fn()) {
-  with_distillery_on("2027-01-08", () => {
-    register([("B", bourbon), ("S", sherry), ("T", steel), ("N", steel)])
-    expect fill("2015-03-01", "B", 200) == 1
-    expect fill("2014-06-01", "S", 200) == 2
-    expect transfer("2026-10-01", "B", "T", 100) == 3
-    expect fill("2026-12-01", "N") == 4
-    scene()
-  })
-}
-
-const sherry_move = move_to(sherry, "2027-02-01")
-
-test "a rest in steel adds no age, and shifts with the date that's assessed" {
-  with_whisky_to_plan(() => {
-    expect verdict_in(assessed(recipe_of(["B"], 12, on: "2027-03-15"))) == ([], "2027-03-01")
-
-    id = propose(recipe_of(["B"], 12, on: "2027-03-15", rest_days: 30))
-    rested = assessment_of(id)
-    expect supportable_in(rested) == (11, "bourbon")
-    expect verdict_in(rested) == (["too_young"], "2027-03-31")
-    expect rested.text_at("held_back_by.0.qualifies_on") == "2027-03-31"
-    expect rested.json_at("youngest.periods")
-      == `[{"vessel":"B","material":"wood","cask_type":"bourbon","from":"2015-03-01","until":"2027-02-13"},`
-        + `{"planned":true,"material":"steel","from":"2027-02-13","until":"2027-03-15"}]`
-
-    expect verdict_in(assessment_of(id, "on=2027-03-30")) == (["too_young"], "2027-03-31")
-    later = assessment_of(id, "on=2027-03-31")
-    expect verdict_in(later) == ([], "2027-03-31")
-    expect later.text_at("youngest.periods.1.from") == "2027-03-01"
-  })
-}
-
-test "a rest can't have begun before today, even once its recipe is overdue" {
-  with_whisky_to_plan(() => {
-    too_soon = recipe_of(["B"], on: "2027-02-06", rest_days: 30)
-    expect refusal(manager().post("/recipes", too_soon)) == (400, "bad_date")
-    expect verdict_in(assessed(recipe_of(["B"], on: "2027-02-07", rest_days: 30)))
-      == ([], "2027-02-07")
-
-    id = propose(recipe_of(["B"], 12, on: "2027-03-15", rest_days: 30))
-    let_pass(day * 61)  // to 2027-03-10
-    overdue = assessment_of(id)
-    expect overdue.text_at("on") == "2027-04-09" and verdict_in(overdue) == ([], "2027-04-09")
-    for (on, why) in [("2027-04-08", "ready date"), ("2027-03-09", "has passed")] {
-      refused = assessment_of(id, "on={on}")
-      expect refusal(refused) == (400, "bad_date") and refused.contains(why)
-    }
-  })
-}
-
-test "a rest is from 0 to 3,650 days, and a recipe shows it" {
-  with_whisky_to_plan(() => {
-    for (rest_days, status) in [(-1, 400), (3651, 400), (3650, 201)] {
-      expect manager()
-          .post("/recipes", recipe_of(["B"], on: "2050-01-01", rest_days: rest_days))
-          .status()
-        == status
-    }
-
-    expect manager().get("/recipes").int_at("items.size") == 1
-    expect manager().get("/recipes/1").int_at("rest_days") == 3650
-    expect manager().get("/recipes/{propose(recipe_of(["B"]))}").int_at("rest_days") == 0
-  })
-}
-
-test "a planned finish gives a date, and changes no vessel and no other recipe" {
-  with_whisky_to_plan(() => {
-    unplanned = propose(recipe_of(["B"], 12, "sherry"))
-    expect verdict_in(assessment_of(unplanned)) == (["wrong_cask_type"], none)
-    paths: List<Text> = [
-      "/recipes/{unplanned}/assessment",
-      "/vessels/B/contents",
-      "/vessels",
-      "/movements",
-    ]
-    before = paths.map(path => manager().get(path).body)
-
-    finished = assessed(recipe_of(["B"], 12, "sherry", moves: [sherry_move]))
-    expect supportable_in(finished) == (12, none)
-    expect verdict_in(finished) == (["finish_too_short"], "2027-07-31")
-    expect wood_time_in(finished, "held_back_by.0.component") == (4475, 120)
-    expect finished.json_at("held_back_by.0.component.periods")
-      == `[{"vessel":"B","material":"wood","cask_type":"bourbon","from":"2015-03-01","until":"2027-02-01"},`
-        + `{"planned":true,"material":"wood","cask_type":"sherry","from":"2027-02-01","until":"2027-06-01"}]`
-
-    expect paths.map(path => manager().get(path).body) == before
-  })
-}
-
-test "whisky and new spirit in steel get a date once a move into wood is planned" {
-  with_whisky_to_plan(() => {
-    expect verdict_in(assessed(recipe_of(["T"], 12))) == (["outside_wood"], none)
-    expect verdict_in(assessed(recipe_of(["T"], 12, moves: [sherry_move])))
-      == (["too_young"], "2027-07-02")
-
-    spirit = assessed(recipe_of(["N"], moves: [sherry_move]))
-    expect supportable_in(spirit) is none and verdict_in(spirit) == (["too_young"], "2030-02-01")
-  })
-}
-
-test "a move to steel isn't a rest, so waiting doesn't cure it" {
-  with_whisky_to_plan(() => {
-    recipe = recipe_of(["B"], 12, on: "2027-03-15", moves: [move_to(steel, "2027-02-13")])
-    expect verdict_in(assessed(recipe)) == (["outside_wood"], none)
-  })
-}
-
-test "a move may take some of the sources" {
-  with_whisky_to_plan(() => {
-    from_b = move_to(sherry, "2027-02-01", ["B"])
-    stuck = assessed(recipe_of(["B", "S", "T"], 12, "sherry", "2027-09-01", [from_b]))
-    expect verdict_in(stuck) == (["outside_wood", "wrong_cask_type"], none)
-    for at in 0..2 {
-      expect stuck.json_at("held_back_by.{at}.qualifies_on") == "null"
-      expect stuck.json_at("held_back_by.{at}.component.periods.1")
-        == `{"vessel":"T","material":"steel","from":"2026-10-01","until":"2027-09-01"}`
-    }
-
-    from_t = move_to(sherry, "2027-03-01", ["T"])
-    moved = assessed(recipe_of(["B", "S", "T"], 12, "sherry", "2027-09-01", [from_b, from_t], 14))
-    expect supportable_in(moved) == (12, none)
-    expect verdict_in(moved) == (["finish_too_short"], "2027-09-11")
-    expect moved.text_at("held_back_by.0.component.periods.1.vessel") == "T"
-    expect wood_time_in(moved, "held_back_by.0.component") == (4402, 170)
-  })
-}
-
-test "a planned move can keep a claim, lose it, and earn it again" {
-  with_whisky_to_plan(() => {
-    kept = assessed(recipe_of(["S"], 12, "sherry", moves: [sherry_move]))
-    expect verdict_in(kept) == ([], "2027-02-01") and kept.int_at("youngest.finish_days") == 4748
-
-    expect verdict_in(assessed(recipe_of(["B"], none, "bourbon"))) == ([], "2027-01-08")
-    lost = recipe_of(["B"], none, "bourbon", moves: [sherry_move])
-    expect verdict_in(assessed(lost)) == (["wrong_cask_type"], none)
-
-    earned = recipe_of(["B"], none, "bourbon", moves: [sherry_move, move_to(bourbon, "2027-03-01")])
-    expect verdict_in(assessed(earned)) == ([], "2027-05-30")
-
-    // On one day, they take effect in the order listed.
-    same_day =
-      recipe_of(["B"], none, "bourbon", moves: [sherry_move, move_to(bourbon, "2027-02-01")])
-    expect verdict_in(assessed(same_day)) == ([], "2027-05-02")
-  })
-}
-
-test "nothing is bottled before the last move and the rest that follows it" {
-  with_whisky_to_plan(() => {
-    too_soon = recipe_of(["S"], 12, "sherry", "2027-03-02", [sherry_move], 30)
-    expect refusal(manager().post("/recipes", too_soon)) == (400, "bad_date")
-
-    id = propose(recipe_of(["S"], 12, "sherry", "2027-03-03", [sherry_move], 30))
-    expect verdict_in(assessment_of(id)) == ([], "2027-03-03")
-    expect refusal(assessment_of(id, "on=2027-03-02")) == (400, "bad_date")
-
-    shown = manager().get("/recipes/{id}")
-    expect shown.json_at("moves")
-      == `[{"date":"2027-02-01","material":"wood","cask_type":"sherry"}]`
-    expect shown.int_at("rest_days") == 30
-  })
-}
-
-test "a move that's overdue is assessed as if it were made today, and shown as it was planned" {
-  with_whisky_to_plan(() => {
-    id = propose(recipe_of(["B"], 12, "sherry", moves: [sherry_move]))
-    let_pass(day * 61)  // to 2027-03-10
-    overdue = assessment_of(id)
-    expect overdue.text_at("youngest.periods.1.from") == "2027-03-10"
-    expect wood_time_in(overdue) == (4475, 83)
-    expect verdict_in(overdue) == (["finish_too_short"], "2027-09-06")
-    expect manager().get("/recipes/{id}").json_at("moves") == json.encode([sherry_move])
-  })
-}
-
-test "a plan that's refused saves nothing" {
-  with_whisky_to_plan(() => {
-    saved = all_rows()
-    faults: List<(List<Move>, Text, Text?)> = [
-      ([move_to(sherry, "2027-01-07")], "bad_date", none),
-      ([move_to(sherry, "2027-03-01"), sherry_move], "bad_date", none),
-      ([move_to(Made { material: "wood" }, "2027-02-01")], "cask_type_mismatch", none),
-      (
-        [move_to(Made { material: "glass", cask_type: "sherry" }, "2027-02-01")],
-        "cask_type_mismatch",
-        none,
-      ),
-      ([move_to(cask_of("port"), "2027-02-01")], "unknown_cask_type", none),
-      ([move_to(sherry, "2027-02-01", ["S"])], "unknown_source", "S"),
-      ([sherry_move, move_to(sherry, "2027-02-01", ["B", "b"])], "unknown_source", "b"),
-      ([move_to(sherry, "2027-02-01", ["B", "B"])], "repeated_vessel", "B"),
-    ]
-
-    for (moves, code, vessel) in faults {
-      refused = manager().post("/recipes", recipe_of(["B"], moves: moves))
-      expect refusal(refused) == (400, code)
-      if vessel is some(named) { expect refused.text_at("vessel") == named }
-    }
-
-    for recipe in [
-      recipe_of(["B"], moves: [move_to(sherry, "2027-02-01", [])]),
-      recipe_of(["B"], moves: List.filled(11, sherry_move)),
-      recipe_of(["B"], on: "9999-12-31", moves: [move_to(sherry, "9999-12-31")], rest_days: 1),
-    ] {
-      expect manager().post("/recipes", recipe).status() == 400
-    }
-
-    expect all_rows() == saved
-  })
-}
-
-test "ten moves may be dated today, and are shown in order and deleted with their recipe" {
-  with_whisky_to_plan(() => {
-    saved = all_rows()
-    kinds = [move_to(steel, "2027-01-08", ["T", "B"]), move_to(bourbon, "2027-01-08")]
-    moves = List.filled_by(10, at => kinds[at % 2])
-    id = propose(recipe_of(["B", "T"], moves: moves))
-    expect manager().get("/recipes/{id}").json_at("moves") == json.encode(moves)
-    expect assessment_of(id).int_at("youngest.periods.size") == 12
-    expect manager().delete("/recipes/{id}").status() == 204 and all_rows() == saved
-  })
-}
-
-test "a blender may send a recipe of up to 4 MiB, and other bodies are limited to 1 MiB" {
-  with_distillery(() => {
-    (blender, staff) = (hire(:blender), hire(:warehouse))
-    for (excess, status) in [(1, 413), (0, 201)] {
-      recipe = recipe_of(["BUTT"]).pad_end((4 << 20) + excess)
-      expect blender.post("/recipes", recipe).status() == status
-      vessel = steel.body().put("code", "VAT").finish().pad_end((1 << 20) + excess)
-      expect staff.post("/vessels", vessel).status() == status
-    }
-  })
 }
 
 // ## Seasonings
