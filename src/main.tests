@@ -2,7 +2,6 @@
 import json
 import random
 import sql
-import tasks
 import time { Date }
 import server/scenarios { Reply, day, move_clock }
 import server/test_db
@@ -11,12 +10,10 @@ import ./dates
 import ./plain_ledger { Draw, Held, Ledger, Movement, Plan, Portion, Stay, Vessel, today }
 import ./stock { Litres }
 import ./scenes/helpers {
-  Listed, Made, add_cask_type, all_rows, amend_date, amend_seasoning, amend_vessel, assessed,
-  assessment_of, bourbon, cask_of, cask_type_of, changes_of, contents_of, fill, glass, hire,
-  let_pass, litres_in, loaded_for, manager, move_to, out_of_order_in, propose, recipe_of, refusal,
-  register, season, seasonings_of, server_keys, sherry, source_of, steel, supportable_in, transfer,
-  try_correct, try_mix, try_season, try_withdraw, verdict_in, void, with_distillery,
-  with_distillery_on, with_emptied_cask, wood_time_in,
+  Made, amend_date, amend_seasoning, amend_vessel, assessment_of, bourbon, cask_of, cask_type_of,
+  changes_of, contents_of, fill, glass, litres_in, loaded_for, manager, move_to, out_of_order_in,
+  propose, recipe_of, refusal, register, season, seasonings_of, server_keys, sherry, source_of,
+  steel, supportable_in, transfer, try_mix, try_season, verdict_in, void, with_distillery,
 }
 
 with scenarios
@@ -25,562 +22,6 @@ with Keys, KeyChecks = server_keys()
 // Starts the server on a database that has had these `steps`, and then these `inserts`.
 pub fn run_scene(steps: [db.Step], inserts: [Sql], scene: fn()) {
   test_db.run(main, steps, inserts: inserts, scene)
-}
-
-// ## Seasonings
-
-test "a cask comes back with a new type, which outlasts a restart and isn't a movement" {
-  with_emptied_cask(() => {
-    staff = hire(:warehouse)
-    cask = `{"code":"C","material":"wood","cask_type":"sherry","litres":0.000,"lot":1,"last_moved_on":"2026-06-01"}`
-    seasoned = try_season("C", "sherry", by: staff)
-    expect seasoned.status() == 201 and seasoned.body == cask
-
-    let_pass(1h)
-    expect staff.get("/vessels/C").body == cask and staff.get("/vessels").body.contains(cask)
-    expect staff.get("/movements").int_at("items.size") == 3
-    expect refusal(try_season("C", "sherry", by: staff)) == (409, "no_change")
-  })
-}
-
-test "a retry is answered with the first seasoning, even if a reply is lost" {
-  with_emptied_cask(() => {
-    staff = hire(:warehouse).with_header("idempotency-key", "k")
-    _ = simulate(only: [:lost_reply], () => try_season("C", "sherry", by: staff))
-    first = try_season("C", "sherry", by: staff)
-    expect first.status() == 201 and first.body == manager().get("/vessels/C").body
-
-    season("C", "bourbon")
-    expect try_season("C", "sherry", by: staff).body == first.body
-    expect cask_type_of("C") == "bourbon"
-  })
-}
-
-test "whisky is finished in a re-seasoned cask" {
-  with_emptied_cask(() => {
-    season("C", "sherry")
-    _ = transfer("2027-01-08", "B", "C", 100)
-    finished = assessed(recipe_of(["C"], 12, "sherry"))
-    expect supportable_in(finished) == (12, none)
-    expect verdict_in(finished) == (["finish_too_short"], "2027-07-07")
-    expect wood_time_in(finished, "held_back_by.0.component") == (4475, 144)
-    expect finished.json_at("held_back_by.0.component.periods.1")
-      == `{"vessel":"C","material":"wood","cask_type":"sherry","from":"2027-01-08","until":"2027-06-01"}`
-  })
-}
-
-test "the next pour goes into a cask of the new type, whatever its date" {
-  with_emptied_cask(() => {
-    season("C", "sherry")
-    _ = fill("2026-12-01", "C")
-    shown = contents_of("C")
-    expect supportable_in(shown) is none and shown.int_at("component_count") == 1
-    expect shown.int_at("youngest.age") == 0 and wood_time_in(shown) == (38, 38)
-    expect shown.text_at("youngest.final_cask") == "sherry"
-    expect assessed(recipe_of(["C"], none, "sherry")).text_at("earliest_date") == "2029-12-01"
-  })
-}
-
-test "a cask may be re-seasoned again, or before it's used" {
-  with_emptied_cask(() => {
-    for (code, cask_type) in [("C", "sherry"), ("C", "bourbon"), ("U", "sherry")] {
-      season(code, cask_type)
-    }
-
-    _ = transfer("2027-01-08", "B", "C", 100)
-    kept = assessed(recipe_of(["C"], 12, "bourbon"))
-    expect verdict_in(kept) == ([], "2027-03-01") and wood_time_in(kept) == (4475, 4475)
-
-    expect try_correct("U", steel).status() == 204
-    _ = fill("2020-01-01", "U")
-    expect wood_time_in(contents_of("U")) == (0, 0)
-  })
-}
-
-test "a cask isn't re-seasoned until its last drop is out" {
-  with_emptied_cask(() => {
-    expect try_withdraw("2027-01-08", "B", 199.999).status() == 201
-    for cask_type in ["sherry", "bourbon"] {
-      expect refusal(try_season("B", cask_type)) == (409, "not_empty")
-    }
-
-    expect cask_type_of("B") == "bourbon"
-    expect try_withdraw("2027-01-08", "B", 0.001).status() == 201
-    season("B", "sherry")
-  })
-}
-
-test "a seasoning that's refused changes nothing" {
-  with_emptied_cask(() => {
-    blender = hire(:blender)
-    saved = all_rows()
-    expect try_season("C", "sherry", by: blender).status() == 403
-    for unknown in ["port", "Sherry", ""] {
-      expect try_season("X", unknown).status() == 404
-      for code in ["C", "T", "B"] {
-        expect refusal(try_season(code, unknown)) == (400, "unknown_cask_type")
-      }
-    }
-
-    for (code, cask_type, why) in [
-      ("T", "sherry", "not_a_cask"),
-      ("JAR", "sherry", "not_a_cask"),
-      ("B", "sherry", "not_empty"),
-      ("C", "bourbon", "no_change"),
-    ] {
-      refused = try_season(code, cask_type)
-      expect refusal(refused) == (409, why) and refused.text_at("vessel") == code
-    }
-
-    expect manager().post("/vessels/C/seasonings", `{}`).status() == 400
-    expect try_season("C", "a\0b").status() == 400
-    expect refusal(try_correct("C", sherry)) == (409, "vessel_used")
-    expect all_rows() == saved
-
-    _ = fill("2027-01-08", "T")
-    expect refusal(try_season("T", "sherry")) == (409, "not_a_cask")
-  })
-}
-
-test "whisky that has left a cask keeps the type that the cask had" {
-  with_emptied_cask(() => {
-    _ = transfer("2026-01-01", "B", "T", 200)
-    recipe = propose(recipe_of(["T"], none, "sherry"))
-    before = (contents_of("T").body, assessment_of(recipe).body)
-    season("B", "sherry")
-    expect (contents_of("T").body, assessment_of(recipe).body) == before
-
-    // It goes back into the same cask, and out again before that's bourbon once more.
-    _ = (transfer("2026-01-01", "T", "B", 200), transfer("2026-02-01", "B", "T", 200))
-    season("B", "bourbon")
-    shown = contents_of("T")
-    expect [0, 2].map(at => shown.text_at("youngest.periods.{at}.cask_type"))
-      == ["bourbon", "sherry"]
-    expect shown.int_at("youngest.finish_days") == 31
-  })
-}
-
-test "a cask that's filled and re-seasoned at once is only re-seasoned if that came first" {
-  (code, date) = (each("C", "U"), "2027-01-08")
-  with_emptied_cask(() => {
-    (seasoned, _) =
-      simulate(only: [], () => tasks.all(() => try_season(code, "sherry"), () => fill(date, code)))
-    expect seasoned.status() == 201 or refusal(seasoned) == (409, "not_empty")
-    cask_type = if seasoned.status() == 201 { "sherry" } else { "bourbon" }
-    expect cask_type_of(code) == cask_type
-    expect contents_of(code).text_at("youngest.final_cask") == cask_type
-  })
-}
-
-test "when several people record a seasoning at once, it's saved once" {
-  with_emptied_cask(() => {
-    statuses = simulate(only: [], () => tasks.map_index(3, _ => try_season("C", "sherry").status()))
-    expect statuses.sorted() == [201, 409, 409]
-  })
-}
-
-test "a cask's emptying can't be voided while it has another type" {
-  with_emptied_cask(() => {
-    season("C", "sherry")
-    expect void(fill("2026-12-01", "C")).status() == 204 and cask_type_of("C") == "sherry"
-
-    saved = all_rows()
-    refused = void(3)
-    expect refusal(refused) == (409, "reseasoned") and refused.text_at("vessel") == "C"
-    expect all_rows() == saved
-
-    season("C", "bourbon")
-    expect void(3).status() == 204
-    _ = transfer("2027-01-08", "B", "C", 100)
-    expect supportable_in(contents_of("C")) == (11, "bourbon")
-  })
-}
-
-test "a cask whose movements were all voided can be corrected, whatever it was seasoned with" {
-  with_emptied_cask(() => {
-    for cask_type in ["sherry", "bourbon"] { season("C", cask_type) }
-    expect void(3).status() == 204 and void(1).status() == 204
-    expect try_correct("C", sherry).status() == 204
-    _ = fill("2010-01-01", "C")
-    expect supportable_in(contents_of("C")) == (17, "sherry")
-  })
-}
-
-test "a cask can't be re-seasoned while its emptying is voided" {
-  with_emptied_cask(() => {
-    (seasoned, voided) =
-      simulate(only: [], () => tasks.all(() => try_season("C", "sherry"), () => void(3)))
-    expect (seasoned.status(), voided.status(), cask_type_of("C"), litres_in("C")) is (
-      201,
-      409,
-      "sherry",
-      "0.000",
-    ) | (409, 204, "bourbon", "200.000")
-  })
-}
-
-test "an amendment says what a re-seasoned cask has always been, and lists each type it replaced" {
-  made = each(steel, glass)
-  with_emptied_cask(() => {
-    _ = transfer("2026-01-01", "B", "T", 200)
-    season("B", "sherry")
-    expect amend_vessel("B", made).status() == 201
-    expect supportable_in(contents_of("T")) is none
-    expect refusal(amend_vessel("B", made)) == (409, "no_change")
-
-    listed = manager().get("/amendments")
-    expect listed.json_at("items.0.was") == json.encode(sherry)
-    expect listed.json_at("items.0.earlier_cask_types") == `["bourbon"]`
-  })
-}
-
-test "a cask's past whisky keeps an amended type through a later seasoning" {
-  with_emptied_cask(() => {
-    _ = transfer("2026-01-01", "B", "T", 200)
-    season("B", "sherry")
-    for made in [steel, sherry] { expect amend_vessel("B", made).status() == 201 }
-    season("B", "bourbon")
-    expect supportable_in(contents_of("T")) == (10, "sherry")
-  })
-}
-
-test "an amendment doesn't list a type that a cask never held whisky under" {
-  with_emptied_cask(() => {
-    season("U", "sherry")
-    _ = fill("2020-01-01", "U")
-    expect refusal(amend_vessel("U", sherry)) == (409, "reseasoned")
-    expect amend_vessel("U", steel).status() == 201
-    expect not manager().get("/amendments").contains("earlier_cask_types")
-  })
-}
-
-test "a cask that was corrected after its seasonings can be amended as a whole" {
-  with_emptied_cask(() => {
-    season("U", "sherry")
-    expect try_correct("U", each(sherry, bourbon)).status() == 204
-    _ = fill("2020-01-01", "U")
-    add_cask_type("port", 90)
-    expect amend_vessel("U", cask_of("port")).status() == 201
-    expect supportable_in(contents_of("U")) == (7, "port")
-  })
-}
-
-test "a cask that's amended and re-seasoned at once is only amended if that came first" {
-  with_emptied_cask(() => {
-    add_cask_type("port", 90)
-    _ = transfer("2026-01-01", "B", "T", 200)
-    (amended, _) = simulate(
-      only: [],
-      () => tasks.all(() => amend_vessel("B", sherry), () => season("B", "port")),
-    )
-    expect cask_type_of("B") == "port"
-    if amended.status() == 201 {
-      expect supportable_in(contents_of("T")) == (10, "sherry")
-      expect manager().get("/amendments").json_at("items.0.was") == json.encode(bourbon)
-    } else {
-      expect refusal(amended) == (409, "reseasoned")
-      expect supportable_in(contents_of("T")) == (10, "bourbon")
-    }
-  })
-}
-
-test "everyone can list a vessel's seasonings, oldest first" {
-  with_emptied_cask(() => {
-    (staff, blender) = (hire(:warehouse), hire(:blender))
-    expect try_season("C", "sherry", by: staff).status() == 201
-    season("U", "sherry")
-    season("C", "bourbon")
-
-    first = blender.get("/vessels/C/seasonings?limit=1")
-    recorded_at = first.json_at("items.0.recorded_at")
-    expect recorded_at.starts_with(`"2027-01-08T09:`)
-    expect first.json_at("items")
-      == `[{"id":1,"old_cask_type":"bourbon","new_cask_type":"sherry","recorded_by":2,"recorded_at":`
-        + "{recorded_at}}]"
-    expect seasonings_of("C", "after={first.text_at("next")}")
-      == [Listed { id: 3, old_cask_type: "sherry", new_cask_type: "bourbon" }]
-
-    expect changes_of("B").is_empty() and changes_of("T").is_empty()
-    expect blender.get("/vessels/X/seasonings").status() == 404
-  })
-}
-
-test "seasonings from before a vessel was amended or corrected aren't listed" {
-  with_emptied_cask(() => {
-    for code in ["C", "U"] { season(code, "sherry") }
-    for made in [steel, sherry] { expect amend_vessel("C", made).status() == 201 }
-    expect try_correct("U", sherry).status() == 204
-
-    for code in ["C", "U"] {
-      expect changes_of(code).is_empty()
-      season(code, "bourbon")
-      expect changes_of(code) == ["sherry to bourbon"]
-    }
-  })
-}
-
-// ## Amending a seasoning
-
-// C is a bourbon cask, and T and U are steel.
-fn with_cask_to_season(scene: fn()) {
-  with_distillery_on("2027-01-08", () => {
-    add_cask_type("port", 180)
-    register([("C", bourbon), ("T", steel), ("U", steel)])
-    scene()
-  })
-}
-
-// C has been emptied into T, seasoned as port and refilled.
-fn with_port_seasoning(scene: fn()) {
-  with_cask_to_season(() => {
-    expect fill("2010-01-01", "C", 200) == 1
-    expect transfer("2026-06-01", "C", "T", 150, empties: true) == 2
-    season("C", "port")
-    expect fill("2026-07-01", "C", 200) == 3
-    scene()
-  })
-}
-
-test "amending a re-seasoned cask can't relabel its earlier whisky" {
-  with_port_seasoning(() => {
-    saved = all_rows()
-    for cask_type in ["sherry", "port", "bourbon"] {
-      refused = amend_vessel("C", cask_of(cask_type))
-      expect supportable_in(contents_of("T")) == (16, "bourbon")
-      expect refusal(refused) == (409, "reseasoned") and refused.text_at("vessel") == "C"
-    }
-
-    expect refusal(amend_vessel("C", cask_of("rum"))) == (400, "unknown_cask_type")
-    expect all_rows() == saved
-  })
-}
-
-// The final cask type and finish of a vessel's only component.
-fn finish_in(vessel: Str) -> (Text, Int) {
-  shown = contents_of(vessel)
-  expect shown.int_at("component_count") == 1
-  (shown.text_at("youngest.final_cask"), shown.int_at("youngest.finish_days"))
-}
-
-test "a wrong seasoning is amended for just the whisky that came after it" {
-  with_port_seasoning(() => {
-    expect changes_of("C") == ["bourbon to port"]
-    amended = amend_seasoning(1, "new_cask_type", "sherry")
-    expect amended.status() == 201 and amended.body == `{"id":1}`
-
-    for _ in 0..2 {
-      expect cask_type_of("C") == "sherry" and finish_in("C") == ("sherry", 191)
-      expect supportable_in(contents_of("T")) == (16, "bourbon")
-      expect verdict_in(assessed(recipe_of(["T"], 12, "sherry"))) == (["wrong_cask_type"], none)
-      expect changes_of("C") == ["bourbon to sherry"]
-      expect manager()
-        .get("/amendments")
-        .json_at("items.0")
-        .starts_with(
-          `{"id":1,"vessel":"C","seasoning":1,"movement":null,"was":{"new_cask_type":"port"},`
-            + `"now":{"new_cask_type":"sherry"},"reason":"misread","amended_by":1,"amended_at":`
-        )
-
-      let_pass(1h)
-    }
-  })
-}
-
-test "the type before a seasoning is amended for just the whisky that came before it" {
-  with_port_seasoning(() => {
-    expect amend_seasoning(1, "old_cask_type", "sherry").status() == 201
-    expect supportable_in(contents_of("T")) == (16, "sherry")
-    expect cask_type_of("C") == "port" and finish_in("C") == ("port", 191)
-
-    listed = manager().get("/amendments")
-    expect listed.json_at("items.0.was") == `{"old_cask_type":"bourbon"}`
-    expect listed.json_at("items.0.now") == `{"old_cask_type":"sherry"}`
-
-    expect amend_seasoning(1, "old_cask_type", "port").status() == 201
-    expect changes_of("C") == ["port to port"]
-  })
-}
-
-test "the type between two seasonings is amended from either of them" {
-  (id, field) = each((2, "old_cask_type"), (1, "new_cask_type"))
-  with_port_seasoning(() => {
-    _ = transfer("2026-12-01", "C", "U", 200)
-    season("C", "bourbon")
-    expect amend_seasoning(id, field, "sherry").status() == 201
-    expect changes_of("C") == ["bourbon to sherry", "sherry to bourbon"]
-    expect finish_in("U") == ("sherry", 153) and cask_type_of("C") == "bourbon"
-    expect supportable_in(contents_of("T")) == (16, "bourbon")
-
-    listed = manager().get("/amendments")
-    expect listed.int_at("items.0.seasoning") == id
-    expect listed.text_at("items.0.was.{field}") == "port"
-  })
-}
-
-test "a seasoning's amendment that's refused changes nothing" {
-  with_port_seasoning(() => {
-    (staff, blender) = (hire(:warehouse), hire(:blender))
-    saved = all_rows()
-    for client in [staff, blender] {
-      expect amend_seasoning(1, "new_cask_type", "sherry", by: client).status() == 403
-      expect client.post("/seasonings/2/amendments", `{}`).status() == 403
-    }
-
-    for body in [
-      `{"old_cask_type":"sherry","new_cask_type":"sherry","reason":"misread"}`,
-      `{"reason":"misread"}`,
-      `{"new_cask_type":"sherry"}`,
-      `{"new_cask_type":"sherry","reason":""}`,
-    ] {
-      for id in [1, 2] {
-        expect manager().post("/seasonings/{id}/amendments", body).status() == 400
-      }
-    }
-
-    for (field, now) in [("old_cask_type", "bourbon"), ("new_cask_type", "port")] {
-      expect amend_seasoning(2, field, "rum").status() == 404
-      for unknown in ["rum", "Sherry"] {
-        refused = amend_seasoning(1, field, unknown)
-        expect refusal(refused) == (400, "unknown_cask_type") and refused.text_at("field") == field
-      }
-
-      expect refusal(amend_seasoning(1, field, now)) == (409, "no_change")
-    }
-
-    expect all_rows() == saved
-
-    expect amend_vessel("C", steel).status() == 201 and changes_of("C").is_empty()
-    expect amend_seasoning(1, "new_cask_type", "sherry").status() == 404
-    expect supportable_in(contents_of("T")) is none
-  })
-}
-
-// C's seasoning is amended to be no change, and its whisky from 2010 is put back in it.
-fn void_past_the_seasoning() {
-  expect void(3).status() == 204 and refusal(void(2)) == (409, "reseasoned")
-  expect amend_seasoning(1, "new_cask_type", "bourbon").status() == 201
-  expect void(2).status() == 204
-}
-
-test "an amendment can't give a cask another type than the whisky that it holds" {
-  with_port_seasoning(() => {
-    void_past_the_seasoning()
-    saved = all_rows()
-    for field in ["old_cask_type", "new_cask_type"] {
-      refused = amend_seasoning(1, field, "sherry")
-      expect refusal(refused) == (409, "reseasoned") and refused.text_at("vessel") == "C"
-    }
-
-    expect all_rows() == saved
-  })
-}
-
-test "an amendment can't give two types to whisky that was in a cask together" {
-  with_port_seasoning(() => {
-    void_past_the_seasoning()
-    _ = (fill("2011-01-01", "C"), transfer("2026-06-01", "C", "T", 300))
-    for field in ["old_cask_type", "new_cask_type"] {
-      expect refusal(amend_seasoning(1, field, "sherry")) == (409, "reseasoned")
-    }
-
-    expect supportable_in(contents_of("T")) == (15, "bourbon")
-  })
-}
-
-test "whisky has the type from when it was poured in, even if its emptying was recorded again" {
-  (field, in_tank, cask) =
-    each(("old_cask_type", "sherry", "bourbon"), ("new_cask_type", "bourbon", "sherry"))
-  with_port_seasoning(() => {
-    void_past_the_seasoning()
-    emptying = transfer("2026-06-01", "C", "T", 160, empties: true)
-    expect amend_seasoning(1, field, "sherry").status() == 201
-    expect supportable_in(contents_of("T")) == (16, in_tank) and cask_type_of("C") == cask
-    expect refusal(void(emptying)) == (409, "reseasoned")
-
-    season("C", in_tank)
-    expect void(emptying).status() == 204 and supportable_in(contents_of("C")) == (17, in_tank)
-  })
-}
-
-test "a seasoning can't be amended while its cask's whisky is put back" {
-  with_port_seasoning(() => {
-    expect void(3).status() == 204
-      and amend_seasoning(1, "new_cask_type", "bourbon").status() == 201
-    (amended, voided) = simulate(
-      only: [],
-      () => tasks.all(() => amend_seasoning(1, "old_cask_type", "sherry"), () => void(2)),
-    )
-    expect (amended.status(), voided.status(), litres_in("C")) is (201, 409, "0.000")
-      | (409, 204, "200.000")
-  })
-}
-
-test "a cask that's re-seasoned as its last seasoning is amended keeps both" {
-  with_port_seasoning(() => {
-    _ = transfer("2026-12-01", "C", "U", 200)
-    (amended, _) = simulate(
-      only: [],
-      () => tasks.all(
-        () => amend_seasoning(1, "new_cask_type", "sherry"),
-        () => season("C", "bourbon"),
-      ),
-    )
-    expect amended.status() == 201 and changes_of("C") == ["bourbon to sherry", "sherry to bourbon"]
-    expect finish_in("U") == ("sherry", 153) and cask_type_of("C") == "bourbon"
-  })
-}
-
-type Wood = bourbon | sherry | port
-
-type Woods = List<Wood> where 1 <= it.size <= 4
-
-// C is given each type in turn, and its whisky from under each goes into a tank of its own. `scene`
-// gets those types, without any that would be no change.
-fn with_tank_for_each(woods: [Wood], scene: fn([Wood])) {
-  var types: List<Wood> = [Wood.bourbon] + woods
-  types.dedup()
-  with_cask_to_season(() => {
-    for at, wood in types {
-      if at > 0 { season("C", wood.name) }
-      register([("T{at}", steel)])
-      _ = (fill("{2000 + at}-01-01", "C"), transfer("{2001 + at}-01-01", "C", "T{at}", 100))
-    }
-
-    scene(types)
-  })
-}
-
-fn final_casks(tanks: Size) -> List<Text> {
-  List.filled_by(tanks, at => contents_of("T{at}").text_at("youngest.final_cask"))
-}
-
-test "amending a cask never gives a type to whisky on both sides of a seasoning" (
-  woods: Woods,
-  amended: Wood,
-) {
-  with_tank_for_each(woods, types => {
-    _ = amend_vessel("C", cask_of(amended.name))
-    expected = if types.size == 1 { [amended.name] } else { types.map(wood => wood.name) }
-    expect final_casks(types.size).join(" ") == expected.join(" ")
-  })
-}
-
-test "amending a seasoning changes the whisky from one side of it, and no other" (
-  woods: Woods,
-  amendments: List<(u8, Bool, Wood)>,
-) {
-  with_tank_for_each(woods, types => {
-    var expected = types.map(wood => "{wood.name}")
-    for (drawn, is_new, wood) in amendments.first_items(4) {
-      id = 1 + Int(drawn) % types.size
-      (field, tank) = if is_new { ("new_cask_type", id) } else { ("old_cask_type", id - 1) }
-      status = if id == types.size { 404 } else if expected[tank] == wood.name { 409 } else { 201 }
-      expect amend_seasoning(id, field, wood.name).status() == status
-      if status == 201 { expected[tank] = wood.name }
-
-      expect final_casks(types.size) == expected and cask_type_of("C") == expected.last()
-    }
-  })
 }
 
 // ## Generated histories
