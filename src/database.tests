@@ -1,13 +1,27 @@
 // No route should be able to break the ledger's rules, so these write to the tables directly.
-import error
 import fake_net
 import sql
-import server/db { Db, Schema, Tx }
+import server/db { Db, Schema }
 import server/test_db
 
 with fake_net.Network = test_db.network(),
   Net = fake_net.FakeNet {},
   test_db.TestDb = test_db.new(Migrations.steps)
+
+// Runs the statements in one transaction, and returns "saved", or why it wasn't.
+fn outcome_of(statements: [sql.Statement]) -> Text {
+  test_db.connect(f: connection => with db.Pool = db.new_pool(), Db = connection {
+    db.transaction(tx => {
+      for statement in statements { tx.must_change(statement) }
+    }) catch e {
+      return "{e}"
+    }
+
+    "saved"
+  })
+}
+
+fn save(statements: [sql.Statement]) { expect outcome_of(statements) == "saved" }
 
 data Line { vessel: Text, lot: Int, is_pour: Bool, litres: Int, written_off: Int, balance: Int }
 
@@ -19,51 +33,45 @@ fn draw(vessel: Str, lot: Int, litres: Int, balance: Int, written_off: Int = 0) 
   Line { vessel, lot, is_pour: false, litres, written_off, balance }
 }
 
-fn insert(edit tx: Tx, id: Int, kind: Str, date: Str, lines: [Line]) {
-  tx.execute("""
-    insert into movement (id, kind, date, recorded_by) values ({id}, {kind}, {date}::date, 1)
-    """)
+fn insert(id: Int, kind: Str, date: Str, lines: [Line]) -> List<sql.Statement> {
+  var statements: List<sql.Statement> = [
+    "insert into movement (id, kind, date, recorded_by) values ({id}, {kind}, {date}::date, 1)",
+  ]
+
   for Line { vessel, lot, is_pour, litres, written_off, balance } in lines {
-    tx.execute("""
+    statements.push("""
       insert into entry values ({id}, {vessel}, {lot}, {is_pour}, {litres}, {written_off}, {balance})
       """)
   }
+
+  statements
 }
 
-fn void(edit tx: Tx, id: Int) {
-  tx.execute("update entry set is_void = true where movement_id = {id}")
-  tx.execute("update movement set voided_by = 1 where id = {id}")
+fn void(id: Int) -> List<sql.Statement> {
+  [
+    "update entry set is_void = true where movement_id = {id}",
+    "update movement set voided_by = 1 where id = {id}",
+  ]
 }
 
 // FULL holds 100 litres, and has a top-up that was voided. EMPTY has had one lot, and NEW has had
 // none.
 fn open_ledger() {
-  db.transaction(tx => {
-    tx.execute("insert into cask_type values ('sherry', 180), ('port', 90)")
-    tx.execute("""
-      insert into vessel
-      values ('FULL', 'wood', 'sherry'), ('EMPTY', 'steel', null), ('NEW', 'steel', null)
-      """)
-  })
+  save([
+    "insert into cask_type values ('sherry', 180), ('port', 90)",
+    "insert into vessel values ('FULL', 'wood', 'sherry'), ('EMPTY', 'steel', null), ('NEW', 'steel', null)",
+  ])
 
-  db.transaction(tx => insert(edit tx, 10, "filling", "2020-01-01", [pour("FULL", 1, 100, 100)]))
-  db.transaction(tx => insert(edit tx, 20, "filling", "2019-01-01", [pour("EMPTY", 1, 50, 50)]))
-  db.transaction(tx => insert(edit tx, 30, "withdrawal", "2020-01-01", [draw("EMPTY", 1, 50, 0)]))
-  db.transaction(tx => insert(edit tx, 40, "filling", "2025-01-01", [pour("FULL", 1, 1, 101)]))
-  db.transaction(tx => void(edit tx, 40))
-}
-
-// Returns "saved", or why it wasn't.
-fn outcome_of(write: fn() fails error.Error) -> Text {
-  write() catch e { return "{e}" }
-  "saved"
+  save(insert(10, "filling", "2020-01-01", [pour("FULL", 1, 100, 100)]))
+  save(insert(20, "filling", "2019-01-01", [pour("EMPTY", 1, 50, 50)]))
+  save(insert(30, "withdrawal", "2020-01-01", [draw("EMPTY", 1, 50, 0)]))
+  save(insert(40, "filling", "2025-01-01", [pour("FULL", 1, 1, 101)]))
+  save(void(40))
 }
 
 fn try_movement(kind: Str, lines: [Line], date: Str = "2020-01-01", id: Int = 50) -> Text {
-  test_db.connect(f: connection => with db.Pool = db.new_pool(), Db = connection {
-    open_ledger()
-    outcome_of(() => db.transaction(tx => insert(edit tx, id, kind, date, lines)))
-  })
+  open_ledger()
+  outcome_of(insert(id, kind, date, lines))
 }
 
 fn try_entry(line: Line, date: Str = "2020-01-01", id: Int = 50) -> Text {
@@ -135,34 +143,30 @@ test "a movement can't lack an entry, or have one too many" {
 }
 
 fn breaks(rule: Str, statement: sql.Statement) -> Bool {
-  outcome_of(() => db.transaction(tx => tx.execute(statement))) == "it broke the rule {rule}"
+  outcome_of([statement]) == "it broke the rule {rule}"
 }
 
 test "what's recorded can only be voided, whole and latest first" {
-  test_db.connect(f: connection => with db.Pool = db.new_pool(), Db = connection {
-    open_ledger()
-    rule = "entry_is_only_voided_if_last"
-    expect breaks(rule, "update entry set lot = 2 where movement_id = 10")
-    expect breaks(rule, "update entry set balance = 7 where movement_id = 40")
-    expect breaks(rule, "update entry set is_void = false where movement_id = 40")
-    expect breaks("entry_stays_on_record", "delete from entry where movement_id = 30")
-    expect breaks("date_is_only_amended", "update movement set date = '1990-01-01' where id = 10")
-    expect breaks("movement_is_whole", "update movement set voided_by = 1 where id = 30")
-    expect breaks("movement_is_whole", "update entry set is_void = true where movement_id = 30")
+  open_ledger()
+  rule = "entry_is_only_voided_if_last"
+  expect breaks(rule, "update entry set lot = 2 where movement_id = 10")
+  expect breaks(rule, "update entry set balance = 7 where movement_id = 40")
+  expect breaks(rule, "update entry set is_void = false where movement_id = 40")
+  expect breaks("entry_stays_on_record", "delete from entry where movement_id = 30")
+  expect breaks("date_is_only_amended", "update movement set date = '1990-01-01' where id = 10")
+  expect breaks("movement_is_whole", "update movement set voided_by = 1 where id = 30")
+  expect breaks("movement_is_whole", "update entry set is_void = true where movement_id = 30")
 
-    expect [20, 30, 20].map(id => outcome_of(() => db.transaction(tx => void(edit tx, id))))
-      == ["it broke the rule {rule}", "saved", "saved"]
-  })
+  expect [20, 30, 20].map(id => outcome_of(void(id)))
+    == ["it broke the rule {rule}", "saved", "saved"]
 }
 
 test "a vessel that's been used keeps its material and its cask type, if it isn't amended" {
-  test_db.connect(f: connection => with db.Pool = db.new_pool(), Db = connection {
-    open_ledger()
-    rule = "used_vessel_only_changes_on_record"
-    expect breaks(rule, "update vessel set cask_type = 'port' where code = 'FULL'")
-    expect breaks(rule, "update vessel set material = 'glass' where code = 'EMPTY'")
-    db.transaction(tx => tx.must_change("update vessel set material = 'glass' where code = 'NEW'"))
-  })
+  open_ledger()
+  rule = "used_vessel_only_changes_on_record"
+  expect breaks(rule, "update vessel set cask_type = 'port' where code = 'FULL'")
+  expect breaks(rule, "update vessel set material = 'glass' where code = 'EMPTY'")
+  save(["update vessel set material = 'glass' where code = 'NEW'"])
 }
 
 // ## Amendments
@@ -191,49 +195,40 @@ fn set_vessel(code: Str, made: Made, amendment: Int?) -> sql.Statement {
 }
 
 fn try_both(amendment: sql.Statement, change: sql.Statement) -> Text {
-  outcome_of(() => db.transaction(tx => {
-    tx.execute(amendment)
-    tx.execute(change)
-  }))
+  outcome_of([amendment, change])
 }
 
 test "a used vessel only changes as its amendment says" {
-  test_db.connect(f: connection => with db.Pool = db.new_pool(), Db = connection {
-    open_ledger()
-    for (code, was, now, made) in [
-      ("FULL", port, steel, steel),
-      ("FULL", sherry, steel, glass),
-      ("FULL", sherry, port, sherry),
-      ("EMPTY", glass, port, port),
-    ] {
-      expect try_both(vessel_amendment(1, code, was, now), set_vessel(code, made, 1))
-        == "it broke the rule used_vessel_only_changes_on_record"
-    }
+  open_ledger()
+  for (code, was, now, made) in [
+    ("FULL", port, steel, steel),
+    ("FULL", sherry, steel, glass),
+    ("FULL", sherry, port, sherry),
+    ("EMPTY", glass, port, port),
+  ] {
+    expect try_both(vessel_amendment(1, code, was, now), set_vessel(code, made, 1))
+      == "it broke the rule used_vessel_only_changes_on_record"
+  }
 
-    expect breaks("amendment_is_applied_whole", vessel_amendment(1, "FULL", sherry, port))
-    expect try_both(vessel_amendment(1, "FULL", sherry, port), set_vessel("FULL", port, 1))
-      == "saved"
-  })
+  expect breaks("amendment_is_applied_whole", vessel_amendment(1, "FULL", sherry, port))
+  expect try_both(vessel_amendment(1, "FULL", sherry, port), set_vessel("FULL", port, 1)) == "saved"
 }
 
 test "a vessel's amendment can't be used again, or for another vessel" {
-  test_db.connect(f: connection => with db.Pool = db.new_pool(), Db = connection {
-    open_ledger()
-    rule = "used_vessel_only_changes_on_record"
-    expect try_both(vessel_amendment(1, "NEW", steel, glass), set_vessel("NEW", glass, 1))
-      == "saved"
-    expect breaks(rule, set_vessel("EMPTY", glass, 1))
+  open_ledger()
+  rule = "used_vessel_only_changes_on_record"
+  expect try_both(vessel_amendment(1, "NEW", steel, glass), set_vessel("NEW", glass, 1)) == "saved"
+  expect breaks(rule, set_vessel("EMPTY", glass, 1))
 
-    // It's corrected while it's unused, so it's as its last amendment found it.
-    db.transaction(tx => tx.must_change(set_vessel("NEW", steel, 1)))
-    db.transaction(tx => insert(edit tx, 50, "filling", "2020-01-01", [pour("NEW", 1, 5, 5)]))
-    expect breaks(rule, set_vessel("NEW", glass, 1))
-    expect breaks(rule, set_vessel("NEW", steel, none))
+  // It's corrected while it's unused, so it's as its last amendment found it.
+  save([set_vessel("NEW", steel, 1)])
+  save(insert(50, "filling", "2020-01-01", [pour("NEW", 1, 5, 5)]))
+  expect breaks(rule, set_vessel("NEW", glass, 1))
+  expect breaks(rule, set_vessel("NEW", steel, none))
 
-    expect try_both(vessel_amendment(2, "NEW", steel, port), set_vessel("NEW", port, 2)) == "saved"
-    expect try_both(vessel_amendment(3, "NEW", port, steel), set_vessel("NEW", steel, 3)) == "saved"
-    expect breaks(rule, set_vessel("NEW", port, 2))
-  })
+  expect try_both(vessel_amendment(2, "NEW", steel, port), set_vessel("NEW", port, 2)) == "saved"
+  expect try_both(vessel_amendment(3, "NEW", port, steel), set_vessel("NEW", steel, 3)) == "saved"
+  expect breaks(rule, set_vessel("NEW", port, 2))
 }
 
 fn date_amendment(id: Int, movement: Int, was: Str, now: Str) -> sql.Statement {
@@ -248,23 +243,20 @@ fn set_date(movement: Int, date: Str, amendment: Int?) -> sql.Statement {
 }
 
 test "a movement's date only changes as a new amendment of its own says" {
-  test_db.connect(f: connection => with db.Pool = db.new_pool(), Db = connection {
-    open_ledger()
-    (rule, first, second, other) =
-      ("date_is_only_amended", "2020-01-01", "2021-01-01", "2022-01-01")
-    for (was, now) in [(other, second), (first, other)] {
-      expect try_both(date_amendment(1, 10, was, now), set_date(10, second, 1))
-        == "it broke the rule {rule}"
-    }
+  open_ledger()
+  (rule, first, second, other) = ("date_is_only_amended", "2020-01-01", "2021-01-01", "2022-01-01")
+  for (was, now) in [(other, second), (first, other)] {
+    expect try_both(date_amendment(1, 10, was, now), set_date(10, second, 1))
+      == "it broke the rule {rule}"
+  }
 
-    expect breaks("amendment_is_applied_whole", date_amendment(1, 10, first, second))
-    expect try_both(date_amendment(1, 10, first, second), set_date(10, second, 1)) == "saved"
-    expect breaks(rule, set_date(30, second, 1))
+  expect breaks("amendment_is_applied_whole", date_amendment(1, 10, first, second))
+  expect try_both(date_amendment(1, 10, first, second), set_date(10, second, 1)) == "saved"
+  expect breaks(rule, set_date(30, second, 1))
 
-    expect try_both(date_amendment(2, 10, second, first), set_date(10, first, 2)) == "saved"
-    expect breaks(rule, set_date(10, second, 1)) and breaks(rule, set_date(10, second, 2))
-    expect breaks(rule, set_date(10, first, none))
-  })
+  expect try_both(date_amendment(2, 10, second, first), set_date(10, first, 2)) == "saved"
+  expect breaks(rule, set_date(10, second, 1)) and breaks(rule, set_date(10, second, 2))
+  expect breaks(rule, set_date(10, first, none))
 }
 
 test "an amended date stays between its vessel's others, apart from voided ones" {
@@ -277,23 +269,17 @@ test "an amended date stays between its vessel's others, apart from voided ones"
     (50, "2026-06-01", "2020-01-01", "saved"),
   )
 
-  test_db.connect(f: connection => with db.Pool = db.new_pool(), Db = connection {
-    open_ledger()
-    db.transaction(tx => insert(edit tx, 50, "withdrawal", "2026-06-01", [draw("FULL", 1, 5, 95)]))
-    expect try_both(date_amendment(1, movement, was, now), set_date(movement, now, 1)) == outcome
-  })
+  open_ledger()
+  save(insert(50, "withdrawal", "2026-06-01", [draw("FULL", 1, 5, 95)]))
+  expect try_both(date_amendment(1, movement, was, now), set_date(movement, now, 1)) == outcome
 }
 
 test "an amendment stays on record, unchanged" {
-  test_db.connect(f: connection => with db.Pool = db.new_pool(), Db = connection {
-    open_ledger()
-    expect try_both(vessel_amendment(1, "FULL", sherry, port), set_vessel("FULL", port, 1))
-      == "saved"
-    expect try_both(vessel_amendment(2, "FULL", port, steel), set_vessel("FULL", steel, 2))
-      == "saved"
-    expect breaks("amendment_is_final", "update amendment set reason = 'no reason'")
-    expect breaks("amendment_stays_on_record", "delete from amendment where id = 1")
-  })
+  open_ledger()
+  expect try_both(vessel_amendment(1, "FULL", sherry, port), set_vessel("FULL", port, 1)) == "saved"
+  expect try_both(vessel_amendment(2, "FULL", port, steel), set_vessel("FULL", steel, 2)) == "saved"
+  expect breaks("amendment_is_final", "update amendment set reason = 'no reason'")
+  expect breaks("amendment_stays_on_record", "delete from amendment where id = 1")
 }
 
 // ## Seasonings
@@ -310,9 +296,9 @@ data Seasoning {
 
 fn open_with_empty_cask() {
   open_ledger()
-  db.transaction(tx => tx.execute("insert into vessel values ('CASK', 'wood', 'sherry')"))
-  db.transaction(tx => insert(edit tx, 50, "filling", "2020-01-01", [pour("CASK", 1, 5, 5)]))
-  db.transaction(tx => insert(edit tx, 60, "withdrawal", "2021-01-01", [draw("CASK", 1, 5, 0)]))
+  save(["insert into vessel values ('CASK', 'wood', 'sherry')"])
+  save(insert(50, "filling", "2020-01-01", [pour("CASK", 1, 5, 5)]))
+  save(insert(60, "withdrawal", "2021-01-01", [draw("CASK", 1, 5, 0)]))
 }
 
 fn Seasoning.insert(self) -> sql.Statement {
@@ -331,74 +317,63 @@ fn try_seasoning(new: Seasoning) -> Text {
 }
 
 test "a seasoning has to come just after the movement that emptied its cask" {
-  test_db.connect(f: connection => with db.Pool = db.new_pool(), Db = connection {
-    open_with_empty_cask()
-    for (vessel, after_movement) in [("FULL", 10), ("FULL", 0), ("CASK", 50), ("CASK", 70)] {
-      expect try_seasoning(Seasoning { vessel, after_movement }) == "it failed"
-    }
+  open_with_empty_cask()
+  for (vessel, after_movement) in [("FULL", 10), ("FULL", 0), ("CASK", 50), ("CASK", 70)] {
+    expect try_seasoning(Seasoning { vessel, after_movement }) == "it failed"
+  }
 
-    db.transaction(tx => void(edit tx, 60))
-    expect try_seasoning(Seasoning {}) == "it failed"
-  })
+  save(void(60))
+  expect try_seasoning(Seasoning {}) == "it failed"
 }
 
 test "an emptied cask's type only changes as a new seasoning of its own says" {
-  test_db.connect(f: connection => with db.Pool = db.new_pool(), Db = connection {
-    open_with_empty_cask()
-    rule = "used_vessel_only_changes_on_record"
-    expect breaks(rule, set_cask_type("CASK", "port", none))
-    expect breaks("seasoning_is_applied", Seasoning {}.insert())
-    for wrong in [
-      Seasoning { was: "port" },
-      Seasoning { now: "sherry" },
-      Seasoning { after_amendment: 1 },
-    ] {
-      expect try_both(wrong.insert(), set_cask_type("CASK", "port", 1))
-        == "it broke the rule {rule}"
-    }
+  open_with_empty_cask()
+  rule = "used_vessel_only_changes_on_record"
+  expect breaks(rule, set_cask_type("CASK", "port", none))
+  expect breaks("seasoning_is_applied", Seasoning {}.insert())
+  for wrong in [
+    Seasoning { was: "port" },
+    Seasoning { now: "sherry" },
+    Seasoning { after_amendment: 1 },
+  ] {
+    expect try_both(wrong.insert(), set_cask_type("CASK", "port", 1)) == "it broke the rule {rule}"
+  }
 
-    expect try_seasoning(Seasoning {}) == "saved"
-    expect breaks(rule, set_cask_type("FULL", "port", 1))
+  expect try_seasoning(Seasoning {}) == "saved"
+  expect breaks(rule, set_cask_type("FULL", "port", 1))
 
-    expect try_seasoning(Seasoning { id: 2, was: "port", now: "sherry" }) == "saved"
-    expect breaks(rule, set_cask_type("CASK", "port", 1))
-    expect breaks(rule, set_cask_type("CASK", "port", 2))
-    expect breaks(rule, set_cask_type("CASK", "sherry", none))
-  })
+  expect try_seasoning(Seasoning { id: 2, was: "port", now: "sherry" }) == "saved"
+  expect breaks(rule, set_cask_type("CASK", "port", 1))
+  expect breaks(rule, set_cask_type("CASK", "port", 2))
+  expect breaks(rule, set_cask_type("CASK", "sherry", none))
 }
 
 test "a cask only gets its whisky back while it has the type that it had" {
-  test_db.connect(f: connection => with db.Pool = db.new_pool(), Db = connection {
-    open_with_empty_cask()
-    expect try_seasoning(Seasoning {}) == "saved"
-    expect outcome_of(() => db.transaction(tx => void(edit tx, 60))) == "it failed"
+  open_with_empty_cask()
+  expect try_seasoning(Seasoning {}) == "saved"
+  expect outcome_of(void(60)) == "it failed"
 
-    expect try_seasoning(Seasoning { id: 2, was: "port", now: "sherry" }) == "saved"
-    db.transaction(tx => void(edit tx, 60))
-  })
+  expect try_seasoning(Seasoning { id: 2, was: "port", now: "sherry" }) == "saved"
+  save(void(60))
 }
 
 test "a seasoning stays on record, unchanged unless it's amended" {
-  test_db.connect(f: connection => with db.Pool = db.new_pool(), Db = connection {
-    open_with_empty_cask()
-    expect try_seasoning(Seasoning {}) == "saved"
-    expect breaks("seasoning_is_only_amended", "update seasoning set was_cask_type = 'port'")
+  open_with_empty_cask()
+  expect try_seasoning(Seasoning {}) == "saved"
+  expect breaks("seasoning_is_only_amended", "update seasoning set was_cask_type = 'port'")
 
-    expect try_seasoning(Seasoning { id: 2, was: "port", now: "sherry" }) == "saved"
-    expect breaks("seasoning_stays_on_record", "delete from seasoning where id = 1")
-  })
+  expect try_seasoning(Seasoning { id: 2, was: "port", now: "sherry" }) == "saved"
+  expect breaks("seasoning_stays_on_record", "delete from seasoning where id = 1")
 }
 
 test "a seasoning that follows a void isn't placed before its cask's last seasoning" {
-  test_db.connect(f: connection => with db.Pool = db.new_pool(), Db = connection {
-    open_with_empty_cask()
-    expect try_seasoning(Seasoning {}) == "saved"
-    expect try_seasoning(Seasoning { id: 2, was: "port", now: "sherry" }) == "saved"
-    for id in [60, 50] { db.transaction(tx => void(edit tx, id)) }
+  open_with_empty_cask()
+  expect try_seasoning(Seasoning {}) == "saved"
+  expect try_seasoning(Seasoning { id: 2, was: "port", now: "sherry" }) == "saved"
+  for id in [60, 50] { save(void(id)) }
 
-    expect try_seasoning(Seasoning { id: 3, after_movement: 0 }) == "it failed"
-    expect try_seasoning(Seasoning { id: 3 }) == "saved"
-  })
+  expect try_seasoning(Seasoning { id: 3, after_movement: 0 }) == "it failed"
+  expect try_seasoning(Seasoning { id: 3 }) == "saved"
 }
 
 // ## Amending a seasoning
@@ -406,21 +381,20 @@ test "a seasoning that follows a void isn't placed before its cask's last season
 // CASK has gone from sherry to port by seasoning 1, and back by 2.
 fn open_with_seasonings() {
   open_with_empty_cask()
-  db.transaction(tx => tx.execute("insert into cask_type values ('rum', 90)"))
+  save(["insert into cask_type values ('rum', 90)"])
   expect try_seasoning(Seasoning {}) == "saved"
   expect try_seasoning(Seasoning { id: 2, was: "port", now: "sherry" }) == "saved"
 }
 
 // Saves an amendment from `was` to rum, along with some changes.
 fn try_amending(began_by: Int?, ended_by: Int?, was: Str, changes: [sql.Statement]) -> Text {
-  outcome_of(() => db.transaction(tx => {
-    tx.execute("""
-      insert into amendment
-        (id, vessel, seasoning_id, began_by, ended_by, was_cask_type, now_cask_type, reason, amended_by)
-      values (1, 'CASK', {began_by else ended_by}, {began_by}, {ended_by}, {was}, 'rum', 'misread', 1)
-      """)
-    for change in changes { tx.execute(change) }
-  }))
+  amendment: sql.Statement = """
+    insert into amendment
+      (id, vessel, seasoning_id, began_by, ended_by, was_cask_type, now_cask_type, reason, amended_by)
+    values (1, 'CASK', {began_by else ended_by}, {began_by}, {ended_by}, {was}, 'rum', 'misread', 1)
+    """
+
+  outcome_of([amendment] + changes)
 }
 
 fn set_types(id: Int, was: Str, now: Str) -> sql.Statement {
@@ -431,36 +405,32 @@ fn set_types(id: Int, was: Str, now: Str) -> sql.Statement {
 }
 
 test "a seasoning only changes as a new amendment says, along with its neighbor" {
-  test_db.connect(f: connection => with db.Pool = db.new_pool(), Db = connection {
-    open_with_seasonings()
-    rule = "seasoning_is_only_amended"
-    (first, second) = (set_types(1, "sherry", "rum"), set_types(2, "rum", "sherry"))
-    for (was, changes) in [
-      ("sherry", [first, second]),
-      ("port", [set_types(1, "rum", "rum"), second]),
-      ("port", [first, set_types(2, "rum", "rum")]),
-      ("port", [first, set_types(2, "sherry", "sherry")]),
-    ] {
-      expect try_amending(1, 2, was, changes) == "it broke the rule {rule}"
-    }
+  open_with_seasonings()
+  rule = "seasoning_is_only_amended"
+  (first, second) = (set_types(1, "sherry", "rum"), set_types(2, "rum", "sherry"))
+  for (was, changes) in [
+    ("sherry", [first, second]),
+    ("port", [set_types(1, "rum", "rum"), second]),
+    ("port", [first, set_types(2, "rum", "rum")]),
+    ("port", [first, set_types(2, "sherry", "sherry")]),
+  ] {
+    expect try_amending(1, 2, was, changes) == "it broke the rule {rule}"
+  }
 
-    for half in [first, second] {
-      expect try_amending(1, 2, "port", [half]) == "it broke the rule amendment_is_applied_whole"
-    }
+  for half in [first, second] {
+    expect try_amending(1, 2, "port", [half]) == "it broke the rule amendment_is_applied_whole"
+  }
 
-    expect try_amending(1, 2, "port", [first, second]) == "saved"
-    expect breaks(rule, set_types(1, "sherry", "port"))
-  })
+  expect try_amending(1, 2, "port", [first, second]) == "saved"
+  expect breaks(rule, set_types(1, "sherry", "port"))
 }
 
 test "a cask's type is amended along with its last seasoning, and no other" {
-  test_db.connect(f: connection => with db.Pool = db.new_pool(), Db = connection {
-    open_with_seasonings()
-    (last, cask) = (set_types(2, "port", "rum"), set_cask_type("CASK", "rum", 2))
-    expect breaks("used_vessel_only_changes_on_record", cask)
-    expect try_amending(2, none, "sherry", [last]) == "it broke the rule amendment_is_applied_whole"
-    expect try_amending(none, 1, "sherry", [set_types(1, "rum", "port"), cask])
-      == "it broke the rule used_vessel_only_changes_on_record"
-    expect try_amending(2, none, "sherry", [last, cask]) == "saved"
-  })
+  open_with_seasonings()
+  (last, cask) = (set_types(2, "port", "rum"), set_cask_type("CASK", "rum", 2))
+  expect breaks("used_vessel_only_changes_on_record", cask)
+  expect try_amending(2, none, "sherry", [last]) == "it broke the rule amendment_is_applied_whole"
+  expect try_amending(none, 1, "sherry", [set_types(1, "rum", "port"), cask])
+    == "it broke the rule used_vessel_only_changes_on_record"
+  expect try_amending(2, none, "sherry", [last, cask]) == "saved"
 }
