@@ -4,10 +4,11 @@ import keys
 import tasks
 import server/scenarios
 import ./helpers {
-  add_cask_type, all_rows, amend_seasoning, amend_vessel, assessed, bourbon, cask_of, cask_type_of,
-  changes_of, contents_of, fill, glass, hire, let_pass, litres_in, manager, recipe_of, refusal,
-  register, season, server_keys, sherry, steel, supportable_in, transfer, try_correct, verdict_in,
-  void, with_distillery_on, with_emptied_cask,
+  add_cask_type, all_rows, amend_seasoning, amend_vessel, assessed, assessment_of, bourbon, cask_of,
+  cask_type_of, changes_of, contents_of, fill, glass, hire, let_pass, litres_in, manager, move_to,
+  propose, recipe_of, refusal, register, season, server_keys, sherry, steel, supportable_in,
+  transfer, try_correct, try_withdraw, verdict_in, void, with_distillery_on, with_emptied_cask,
+  with_port_cask,
 }
 
 with scenarios
@@ -31,6 +32,13 @@ fn with_port_seasoning(scene: fn()) {
     expect fill("2026-07-01", "C", 200) == 3
     scene()
   })
+}
+
+// The final cask type and finish of a vessel's only component.
+fn finish_in(vessel: Str) -> (Text, Int) {
+  shown = contents_of(vessel)
+  expect shown.int_at("component_count") == 1
+  (shown.text_at("youngest.final_cask"), shown.int_at("youngest.finish_days"))
 }
 
 // ## The whole cask
@@ -61,6 +69,22 @@ test "an amendment says what a re-seasoned cask has always been, and lists each 
     listed = manager().get("/amendments")
     expect listed.json_at("items.0.was") == json.encode(sherry)
     expect listed.json_at("items.0.earlier_cask_types") == `["bourbon"]`
+  })
+}
+
+test "a re-seasoned cask that's amended to steel and back has one type for all its whisky" {
+  with_port_cask(() => {
+    _ = (fill("2026-07-01", "C", 200), transfer("2026-12-01", "C", "U", 200))
+    season("C", "sherry")
+    for made in [steel, cask_of("port")] { expect amend_vessel("C", made).status() == 201 }
+
+    listed = manager().get("/amendments")
+    expect listed.json_at("items.1").starts_with(
+      `{"id":1,"vessel":"C","movement":null,"was":{"material":"wood","cask_type":"sherry"},`
+        + `"earlier_cask_types":["bourbon","port"],"now":{"material":"steel","cask_type":null},`
+    )
+    expect not listed.json_at("items.0").contains("earlier_cask_types")
+    expect supportable_in(contents_of("T")) == (16, "port") and finish_in("U") == ("port", 153)
   })
 }
 
@@ -116,13 +140,6 @@ test "a cask that's amended and re-seasoned at once is only amended if that came
 
 // ## One side of a seasoning
 
-// The final cask type and finish of a vessel's only component.
-fn finish_in(vessel: Str) -> (Text, Int) {
-  shown = contents_of(vessel)
-  expect shown.int_at("component_count") == 1
-  (shown.text_at("youngest.final_cask"), shown.int_at("youngest.finish_days"))
-}
-
 test "a wrong seasoning is amended for just the whisky that came after it" {
   with_port_seasoning(() => {
     expect changes_of("C") == ["bourbon to port"]
@@ -175,6 +192,32 @@ test "the type between two seasonings is amended from either of them" {
     listed = manager().get("/amendments")
     expect listed.int_at("items.0.seasoning") == id
     expect listed.text_at("items.0.was.{field}") == "port"
+  })
+}
+
+test "a plan follows an amended seasoning" {
+  with_port_cask(() => {
+    id = propose(recipe_of(["T"], 12, "sherry", moves: [move_to(sherry, "2027-02-01")]))
+    short = assessment_of(id)
+    expect verdict_in(short) == (["finish_too_short"], "2027-07-31")
+    expect short.int_at("held_back_by.0.component.finish_days") == 120
+
+    expect amend_seasoning(1, "old_cask_type", "sherry").status() == 201
+    long = assessment_of(id)
+    expect verdict_in(long) == ([], "2027-02-01") and long.int_at("youngest.finish_days") == 6115
+  })
+}
+
+test "a retry is answered with a seasoning's first amendment" {
+  with_port_cask(() => {
+    boss = manager().with_header("idempotency-key", "k")
+    for _ in 0..2 {
+      amended = amend_seasoning(1, "new_cask_type", "sherry", by: boss)
+      expect amended.status() == 201 and amended.int_at("id") == 1
+    }
+
+    expect manager().get("/amendments").int_at("items.size") == 1
+    expect refusal(amend_seasoning(1, "new_cask_type", "sherry")) == (409, "no_change")
   })
 }
 
@@ -247,6 +290,27 @@ test "an amendment can't give two types to whisky that was in a cask together" {
     }
 
     expect supportable_in(contents_of("T")) == (15, "bourbon")
+  })
+}
+
+test "the type between two seasonings that whisky stayed through is only fixed by a pour" {
+  is_topped_up = each(false, true)
+  with_port_seasoning(() => {
+    void_past_the_seasoning()
+    if is_topped_up { _ = fill("2011-01-01", "C") }
+    emptying = try_withdraw("2026-06-01", "C", 0, empties: true).int_at("id")
+    season("C", "port")
+    expect amend_seasoning(2, "new_cask_type", "bourbon").status() == 201
+    expect void(emptying).status() == 204
+
+    amended = amend_seasoning(2, "old_cask_type", "sherry")
+    expect if is_topped_up {
+      refusal(amended) == (409, "reseasoned")
+    } else {
+      amended.status() == 201
+    }
+
+    expect contents_of("C").text_at("supportable.final_cask") == "bourbon"
   })
 }
 

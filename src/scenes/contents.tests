@@ -2,8 +2,8 @@
 import keys
 import server/scenarios
 import ./helpers {
-  contents_of, fill, loaded_for, refusal, server_keys, source_of, transfer, try_mix,
-  with_distillery,
+  contents_of, fill, loaded_for, refusal, register, server_keys, source_of, steel, transfer,
+  try_mix, with_distillery, with_distillery_on,
 }
 
 with scenarios
@@ -75,6 +75,26 @@ test "a refill gets no age from a cask's past, and a reused tank passes on no yo
     expect shown.int_at("component_count") == 1 and shown.int_at("youngest.filling") == refill
     expect shown.int_at("youngest.age") == 1 and shown.json_at("supportable") == "null"
     expect contents_of("TANK").int_at("supportable.age") == 36
+  })
+}
+
+test "new spirit that goes out and back is shown by its latest filling's shortest way" {
+  with_distillery_on("2027-01-08", () => {
+    register([("V", steel), ("W", steel)])
+    _ = fill("2020-01-01", "V", 200)
+    _ = (transfer("2020-02-01", "V", "W", 50), transfer("2020-03-01", "W", "V", 50))
+    back = contents_of("V")
+    expect back.int_at("component_count") == 1
+    expect back.json_at("components.0.periods")
+      == `[{"vessel":"V","material":"steel","from":"2020-01-01","until":"2027-01-08"}]`
+
+    second = fill("2020-04-01", "W", 200)
+    _ = transfer("2020-05-01", "W", "V", 200)
+    mixed = contents_of("V")
+    expect mixed.int_at("component_count") == 1 and mixed.int_at("components.0.filling") == second
+    expect mixed.json_at("components.0.periods")
+      == `[{"vessel":"W","material":"steel","from":"2020-04-01","until":"2020-05-01"},`
+        + `{"vessel":"V","material":"steel","from":"2020-05-01","until":"2027-01-08"}]`
   })
 }
 

@@ -4,15 +4,14 @@ import json
 import keys
 import random
 import time { Date }
-import server/scenarios { Reply, day }
+import server/scenarios { Reply }
 import /src/blends { ComponentView }
 import /src/plain_ledger { Draw, Ledger, Movement, Portion, Stay, Vessel, today }
 import /src/stock { Litres }
 import ./helpers {
-  Made, amend_date, amend_seasoning, amend_vessel, assessment_of, bourbon, cask_of, cask_type_of,
-  changes_of, contents_of, fill, glass, litres_in, loaded_for, manager, out_of_order_in, propose,
-  refusal, season, seasonings_of, server_keys, sherry, source_of, steel, supportable_in, transfer,
-  try_season, void, with_distillery,
+  Made, amend_date, amend_seasoning, amend_vessel, assessment_of, cask_of, cask_type_of, changes_of,
+  contents_of, glass, litres_in, loaded_for, manager, out_of_order_in, propose, refusal,
+  seasonings_of, server_keys, source_of, steel, supportable_in, try_season, void, with_distillery,
 }
 
 with scenarios

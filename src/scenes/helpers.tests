@@ -49,11 +49,8 @@ pub fn hire(role: Role) -> TestClient {
 pub data Made is Json { material: Text, cask_type: Text? = none }
 
 pub const bourbon = Made { material: "wood", cask_type: "bourbon" }
-
 pub const sherry = Made { material: "wood", cask_type: "sherry" }
-
 pub const steel = Made { material: "steel" }
-
 pub const glass = Made { material: "glass" }
 
 pub fn cask_of(cask_type: Str) -> Made { Made { material: "wood", cask_type: "{cask_type}" } }
@@ -301,6 +298,18 @@ pub fn with_emptied_cask(scene: fn()) {
     expect fill("2010-01-01", "C", 200) == 1
     expect fill("2015-03-01", "B", 200) == 2
     expect try_withdraw("2026-06-01", "C", 150, empties: true).int_at("id") == 3
+    scene()
+  })
+}
+
+// C held bourbon whisky from 2010, which is all in T, and has since been seasoned as port. U is
+// steel too.
+pub fn with_port_cask(scene: fn()) {
+  with_distillery_on("2027-01-08", () => {
+    add_cask_type("port", 180)
+    register([("C", bourbon), ("T", steel), ("U", steel)])
+    _ = (fill("2010-01-01", "C", 200), transfer("2026-06-01", "C", "T", 200))
+    season("C", "port")
     scene()
   })
 }

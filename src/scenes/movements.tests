@@ -5,9 +5,9 @@ import time { Date }
 import server/scenarios { Reply, day }
 import /src/stock { Litres }
 import ./helpers {
-  all_rows, amend_date, contents_of, fill, hire, let_pass, litres_in, manager, refusal, server_keys,
-  source_of, supportable_in, transfer, try_fill, try_mix, try_transfer, try_withdraw, void,
-  with_distillery,
+  all_rows, amend_date, bourbon, contents_of, fill, hire, let_pass, litres_in, manager, refusal,
+  register, server_keys, source_of, supportable_in, transfer, try_fill, try_mix, try_transfer,
+  try_withdraw, void, with_distillery,
 }
 
 with scenarios
@@ -211,6 +211,17 @@ test "a large write-off is refused after any other fault, in any of the movement
     ] {
       expect reply.text_at("code") == code
     }
+  })
+}
+
+test "of two large write-offs, the one that a mixture lists first is named" {
+  (first, second) = each(("Z", "A"), ("A", "Z"))
+  with_distillery(() => {
+    register([("A", bourbon), ("Z", bourbon)])
+    _ = (fill("2010-01-01", "A", 200), fill("2010-01-01", "Z", 200))
+    sources = [source_of(first, 1, empties: true), source_of(second, 1, empties: true)]
+    refused = try_mix("2026-06-01", sources, "TANK")
+    expect refusal(refused) == (409, "large_write_off") and refused.text_at("vessel") == first
   })
 }
 

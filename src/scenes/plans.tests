@@ -3,9 +3,9 @@ import json
 import keys
 import server/scenarios { day }
 import ./helpers {
-  Made, Move, all_rows, assessed, assessment_of, bourbon, cask_of, fill, let_pass, manager, move_to,
-  propose, recipe_of, refusal, register, server_keys, sherry, steel, supportable_in, transfer,
-  verdict_in, with_distillery_on, wood_time_in,
+  Made, Move, all_rows, assessed, assessment_of, bourbon, cask_of, fill, glass, let_pass, manager,
+  move_to, propose, recipe_of, refusal, register, server_keys, sherry, steel, supportable_in,
+  transfer, verdict_in, with_distillery_on, with_port_cask, wood_time_in,
 }
 
 with scenarios
@@ -188,6 +188,37 @@ test "a move that's overdue is assessed as if it were made today, and shown as i
     expect wood_time_in(overdue) == (4475, 83)
     expect verdict_in(overdue) == (["finish_too_short"], "2027-09-06")
     expect manager().get("/recipes/{id}").json_at("moves") == json.encode([sherry_move])
+  })
+}
+
+test "glass has no cask type, whether it's recorded or planned" {
+  with_port_cask(() => {
+    register([("J", glass)])
+    _ = transfer("2026-09-01", "T", "J", 50)
+    reply = assessed(recipe_of(["J"], moves: [move_to(glass, "2027-02-01")], rest_days: 10))
+    expect supportable_in(reply) == (16, "bourbon") and verdict_in(reply) == ([], "2027-02-11")
+    expect reply.json_at("youngest.periods").ends_with(
+      `{"vessel":"J","material":"glass","from":"2026-09-01","until":"2027-02-01"},`
+        + `{"planned":true,"material":"glass","from":"2027-02-01","until":"2027-05-22"},`
+        + `{"planned":true,"material":"steel","from":"2027-05-22","until":"2027-06-01"}]`
+    )
+  })
+}
+
+test "a recipe's faults come in order: label, sources, moves, and last too early a bottling" {
+  with_port_cask(() => {
+    (from_c, from_all) = (move_to(steel, "2027-02-01", ["C"]), move_to(steel, "2027-02-01"))
+    for (recipe, code) in [
+      (recipe_of(["X"], none, "rum", "2027-01-20", [from_c]), "unknown_cask_type"),
+      (recipe_of(["X"], none, "sherry", "2027-01-20", [from_c]), "unknown_vessel"),
+      (recipe_of(["T"], none, "sherry", "2027-01-20", [from_c]), "unknown_source"),
+      (recipe_of(["T"], none, "sherry", "2027-01-20", [from_all]), "bad_date"),
+    ] {
+      expect refusal(manager().post("/recipes", recipe)) == (400, code)
+    }
+
+    in_time = recipe_of(["T"], none, "sherry", "2027-02-01", [from_all])
+    expect manager().post("/recipes", in_time).status() == 201
   })
 }
 

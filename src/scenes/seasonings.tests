@@ -3,10 +3,10 @@ import keys
 import tasks
 import server/scenarios
 import ./helpers {
-  Listed, all_rows, amend_vessel, assessed, assessment_of, cask_type_of, changes_of, contents_of,
-  fill, hire, let_pass, litres_in, manager, propose, recipe_of, refusal, season, seasonings_of,
-  server_keys, sherry, steel, supportable_in, transfer, try_correct, try_season, try_withdraw,
-  verdict_in, void, with_emptied_cask, wood_time_in,
+  Listed, all_rows, amend_vessel, assessed, assessment_of, bourbon, cask_type_of, changes_of,
+  contents_of, fill, hire, let_pass, litres_in, manager, propose, recipe_of, refusal, season,
+  seasonings_of, server_keys, sherry, steel, supportable_in, transfer, try_correct, try_season,
+  try_withdraw, verdict_in, void, with_emptied_cask, wood_time_in,
 }
 
 with scenarios
@@ -168,6 +168,19 @@ test "a cask whose movements were all voided can be corrected, whatever it was s
     expect void(3).status() == 204 and void(1).status() == 204
     expect try_correct("C", sherry).status() == 204
     _ = fill("2010-01-01", "C")
+    expect supportable_in(contents_of("C")) == (17, "sherry")
+  })
+}
+
+test "a cask that was corrected after its movements were voided can be re-seasoned" {
+  with_emptied_cask(() => {
+    for cask_type in ["sherry", "bourbon"] { season("C", cask_type) }
+    expect void(3).status() == 204 and void(1).status() == 204
+    expect try_correct("C", bourbon).status() == 204
+
+    season("C", "sherry")
+    _ = fill("2010-01-01", "C")
+    expect changes_of("C") == ["bourbon to sherry"]
     expect supportable_in(contents_of("C")) == (17, "sherry")
   })
 }
