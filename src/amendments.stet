@@ -13,7 +13,7 @@ import ./access { Account, Manager }
 import ./ledger
 import ./refusals { about_vessel }
 import ./rules { CaskTypeName }
-import ./seasonings { Side, Spell }
+import ./spells { Side }
 import ./vessels { Code, MadeOf }
 
 pub fn add_routes(edit router: http.Router<Account>) {
@@ -43,12 +43,12 @@ fn amend_vessel(
 ) -> Created<Amended> {
   was = vessels.find(edit tx, code)
   vessels.check_material(edit tx, new.material, new.cask_type)
-  if new.material == :wood { seasonings.check_one_type(edit tx, code) }
+  if new.material == :wood { spells.check_one_type(edit tx, code) }
   if was.material == new.material and was.cask_type == new.cask_type {
     fail about_vessel(code, no_change())
   }
 
-  earlier = seasonings.earlier_types(edit tx, was)
+  earlier = spells.earlier_types(edit tx, was)
   id = row.required(tx.execute_one<Int>("""
     insert into {access.writable_amendments(manager)}
       (vessel, was_material, was_cask_type, earlier_cask_types, now_material, now_cask_type, reason,
@@ -82,10 +82,10 @@ fn amend_seasoning(
     else => fail error.bad_request("give just one of old_cask_type and new_cask_type")
   }
 
-  spell = seasonings.spell_beside(edit tx, id, side)
+  spell = spells.beside(edit tx, id, side)
   rules.check_cask_type(edit tx, field, cask_type)
   if spell.cask_type == cask_type { fail about_vessel(spell.vessel, no_change()) }
-  seasonings.check_whole_lots(edit tx, spell)
+  spells.check_whole_lots(edit tx, spell)
 
   amendment = row.required(tx.execute_one<Int>("""
     insert into {access.writable_amendments(manager)}
@@ -95,28 +95,8 @@ fn amend_seasoning(
     returning id
     """))
 
-  set_type(manager, edit tx, spell, cask_type, amendment)
+  spells.set_type(manager, edit tx, spell, cask_type, amendment)
   Created(Amended { id: amendment })
-}
-
-// A spell's type is saved at each of its ends. If it hasn't ended, it's the cask's own.
-fn set_type(manager: Manager, edit tx: Tx, spell: Spell, cask_type: Str, amendment: Int) {
-  amendable = access.amendable_seasonings(manager)
-  if spell.began_by is some(id) {
-    tx.must_change("""
-      update {amendable} set now_cask_type = {cask_type}, last_amendment = {amendment} where id = {id}
-      """)
-  }
-
-  if spell.ended_by is some(id) {
-    tx.must_change("""
-      update {amendable} set was_cask_type = {cask_type}, last_amendment = {amendment} where id = {id}
-      """)
-  } else {
-    tx.must_change("""
-      update {access.amendable_vessels(manager)} set cask_type = {cask_type} where code = {spell.vessel}
-      """)
-  }
 }
 
 data DateAmendment is Json { date: Date, reason: Reason }

@@ -10,7 +10,7 @@ import ./journey { Material, Maturity, Measure, Period }
 import ./labels { Label, Rules, age_of, days_of, is_true }
 import ./ledger
 import ./rules
-import ./seasonings
+import ./spells
 import ./tracing { Component, Lot, Pour }
 import ./vessels { MadeOf, Vessel }
 
@@ -90,7 +90,7 @@ fn pours_behind(edit tx: Tx, lots: [Lot]) -> List<Pour> {
     select poured.movement_id as id, date, poured.vessel, poured.lot, material, cask_type,
       coalesce(drawn.vessels, '\{}') as drawn_vessels, coalesce(drawn.lots, '\{}') as drawn_lots
     from poured,
-      lateral (select material, cask_type from {seasonings.entries_with_material()} own
+      lateral (select material, cask_type from {spells.entries_with_material()} own
         where own.movement_id = poured.movement_id and own.vessel = poured.vessel offset 0) made,
       lateral (select date from {access.movements()} where id = poured.movement_id offset 0) dated,
       lateral (

@@ -8,7 +8,7 @@ import server/db { Tx }
 import server/row
 import ./access { Warehouse }
 import ./refusals { about_vessel }
-import ./seasonings
+import ./spells
 import ./stock { Held, Moved, Refusal }
 import ./vessels { Code, Vessel }
 
@@ -114,7 +114,7 @@ pub fn void(edit tx: Tx, staff: Warehouse, id: Int) {
     """)
 
   if moved_since is some(code) { fail refused(code, :out_of_order) }
-  seasonings.check_void(edit tx, id)
+  spells.check_void(edit tx, id)
 
   tx.execute("update {access.writable_entries(staff)} set is_void = true where movement_id = {id}")
   tx.must_change("""
