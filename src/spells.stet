@@ -1,4 +1,24 @@
 // A cask's type over time.
+//
+// A *spell* is a time for which a cask had one type. Each seasoning ends one spell and begins the
+// next, so a cask that has had two has three spells:
+//
+//     bourbon  | seasoning 1 |  port  | seasoning 2 |  sherry
+//
+// Spells have no table. A spell's type is saved at each of its ends: as `now_cask_type` of the
+// seasoning that began it, and as `was_cask_type` of the one that ended it. The last spell hasn't
+// ended, and its type is the vessel's own `cask_type`.
+//
+// Whisky has the type of the spell that it was poured in, whenever it's drawn. A seasoning has no
+// date, so it's placed among its cask's movements by `after_movement`. A pour is in the spell that
+// the first seasoning after it ended, or in the last spell if there's none.
+//
+// Two things give a cask a fresh start:
+// - An amendment to the whole vessel says what it has always been, so no seasoning from before it
+//   counts for anything. Every query here leaves those out, by `since_amendment`.
+// - A correction (`PUT`) replaces the seasonings up to the vessel's `last_replaced_seasoning`. Only
+//   `listed` has to leave those out. A vessel is only corrected while none of its movements count,
+//   so each pour that counts is later than all of them, and can't be in a spell that they ended.
 import error
 import json { Json }
 import sql { Row }
@@ -8,13 +28,19 @@ import ./access { Manager, Warehouse }
 import ./refusals { about_vessel }
 import ./vessels { Code, MadeOf, Vessel }
 
-// The time for which a cask had one type. No seasoning began its first, or has ended its last.
+// No seasoning began a cask's first spell, or has ended its last.
 pub data Spell { vessel: Code, cask_type: Text, began_by: Int?, ended_by: Int? }
 
 // The spell that a seasoning ended, or the one that it began.
 pub type Side = earlier | later
 
 // ## Reading spells
+
+// Whether `seasoning` came after the last amendment to the whole of `vessel`.
+const since_amendment: Sql = "seasoning.after_amendment = coalesce(vessel.last_amendment, 0)"
+
+// Whether `seasoning` came after `entry`, which is of the same cask.
+const after_entry: Sql = "seasoning.after_movement >= entry.movement_id"
 
 pub data Seasoning {
   id: Int,
@@ -32,8 +58,7 @@ pub fn listed(code: Str) -> sql.Rows<Seasoning> {
   """
     select id, was_cask_type as old_cask_type, now_cask_type as new_cask_type, recorded_by, recorded_at
     from {access.seasonings()} join {access.vessels()} on vessel.code = seasoning.vessel
-    where vessel.code = {code} and after_amendment = coalesce(vessel.last_amendment, 0)
-      and id > last_replaced_seasoning
+    where vessel.code = {code} and {since_amendment} and id > last_replaced_seasoning
     """
 }
 
@@ -61,22 +86,21 @@ pub data EntryWithMaterial is Row {
   is_pour: Bool,
   material: MadeOf,
   cask_type: Text?,
+  ended_by: Int?,
 }
 
-// The entries that count, each with what its vessel was at the time. A cask had the type that its
-// next seasoning ended, or if there's none, the one that it has now. An amendment to the whole
-// vessel says what it has always been, so the seasonings before that are left out. It's a pour's
-// type that its whisky has, and not a draw's.
+// The entries that count, each with its vessel's material and the spell that it's in. That's given
+// by its type, and by the seasoning that ended it. The test of `last_seasoning` only saves a
+// lookup.
 pub fn entries_with_material() -> sql.Rows<EntryWithMaterial> {
   """
     select entry.movement_id, entry.vessel, entry.lot, is_pour, material,
-      coalesce(ended.was_cask_type, vessel.cask_type) as cask_type
+      coalesce(ended.was_cask_type, vessel.cask_type) as cask_type, ended.id as ended_by
     from {access.entries()} join {access.vessels()} on vessel.code = entry.vessel
     left join lateral (
-      select was_cask_type from {access.seasonings()}
+      select id, was_cask_type from {access.seasonings()}
       where vessel.last_seasoning is not null and seasoning.vessel = vessel.code
-        and after_amendment = coalesce(vessel.last_amendment, 0)
-        and after_movement >= entry.movement_id
+        and {since_amendment} and {after_entry}
       order by after_movement, seasoning.id limit 1) ended on true
     """
 }
@@ -95,17 +119,18 @@ pub fn earlier_types(edit tx: Tx, cask: Vessel) -> List<Text> {
 
 // Records a seasoning, which ends an empty cask's last spell and begins another.
 pub fn begin(staff: Warehouse, edit tx: Tx, code: Code, old_type: Str, new_type: Str) {
-  // It's placed after the cask's latest movement, and no earlier than its last seasoning, whose
-  // movement may have been voided.
+  // It's placed after the cask's latest movement. To keep a cask's seasonings in order, it's also
+  // no earlier than the last of them, whose movement may have been voided. The database holds it to
+  // that even if a correction has replaced that seasoning, so this can't use `listed`.
   id = row.required(tx.execute_one<Int>("""
     insert into {access.writable_seasonings(staff)}
       (vessel, after_movement, after_amendment, was_cask_type, now_cask_type, recorded_by)
     values ({code},
       greatest(0,
         (select max(entry.movement_id) from {access.entries()} where entry.vessel = {code}),
-        (select last.after_movement from {access.seasonings()} last
-          join {access.vessels()} on vessel.last_seasoning = last.id
-          where vessel.code = {code} and last.after_amendment = coalesce(vessel.last_amendment, 0))),
+        (select seasoning.after_movement from {access.seasonings()}
+          join {access.vessels()} on vessel.last_seasoning = seasoning.id
+          where vessel.code = {code} and {since_amendment})),
       (select coalesce(vessel.last_amendment, 0) from {access.vessels()} where vessel.code = {code}),
       {old_type}, {new_type}, {staff.account_id})
     returning id
@@ -117,7 +142,7 @@ pub fn begin(staff: Warehouse, edit tx: Tx, code: Code, old_type: Str, new_type:
     """)
 }
 
-// A spell's type is saved at each of its ends. If it hasn't ended, it's the cask's own.
+// Changes a spell's type at both of its ends, as this amendment says.
 pub fn set_type(manager: Manager, edit tx: Tx, spell: Spell, cask_type: Str, amendment: Int) {
   amendable = access.amendable_seasonings(manager)
   if spell.began_by is some(id) {
@@ -137,7 +162,7 @@ pub fn set_type(manager: Manager, edit tx: Tx, spell: Spell, cask_type: Str, ame
   }
 }
 
-// ## Keeping a full cask to one type
+// ## Keeping whisky to one type
 // A cask's type can't change while it holds whisky. So all the pours of a lot have one type, which
 // tracing relies on, and the cask has that type for as long as it holds the lot.
 
@@ -155,27 +180,41 @@ pub fn check_void(edit tx: Tx, movement_id: Int) {
   fail reseasoned(code, "the cask has since been given another type")
 }
 
+// Some of a lot, and the seasoning that ended the spell that it's in.
+data Part is Row { lot: Int, ended_by: Int? }
+
 // Fails if the spell can't be given another type, because it has just a part of some lot. That
 // takes a void, which put the lot back in the cask after a seasoning. If the cask still holds it,
 // it has a part in the last spell.
 pub fn check_whole_lots(edit tx: Tx, spell: Spell) {
   cask = vessels.find(edit tx, spell.vessel)
-  all = access.seasonings()
-  split = tx.one<Int>("""
-    select lot from (
-      select lot,
-        movement_id > coalesce((select after_movement from {all} where id = {spell.began_by}), 0)
-          and coalesce(movement_id <= (select after_movement from {all} where id = {spell.ended_by}), true)
-          as is_in_spell
-      from {access.entries()} where vessel = {spell.vessel} and is_pour
-      union all
-      select {cask.lot}::bigint, {spell.ended_by is none} where {cask.litres > 0}) parts
-    group by lot having bool_or(is_in_spell) and not bool_and(is_in_spell) limit 1
-    """)
+  var parts = pours_at_ends(edit tx, spell)
+  if cask.litres > 0 { parts.push(Part { lot: cask.lot, ended_by: none }) }
 
-  if split is not none {
+  lots_inside = parts.filter(part => part.ended_by == spell.ended_by).map(part => part.lot)
+  if parts.any(part => part.ended_by != spell.ended_by and lots_inside.has(part.lot)) {
     fail reseasoned(spell.vessel, "the cask would change its type while it held whisky")
   }
+}
+
+// Returns the nearest pour on each side of each end of the spell. A lot's pours follow one another,
+// so these are enough to show any lot that crosses an end, however many pours the cask has had.
+fn pours_at_ends(edit tx: Tx, spell: Spell) -> List<Part> {
+  entries = access.entries()
+  tx.all<Part>("""
+    select placed.* from {access.seasonings()},
+      lateral (
+        (select movement_id from {entries}
+          where entry.vessel = {spell.vessel} and is_pour and {after_entry}
+          order by movement_id desc limit 1)
+        union all
+        (select movement_id from {entries}
+          where entry.vessel = {spell.vessel} and is_pour and not ({after_entry})
+          order by movement_id limit 1)) nearest,
+      lateral (select lot, ended_by from {entries_with_material()} own
+        where own.movement_id = nearest.movement_id and own.vessel = {spell.vessel} offset 0) placed
+    where seasoning.id in ({spell.began_by}, {spell.ended_by})
+    """)
 }
 
 // Fails if the cask has a seasoning, so that no one type is right for all its whisky.

@@ -126,7 +126,7 @@ fn register(staff: Warehouse, edit tx: Tx, new: NewVessel) -> Created<Vessel> {
 data Correction is Json { material: MadeOf, cask_type: CaskTypeName? }
 
 // Changing a vessel that has held whisky would change the past of all that whisky, so that takes a
-// manager's amendment.
+// manager's amendment. spells.stet says what `last_replaced_seasoning` is for.
 fn correct(staff: Warehouse, edit tx: Tx, code: Code, new: Correction) {
   if find(edit tx, code).last_moved_on is not none {
     fail about_vessel(code, error.conflict("the vessel has been used", code: "vessel_used"))
