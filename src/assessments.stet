@@ -8,6 +8,7 @@ import ./access { Account }
 import ./blends { Blend, ComponentView, Records }
 import ./labels { Label, Rules }
 import ./ledger
+import ./loading
 import ./qualifying { Holdup, Need, Reason, all_meet, is_first_date, is_reason, is_slowest, meets }
 import ./recipes
 import ./tracing { Component }
@@ -16,7 +17,7 @@ import ./vessels
 part proofs/blame
 
 pub fn add_routes(edit router: http.Router<Account>) {
-  router.with(blends.limits, group => group.read("GET /recipes/:id/assessment", show))
+  router.with(loading.limits, group => group.read("GET /recipes/:id/assessment", show))
 }
 
 data Wanted is http.Query { on: Date? = none }
@@ -53,7 +54,7 @@ fn show(_: SignedIn<Account>, request: http.Request, id: Int, wanted: Wanted) ->
       }
     }
 
-    (recipe.heading.value, recipe.plan().carry_out(blends.load(edit tx, sources)))
+    (recipe.heading.value, recipe.plan().carry_out(loading.load(edit tx, sources)))
   })
 
   // A bottling that's overdue can't happen before its plan has been carried out.

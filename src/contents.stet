@@ -8,11 +8,12 @@ import ./access { Account }
 import ./blends { ComponentView, Records }
 import ./labels { Label }
 import ./ledger
+import ./loading
 import ./tracing { Component }
 import ./vessels { Code }
 
 pub fn add_routes(edit router: http.Router<Account>) {
-  router.with(blends.limits, group => group.read("GET /vessels/:code/contents", show))
+  router.with(loading.limits, group => group.read("GET /vessels/:code/contents", show))
 }
 
 type PageSize = Int where 1 <= it <= 100
@@ -32,7 +33,7 @@ fn show(_: SignedIn<Account>, request: http.Request, code: Code, wanted: Wanted)
   records = db.snapshot(tx => {
     vessel = vessels.find(edit tx, code)
     if vessel.litres == 0 { fail ledger.refused(vessel.code.value, :not_enough) }
-    blends.load(edit tx, [vessel])
+    loading.load(edit tx, [vessel])
   })
 
   request.compute(() => describe(records, wanted))

@@ -10,7 +10,6 @@ import server/owned
 import server/row
 import server/verbs { Verbs }
 import ./access { Account, Blender }
-import ./blends
 import ./labels { StatedAge }
 import ./ledger
 import ./movements { Amount, max_sources }
@@ -67,7 +66,7 @@ fn propose(blender: Blender, edit tx: Tx, new: NewRecipe) -> Created<Proposed> {
 
   plan = plan_of(new.moves, new.rest_days)
   is_ready = plan.ready_date(today) is some(ready) and ready <= new.bottling_on
-  if not is_ready { fail blends.too_early(new.bottling_on, today) }
+  if not is_ready { fail refusals.too_early(new.bottling_on, today) }
 
   id = row.required(tx.execute_one<Int>("""
     insert into {access.writable_recipes(blender)}

@@ -11,10 +11,10 @@ import server/db { Schema }
 import server/scenarios { Reply, TestClient, as_user, day, kill, move_clock, start, wait }
 import server/test_db
 import /src/access { Role }
-import /src/blends
 import /src/database
 import /src/dates
 import /src/labels { Label }
+import /src/loading
 import /src/main { run_scene }
 import /src/stock { Litres }
 import /src/vessels
@@ -258,7 +258,7 @@ pub fn loaded_for(code: vessels.Code) -> List<Int> {
   with db.Pool = db.new_pool(), db.Db = test_db.of_scene() {
     db.snapshot(tx => {
       vessel = vessels.find(edit tx, code)
-      blends.load(edit tx, [vessel]).pours.map(pour => pour.movement)
+      loading.load(edit tx, [vessel]).pours.map(pour => pour.movement)
     })
   }
 }
