@@ -5,14 +5,16 @@ import server/db
 import server/http { SignedIn }
 import server/verbs { Verbs }
 import ./access { Account }
-import ./blends { Blend, ComponentView, Records }
+import ./blends { Blend }
 import ./labels { Label, Rules }
 import ./ledger
 import ./loading
 import ./qualifying { Holdup, Need, Reason, all_meet, is_first_date, is_reason, is_slowest, meets }
 import ./recipes
+import ./records { Records }
 import ./tracing { Component }
 import ./vessels
+import ./views { ComponentView }
 
 part proofs/blame
 
@@ -97,7 +99,7 @@ fn assess(intended: Label, records: Records, on: Date) -> Assessment {
     }
   }
 
-  blend = records.blend_on(on)
+  blend = Blend(records, on)
   Records { rules, ready, .. } = records
   holdups = qualifying.holdups(intended, blend.maturities, rules, ready, blend.ahead)
   held_back_by = holdups.map(holdup => held_back(holdup, blend))

@@ -1,116 +1,13 @@
-// What several vessels hold, taken as one mixture, and how its components are shown.
+// What several vessels hold, taken as one mixture. A blend lists only some of the whisky, and is
+// proved to give the answers that records.stet defines for all of it.
 import error
-import json { Json }
 import time { Date }
-import ./journey { Material, Maturity, Measure, Period }
-import ./labels { Label, Rules, age_of, days_of, is_true }
+import ./journey { Maturity, Measure, Period }
+import ./labels { Label, age_of, days_of, is_true }
+import ./records { Records }
 import ./refusals
-import ./tracing { Component, Lot, Pour }
-import ./vessels { MadeOf }
-
-// All that's needed to judge a mixture, from one snapshot of the database. The whisky is in
-// `lots` on the day `as_of`, and can be bottled from `ready` on. Both are today unless a plan has
-// been added, and the days between them are its rest in steel.
-pub data Records {
-  today: Date,
-  as_of: Date,
-  ready: Date,
-  rules: Rules,
-  lots: List<Lot>,
-  pours: List<Pour>,
-} where today <= as_of <= ready
-
-// ## What the records mean
-// These are about all the whisky that the lots hold, whether or not tracing lists it.
-
-pub spec fn Records.holds(self, component: Component) -> Bool {
-  tracing.is_held(component, @lots, @pours, @as_of)
-}
-
-spec fn Records.rest_days(self) -> Int { time.epoch_day(@ready) - time.epoch_day(@as_of) }
-
-// How many more days the whisky stays in its lots, if it's to have its rest and be bottled `on`
-// that date.
-pub spec fn Records.days_until(self, on: Date) -> Int {
-  time.epoch_day(on) - @rest_days() - time.epoch_day(@as_of)
-}
-
-pub spec fn Records.supports(self, label: Label, on: Date) -> Bool {
-  every held: Component {
-    if @holds(held) {
-      is_true(label, [held.journey.maturity], @rules, @days_until(on))
-    }
-  }
-}
-
-// Whether `best` is true and no true label claims more. It's none if no label is true.
-pub spec fn Records.is_best(self, best: Label?, on: Date) -> Bool {
-  if best is some(label) and not @supports(label, on) { return false }
-
-  every label: Label {
-    if @supports(label, on) {
-      best is some(most)
-        and (label.age else 0) <= (most.age else 0)
-        and (label.final_cask is none or label.final_cask == most.final_cask)
-    }
-  }
-}
-
-// Whether `held` is in the lots, and `view` has it as it will be `on` that date.
-pub spec fn Records.shows(self, view: ComponentView, held: Component, on: Date) -> Bool {
-  opaque
-  (maturity, periods) = (held.journey.maturity, held.journey.all_periods())
-  gained = if maturity.is_ageing { @days_until(on) } else { 0 }
-  rest_from = time.epoch_day(on) - @rest_days()
-  has_wood_time = if maturity.wood is some(wood) {
-    view.days_in_wood == wood.days + gained
-      and view.final_cask == wood.final_cask
-      and view.finish_days == wood.finish_days + gained
-  } else {
-    view.days_in_wood == 0 and view.final_cask is none and view.finish_days == 0
-  }
-
-  @holds(held)
-    and view.filling == held.filling
-    and view.age == age_of(maturity, @days_until(on))
-    and has_wood_time
-    and view.periods.size == periods.size + (if @rest_days() > 0 { 1 } else { 0 })
-    and every at, period in periods {
-      until = if at == periods.size - 1 { rest_from } else { time.epoch_day(period.until) }
-      view.periods[at].shows(period.vessel, period.material, time.epoch_day(period.from), until)
-    }
-    and if @rest_days() > 0 {
-      view.periods[periods.size].shows(none, :steel, rest_from, time.epoch_day(on))
-    }
-}
-
-// `from` and `until` are epoch days.
-spec fn PeriodView.shows(self, vessel: Text?, material: Material, from: Int, until: Int) -> Bool {
-  has_material = match material {
-    :wood(name) => @material == :wood and @cask_type == name
-    :steel => @material == :steel and @cask_type is none
-    :glass => @material == :glass and @cask_type is none
-  }
-
-  has_material
-    and @vessel == vessel
-    and (if vessel is none { @planned == true } else { @planned is none })
-    and time.epoch_day(@from) == from
-    and time.epoch_day(@until) == until
-}
-
-pub spec fn Records.is_youngest(self, view: ComponentView, on: Date) -> Bool {
-  any held: Component { @shows(view, held, on) } and every held: Component {
-    if @holds(held) { view.is_as_young_as(held.journey.maturity, @days_until(on)) }
-  }
-}
-
-spec fn ComponentView.is_as_young_as(self, other: Maturity, ahead: Int) -> Bool {
-  years = age_of(other, ahead)
-  @age < years or (@age == years and @days_in_wood <= days_of(other, ahead))
-}
-
-// ## Blends
+import ./tracing { Component }
+import ./views { ComponentView, period_view }
 
 // A mixture that stays in its lots for `ahead` more days, until `rest_from`, and is then in steel
 // until it's bottled `on` that date.
@@ -154,68 +51,22 @@ pub proof fn the_blend_decides(blend: Blend, records: Records) {
   }
 }
 
-pub fn Records.blend_on(self, on: Date) -> Blend {
-  claim fails == (on < @ready)
-  claim if succeeds { result.on == on and result.stands_for(self) }
+pub fn Blend.new(records: Records, on: Date) -> Blend {
+  claim fails == (on < records.ready)
+  claim if succeeds { result.on == on and result.stands_for(records) }
 
-  ahead = Size.of(time.days_between(@ready, on))
-    else fail error.with_field(refusals.too_early(on, @today), "on")
+  ahead = Size.of(time.days_between(records.ready, on))
+    else fail error.with_field(refusals.too_early(on, records.today), "on")
 
-  rest_from = @as_of.plus_days(ahead) else panic("the rest begins by the day of bottling")
+  rest_from = records.as_of.plus_days(ahead) else panic("the rest begins by the day of bottling")
 
-  components = tracing.components(@lots, @pours, @as_of)
+  components = tracing.components(records.lots, records.pours, records.as_of)
   Blend {
     on,
     rest_from,
     ahead,
     maturities: components.map(each => each.journey.maturity),
     components,
-  }
-}
-
-pub data ComponentView {
-  filling: Int,
-  age: Int,
-  days_in_wood: Int,
-  final_cask: Text?,
-  finish_days: Int,
-  periods: List<PeriodView>,
-}
-
-pub ComponentView is Json { writes_null = true }
-
-// A period is either planned or in a vessel, and the other of those fields is left out.
-pub data PeriodView {
-  planned: Bool?,
-  vessel: Text?,
-  material: MadeOf,
-  cask_type: Text?,
-  from: Date,
-  until: Date,
-}
-
-fn period_view(period: Period) -> PeriodView {
-  claim result.shows(
-    period.vessel,
-    period.material,
-    time.epoch_day(period.from),
-    time.epoch_day(period.until),
-  )
-
-  (material, cask_type): (MadeOf, Text?) = match period.material {
-    :wood(name) => (:wood, name)
-    :steel => (:steel, none)
-    :glass => (:glass, none)
-  }
-
-  planned: Bool? = if period.vessel is none { true } else { none }
-  PeriodView {
-    planned,
-    vessel: period.vessel,
-    material,
-    cask_type,
-    from: period.from,
-    until: period.until,
   }
 }
 

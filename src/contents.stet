@@ -5,12 +5,14 @@ import server/db
 import server/http { SignedIn }
 import server/verbs { Verbs }
 import ./access { Account }
-import ./blends { ComponentView, Records }
+import ./blends { Blend }
 import ./labels { Label }
 import ./ledger
 import ./loading
+import ./records { Records }
 import ./tracing { Component }
 import ./vessels { Code }
+import ./views { ComponentView }
 
 pub fn add_routes(edit router: http.Router<Account>) {
   router.with(loading.limits, group => group.read("GET /vessels/:code/contents", show))
@@ -50,7 +52,7 @@ fn describe(records: Records, wanted: Wanted) -> Contents {
     }
   }
 
-  blend = records.blend_on(wanted.on else records.today)
+  blend = Blend(records, wanted.on else records.today)
   var components = List<ComponentView>()
   for at in wanted.skip..min(wanted.skip + wanted.limit, blend.components.size) {
     components.push(blend.view(at))

@@ -5,8 +5,8 @@ import time { Date }
 import server/db { Tx }
 import server/http
 import ./access
-import ./blends { Records }
 import ./ledger
+import ./records { Records }
 import ./rules
 import ./spells
 import ./tracing { Lot, Pour }

@@ -3,8 +3,8 @@
 // A plan's moves are added to a copy of the records, as pours. So they're traced as recorded ones
 // are, and tracing can't leave out whisky that only becomes the weakest by being moved.
 import time { Date }
-import ./blends { Records }
 import ./journey { Material, Period }
+import ./records { Records }
 import ./tracing { Component, Lot, Pour }
 
 part proofs/carried_out

@@ -1,7 +1,8 @@
 // Today is 2027-03-01.
-import ./blends { ComponentView }
+import ./blends { Blend }
 import ./dates { date }
 import ./mixtures { rules, today }
+import ./views { ComponentView }
 
 const sherry: Material = :wood("sherry")
 const bourbon: Material = :wood("bourbon")
@@ -32,7 +33,7 @@ fn split_filling() -> Records {
 }
 
 fn components_on(on: Str, moves: List<Move>) -> List<ComponentView> {
-  blend = Plan { moves, rest_days: 0 }.carry_out(split_filling()).blend_on(date(on))
+  blend = Blend(Plan { moves, rest_days: 0 }.carry_out(split_filling()), date(on))
   List.filled_by(blend.components.size, at => blend.view(at))
 }
 

@@ -5,9 +5,9 @@ import keys
 import random
 import time { Date }
 import server/scenarios { Reply }
-import /src/blends { ComponentView }
 import /src/plain_ledger { Draw, Ledger, Movement, Portion, Stay, Vessel, today }
 import /src/stock { Litres }
+import /src/views { ComponentView }
 import ./helpers {
   Made, amend_date, amend_seasoning, amend_vessel, assessment_of, cask_of, cask_type_of, changes_of,
   contents_of, glass, litres_in, loaded_for, manager, out_of_order_in, propose, refusal,

@@ -4,9 +4,9 @@ import keys
 import random
 import time { Date }
 import server/scenarios { Reply, day, move_clock }
-import /src/blends { ComponentView }
 import /src/dates
 import /src/plain_ledger { Held, Plan, Vessel, today }
+import /src/views { ComponentView }
 import ./generated_histories {
   Step, age_on, busy_history, checked_portion, made_of, with_history, years_apart,
 }
