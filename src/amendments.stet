@@ -70,20 +70,25 @@ fn amend_vessel(
 // Like a seasoning, it takes any text for a type.
 data SeasoningAmendment is Json { old_cask_type: Text?, new_cask_type: Text?, reason: Reason }
 
+table field_for(side: Side) -> Str {
+  :earlier => "old_cask_type"
+  :later   => "new_cask_type"
+}
+
 fn amend_seasoning(
   manager: Manager,
   edit tx: Tx,
   id: Int,
   new: SeasoningAmendment,
 ) -> Created<Amended> {
-  (side, field, cask_type): (Side, Str, Text) = match (new.old_cask_type, new.new_cask_type) {
-    (some(name), none) => (:earlier, "old_cask_type", name)
-    (none, some(name)) => (:later, "new_cask_type", name)
+  (side, cask_type): (Side, Text) = match (new.old_cask_type, new.new_cask_type) {
+    (some(name), none) => (:earlier, name)
+    (none, some(name)) => (:later, name)
     else => fail error.bad_request("give just one of old_cask_type and new_cask_type")
   }
 
   spell = spells.beside(edit tx, id, side)
-  rules.check_cask_type(edit tx, field, cask_type)
+  rules.check_cask_type(edit tx, field_for(side), cask_type)
   if spell.cask_type == cask_type { fail about_vessel(spell.vessel, no_change()) }
   spells.check_whole_lots(edit tx, spell)
 
@@ -152,6 +157,16 @@ fn check_order(edit tx: Tx, id: Int, date: Date) {
 
 // ## The record of amendments
 
+// What an amendment changed. One to a re-seasoned cask also replaces its `earlier` types.
+type Change =
+  | to_vessel(vessel: Text, was: Made, now: Made, earlier: List<Text>)
+  | to_seasoning(vessel: Text, seasoning: Int, side: Side, was: Text, now: Text)
+  | to_date(movement: Int, was: Date, now: Date)
+
+data Made { material: MadeOf, cask_type: Text? }
+Made is Json { writes_null = true }
+
+// The three kinds share one table, and each leaves the others' columns null.
 data AmendmentRow is Row {
   id: Int,
   vessel: Text?,
@@ -170,57 +185,57 @@ data AmendmentRow is Row {
   amended_at: Moment,
 }
 
-// A date, a material and a cask type, or one of a seasoning's types. The others are left out, and
-// `some(none)` is null.
-data Details is Json {
-  date: Date? = none,
-  material: MadeOf? = none,
-  cask_type: Text?? = none,
-  old_cask_type: Text? = none,
-  new_cask_type: Text? = none,
+// An amendment's kind is that of the record that it names.
+fn AmendmentRow.change(self) -> Change {
+  match (@vessel, @seasoning_id, @movement_id) {
+    (some(vessel), none, none) => {
+      was = Made { material: filled(@was_material), cask_type: @was_cask_type }
+      now = Made { material: filled(@now_material), cask_type: @now_cask_type }
+      :to_vessel(vessel, was, now, @earlier_cask_types)
+    }
+    (some(vessel), some(seasoning), none) => {
+      side = spells.side_of(seasoning, @ended_by)
+      :to_seasoning(vessel, seasoning, side, filled(@was_cask_type), filled(@now_cask_type))
+    }
+    (none, none, some(movement)) => :to_date(movement, filled(@was_date), filled(@now_date))
+    else => panic("an amendment names one record")
+  }
 }
 
-fn AmendmentRow.details(self, date: Date?, material: MadeOf?, take cask_type: Text?) -> Details {
-  if @movement_id is not none { return Details { date } }
-  if @seasoning_id is none { return Details { material, cask_type: some(cask_type) } }
-  if @seasoning_id == @ended_by { return Details { old_cask_type: cask_type } }
-  Details { new_cask_type: cask_type }
+fn filled<T>(take column: T?) -> T { column else panic("an amendment fills its kind's columns") }
+
+fn AmendmentRow.shown(self) -> json.RawJson {
+  @change()
+    .add_to(json.object().put("id", @id))
+    .put("reason", @reason)
+    .put("amended_by", @amended_by)
+    .put("amended_at", @amended_at)
+    .finish_raw()
 }
 
-data Amendment {
-  id: Int,
-  vessel: Text?,
-  seasoning: Int??,  // left out unless it's to one
-  movement: Int?,
-  was: Details,
-  earlier_cask_types: List<Text>??,  // left out unless it replaced some
-  now: Details,
-  reason: Text,
-  amended_by: Int,
-  amended_at: Moment,
+// Every kind has both `vessel` and `movement`, and the one that doesn't apply is null.
+fn Change.add_to(self, take shown: json.Writer) -> json.Writer {
+  match self {
+    :to_vessel(vessel, was, now, earlier) => {
+      var begun = shown.put("vessel", vessel).int("movement", none).put("was", was)
+      if not earlier.is_empty() { begun = begun.put("earlier_cask_types", earlier) }
+      begun.put("now", now)
+    }
+    :to_seasoning(vessel, seasoning, side, was, now) => shown
+      .put("vessel", vessel)
+      .put("seasoning", seasoning)
+      .int("movement", none)
+      .object("was", json.object().put(field_for(side), was))
+      .object("now", json.object().put(field_for(side), now))
+    :to_date(movement, was, now) => shown.opt_text("vessel", none)
+      .put("movement", movement)
+      .object("was", json.object().put("date", was))
+      .object("now", json.object().put("date", now))
+  }
 }
-
-Amendment is Json { writes_null = true }
 
 // Newest first.
-fn list(_: SignedIn<Account>, paging: owned.Wanted<100>) -> Page<Amendment> {
+fn list(_: SignedIn<Account>, paging: owned.Wanted<100>) -> Page<json.RawJson> {
   page = db.page<AmendmentRow>(access.amendments(), "id desc", paging.page())
-  items = page.items.map(saved => Amendment {
-    id: saved.id,
-    vessel: saved.vessel,
-    seasoning: if saved.seasoning_id is none { none } else { some(saved.seasoning_id) },
-    movement: saved.movement_id,
-    was: saved.details(saved.was_date, saved.was_material, saved.was_cask_type),
-    earlier_cask_types: if saved.earlier_cask_types.is_empty() {
-      none
-    } else {
-      some(saved.earlier_cask_types)
-    },
-    now: saved.details(saved.now_date, saved.now_material, saved.now_cask_type),
-    reason: saved.reason,
-    amended_by: saved.amended_by,
-    amended_at: saved.amended_at,
-  })
-
-  Page { items, next: page.next }
+  Page { items: page.items.map(saved => saved.shown()), next: page.next }
 }

@@ -34,6 +34,11 @@ pub data Spell { vessel: Code, cask_type: Text, began_by: Int?, ended_by: Int? }
 // The spell that a seasoning ended, or the one that it began.
 pub type Side = earlier | later
 
+// Returns the side of `seasoning` that a spell next to it is on, given what ended that spell.
+pub fn side_of(seasoning: Int, ended_by: Int?) -> Side {
+  if ended_by == seasoning { :earlier } else { :later }
+}
+
 // ## Reading spells
 
 // Whether `seasoning` came after the last amendment to the whole of `vessel`.
