@@ -15,7 +15,7 @@ fn Period.days(self) -> Int { time.days_between(@from, @until) }
 // All that a label depends on.
 pub data Maturity {
   wood: WoodTime?,  // none for spirit that has never been in a cask
-  is_ageing: Bool,  // whether it's in a cask now
+  is_ageing: Bool,  // whether its last period is in a cask
 }
 
 pub data WoodTime {
@@ -25,7 +25,7 @@ pub data WoodTime {
   finish_days: Int,  // its days in that type since it was last in another
 } where 0 <= finish_days <= days
 
-// The periods of a whisky from some day up to today. It's built backward from today, and journeys
+// The periods of a whisky from some day on. It's built backward from its last period, and journeys
 // that end in the same way share those periods.
 pub type Journey { trail: Trail, pub readonly maturity: Maturity, is_one_cask_type: Bool }
   claim is_maturity_of(@maturity, periods_of(@trail))
@@ -34,11 +34,11 @@ pub type Journey { trail: Trail, pub readonly maturity: Maturity, is_one_cask_ty
   }
   claim @tally() == tally_of(periods_of(@trail))
 
-type Trail = today | period(Period, Frozen<Trail>)
+type Trail = end | period(Period, Frozen<Trail>)
 
 pub fn Journey.new() -> Journey {
   Journey {
-    trail: :today,
+    trail: :end,
     maturity: Maturity { wood: none, is_ageing: false },
     is_one_cask_type: true,
   }
@@ -50,7 +50,7 @@ pub fn Journey.after(self, earlier: Period) -> Journey {
   claim result.tally() == @tally().after(earlier.material, earlier.from, earlier.until)
 
   var maturity = @maturity, is_one_cask_type = @is_one_cask_type
-  if @trail is :today { maturity.is_ageing = earlier.material is :wood(_) }
+  if @trail is :end { maturity.is_ageing = earlier.material is :wood(_) }
 
   if earlier.material is :wood(cask_type) {
     (first_day, days) = (earlier.from, earlier.days())
@@ -139,8 +139,8 @@ pub proof fn stays_no_better(
   earlier: Period,
 ) {
   require a.is_no_better_than(b, measure, after_wood)
-    and a.trail is not :today
-    and b.trail is not :today
+    and a.trail is not :end
+    and b.trail is not :end
   claim a.after(earlier)
     .is_no_better_than(b.after(earlier), measure, after_wood and not is_in_wood(earlier))
 }
@@ -212,7 +212,7 @@ pub spec fn Journey.all_periods(self) -> [Period] { periods_of(@trail) }
 
 spec fn periods_of(trail: Trail) -> [Period] {
   match trail {
-    :today => []
+    :end => []
     :period(period, later) => [period] + periods_of(later.value)
   }
 }

@@ -22,11 +22,11 @@ pub data NewMovement {
   date: Date,
   note: Text?,
   draws: List<Draw> = [],
-  pour: Pour? = none,
+  into: Destination? = none,
 }
 
 pub data Draw { vessel: Code, litres: Held, empties: Bool }
-pub data Pour { vessel: Code, litres: Moved }
+pub data Destination { vessel: Code, litres: Moved }
 
 pub data Entry {
   movement_id: Int,
@@ -56,7 +56,7 @@ pub fn record(edit tx: Tx, staff: Warehouse, new: NewMovement) -> Int {
   check_date(edit tx, new.date)
 
   var codes: List<Code> = new.draws.map(draw => draw.vessel)
-  if new.pour is some(pour) { codes.push(pour.vessel) }
+  if new.into is some(into) { codes.push(into.vessel) }
   touched = vessels.find_all(edit tx, codes)
 
   id = row.required(tx.execute_one<Int>("""
@@ -81,8 +81,8 @@ fn entries_of(id: Int, new: NewMovement, touched: [Vessel]) -> List<Entry> {
 
   var entries = List<Entry>()
   for at, draw in new.draws { entries.push(draw_entry(id, touched[at], draw, new.date)) }
-  if new.pour is some(pour) {
-    entries.push(pour_entry(id, touched[new.draws.size], pour.litres, new.date))
+  if new.into is some(into) {
+    entries.push(pour_entry(id, touched[new.draws.size], into.litres, new.date))
   }
 
   // This comes after every other refusal, for any of the vessels.

@@ -6,7 +6,7 @@ import server/db { Tx }
 import server/http { Created }
 import server/verbs { Verbs }
 import ./access { Account, Warehouse }
-import ./ledger { Draw, NewMovement, Pour }
+import ./ledger { Destination, Draw, NewMovement }
 import ./stock { Held, Moved }
 import ./vessels { Code }
 
@@ -35,8 +35,8 @@ fn record(edit tx: Tx, staff: Warehouse, new: NewMovement) -> Created<Recorded> 
 data Filling is Json { date: Date, into: Code, litres: Amount, note: Note? }
 
 fn fill(staff: Warehouse, edit tx: Tx, new: Filling) -> Created<Recorded> {
-  pour = Pour { vessel: new.into, litres: new.litres }
-  record(edit tx, staff, NewMovement { kind: :filling, date: new.date, note: new.note, pour })
+  into = Destination { vessel: new.into, litres: new.litres }
+  record(edit tx, staff, NewMovement { kind: :filling, date: new.date, note: new.note, into })
 }
 
 data Transfer is Json {
@@ -54,7 +54,7 @@ fn transfer(staff: Warehouse, edit tx: Tx, new: Transfer) -> Created<Recorded> {
     date: new.date,
     note: new.note,
     draws: [Draw { vessel: new.from, litres: new.litres, empties: new.empties }],
-    pour: Pour { vessel: new.into, litres: new.litres },
+    into: Destination { vessel: new.into, litres: new.litres },
   })
 }
 
@@ -72,7 +72,7 @@ fn mix(staff: Warehouse, edit tx: Tx, new: Mixture) -> Created<Recorded> {
       litres: each.litres,
       empties: each.empties,
     }),
-    pour: Pour { vessel: new.into, litres: new.sources.sum(each => each.litres) },
+    into: Destination { vessel: new.into, litres: new.sources.sum(each => each.litres) },
   })
 }
 

@@ -1,9 +1,10 @@
-// Follows whisky back from the vessels that hold it today to the fillings that it came from.
+// Follows whisky back from the vessels that hold it to the fillings that it came from.
 //
 // It goes backward, first to each cask that the whisky has been in, and then from those to its
 // fillings. Going forward would copy every component of a vat at each draw from it.
 //
-// If the pours include a plan's, "today" here and in journey.stet is the day of its last move.
+// `as_of` is the day on which the whisky is in its sources. That's today, or if the pours include
+// a plan's, the day of its last move.
 import time { Date }
 import ./journey { Journey, Material, Measure, Period, Tally, tally_of }
 
@@ -22,29 +23,30 @@ pub data Component { filling: Int, journey: Journey }
 // ## What the sources hold
 // This is what tracing has to find, told forward and with nothing left out.
 
-// Whether some of the component's filling went through just its periods, and is in a source today.
-pub spec fn is_held(component: Component, sources: [Lot], pours: [Pour], today: Date) -> Bool {
+// Whether some of the component's filling went through just its periods, and is in a source on the
+// day `as_of`.
+pub spec fn is_held(component: Component, sources: [Lot], pours: [Pour], as_of: Date) -> Bool {
   any at, pour in pours {
     pour.drawn_from.is_empty()
       and pour.movement == component.filling
-      and is_way(component.journey.all_periods(), at, sources, pours, today)
+      and is_way(component.journey.all_periods(), at, sources, pours, as_of)
   }
 }
 
 // Whether whisky could take these periods from the pour `at` to a source. It only leaves a lot by a
 // later pour that's drawn from that lot, so it never passes to its vessel's next one.
-pub spec fn is_way(periods: [Period], at: Int, sources: [Lot], pours: [Pour], today: Date) -> Bool {
+pub spec fn is_way(periods: [Period], at: Int, sources: [Lot], pours: [Pour], as_of: Date) -> Bool {
   decreases periods.size
 
   pour = pours.get(at) else return false
   first = periods.first() else return false
   if not pour.begins(first) { return false }
-  if periods.size == 1 { return sources.has(pour.into) and first.until == today }
+  if periods.size == 1 { return sources.has(pour.into) and first.until == as_of }
 
   any next in at + 1..pours.size {
     pours[next].drawn_from.has(pour.into)
       and pours[next].date == first.until
-      and is_way(periods[1..], next, sources, pours, today)
+      and is_way(periods[1..], next, sources, pours, as_of)
   }
 }
 
@@ -60,13 +62,13 @@ spec fn Pour.begins(self, period: Period) -> Bool {
 // A component is only left out if one that's listed is as young, and one has as short a finish.
 // Those are from its own filling, or the latest of the new spirit that it was mixed with outside
 // wood.
-pub fn components(sources: [Lot], pours: [Pour], today: Date) -> List<Component> {
-  claim every component in result { is_held(component, sources, pours, today) }
+pub fn components(sources: [Lot], pours: [Pour], as_of: Date) -> List<Component> {
+  claim every component in result { is_held(component, sources, pours, as_of) }
 
   // The youngest whisky is never missed, however little of it there is, and nor is the shortest
   // finish.
   claim every held: Component {
-    if is_held(held, sources, pours, today) {
+    if is_held(held, sources, pours, as_of) {
       every measure: Measure {
         any component in result {
           journey.is_no_more_mature(
@@ -80,23 +82,23 @@ pub fn components(sources: [Lot], pours: [Pour], today: Date) -> List<Component>
     }
   }
 
-  onward = journeys_after(sources, pours, today)
+  onward = journeys_after(sources, pours, as_of)
   followed = spirit_to_follow(pours)
-  found = back_to_fillings(onward, followed, sources, pours, today)
+  found = back_to_fillings(onward, followed, sources, pours, as_of)
   found.sorted_by(component => component.filling)
 }
 
 // Returns, for each pour, the weakest journeys from it to a source, for whisky that has been in
 // wood by the time that it's in.
-fn journeys_after(sources: [Lot], pours: [Pour], today: Date) -> List<List<Journey>> {
-  claim are_ways(result, sources, pours, today) and are_weakest(result, 0, sources, pours, today)
+fn journeys_after(sources: [Lot], pours: [Pour], as_of: Date) -> List<List<Journey>> {
+  claim are_ways(result, sources, pours, as_of) and are_weakest(result, 0, sources, pours, as_of)
 
   check_history(pours)
-  var walk = Walk(sources, today), onward = List.filled(pours.size, List<Journey>())
+  var walk = Walk(sources, as_of), onward = List.filled(pours.size, List<Journey>())
   for at, pour in reverse pours {
-    invariant are_ways(onward, sources, pours, today) and walk.is_sound(at, sources, pours, today)
-    invariant are_weakest(onward, at, sources, pours, today)
-    invariant walk.is_complete(onward, at, sources, pours, today)
+    invariant are_ways(onward, sources, pours, as_of) and walk.is_sound(at, sources, pours, as_of)
+    invariant are_weakest(onward, at, sources, pours, as_of)
+    invariant walk.is_complete(onward, at, sources, pours, as_of)
 
     spec was = walk
     spec before = onward
@@ -105,16 +107,17 @@ fn journeys_after(sources: [Lot], pours: [Pour], today: Date) -> List<List<Journ
     walk.add_exits(pour.drawn_from, pour.date, journeys)
     onward[at] = journeys
 
-    proof ways_grow(was, onward[at], at, sources, pours, today)
-    proof stays_sound(was, pruned, walk, pour.drawn_from, onward[at], at, sources, pours, today)
-    proof stays_weakest(was, before, onward, at, sources, pours, today)
-    proof stays_complete(was, pruned, walk, before, onward, at, sources, pours, today)
+    proof ways_grow(was, onward[at], at, sources, pours, as_of)
+    proof stays_sound(was, pruned, walk, pour.drawn_from, onward[at], at, sources, pours, as_of)
+    proof stays_weakest(was, before, onward, at, sources, pours, as_of)
+    proof stays_complete(was, pruned, walk, before, onward, at, sources, pours, as_of)
   }
 
   onward
 }
 
-// Whisky from a lot whose pours were missing would go unseen, and might be the youngest.
+// Whisky from a lot whose pours were missing would go unseen, and might be the youngest. A cask's
+// type may change from lot to lot, but the walk relies on all the pours of one lot having the same.
 fn check_history(pours: [Pour]) {
   claim has_fixed_materials(pours)
 
@@ -127,7 +130,7 @@ fn check_history(pours: [Pour]) {
     }
 
     if materials.get_or_insert(pour.into, pour.material) != pour.material {
-      panic("a vessel has one material in a snapshot")
+      panic("a lot has one material and cask type")
     }
   }
 }
@@ -183,27 +186,27 @@ fn back_to_fillings(
   followed: [List<Lot>?],
   sources: [Lot],
   pours: [Pour],
-  today: Date,
+  as_of: Date,
 ) -> List<Component> {
-  proved require are_ways(onward, sources, pours, today),
-    are_weakest(onward, 0, sources, pours, today)
+  proved require are_ways(onward, sources, pours, as_of),
+    are_weakest(onward, 0, sources, pours, as_of)
   proved require followed.size == pours.size, is_enough_to_follow(followed, pours)
-  claim every component in result { is_held(component, sources, pours, today) }
+  claim every component in result { is_held(component, sources, pours, as_of) }
   claim every held: Component {
-    if is_held(held, sources, pours, today) {
+    if is_held(held, sources, pours, as_of) {
       every measure: Measure { is_found(held.target(measure), result) }
     }
   }
 
-  var walk = Walk(sources, today), found = List<Component>()
-  proof starts_covered(walk, :age, onward, followed, sources, pours, today)
-  proof starts_covered(walk, :finish, onward, followed, sources, pours, today)
+  var walk = Walk(sources, as_of), found = List<Component>()
+  proof starts_covered(walk, :age, onward, followed, sources, pours, as_of)
+  proof starts_covered(walk, :finish, onward, followed, sources, pours, as_of)
 
   for at, pour in reverse pours {
-    invariant walk.is_sound(at, sources, pours, today)
-    invariant every component in found { is_held(component, sources, pours, today) }
+    invariant walk.is_sound(at, sources, pours, as_of)
+    invariant every component in found { is_held(component, sources, pours, as_of) }
     invariant every held: Component {
-      if is_held(held, sources, pours, today) {
+      if is_held(held, sources, pours, as_of) {
         every measure: Measure {
           is_found(held.target(measure), found)
             or walk.covers(held.target(measure), at, onward, followed, pours)
@@ -222,12 +225,12 @@ fn back_to_fillings(
     }
 
     prove if pour.material is not :wood(_) {
-      are_ways_from(journeys, at, sources, pours, today)
+      are_ways_from(journeys, at, sources, pours, as_of)
     } by {
-      ways_grow(was, journeys, at, sources, pours, today)
+      ways_grow(was, journeys, at, sources, pours, as_of)
     }
 
-    proof stays_sound(was, pruned, walk, lots, journeys, at, sources, pours, today)
+    proof stays_sound(was, pruned, walk, lots, journeys, at, sources, pours, as_of)
     prove every target: Target {
       if is_found(target, before)
           or (pour.drawn_from.is_empty() and has_weaker(journeys, target, after_wood: false)) {
@@ -249,7 +252,7 @@ fn back_to_fillings(
 
 // ## Walking backward
 
-// Some of a lot left its vessel on this date, and went on to be in a source today.
+// Some of a lot left its vessel on this date, and went on to a source.
 data Exit { date: Date, onward: Journey }
 
 // At each point in the walk, it has the exits that came later. So a draw isn't traced to a pour
@@ -258,14 +261,14 @@ data Walk { exits: Map<Lot, List<Exit>> }
 
 spec fn Walk.exits_of(self, lot: Lot) -> [Exit] { @exits.get(lot) else [] }
 
-fn Walk.new(sources: [Lot], today: Date) -> Walk {
+fn Walk.new(sources: [Lot], as_of: Date) -> Walk {
   claim every lot: Lot {
     result.exits_of(lot)
-      == if sources.has(lot) { [Exit { date: today, onward: Journey() }] } else { [] }
+      == if sources.has(lot) { [Exit { date: as_of, onward: Journey() }] } else { [] }
   }
 
   var exits = Map<Lot, List<Exit>>()
-  for lot in sources { exits[lot] = [Exit { date: today, onward: Journey() }] }
+  for lot in sources { exits[lot] = [Exit { date: as_of, onward: Journey() }] }
   Walk { exits }
 }
 

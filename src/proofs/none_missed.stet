@@ -46,8 +46,8 @@ spec fn Walk.keeps_weakest(self, was: Walk, pour: Pour, after_wood: Bool) -> Boo
   }
 }
 
-// Whether the target is that of staying in the pour's lot until today, or of going on by one of the
-// journeys of the pour `from` or a later one.
+// Whether the target is that of staying in the pour's lot until `as_of`, or of going on by one of
+// the journeys of the pour `from` or a later one.
 spec fn Pour.steps_to(
   self,
   target: Target,
@@ -55,9 +55,9 @@ spec fn Pour.steps_to(
   from: Int,
   sources: [Lot],
   pours: [Pour],
-  today: Date,
+  as_of: Date,
 ) -> Bool {
-  (sources.has(@into) and target.tally == @tally_until(today, tally_of([])))
+  (sources.has(@into) and target.tally == @tally_until(as_of, tally_of([])))
     or any next, later in pours {
       from <= next < onward.size and later.drawn_from.has(@into) and any journey in onward[next] {
         target.tally == @tally_until(later.date, journey.tally())
@@ -71,11 +71,11 @@ spec fn are_weakest(
   from: Int,
   sources: [Lot],
   pours: [Pour],
-  today: Date,
+  as_of: Date,
 ) -> Bool {
   onward.size == pours.size and every at, pour in pours {
     every target: Target {
-      if at >= from and pour.steps_to(target, onward, at + 1, sources, pours, today) {
+      if at >= from and pour.steps_to(target, onward, at + 1, sources, pours, as_of) {
         has_weaker(onward[at], target, after_wood: true)
       }
     }
@@ -89,11 +89,11 @@ spec fn Walk.is_complete(
   from: Int,
   sources: [Lot],
   pours: [Pour],
-  today: Date,
+  as_of: Date,
 ) -> Bool {
   every pour in pours {
     every target: Target {
-      if pour.steps_to(target, onward, from, sources, pours, today) {
+      if pour.steps_to(target, onward, from, sources, pours, as_of) {
         @has_weaker(pour, target, after_wood: true)
       }
     }
@@ -111,22 +111,22 @@ proof fn stays_weakest(
   at: Int,
   sources: [Lot],
   pours: [Pour],
-  today: Date,
+  as_of: Date,
 ) {
   require 0 <= at < pours.size, differ_only_at(before, onward, at)
-  require are_weakest(before, at + 1, sources, pours, today)
-  require was.is_complete(before, at + 1, sources, pours, today)
+  require are_weakest(before, at + 1, sources, pours, as_of)
+  require was.is_complete(before, at + 1, sources, pours, as_of)
   require was.leads_to(onward[at], pours[at], after_wood: true)
-  claim are_weakest(onward, at, sources, pours, today)
+  claim are_weakest(onward, at, sources, pours, as_of)
 
   prove every done in at..pours.size {
     every target: Target {
-      if pours[done].steps_to(target, onward, done + 1, sources, pours, today) {
+      if pours[done].steps_to(target, onward, done + 1, sources, pours, as_of) {
         has_weaker(onward[done], target, after_wood: true)
       }
     }
   } by {
-    prove pours[done].steps_to(target, before, done + 1, sources, pours, today)
+    prove pours[done].steps_to(target, before, done + 1, sources, pours, as_of)
     cases done == at
   }
 }
@@ -140,10 +140,10 @@ proof fn stays_complete(
   at: Int,
   sources: [Lot],
   pours: [Pour],
-  today: Date,
+  as_of: Date,
 ) {
   require 0 <= at < pours.size, onward.size == pours.size, differ_only_at(before, onward, at)
-  require has_fixed_materials(pours), was.is_complete(before, at + 1, sources, pours, today)
+  require has_fixed_materials(pours), was.is_complete(before, at + 1, sources, pours, as_of)
 
   spec pour = pours[at]
 
@@ -152,16 +152,16 @@ proof fn stays_complete(
 
   require now.has_added(pruned, pour.drawn_from, pour.date, onward[at])
 
-  claim now.is_complete(onward, at, sources, pours, today)
+  claim now.is_complete(onward, at, sources, pours, as_of)
 
   prove every other in pours {
     every target: Target {
-      if other.steps_to(target, onward, at, sources, pours, today) {
+      if other.steps_to(target, onward, at, sources, pours, as_of) {
         now.has_weaker(other, target, after_wood: true)
       }
     }
   } by {
-    if other.steps_to(target, before, at + 1, sources, pours, today) {
+    if other.steps_to(target, before, at + 1, sources, pours, as_of) {
       pruning_keeps(was, pruned, pour, other, target)
       prove every exit in pruned.exits_of(other.into) { now.exits_of(other.into).has(exit) }
     } else {
@@ -205,9 +205,9 @@ proof fn no_way_is_weaker(
   onward: [List<Journey>],
   sources: [Lot],
   pours: [Pour],
-  today: Date,
+  as_of: Date,
 ) {
-  require are_weakest(onward, 0, sources, pours, today), is_way(periods, at, sources, pours, today)
+  require are_weakest(onward, 0, sources, pours, as_of), is_way(periods, at, sources, pours, as_of)
   claim has_weaker(onward[at], Target { tally: tally_of(periods), measure }, after_wood: true)
   decreases periods.size
 
@@ -218,18 +218,18 @@ proof fn no_way_is_weaker(
   prove every next in at + 1..pours.size {
     if pours[next].drawn_from.has(pour.into)
         and pours[next].date == until
-        and is_way(periods[1..], next, sources, pours, today) {
+        and is_way(periods[1..], next, sources, pours, as_of) {
       has_weaker(onward[at], target, after_wood: true)
     }
   } by {
-    no_way_is_weaker(periods[1..], measure, next, onward, sources, pours, today)
+    no_way_is_weaker(periods[1..], measure, next, onward, sources, pours, as_of)
     prove every journey in onward[next] {
       if journey.tally().is_no_better_than(tally_of(periods[1..]), measure, after_wood: true) {
         has_weaker(onward[at], target, after_wood: true)
       }
     } by {
       step = pour.tally_until(until, journey.tally())
-      prove pour.steps_to(Target { tally: step, measure }, onward, at + 1, sources, pours, today)
+      prove pour.steps_to(Target { tally: step, measure }, onward, at + 1, sources, pours, as_of)
       prove target.is_met_by(step, after_wood: true)
     }
   }

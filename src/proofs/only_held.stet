@@ -33,32 +33,32 @@ spec fn are_ways_from(
   at: Int,
   sources: [Lot],
   pours: [Pour],
-  today: Date,
+  as_of: Date,
 ) -> Bool {
-  every journey in journeys { is_way(journey.all_periods(), at, sources, pours, today) }
+  every journey in journeys { is_way(journey.all_periods(), at, sources, pours, as_of) }
 }
 
-spec fn are_ways(onward: [List<Journey>], sources: [Lot], pours: [Pour], today: Date) -> Bool {
+spec fn are_ways(onward: [List<Journey>], sources: [Lot], pours: [Pour], as_of: Date) -> Bool {
   onward.size == pours.size
-    and every at, journeys in onward { are_ways_from(journeys, at, sources, pours, today) }
+    and every at, journeys in onward { are_ways_from(journeys, at, sources, pours, as_of) }
 }
 
 // Whether whisky did leave `lot` in this way, by the pour `at` or a later one, or is still there.
-spec fn Exit.is_real(self, lot: Lot, at: Int, sources: [Lot], pours: [Pour], today: Date) -> Bool {
+spec fn Exit.is_real(self, lot: Lot, at: Int, sources: [Lot], pours: [Pour], as_of: Date) -> Bool {
   periods = @onward.all_periods()
-  if periods.is_empty() { return sources.has(lot) and @date == today }
+  if periods.is_empty() { return sources.has(lot) and @date == as_of }
 
   any next, pour in pours {
     next >= at
       and pour.drawn_from.has(lot)
       and pour.date == @date
-      and is_way(periods, next, sources, pours, today)
+      and is_way(periods, next, sources, pours, as_of)
   }
 }
 
-spec fn Walk.is_sound(self, at: Int, sources: [Lot], pours: [Pour], today: Date) -> Bool {
+spec fn Walk.is_sound(self, at: Int, sources: [Lot], pours: [Pour], as_of: Date) -> Bool {
   every lot: Lot {
-    every exit in @exits_of(lot) { exit.is_real(lot, at, sources, pours, today) }
+    every exit in @exits_of(lot) { exit.is_real(lot, at, sources, pours, as_of) }
   }
 }
 
@@ -68,14 +68,14 @@ proof fn ways_grow(
   at: Int,
   sources: [Lot],
   pours: [Pour],
-  today: Date,
+  as_of: Date,
 ) {
-  require 0 <= at < pours.size, walk.is_sound(at + 1, sources, pours, today)
+  require 0 <= at < pours.size, walk.is_sound(at + 1, sources, pours, as_of)
   require every journey in journeys {
     any exit in walk.exits_of(pours[at].into) { pours[at].leads_to(exit, journey) }
   }
 
-  claim are_ways_from(journeys, at, sources, pours, today)
+  claim are_ways_from(journeys, at, sources, pours, as_of)
 }
 
 proof fn stays_sound(
@@ -87,14 +87,14 @@ proof fn stays_sound(
   at: Int,
   sources: [Lot],
   pours: [Pour],
-  today: Date,
+  as_of: Date,
 ) {
-  require 0 <= at < pours.size, was.is_sound(at + 1, sources, pours, today)
+  require 0 <= at < pours.size, was.is_sound(at + 1, sources, pours, as_of)
   require pruned.only_drops(was, pours[at].into),
     now.has_added(pruned, lots, pours[at].date, journeys)
-  require are_ways_from(journeys, at, sources, pours, today)
+  require are_ways_from(journeys, at, sources, pours, as_of)
   require every lot in lots { pours[at].drawn_from.has(lot) }
-  claim now.is_sound(at, sources, pours, today)
+  claim now.is_sound(at, sources, pours, as_of)
 
-  prove pruned.is_sound(at, sources, pours, today)
+  prove pruned.is_sound(at, sources, pours, as_of)
 }

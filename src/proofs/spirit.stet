@@ -129,16 +129,16 @@ proof fn cask_has_weaker(
   onward: [List<Journey>],
   sources: [Lot],
   pours: [Pour],
-  today: Date,
+  as_of: Date,
 ) {
-  require are_ways(onward, sources, pours, today), are_weakest(onward, 0, sources, pours, today)
-  require is_way(periods, at, sources, pours, today), pours[at].material is :wood(_)
+  require are_ways(onward, sources, pours, as_of), are_weakest(onward, 0, sources, pours, as_of)
+  require is_way(periods, at, sources, pours, as_of), pours[at].material is :wood(_)
   claim has_weaker(onward[at], Target { tally: tally_of(periods), measure }, after_wood: false)
 
-  no_way_is_weaker(periods, measure, at, onward, sources, pours, today)
+  no_way_is_weaker(periods, measure, at, onward, sources, pours, as_of)
   prove tally_of(periods).wood?.first_day == pours[at].date
   prove every journey in onward[at] { journey.tally().wood?.first_day == pours[at].date } by {
-    prove is_way(journey.all_periods(), at, sources, pours, today)
+    prove is_way(journey.all_periods(), at, sources, pours, as_of)
     prove journey.tally() == tally_of(journey.all_periods())
   }
 }
@@ -152,15 +152,15 @@ proof fn way_is_covered(
   followed: [List<Lot>?],
   sources: [Lot],
   pours: [Pour],
-  today: Date,
+  as_of: Date,
 ) {
   require every lot in sources {
-    walk.exits_of(lot) == [Exit { date: today, onward: Journey() }]
+    walk.exits_of(lot) == [Exit { date: as_of, onward: Journey() }]
   }
 
-  require are_ways(onward, sources, pours, today), are_weakest(onward, 0, sources, pours, today)
+  require are_ways(onward, sources, pours, as_of), are_weakest(onward, 0, sources, pours, as_of)
   require followed.size == pours.size, is_enough_to_follow(followed, pours)
-  require is_way(periods, at, sources, pours, today), carries_spirit(at, followed, pours)
+  require is_way(periods, at, sources, pours, as_of), carries_spirit(at, followed, pours)
   claim walk.covers(
     Target { tally: tally_of(periods), measure },
     pours.size,
@@ -172,7 +172,7 @@ proof fn way_is_covered(
 
   (pour, target) = (pours[at], Target { tally: tally_of(periods), measure })
   if pour.material is :wood(_) {
-    cask_has_weaker(periods, measure, at, onward, sources, pours, today)
+    cask_has_weaker(periods, measure, at, onward, sources, pours, as_of)
     return
   }
 
@@ -182,11 +182,11 @@ proof fn way_is_covered(
   // The stay outside wood adds nothing, so the target is the same from the next pour.
   prove target.tally == tally_of(periods[1..])
   prove every next in at + 1..pours.size {
-    if pours[next].drawn_from.has(pour.into) and is_way(periods[1..], next, sources, pours, today) {
+    if pours[next].drawn_from.has(pour.into) and is_way(periods[1..], next, sources, pours, as_of) {
       walk.covers(target, pours.size, onward, followed, pours)
     }
   } by {
-    way_is_covered(walk, periods[1..], measure, next, onward, followed, sources, pours, today)
+    way_is_covered(walk, periods[1..], measure, next, onward, followed, sources, pours, as_of)
   }
 }
 
@@ -197,16 +197,16 @@ proof fn starts_covered(
   followed: [List<Lot>?],
   sources: [Lot],
   pours: [Pour],
-  today: Date,
+  as_of: Date,
 ) {
   require every lot in sources {
-    walk.exits_of(lot) == [Exit { date: today, onward: Journey() }]
+    walk.exits_of(lot) == [Exit { date: as_of, onward: Journey() }]
   }
 
-  require are_ways(onward, sources, pours, today), are_weakest(onward, 0, sources, pours, today)
+  require are_ways(onward, sources, pours, as_of), are_weakest(onward, 0, sources, pours, as_of)
   require followed.size == pours.size, is_enough_to_follow(followed, pours)
   claim every held: Component {
-    if is_held(held, sources, pours, today) {
+    if is_held(held, sources, pours, as_of) {
       walk.covers(held.target(measure), pours.size, onward, followed, pours)
     }
   }
@@ -214,7 +214,7 @@ proof fn starts_covered(
   prove every held: Component {
     every at, pour in pours {
       if pour.drawn_from.is_empty()
-          and is_way(held.journey.all_periods(), at, sources, pours, today) {
+          and is_way(held.journey.all_periods(), at, sources, pours, as_of) {
         walk.covers(held.target(measure), pours.size, onward, followed, pours)
       }
     }
@@ -228,7 +228,7 @@ proof fn starts_covered(
       followed,
       sources,
       pours,
-      today,
+      as_of,
     )
   }
 }

@@ -12,7 +12,7 @@ pub spec data WoodTally {
 }
 
 pub spec fn Journey.tally(self) -> Tally {
-  tally = Tally { is_empty: @trail is :today, is_ageing: @maturity.is_ageing, wood: none }
+  tally = Tally { is_empty: @trail is :end, is_ageing: @maturity.is_ageing, wood: none }
   WoodTime { first_day, days, final_cask, finish_days } = @maturity.wood else return tally
   is_one_cask_type = @is_one_cask_type
   Tally { ..tally, wood: WoodTally { first_day, days, final_cask, finish_days, is_one_cask_type } }
