@@ -135,9 +135,12 @@ fn check_history(pours: [Pour]) {
   }
 }
 
-// A filling's date and id, and then minus the number of moves that its spirit has made since. Of
-// the spirit that's in one lot, the greatest is followed.
-type Spirit = (Date, Int, Int)
+// New spirit from one filling, and the number of moves that it has made since.
+data Spirit { filled_on: Date, filling: Int, moves: Int }
+
+// Of the spirit that's in one lot, the highest is followed. That's from the latest filling, by date
+// and then by id, and of that filling's ways it's one with the fewest moves.
+fn Spirit.rank(self) -> (Date, Int, Int) { (@filled_on, @filling, -@moves) }
 
 // Returns, for each pour, the lots to follow its new spirit back to, or none if it has none to
 // follow. Outside wood, spirit is only followed along a shortest way that its latest filling came.
@@ -146,37 +149,35 @@ type Spirit = (Date, Int, Int)
 fn spirit_to_follow(pours: [Pour]) -> List<List<Lot>?> {
   claim result.size == pours.size and is_enough_to_follow(result, pours)
 
-  var latest_fillings = Map<Lot, Spirit>(), followed = List<List<Lot>?>()
+  var spirits = Map<Lot, Spirit>(), followed = List<List<Lot>?>()
   for at, pour in pours {
     invariant followed.size == at and is_enough_to_follow(followed, pours)
-    invariant every lot: Lot {
-      latest_fillings.has(lot) == has_spirit(lot, at, followed, pours)
-    }
+    invariant every lot: Lot { spirits.has(lot) == has_spirit(lot, at, followed, pours) }
 
-    followed.push(pour_spirit(pour, edit latest_fillings))
+    followed.push(pour_spirit(pour, edit spirits))
   }
 
   followed
 }
 
-// `latest_fillings` has what's followed from each lot that has new spirit.
-fn pour_spirit(pour: Pour, edit latest_fillings: Map<Lot, Spirit>) -> List<Lot>? {
-  claim pour.moves_spirit(result, old latest_fillings, latest_fillings)
+// `spirits` has what's followed from each lot that has new spirit.
+fn pour_spirit(pour: Pour, edit spirits: Map<Lot, Spirit>) -> List<Lot>? {
+  claim pour.moves_spirit(result, old spirits, spirits)
 
-  var lots = pour.drawn_from.filter(lot => latest_fillings.has(lot))
+  var lots = pour.drawn_from.filter(lot => spirits.has(lot))
   if lots.is_empty() and not pour.drawn_from.is_empty() { return none }
   if pour.material is :wood(_) { return lots }
 
-  var filling: Spirit = (pour.date, pour.movement, 0)
-  if lots.find_max_by(lot => latest_fillings[lot]) is some(source) {
-    filling = latest_fillings[lots[source]]
-    filling.2 -= 1
+  var spirit = Spirit { filled_on: pour.date, filling: pour.movement, moves: 0 }
+  if lots.find_max_by(lot => spirits[lot].rank()) is some(source) {
+    spirit = spirits[lots[source]]
+    spirit.moves += 1
     lots = [lots[source]]
   }
 
-  if latest_fillings.get(pour.into) is some(held) and held > filling { return none }
+  if spirits.get(pour.into) is some(held) and held.rank() > spirit.rank() { return none }
 
-  latest_fillings[pour.into] = filling
+  spirits[pour.into] = spirit
   lots
 }
 
