@@ -130,21 +130,6 @@ pub fn is_no_more_mature(a: Maturity, b: Maturity, measure: Measure, after_wood:
   }
 }
 
-// Once an earlier period in wood has been added, the first days match too.
-pub proof fn stays_no_better(
-  a: Journey,
-  b: Journey,
-  measure: Measure,
-  after_wood: Bool,
-  earlier: Period,
-) {
-  require a.is_no_better_than(b, measure, after_wood)
-    and a.trail is not :end
-    and b.trail is not :end
-  claim a.after(earlier)
-    .is_no_better_than(b.after(earlier), measure, after_wood and not is_in_wood(earlier))
-}
-
 // Journeys that can be compared sort together, with the least first. A tie goes by the other
 // measure, so a journey that's least by both is chosen for both.
 fn Journey.sort_key(

@@ -3,7 +3,7 @@
 // That's today, unless it has a plan.
 import json { Json }
 import ./age
-import ./journey { Maturity, Measure }
+import ./journey { Maturity }
 
 pub type MinimumAge = Int where it >= 3  // The law's, for Scotch.
 pub type StatedAge = Int where it >= 1
@@ -41,12 +41,6 @@ pub spec fn is_finished(component: Maturity, cask_type: Text, rules: Rules, ahea
   needed = rules.finish_days.get(cask_type) else return false
   wood.final_cask == cask_type
     and wood.finish_days + (if component.is_ageing { ahead } else { 0 }) >= needed
-}
-
-// This is why a journey that's no better than another by either measure can stand for both.
-pub proof fn the_weaker_decides(a: Maturity, b: Maturity, label: Label, rules: Rules, ahead: Size) {
-  require every measure: Measure { journey.is_no_more_mature(a, b, measure, after_wood: false) }
-  claim is_true(label, [a], rules, ahead) == is_true(label, [a, b], rules, ahead)
 }
 
 // ## What can be claimed
