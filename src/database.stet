@@ -1,4 +1,58 @@
-// The tables.
+// The database. The steps below are its history, and some undo earlier ones, so this comment says
+// what it is today. Keep it true when you add a step.
+//
+// ## Tables
+// Each is made by the step create_NAME, unless another is given in brackets, as are the steps that
+// have added to it.
+// - account: a name, a role and a token's hash.
+// - labeling_rule: one row, with the minimum age.
+// - cask_type: a type's name, and the days that a finish in it takes.
+// - vessel: a code, and its material and cask type as they are now. It names its last amendment
+//   and seasoning, and the last seasoning that a correction replaced [add_vessel_last_amendment,
+//   add_vessel_last_seasoning, add_vessel_last_replaced_seasoning].
+// - movement: a kind and a date, who recorded and voided it, and its last amendment
+//   [void_movements, add_movement_last_amendment].
+// - entry: one vessel's part in a movement, with the lot and balance that it left, and whether it's
+//   void [create_movement, void_movements]. Tracing reads it by the index pour_in_order
+//   [index_pours_that_count].
+// - seasoning: a cask's type before and after, and the movement and the vessel's amendment that it
+//   came after, with 0 for none. spells.stet explains those. It also names its own last amendment
+//   [add_seasoning_last_amendment].
+// - amendment: what a vessel, a seasoning's type or a movement's date was and became, by whom and
+//   why [add_amendment_earlier_cask_types, add_amendment_seasoning].
+// - recipe, recipe_source and recipe_move: a label, its vessels and its plan [create_recipe,
+//   add_recipe_rest_days, create_recipe_move].
+// The server library also has tables, such as the one that keeps replies for retries.
+//
+// ## Rules in force
+// These are besides the keys and checks in each `create table`. Each is in the step of the same
+// name, unless another is given in brackets.
+//
+// Entries and movements:
+// - entry_follows_the_last: a new entry's lot and balance follow from its vessel's last.
+// - entry_is_in_date_order: it isn't dated before that one.
+// - movement_is_whole: a movement has the entries for its kind, pours what it draws, and is voided
+//   whole.
+// - entry_is_only_voided_if_last, entry_stays_on_record: an entry is never deleted, and only
+//   changes by being voided, latest first.
+// - voided_entry_has_its_cask_type [voided_entry_has_its_pours_cask_type]: a void only puts whisky
+//   back in a cask that has the type that it was poured in under.
+// - date_is_only_amended: a movement's date only changes as a new amendment says.
+// - amended_date_is_in_order: it stays within the dates of its vessels' other movements.
+//
+// Vessels and seasonings:
+// - used_vessel_only_changes_on_record: a used vessel's material and cask type only change as a
+//   new amendment or seasoning says, or to match its last seasoning once that's amended.
+// - seasoned_cask_is_empty [keep_seasonings_in_order]: a new seasoning is of an empty cask, and is
+//   placed after its latest movement and no earlier than its last seasoning.
+// - seasoning_is_applied: the cask names a new seasoning as its last.
+// - seasoning_is_only_amended, seasoning_stays_on_record: a seasoning is never deleted, and only
+//   its types change, as a new amendment says.
+//
+// Amendments and accounts:
+// - amendment_is_applied_whole: all that a new amendment is about changes along with it.
+// - amendment_is_final, amendment_stays_on_record: an amendment is never changed or deleted.
+// - admin_has_no_stored_token: account 1 has no token but ADMIN_TOKEN.
 import server/db
 import server/db_rules
 import server/idempotency_sql
@@ -72,7 +126,10 @@ pub Migrations is db.Schema {
         insert into labeling_rule (minimum_age) values (3)
         """,
     ),
+
+    // Replaced by index_pours_in_order.
     db.step("index_pours", "create index pour_by_lot on entry (vessel, lot) where is_pour"),
+
     db.step(
       "create_recipe",
       """
@@ -158,6 +215,8 @@ pub Migrations is db.Schema {
         """,
     ),
     db_rules.on_delete("entry_stays_on_record", "entry", "false"),
+
+    // Replaced by date_is_only_amended.
     db_rules.on_update("movement_keeps_its_date", "movement", "new.date = old.date"),
 
     // Tracing takes a pour that has no draws for new spirit, and can't see a draw that's missing.
@@ -172,6 +231,8 @@ pub Migrations is db.Schema {
           from entry where entry.movement_id = movement.id)
         """,
     ),
+
+    // Replaced. The rule is now used_vessel_only_changes_on_record.
     db_rules.on_update(
       "used_vessel_is_fixed",
       "vessel",
@@ -190,6 +251,8 @@ pub Migrations is db.Schema {
           check (id <> 1 or token_hash is null)
         """,
     ),
+
+    // Replaced by index_pours_that_count.
     db.step(
       "index_pours_in_order",
       """
@@ -197,6 +260,7 @@ pub Migrations is db.Schema {
         drop index pour_by_lot
         """,
     ),
+
     db.step(
       "create_amendment",
       """
@@ -229,6 +293,8 @@ pub Migrations is db.Schema {
       "add_movement_last_amendment",
       "alter table movement add column last_amendment bigint references amendment",
     ),
+
+    // Replaced by amendment_is_applied_whole.
     db_rules.on_insert(
       "amendment_is_applied",
       "amendment",
@@ -237,6 +303,8 @@ pub Migrations is db.Schema {
           or exists (select 1 from movement where id = new.movement_id and last_amendment = new.id)
         """,
     ),
+
+    // Replaced. The rule is now used_vessel_only_changes_on_record.
     db_rules.on_update(
       "used_vessel_is_only_amended",
       "vessel",
@@ -252,6 +320,7 @@ pub Migrations is db.Schema {
         end
         """,
     ),
+
     db_rules.drop("used_vessel_is_fixed"),
     db_rules.on_update(
       "date_is_only_amended",
@@ -312,9 +381,8 @@ pub Migrations is db.Schema {
         """,
     ),
 
-    // A seasoning has no date, so it's placed after its cask's latest movement and amendment, with
-    // 0 for none. An older build would give a cask's new type to all the whisky that it has ever
-    // held.
+    // There's no rolling back, since an older build would give a cask's new type to all the whisky
+    // that it has ever held.
     db.step(
       "create_seasoning",
       """
@@ -330,7 +398,10 @@ pub Migrations is db.Schema {
         create index seasoning_in_order on seasoning (vessel, after_amendment, after_movement, id)
         """,
     ).block_rollback(),
+
+    // Replaced by seasoning_is_only_amended.
     db_rules.on_update("seasoning_is_final", "seasoning", "false"),
+
     db_rules.on_delete("seasoning_stays_on_record", "seasoning", "false"),
     db.step(
       "add_vessel_last_seasoning",
@@ -343,7 +414,8 @@ pub Migrations is db.Schema {
     ),
 
     // This and voided_entry_has_its_cask_type are plain triggers, since a rule that reads the
-    // entries slows each write of one.
+    // entries slows each write of one. The trigger is in force, but keep_seasonings_in_order
+    // replaces its function.
     db.step(
       "seasoned_cask_is_empty",
       """
@@ -362,6 +434,8 @@ pub Migrations is db.Schema {
           initially deferred for each row execute function check_seasoned_cask()
         """,
     ),
+
+    // Replaced by used_vessel_only_changes_on_record.
     db_rules.on_update(
       "used_vessel_is_only_amended_or_seasoned",
       "vessel",
@@ -384,7 +458,10 @@ pub Migrations is db.Schema {
         end
         """,
     ),
+
     db_rules.drop("used_vessel_is_only_amended"),
+
+    // The trigger is in force, but voided_entry_has_its_pours_cask_type replaces its function.
     db.step(
       "voided_entry_has_its_cask_type",
       """
@@ -405,6 +482,7 @@ pub Migrations is db.Schema {
           initially deferred for each row execute function check_voided_entry()
         """,
     ),
+
     db.step(
       "add_amendment_earlier_cask_types",
       "alter table amendment add column earlier_cask_types text[] not null default '\{}'",
@@ -431,8 +509,8 @@ pub Migrations is db.Schema {
         """,
     ),
 
-    // A seasoning that follows some voids is now placed no earlier than its cask's last one, so
-    // that the first after a pour is the one that ended that pour's type.
+    // This places each seasoning no earlier than its cask's last one, even if it follows some
+    // voids. So the first after a pour is the one that ended that pour's spell.
     db_rules.drop("seasoning_is_final"),
     db.step(
       "keep_seasonings_in_order",
@@ -459,9 +537,9 @@ pub Migrations is db.Schema {
         """,
     ),
 
-    // Such an amendment corrects the type that one seasoning began and the next ended. Either may
-    // be missing, and the request named one of them. An older build would let it be overwritten
-    // with one type for all the cask's whisky.
+    // A seasoning's amendment corrects the spell between `began_by` and `ended_by`. Either may be
+    // null, and `seasoning_id` is the one that the request named. An older build would let it be
+    // overwritten with one type for all the cask's whisky.
     db.step(
       "add_amendment_seasoning",
       """
