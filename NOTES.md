@@ -39,12 +39,8 @@
 - A component's birthday is the anniversary of the day it first went into a cask, put back a day for
   each day that it has since spent outside wood. The anniversary of 29 February is 1 March in a
   common year.
-- Managers set two labeling rules: the minimum age of anything that is bottled (three years, the legal
-  least for Scotch, until they raise it), and for each cask type, the days that a finish in it takes.
-- A claim about the final cask type means that every component was last in a cask of that type, and
-  has had the type's days in such casks since it was last in any other type. Steel or glass in between
-  neither adds to those days nor resets them.
-- A label may state less than the whisky's age, or no age. The minimum age applies either way.
+- A label may state less than the whisky's age, or no age. The minimum age applies either way, and
+  can't be set below three years.
 - Today is the date in Scotland. The day of a move counts for the vessel that the whisky goes into. A
   stay in a cask counts as a final cask even if it began and ended on the same day.
 - Every vessel that is registered as a cask adds age. The service doesn't know a cask's size or timber,
@@ -64,32 +60,38 @@
   a move's `sources`.
 - A movement can't be dated before the latest movement of any of its vessels. Those on one day take
   effect in the order that they were recorded.
-- A vessel is empty when its litres reach zero, or when a draw says that it `empties` it, which writes
-  off the rest. Until then, what's left is mixed with whatever is poured in, and is part of every draw.
-  So all the casks that go through a vat that's never emptied count toward README.md's limit.
-- If several of a mixture's sources would be large write-offs, the first that it lists is named.
+- A vessel is empty when its litres reach zero, or when a draw says that it `empties` it. Until then,
+  what's left is mixed with whatever is poured in, and is part of every draw. So all the casks that go
+  through a vat that's never emptied count toward README.md's limit.
+- Movements that an older build saved with a date before 1900, or with a large write-off, still count,
+  and can be amended and voided.
 - A movement can only be voided while it's the latest of each of its vessels, so an older mistake in
   its litres or vessels means voiding the later movements and recording them again. A voided movement
   stays on record, and can't be amended.
 
 ### Seasonings and amendments
-- Voiding never undoes a seasoning. The movement that emptied a re-seasoned cask can be voided while the
-  cask has the type that the whisky was poured in under, whether it was seasoned back or the types
-  were amended to agree. That whisky has then stayed in the cask through a seasoning.
+- Voiding never undoes a seasoning. Voiding the movement that emptied a cask gets 409 `reseasoned` while
+  the cask has another type than the whisky was poured in under. It can be voided once the cask is
+  seasoned back, or the types are amended to agree, and the whisky has then stayed in the cask through
+  a seasoning.
 - If whisky stayed in a cask through a seasoning, amending the seasoning gets 409 `reseasoned` in two
   cases. If the cask would hold whisky of another type than its own, the amendment has to wait until
   the cask is empty. If whisky that was in the cask together would have two types, the later pour has
   to be voided first.
 - A re-seasoned cask that's amended to steel or glass may then be amended back to wood, which gives one
-  type to all the whisky that it has ever held. The first amendment lists the types that it replaced.
+  type to all the whisky that it has ever held.
 - Older builds kept no record of a `PUT`. So the seasonings from before one of theirs are still listed
   if it left the cask with the type that it already had.
-- An unused vessel may be amended, and any record may be amended again.
+- An unused vessel may be amended, and any record may be amended again. A seasoning's two types may
+  end up the same.
+- An amendment's `reason` has 1 to 1,000 characters, and its reply is its `id`. In the list, `was` and
+  `now` are each `{"date"}` or `{"material", "cask_type"}`. An amendment to a seasoning has both `vessel`
+  and `seasoning`, and its `was` and `now` each hold the one type. If a re-seasoned cask had held whisky
+  under other types than the one in `was`, an amendment to the whole of it lists those as
+  `earlier_cask_types`.
 - A voided movement sets no limit on another's amended date. Movements keep their recorded order, so
   several that have the wrong year are amended one at a time, starting from the side that they're
   moving to.
-- If an amendment has several faults, an unknown record comes before a bad date or cask type, and then
-  come `voided`, `no_change` and `out_of_order`.
 
 ### Recipes and plans
 - A recipe reserves nothing. Each assessment uses what its vessels hold now and the rules as they are
@@ -98,11 +100,24 @@
   is in steel has no qualifying date until its return to wood is planned or recorded.
 - Each source's whisky is kept apart through a plan, so a move takes just the sources that it names,
   even if an earlier one took them along with others. New spirit from two sources is listed apart.
+- A rest shifts with the date that's assessed, and a `reason` goes by where the whisky is just before it.
 - A move may be planned into the kind of vessel that the whisky is already in.
 - A recipe is shown with its moves as they were proposed, even once their dates have passed.
-- If a proposal has several faults, those in its label and its own sources come before those in its
-  moves, which are checked in order. A `bottling_on` that's only too early for the plan comes last.
 - A date after the year 9999 is given as null.
+
+### Refusals, and their order
+- A movement gets `large_write_off` only if it has no other fault. If several of a mixture's sources
+  would be large write-offs, the first that it lists is named.
+- A seasoning gets 404, then 400 `unknown_cask_type`, and then 409 `not_a_cask`, `not_empty` or
+  `no_change`.
+- An amendment gets 400 for a bad body, then 404 for an unknown record or a seasoning that isn't listed,
+  and then 400 for a bad date or cask type. After those, a date's gets 409 `voided`, `no_change` or
+  `out_of_order`, a vessel's gets `reseasoned` or `no_change`, and a seasoning's gets `no_change` or
+  `reseasoned`, each in that order.
+- In a proposal, faults in its label and its own sources come before those in its moves, which are
+  checked in order. A `bottling_on` that's only too early for the plan comes last.
+- A move that's out of order or before today gets 400 `bad_date`. Its material and cask type are checked
+  as a vessel's are, and a code in its `sources` can get 400 `unknown_source` or `repeated_vessel`.
 
 ### Accounts
 - Accounts aren't closed. A manager ends someone's access by replacing their token, and the account
